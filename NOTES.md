@@ -1,0 +1,15 @@
+# Notes
+
+## Open questions about the spec
+- **How much oversized is a mask?** The spec doesn't say, so any whole number of samples to a pixel is taken, across and down.
+- **When does a line overflow?** It's taken to overflow when its advances don't fit in the column. Ink that only overhangs, like the tail of a j, is cut off at the edge, and doesn't fade the line.
+- **Does moving text by three stripes move its fade?** No. The fade and the clipping belong to the column, so they move only when the column does.
+
+## Rules that must always hold
+1. A letter is never more than half a stripe from where it belongs, however long the line is.
+2. Text that's moved by three stripes is the same picture, one pixel over.
+3. Nothing outside a line's column changes, not even by a fringe.
+4. A transparent target, or a screen whose stripe order is unknown, gets gray smoothing and no colored fringes.
+5. The filter shares every bit of ink evenly among red, green and blue, and adds or loses none.
+6. A line that's too long fades out before its column ends, and a line that fits doesn't fade.
+7. A whole screen of the list is repainted well within one frame.

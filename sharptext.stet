@@ -1,0 +1,3 @@
+// Draws small text with a screen's separate red, green and blue stripes.
+
+pub module
