@@ -1,3 +1,10 @@
 // Draws small text with a screen's separate red, green and blue stripes.
 
 pub module
+
+import ./src/mask
+
+pub type Mask = mask.Mask
+pub type Extent = mask.Extent
+pub type Bearing = mask.Bearing
+pub type WrongMaskSize = mask.WrongMaskSize
