@@ -2,9 +2,11 @@
 
 pub module
 
+import ./src/filter
 import ./src/mask
 
 pub type Mask = mask.Mask
 pub type Extent = mask.Extent
 pub type Bearing = mask.Bearing
 pub type WrongMaskSize = mask.WrongMaskSize
+pub type Filter = filter.Filter
