@@ -3,6 +3,7 @@
 pub module
 
 import ./src/filter
+import ./src/font
 import ./src/mask
 
 pub type Mask = mask.Mask
@@ -10,3 +11,9 @@ pub type Extent = mask.Extent
 pub type Bearing = mask.Bearing
 pub type WrongMaskSize = mask.WrongMaskSize
 pub type Filter = filter.Filter
+
+pub type Font = font.Font
+pub type Scale = font.Scale
+pub type Oversize = mask.Oversize
+pub type UnitsPerPixel = font.UnitsPerPixel
+pub type Advance = font.Advance
