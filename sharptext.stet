@@ -4,6 +4,7 @@ pub module
 
 import ./src/filter
 import ./src/font
+import ./src/ink
 import ./src/mask
 
 pub type Mask = mask.Mask
@@ -17,3 +18,8 @@ pub type Scale = font.Scale
 pub type Oversize = mask.Oversize
 pub type UnitsPerPixel = font.UnitsPerPixel
 pub type Advance = font.Advance
+
+pub type Ink = ink.Ink
+pub type Color = ink.Color
+pub type Curve = ink.Curve
+pub type Gamma = ink.Gamma
