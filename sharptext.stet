@@ -2,10 +2,14 @@
 
 pub module
 
+import ./src/blend
+import ./src/cell as cells
+import ./src/coverage { Coverage, Origin }
 import ./src/filter
-import ./src/font
-import ./src/ink
+import ./src/font as fonts
+import ./src/ink as inks
 import ./src/mask
+import ./src/target as targets
 
 pub type Mask = mask.Mask
 pub type Extent = mask.Extent
@@ -13,13 +17,62 @@ pub type Bearing = mask.Bearing
 pub type WrongMaskSize = mask.WrongMaskSize
 pub type Filter = filter.Filter
 
-pub type Font = font.Font
-pub type Scale = font.Scale
+pub type Font = fonts.Font
+pub type Scale = fonts.Scale
 pub type Oversize = mask.Oversize
-pub type UnitsPerPixel = font.UnitsPerPixel
-pub type Advance = font.Advance
+pub type UnitsPerPixel = fonts.UnitsPerPixel
+pub type Advance = fonts.Advance
 
-pub type Ink = ink.Ink
-pub type Color = ink.Color
-pub type Curve = ink.Curve
-pub type Gamma = ink.Gamma
+pub type Ink = inks.Ink
+pub type Color = inks.Color
+pub type Curve = inks.Curve
+pub type Gamma = inks.Gamma
+
+pub type Target = targets.Target
+pub type Format = targets.Format
+pub type StripeOrder = targets.StripeOrder
+pub type Coordinate = targets.Coordinate
+pub type Length = targets.Length
+pub type Cell = cells.Cell
+
+// The pixels are fewer bytes than their Target describes.
+pub data TooFewPixels { needed: Int, found: Int }
+
+TooFewPixels is Shown {
+  fn text(self) -> Text {
+    "the target needs {@needed} bytes of pixels, but has {@found}"
+  }
+}
+
+// Draws lines of text. It only holds scratch space, so keep one and use it for every line.
+pub type Painter { line: List<fonts.Placed>, coverage: Coverage }
+
+pub fn Painter.new() -> Painter { Painter { line: [], coverage: Coverage.new() } }
+
+// Draws one line of text over the pixels in a cell.
+pub fn Painter.draw(
+  edit self,
+  edit pixels: [u8],
+  target: Target,
+  cell: Cell,
+  text: Str,
+  font: Font,
+  ink: Ink,
+) fails TooFewPixels {
+  needed = targets.bytes_needed(target)
+  if pixels.size < needed { fail TooFewPixels { needed, found: pixels.size } }
+  visible = cells.extent(cell).intersection(targets.bounds(target))
+  if visible.is_empty() { return }
+
+  _ = fonts.lay_out(font, text, 3 * cell.width - cell.indent, edit @line)
+  origin = Origin { stripe: 3 * cell.left + cell.indent, baseline: cell.top + cell.baseline }
+  @coverage.gather(font, @line, origin, visible)
+  area = @coverage.area
+  if area.is_empty() { return }
+
+  for y in area.top..area.bottom {
+    start = y * target.stride
+    edit row = pixels[start + 4 * area.left..start + 4 * area.right]
+    blend.blend_row(edit row, @coverage.row(y), ink, target)
+  }
+}

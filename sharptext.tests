@@ -1,0 +1,69 @@
+const black = Color { red: 0, green: 0, blue: 0 }
+
+// Every glyph is a solid bar, one pixel tall, whose width and advance are in stripes.
+fn bars(width: Int, advance: Int) -> Font {
+  bar = Mask { coverage: List.filled(width, u8(255)), width, height: 1, left: 0, top: 1 }
+  Font.new(Scale { across: 3, down: 1, units: 3 }, bar, advance, :crisp)
+}
+
+fn one_row(width: Int) -> Target {
+  Target { width, height: 1, stride: 4 * width, format: :rgba, stripes: :rgb }
+}
+
+fn cell_at(left: Int, width: Int, indent: Int = 0) -> Cell {
+  Cell { left, top: 0, width, height: 1, baseline: 1, indent }
+}
+
+// Draws in black with a gamma of 1, so that on white a level is 255 less its coverage.
+fn drawn(target: Target, cell: Cell, text: Str, font: Font, paper: u8 = 255) -> List<[u8; 4]> {
+  var pixels = List.filled(target.stride, paper), painter = Painter.new()
+  painter.draw(edit pixels, target, cell, text, font, Ink.new(black, :gamma(1.0)))
+  pixels.chunks(4).map(pixel => [pixel[0], pixel[1], pixel[2], pixel[3]])
+}
+
+test "a stem darkens the stripes that it stands on" {
+  expect drawn(one_row(3), cell_at(0, 3, 3), "l", bars(3, 3))
+    == [[255, 255, 170, 255], [85, 0, 85, 255], [170, 255, 255, 255]]
+}
+
+test "the stripe order and the byte order each swap red and blue" {
+  (format, stripes, first) = each(
+    (Format.rgba, StripeOrder.bgr, [u8(170), 255, 255, 255]),
+    (Format.bgra, StripeOrder.rgb, [u8(170), 255, 255, 255]),
+    (Format.bgra, StripeOrder.bgr, [u8(255), 255, 170, 255]),
+  )
+
+  expect drawn(Target { ..one_row(3), format, stripes }, cell_at(0, 3, 3), "l", bars(3, 3))[0]
+    == first
+}
+
+test "a fringe stops at the edges of its column" {
+  expect drawn(one_row(3), cell_at(1, 1), "l", bars(3, 3))
+    == [[255, 255, 255, 255], [85, 0, 85, 255], [255, 255, 255, 255]]
+}
+
+test "too few pixels are refused, and the last row needs no padding" {
+  target = Target { ..one_row(2), height: 2, stride: 12 }
+  var pixels = List.filled(20, u8(255)), painter = Painter.new()
+  cell = cell_at(0, 2)
+  expect painter.draw(
+    edit pixels[..19],
+    target,
+    cell,
+    "l",
+    bars(3, 3),
+    Ink.new(black),
+  ) fails TooFewPixels { needed: 20, found: 19 }
+  expect pixels.all(level => level == 255)
+  expect painter.draw(edit pixels, target, cell, "l", bars(3, 3), Ink.new(black)) succeeds
+}
+
+test "cells at the ends of the ranges are drawn like any other" {
+  most = (1 << 31) - 1
+  left = each(-most - 1, 0, most)
+  top = each(-most - 1, 0, most)
+  indent = each(-most - 1, 0, most)
+  cell = Cell { left, top, width: most, height: most, baseline: 1, indent }
+  is_blank = drawn(one_row(3), cell, "ll", bars(3, (1 << 32) - 1)) == List.filled(3, [u8(255); 4])
+  expect is_blank == (left != 0 or top != 0 or indent != 0)
+}

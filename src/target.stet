@@ -1,0 +1,47 @@
+// How the caller's pixels are laid out, and what screen they're for.
+import ./area { Area }
+
+// A position and a size, in pixels unless a field says otherwise.
+pub type Coordinate = Int where -(1 << 31) <= it < 1 << 31
+pub type Length = Int where 0 <= it < 1 << 31
+
+// The order of a pixel's four bytes in memory.
+pub type Format = rgba | bgra
+
+// The order of a pixel's stripes on the screen, from left to right.
+pub type StripeOrder = rgb | bgr
+
+// `stride` is the number of bytes from the start of one row to the start of the next.
+pub data Target {
+  width: Length,
+  height: Length,
+  stride: Length,
+  format: Format,
+  stripes: StripeOrder,
+} where stride >= 4 * width
+
+pub fn bounds(target: Target) -> Area {
+  Area { left: 0, top: 0, right: target.width, bottom: target.height }
+}
+
+// The last row needn't have its padding, so a target can be a corner of a larger picture.
+pub fn bytes_needed(target: Target) -> Int {
+  if target.height == 0 { 0 } else { (target.height - 1) * target.stride + 4 * target.width }
+}
+
+// One of the four bytes of a pixel, or of its coverage.
+pub type Byte = Int where 0 <= it < 4
+
+// Which byte of a pixel holds red, green and blue.
+pub table color_bytes(format: Format) -> [Byte; 3] {
+  :rgba => [0, 1, 2]
+  :bgra => [2, 1, 0]
+}
+
+// Which byte of a pixel's coverage is used for red, green and blue.
+pub fn coverage_bytes(target: Target) -> [Byte; 3] {
+  match target.stripes {
+    :rgb => [0, 1, 2]
+    :bgr => [2, 1, 0]
+  }
+}
