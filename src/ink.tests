@@ -1,4 +1,4 @@
-import ./model { plain_mix }
+import ../tests/model { plain_mix }
 
 test "half-covered white gives half the light" {
   black = Color { red: 0, green: 0, blue: 0 }

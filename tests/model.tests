@@ -1,0 +1,120 @@
+// A slow, plain version of the package, which calls none of its code.
+import ../sharptext { Cell, Color, Curve, Filter, Scale, Target }
+
+pub data Shape {
+  char: Char,
+  samples: List<u8>,
+  width: Int,
+  height: Int,
+  left: Int,
+  top: Int,
+  advance: Int,
+}
+
+// Everything that one call is given. The first shape is the one for missing characters.
+pub data Scene {
+  scale: Scale,
+  filter: Filter,
+  shapes: List<Shape>,
+  color: Color,
+  curve: Curve,
+  target: Target,
+  pixels: List<u8>,
+  cell: Cell,
+  text: Text,
+}
+
+// A shape whose pen is on a stripe of the target.
+data Letter { shape: read Shape, stripe: Int }
+
+pub fn plain_draw(scene: Scene) -> List<u8> {
+  cell = scene.cell
+  var letters = List<Letter>(), pen = 0
+  for char in scene.text.chars {
+    shape = scene.shapes[scene.shapes.find_last_where(known => known.char == char) else 0]
+    letters.push(Letter {
+      shape,
+      stripe: 3 * cell.left + cell.indent + rounded(3 * pen, scene.scale.units),
+    })
+
+    pen += shape.advance
+  }
+
+  var pixels = copy scene.pixels
+  for y in 0..scene.target.height {
+    for x in 0..scene.target.width {
+      if cell.left <= x < cell.left + cell.width and cell.top <= y < cell.top + cell.height {
+        at = y * scene.target.stride + 4 * x
+        draw_pixel(scene, letters, x, y - cell.top - cell.baseline, edit pixels[at..at + 4])
+      }
+    }
+  }
+
+  pixels
+}
+
+fn draw_pixel(scene: Scene, letters: [Letter], x: Int, row: Int, edit pixel: [u8]) {
+  taps = match scene.filter {
+    :crisp => [0, 1, 1, 1, 0]
+    :balanced => [1, 9, 10, 9, 1]
+    :soft => [1, 2, 3, 2, 1]
+  }
+
+  for channel, over in [scene.color.red, scene.color.green, scene.color.blue] {
+    stripe = 3 * x + if scene.target.stripes is :rgb { channel } else { 2 - channel }
+    edit level = pixel[if scene.target.format is :rgba { channel } else { 2 - channel }]
+    level =
+      u8(plain_mix(scene.curve, level, over, covered(scene.scale, letters, stripe, row, taps)))
+  }
+}
+
+// Returns a stripe's coverage, from a weighted mean of the five stripes around it.
+fn covered(scale: Scale, letters: [Letter], stripe: Int, row: Int, taps: [Int]) -> Int {
+  total = letters.sum(letter => {
+    var weighted = 0
+    for k, tap in taps {
+      weighted += tap * ink_on(scale, letter.shape, stripe + k - 2 - letter.stripe, row)
+    }
+
+    rounded(weighted, taps.sum() * scale.across * scale.down)
+  })
+
+  min(total, 255)
+}
+
+// Adds up each sample times the area that it shares with a stripe.
+fn ink_on(scale: Scale, shape: Shape, stripe: Int, row: Int) -> Int {
+  var total = 0
+  for y in 0..shape.height {
+    if not row * scale.down <= y - shape.top < (row + 1) * scale.down { continue }
+    for x in 0..shape.width {
+      start = max(3 * (shape.left + x), stripe * scale.across)
+      end = min(3 * (shape.left + x + 1), (stripe + 1) * scale.across)
+      total += shape.samples[y * shape.width + x] * max(end - start, 0)
+    }
+  }
+
+  total
+}
+
+fn rounded(top: Int, bottom: Int) -> Int { top / bottom + Int(2 * (top % bottom) >= bottom) }
+
+fn to_light(curve: Curve, level: Int) -> F64 {
+  value = F64(level) / 255.0
+  if curve is :gamma(gamma) { return value.pow(gamma) }
+  if value <= 0.04045 { value / 12.92 } else { ((value + 0.055) / 1.055).pow(2.4) }
+}
+
+fn to_level(curve: Curve, light: F64) -> Int {
+  value = match curve {
+    :gamma(gamma) => light.pow(1.0 / gamma)
+    :srgb => if light <= 0.0031308 { light * 12.92 } else { 1.055 * light.pow(1.0 / 2.4) - 0.055 }
+  }
+
+  (255.0 * value).round().to_int() else panic("a level is a number")
+}
+
+pub fn plain_mix(curve: Curve, under: Int, over: Int, coverage: Int) -> Int {
+  total = to_light(curve, under) * F64(255 - coverage) + to_light(curve, over) * F64(coverage)
+  to_level(curve, total / 255.0)
+}

@@ -1,0 +1,159 @@
+// Draws random scenes, and checks the package's rules on each.
+import random { Rng }
+import ../sharptext {
+  Cell, Color, Curve, Filter, Font, Format, Ink, Mask, Painter, Scale, StripeOrder, Target,
+}
+import ./model { Scene, Shape, plain_draw }
+
+fn between(edit rng: Rng, low: Int, high: Int) -> Int { low + rng.below(high - low + 1) }
+
+fn pick<T: Copy>(edit rng: Rng, choices: [T]) -> T { choices[rng.below(choices.size)] }
+
+// Blank and solid are much more common than they would be by chance.
+fn any_byte(edit rng: Rng) -> u8 { u8(between(edit rng, -100, 355).clamp(0, 255)) }
+
+fn any_bytes(edit rng: Rng, size: Int) -> List<u8> { List.filled_by(size, _ => any_byte(edit rng)) }
+
+fn any_shape(edit rng: Rng, char: Char, scale: Scale) -> Shape {
+  width = rng.below(pick(edit rng, [4, 4, 20]) * scale.across)
+  height = rng.below(8 * scale.down)
+  Shape {
+    char,
+    samples: any_bytes(edit rng, width * height),
+    width,
+    height,
+    left: between(edit rng, -pick(edit rng, [1, 1, 12]) * scale.across, 2 * scale.across),
+    top: between(edit rng, -1, 5 * scale.down),
+    advance: rng.below(8 * scale.units),
+  }
+}
+
+// The cell often hangs off the target, and the text often hangs out of the cell.
+fn any_scene(seed: u64) -> Scene {
+  var rng = random.new(seed)
+  scale = Scale {
+    across: between(edit rng, 1, 8),
+    down: between(edit rng, 1, 3),
+    units: pick(edit rng, [1, 6, 7, 64, 2048]),
+  }
+
+  width = rng.below(44)
+  target = Target {
+    width,
+    height: between(edit rng, 2, 7),
+    stride: 4 * width + rng.below(6),
+    format: pick(edit rng, Format.all),
+    stripes: pick(edit rng, StripeOrder.all),
+  }
+
+  cell = Cell {
+    left: between(edit rng, -6, 8),
+    top: between(edit rng, -2, 1),
+    width: rng.below(44),
+    height: between(edit rng, 2, 7),
+    baseline: between(edit rng, 1, 4),
+    indent: pick(edit rng, [0, rng.below(20), -rng.below(40)]),
+  }
+
+  var text = ""
+  for _ in 0..rng.below(14) { text.push_char(pick(edit rng, ['a', 'é', 'Ж', 'z'])) }
+  Scene {
+    scale,
+    filter: pick(edit rng, Filter.all),
+    shapes: ['?', 'a', 'é', 'Ж'].map(char => any_shape(edit rng, char, scale)),
+    color: Color { red: any_byte(edit rng), green: any_byte(edit rng), blue: any_byte(edit rng) },
+    curve: pick(edit rng, [Curve.srgb, Curve.gamma(1.0), Curve.gamma(1.8)]),
+    target,
+    pixels: any_bytes(edit rng, target.stride * target.height),
+    cell,
+    text,
+  }
+}
+
+fn mask_of(shape: Shape) -> Mask {
+  Mask {
+    coverage: shape.samples,
+    width: shape.width,
+    height: shape.height,
+    left: shape.left,
+    top: shape.top,
+  }
+}
+
+fn draw(scene: Scene, edit painter: Painter) -> List<u8> {
+  missing = scene.shapes[0]
+  var font = Font.new(scene.scale, mask_of(missing), missing.advance, scene.filter)
+  for shape in scene.shapes[1..] { font.add(shape.char, mask_of(shape), shape.advance) }
+  var pixels = copy scene.pixels
+  painter.draw(
+    edit pixels,
+    scene.target,
+    scene.cell,
+    scene.text,
+    font,
+    Ink.new(scene.color, scene.curve),
+  )
+  pixels
+}
+
+fn drawn(scene: Scene) -> List<u8> {
+  var painter = Painter.new()
+  draw(scene, edit painter)
+}
+
+fn pixel(pixels: [u8], target: Target, x: Int, y: Int) -> [u8] {
+  pixels[y * target.stride + 4 * x..][..4]
+}
+
+// The same scene on paper of one shade.
+fn on_paper(scene: Scene, level: u8) -> Scene {
+  Scene { ..scene, pixels: List.filled(scene.pixels.size, level) }
+}
+
+test "one painter draws scene after scene as the plain version does" (seeds: [u64; 4]) {
+  var painter = Painter.new()
+  for seed in seeds {
+    scene = any_scene(seed)
+    expect draw(scene, edit painter) == plain_draw(scene)
+  }
+}
+
+test "most scenes have something to see" {
+  scenes = List.filled_by(40, seed => any_scene(u64(seed)))
+  expect scenes.count(scene => drawn(scene) != scene.pixels) >= 20
+}
+
+test "nothing outside the cell changes, and nor does a row's padding" (seed: u64) {
+  scene = any_scene(seed)
+  cell = scene.cell
+  for at, level in drawn(scene) {
+    (x, y) = (at % scene.target.stride / 4, at / scene.target.stride)
+    is_inside = cell.left <= x < min(cell.left + cell.width, scene.target.width)
+      and cell.top <= y < cell.top + cell.height
+    expect is_inside or level == scene.pixels[at]
+  }
+}
+
+test "text that's moved by three stripes is the same picture, one pixel over" (seed: u64) {
+  scene = on_paper(any_scene(seed), 128)
+
+  // The cell's edges are far out of sight.
+  cell = Cell { ..scene.cell, left: -100, width: 400, indent: 300 + scene.cell.indent }
+  before = drawn(Scene { ..scene, cell })
+  after = drawn(Scene { ..scene, cell: Cell { ..cell, indent: cell.indent + 3 } })
+  expect_moved(before, after, scene.target)
+}
+
+test "a cell that's moved by a pixel takes its picture along" (seed: u64) {
+  scene = on_paper(any_scene(seed), 128)
+  after = drawn(Scene { ..scene, cell: Cell { ..scene.cell, left: scene.cell.left + 1 } })
+  expect_moved(drawn(scene), after, scene.target)
+}
+
+fn expect_moved(before: [u8], after: [u8], target: Target) {
+  for y in 0..target.height {
+    for x in 1..target.width {
+      expect pixel(after, target, x, y) == pixel(before, target, x - 1, y)
+    }
+  }
+}
