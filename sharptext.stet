@@ -31,6 +31,7 @@ pub type Gamma = inks.Gamma
 pub type Target = targets.Target
 pub type Format = targets.Format
 pub type StripeOrder = targets.StripeOrder
+pub type Alpha = targets.Alpha
 pub type Coordinate = targets.Coordinate
 pub type Length = targets.Length
 pub type Cell = cells.Cell

@@ -7,7 +7,7 @@ fn bars(width: Int, advance: Int) -> Font {
 }
 
 fn one_row(width: Int) -> Target {
-  Target { width, height: 1, stride: 4 * width, format: :rgba, stripes: :rgb }
+  Target { width, height: 1, stride: 4 * width, format: :rgba, stripes: :rgb, alpha: :opaque }
 }
 
 fn cell_at(left: Int, width: Int, indent: Int = 0) -> Cell {
@@ -40,6 +40,30 @@ test "the stripe order and the byte order each swap red and blue" {
 test "a fringe stops at the edges of its column" {
   expect drawn(one_row(3), cell_at(1, 1), "l", bars(3, 3))
     == [[255, 255, 255, 255], [85, 0, 85, 255], [255, 255, 255, 255]]
+}
+
+test "an unknown stripe order gets gray, with no fringes" {
+  expect drawn(Target { ..one_row(3), stripes: :unknown }, cell_at(0, 3, 4), "l", bars(3, 3))
+    == [[255, 255, 255, 255], [85, 85, 85, 255], [170, 170, 170, 255]]
+}
+
+test "on a clear target, the coverage becomes the alpha" {
+  (alpha, expected) = each(
+    (Alpha.straight, [u8(0), 0, 0, 0, 255, 120, 0, 170, 255, 120, 0, 85]),
+    (Alpha.premultiplied, [u8(0), 0, 0, 0, 170, 80, 0, 170, 85, 40, 0, 85]),
+  )
+
+  var pixels = [u8(0); 12], painter = Painter.new()
+  orange = Ink.new(Color { red: 255, green: 120, blue: 0 })
+  painter.draw(
+    edit pixels,
+    Target { ..one_row(3), alpha },
+    cell_at(0, 3, 4),
+    "l",
+    bars(3, 3),
+    orange,
+  )
+  expect pixels == expected
 }
 
 test "too few pixels are refused, and the last row needs no padding" {

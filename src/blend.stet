@@ -9,6 +9,21 @@ pub fn blend_row(edit pixels: [u8], coverage: [u8], ink: Ink, target: Target) {
 
   colors = color_bytes(target.format)
   covers = coverage_bytes(target)
+  if target.alpha is not :opaque {
+    for at in 0..pixels.size by pixel_bytes {
+      edit pixel = pixels[at..at + pixel_bytes]
+      blend_transparent(
+        edit pixel,
+        coverage[at + covers[0]],
+        ink,
+        colors,
+        target.alpha is :premultiplied,
+      )
+    }
+
+    return
+  }
+
   whole = pixels.size / block_bytes * block_bytes
   blend_blocks(edit pixels[..whole], coverage[..whole], ink.mixes, colors, covers)
   for at in whole..pixels.size by pixel_bytes {
@@ -17,6 +32,47 @@ pub fn blend_row(edit pixels: [u8], coverage: [u8], ink: Ink, target: Target) {
       level = mix(ink, channel, level, coverage[at + covers[channel]])
     }
   }
+}
+
+const alpha_byte = 3
+
+// The ink adds to the pixel's alpha, and has a say in its color in proportion to its share of that
+// alpha. So a clear pixel takes the ink's own color, and a solid one is blended as if opaque.
+inline fn blend_transparent(
+  edit pixel: [u8],
+  coverage: u8,
+  ink: Ink,
+  colors: [Byte; 3],
+  is_premultiplied: Bool,
+) {
+  if coverage == 0 { return }
+
+  before = pixel[alpha_byte]
+  after = coverage + scaled(255 - coverage, before)
+  share = unscaled(coverage, after)
+  for channel in 0..3 {
+    edit level = pixel[colors[channel]]
+    level = if is_premultiplied {
+      scaled(mix(ink, channel, unscaled(level, before), share), after)
+    } else {
+      mix(ink, channel, level, share)
+    }
+  }
+
+  pixel[alpha_byte] = after
+}
+
+// Multiplies a level by an alpha, where 255 stands for 1.
+inline fn scaled(level: u8, alpha: u8) -> u8 {
+  claim result <= level and result <= alpha
+
+  u8((u32(level) * alpha + 127) / 255)
+}
+
+// Divides a level by an alpha. A premultiplied level shouldn't be over its alpha, but the pixels
+// are the caller's, so one that is counts as full.
+inline fn unscaled(level: u8, alpha: u8) -> u8 {
+  if level >= alpha { 255 } else { u8((255 * u32(level) + alpha / 2) / alpha) }
 }
 
 // Does what `mix` does for a block of pixels at a time, and leaves their fourth bytes alone.

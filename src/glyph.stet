@@ -7,6 +7,7 @@ import ./mask { Stripes }
 // A pixel's coverage is four bytes. They're for its left, middle and right stripes, and then for
 // the whole unfiltered pixel, which is what gray smoothing uses.
 pub const pixel_bytes = 4
+pub const gray_byte = 3
 
 // A block is as many pixels of one row as fit in a vector.
 pub const block_pixels = 8

@@ -1,5 +1,6 @@
 // How the caller's pixels are laid out, and what screen they're for.
 import ./area { Area }
+import ./glyph { gray_byte }
 
 // A position and a size, in pixels unless a field says otherwise.
 pub type Coordinate = Int where -(1 << 31) <= it < 1 << 31
@@ -8,8 +9,13 @@ pub type Length = Int where 0 <= it < 1 << 31
 // The order of a pixel's four bytes in memory.
 pub type Format = rgba | bgra
 
-// The order of a pixel's stripes on the screen, from left to right.
-pub type StripeOrder = rgb | bgr
+// The order of a pixel's stripes on the screen, from left to right. Use `unknown` for any other
+// screen too, such as one that's rotated, or if the picture will be scaled.
+pub type StripeOrder = rgb | bgr | unknown
+
+// What a pixel's fourth byte means. An opaque target's is ignored and left alone. The others are
+// transparent, with colors that have or haven't been multiplied by that byte.
+pub type Alpha = opaque | premultiplied | straight
 
 // `stride` is the number of bytes from the start of one row to the start of the next.
 pub data Target {
@@ -18,6 +24,7 @@ pub data Target {
   stride: Length,
   format: Format,
   stripes: StripeOrder,
+  alpha: Alpha,
 } where stride >= 4 * width
 
 pub fn bounds(target: Target) -> Area {
@@ -40,7 +47,12 @@ pub table color_bytes(format: Format) -> [Byte; 3] {
 
 // Which byte of a pixel's coverage is used for red, green and blue.
 pub fn coverage_bytes(target: Target) -> [Byte; 3] {
+  // One alpha can't say how much of each stripe is covered, so a transparent target gets gray too.
+  claim (result == [gray_byte; 3]) == (target.alpha is not :opaque or target.stripes is :unknown)
+
+  if target.alpha is not :opaque { return [gray_byte; 3] }
   match target.stripes {
+    :unknown => [gray_byte; 3]
     :rgb => [0, 1, 2]
     :bgr => [2, 1, 0]
   }

@@ -60,12 +60,40 @@ fn draw_pixel(scene: Scene, letters: [Letter], x: Int, row: Int, edit pixel: [u8
     :soft => [1, 2, 3, 2, 1]
   }
 
+  gray = covered(scene.scale, letters, 3 * x + 1, row, [0, 1, 1, 1, 0])
+  if scene.target.alpha is not :opaque { return draw_transparent(scene, gray, edit pixel) }
+
   for channel, over in [scene.color.red, scene.color.green, scene.color.blue] {
-    stripe = 3 * x + if scene.target.stripes is :rgb { channel } else { 2 - channel }
     edit level = pixel[if scene.target.format is :rgba { channel } else { 2 - channel }]
-    level =
-      u8(plain_mix(scene.curve, level, over, covered(scene.scale, letters, stripe, row, taps)))
+    coverage = match scene.target.stripes {
+      :rgb => covered(scene.scale, letters, 3 * x + channel, row, taps)
+      :bgr => covered(scene.scale, letters, 3 * x + 2 - channel, row, taps)
+      :unknown => gray
+    }
+
+    level = u8(plain_mix(scene.curve, level, over, coverage))
   }
+}
+
+// Porter and Duff's "over", with each step rounded to a byte.
+fn draw_transparent(scene: Scene, coverage: Int, edit pixel: [u8]) {
+  if coverage == 0 { return }
+  before = Int(pixel[3])
+  after = rounded(255 * coverage + before * (255 - coverage), 255)
+  is_premultiplied = scene.target.alpha is :premultiplied
+  for channel, over in [scene.color.red, scene.color.green, scene.color.blue] {
+    edit level = pixel[if scene.target.format is :rgba { channel } else { 2 - channel }]
+    under = if is_premultiplied and before > 0 {
+      min(rounded(255 * Int(level), before), 255)
+    } else {
+      Int(level)
+    }
+
+    mixed = plain_mix(scene.curve, under, over, rounded(255 * coverage, after))
+    level = u8(if is_premultiplied { rounded(mixed * after, 255) } else { mixed })
+  }
+
+  pixel[3] = u8(after)
 }
 
 // Returns a stripe's coverage, from a weighted mean of the five stripes around it.

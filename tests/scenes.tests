@@ -1,7 +1,7 @@
 // Draws random scenes, and checks the package's rules on each.
 import random { Rng }
 import ../sharptext {
-  Cell, Color, Curve, Filter, Font, Format, Ink, Mask, Painter, Scale, StripeOrder, Target,
+  Alpha, Cell, Color, Curve, Filter, Font, Format, Ink, Mask, Painter, Scale, StripeOrder, Target,
 }
 import ./model { Scene, Shape, plain_draw }
 
@@ -44,6 +44,7 @@ fn any_scene(seed: u64) -> Scene {
     stride: 4 * width + rng.below(6),
     format: pick(edit rng, Format.all),
     stripes: pick(edit rng, StripeOrder.all),
+    alpha: pick(edit rng, [Alpha.opaque, Alpha.opaque, Alpha.premultiplied, Alpha.straight]),
   }
 
   cell = Cell {
@@ -154,6 +155,57 @@ fn expect_moved(before: [u8], after: [u8], target: Target) {
   for y in 0..target.height {
     for x in 1..target.width {
       expect pixel(after, target, x, y) == pixel(before, target, x - 1, y)
+    }
+  }
+}
+
+test "gray text on gray has no color, if the target is transparent or its stripes unknown" (
+  seed: u64,
+  paper: u8,
+) {
+  scene = on_paper(any_scene(seed), paper)
+  target = if scene.target.alpha is :opaque {
+    Target { ..scene.target, stripes: :unknown }
+  } else {
+    scene.target
+  }
+
+  pixels = drawn(Scene { ..scene, target, color: Color { red: 30, green: 30, blue: 30 } })
+  for y in 0..target.height {
+    for x in 0..target.width {
+      levels = pixel(pixels, target, x, y)
+      expect levels[0] == levels[1] and levels[1] == levels[2]
+    }
+  }
+}
+
+test "a transparent target's solid pixels get just what gray smoothing gives" (
+  seed: u64,
+  alpha: Alpha,
+) {
+  scene = on_paper(any_scene(seed), 255)
+  gray = Target { ..scene.target, stripes: :unknown, alpha: :opaque }
+  expect drawn(Scene { ..scene, target: Target { ..gray, alpha } })
+    == drawn(Scene { ..scene, target: gray })
+}
+
+test "on a clear target, a premultiplied color is never over its alpha" (seed: u64) {
+  scene = on_paper(any_scene(seed), 0)
+  target = Target { ..scene.target, alpha: :premultiplied }
+
+  // The second drawing lands on the first one's half-covered pixels.
+  first = drawn(Scene { ..scene, target })
+  second = drawn(Scene {
+    ..scene,
+    target,
+    pixels: first,
+    color: Color { red: 255, green: 255, blue: 255 },
+  })
+
+  for y in 0..target.height {
+    for x in 0..target.width {
+      levels = pixel(second, target, x, y)
+      expect levels.all(level => level <= levels[3])
     }
   }
 }
