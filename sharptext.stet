@@ -5,6 +5,7 @@ pub module
 import ./src/blend
 import ./src/cell as cells
 import ./src/coverage { Coverage, Origin }
+import ./src/fade { Strength, fade }
 import ./src/filter
 import ./src/font as fonts
 import ./src/ink as inks
@@ -46,11 +47,13 @@ TooFewPixels is Shown {
 }
 
 // Draws lines of text. It only holds scratch space, so keep one and use it for every line.
-pub type Painter { line: List<fonts.Placed>, coverage: Coverage }
+pub type Painter { line: List<fonts.Placed>, coverage: Coverage, strengths: List<Strength> }
 
-pub fn Painter.new() -> Painter { Painter { line: [], coverage: Coverage.new() } }
+pub fn Painter.new() -> Painter {
+  Painter { line: [], coverage: Coverage.new(), strengths: [] }
+}
 
-// Draws one line of text over the pixels in a cell.
+// Draws one line of text over the pixels in a cell, and fades it toward any edge that it overflows.
 pub fn Painter.draw(
   edit self,
   edit pixels: [u8],
@@ -65,12 +68,13 @@ pub fn Painter.draw(
   visible = cells.extent(cell).intersection(targets.bounds(target))
   if visible.is_empty() { return }
 
-  _ = fonts.lay_out(font, text, 3 * cell.width - cell.indent, edit @line)
+  overflows = fonts.lay_out(font, text, 3 * cell.width - cell.indent, edit @line)
   origin = Origin { stripe: 3 * cell.left + cell.indent, baseline: cell.top + cell.baseline }
   @coverage.gather(font, @line, origin, visible)
   area = @coverage.area
   if area.is_empty() { return }
 
+  fade(edit @coverage, cell, overflows, edit @strengths)
   for y in area.top..area.bottom {
     start = y * target.stride
     edit row = pixels[start + 4 * area.left..start + 4 * area.right]

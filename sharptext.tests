@@ -66,6 +66,31 @@ test "on a clear target, the coverage becomes the alpha" {
   expect pixels == expected
 }
 
+// Returns the green levels of a bar that's `width` stripes long, in a cell of 12 pixels.
+fn faded_bar(width: Int, indent: Int, fade: Int, target_width: Int = 12) -> List<u8> {
+  cell = Cell { ..cell_at(0, 12, indent), fade }
+  drawn(one_row(target_width), cell, "l", bars(width, width)).map(pixel => pixel[1])
+}
+
+test "a line fades if it's one stripe too long, and not if it just fits" {
+  expect faded_bar(36, 0, 4) == [0, 0, 0, 0, 0, 0, 0, 0, 0, 0, 0, 0]
+  expect faded_bar(37, 0, 4) == [0, 0, 0, 0, 0, 0, 0, 0, 64, 127, 191, 255]
+  expect faded_bar(37, 0, 0) == [0, 0, 0, 0, 0, 0, 0, 0, 0, 0, 0, 0]
+}
+
+test "a line that starts before its cell fades on the left" {
+  expect faded_bar(37, -1, 4) == [255, 191, 127, 64, 0, 0, 0, 0, 0, 0, 0, 0]
+  expect faded_bar(38, -1, 4) == [255, 191, 127, 64, 0, 0, 0, 0, 64, 127, 191, 255]
+}
+
+test "a fade takes at most half of its cell" {
+  expect faded_bar(99, 0, 1000) == [0, 0, 0, 0, 0, 0, 43, 86, 127, 170, 213, 255]
+}
+
+test "a fade stays at its cell's edge when the target ends first" {
+  expect faded_bar(99, 0, 4, target_width: 10) == faded_bar(99, 0, 4)[..10]
+}
+
 test "too few pixels are refused, and the last row needs no padding" {
   target = Target { ..one_row(2), height: 2, stride: 12 }
   var pixels = List.filled(20, u8(255)), painter = Painter.new()

@@ -10,6 +10,7 @@ pub data Cell {
   height: Length,
   baseline: Coordinate,    // How many of the cell's rows are above the baseline.
   indent: Coordinate = 0,  // How many stripes from the left edge the line starts.
+  fade: Length = 24,       // How far from an edge a line starts to fade, if it overflows that edge.
 }
 
 pub fn extent(cell: Cell) -> Area {

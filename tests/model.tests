@@ -40,12 +40,20 @@ pub fn plain_draw(scene: Scene) -> List<u8> {
     pen += shape.advance
   }
 
+  end = cell.indent + rounded(3 * pen, scene.scale.units)
   var pixels = copy scene.pixels
   for y in 0..scene.target.height {
     for x in 0..scene.target.width {
       if cell.left <= x < cell.left + cell.width and cell.top <= y < cell.top + cell.height {
         at = y * scene.target.stride + 4 * x
-        draw_pixel(scene, letters, x, y - cell.top - cell.baseline, edit pixels[at..at + 4])
+        draw_pixel(
+          scene,
+          letters,
+          x,
+          y - cell.top - cell.baseline,
+          kept(cell, end, x),
+          edit pixels[at..at + 4],
+        )
       }
     }
   }
@@ -53,7 +61,18 @@ pub fn plain_draw(scene: Scene) -> List<u8> {
   pixels
 }
 
-fn draw_pixel(scene: Scene, letters: [Letter], x: Int, row: Int, edit pixel: [u8]) {
+// Returns how many 256ths of the coverage are kept at x, if the line ends `end` stripes into the
+// cell.
+fn kept(cell: Cell, end: Int, x: Int) -> Int {
+  length = min(cell.fade, cell.width / 2)
+  from_left = x - cell.left
+  from_right = cell.width - 1 - from_left
+  if cell.indent < 0 and from_left < length { return 256 * from_left / length }
+  if end > 3 * cell.width and from_right < length { return 256 * from_right / length }
+  256
+}
+
+fn draw_pixel(scene: Scene, letters: [Letter], x: Int, row: Int, strength: Int, edit pixel: [u8]) {
   taps = match scene.filter {
     :crisp => [0, 1, 1, 1, 0]
     :balanced => [1, 9, 10, 9, 1]
@@ -61,7 +80,9 @@ fn draw_pixel(scene: Scene, letters: [Letter], x: Int, row: Int, edit pixel: [u8
   }
 
   gray = covered(scene.scale, letters, 3 * x + 1, row, [0, 1, 1, 1, 0])
-  if scene.target.alpha is not :opaque { return draw_transparent(scene, gray, edit pixel) }
+  if scene.target.alpha is not :opaque {
+    return draw_transparent(scene, rounded(gray * strength, 256), edit pixel)
+  }
 
   for channel, over in [scene.color.red, scene.color.green, scene.color.blue] {
     edit level = pixel[if scene.target.format is :rgba { channel } else { 2 - channel }]
@@ -71,7 +92,7 @@ fn draw_pixel(scene: Scene, letters: [Letter], x: Int, row: Int, edit pixel: [u8
       :unknown => gray
     }
 
-    level = u8(plain_mix(scene.curve, level, over, coverage))
+    level = u8(plain_mix(scene.curve, level, over, rounded(coverage * strength, 256)))
   }
 }
 

@@ -54,6 +54,7 @@ fn any_scene(seed: u64) -> Scene {
     height: between(edit rng, 2, 7),
     baseline: between(edit rng, 1, 4),
     indent: pick(edit rng, [0, rng.below(20), -rng.below(40)]),
+    fade: rng.below(16),
   }
 
   var text = ""
@@ -81,10 +82,15 @@ fn mask_of(shape: Shape) -> Mask {
   }
 }
 
-fn draw(scene: Scene, edit painter: Painter) -> List<u8> {
+fn font_of(scene: Scene) -> Font {
   missing = scene.shapes[0]
   var font = Font.new(scene.scale, mask_of(missing), missing.advance, scene.filter)
   for shape in scene.shapes[1..] { font.add(shape.char, mask_of(shape), shape.advance) }
+  font
+}
+
+fn draw(scene: Scene, edit painter: Painter) -> List<u8> {
+  font = font_of(scene)
   var pixels = copy scene.pixels
   painter.draw(
     edit pixels,
@@ -206,6 +212,22 @@ test "on a clear target, a premultiplied color is never over its alpha" (seed: u
     for x in 0..target.width {
       levels = pixel(second, target, x, y)
       expect levels.all(level => level <= levels[3])
+    }
+  }
+}
+
+test "a line that fits doesn't fade, and one that doesn't is gone by its cell's last pixel" (
+  seed: u64,
+) {
+  scene = any_scene(seed)
+  cell = Cell { ..scene.cell, indent: scene.cell.indent.abs(), fade: scene.cell.fade + 1 }
+  pixels = drawn(Scene { ..scene, cell })
+  last = cell.left + cell.width - 1
+  if cell.indent + font_of(scene).measure(scene.text) <= 3 * cell.width {
+    expect pixels == drawn(Scene { ..scene, cell: Cell { ..cell, fade: 0 } })
+  } else if cell.width >= 2 and 0 <= last < scene.target.width {
+    for y in 0..scene.target.height {
+      expect pixel(pixels, scene.target, last, y) == pixel(scene.pixels, scene.target, last, y)
     }
   }
 }
