@@ -1,0 +1,29 @@
+const window = Target {
+  width: 320,
+  height: 40,
+  stride: 1280,
+  format: :bgra,
+  stripes: :rgb,
+  alpha: :opaque,
+}
+
+fn frame(scroll: Size) -> List<u8> {
+  var list = Inbox.new(sample_mail(8, 3))
+  var pixels = List.filled(window.stride * window.height, u8(0))
+  list.paint(edit pixels, window, scroll, selected: 1)
+  pixels
+}
+
+test "scrolling moves the picture, even when it cuts through a row's letters" {
+  scroll = each(1, 7, 16, 25)
+  moved = scroll * window.stride
+  expect frame(scroll)[..window.height * window.stride - moved] == frame(0)[moved..]
+}
+
+test "the gap after the subjects is bare paper" {
+  first_row = frame(0)[..row_height * window.stride]
+  gap_left = window.width - 2 * gap - date_width
+  expect first_row.chunks(window.stride).any(row => row[..4 * gap_left].any(level => level < 128))
+  expect first_row.chunks(window.stride)
+    .all(row => row[4 * gap_left..][..4 * gap].all(level => level == 255))
+}
