@@ -82,16 +82,8 @@ pub fn Inbox.new(take messages: List<Message>) -> Inbox {
 // Repaints a whole BGRA target, with the list scrolled down by `scroll` pixels.
 pub fn Inbox.paint(edit self, edit pixels: [u8], target: Target, scroll: Size, selected: Int) {
   for y in 0..target.height {
-    row = (y + scroll) / row_height
-    paper: u32 = if row == selected {
-      0xff1d_4fa8
-    } else if row % 2 == 0 {
-      0xffff_ffff
-    } else {
-      0xfff1_f3f6
-    }
-
-    fill(edit pixels[y * target.stride..][..4 * target.width], paper)
+    color = paper((y + scroll) / row_height, selected, target)
+    fill(edit pixels[y * target.stride..][..4 * target.width], color)
   }
 
   last = min((scroll + target.height).ceil_div(row_height), @messages.size)
@@ -115,6 +107,13 @@ pub fn Inbox.paint(edit self, edit pixels: [u8], target: Target, scroll: Size, s
     @painter.draw(edit pixels, target, subject, message.subject, font, ink)
     @painter.draw(edit pixels, target, date, message.date, @regular, date_ink)
   }
+}
+
+// On a transparent target, only the selected row has a background.
+fn paper(row: Int, selected: Int, target: Target) -> u32 {
+  if row == selected { return 0xff1d_4fa8 }
+  if target.alpha is not :opaque { return 0 }
+  if row % 2 == 0 { 0xffff_ffff } else { 0xfff1_f3f6 }
 }
 
 simd fn fill(edit row: [u8], pixel: u32) {

@@ -1,107 +1,59 @@
-// Blends a row of coverage into a row of pixels.
+// Blends a row of coverage into a row of pixels, a block at a time.
 import cpu/simd
 import ./glyph { block_bytes, block_pixels, pixel_bytes }
-import ./ink { Ink, mix, table_size }
-import ./target { Byte, Target, color_bytes, coverage_bytes }
+import ./ink { Ink, table_size }
+import ./target { Alpha, Byte, Target, color_bytes, coverage_bytes }
+
+const alpha_byte = 3
+
+// One number for each pixel of a block.
+type Lanes = [u32; block_pixels]
 
 pub fn blend_row(edit pixels: [u8], coverage: [u8], ink: Ink, target: Target) {
   require pixels.size == coverage.size
 
-  colors = color_bytes(target.format)
-  covers = coverage_bytes(target)
-  if target.alpha is not :opaque {
-    for at in 0..pixels.size by pixel_bytes {
-      edit pixel = pixels[at..at + pixel_bytes]
-      blend_transparent(
-        edit pixel,
-        coverage[at + covers[0]],
-        ink,
-        colors,
-        target.alpha is :premultiplied,
-      )
-    }
-
-    return
-  }
-
   whole = pixels.size / block_bytes * block_bytes
-  blend_blocks(edit pixels[..whole], coverage[..whole], ink.mixes, colors, covers)
-  for at in whole..pixels.size by pixel_bytes {
-    for channel in 0..3 {
-      edit level = pixels[at + colors[channel]]
-      level = mix(ink, channel, level, coverage[at + covers[channel]])
-    }
-  }
+  blend_blocks(edit pixels[..whole], coverage[..whole], ink.mixes, target)
+
+  // The last few pixels are blended in a copy, since what follows them isn't ours to touch.
+  rest = pixels.size - whole
+  if rest == 0 { return }
+  var last_pixels = [u8(0); block_bytes], last_coverage = [u8(0); block_bytes]
+  last_pixels[..rest].copy_from(pixels[whole..])
+  last_coverage[..rest].copy_from(coverage[whole..])
+  blend_blocks(edit last_pixels, last_coverage, ink.mixes, target)
+  pixels[whole..].copy_from(last_pixels[..rest])
 }
 
-const alpha_byte = 3
-
-// The ink adds to the pixel's alpha, and has a say in its color in proportion to its share of that
-// alpha. So a clear pixel takes the ink's own color, and a solid one is blended as if opaque.
-inline fn blend_transparent(
-  edit pixel: [u8],
-  coverage: u8,
-  ink: Ink,
-  colors: [Byte; 3],
-  is_premultiplied: Bool,
-) {
-  if coverage == 0 { return }
-
-  before = pixel[alpha_byte]
-  after = coverage + scaled(255 - coverage, before)
-  share = unscaled(coverage, after)
-  for channel in 0..3 {
-    edit level = pixel[colors[channel]]
-    level = if is_premultiplied {
-      scaled(mix(ink, channel, unscaled(level, before), share), after)
-    } else {
-      mix(ink, channel, level, share)
-    }
-  }
-
-  pixel[alpha_byte] = after
-}
-
-// Multiplies a level by an alpha, where 255 stands for 1.
-inline fn scaled(level: u8, alpha: u8) -> u8 {
-  claim result <= level and result <= alpha
-
-  u8((u32(level) * alpha + 127) / 255)
-}
-
-// Divides a level by an alpha. A premultiplied level shouldn't be over its alpha, but the pixels
-// are the caller's, so one that is counts as full.
-inline fn unscaled(level: u8, alpha: u8) -> u8 {
-  if level >= alpha { 255 } else { u8((255 * u32(level) + alpha / 2) / alpha) }
-}
-
-// Does what `mix` does for a block of pixels at a time, and leaves their fourth bytes alone.
-simd fn blend_blocks(
-  edit pixels: [u8],
-  coverage: [u8],
-  mixes: [u32],
-  colors: [Byte; 3],
-  covers: [Byte; 3],
-) {
+simd fn blend_blocks(edit pixels: [u8], coverage: [u8], mixes: [u32], target: Target) {
   require pixels.size == coverage.size, mixes.size == table_size
 
   simd.enable_gathers()
+  colors = color_bytes(target.format)
+  covers = coverage_bytes(target)
   var at: Size = 0
   while at + block_bytes <= pixels.size {
+    pixels.prefetch(at + target.stride)  // The target's next row is there, past this slice.
     covered = load(coverage, at)
-    var any_ink: u32 = 0
-    for k in 0..block_pixels { any_ink |= covered[k] }
-
-    if any_ink != 0 {
+    if bits_in_any(covered) != 0 {
       under = load(pixels, at)
-      red = mix_lanes(mixes, 0, under, colors[0], covered, covers[0])
-      green = mix_lanes(mixes, 1, under, colors[1], covered, covers[1])
-      blue = mix_lanes(mixes, 2, under, colors[2], covered, covers[2])
-      for k in 0..block_pixels {
-        pixels.store_le32(
-          at + pixel_bytes * k,
-          (under[k] & 0xff00_0000) | red[k] | green[k] | blue[k],
-        )
+
+      // Most of a transparent target is wholly solid or wholly clear, and needs no division.
+      if target.alpha is :opaque or bits_in_all(under) >> 24 == 255 {
+        store(edit pixels, at, over_opaque(under, covered, mixes, colors, covers))
+      } else {
+        gray = bytes_of(covered, covers[0])
+        var blended = if bits_in_any(under) >> 24 == 0 {
+          over_clear(gray, mixes, colors, target.alpha)
+        } else {
+          over_translucent(under, gray, mixes, colors, target.alpha)
+        }
+
+        for k in 0..block_pixels {
+          blended[k] = if gray[k] == 0 { under[k] } else { blended[k] }
+        }
+
+        store(edit pixels, at, blended)
       }
     }
 
@@ -109,7 +61,125 @@ simd fn blend_blocks(
   }
 }
 
-type Lanes = [u32; block_pixels]
+inline fn over_opaque(
+  under: Lanes,
+  covered: Lanes,
+  mixes: [u32],
+  colors: [Byte; 3],
+  covers: [Byte; 3],
+) -> Lanes {
+  var blended = [u32(0); block_pixels]
+  put_bytes(edit blended, alpha_byte, bytes_of(under, alpha_byte))
+  for channel in 0..3 {
+    levels =
+      mixed(mixes, channel, bytes_of(under, colors[channel]), bytes_of(covered, covers[channel]))
+    put_bytes(edit blended, colors[channel], levels)
+  }
+
+  blended
+}
+
+inline fn over_clear(gray: Lanes, mixes: [u32], colors: [Byte; 3], alpha: Alpha) -> Lanes {
+  ink_color = [mixes[255]; block_pixels]  // That's the entry for black that's fully covered.
+  var blended = [u32(0); block_pixels]
+  put_bytes(edit blended, alpha_byte, gray)
+  for channel in 0..3 {
+    var levels = bytes_of(ink_color, channel)
+    if alpha is :premultiplied { levels = scaled(levels, gray) }
+    put_bytes(edit blended, colors[channel], levels)
+  }
+
+  blended
+}
+
+// The ink adds to a pixel's alpha, and has a say in its color in proportion to its share of that
+// alpha. So a clear pixel takes the ink's own color, and a solid one is blended as if opaque.
+inline fn over_translucent(
+  under: Lanes,
+  gray: Lanes,
+  mixes: [u32],
+  colors: [Byte; 3],
+  alpha: Alpha,
+) -> Lanes {
+  before = bytes_of(under, alpha_byte)
+  var uncovered = [u32(0); block_pixels]
+  for k in 0..block_pixels { uncovered[k] = 255 - gray[k] }
+  var after = scaled(uncovered, before)
+  for k in 0..block_pixels { after[k] += gray[k] }
+  share = unscaled(gray, after)
+
+  var blended = [u32(0); block_pixels]
+  put_bytes(edit blended, alpha_byte, after)
+  for channel in 0..3 {
+    var levels = bytes_of(under, colors[channel])
+    if alpha is :premultiplied { levels = unscaled(levels, before) }
+    levels = mixed(mixes, channel, levels, share)
+    if alpha is :premultiplied { levels = scaled(levels, after) }
+    put_bytes(edit blended, colors[channel], levels)
+  }
+
+  for k in 0..block_pixels {
+    blended[k] = if gray[k] == 0 { under[k] } else { blended[k] }
+  }
+
+  blended
+}
+
+// Looks up what each level of one channel becomes under that much ink.
+inline fn mixed(mixes: [u32], channel: Byte, levels: Lanes, coverage: Lanes) -> Lanes {
+  // The lookup has a loop to itself, and a mask that changes nothing, or it isn't one gather.
+  var lanes = [u32(0); block_pixels]
+  for k in 0..block_pixels { lanes[k] = (levels[k] <<% 8) | coverage[k] }
+  for k in 0..block_pixels { lanes[k] = mixes[Int(lanes[k] & 0xffff)] }
+  bytes_of(lanes, channel)
+}
+
+// Multiplies each level by an alpha, where 255 stands for 1, and rounds to the nearest.
+inline fn scaled(levels: Lanes, alphas: Lanes) -> Lanes {
+  var lanes = [u32(0); block_pixels]
+  for k in 0..block_pixels {
+    product = levels[k] * alphas[k] + 128
+    lanes[k] = (product + (product >> 8)) >> 8
+  }
+
+  lanes
+}
+
+// Divides each level by an alpha, and rounds to the nearest. Only floats have a vector division,
+// and it's exact for numbers this small. A premultiplied level shouldn't be over its alpha, but the
+// pixels are the caller's, so one that is counts as full. 0 over 0 is 0.
+inline fn unscaled(levels: Lanes, alphas: Lanes) -> Lanes {
+  var lanes = [u32(0); block_pixels]
+  for k in 0..block_pixels {
+    quotient = F32(i32(255 * levels[k] + (alphas[k] >> 1))) / F32(i32(alphas[k]))
+    lanes[k] = u32(quotient.to_int_clamped(0, 255))
+  }
+
+  lanes
+}
+
+inline fn bytes_of(lanes: Lanes, byte: Byte) -> Lanes {
+  var bytes = [u32(0); block_pixels]
+  for k in 0..block_pixels { bytes[k] = (lanes[k] >> (8 * byte)) & 0xff }
+  bytes
+}
+
+// That byte of each lane has to be 0 beforehand.
+inline fn put_bytes(edit lanes: Lanes, byte: Byte, bytes: Lanes) {
+  for k in 0..block_pixels { lanes[k] |= bytes[k] <<% (8 * byte) }
+}
+
+inline fn bits_in_any(lanes: Lanes) -> u32 {
+  var bits: u32 = 0
+  for k in 0..block_pixels { bits |= lanes[k] }
+  bits
+}
+
+inline fn bits_in_all(lanes: Lanes) -> u32 {
+  var bits: u32 = 0xffff_ffff
+  for k in 0..block_pixels { bits &= lanes[k] }
+  bits
+}
 
 inline fn load(bytes: [u8], at: Size) -> Lanes {
   var lanes = [u32(0); block_pixels]
@@ -117,24 +187,6 @@ inline fn load(bytes: [u8], at: Size) -> Lanes {
   lanes
 }
 
-// Returns one channel of each blended pixel, in that channel's byte.
-inline fn mix_lanes(
-  mixes: [u32],
-  channel: Byte,
-  under: Lanes,
-  color: Byte,
-  covered: Lanes,
-  cover: Byte,
-) -> Lanes {
-  // The lookup has a loop to itself, or it isn't compiled to a gather.
-  var lanes = [u32(0); block_pixels]
-  for k in 0..block_pixels {
-    lanes[k] = (byte_of(under[k], color) << 8) | byte_of(covered[k], cover)
-  }
-
-  for k in 0..block_pixels { lanes[k] = mixes[Int(lanes[k] & 0xffff)] }
-  for k in 0..block_pixels { lanes[k] = byte_of(lanes[k], channel) <<% (8 * color) }
-  lanes
+inline fn store(edit bytes: [u8], at: Size, lanes: Lanes) {
+  for k in 0..block_pixels { bytes.store_le32(at + pixel_bytes * k, lanes[k]) }
 }
-
-inline fn byte_of(lane: u32, byte: Byte) -> u32 { (lane >> (8 * byte)) & 0xff }

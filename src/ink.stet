@@ -47,10 +47,3 @@ fn light(curve: Curve, value: F64) -> F64 {
     :gamma(gamma) => value.pow(gamma)
   }
 }
-
-// Returns what the level `under` becomes, where channel 0 is red, 1 is green and 2 is blue.
-pub fn mix(ink: Ink, channel: Int, under: u8, coverage: u8) -> u8 {
-  require 0 <= channel < 3
-
-  u8.wrap(ink.mixes[256 * Int(under) + coverage] >> (8 * channel))
-}

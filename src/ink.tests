@@ -1,5 +1,10 @@
 import ../tests/model { plain_mix }
 
+// Returns what the level `under` becomes, where channel 0 is red, 1 is green and 2 is blue.
+fn mix(ink: Ink, channel: Int, under: u8, coverage: u8) -> u8 {
+  u8.wrap(ink.mixes[256 * Int(under) + coverage] >> (8 * channel))
+}
+
 test "half-covered white gives half the light" {
   black = Color { red: 0, green: 0, blue: 0 }
   expect mix(Ink.new(black), 0, 255, 128) == 187

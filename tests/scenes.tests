@@ -28,6 +28,19 @@ fn any_shape(edit rng: Rng, char: Char, scale: Scale) -> Shape {
   }
 }
 
+// Some rows are solid or clear nearly all the way across, since such runs are blended differently.
+fn any_pixels(edit rng: Rng, target: Target) -> List<u8> {
+  var pixels = any_bytes(edit rng, target.stride * target.height)
+  for y in 0..target.height {
+    alpha = any_byte(edit rng)
+    for x in 0..target.width {
+      if y % 3 > 0 and rng.below(20) > 0 { pixels[y * target.stride + 4 * x + 3] = alpha }
+    }
+  }
+
+  pixels
+}
+
 // The cell often hangs off the target, and the text often hangs out of the cell.
 fn any_scene(seed: u64) -> Scene {
   var rng = random.new(seed)
@@ -66,7 +79,7 @@ fn any_scene(seed: u64) -> Scene {
     color: Color { red: any_byte(edit rng), green: any_byte(edit rng), blue: any_byte(edit rng) },
     curve: pick(edit rng, [Curve.srgb, Curve.gamma(1.0), Curve.gamma(1.8)]),
     target,
-    pixels: any_bytes(edit rng, target.stride * target.height),
+    pixels: any_pixels(edit rng, target),
     cell,
     text,
   }
