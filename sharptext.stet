@@ -63,6 +63,16 @@ pub fn Painter.draw(
   font: Font,
   ink: Ink,
 ) fails TooFewPixels {
+  // Nothing outside the cell changes, and nor does a row's padding.
+  claim every at in 0..pixels.size {
+    pixels[at] == (old pixels)[at] or is_in_cell(target, cell, at)
+  }
+
+  // It only refuses pixels that end before the target's last one does, and then it changes nothing.
+  claim fails
+    == (target.height > 0 and pixels.size < (target.height - 1) * target.stride + 4 * target.width)
+  claim if fails { pixels == old pixels }
+
   needed = targets.bytes_needed(target)
   if pixels.size < needed { fail TooFewPixels { needed, found: pixels.size } }
   visible = cells.extent(cell).intersection(targets.bounds(target))
@@ -76,8 +86,22 @@ pub fn Painter.draw(
 
   fade(edit @coverage, cell, overflows, edit @strengths)
   for y in area.top..area.bottom {
+    invariant every at in 0..pixels.size {
+      pixels[at] == (old pixels)[at] or is_in_cell(target, cell, at)
+    }
+
     start = y * target.stride
     edit row = pixels[start + 4 * area.left..start + 4 * area.right]
     blend.blend_row(edit row, @coverage.row(y), ink, target)
   }
+}
+
+// Whether a byte belongs to a pixel that's in both the target and the cell.
+spec fn is_in_cell(target: Target, cell: Cell, at: Int) -> Bool {
+  if target.stride == 0 { return false }
+  (x, y) = (at % target.stride / 4, at / target.stride)
+  x < target.width
+    and y < target.height
+    and cell.left <= x < cell.left + cell.width
+    and cell.top <= y < cell.top + cell.height
 }

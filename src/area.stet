@@ -5,6 +5,10 @@ pub data Area { left: Int, top: Int, right: Int, bottom: Int }
 
 pub fn Area.is_empty(self) -> Bool { @right <= @left or @bottom <= @top }
 
+pub spec fn Area.is_within(self, other: Area) -> Bool {
+  other.left <= @left and other.top <= @top and @right <= other.right and @bottom <= other.bottom
+}
+
 pub fn Area.intersection(self, other: Area) -> Area {
   Area {
     left: max(@left, other.left),

@@ -18,6 +18,8 @@ pub data Origin { stripe: Int, baseline: Int }
 
 // Replaces the coverage with a line's. Its area becomes the part of `visible` that glyphs reach.
 pub fn Coverage.gather(edit self, font: Font, line: [Placed], origin: Origin, visible: Area) {
+  claim @area.is_within(visible)
+
   var reached = nowhere()
   for placed in line { reached = reached.union(locate(font, placed, origin).0) }
   @area = reached.intersection(visible)
@@ -72,6 +74,11 @@ inline fn add_strip(edit bytes: [u8], blocks: [Block], start: Int, row_bytes: In
 
 // Returns the pixels of the target that a glyph's image lies on, and which image that is.
 inline fn locate(font: Font, placed: Placed, origin: Origin) -> (Area, Offset) {
+  // The image's pixel and its offset add up to exactly the pen's stripe, even left of the target.
+  // So three stripes further on, it's the same image, one pixel over.
+  claim 3 * (result.0.left - glyph_of(font, placed).images[result.1].left) + result.1
+    == origin.stripe + placed.stripe
+
   glyph = glyph_of(font, placed)
   stripe = origin.stripe + placed.stripe
   offset: Offset = stripe.floor_mod(3)
