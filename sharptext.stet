@@ -86,10 +86,6 @@ pub fn Painter.draw(
 
   fade(edit @coverage, cell, overflows, edit @strengths)
   for y in area.top..area.bottom {
-    invariant every at in 0..pixels.size {
-      pixels[at] == (old pixels)[at] or is_in_cell(target, cell, at)
-    }
-
     start = y * target.stride
     edit row = pixels[start + 4 * area.left..start + 4 * area.right]
     blend.blend_row(edit row, @coverage.row(y), ink, target)

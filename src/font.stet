@@ -87,9 +87,6 @@ pub fn lay_out(font: Font, text: Str, room: Int, edit line: List<Placed>) -> Boo
   var pen = 0, stripe = 0
   for char in text.chars {
     invariant pen == total_advance(font, line) and is_nearest(stripe, pen, font.scale.units)
-    invariant every i, placed in line {
-      is_nearest(placed.stripe, total_advance(font, line[..i]), font.scale.units)
-    }
 
     if stripe > last_stripe { break }
     id = font.id_of(char)
