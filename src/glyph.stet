@@ -1,6 +1,5 @@
 // Glyphs that are ready to draw: filtered, and cut into pixels at each of the three stripes where
 // the pen can stand.
-import arrays
 import ./filter { Filter, filtered, reach, to_coverage }
 import ./mask { Stripes }
 
@@ -53,9 +52,13 @@ fn image(stripes: Stripes, filter: Filter, offset: Offset) -> Image {
 
 // Returns the coverage of the pixel whose left stripe is `row[first]`.
 fn pixel(row: [Int], first: Int, filter: Filter, solid: Int) -> [u8; pixel_bytes] {
-  // The stripes on either side of the row are blank.
-  [a, b, left, middle, right, c, d] =
-    arrays.map([-2, -1, 0, 1, 2, 3, 4], k => row.get(first + k) else 0)
+  var ink = [0; 3 + 2 * reach]
+  for k in 0..ink.size {
+    // The stripes on either side of the row are blank.
+    if row.get(first - reach + k) is some(amount) { ink[k] = amount }
+  }
+
+  [a, b, left, middle, right, c, d] = ink
   [
     filtered(filter, [a, b, left, middle, right], solid),
     filtered(filter, [b, left, middle, right, c], solid),
