@@ -116,3 +116,15 @@ test "cells at the ends of the ranges are drawn like any other" {
   is_blank = drawn(one_row(3), cell, "ll", bars(3, (1 << 32) - 1)) == List.filled(3, [u8(255); 4])
   expect is_blank == (left != 0 or top != 0 or indent != 0)
 }
+
+test "a target with no rows or no columns needs no pixels" {
+  target = each(Target { ..one_row(5), height: 0 }, Target { ..one_row(0), height: 5 })
+  var pixels = List<u8>(), painter = Painter.new()
+  expect painter.draw(edit pixels, target, cell_at(0, 5), "l", bars(3, 3), Ink.new(black)) succeeds
+}
+
+test "a failure says what was wrong" {
+  expect WrongMaskSize { expected: 4, found: 3 }.text() == "the mask should have 4 bytes, but has 3"
+  expect TooFewPixels { needed: 20, found: 19 }.text()
+    == "the target needs 20 bytes of pixels, but has 19"
+}
