@@ -41,6 +41,9 @@ fn strength(distance: Length, length: Length) -> Strength {
 
   claim result < full and (distance > 0 or result == 0)
 
+  // It's a straight ramp, to within one step.
+  claim (result * length - full * distance).abs() < length
+
   u16(full * distance / length)
 }
 
