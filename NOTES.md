@@ -10,6 +10,17 @@
 2. Text that's moved by three stripes is the same picture, one pixel over.
 3. Nothing outside a line's column changes, not even by a fringe.
 4. A transparent target, or a screen whose stripe order is unknown, gets gray smoothing and no colored fringes.
-5. The filter shares every bit of ink evenly among red, green and blue, and adds or loses none.
+5. The filter shares every bit of ink evenly among red, green and blue, and adds or loses none, apart from rounding to a byte.
 6. A line that's too long fades out before its column ends, and a line that fits doesn't fade.
 7. A whole screen of the list is repainted well within one frame.
+
+## Other rules
+- A pen that's exactly halfway between two stripes goes to the right one.
+- A line overflows on the right when its indent plus its measured width is more than its cell's, and trailing spaces count. It overflows on the left when its indent is negative.
+- The fade of a narrow cell is shortened to half of its width, so a cell that's one pixel wide has none. A `fade` of 0 cuts the line off sharply.
+- Text that's cut by the top or bottom of its cell, or by the edge of the target, doesn't fade there.
+- Gray smoothing is placed to the nearest stripe too, so a line is the same width either way.
+- Where glyphs overlap, their coverage adds up, as far as solid.
+- An opaque target's fourth bytes are left alone. A transparent target's solid pixels get just what gray smoothing gives an opaque one.
+- A premultiplied color that's over its alpha counts as full.
+- A tab or a line break is a character like any other, and draws the missing glyph unless it was added.

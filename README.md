@@ -1,2 +1,66 @@
 # sharptext
-A Stet package that draws small text with a screen's separate red, green and blue stripes.
+A Stet package that draws small text with a screen's separate red, green and blue stripes, for three times the horizontal detail. You give it oversized glyph masks from any rasterizer. It filters them against colored fringes, prepares each at three offsets, and blends lines of text into your pixels through brightness tables. A line that's too long for its column fades out.
+
+Add it with `stet add DIR local/sharptext`, where DIR is this folder.
+
+```stet
+import local/sharptext { Cell, Color, Font, Ink, Mask, Painter, Scale, Target }
+
+fn main() {
+  // These masks have 3 samples across each pixel, and advances are in 64ths of a pixel.
+  scale = Scale { across: 3, down: 1, units: 64 }
+  block = Mask { coverage: List.filled(12 * 8, u8(255)), width: 12, height: 8, left: 3, top: 8 }
+  stem = Mask { coverage: List.filled(3 * 8, u8(255)), width: 3, height: 8, left: 3, top: 8 }
+
+  // Make these once, and keep them.
+  var font = Font.new(scale, missing: block, advance: 384)
+  font.add('l', stem, advance: 213)
+  ink = Ink.new(Color { red: 0, green: 0, blue: 0 })
+  var painter = Painter.new()
+
+  target = Target { width: 80, height: 12, stride: 320, format: :rgba, stripes: :rgb, alpha: :opaque }
+  var pixels = List.filled(target.stride * target.height, u8(255))
+  cell = Cell { left: 0, top: 0, width: 80, height: 12, baseline: 10 }
+  painter.draw(edit pixels, target, cell, "lll", font, ink)
+
+  Console.print("{font.measure("lll")} stripes wide")  // 30 stripes wide
+  at = 5 * target.stride + 4  // This pixel is on the first stem.
+  Console.print("{pixels[at]} {pixels[at + 1]} {pixels[at + 2]}")  // 156 73 156
+}
+```
+
+`stet build demo/main.stet -o tmp/demo && tmp/demo` draws an inbox in a real typeface, and saves it as inbox.bmp. demo/inbox.stet is a scrolling list to start from, and demo/fonts/bake.c shows how to get masks from FreeType.
+
+## The calls
+| Call | What it does |
+|-|-|
+| `Font.new(scale, missing, advance, filter)` | Makes a font that draws the mask `missing` for any character that wasn't added. The filter is `:crisp`, `:balanced` (the default) or `:soft`. |
+| `font.add(char, mask, advance)` | Prepares a glyph, in place of any that the character had. With `font.has(char)`, you can add glyphs as they're first needed. |
+| `font.measure(text)` | Returns the text's width in stripes. |
+| `Ink.new(color, curve)` | Builds a color's brightness table, which takes 256 KB and about a millisecond. The curve is `:srgb` (the default) or `:gamma(g)`. The screen's true curve shows the least color, and a gamma near 1.6 makes thin, dark text stronger. |
+| `painter.draw(edit pixels, target, cell, text, font, ink)` | Draws one line over whatever is in the cell. |
+
+- **A Mask** has a byte of coverage for each sample. Its top left corner is `left` samples right of the pen and `top` above the baseline.
+- **A Scale** says how many samples span a pixel, `across` and `down`, and how many `units` of an advance do. For exact advances, pass the typeface's units per em, and multiply each advance by the size in pixels.
+- **A Target** describes your pixels, which are `:rgba` or `:bgra` bytes, with `stride` bytes from row to row. Its `stripes` are `:rgb`, `:bgr` or `:unknown`, and its `alpha` is `:opaque`, `:premultiplied` or `:straight`. It gets gray smoothing unless it's opaque and its stripe order is known.
+- **A Cell** is one line's part of a column, in pixels, and may hang off the target. Its `baseline` is counted from its top. The line starts `indent` stripes from its left, so `3 * width - font.measure(text)` aligns it on the right. A fringe reaches two stripes past the ink and is cut at the cell's edge, so leave a pixel to spare. A line fades over the last `fade` pixels (24 by default) of an edge that it overflows.
+
+Each character is one glyph, from left to right. There's no kerning, shaping or line breaking.
+
+## Speed
+`stet build bench/main.stet -o tmp/bench && tmp/bench` scrolls a list that's filled with 11-pixel text from edge to edge. On one core of a shared Xeon with AVX2, a whole frame with its background takes 2 to 4 ms at 1920x1080, and about 2 ms at 1366x768, opaque or transparent. Drawing stops just past the cell's right edge, however long the text is.
+
+## What's proved
+These hold for every call that returns.
+- Drawing changes no byte outside its cell or its target. It fails only if there are too few pixels for the target, and then changes none.
+- Each glyph that's laid out is within half a stripe of the exact sum of the advances before it, so rounding doesn't add up.
+- A glyph's pixel and offset add up to exactly its stripe, so three stripes further on it's the same prepared image, one pixel over.
+- Gray smoothing is chosen exactly when the target is transparent or its stripe order is unknown.
+- Each filter's weights are shared equally among the three colors, and filtering leaves an even shade as it is. Filtering anything else is only tested.
+- A fade's strengths fall in a straight ramp to zero, and its length is at most half of its cell.
+
+## What's only tested
+The picture itself is only tested: shrinking masks, finding and preparing glyphs, adding them up, deciding on a fade and applying it, the brightness tables and the blending. Random scenes are compared byte for byte with a slow, plain version in tests/model.tests, and checked for the shift by three stripes, for color where there should be only gray, and for fades. test/large.stet draws the widest and tallest masks, a subject of ten million letters and an 8K screen. The speed is only measured.
+
+## What's checked at run time
+A mask with the wrong number of bytes fails with `WrongMaskSize`. A number outside its type's range panics where it's passed, as does a stride that's too short for its row. A mask's sizes and oversize have 16 bits, and positions and advances 32. Many indexes and sums also keep a run-time check, so it isn't proved that a call never panics. Only a line of hundreds of millions of letters, with the largest advances, is known to overflow one.
