@@ -1,7 +1,7 @@
 test "the fonts have every printable ASCII character" {
   font = each(regular(), bold())
   for code in 32..127 { expect font.has(Char(u8(code))) }
-  expect font.has('€') and not font.has('Ж')
+  expect font.has('€') and font.has('λ') and font.has('Ж') and not font.has('中')
 }
 
 test "a long line is as wide as the font's own advances say" {

@@ -54,7 +54,9 @@ int main(int count, char **args) {
   put(DOWN, 2);
   put(face->units_per_EM, 2);
   put_glyph(face, size, 0);  // This is the glyph for missing characters.
-  for (int code = ' '; code <= '~'; code++) put_glyph(face, size, code);
-  for (const wchar_t *code = L"éëñøü€"; *code; code++) put_glyph(face, size, *code);
+
+  // Each pair is the first and last of a range: ASCII, Latin-1, Greek, Cyrillic and the euro.
+  for (const wchar_t *range = L" ~¡ÿΑΡΣώАя€€"; *range; range += 2)
+    for (wchar_t code = range[0]; code <= range[1]; code++) put_glyph(face, size, code);
   need(fflush(stdout) == 0 && !ferror(stdout), "couldn't write the masks");
 }
