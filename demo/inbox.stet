@@ -110,12 +110,12 @@ pub fn Inbox.paint(edit self, edit pixels: [u8], target: Target, scroll: Size, s
 }
 
 // On a transparent target, only the selected row has a background.
-fn paper(row: Int, selected: Int, target: Target) -> u32 {
+pub fn paper(row: Int, selected: Int, target: Target) -> u32 {
   if row == selected { return 0xff1d_4fa8 }
   if target.alpha is not :opaque { return 0 }
   if row % 2 == 0 { 0xffff_ffff } else { 0xfff1_f3f6 }
 }
 
-simd fn fill(edit row: [u8], pixel: u32) {
+pub simd fn fill(edit row: [u8], pixel: u32) {
   for x in 0..row.size / 4 { row.store_le32(4 * x, pixel) }
 }
