@@ -2,14 +2,13 @@
 
 pub module
 
-import ./src/blend
 import ./src/cell as cells
-import ./src/coverage { Coverage, Origin }
-import ./src/fade { Strength, fade }
 import ./src/filter
 import ./src/font as fonts
 import ./src/ink as inks
+import ./src/line { Scratch }
 import ./src/mask
+import ./src/pen
 import ./src/target as targets
 
 pub type Mask = mask.Mask
@@ -21,8 +20,8 @@ pub type Filter = filter.Filter
 pub type Font = fonts.Font
 pub type Scale = fonts.Scale
 pub type Oversize = mask.Oversize
-pub type UnitsPerPixel = fonts.UnitsPerPixel
-pub type Advance = fonts.Advance
+pub type UnitsPerPixel = pen.UnitsPerPixel
+pub type Advance = pen.Advance
 
 pub type Ink = inks.Ink
 pub type Color = inks.Color
@@ -47,11 +46,9 @@ TooFewPixels is Shown {
 }
 
 // Draws lines of text. It only holds scratch space, so keep one and use it for every line.
-pub type Painter { line: List<fonts.Placed>, coverage: Coverage, strengths: List<Strength> }
+pub type Painter { scratch: Scratch }
 
-pub fn Painter.new() -> Painter {
-  Painter { line: [], coverage: Coverage.new(), strengths: [] }
-}
+pub fn Painter.new() -> Painter { Painter { scratch: Scratch.new() } }
 
 // Draws one line of text over the pixels in a cell, and fades it toward any edge that it overflows.
 pub fn Painter.draw(
@@ -64,32 +61,18 @@ pub fn Painter.draw(
   ink: Ink,
 ) fails TooFewPixels {
   // Nothing outside the cell changes, and nor does a row's padding.
-  claim every at in 0..pixels.size {
+  tested claim every at in 0..pixels.size {
     pixels[at] == (old pixels)[at] or is_in_cell(target, cell, at)
   }
 
   // It only refuses pixels that end before the target's last one does, and then it changes nothing.
-  claim fails
+  tested claim fails
     == (target.height > 0 and pixels.size < (target.height - 1) * target.stride + 4 * target.width)
-  claim if fails { pixels == old pixels }
+  tested claim if fails { pixels == old pixels }
 
   needed = targets.bytes_needed(target)
   if pixels.size < needed { fail TooFewPixels { needed, found: pixels.size } }
-  visible = cells.extent(cell).intersection(targets.bounds(target))
-  if visible.is_empty() { return }
-
-  overflows = fonts.lay_out(font, text, 3 * cell.width - cell.indent, edit @line)
-  origin = Origin { stripe: 3 * cell.left + cell.indent, baseline: cell.top + cell.baseline }
-  @coverage.gather(font, @line, origin, visible)
-  area = @coverage.area
-  if area.is_empty() { return }
-
-  fade(edit @coverage, cell, overflows, edit @strengths)
-  for y in area.top..area.bottom {
-    start = y * target.stride
-    edit row = pixels[start + 4 * area.left..start + 4 * area.right]
-    blend.blend_row(edit row, @coverage.row(y), ink, target)
-  }
+  @scratch.draw(edit pixels, target, cell, text, font, ink)
 }
 
 // Whether a byte belongs to a pixel that's in both the target and the cell.

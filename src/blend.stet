@@ -1,78 +1,128 @@
-// Blends a row of coverage into a row of pixels, a block at a time.
+// Blends a window's coverage into the target, a block of pixels at a time.
 import cpu/simd
-import ./glyph { block_bytes, block_pixels, pixel_bytes }
+import ./area { Area }
+import ./coverage { Coverage, window_bands }
+import ./glyph { Smoothing, band_rows }
 import ./ink { Ink, table_size }
-import ./target { Alpha, Byte, Target, color_bytes, coverage_bytes }
+import ./target { Alpha, Byte, Target, color_bytes, smoothing_of }
 
 const alpha_byte = 3
+const pixel_bytes = 4
+
+// A block is as many pixels of one row as fit in a vector, and a tile is a band's blocks at one x.
+const block_pixels = 16
+const block_bytes = block_pixels * pixel_bytes
 
 // One number for each pixel of a block.
 type Lanes = [u32; block_pixels]
 
-pub fn blend_row(edit pixels: [u8], coverage: [u8], ink: Ink, target: Target) {
-  require pixels.size == coverage.size
-
-  whole = pixels.size / block_bytes * block_bytes
-  blend_blocks(edit pixels[..whole], coverage[..whole], ink.mixes, target)
-
-  // The last few pixels are blended in a copy, since what follows them isn't ours to touch.
-  rest = pixels.size - whole
-  if rest == 0 { return }
-  var last_pixels = [u8(0); block_bytes], last_coverage = [u8(0); block_bytes]
-  last_pixels[..rest].copy_from(pixels[whole..])
-  last_coverage[..rest].copy_from(coverage[whole..])
-  blend_blocks(edit last_pixels, last_coverage, ink.mixes, target)
-  pixels[whole..].copy_from(last_pixels[..rest])
-}
-
-simd fn blend_blocks(edit pixels: [u8], coverage: [u8], mixes: [u32], target: Target) {
-  require pixels.size == coverage.size, mixes.size == table_size
-
-  simd.enable_gathers()
-  colors = color_bytes(target.format)
-  covers = coverage_bytes(target)
-  var at: Size = 0
-  while at + block_bytes <= pixels.size {
-    pixels.prefetch(at + target.stride)  // The target's next row is there, past this slice.
-    covered = load(coverage, at)
-    if bits_in_any(covered) != 0 {
-      under = load(pixels, at)
-
-      // Most of a transparent target is wholly solid or wholly clear, and needs no division.
-      if target.alpha is :opaque or bits_in_all(under) >> 24 == 255 {
-        store(edit pixels, at, over_opaque(under, covered, mixes, colors, covers))
-      } else {
-        gray = bytes_of(covered, covers[0])
-        var blended = if bits_in_any(under) >> 24 == 0 {
-          over_clear(gray, mixes, colors, target.alpha)
-        } else {
-          over_translucent(under, gray, mixes, colors, target.alpha)
-        }
-
-        for k in 0..block_pixels {
-          blended[k] = if gray[k] == 0 { under[k] } else { blended[k] }
-        }
-
-        store(edit pixels, at, blended)
-      }
+// Blends the part of a window that's in `area`, and leaves all of its coverage blank. The window
+// starts at the area's left edge, and at row `top`.
+pub fn blend_window(
+  edit pixels: [u8],
+  target: Target,
+  area: Area,
+  edit coverage: Coverage,
+  top: Int,
+  ink: Ink,
+) {
+  columns = coverage.columns
+  right = min(area.left + columns / smoothing_of(target).pixel_columns, area.right)
+  for band in 0..window_bands {
+    if not coverage.has_ink(band) { continue }
+    y = top + band * band_rows
+    shown = Area {
+      left: area.left,
+      top: max(y, area.top),
+      right,
+      bottom: min(y + band_rows, area.bottom),
     }
 
-    at += block_bytes
+    blend_tiles(edit pixels, target, shown, coverage.band(band), y, ink.mixes)
+    coverage.band(band)[..columns * band_rows].fill(0)
   }
 }
 
-inline fn over_opaque(
-  under: Lanes,
-  covered: Lanes,
+// Blends a band's columns into `area`. They start at its left edge, and at row `top`.
+simd fn blend_tiles(
+  edit pixels: [u8],
+  target: Target,
+  area: Area,
+  columns: [u8],
+  top: Int,
   mixes: [u32],
-  colors: [Byte; 3],
-  covers: [Byte; 3],
-) -> Lanes {
+) {
+  require mixes.size == table_size
+
+  simd.enable_gathers()
+  for x in area.left..area.right by block_pixels {
+    tile = load_tile(columns, x - area.left, target)
+    size = min(area.right - x, block_pixels) * pixel_bytes
+    for y in area.top..area.bottom {
+      row: Byte = y - top
+      covered = [bytes_of(tile[0], row), bytes_of(tile[1], row), bytes_of(tile[2], row)]
+      if is_blank(covered) { continue }
+
+      at = y * target.stride + x * pixel_bytes
+      edit block = pixels[at..at + size]
+      store_some(edit block, over_any(load_some(block), covered, mixes, target))
+    }
+  }
+}
+
+// Returns the columns that cover red, green and blue, for the tile that starts `x` pixels in.
+inline fn load_tile(columns: [u8], x: Size, target: Target) -> [Lanes; 3] {
+  if smoothing_of(target) is :gray { return [load(columns[x * band_rows..][..block_bytes], 0); 3] }
+
+  bytes = columns[3 * x * band_rows..][..3 * block_bytes]
+  stripes = [load(bytes, 0), load(bytes, block_bytes), load(bytes, 2 * block_bytes)]
+  (left, middle, right) =
+    (every_third(stripes, 0), every_third(stripes, 1), every_third(stripes, 2))
+  if target.stripes is :bgr { [right, middle, left] } else { [left, middle, right] }
+}
+
+inline fn every_third(stripes: [Lanes; 3], first: Int) -> Lanes {
+  var lanes = [u32(0); block_pixels]
+  for k in 0..block_pixels {
+    lanes[k] = stripes[(3 * k + first) / block_pixels][(3 * k + first) % block_pixels]
+  }
+
+  lanes
+}
+
+inline fn is_blank(covered: [Lanes; 3]) -> Bool {
+  var bits: u32 = 0
+  for k in 0..block_pixels { bits |= covered[0][k] | covered[1][k] | covered[2][k] }
+  bits == 0
+}
+
+inline fn over_any(under: Lanes, covered: [Lanes; 3], mixes: [u32], target: Target) -> Lanes {
+  colors = color_bytes(target.format)
+
+  // Most of a transparent target is wholly solid or wholly clear, and needs no division.
+  if target.alpha is :opaque or bits_in_all(under) >> 24 == 255 {
+    return over_opaque(under, covered, mixes, colors)
+  }
+
+  gray = covered[0]
+  var lanes = if bits_in_any(under) >> 24 == 0 {
+    over_clear(gray, mixes, colors, target.alpha)
+  } else {
+    over_translucent(under, gray, mixes, colors, target.alpha)
+  }
+
+  for k in 0..block_pixels {
+    lanes[k] = if gray[k] == 0 { under[k] } else { lanes[k] }
+  }
+
+  lanes
+}
+
+inline fn over_opaque(under: Lanes, covered: [Lanes; 3], mixes: [u32], colors: [Byte; 3]) -> Lanes {
   var blended = [u32(0); block_pixels]
   put_bytes(edit blended, alpha_byte, bytes_of(under, alpha_byte))
   for channel in 0..3 {
-    levels =
-      mixed(mixes, channel, bytes_of(under, colors[channel]), bytes_of(covered, covers[channel]))
+    levels = mixed(mixes, channel, bytes_of(under, colors[channel]), covered[channel])
     put_bytes(edit blended, colors[channel], levels)
   }
 
@@ -116,10 +166,6 @@ inline fn over_translucent(
     levels = mixed(mixes, channel, levels, share)
     if alpha is :premultiplied { levels = scaled(levels, after) }
     put_bytes(edit blended, colors[channel], levels)
-  }
-
-  for k in 0..block_pixels {
-    blended[k] = if gray[k] == 0 { under[k] } else { blended[k] }
   }
 
   blended
@@ -189,4 +235,19 @@ inline fn load(bytes: [u8], at: Size) -> Lanes {
 
 inline fn store(edit bytes: [u8], at: Size, lanes: Lanes) {
   for k in 0..block_pixels { bytes.store_le32(at + pixel_bytes * k, lanes[k]) }
+}
+
+// The last few pixels of a row go through a copy, since what follows them isn't ours to touch.
+inline fn load_some(bytes: [u8]) -> Lanes {
+  if bytes.size == block_bytes { return load(bytes, 0) }
+  var padded = [u8(0); block_bytes]
+  padded[..bytes.size].copy_from(bytes)
+  load(padded, 0)
+}
+
+inline fn store_some(edit bytes: [u8], lanes: Lanes) {
+  if bytes.size == block_bytes { return store(edit bytes, 0, lanes) }
+  var padded = [u8(0); block_bytes]
+  store(edit padded, 0, lanes)
+  bytes.copy_from(padded[..bytes.size])
 }

@@ -1,91 +1,196 @@
-// The coverage of a whole line. Neighbors' fringes overlap, and they only cancel if they're added
-// up before they're blended.
-import ./area { Area }
-import ./font { Font, Placed, glyph_of }
-import ./glyph { Block, Offset, block_bytes, block_pixels, pixel_bytes }
+// The coverage of a line. Neighbors' fringes overlap, and they only cancel if they're added up
+// before they're blended. That's done for one window of the line at a time, which stays in the
+// processor's nearest cache.
+import hint
+import ./font { Cursor, Font, glyph_at }
+import ./glyph { Smoothing, band_rows }
+import ./pen { Pen, split }
+import ./sheet { Image, Sheet, most_pieces }
 
-// Each row has a block's worth of spare pixels at both ends, so a block that's partly outside the
-// area can still be added whole.
-const margin = block_pixels
+pub const window_columns = 1536
+pub const window_bands = 8
 
-pub type Coverage { pub readonly area: Area, row_bytes: Int, bytes: List<u8> }
+// One row of windows starts this many bands below the baseline, and holds all of a small font.
+pub const home_band = -6
 
-pub fn Coverage.new() -> Coverage { Coverage { area: nowhere(), row_bytes: 0, bytes: [] } }
+// There are spare columns between the bands and at both ends, so that a piece that's partly outside
+// the window can be added whole. They're never read or cleared.
+pub const margin = 144
+pub const band_columns = margin + window_columns
+const window_bytes = (window_bands * band_columns + margin) * band_rows
 
-// Where a line starts: a stripe, counted from the target's left edge, and the row below its
+// Pieces that overlap are slow to add one after the other, since each load has to wait for the last
+// store. So they're queued, and then taken from several parts of the queue in turn.
+const queue_size = 1024
+const queue_parts = 8
+type Queued = Int where 0 <= it <= queue_size
+
+data Scratch { bytes: [u8; window_bytes], pieces: [u32; queue_size], places: [u16; queue_size] }
+
+pub type Coverage {
+  scratch: Box<Scratch>,
+  queued: Queued = 0,
+  bands: u8 = 0,                  // A bit for each band that may have ink.
+  pub readonly columns: Int = 0,  // There's no ink past this many columns.
+}
+
+pub fn Coverage.new() -> Coverage {
+  Coverage {
+    scratch: Box.of(Scratch {
+      bytes: [0; window_bytes],
+      pieces: [0; queue_size],
+      places: [0; queue_size],
+    }),
+  }
+}
+
+// A window shows the target's pixels from `left` to `right`, and starts `top` bands below the
 // baseline.
-pub data Origin { stripe: Int, baseline: Int }
+pub data Window { left: Int, right: Int, top: Int }
 
-// Replaces the coverage with a line's. Its area becomes the part of `visible` that glyphs reach.
-pub fn Coverage.gather(edit self, font: Font, line: [Placed], origin: Origin, visible: Area) {
-  claim @area.is_within(visible)
+pub fn Coverage.has_ink(self, band: Int) -> Bool { (@bands >> band) & 1 == 1 }
 
-  var reached = nowhere()
-  for placed in line { reached = reached.union(locate(font, placed, origin).0) }
-  @area = reached.intersection(visible)
-  @bytes.clear()
-  if @area.is_empty() { return }
-
-  @row_bytes = (@area.right - @area.left + 2 * margin) * pixel_bytes
-  @bytes.grow_by(@row_bytes * (@area.bottom - @area.top), 0)
-  @add_glyphs(font, line, origin)
+// Returns a band's columns. Whoever reads them has to leave them blank for the next window.
+pub inline fn Coverage.band(self, band: Int) -> edit [u8] {
+  @scratch.bytes[(band * band_columns + margin) * band_rows..][..window_columns * band_rows]
 }
 
-// Returns the pixels of row `y` of the target that are in the area.
-pub fn Coverage.row(self, y: Int) -> edit [u8] {
-  require @area.top <= y < @area.bottom
+// Returns the first stripe from which a glyph can reach a pixel, or any that's right of it.
+pub fn first_to_reach(font: Font, pixel: Int) -> Int { 3 * (pixel - font.reach.right + 1) }
 
-  @bytes[@position(@area.left, y)..@position(@area.right, y)]
+// Adds up the glyphs that reach a window, and returns where to start for the next one on its right.
+pub simd fn Coverage.gather(
+  edit self,
+  font: Font,
+  sheet: Sheet,
+  text: Str,
+  from: Cursor,
+  window: Window,
+) -> Cursor {
+  @bands = 0
+  next = @add_glyphs(font, sheet, text, from, first_to_reach(font, window.right), window)
+  end = @add_glyphs(font, sheet, text, next, 3 * (window.right - font.reach.left), window)
+  reached = split(end.pen.stripe).0 + font.reach.right - window.left
+  @columns = (reached * sheet.smoothing.pixel_columns).clamp(0, window_columns)
+  match sheet.smoothing {
+    :striped => add_queue<128>(edit @scratch, @queued, sheet.pieces)
+    :gray => add_queue<32>(edit @scratch, @queued, sheet.pieces)
+  }
+
+  @queued = 0
+  next
 }
 
-fn Coverage.position(self, x: Int, y: Int) -> Int {
-  (y - @area.top) * @row_bytes + (x - @area.left + margin) * pixel_bytes
+// Adds or queues the glyphs whose pens are before stripe `limit`.
+simd fn Coverage.add_glyphs(
+  edit self,
+  font: Font,
+  sheet: Sheet,
+  text: Str,
+  from: Cursor,
+  limit: Int,
+  window: Window,
+) -> Cursor {
+  var cursor = copy from
+  while cursor.at < text.size and cursor.pen.stripe < limit {
+    if window.top == home_band {
+      cursor = @queue_glyphs(font, sheet, text, cursor, limit, window.left)
+      if cursor.at == text.size or cursor.pen.stripe >= limit { break }
+    }
+
+    (id, next) = glyph_at(font, text, cursor.at)
+    (pixel, offset) = split(cursor.pen.stripe)
+    @add_image(sheet, sheet.images[3 * id + offset], pixel, window)
+    cursor = Cursor { at: next, pen: cursor.pen.after(font.steps[id], font.scale.units) }
+  }
+
+  cursor
 }
 
-simd fn Coverage.add_glyphs(edit self, font: Font, line: [Placed], origin: Origin) {
-  for placed in line {
-    (whole, offset) = locate(font, placed, origin)
-    shown = whole.intersection(@area)
-    if shown.is_empty() { continue }
+// A small image stays within the margins if its pen is no more than this many pixels outside.
+const slack = margin / 6
 
-    glyph = glyph_of(font, placed)
-    first_strip = (shown.left - whole.left) / block_pixels
-    for strip in first_strip..(shown.right - whole.left).ceil_div(block_pixels) {
-      first = strip * glyph.height + shown.top - whole.top
-      blocks = glyph.images[offset].blocks[first..first + shown.bottom - shown.top]
-      start = @position(whole.left + strip * block_pixels, shown.top)
-      add_strip(edit @bytes, blocks, start, @row_bytes)
+// Queues glyphs for as long as they're small, near the window and before stripe `limit`.
+simd fn Coverage.queue_glyphs(
+  edit self,
+  font: Font,
+  sheet: Sheet,
+  text: Str,
+  from: Cursor,
+  limit: Int,
+  left: Int,
+) -> Cursor {
+  hint.no_inline()
+  pixel_columns = sheet.smoothing.pixel_columns
+  origin = 3 * (left - slack)
+  end = min(limit - origin, 3 * (window_columns / pixel_columns + 2 * slack))
+  (steps, images, units) = (font.steps[..], sheet.images[..], font.scale.units)
+  edit scratch = @scratch
+  var at = from.at, pen = Pen { ..from.pen, stripe: from.pen.stripe - origin }
+  var queued = @queued, bands = @bands
+  while at < text.size and 0 <= pen.stripe < end and queued <= queue_size - most_pieces {
+    (id, next) = glyph_at(font, text, at)
+    (pixel, offset) = split(pen.stripe)
+    image = images[3 * id + offset]
+    if image.count > most_pieces { break }
+
+    // Every place is written, to save a branch, and the next glyph overwrites the unused ones.
+    column = u16.wrap((pixel - slack) * pixel_columns)
+    var places = [u16(0); most_pieces], pieces = [u32(0); most_pieces]
+    for k in 0..most_pieces { places[k] = image.places[k] +% column }
+    for k in 0..most_pieces { pieces[k] = image.first_piece +% u32(k) }
+    for k in 0..most_pieces { scratch.places[queued + k] = places[k] }
+    for k in 0..most_pieces { scratch.pieces[queued + k] = pieces[k] }
+    queued += image.count
+    bands |= image.bands
+    (at, pen) = (next, pen.after(steps[id], units))
+  }
+
+  (@queued, @bands) = (queued, bands)
+  Cursor { at, pen: Pen { ..pen, stripe: pen.stripe + origin } }
+}
+
+inline fn add_queue<size>(edit scratch: Scratch, queued: Queued, pieces: [u8]) {
+  part_size = queued / queue_parts
+  for turn in 0..part_size {
+    for part in 0..queue_parts {
+      at = part * part_size + turn
+      add_piece<size>(edit scratch.bytes, scratch.places[at], pieces, scratch.pieces[at])
+    }
+  }
+
+  for at in queue_parts * part_size..queued {
+    add_piece<size>(edit scratch.bytes, scratch.places[at], pieces, scratch.pieces[at])
+  }
+}
+
+// Adds those pieces of an image that are in the window, wherever its pen is.
+inline fn Coverage.add_image(edit self, sheet: Sheet, image: Image, pixel: Int, window: Window) {
+  (pixel_columns, columns) = (sheet.smoothing.pixel_columns, sheet.smoothing.piece_columns)
+  left = (pixel - window.left) * pixel_columns + image.left
+  width = (window.right - window.left) * pixel_columns
+  first = max(-left, 0) / columns
+  last = min((width - left).ceil_div(columns), Int(image.across))
+  top = image.top - window.top
+  for band in max(top, 0)..min(top + image.down, window_bands) {
+    @bands |= u8(1) << band
+    for across in first..last {
+      place = band * band_columns + margin + left + across * columns
+      piece = image.first_piece + (band - top) * image.across + across
+      match sheet.smoothing {
+        :striped => add_piece<128>(edit @scratch.bytes, place, sheet.pieces, piece)
+        :gray => add_piece<32>(edit @scratch.bytes, place, sheet.pieces, piece)
+      }
     }
   }
 }
 
-inline fn add_strip(edit bytes: [u8], blocks: [Block], start: Int, row_bytes: Int) {
-  var at = start
-  for block in blocks {
-    edit under = bytes[at..at + block_bytes]
+inline fn add_piece<size>(edit bytes: [u8; window_bytes], place: Size, pieces: [u8], piece: Size) {
+  edit under = bytes[place * band_rows..place * band_rows + size]
+  over = pieces[piece * size..piece * size + size]
 
-    // Where glyphs overlap, a stripe can't be more than fully covered.
-    var sum = [u8(0); block_bytes]
-    for k in 0..block_bytes { sum[k] = under[k].saturating_add(block[k]) }
-    for k in 0..block_bytes { under[k] = sum[k] }
-    at += row_bytes
-  }
+  // Where glyphs overlap, a stripe can't be more than fully covered.
+  var sum = [u8(0); size]
+  for k in 0..size { sum[k] = under[k].saturating_add(over[k]) }
+  for k in 0..size { under[k] = sum[k] }
 }
-
-// Returns the pixels of the target that a glyph's image lies on, and which image that is.
-inline fn locate(font: Font, placed: Placed, origin: Origin) -> (Area, Offset) {
-  // The image's pixel and its offset add up to exactly the pen's stripe, even left of the target.
-  // So three stripes further on, it's the same image, one pixel over.
-  claim 3 * (result.0.left - glyph_of(font, placed).images[result.1].left) + result.1
-    == origin.stripe + placed.stripe
-
-  glyph = glyph_of(font, placed)
-  stripe = origin.stripe + placed.stripe
-  offset: Offset = stripe.floor_mod(3)
-  left = stripe.floor_div(3) + glyph.images[offset].left
-  right = left + glyph.images[offset].strips * block_pixels
-  top = origin.baseline + glyph.top
-  (Area { left, top, right, bottom: top + glyph.height }, offset)
-}
-
-fn nowhere() -> Area { Area { left: 0, top: 0, right: 0, bottom: 0 } }

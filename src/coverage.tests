@@ -1,37 +1,84 @@
-import ./font { Scale, lay_out }
+import ./filter { Filter }
+import ./font { Scale }
 import ./mask { Mask }
 
-// Every glyph is a solid bar, two pixels tall, whose width and advance are in stripes.
-fn bars(width: Int, advance: Int, text: Str, stripe: Int, visible: Area) -> Coverage {
-  bar = Mask { coverage: List.filled(2 * width, u8(255)), width, height: 2, left: 0, top: 2 }
-  font = Font.new(Scale { across: 3, down: 1, units: 3 }, bar, advance, :crisp)
-  var line = List<Placed>(), coverage = Coverage.new()
-  _ = lay_out(font, text, 1000, edit line)
-  coverage.gather(font, line, Origin { stripe, baseline: 2 }, visible)
-  coverage
+const in_stripes = Scale { across: 3, down: 1, units: 3 }
+
+// Every glyph is a solid bar above the baseline, whose width and advance are in stripes.
+fn bars(width: Int, advance: Int, height: Int = 2) -> Font {
+  bar = Mask { coverage: List.filled(height * width, u8(255)), width, height, left: 0, top: height }
+  Font.new(in_stripes, bar, advance, :crisp)
 }
 
-const four_pixels = Area { left: 0, top: 0, right: 4, bottom: 9 }
+// Returns the window's columns on its row 23, which at home is just above the baseline.
+fn row_of(
+  font: Font,
+  text: Str,
+  stripe: Int,
+  window: Window,
+  smoothing: Smoothing = :striped,
+) -> List<u8> {
+  var coverage = Coverage.new()
+  sheet = if smoothing is :gray { font.gray } else { font.striped }
+  _ = coverage.gather(font, sheet, text, Cursor { at: 0, pen: Pen.new(stripe, 3) }, window)
+  List.filled_by(
+    (window.right - window.left) * smoothing.pixel_columns,
+    x => coverage.band(5)[4 * x + 3],
+  )
+}
+
+const four_pixels = Window { left: 0, right: 4, top: home_band }
+
+test "a stem one pixel wide, at each offset" {
+  stem = bars(3, 3)
+  expect row_of(stem, "l", 3, four_pixels) == [0, 0, 85, 170, 255, 170, 85, 0, 0, 0, 0, 0]
+  expect row_of(stem, "l", 4, four_pixels) == [0, 0, 0, 85, 170, 255, 170, 85, 0, 0, 0, 0]
+  expect row_of(stem, "l", 5, four_pixels) == [0, 0, 0, 0, 85, 170, 255, 170, 85, 0, 0, 0]
+  expect row_of(stem, "l", 3, four_pixels, :gray) == [0, 255, 0, 0]
+  expect row_of(stem, "l", 4, four_pixels, :gray) == [0, 170, 85, 0]
+  expect row_of(stem, "l", 5, four_pixels, :gray) == [0, 85, 170, 0]
+}
+
+test "each offset is the first, moved by whole stripes" (row: List<u8>, left: i8, filter: Filter) {
+  font = Font.new(
+    in_stripes,
+    Mask { coverage: row, width: row.size, height: 1, left, top: 1 },
+    0,
+    filter,
+  )
+  window = Window { left: -50, right: 450, top: home_band }
+  for offset in 0..3 {
+    expect row_of(font, "a", offset, window)[offset..]
+      == row_of(font, "a", 0, window)[..1500 - offset]
+  }
+}
 
 test "glyphs that touch leave no seam" {
-  joined = bars(2, 2, "abcd", 2, four_pixels)
-  expect joined.area == Area { left: 0, top: 0, right: 4, bottom: 2 }
-  expect joined.row(1) == bars(8, 8, "a", 2, four_pixels).row(1)
-  expect joined.row(1)[4..12].all(coverage => coverage == 255)
+  smoothing = each(Smoothing.all)
+  joined = row_of(bars(2, 2), "abcd", 2, four_pixels, smoothing)
+  expect joined == row_of(bars(8, 8), "a", 2, four_pixels, smoothing)
+  expect joined[joined.size / 4..3 * joined.size / 4].all(coverage => coverage == 255)
 }
 
 test "glyphs that overlap are no more than solid" {
-  expect bars(3, 0, "ab", 3, four_pixels).row(0)[..12]
-    == [0, 0, 170, 0, 255, 255, 255, 255, 170, 0, 0, 0]
+  expect row_of(bars(3, 0), "ab", 3, four_pixels)[..9] == [0, 0, 170, 255, 255, 255, 170, 0, 0]
+  expect row_of(bars(3, 0), "ab", 3, four_pixels, :gray) == [0, 255, 0, 0]
 }
 
-test "a glyph that's larger than the visible area is cut on every side" {
-  visible = Area { left: 20, top: 1, right: 23, bottom: 2 }
-  coverage = bars(200, 200, "a", -7, visible)
-  expect coverage.area == visible and coverage.row(1) == List.filled(12, u8(255))
+test "a glyph that's larger than the window is cut on every side" {
+  window = Window { left: 20, right: 23, top: home_band - window_bands }
+  expect row_of(bars(200, 200, 99), "a", -7, window, each(Smoothing.all))
+    .all(coverage => coverage == 255)
 }
 
 test "a line that's out of sight covers nothing" {
-  expect bars(3, 3, "ab", each(-100, 100), four_pixels).area.is_empty()
-  expect bars(3, 3, "", 0, four_pixels).area.is_empty()
+  expect row_of(bars(3, 3), "ab", each(-100, 100), four_pixels) == List.filled(12, u8(0))
+  expect row_of(bars(3, 3), "", 0, four_pixels) == List.filled(12, u8(0))
+}
+
+test "glyphs that don't fit in the queue are still drawn" {
+  var font = bars(3, 3)
+  font.add('.', Mask { coverage: [1], width: 1, height: 1, left: 0, top: 0 }, 0)
+  expect row_of(font, ".".repeat(queue_size + 9) + "ll", 3, four_pixels)
+    == row_of(font, "ll", 3, four_pixels)
 }

@@ -1,7 +1,7 @@
 // Fades a line toward each edge of its cell that it overflows.
 import ./cell { Cell }
-import ./coverage { Coverage }
-import ./glyph { pixel_bytes }
+import ./coverage { Coverage, Window, window_bands }
+import ./glyph { Smoothing, band_rows }
 import ./target { Length }
 
 // How much of a pixel's coverage is kept, in 256ths. Its three stripes are faded alike, so that
@@ -9,23 +9,20 @@ import ./target { Length }
 const full = 256
 pub type Strength = u16 where it <= full
 
-// Fades the coverage of a line that overflows the right edge, the left or both. `strengths` is
-// scratch space.
-pub fn fade(
-  edit coverage: Coverage,
-  cell: Cell,
-  overflows_right: Bool,
-  edit strengths: List<Strength>,
-) {
-  length = fade_length(cell)
-  if cell.indent < 0 {
-    fade_span(edit coverage, cell.left, cell.left, length, edit strengths)
-  }
+// The `length` pixels from `left` fade toward the one at `edge`.
+pub data Fade { left: Int, edge: Int, length: Length }
 
-  if overflows_right {
-    right = cell.left + cell.width
-    fade_span(edit coverage, right - length, right - 1, length, edit strengths)
-  }
+pub fn left_fade(cell: Cell) -> Fade {
+  Fade { left: cell.left, edge: cell.left, length: fade_length(cell) }
+}
+
+pub fn right_fade(cell: Cell) -> Fade {
+  (right, length) = (cell.left + cell.width, fade_length(cell))
+  Fade { left: right - length, edge: right - 1, length }
+}
+
+pub fn Fade.touches(self, window: Window) -> Bool {
+  max(@left, window.left) < min(@left + @length, window.right)
 }
 
 // A narrow cell keeps half of its width readable, and its two fades never overlap.
@@ -54,27 +51,29 @@ pub proof fn fades_steadily(nearer: Length, farther: Length, length: Length) {
   claim strength(nearer, length) <= strength(farther, length)
 }
 
-// Fades the `length` pixels from `start`, toward the one at `edge`.
-simd fn fade_span(
+// Fades the part of a line that's in a window. `strengths` is scratch space.
+pub simd fn Fade.apply(
+  self,
   edit coverage: Coverage,
-  start: Int,
-  edge: Int,
-  length: Length,
+  window: Window,
+  smoothing: Smoothing,
   edit strengths: List<Strength>,
 ) {
-  area = coverage.area
-  left = max(start, area.left)
-  right = min(start + length, area.right)
-  if right <= left { return }
+  require @touches(window)
 
-  // There's a strength for each byte, so that a row is one plain vector loop.
+  left = max(@left, window.left)
+  right = min(@left + @length, window.right)
+  pixel_bytes = smoothing.pixel_columns * band_rows
+
+  // There's a strength for each byte, so that a band is one plain vector loop.
   strengths.clear()
   for x in left..right {
-    strengths.grow_by(pixel_bytes, strength((x - edge).abs(), length))
+    strengths.grow_by(pixel_bytes, strength((x - @edge).abs(), @length))
   }
 
-  for y in area.top..area.bottom {
-    edit bytes = coverage.row(y)[(left - area.left) * pixel_bytes..][..strengths.size]
+  for band in 0..window_bands {
+    if not coverage.has_ink(band) { continue }
+    edit bytes = coverage.band(band)[(left - window.left) * pixel_bytes..][..strengths.size]
     for at in 0..bytes.size {
       bytes[at] = u8((u16(bytes[at]) * strengths[at] + full / 2) / full)
     }

@@ -1,52 +1,65 @@
 // A set of prepared glyphs, and where each goes along a line.
+import ./area { Area }
 import ./filter { Filter }
-import ./glyph { Glyph, prepare }
-import ./mask { Mask, Oversize, WrongMaskSize, to_stripes }
-
-// How far a glyph moves the pen, in its font's own units.
-pub type Advance = Int where 0 <= it < 1 << 32
-pub type UnitsPerPixel = Int where 1 <= it < 1 << 32
+import ./glyph { extent, gray_picture, striped_picture }
+import ./mask { Mask, Oversize, Stripes, WrongMaskSize, to_stripes }
+import ./pen { Advance, Pen, Step, UnitsPerPixel }
+import ./sheet { Image, Sheet }
 
 // What one pixel is to a font: `across` by `down` of a mask's samples, and `units` of an advance.
 // The units are separate so that advances can be given exactly, with no rounding to add up.
 pub data Scale { across: Oversize, down: Oversize, units: UnitsPerPixel }
 
-type Entry { glyph: Glyph, advance: Advance }
-
-// The first entry is for every character that has none of its own.
+// The first glyph is for every character that has none of its own.
 const missing_id = 0
+
+// Characters are looked up by pages. The first page is ASCII, and the second stands for every page
+// that has no glyphs.
+const page_size = 128
+const blank_page = 1
 
 // One typeface at one size.
 pub type Font {
-  scale: Scale,
+  internal scale: Scale,
   filter: Filter,
-  entries: List<Entry>,
-  latin_ids: List<Size>,  // The first 256 characters are found without hashing.
-  other_ids: Map<Char, Size>,
-  overhang: Int,  // No glyph's image starts more than this many pixels left of its pen's pixel.
-}
+  pages: List<u16>,
+  ids: List<u32>,
+  internal steps: List<Step>,
+  internal striped: Sheet,
+  internal gray: Sheet,
+  internal reach: Area,  // No glyph goes outside these pixels, which are counted from its pen's.
+} where ids.size >= 2 * page_size
 
 // Makes a font that draws `missing`, which is usually a box, for any character that wasn't added.
 pub fn Font.new(scale: Scale, missing: Mask, advance: Advance, filter: Filter = :balanced) -> Font
     fails WrongMaskSize {
-  latin_ids = List<Size>.filled(256, missing_id)
-  var font = Font { scale, filter, entries: [], latin_ids, other_ids: Map(), overhang: 0 }
-  entry = font.make_entry(missing, advance)
-  font.entries.push(entry)
+  var font = Font {
+    scale,
+    filter,
+    pages: [0],
+    ids: List<u32>.filled(2 * page_size, missing_id),
+    steps: [Step.new(advance, scale.units)],
+    striped: Sheet.new(:striped),
+    gray: Sheet.new(:gray),
+    reach: Area { left: 0, top: 0, right: 0, bottom: 0 },
+  }
+
+  font.prepare(missing_id, to_stripes(missing, scale.across, scale.down))
   font
 }
 
 // Prepares a character's glyph, in place of any that it had. A failure changes nothing.
 pub fn Font.add(edit self, char: Char, mask: Mask, advance: Advance) fails WrongMaskSize {
-  entry = @make_entry(mask, advance)
+  stripes = to_stripes(mask, @scale.across, @scale.down)
+  step = Step.new(advance, @scale.units)
   if @has(char) {
-    @entries[@id_of(char)] = entry
-    return
+    @steps[@id_of(char)] = step
+  } else {
+    @set_id(char, u32(@steps.size))
+    @steps.push(step)
   }
 
-  id = @entries.size
-  @entries.push(entry)
-  if Int(char) < 256 { @latin_ids[Int(char)] = id } else { @other_ids[char] = id }
+  @prepare(@id_of(char), stripes)
 }
 
 // Whether the character has been added.
@@ -54,67 +67,73 @@ pub fn Font.has(self, char: Char) -> Bool { @id_of(char) != missing_id }
 
 // Returns the text's width in stripes, which are thirds of a pixel.
 pub fn Font.measure(self, text: Str) -> Int {
-  var pen = 0
-  for char in text.chars { pen += @entries[@id_of(char)].advance }
-  nearest_stripe(pen, @scale.units)
+  var pen = Pen.new(0, @scale.units)
+  for char in text.chars { pen = pen.after(@steps[@id_of(char)], @scale.units) }
+  pen.stripe
 }
 
-fn Font.make_entry(edit self, mask: Mask, advance: Advance) -> Entry fails WrongMaskSize {
-  glyph = prepare(to_stripes(mask, @scale.across, @scale.down), @filter)
-  for image in glyph.images { @overhang = max(@overhang, -image.left) }
-  Entry { glyph, advance }
+// Prepares a glyph at the three offsets. Its striped images share their pieces.
+fn Font.prepare(edit self, id: Size, stripes: Stripes) {
+  picture = striped_picture(stripes, @filter)
+  first = @striped.cut(picture)
+  @striped.put(id, at_each_offset(offset => @striped.image(picture, first, offset)))
+
+  grays = [0, 1, 2].map(offset => gray_picture(stripes, offset))
+  firsts = [@gray.cut(grays[0]), @gray.cut(grays[1]), @gray.cut(grays[2])]
+  @gray.put(id, at_each_offset(offset => @gray.image(grays[offset], firsts[offset])))
+  @reach = @reach.union(extent(stripes))
 }
 
-fn Font.id_of(self, char: Char) -> Size {
-  if Int(char) < 256 { @latin_ids[Int(char)] } else { @other_ids.get(char) else missing_id }
+fn at_each_offset(image_at: fn(Int) -> Image) -> [Image; 3] {
+  [image_at(0), image_at(1), image_at(2)]
 }
 
-// A glyph whose pen is `stripe` stripes from the start of its line.
-pub data Placed { id: Size, stripe: Int }
+inline fn Font.id_of(self, char: Char) -> Size { @id_of_code(Int(char)) }
 
-pub fn glyph_of(font: Font, placed: Placed) -> read Glyph { font.entries[placed.id].glyph }
+inline fn Font.id_of_code(self, code: Size) -> Size {
+  page = @pages.get(code / page_size) else return missing_id
+  @ids[Int(page) * page_size + code % page_size]
+}
 
-// Replaces `line` with the text's glyphs, and returns whether the text is wider than `room`
-// stripes. It stops once no more ink can land in that room, so the rest of a long text is free.
-pub fn lay_out(font: Font, text: Str, room: Int, edit line: List<Placed>) -> Bool {
-  // Each glyph is on the stripe that's nearest to the exact sum of the advances before it.
-  claim every i, placed in line {
-    is_nearest(placed.stripe, total_advance(font, line[..i]), font.scale.units)
+fn Font.set_id(edit self, char: Char, id: u32) {
+  number = Int(char) / page_size
+  @pages.grow_to(number + 1, blank_page)
+  if @pages[number] == blank_page {
+    @pages[number] = u16(@ids.size / page_size)
+    @ids.grow_by(page_size, missing_id)
   }
 
-  line.clear()
-  last_stripe = room + 3 * font.overhang
-  var pen = 0, stripe = 0
-  for char in text.chars {
-    invariant pen == total_advance(font, line) and is_nearest(stripe, pen, font.scale.units)
+  @ids[Int(@pages[number]) * page_size + Int(char) % page_size] = id
+}
 
-    if stripe > last_stripe { break }
-    id = font.id_of(char)
-    line.push(Placed { id, stripe })
-    pen += font.entries[id].advance
-    stripe = nearest_stripe(pen, font.scale.units)
+// Returns the glyph of the character that starts at byte `at`, and where the next one starts.
+pub inline fn glyph_at(font: Font, text: Str, at: Size) -> (Size, Size) {
+  lead = Int(text[at])
+  if lead < 0x80 { return (font.ids[lead], at + 1) }
+  if lead < 0xe0 {
+    return (font.id_of_code((lead & 0x1f) * 64 + (text[at + 1] & 0x3f)), at + 2)
   }
 
-  stripe > room
+  high = (lead & 0x0f) * 4096 + Int(text[at + 1] & 0x3f) * 64 + (text[at + 2] & 0x3f)
+  if lead < 0xf0 { return (font.id_of_code(high), at + 3) }
+  (font.id_of_code(high * 64 + (text[at + 3] & 0x3f)), at + 4)
 }
 
-fn nearest_stripe(pen: Int, units: UnitsPerPixel) -> Int {
-  require pen >= 0
+// A place in a line: the byte where a character starts, and that character's pen.
+pub data Cursor { at: Size, pen: Pen }
 
-  claim is_nearest(result, pen, units)
+// Moves to the first character whose pen is on stripe `limit` or past it, or else to the end.
+pub fn skip(font: Font, text: Str, from: Cursor, limit: Int) -> Cursor {
+  var at = from.at, pen = copy from.pen
+  while at < text.size and pen.stripe < limit {
+    (id, next) = glyph_at(font, text, at)
+    (at, pen) = (next, pen.after(font.steps[id], font.scale.units))
+  }
 
-  (6 * pen + units) / (2 * units)
+  Cursor { at, pen }
 }
 
-// Whether a stripe is within half a stripe of a pen that has moved by `pen` units.
-spec fn is_nearest(stripe: Int, pen: Int, units: Int) -> Bool {
-  2 * (stripe * units - 3 * pen).abs() <= units
-}
-
-spec fn total_advance(font: Font, line: [Placed]) -> Int {
-  line.sum(placed => if placed.id < font.entries.size {
-    font.entries[placed.id].advance
-  } else {
-    0
-  })
+// Whether the text ends past stripe `edge`. The rest of a long text isn't read.
+pub fn ends_past(font: Font, text: Str, from: Cursor, edge: Int) -> Bool {
+  skip(font, text, from, edge + 1).pen.stripe > edge
 }

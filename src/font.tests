@@ -7,21 +7,28 @@ fn font_with(advances: [(Char, Advance)]) -> Font {
   font
 }
 
-fn stripes_of(font: Font, text: Str, room: Int) -> List<Int> {
-  var line: List<Placed> = [Placed { id: 0, stripe: 99 }]  // This is left from an earlier line.
-  _ = lay_out(font, text, room, edit line)
-  line.map(placed => placed.stripe)
+const line_start = Cursor { at: 0, pen: Pen.new(0, 1000) }
+
+// Lists the stripes that the text's glyphs go on, if each moves the pen.
+fn stripes_of(font: Font, text: Str) -> List<Int> {
+  var stripes = List<Int>(), cursor = copy line_start
+  while cursor.at < text.size {
+    stripes.push(cursor.pen.stripe)
+    cursor = skip(font, text, cursor, cursor.pen.stripe + 1)
+  }
+
+  stripes
 }
 
 test "each glyph goes on the nearest stripe" {
-  expect stripes_of(font_with([('i', 1100)]), "iiiiiii", 99) == [0, 3, 7, 10, 13, 17, 20]
+  expect stripes_of(font_with([('i', 1100)]), "iiiiiii") == [0, 3, 7, 10, 13, 17, 20]
 }
 
 test "rounding doesn't add up along a long line" {
   font = font_with([('i', 1100)])
   text = "i".repeat(10_000)
   expect font.measure(text) == 33_000
-  expect stripes_of(font, text, 33_000).last() == 32_997
+  expect stripes_of(font, text).last() == 32_997
 }
 
 test "a character that wasn't added gets the missing glyph" {
@@ -33,7 +40,7 @@ test "a character that wasn't added gets the missing glyph" {
 
 test "adding a character again replaces its glyph" {
   font = font_with([('a', 1000), ('Ж', 1000), ('a', 2000), ('Ж', 4000)])
-  expect font.measure("aЖ") == 18 and font.entries.size == 3
+  expect font.measure("aЖ") == 18 and font.steps.size == 3
 }
 
 test "a bad mask changes nothing" {
@@ -44,16 +51,29 @@ test "a bad mask changes nothing" {
 
 test "a line overflows exactly when it measures more than its room" (text: Text, room: i8) {
   font = font_with([('a', 1100), (' ', 0)])
-  var line = List<Placed>()
-  expect lay_out(font, text, room, edit line) == (font.measure(text) > room)
+  expect ends_past(font, text, line_start, room) == (font.measure(text) > room)
 }
 
 test "the part of a line that can't be seen isn't laid out" {
   var font = font_with([('i', 1000)])
-  text = "i".repeat(1000)
-  expect stripes_of(font, text, 6) == [0, 3, 6, 9]
+  expect skip(font, "i".repeat(1000), line_start, 7).at == 3 and font.reach.left == -1
 
-  // This glyph reaches back into the room from well beyond it.
+  // This glyph reaches back into sight from well beyond it.
   font.add('j', stem(-10), 1000)
-  expect stripes_of(font, text, 6).last() == 18
+  expect font.reach.left == -4
+}
+
+test "a character is found from its bytes, however many it has" (added: List<Char>, other: Char) {
+  font = font_with(added.map(char => (char, Advance(1))))
+  for char in added + [other] {
+    expect glyph_at(font, "a{char}b", 1) == (font.id_of(char), 1 + char.utf8_size())
+    expect font.has(char) == added.has(char)
+  }
+}
+
+test "replacing glyphs again and again doesn't use up memory" {
+  font = font_with(List.filled_by(300, turn => (['a', 'b'][turn % 2], Advance(1))))
+  once = font_with([('a', 1), ('b', 1)])
+  expect font.striped.pieces.size <= 2 * once.striped.pieces.size
+  expect font.gray.pieces.size <= 2 * once.gray.pieces.size
 }

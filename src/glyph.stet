@@ -1,68 +1,79 @@
-// Glyphs that are ready to draw: filtered, and cut into pixels at each of the three stripes where
-// the pen can stand.
+// Glyphs that are ready to draw: filtered, and prepared for each of the three stripes where the pen
+// can stand.
+//
+// Coverage is kept in bands of four rows, counted from the baseline. A band is a run of columns,
+// each with a byte for each row, so one or two vectors hold the whole width of a letter.
+import ./area { Area }
 import ./filter { Filter, filtered, reach, to_coverage }
 import ./mask { Stripes }
+import ./pen { Offset }
 
-// A pixel's coverage is four bytes. They're for its left, middle and right stripes, and then for
-// the whole unfiltered pixel, which is what gray smoothing uses.
-pub const pixel_bytes = 4
-pub const gray_byte = 3
+pub const band_rows = 4
 
-// A block is as many pixels of one row as fit in a vector.
-pub const block_pixels = 8
-pub const block_bytes = block_pixels * pixel_bytes
-pub type Block = [u8; block_bytes]
-
-// Which of a pixel's three stripes the pen is on.
-pub type Offset = Int where 0 <= it < 3
-
-// A glyph at one offset. It starts `left` pixels to the right of the pen's pixel, and is `strips`
-// blocks wide. The blocks go down each strip in turn.
-pub data Image { left: Int, strips: Int, blocks: List<Block> }
-
-// The first row is `top` rows below the baseline.
-pub data Glyph { top: Int, height: Int, images: [Image; 3] }
-
-pub fn prepare(stripes: Stripes, filter: Filter) -> Glyph {
-  images = [image(stripes, filter, 0), image(stripes, filter, 1), image(stripes, filter, 2)]
-  Glyph { top: stripes.top, height: stripes.rows.size, images }
+// A pixel has a column for each of its filtered stripes, or one for the whole unfiltered pixel. A
+// glyph's bands are cut into pieces that are as wide as most small letters.
+pub table Smoothing | pixel_columns: Int | piece_columns: Int {
+  striped           | 3                  | 32
+  gray              | 1                  | 8
 }
 
-fn image(stripes: Stripes, filter: Filter, offset: Offset) -> Image {
-  if stripes.rows.is_empty() { return Image { left: 0, strips: 0, blocks: [] } }
+// A glyph's coverage, in rows of `width` columns. It starts `left` columns to the right of the
+// pen's pixel, and `top` rows below the baseline.
+pub data Picture { left: Int, top: Int, width: Int, height: Int, coverage: List<u8> }
 
-  start = stripes.left + offset
-  left = (start - reach).floor_div(3)
-  right = (start + stripes.width + reach).ceil_div(3)
-  strips = (right - left).ceil_div(block_pixels)
-
-  var blocks = List.filled(strips * stripes.rows.size, [u8(0); block_bytes])
-  for y, row in stripes.rows {
-    for x in 0..right - left {
-      edit block = blocks[x / block_pixels * stripes.rows.size + y]
-      at = x % block_pixels * pixel_bytes
-      block[at..at + pixel_bytes].copy_from(
-        pixel(row, 3 * (left + x) - start, filter, stripes.solid)
-      )
+// Returns the filtered stripes at offset 0. The other offsets have the same ones, further right.
+pub fn striped_picture(stripes: Stripes, filter: Filter) -> Picture {
+  width = stripes.width + 2 * reach
+  var coverage = List<u8>()
+  for row in stripes.rows {
+    for x in -reach..stripes.width + reach {
+      ink = [
+        ink_at(row, x - 2),
+        ink_at(row, x - 1),
+        ink_at(row, x),
+        ink_at(row, x + 1),
+        ink_at(row, x + 2),
+      ]
+      coverage.push(filtered(filter, ink, stripes.solid))
     }
   }
 
-  Image { left, strips, blocks }
+  Picture {
+    left: stripes.left - reach,
+    top: stripes.top,
+    width,
+    height: stripes.rows.size,
+    coverage,
+  }
 }
 
-// Returns the coverage of the pixel whose left stripe is `row[first]`.
-fn pixel(row: [Int], first: Int, filter: Filter, solid: Int) -> [u8; pixel_bytes] {
-  var ink = [0; 3 + 2 * reach]
-  for k in 0..ink.size {
-    // The stripes on either side of the row are blank.
-    if row.get(first - reach + k) is some(amount) { ink[k] = amount }
+pub fn gray_picture(stripes: Stripes, offset: Offset) -> Picture {
+  start = stripes.left + offset
+  left = start.floor_div(3)
+  right = (start + stripes.width).ceil_div(3)
+  var coverage = List<u8>()
+  for row in stripes.rows {
+    for pixel in left..right {
+      x = 3 * pixel - start
+      ink = ink_at(row, x) + ink_at(row, x + 1) + ink_at(row, x + 2)
+      coverage.push(to_coverage(ink, 3 * stripes.solid))
+    }
   }
 
-  [a, b, left, middle, right, c, d] = ink
-  [
-    filtered(filter, [a, b, left, middle, right], solid),
-    filtered(filter, [b, left, middle, right, c], solid),
-    filtered(filter, [left, middle, right, c, d], solid),
-    to_coverage(left + middle + right, 3 * solid),
-  ]
+  Picture { left, top: stripes.top, width: right - left, height: stripes.rows.size, coverage }
+}
+
+// The stripes on either side of a row are blank.
+fn ink_at(row: [Int], x: Int) -> Int {
+  if 0 <= x < row.size { row[x] } else { 0 }
+}
+
+// Returns the pixels that a glyph can touch at any offset, counted from its pen's.
+pub fn extent(stripes: Stripes) -> Area {
+  Area {
+    left: (stripes.left - reach).floor_div(3),
+    top: stripes.top,
+    right: (stripes.left + 2 + stripes.width + reach).ceil_div(3),
+    bottom: stripes.top + stripes.rows.size,
+  }
 }

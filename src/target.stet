@@ -1,6 +1,6 @@
 // How the caller's pixels are laid out, and what screen they're for.
 import ./area { Area }
-import ./glyph { gray_byte }
+import ./glyph { Smoothing }
 
 // A position and a size, in pixels unless a field says otherwise.
 pub type Coordinate = Int where -(1 << 31) <= it < 1 << 31
@@ -36,7 +36,7 @@ pub fn bytes_needed(target: Target) -> Int {
   if target.height == 0 { 0 } else { (target.height - 1) * target.stride + 4 * target.width }
 }
 
-// One of the four bytes of a pixel, or of its coverage.
+// One of the four bytes of a pixel.
 pub type Byte = Int where 0 <= it < 4
 
 // Which byte of a pixel holds red, green and blue.
@@ -45,15 +45,13 @@ pub table color_bytes(format: Format) -> [Byte; 3] {
   :bgra => [2, 1, 0]
 }
 
-// Which byte of a pixel's coverage is used for red, green and blue.
-pub fn coverage_bytes(target: Target) -> [Byte; 3] {
+pub fn smoothing_of(target: Target) -> Smoothing {
   // One alpha can't say how much of each stripe is covered, so a transparent target gets gray too.
-  claim (result == [gray_byte; 3]) == (target.alpha is not :opaque or target.stripes is :unknown)
+  tested claim (result is :gray) == (target.alpha is not :opaque or target.stripes is :unknown)
 
-  if target.alpha is not :opaque { return [gray_byte; 3] }
+  if target.alpha is not :opaque { return :gray }
   match target.stripes {
-    :unknown => [gray_byte; 3]
-    :rgb => [0, 1, 2]
-    :bgr => [2, 1, 0]
+    :unknown => :gray
+    :rgb | :bgr => :striped
   }
 }

@@ -48,7 +48,7 @@ pub fn plain_draw(scene: Scene) -> List<u8> {
         at = y * scene.target.stride + 4 * x
         draw_pixel(
           scene,
-          letters,
+          letters.filter(letter => is_near(scene.scale, letter, x)),
           x,
           y - cell.top - cell.baseline,
           kept(cell, end, x),
@@ -59,6 +59,11 @@ pub fn plain_draw(scene: Scene) -> List<u8> {
   }
 
   pixels
+}
+
+// Leaving out the letters that are nowhere near a pixel keeps a long line quick enough to test.
+fn is_near(scale: Scale, letter: Letter, x: Int) -> Bool {
+  (x - letter.stripe / 3).abs() <= (letter.shape.left.abs() + letter.shape.width) / scale.across + 4
 }
 
 // Returns how many 256ths of the coverage are kept at x, if the line ends `end` stripes into the

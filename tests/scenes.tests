@@ -85,6 +85,42 @@ fn any_scene(seed: u64) -> Scene {
   }
 }
 
+// Puts a scene on a target of another size, with a cell of about that size.
+fn resized(edit rng: Rng, scene: Scene, width: Int, height: Int) -> Scene {
+  target = Target { ..scene.target, width, height, stride: 4 * width + rng.below(6) }
+  cell = Cell { ..scene.cell, width: width - rng.below(9), height: height + rng.below(3) }
+  Scene { ..scene, target, cell, pixels: any_pixels(edit rng, target) }
+}
+
+// The line crosses several windows, and so may its fades. Some of its glyphs have been replaced.
+fn any_long_scene(seed: u64) -> Scene {
+  var rng = random.new(~seed)
+  var scene = resized(edit rng, any_scene(seed), between(edit rng, 1530, 1600), 2)
+  chars = ['a', 'é', 'Ж', '中', '😀']
+  for _ in 0..rng.below(12) {
+    char = pick(edit rng, chars)
+    scene.shapes.push(any_shape(edit rng, char, scene.scale))
+  }
+
+  for _ in 0..rng.below(700) { scene.text.push_char(pick(edit rng, chars)) }
+  scene.cell.fade = pick(edit rng, [24, 70, 600])
+  scene
+}
+
+// The glyphs are tall, or far above or below the baseline.
+fn any_tall_scene(seed: u64) -> Scene {
+  var rng = random.new(~seed)
+  var scene = resized(edit rng, any_scene(seed), 12, 80)
+  scene.cell.baseline = between(edit rng, 20, 70)
+  for edit shape in scene.shapes[2..] {
+    shape.height = rng.below(40 * scene.scale.down)
+    shape.top = between(edit rng, -12, 60) * scene.scale.down
+    shape.samples = any_bytes(edit rng, shape.width * shape.height)
+  }
+
+  scene
+}
+
 fn mask_of(shape: Shape) -> Mask {
   Mask {
     coverage: shape.samples,
@@ -134,6 +170,14 @@ test "one painter draws scene after scene as the plain version does" (seeds: [u6
   var painter = Painter.new()
   for seed in seeds {
     scene = any_scene(seed)
+    expect draw(scene, edit painter) == plain_draw(scene)
+  }
+}
+
+test "very long and very tall lines are drawn as the plain version does" (seed: u64) {
+  set_time_limit(120s)
+  var painter = Painter.new()
+  for scene in [any_long_scene(seed), any_tall_scene(seed), any_long_scene(seed +% 1)] {
     expect draw(scene, edit painter) == plain_draw(scene)
   }
 }
