@@ -1,50 +1,17 @@
-// Blends a window's coverage into the target, a block of pixels at a time.
+// Blends coverage into any pixels, a block at a time.
 import cpu/simd
 import ./area { Area }
-import ./coverage { Coverage, window_bands }
-import ./glyph { Smoothing, band_rows }
+import ./glyph { band_rows }
 import ./ink { Ink, table_size }
+import ./lanes {
+  Lanes, alpha_byte, bits_in_all, bits_in_any, block_bytes, block_pixels, bytes_of, load,
+  pixel_bytes, put_bytes, store,
+}
+import ./ramp { Ramp }
 import ./target { Alpha, Byte, Target, color_bytes, smoothing_of }
 
-const alpha_byte = 3
-const pixel_bytes = 4
-
-// A block is as many pixels of one row as fit in a vector, and a tile is a band's blocks at one x.
-const block_pixels = 16
-const block_bytes = block_pixels * pixel_bytes
-
-// One number for each pixel of a block.
-type Lanes = [u32; block_pixels]
-
-// Blends the part of a window that's in `area`, and leaves all of its coverage blank. The window
-// starts at the area's left edge, and at row `top`.
-pub fn blend_window(
-  edit pixels: [u8],
-  target: Target,
-  area: Area,
-  edit coverage: Coverage,
-  top: Int,
-  ink: Ink,
-) {
-  columns = coverage.columns
-  right = min(area.left + columns / smoothing_of(target).pixel_columns, area.right)
-  for band in 0..window_bands {
-    if not coverage.has_ink(band) { continue }
-    y = top + band * band_rows
-    shown = Area {
-      left: area.left,
-      top: max(y, area.top),
-      right,
-      bottom: min(y + band_rows, area.bottom),
-    }
-
-    blend_tiles(edit pixels, target, shown, coverage.band(band), y, ink.mixes)
-    coverage.band(band)[..columns * band_rows].fill(0)
-  }
-}
-
 // Blends a band's columns into `area`. They start at its left edge, and at row `top`.
-simd fn blend_tiles(
+pub simd fn blend_tiles(
   edit pixels: [u8],
   target: Target,
   area: Area,
@@ -66,6 +33,20 @@ simd fn blend_tiles(
       at = y * target.stride + x * pixel_bytes
       edit block = pixels[at..at + size]
       store_some(edit block, over_any(load_some(block), covered, mixes, target))
+    }
+  }
+}
+
+// Works out what a paper becomes at every coverage.
+pub simd fn fill_ramp(edit ramp: Ramp, ink: Ink, paper: u32, target: Target) {
+  simd.enable_gathers()
+  for start in 0..256 by block_pixels {
+    var coverage = [u32(0); block_pixels]
+    for k in 0..block_pixels { coverage[k] = u32(start + k) }
+    blended = over_any([paper; block_pixels], [coverage; 3], ink.mixes, target)
+    for byte in 0..pixel_bytes {
+      levels = bytes_of(blended, byte)
+      for k in 0..block_pixels { ramp[byte][start / 128][start % 128 + k] = u8(levels[k]) }
     }
   }
 }
@@ -202,39 +183,6 @@ inline fn unscaled(levels: Lanes, alphas: Lanes) -> Lanes {
   }
 
   lanes
-}
-
-inline fn bytes_of(lanes: Lanes, byte: Byte) -> Lanes {
-  var bytes = [u32(0); block_pixels]
-  for k in 0..block_pixels { bytes[k] = (lanes[k] >> (8 * byte)) & 0xff }
-  bytes
-}
-
-// That byte of each lane has to be 0 beforehand.
-inline fn put_bytes(edit lanes: Lanes, byte: Byte, bytes: Lanes) {
-  for k in 0..block_pixels { lanes[k] |= bytes[k] <<% (8 * byte) }
-}
-
-inline fn bits_in_any(lanes: Lanes) -> u32 {
-  var bits: u32 = 0
-  for k in 0..block_pixels { bits |= lanes[k] }
-  bits
-}
-
-inline fn bits_in_all(lanes: Lanes) -> u32 {
-  var bits: u32 = 0xffff_ffff
-  for k in 0..block_pixels { bits &= lanes[k] }
-  bits
-}
-
-inline fn load(bytes: [u8], at: Size) -> Lanes {
-  var lanes = [u32(0); block_pixels]
-  for k in 0..block_pixels { lanes[k] = bytes.load_le32(at + pixel_bytes * k) }
-  lanes
-}
-
-inline fn store(edit bytes: [u8], at: Size, lanes: Lanes) {
-  for k in 0..block_pixels { bytes.store_le32(at + pixel_bytes * k, lanes[k]) }
 }
 
 // The last few pixels of a row go through a copy, since what follows them isn't ours to touch.

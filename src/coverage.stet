@@ -30,8 +30,8 @@ data Scratch { bytes: [u8; window_bytes], pieces: [u32; queue_size], places: [u1
 pub type Coverage {
   scratch: Box<Scratch>,
   queued: Queued = 0,
-  bands: u8 = 0,                  // A bit for each band that may have ink.
-  pub readonly columns: Int = 0,  // There's no ink past this many columns.
+  bands: u8 = 0,                // A bit for each band that may have ink.
+  pub readonly width: Int = 0,  // There's no ink past this many pixels.
 }
 
 pub fn Coverage.new() -> Coverage {
@@ -47,6 +47,10 @@ pub fn Coverage.new() -> Coverage {
 // A window shows the target's pixels from `left` to `right`, and starts `top` bands below the
 // baseline.
 pub data Window { left: Int, right: Int, top: Int }
+
+pub fn window_width(smoothing: Smoothing) -> Int {
+  if smoothing is :gray { window_columns } else { window_columns / 3 }
+}
 
 pub fn Coverage.has_ink(self, band: Int) -> Bool { (@bands >> band) & 1 == 1 }
 
@@ -71,7 +75,7 @@ pub simd fn Coverage.gather(
   next = @add_glyphs(font, sheet, text, from, first_to_reach(font, window.right), window)
   end = @add_glyphs(font, sheet, text, next, 3 * (window.right - font.reach.left), window)
   reached = split(end.pen.stripe).0 + font.reach.right - window.left
-  @columns = (reached * sheet.smoothing.pixel_columns).clamp(0, window_columns)
+  @width = reached.clamp(0, window_width(sheet.smoothing))
   match sheet.smoothing {
     :striped => add_queue<128>(edit @scratch, @queued, sheet.pieces)
     :gray => add_queue<32>(edit @scratch, @queued, sheet.pieces)
@@ -123,7 +127,7 @@ simd fn Coverage.queue_glyphs(
   hint.no_inline()
   pixel_columns = sheet.smoothing.pixel_columns
   origin = 3 * (left - slack)
-  end = min(limit - origin, 3 * (window_columns / pixel_columns + 2 * slack))
+  end = min(limit - origin, 3 * (window_width(sheet.smoothing) + 2 * slack))
   (steps, images, units) = (font.steps[..], sheet.images[..], font.scale.units)
   edit scratch = @scratch
   var at = from.at, pen = Pen { ..from.pen, stripe: from.pen.stripe - origin }

@@ -16,6 +16,8 @@ pub type Ink {
   // Entry 256 * under + coverage is what a level becomes when that much of it is covered. Its
   // bytes, from the lowest, are the answers for red, green and blue.
   internal mixes: List<u32>,
+  internal rgb: u32,
+  internal curve_id: u64,  // No two curves have the same one.
 } where mixes.size == table_size
 
 pub fn Ink.new(color: Color, curve: Curve = :srgb) -> Ink {
@@ -37,7 +39,8 @@ pub fn Ink.new(color: Color, curve: Curve = :srgb) -> Ink {
     }
   }
 
-  Ink { mixes }
+  rgb = u32(color.red) | (u32(color.green) << 8) | (u32(color.blue) << 16)
+  Ink { mixes, rgb, curve_id: if curve is :gamma(gamma) { gamma.bits() } else { 0 } }
 }
 
 // The value and the light both run from 0 to 1.

@@ -121,6 +121,21 @@ fn any_tall_scene(seed: u64) -> Scene {
   scene
 }
 
+// Puts a scene on a few plain papers side by side, with a speck here and there.
+fn on_any_papers(scene: Scene, seed: u64) -> Scene {
+  var rng = random.new(seed.rotate_left(1)), pixels = copy scene.pixels
+  papers = List.filled_by(3, _ => any_bytes(edit rng, 4))
+  width = pick(edit rng, [21, 150, 2000])
+  for y in 0..scene.target.height {
+    for x in 0..scene.target.width {
+      pixels[y * scene.target.stride + 4 * x..][..4].copy_from(papers[x / width % 3])
+    }
+  }
+
+  for _ in 0..min(rng.below(4), pixels.size) { pixels[rng.below(pixels.size)] ^= 1 }
+  Scene { ..scene, pixels }
+}
+
 fn mask_of(shape: Shape) -> Mask {
   Mask {
     coverage: shape.samples,
@@ -179,6 +194,15 @@ test "very long and very tall lines are drawn as the plain version does" (seed: 
   var painter = Painter.new()
   for scene in [any_long_scene(seed), any_tall_scene(seed), any_long_scene(seed +% 1)] {
     expect draw(scene, edit painter) == plain_draw(scene)
+  }
+}
+
+test "lines on plain paper are drawn as the plain version does" (seed: u64) {
+  set_time_limit(120s)
+  var painter = Painter.new()
+  for scene in [any_scene(seed), any_long_scene(seed), any_tall_scene(seed), any_scene(~seed)] {
+    papered = on_any_papers(scene, seed)
+    expect draw(papered, edit painter) == plain_draw(papered)
   }
 }
 
