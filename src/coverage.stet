@@ -2,10 +2,11 @@
 // before they're blended. That's done for one window of the line at a time, which stays in the
 // processor's nearest cache.
 import hint
+import cpu/simd512
 import ./font { Cursor, Font, glyph_at }
 import ./glyph { Smoothing, band_rows }
-import ./pen { Pen, split }
-import ./sheet { Image, Sheet, most_pieces }
+import ./pen { split, ticks_per_unit }
+import ./sheet { Sheet, most_pieces }
 
 pub const window_columns = 1536
 pub const window_bands = 8
@@ -25,7 +26,11 @@ const queue_size = 1024
 const queue_parts = 8
 type Queued = Int where 0 <= it <= queue_size
 
-data Scratch { bytes: [u8; window_bytes], pieces: [u32; queue_size], places: [u16; queue_size] }
+data Scratch {
+  bytes: [u8; window_bytes],
+  pieces: [u32; queue_size + most_pieces],
+  places: [u16; queue_size + most_pieces],
+}
 
 pub type Coverage {
   scratch: Box<Scratch>,
@@ -38,15 +43,18 @@ pub fn Coverage.new() -> Coverage {
   Coverage {
     scratch: Box.of(Scratch {
       bytes: [0; window_bytes],
-      pieces: [0; queue_size],
-      places: [0; queue_size],
+      pieces: [0; queue_size + most_pieces],
+      places: [0; queue_size + most_pieces],
     }),
   }
 }
 
+// A pixel or a stripe of the target, or of a cell that may be far off it.
+pub type Position = Int where -(1 << 36) < it < 1 << 36
+
 // A window shows the target's pixels from `left` to `right`, and starts `top` bands below the
-// baseline.
-pub data Window { left: Int, right: Int, top: Int }
+// baseline of a line that starts on the target's stripe `origin`.
+pub data Window { left: Position, right: Position, top: Position, origin: Position }
 
 pub fn window_width(smoothing: Smoothing) -> Int {
   if smoothing is :gray { window_columns } else { window_columns / 3 }
@@ -59,62 +67,64 @@ pub inline fn Coverage.band(self, band: Int) -> edit [u8] {
   @scratch.bytes[(band * band_columns + margin) * band_rows..][..window_columns * band_rows]
 }
 
-// Returns the first stripe from which a glyph can reach a pixel, or any that's right of it.
-pub fn first_to_reach(font: Font, pixel: Int) -> Int { 3 * (pixel - font.reach.right + 1) }
+// Returns how many stripes along its line a glyph has to be, to reach a pixel or any right of it.
+pub fn first_to_reach(font: Font, origin: Position, pixel: Position) -> Int {
+  3 * (pixel - font.reach.right + 1) - origin
+}
 
-// Adds up the glyphs that reach a window, and returns where to start for the next one on its right.
+// Adds up the glyphs that reach a window, and returns the place after the last.
 pub simd fn Coverage.gather(
   edit self,
   font: Font,
-  sheet: Sheet,
+  smoothing: Smoothing,
   text: Str,
   from: Cursor,
   window: Window,
 ) -> Cursor {
-  @bands = 0
-  next = @add_glyphs(font, sheet, text, from, first_to_reach(font, window.right), window)
-  end = @add_glyphs(font, sheet, text, next, 3 * (window.right - font.reach.left), window)
-  reached = split(end.pen.stripe).0 + font.reach.right - window.left
-  @width = reached.clamp(0, window_width(sheet.smoothing))
-  match sheet.smoothing {
-    :striped => add_queue<128>(edit @scratch, @queued, sheet.pieces)
-    :gray => add_queue<32>(edit @scratch, @queued, sheet.pieces)
+  simd512.enable()
+  match smoothing {
+    :striped => @gather_from<128>(font, font.striped, :striped, text, from, window)
+    :gray => @gather_from<32>(font, font.gray, :gray, text, from, window)
   }
-
-  @queued = 0
-  next
 }
 
-// Adds or queues the glyphs whose pens are before stripe `limit`.
-simd fn Coverage.add_glyphs(
+// Each smoothing gets its own copy of this, for pieces of `size` bytes.
+inline fn Coverage.gather_from<size>(
   edit self,
   font: Font,
   sheet: Sheet,
+  smoothing: Smoothing,
   text: Str,
   from: Cursor,
-  limit: Int,
   window: Window,
 ) -> Cursor {
-  var cursor = copy from
-  while cursor.at < text.size and cursor.pen.stripe < limit {
+  (@bands, @queued) = (0, 0)
+  limit = 3 * (window.right - font.reach.left) - window.origin
+  var cursor = copy from, stripe = 0
+  loop {
     if window.top == home_band {
-      cursor = @queue_glyphs(font, sheet, text, cursor, limit, window.left)
-      if cursor.at == text.size or cursor.pen.stripe >= limit { break }
+      cursor = @queue_glyphs(font, sheet, text, cursor, limit, window)
     }
 
+    stripe = font.ruler.nearest_stripe(cursor.pen)
+    if cursor.at == text.size or stripe >= limit { break }
+
     (id, next) = glyph_at(font, text, cursor.at)
-    (pixel, offset) = split(cursor.pen.stripe)
-    @add_image(sheet, sheet.images[3 * id + offset], pixel, window)
-    cursor = Cursor { at: next, pen: cursor.pen.after(font.steps[id], font.scale.units) }
+    @add_glyph<size>(sheet, smoothing, id, window.origin + stripe - 3 * window.left, window)
+    cursor = Cursor { at: next, pen: cursor.pen + sheet.glyphs[id].advance }
   }
 
+  if smoothing is :gray { choose_offsets(edit @scratch, @queued) }
+  add_queue<size>(edit @scratch, @queued, sheet.pieces)
+  reached = split(window.origin + stripe).0 + font.reach.right - window.left
+  @width = reached.clamp(0, window_width(smoothing))
   cursor
 }
 
-// A small image stays within the margins if its pen is no more than this many pixels outside.
-const slack = margin / 6
+// A small glyph stays within the margins if its pen is no more than this many pixels outside.
+pub const slack = margin / 6
 
-// Queues glyphs for as long as they're small, near the window and before stripe `limit`.
+// Queues glyphs for as long as they're small, near the window and less than `limit` stripes along.
 simd fn Coverage.queue_glyphs(
   edit self,
   font: Font,
@@ -122,36 +132,47 @@ simd fn Coverage.queue_glyphs(
   text: Str,
   from: Cursor,
   limit: Int,
-  left: Int,
+  window: Window,
 ) -> Cursor {
-  hint.no_inline()
-  pixel_columns = sheet.smoothing.pixel_columns
-  origin = 3 * (left - slack)
-  end = min(limit - origin, 3 * (window_width(sheet.smoothing) + 2 * slack))
-  (steps, images, units) = (font.steps[..], sheet.images[..], font.scale.units)
+  hint.no_inline()  // This loop needs all of the registers.
+  simd512.enable()
+  first = 3 * (window.left - slack) - window.origin
+  span = min(limit - first, 3 * (window_width(sheet.smoothing) + 2 * slack))
+  ruler = copy font.ruler
+  if not first <= ruler.nearest_stripe(from.pen) < first + span { return from }
+
   edit scratch = @scratch
-  var at = from.at, pen = Pen { ..from.pen, stripe: from.pen.stripe - origin }
-  var queued = @queued, bands = @bands
-  while at < text.size and 0 <= pen.stripe < end and queued <= queue_size - most_pieces {
+  glyphs = sheet.glyphs[..]
+  start = ruler.ticks_past(from.pen, first)
+  var at = from.at, ticks = start, queued = @queued, bands = @bands
+  while at < text.size {
+    stripe = ruler.stripe_at(ticks)
+    if stripe >= u64(span) { break }
     (id, next) = glyph_at(font, text, at)
-    (pixel, offset) = split(pen.stripe)
-    image = images[3 * id + offset]
-    if image.count > most_pieces { break }
+    glyph = glyphs[id]
+    if queued + glyph.count > queue_size { break }
 
     // Every place is written, to save a branch, and the next glyph overwrites the unused ones.
-    column = u16.wrap((pixel - slack) * pixel_columns)
     var places = [u16(0); most_pieces], pieces = [u32(0); most_pieces]
-    for k in 0..most_pieces { places[k] = image.places[k] +% column }
-    for k in 0..most_pieces { pieces[k] = image.first_piece +% u32(k) }
+    for k in 0..most_pieces { places[k] = glyph.places[k] +% u16(stripe) }
+    for k in 0..most_pieces { pieces[k] = glyph.first_piece +% u32(k) }
     for k in 0..most_pieces { scratch.places[queued + k] = places[k] }
     for k in 0..most_pieces { scratch.pieces[queued + k] = pieces[k] }
-    queued += image.count
-    bands |= image.bands
-    (at, pen) = (next, pen.after(steps[id], units))
+    queued += glyph.count
+    bands |= glyph.bands
+    (at, ticks) = (next, ticks + u64(ticks_per_unit * glyph.advance))
   }
 
   (@queued, @bands) = (queued, bands)
-  Cursor { at, pen: Pen { ..pen, stripe: pen.stripe + origin } }
+  Cursor { at, pen: from.pen + Int(ticks - start) / ticks_per_unit }
+}
+
+// Turns each place from a stripe into a pixel, and picks the piece for the offset that's left over.
+inline fn choose_offsets(edit scratch: Scratch, queued: Queued) {
+  for at in 0..queued {
+    scratch.pieces[at] = 3 *% scratch.pieces[at] +% u32(scratch.places[at] % 3)
+    scratch.places[at] /= 3
+  }
 }
 
 inline fn add_queue<size>(edit scratch: Scratch, queued: Queued, pieces: [u8]) {
@@ -168,23 +189,33 @@ inline fn add_queue<size>(edit scratch: Scratch, queued: Queued, pieces: [u8]) {
   }
 }
 
-// Adds those pieces of an image that are in the window, wherever its pen is.
-inline fn Coverage.add_image(edit self, sheet: Sheet, image: Image, pixel: Int, window: Window) {
-  (pixel_columns, columns) = (sheet.smoothing.pixel_columns, sheet.smoothing.piece_columns)
-  left = (pixel - window.left) * pixel_columns + image.left
-  width = (window.right - window.left) * pixel_columns
-  first = max(-left, 0) / columns
-  last = min((width - left).ceil_div(columns), Int(image.across))
-  top = image.top - window.top
-  for band in max(top, 0)..min(top + image.down, window_bands) {
+// Adds those pieces of any glyph that are in the window. Its pen is `stripe` stripes into that.
+inline fn Coverage.add_glyph<size>(
+  edit self,
+  sheet: Sheet,
+  smoothing: Smoothing,
+  id: Size,
+  stripe: Int,
+  window: Window,
+) {
+  grid = sheet.grids[id]
+  (column, picture) = smoothing.locate(stripe)
+  first_piece = Int(sheet.glyphs[id].first_piece)
+  (left, top) = (column + grid.left, grid.top - window.top)
+  room = (window.right - window.left) * smoothing.pixel_columns - left
+  first = max(-left, 0) / smoothing.piece_columns
+  last = min(room.ceil_div(smoothing.piece_columns), Int(grid.across))
+  for band in max(top, 0)..min(top + grid.down, window_bands) {
     @bands |= u8(1) << band
     for across in first..last {
-      place = band * band_columns + margin + left + across * columns
-      piece = image.first_piece + (band - top) * image.across + across
-      match sheet.smoothing {
-        :striped => add_piece<128>(edit @scratch.bytes, place, sheet.pieces, piece)
-        :gray => add_piece<32>(edit @scratch.bytes, place, sheet.pieces, piece)
-      }
+      place = band * band_columns + margin + left + across * smoothing.piece_columns
+      piece = first_piece + (band - top) * grid.across + across
+      add_piece<size>(
+        edit @scratch.bytes,
+        place,
+        sheet.pieces,
+        smoothing.pictures * piece + picture,
+      )
     }
   }
 }

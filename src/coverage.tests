@@ -19,15 +19,20 @@ fn row_of(
   smoothing: Smoothing = :striped,
 ) -> List<u8> {
   var coverage = Coverage.new()
-  sheet = if smoothing is :gray { font.gray } else { font.striped }
-  _ = coverage.gather(font, sheet, text, Cursor { at: 0, pen: Pen.new(stripe, 3) }, window)
+  _ = coverage.gather(
+    font,
+    smoothing,
+    text,
+    Cursor { at: 0, pen: 0 },
+    Window { ..window, origin: stripe },
+  )
   List.filled_by(
     (window.right - window.left) * smoothing.pixel_columns,
     x => coverage.band(5)[4 * x + 3],
   )
 }
 
-const four_pixels = Window { left: 0, right: 4, top: home_band }
+const four_pixels = Window { left: 0, right: 4, top: home_band, origin: 0 }
 
 test "a stem one pixel wide, at each offset" {
   stem = bars(3, 3)
@@ -46,7 +51,7 @@ test "each offset is the first, moved by whole stripes" (row: List<u8>, left: i8
     0,
     filter,
   )
-  window = Window { left: -50, right: 450, top: home_band }
+  window = Window { left: -50, right: 450, top: home_band, origin: 0 }
   for offset in 0..3 {
     expect row_of(font, "a", offset, window)[offset..]
       == row_of(font, "a", 0, window)[..1500 - offset]
@@ -66,7 +71,7 @@ test "glyphs that overlap are no more than solid" {
 }
 
 test "a glyph that's larger than the window is cut on every side" {
-  window = Window { left: 20, right: 23, top: home_band - window_bands }
+  window = Window { left: 20, right: 23, top: home_band - window_bands, origin: 0 }
   expect row_of(bars(200, 200, 99), "a", -7, window, each(Smoothing.all))
     .all(coverage => coverage == 255)
 }

@@ -3,8 +3,8 @@ import ./area { Area }
 import ./filter { Filter }
 import ./glyph { extent, gray_picture, striped_picture }
 import ./mask { Mask, Oversize, Stripes, WrongMaskSize, to_stripes }
-import ./pen { Advance, Pen, Step, UnitsPerPixel }
-import ./sheet { Image, Sheet }
+import ./pen { Advance, Pen, Ruler, UnitsPerPixel }
+import ./sheet { Sheet }
 
 // What one pixel is to a font: `across` by `down` of a mask's samples, and `units` of an advance.
 // The units are separate so that advances can be given exactly, with no rounding to add up.
@@ -20,11 +20,11 @@ const blank_page = 1
 
 // One typeface at one size.
 pub type Font {
-  internal scale: Scale,
+  scale: Scale,
   filter: Filter,
   pages: List<u16>,
   ids: List<u32>,
-  internal steps: List<Step>,
+  internal ruler: Ruler,
   internal striped: Sheet,
   internal gray: Sheet,
   internal reach: Area,  // No glyph goes outside these pixels, which are counted from its pen's.
@@ -38,28 +38,21 @@ pub fn Font.new(scale: Scale, missing: Mask, advance: Advance, filter: Filter = 
     filter,
     pages: [0],
     ids: List<u32>.filled(2 * page_size, missing_id),
-    steps: [Step.new(advance, scale.units)],
+    ruler: Ruler.new(scale.units),
     striped: Sheet.new(:striped),
     gray: Sheet.new(:gray),
     reach: Area { left: 0, top: 0, right: 0, bottom: 0 },
   }
 
-  font.prepare(missing_id, to_stripes(missing, scale.across, scale.down))
+  font.prepare(missing_id, to_stripes(missing, scale.across, scale.down), advance)
   font
 }
 
 // Prepares a character's glyph, in place of any that it had. A failure changes nothing.
 pub fn Font.add(edit self, char: Char, mask: Mask, advance: Advance) fails WrongMaskSize {
   stripes = to_stripes(mask, @scale.across, @scale.down)
-  step = Step.new(advance, @scale.units)
-  if @has(char) {
-    @steps[@id_of(char)] = step
-  } else {
-    @set_id(char, u32(@steps.size))
-    @steps.push(step)
-  }
-
-  @prepare(@id_of(char), stripes)
+  if not @has(char) { @set_id(char, u32(@striped.glyphs.size)) }
+  @prepare(@id_of(char), stripes, advance)
 }
 
 // Whether the character has been added.
@@ -67,25 +60,15 @@ pub fn Font.has(self, char: Char) -> Bool { @id_of(char) != missing_id }
 
 // Returns the text's width in stripes, which are thirds of a pixel.
 pub fn Font.measure(self, text: Str) -> Int {
-  var pen = Pen.new(0, @scale.units)
-  for char in text.chars { pen = pen.after(@steps[@id_of(char)], @scale.units) }
-  pen.stripe
+  var pen: Pen = 0
+  for char in text.chars { pen += @striped.glyphs[@id_of(char)].advance }
+  @ruler.nearest_stripe(pen)
 }
 
-// Prepares a glyph at the three offsets. Its striped images share their pieces.
-fn Font.prepare(edit self, id: Size, stripes: Stripes) {
-  picture = striped_picture(stripes, @filter)
-  first = @striped.cut(picture)
-  @striped.put(id, at_each_offset(offset => @striped.image(picture, first, offset)))
-
-  grays = [0, 1, 2].map(offset => gray_picture(stripes, offset))
-  firsts = [@gray.cut(grays[0]), @gray.cut(grays[1]), @gray.cut(grays[2])]
-  @gray.put(id, at_each_offset(offset => @gray.image(grays[offset], firsts[offset])))
+fn Font.prepare(edit self, id: Size, stripes: Stripes, advance: Advance) {
+  @striped.put(id, [striped_picture(stripes, @filter)], advance)
+  @gray.put(id, List.filled_by(3, offset => gray_picture(stripes, offset)), advance)
   @reach = @reach.union(extent(stripes))
-}
-
-fn at_each_offset(image_at: fn(Int) -> Image) -> [Image; 3] {
-  [image_at(0), image_at(1), image_at(2)]
 }
 
 inline fn Font.id_of(self, char: Char) -> Size { @id_of_code(Int(char)) }
@@ -122,18 +105,31 @@ pub inline fn glyph_at(font: Font, text: Str, at: Size) -> (Size, Size) {
 // A place in a line: the byte where a character starts, and that character's pen.
 pub data Cursor { at: Size, pen: Pen }
 
-// Moves to the first character whose pen is on stripe `limit` or past it, or else to the end.
+// Moves to the first character that's at least `limit` stripes along the line, or else to the end.
 pub fn skip(font: Font, text: Str, from: Cursor, limit: Int) -> Cursor {
-  var at = from.at, pen = copy from.pen
-  while at < text.size and pen.stripe < limit {
+  var at = from.at, pen = from.pen
+  while at < text.size and font.ruler.nearest_stripe(pen) < limit {
     (id, next) = glyph_at(font, text, at)
-    (at, pen) = (next, pen.after(font.steps[id], font.scale.units))
+    (at, pen) = (next, pen + font.striped.glyphs[id].advance)
   }
 
   Cursor { at, pen }
 }
 
-// Whether the text ends past stripe `edge`. The rest of a long text isn't read.
-pub fn ends_past(font: Font, text: Str, from: Cursor, edge: Int) -> Bool {
-  skip(font, text, from, edge + 1).pen.stripe > edge
+// Moves back over the characters that are at least `limit` stripes along the line.
+pub fn rewind(font: Font, text: Str, from: Cursor, limit: Int) -> Cursor {
+  var cursor = copy from
+  for at in reverse 0..from.at {
+    if text[at] & 0xc0 == 0x80 { continue }  // This byte is inside a character.
+    pen = cursor.pen - font.striped.glyphs[glyph_at(font, text, at).0].advance
+    if font.ruler.nearest_stripe(pen) < limit { break }
+    cursor = Cursor { at, pen }
+  }
+
+  cursor
+}
+
+// Whether the line is wider than `room` stripes. The rest of a long text isn't read.
+pub fn ends_past(font: Font, text: Str, from: Cursor, room: Int) -> Bool {
+  font.ruler.nearest_stripe(skip(font, text, from, room + 1).pen) > room
 }

@@ -7,14 +7,15 @@ fn font_with(advances: [(Char, Advance)]) -> Font {
   font
 }
 
-const line_start = Cursor { at: 0, pen: Pen.new(0, 1000) }
+const line_start = Cursor { at: 0, pen: 0 }
 
 // Lists the stripes that the text's glyphs go on, if each moves the pen.
 fn stripes_of(font: Font, text: Str) -> List<Int> {
   var stripes = List<Int>(), cursor = copy line_start
   while cursor.at < text.size {
-    stripes.push(cursor.pen.stripe)
-    cursor = skip(font, text, cursor, cursor.pen.stripe + 1)
+    stripe = font.ruler.nearest_stripe(cursor.pen)
+    stripes.push(stripe)
+    cursor = skip(font, text, cursor, stripe + 1)
   }
 
   stripes
@@ -40,7 +41,7 @@ test "a character that wasn't added gets the missing glyph" {
 
 test "adding a character again replaces its glyph" {
   font = font_with([('a', 1000), ('Ж', 1000), ('a', 2000), ('Ж', 4000)])
-  expect font.measure("aЖ") == 18 and font.steps.size == 3
+  expect font.measure("aЖ") == 18 and font.striped.glyphs.size == 3
 }
 
 test "a bad mask changes nothing" {
@@ -61,6 +62,12 @@ test "the part of a line that can't be seen isn't laid out" {
   // This glyph reaches back into sight from well beyond it.
   font.add('j', stem(-10), 1000)
   expect font.reach.left == -4
+}
+
+test "going back from the end stops where going forward does" (text: Text, limit: i8) {
+  font = font_with([('a', 1100), (' ', 0)])
+  end = skip(font, text, line_start, Int.max_value())
+  expect rewind(font, text, end, limit) == skip(font, text, line_start, limit)
 }
 
 test "a character is found from its bytes, however many it has" (added: List<Char>, other: Char) {

@@ -6,22 +6,30 @@
 import ./area { Area }
 import ./filter { Filter, filtered, reach, to_coverage }
 import ./mask { Stripes }
-import ./pen { Offset }
+import ./pen { Offset, split }
 
 pub const band_rows = 4
 
 // A pixel has a column for each of its filtered stripes, or one for the whole unfiltered pixel. A
 // glyph's bands are cut into pieces that are as wide as most small letters.
-pub table Smoothing | pixel_columns: Int | piece_columns: Int {
-  striped           | 3                  | 32
-  gray              | 1                  | 8
+//
+// In gray, each offset has its own picture. In stripes, the three are the same columns, each one
+// further right than the last, so that picture is only kept once.
+pub table Smoothing | pixel_columns: Int | piece_columns: Int | pictures: Int {
+  striped           | 3                  | 32                 | 1
+  gray              | 1                  | 8                  | 3
+}
+
+// Returns the column of a pen that's on a stripe, and which of a glyph's pictures goes there.
+pub inline fn Smoothing.locate(self, stripe: Int) -> (Int, Offset) {
+  if self is :gray { split(stripe) } else { (stripe, 0) }
 }
 
 // A glyph's coverage, in rows of `width` columns. It starts `left` columns to the right of the
 // pen's pixel, and `top` rows below the baseline.
 pub data Picture { left: Int, top: Int, width: Int, height: Int, coverage: List<u8> }
 
-// Returns the filtered stripes at offset 0. The other offsets have the same ones, further right.
+// Returns the filtered stripes at offset 0.
 pub fn striped_picture(stripes: Stripes, filter: Filter) -> Picture {
   width = stripes.width + 2 * reach
   var coverage = List<u8>()
@@ -47,10 +55,11 @@ pub fn striped_picture(stripes: Stripes, filter: Filter) -> Picture {
   }
 }
 
+// The picture is wide enough for any offset.
 pub fn gray_picture(stripes: Stripes, offset: Offset) -> Picture {
   start = stripes.left + offset
-  left = start.floor_div(3)
-  right = (start + stripes.width).ceil_div(3)
+  left = stripes.left.floor_div(3)
+  right = (stripes.left + 2 + stripes.width).ceil_div(3)
   var coverage = List<u8>()
   for row in stripes.rows {
     for pixel in left..right {

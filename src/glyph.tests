@@ -8,7 +8,7 @@ test "a stem one pixel wide is filtered into fringes" {
 }
 
 test "a stem one pixel wide, in gray at each offset" {
-  (offset, expected) = each((0, [u8(255)][..]), (1, [u8(170), 85][..]), (2, [u8(85), 170][..]))
+  (offset, expected) = each((0, [u8(255), 0]), (1, [u8(170), 85]), (2, [u8(85), 170]))
   picture = gray_picture(one_row([255, 255, 255], 0), offset)
   expect picture.left == 0 and picture.coverage == expected
 }

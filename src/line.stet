@@ -4,12 +4,11 @@ import ./blend { blend_tiles }
 import ./cell { Cell, extent }
 import ./coverage { Coverage, Window, first_to_reach, home_band, window_bands, window_width }
 import ./fade { Strength, left_fade, right_fade }
-import ./font { Cursor, Font, ends_past, skip }
+import ./font { Cursor, Font, ends_past, rewind, skip }
 import ./glyph { band_rows }
 import ./ink { Ink }
 import ./lanes { block_pixels, pixel_bytes }
 import ./paper { blend_on_paper }
-import ./pen { Pen }
 import ./ramp { Ramps }
 import ./target { Target, bounds, smoothing_of }
 
@@ -38,9 +37,8 @@ pub fn Scratch.draw(
 
   @ramps.start_line()
   smoothing = smoothing_of(target)
-  sheet = if smoothing is :gray { font.gray } else { font.striped }
-  origin = Cursor { at: 0, pen: Pen.new(3 * cell.left + cell.indent, font.scale.units) }
-  start = skip(font, text, origin, first_to_reach(font, visible.left))
+  origin = 3 * cell.left + cell.indent
+  start = skip(font, text, Cursor { at: 0, pen: 0 }, first_to_reach(font, origin, visible.left))
 
   // This is only worked out if the fade on the right is in sight.
   var overflows: Bool? = none
@@ -49,10 +47,10 @@ pub fn Scratch.draw(
   var top = first_band - (first_band - home_band).floor_mod(window_bands)
   while baseline + top * band_rows < visible.bottom {
     var cursor = copy start, left = visible.left
-    while left < visible.right and cursor.at < text.size {
+    while cursor.at < text.size {
       right = min(left + window_width(smoothing), visible.right)
-      window = Window { left, right, top }
-      cursor = @coverage.gather(font, sheet, text, cursor, window)
+      window = Window { left, right, top, origin }
+      cursor = @coverage.gather(font, smoothing, text, cursor, window)
 
       if cell.indent < 0 and left_fade(cell).touches(window) {
         left_fade(cell).apply(edit @coverage, window, smoothing, edit @strengths)
@@ -60,7 +58,7 @@ pub fn Scratch.draw(
 
       if right_fade(cell).touches(window) {
         if overflows is none {
-          overflows = ends_past(font, text, cursor, 3 * extent(cell).right)
+          overflows = ends_past(font, text, cursor, 3 * cell.width - cell.indent)
         }
 
         if overflows == true {
@@ -70,7 +68,8 @@ pub fn Scratch.draw(
 
       area = Area { ..visible, left, right }
       @blend_window(edit pixels, target, area, baseline + top * band_rows, ink)
-      left = right
+      if right == visible.right { break }
+      (cursor, left) = (rewind(font, text, cursor, first_to_reach(font, origin, right)), right)
     }
 
     top += window_bands

@@ -9,8 +9,13 @@ import ./target { Length, Target, smoothing_of }
 // A block's pixels, or else one byte for each pixel of a tile, a column at a time.
 type Vector = [u8; block_bytes]
 
-// Which coverage each of a pixel's bytes is looked up by.
-type Wiring = stripes | reversed_stripes | gray | gray_and_alpha
+// Which coverage each of a pixel's bytes is looked up by, and how many vectors a tile has.
+table Wiring       | vectors: Int {
+  stripes          | 3
+  reversed_stripes | 3
+  gray             | 1
+  gray_and_alpha   | 1
+}
 
 // Blends and blanks a band's tiles for as long as the pixels under them are `paper`, and returns
 // how many pixels that is. The columns start at the area's left edge, and at row `top`.
@@ -44,10 +49,10 @@ pub simd fn blend_on_paper(
   }
 }
 
-type Row = Int where 0 <= it < band_rows
-
 // Only the band's rows from `first` to `last` are shown.
 data Run { first: Row, last: Row, stride: Length, width: Length, paper: u32 }
+
+type Row = Int where 0 <= it < band_rows
 
 // Returns where a row's pixels start. One that isn't shown stands on the nearest that is.
 inline fn Run.start(self, row: Row) -> Int { (max(min(row, @last), @first) - @first) * @stride }
@@ -59,19 +64,70 @@ inline fn blend_run(
   ramp: Ramp,
   wiring: Wiring,
 ) -> Int {
-  whole = run.width / block_pixels
-  for tile in 0..whole {
-    if not blend_tile(edit pixels, edit columns, run, ramp, wiring, tile, block_pixels) {
-      return tile * block_pixels
-    }
+  whole = min(run.width / block_pixels, 64)
+
+  // Many tiles above and below the small letters are blank, and a branch can't predict which.
+  var inked: u64 = 0
+  for tile in reverse 0..whole {
+    inked = (inked <<% 1) | u64(has_ink(load_tile(columns, tile, wiring)))
   }
 
-  rest = run.width % block_pixels
-  if rest > 0 and blend_tile(edit pixels, edit columns, run, ramp, wiring, whole, rest) {
+  // Nearly every band shows all of its rows, so that case has its own copy.
+  rest = if run.first == 0 and run.last == band_rows - 1 {
+    blend_inked(
+      edit pixels,
+      edit columns,
+      Run { ..run, first: 0, last: band_rows - 1 },
+      ramp,
+      wiring,
+      inked,
+    )
+  } else {
+    blend_inked(edit pixels, edit columns, run, ramp, wiring, inked)
+  }
+
+  if rest != 0 { return masks.first_set_bit(rest) * block_pixels }
+  width = run.width - whole * block_pixels
+  if 0 < width < block_pixels
+      and blend_tile(edit pixels, edit columns, run, ramp, wiring, whole, width) {
     return run.width
   }
 
   whole * block_pixels
+}
+
+// Blends the tiles that have a bit in `inked`, and returns the bits of those that it didn't get to.
+inline fn blend_inked(
+  edit pixels: [u8],
+  edit columns: [u8],
+  run: Run,
+  ramp: Ramp,
+  wiring: Wiring,
+  inked: u64,
+) -> u64 {
+  var rest = inked
+  while rest != 0 {
+    tile = masks.first_set_bit(rest)
+    if not blend_tile(edit pixels, edit columns, run, ramp, wiring, tile, block_pixels) { break }
+    rest = masks.clear_first_set_bit(rest)
+  }
+
+  rest
+}
+
+// A gray tile is only one vector, which is repeated.
+inline fn load_tile(columns: [u8], tile: Length, wiring: Wiring) -> [Vector; 3] {
+  size = wiring.vectors * block_bytes
+  bytes = columns[tile * size..tile * size + size]
+  [
+    load_vector(bytes, 0),
+    load_vector(bytes, block_bytes % size),
+    load_vector(bytes, 2 * block_bytes % size),
+  ]
+}
+
+inline fn has_ink(tile: [Vector; 3]) -> Bool {
+  masks.bitmask_x64(k => (tile[0][k] | tile[1][k] | tile[2][k]) != 0) != 0
 }
 
 // Blends a tile's first `width` pixels, or returns false and changes nothing.
@@ -84,14 +140,6 @@ inline fn blend_tile(
   tile: Length,
   width: Length,
 ) -> Bool {
-  is_striped = wiring is :stripes | :reversed_stripes
-  size = if is_striped { 3 * block_bytes } else { block_bytes }
-  edit bytes = columns[tile * size..tile * size + size]
-  first = load_vector(bytes, 0)
-  second = if is_striped { load_vector(bytes, block_bytes) } else { first }
-  third = if is_striped { load_vector(bytes, 2 * block_bytes) } else { first }
-  if masks.bitmask_x64(k => (first[k] | second[k] | third[k]) != 0) == 0 { return true }
-
   at = tile * block_bytes
   if run.start(band_rows - 1) + at + block_bytes > pixels.size { return false }
   var other = [u32(0); block_pixels]
@@ -102,15 +150,16 @@ inline fn blend_tile(
 
   if u32(masks.bitmask_x16(k => other[k] != 0)) & ((u32(1) << width) - 1) != 0 { return false }
 
-  for k in 0..block_bytes { bytes[k] = 0 }
-  if is_striped {
-    for k in 0..block_bytes { bytes[block_bytes + k] = 0 }
-    for k in 0..block_bytes { bytes[2 * block_bytes + k] = 0 }
+  [first, second, third] = load_tile(columns, tile, wiring)
+  for vector in 0..wiring.vectors {
+    for k in 0..block_bytes {
+      columns[(tile * wiring.vectors + vector) * block_bytes + k] = 0
+    }
   }
 
   var levels = [[u8(run.paper >> 24); block_bytes]; pixel_bytes]
   for byte in 0..3 {
-    coverage = if is_striped {
+    coverage = if wiring.vectors == 3 {
       every_third(first, second, third, stripe_of(wiring, byte))
     } else {
       first
@@ -127,8 +176,9 @@ inline fn blend_tile(
       edit block = pixels[run.start(row) + at..run.start(row) + at + block_bytes]
       var merged = copy blocks[row]
       if width < block_pixels {
+        (under, size) = (load_vector(block, 0), u8(width * pixel_bytes))
         for k in 0..block_bytes {
-          merged[k] = if u8(k) < u8(width * pixel_bytes) { merged[k] } else { block[k] }
+          merged[k] = if u8(k) < size { merged[k] } else { under[k] }
         }
       }
 

@@ -1,34 +1,46 @@
-// A pen that moves along a line exactly, and knows its nearest stripe without dividing.
+// A pen moves along a line by exact advances, and is only rounded to place each glyph.
 
 // How far a glyph moves the pen, in its font's own units.
 pub type Advance = Int where 0 <= it < 1 << 32
 pub type UnitsPerPixel = Int where 1 <= it < 1 << 32
 
+// The sum of the advances so far.
+pub type Pen = Int where 0 <= it <= (Int.max_value() - (1 << 32)) / 6
+
 // Which of a pixel's three stripes the pen is on.
 pub type Offset = Int where 0 <= it < 3
 
-// A part of a stripe. A whole one is as many of these as a pixel is units.
-pub type Fraction = Int where 0 <= it < 1 << 32
+// Both a unit and half a stripe are a whole number of ticks.
+pub const ticks_per_unit = 6
 
-// An advance, as whole stripes and what's left over.
-pub type WholeStripes = Int where 0 <= it < 3 << 32
-pub data Step { stripes: WholeStripes, fraction: Fraction }
+type Shift = Int where 0 <= it <= 32
 
-pub fn Step.new(advance: Advance, units: UnitsPerPixel) -> Step {
-  Step { stripes: 3 * advance / units, fraction: 3 * advance % units }
+// Turns a font's units into stripes. It divides by 2 * units as a compiler does by a constant, with
+// a multiplication and a shift, which is exact for any Int (Granlund and Montgomery, 1994).
+pub type Ruler { units: UnitsPerPixel, reciprocal: u64, shift: Shift }
+  claim 0 <= i128(@reciprocal) * @units - (i128(1) << (63 + @shift)) < @units <= 1 << @shift
+
+pub fn Ruler.new(units: UnitsPerPixel) -> Ruler {
+  shift = u64(units - 1).bit_width()
+  Ruler { units, reciprocal: u64(((i128(1) << (63 + shift)) + units - 1) / units), shift }
 }
 
-// The fraction is counted from half a stripe before `stripe`, which makes that the nearest one.
-pub data Pen { stripe: Int, fraction: Fraction }
+pub inline fn Ruler.nearest_stripe(self, pen: Pen) -> Int {
+  tested claim is_nearest(result, pen, @units)
 
-pub fn Pen.new(stripe: Int, units: UnitsPerPixel) -> Pen { Pen { stripe, fraction: units / 2 } }
+  Int(@stripe_at(u64(ticks_per_unit * pen + @units)))
+}
 
-pub inline fn Pen.after(self, step: Step, units: UnitsPerPixel) -> Pen {
-  sum = @fraction + step.fraction
+// Returns how many ticks a pen is past the first point that rounds to `stripe`.
+pub inline fn Ruler.ticks_past(self, pen: Pen, stripe: Int) -> u64 {
+  u64(ticks_per_unit * pen + @units - 2 * @units * stripe)
+}
 
-  // A branch here would be mispredicted, so this is -1 unless the fractions make a whole stripe.
-  short = (sum - units) >> 63
-  Pen { stripe: @stripe + (step.stripes + 1 + short), fraction: sum - units + (units & short) }
+pub inline fn Ruler.stripe_at(self, ticks: u64) -> u64 { ticks.mul_high(@reciprocal) >> @shift }
+
+// Whether a stripe is within half a stripe of a pen that has moved by `pen` units.
+spec fn is_nearest(stripe: Int, pen: Int, units: Int) -> Bool {
+  2 * (stripe * units - 3 * pen).abs() <= units
 }
 
 // Returns the pixel that a stripe is in, and which of its stripes that is.

@@ -1,107 +1,114 @@
-// All of a font's images for one kind of smoothing, cut into pieces of one size.
-import ./coverage { band_columns, home_band, margin, window_bands }
+// All of a font's glyphs for one kind of smoothing, cut into pieces of one size.
+import ./coverage { band_columns, home_band, margin, slack, window_bands }
 import ./glyph { Picture, Smoothing, band_rows }
+import ./pen { Advance }
 
-// A small image has no more pieces than this.
+// A glyph's pieces go across each band in turn, from `left` columns to the right of the pen and
+// `top` bands below the baseline. In gray, a piece has a version for each offset.
+pub data Grid { left: i32, top: i16, across: u16, down: u16 }
+
+pub fn Grid.size(self) -> Size { Int(@across) * @down }
+
+// A small glyph has no more pieces than this at an offset, and they're near its pen.
 pub const most_pieces = 8
+pub const not_small: u16 = 0xffff
 
-// A glyph at one offset. Its pieces go across each band in turn, from `left` columns to the right
-// of the pen's pixel and `top` bands below the baseline.
-pub data Image {
-  // If it's small, these say where each piece goes in a window whose column 0 has the pen.
-  places: [u16; most_pieces],
+// All that it takes to place a small glyph, in half of a cache line.
+pub data Glyph {
+  places: [u16; most_pieces],  // Each piece's stripe, if the pen is `slack` before the window.
+  advance: Advance,
   first_piece: u32,
-  left: i32,
-  top: i16,
-  across: u16,
-  down: u16,
-  count: u8,  // How many places there are, or `not_small`.
-  bands: u8,  // A bit for each of the window's bands that has one.
+  count: u16,  // How many places there are, or `not_small`.
+  bands: u8,   // A bit for each of the window's bands that has one.
 }
-
-pub const not_small: u8 = 255
 
 pub type Sheet {
   pub readonly smoothing: Smoothing,
-  pub readonly images: List<Image> = [],  // Item 3 * id + offset is for that glyph at that offset.
+  pub readonly glyphs: List<Glyph> = [],
+  pub readonly grids: List<Grid> = [],
   pub readonly pieces: List<u8> = [],
   unused_bytes: Int = 0,  // How much of `pieces` is left from glyphs that were replaced.
 }
 
 pub fn Sheet.new(smoothing: Smoothing) -> Sheet { Sheet { smoothing } }
 
-pub fn Sheet.piece_bytes(self) -> Int { @smoothing.piece_columns * band_rows }
+// Replaces a glyph, or adds the next new one. Its pictures all have the same size and position.
+pub fn Sheet.put(edit self, id: Size, pictures: [Picture], advance: Advance) {
+  require pictures.size == @smoothing.pictures
 
-// Stores a picture's pieces, and returns the number of the first.
-pub fn Sheet.cut(edit self, picture: Picture) -> u32 {
-  start = @pieces.size
-  image = @image(picture, 0)
-  band_bytes = Int(image.across) * @piece_bytes()
-  @pieces.grow_by(band_bytes * image.down, 0)
-  for y in 0..picture.height {
-    row = picture.top + y - band_rows * Int(image.top)
-    edit band = @pieces[start + row / band_rows * band_bytes + row % band_rows..]
-    for x, coverage in picture.coverage.chunk(y, picture.width) { band[band_rows * x] = coverage }
+  grid = @grid_of(pictures[0])
+  glyph = @next_glyph(grid, advance)
+  @pieces.grow_by(grid.size() * @piece_bytes(), 0)
+  for version, picture in pictures { @cut(picture, grid, glyph.first_piece, version) }
+  if id == @glyphs.size {
+    @glyphs.push(glyph)
+    @grids.push(grid)
+    return
   }
-
-  u32(start / @piece_bytes())
-}
-
-// Returns the image of a picture that has been cut, once it's moved right by `shift` columns.
-pub fn Sheet.image(self, picture: Picture, first_piece: u32, shift: Int = 0) -> Image {
-  columns = @smoothing.piece_columns
-  left = picture.left + shift
-  top = picture.top.floor_div(band_rows)
-  down = (picture.top + picture.height).ceil_div(band_rows) - top
-  across = picture.width.ceil_div(columns)
-  is_small = across * down <= most_pieces
-    and -margin / 2 <= left
-    and left + across * columns <= margin / 2
-    and home_band <= top
-    and top + down <= home_band + window_bands
-
-  var places = [u16(0); most_pieces], bands: u8 = 0
-  if is_small {
-    for piece in 0..across * down {
-      band = top + piece / across - home_band
-      places[piece] = u16(band * band_columns + margin + left + piece % across * columns)
-      bands |= u8(1) << band
-    }
-  }
-
-  Image {
-    places,
-    first_piece,
-    left: i32(left),
-    top: i16(top),
-    across: u16(across),
-    down: u16(down),
-    count: if is_small { u8(across * down) } else { not_small },
-    bands,
-  }
-}
-
-// Sets the images of a glyph, or of the next new one. Their pieces have to be together, in order.
-pub fn Sheet.put(edit self, id: Size, images: [Image; 3]) {
-  if 3 * id == @images.size { return @images.extend(images) }
 
   @unused_bytes += @pieces_of(id).size
-  @images.chunk(id, 3).copy_from(images)
+  (@glyphs[id], @grids[id]) = (glyph, grid)
   if @unused_bytes > @pieces.size / 2 { @compact() }
 }
 
+fn Sheet.piece_bytes(self) -> Int { @smoothing.pictures * @smoothing.piece_columns * band_rows }
+
+fn Sheet.grid_of(self, picture: Picture) -> Grid {
+  top = picture.top.floor_div(band_rows)
+  Grid {
+    left: i32(picture.left),
+    top: i16(top),
+    across: u16(picture.width.ceil_div(@smoothing.piece_columns)),
+    down: u16((picture.top + picture.height).ceil_div(band_rows) - top),
+  }
+}
+
+// Returns the glyph whose pieces will be cut next.
+fn Sheet.next_glyph(self, grid: Grid, advance: Advance) -> Glyph {
+  first_piece = u32(@pieces.size / @piece_bytes())
+  var glyph = Glyph { places: [0; most_pieces], advance, first_piece, count: not_small, bands: 0 }
+  columns = @smoothing.piece_columns
+  is_small = grid.size() <= most_pieces
+    and -margin / 2 <= grid.left <= margin / 2 - grid.across * columns
+    and home_band <= grid.top <= home_band + window_bands - Int(grid.down)
+  if not is_small { return glyph }
+
+  left = margin - slack * @smoothing.pixel_columns + grid.left
+  glyph.count = u16(grid.size())
+  for piece in 0..grid.size() {
+    band = grid.top + piece / grid.across - home_band
+    column = band * band_columns + left + piece % grid.across * columns
+    glyph.places[piece] = u16(3 * column / @smoothing.pixel_columns)
+    glyph.bands |= u8(1) << band
+  }
+
+  glyph
+}
+
+fn Sheet.cut(edit self, picture: Picture, grid: Grid, first_piece: Int, version: Int) {
+  columns = @smoothing.piece_columns
+  for y in 0..picture.height {
+    row = picture.top + y - band_rows * Int(grid.top)
+    var piece = first_piece + row / band_rows * grid.across
+    for part in picture.coverage.chunk(y, picture.width).chunks(columns) {
+      edit bytes = @pieces.chunk(@smoothing.pictures * piece + version, columns * band_rows)
+      for x, coverage in part { bytes[band_rows * x + row % band_rows] = coverage }
+      piece += 1
+    }
+  }
+}
+
 fn Sheet.pieces_of(self, id: Size) -> [u8] {
-  (first, last) = (@images[3 * id], @images[3 * id + 2])
-  end = Int(last.first_piece) + Int(last.across) * last.down
-  @pieces[first.first_piece * @piece_bytes()..end * @piece_bytes()]
+  size = @grids[id].size() * @piece_bytes()
+  @pieces[@glyphs[id].first_piece * @piece_bytes()..][..size]
 }
 
 fn Sheet.compact(edit self) {
   var kept = List<u8>()
-  for id in 0..@images.size / 3 {
-    (from, to) = (@images[3 * id].first_piece, u32(kept.size / @piece_bytes()))
+  for id in 0..@glyphs.size {
+    first_piece = u32(kept.size / @piece_bytes())
     kept.extend(@pieces_of(id))
-    for edit image in @images.chunk(id, 3) { image.first_piece = image.first_piece - from + to }
+    @glyphs[id].first_piece = first_piece
   }
 
   @pieces = kept
