@@ -83,7 +83,7 @@ pub simd fn Coverage.gather(
 ) -> Cursor {
   simd512.enable()
   match smoothing {
-    :striped => @gather_from<128>(font, font.striped, :striped, text, from, window)
+    :striped => @gather_from<96>(font, font.striped, :striped, text, from, window)
     :gray => @gather_from<32>(font, font.gray, :gray, text, from, window)
   }
 }

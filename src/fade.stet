@@ -7,7 +7,7 @@ import ./target { Length }
 // How much of a pixel's coverage is kept, in 256ths. Its three stripes are faded alike, so that
 // fading adds no color.
 const full = 256
-pub type Strength = u16 where it <= full
+type Strength = u16 where it <= full
 
 // The `length` pixels from `left` fade toward the one at `edge`.
 pub data Fade { left: Int, edge: Int, length: Length }
@@ -51,26 +51,38 @@ pub proof fn fades_steadily(nearer: Length, farther: Length, length: Length) {
   claim strength(nearer, length) <= strength(farther, length)
 }
 
-// Fades the part of a line that's in a window. `strengths` is scratch space.
-pub simd fn Fade.apply(
-  self,
+// The strengths for the pixels from `left` to `right`, each of which has `pixel_bytes` in a band.
+data Span { fade: Fade, left: Int, right: Int, pixel_bytes: Int }
+
+// Every line of a column fades alike, so the last strengths are kept. There's one for each byte,
+// which makes a band one plain vector loop.
+pub type Fader { span: Span? = none, strengths: List<Strength> = [] }
+
+pub fn Fader.new() -> Fader { Fader {} }
+
+// Fades the part of a line that's in a window.
+pub simd fn Fader.apply(
+  edit self,
+  fade: Fade,
   edit coverage: Coverage,
   window: Window,
   smoothing: Smoothing,
-  edit strengths: List<Strength>,
 ) {
-  require @touches(window)
+  require fade.touches(window)
 
-  left = max(@left, window.left)
-  right = min(@left + @length, window.right)
+  left = max(fade.left, window.left)
+  right = min(fade.left + fade.length, window.right)
   pixel_bytes = smoothing.pixel_columns * band_rows
-
-  // There's a strength for each byte, so that a band is one plain vector loop.
-  strengths.clear()
-  for x in left..right {
-    strengths.grow_by(pixel_bytes, strength((x - @edge).abs(), @length))
+  span = Span { fade, left, right, pixel_bytes }
+  if @span != span {
+    @span = span
+    @strengths.clear()
+    for x in left..right {
+      @strengths.grow_by(pixel_bytes, strength((x - fade.edge).abs(), fade.length))
+    }
   }
 
+  strengths = @strengths[..]
   for band in 0..window_bands {
     if not coverage.has_ink(band) { continue }
     edit bytes = coverage.band(band)[(left - window.left) * pixel_bytes..][..strengths.size]

@@ -16,7 +16,7 @@ pub const band_rows = 4
 // In gray, each offset has its own picture. In stripes, the three are the same columns, each one
 // further right than the last, so that picture is only kept once.
 pub table Smoothing | pixel_columns: Int | piece_columns: Int | pictures: Int {
-  striped           | 3                  | 32                 | 1
+  striped           | 3                  | 24                 | 1
   gray              | 1                  | 8                  | 3
 }
 

@@ -3,7 +3,7 @@ import ./area { Area }
 import ./blend { blend_tiles }
 import ./cell { Cell, extent }
 import ./coverage { Coverage, Window, first_to_reach, home_band, window_bands, window_width }
-import ./fade { Strength, left_fade, right_fade }
+import ./fade { Fader, left_fade, right_fade }
 import ./font { Cursor, Font, ends_past, rewind, skip }
 import ./glyph { band_rows }
 import ./ink { Ink }
@@ -12,9 +12,11 @@ import ./paper { blend_on_paper }
 import ./ramp { Ramps }
 import ./target { Target, bounds, smoothing_of }
 
-pub type Scratch { coverage: Coverage, ramps: Ramps, strengths: List<Strength> = [] }
+pub type Scratch { coverage: Coverage, ramps: Ramps, fader: Fader }
 
-pub fn Scratch.new() -> Scratch { Scratch { coverage: Coverage.new(), ramps: Ramps.new() } }
+pub fn Scratch.new() -> Scratch {
+  Scratch { coverage: Coverage.new(), ramps: Ramps.new(), fader: Fader.new() }
+}
 
 pub fn Scratch.draw(
   edit self,
@@ -53,7 +55,7 @@ pub fn Scratch.draw(
       cursor = @coverage.gather(font, smoothing, text, cursor, window)
 
       if cell.indent < 0 and left_fade(cell).touches(window) {
-        left_fade(cell).apply(edit @coverage, window, smoothing, edit @strengths)
+        @fader.apply(left_fade(cell), edit @coverage, window, smoothing)
       }
 
       if right_fade(cell).touches(window) {
@@ -62,7 +64,7 @@ pub fn Scratch.draw(
         }
 
         if overflows == true {
-          right_fade(cell).apply(edit @coverage, window, smoothing, edit @strengths)
+          @fader.apply(right_fade(cell), edit @coverage, window, smoothing)
         }
       }
 

@@ -23,6 +23,7 @@ pub type Ramps {
   keys: List<Key> = [],
   pub readonly items: List<Ramp> = [],
   oldest: Size = 0,
+  last_found: Size = 0,
   allowance: Size = 0,
 }
 
@@ -34,7 +35,12 @@ pub fn Ramps.start_line(edit self) { @allowance = new_ramps_per_line }
 pub fn Ramps.find(edit self, ink: Ink, paper: u32, target: Target) -> Size? {
   layout = 2 * Int(target.alpha) + Int(target.format)
   key = Key { colors: (layout << 56) | (Int(ink.rgb) << 32) | Int(paper), curve: ink.curve_id }
-  if @keys.find(key) is some(at) { return at }
+  if @keys.get(@last_found) == key { return @last_found }
+  if @keys.find(key) is some(at) {
+    @last_found = at
+    return at
+  }
+
   if @allowance == 0 { return none }
 
   @allowance -= 1
