@@ -1,37 +1,32 @@
 // Blends coverage into any pixels, a block at a time.
 import cpu/simd
-import ./area { Area }
-import ./glyph { band_rows }
 import ./ink { Ink, table_size }
 import ./lanes {
-  Lanes, alpha_byte, bits_in_all, bits_in_any, block_bytes, block_pixels, bytes_of, load,
+  Lanes, Vector, alpha_byte, bits_in_all, bits_in_any, block_bytes, block_pixels, bytes_of, load,
   pixel_bytes, put_bytes, store,
 }
 import ./ramp { Ramp }
 import ./target { Alpha, Byte, Target, color_bytes, smoothing_of }
+import ./tiles { Tiles, View, byte_of }
 
-// Blends a band's columns into `area`. They start at its left edge, and at row `top`.
-pub simd fn blend_tiles(
-  edit pixels: [u8],
-  target: Target,
-  area: Area,
-  columns: [u8],
-  top: Int,
-  mixes: [u32],
-) {
+pub simd fn blend_tiles(edit pixels: [u8], target: Target, view: View, tiles: Tiles, mixes: [u32]) {
   require mixes.size == table_size
 
   simd.enable_gathers()
-  for x in area.left..area.right by block_pixels {
-    tile = load_tile(columns, x - area.left, target)
-    size = min(area.right - x, block_pixels) * pixel_bytes
+  count = smoothing_of(target).pixel_columns
+  (red, blue) = if target.stripes is :bgr { (count - 1, 0) } else { (0, count - 1) }
+  for at in 0..tiles.spots.size by count {
+    area = view.area(tiles.spots[at])
+    top = view.corner(tiles.spots[at]).1
+    vectors = tiles.vectors[at..]
+    tile = [to_columns(vectors[red]), to_columns(vectors[count / 2]), to_columns(vectors[blue])]
     for y in area.top..area.bottom {
       row: Byte = y - top
       covered = [bytes_of(tile[0], row), bytes_of(tile[1], row), bytes_of(tile[2], row)]
       if is_blank(covered) { continue }
 
-      at = y * target.stride + x * pixel_bytes
-      edit block = pixels[at..at + size]
+      start = y * target.stride
+      edit block = pixels[start + area.left * pixel_bytes..start + area.right * pixel_bytes]
       store_some(edit block, over_any(load_some(block), covered, mixes, target))
     }
   }
@@ -51,24 +46,11 @@ pub simd fn fill_ramp(edit ramp: Ramp, ink: Ink, paper: u32, target: Target) {
   }
 }
 
-// Returns the columns that cover red, green and blue, for the tile that starts `x` pixels in.
-inline fn load_tile(columns: [u8], x: Size, target: Target) -> [Lanes; 3] {
-  if smoothing_of(target) is :gray { return [load(columns[x * band_rows..][..block_bytes], 0); 3] }
-
-  bytes = columns[3 * x * band_rows..][..3 * block_bytes]
-  stripes = [load(bytes, 0), load(bytes, block_bytes), load(bytes, 2 * block_bytes)]
-  (left, middle, right) =
-    (every_third(stripes, 0), every_third(stripes, 1), every_third(stripes, 2))
-  if target.stripes is :bgr { [right, middle, left] } else { [left, middle, right] }
-}
-
-inline fn every_third(stripes: [Lanes; 3], first: Int) -> Lanes {
-  var lanes = [u32(0); block_pixels]
-  for k in 0..block_pixels {
-    lanes[k] = stripes[(3 * k + first) / block_pixels][(3 * k + first) % block_pixels]
-  }
-
-  lanes
+// Returns a lane for each of a tile's columns, whose bytes are its rows.
+inline fn to_columns(vector: Vector) -> Lanes {
+  var bytes = [u8(0); block_bytes]
+  for k in 0..block_bytes { bytes[k] = vector[byte_of(k / 4, k % 4)] }
+  load(bytes, 0)
 }
 
 inline fn is_blank(covered: [Lanes; 3]) -> Bool {

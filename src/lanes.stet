@@ -4,9 +4,11 @@ import ./target { Byte }
 pub const pixel_bytes = 4
 pub const alpha_byte = 3
 
-// A block is as many pixels of one row as fit in a vector, and a tile is a band's blocks at one x.
+// A block is as many pixels of one row as fit in a vector.
 pub const block_pixels = 16
 pub const block_bytes = block_pixels * pixel_bytes
+
+pub type Vector = [u8; block_bytes]
 
 // One number for each pixel of a block.
 pub type Lanes = [u32; block_pixels]
@@ -42,4 +44,10 @@ pub inline fn load(bytes: [u8], at: Size) -> Lanes {
 
 pub inline fn store(edit bytes: [u8], at: Size, lanes: Lanes) {
   for k in 0..block_pixels { bytes.store_le32(at + pixel_bytes * k, lanes[k]) }
+}
+
+pub inline fn load_vector(bytes: [u8], at: Size) -> Vector {
+  var vector = [u8(0); block_bytes]
+  for k in 0..block_bytes { vector[k] = bytes[at + k] }
+  vector
 }

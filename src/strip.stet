@@ -1,0 +1,61 @@
+// Works out the tiles of a strip of a line, one window at a time.
+import ./cell { Cell }
+import ./coverage { Coverage, Position, Window, first_to_reach, window_width }
+import ./fade { Fader, left_fade, right_fade }
+import ./font { Cursor, Font, ends_past, rewind, skip }
+import ./glyph { Smoothing }
+import ./target { Length }
+import ./tiles { Shelf, Tiles }
+
+// A row of windows, across the target's pixels from `left` to `right`. It starts `top` bands below
+// the baseline. A line of small text has only one.
+pub data Strip { left: Length, right: Length, top: Position, smoothing: Smoothing }
+
+// Where a strip's tiles are on the shelf.
+pub data Place { from: Size, to: Size }
+
+pub type Strips { coverage: Coverage, fader: Fader, shelf: Shelf = Shelf {} }
+
+pub fn Strips.new() -> Strips { Strips { coverage: Coverage.new(), fader: Fader.new() } }
+
+// Returns where the strip's tiles are, until the next call.
+pub fn Strips.prepare(edit self, strip: Strip, cell: Cell, text: Str, font: Font) -> Place {
+  @shelf.end = 0
+  @add_tiles(strip, cell, text, font)
+  Place { from: 0, to: @shelf.end }
+}
+
+pub fn Strips.tiles(self, place: Place) -> Tiles { @shelf.tiles(place.from, place.to) }
+
+fn Strips.add_tiles(edit self, strip: Strip, cell: Cell, text: Str, font: Font) {
+  (smoothing, origin) = (strip.smoothing, 3 * cell.left + cell.indent)
+  var cursor = skip(font, text, Cursor { at: 0, pen: 0 }, first_to_reach(font, origin, strip.left))
+  var left = strip.left
+
+  // This is only worked out if the fade on the right is in sight.
+  var overflows: Bool? = none
+
+  while cursor.at < text.size {
+    right = min(left + window_width(smoothing), strip.right)
+    window = Window { left, right, top: strip.top, origin }
+    cursor = @coverage.gather(font, smoothing, text, cursor, window)
+
+    if cell.indent < 0 and left_fade(cell).touches(window) {
+      @fader.apply(left_fade(cell), edit @coverage, window, smoothing)
+    }
+
+    if right_fade(cell).touches(window) {
+      if overflows is none {
+        overflows = ends_past(font, text, cursor, 3 * cell.width - cell.indent)
+      }
+
+      if overflows == true {
+        @fader.apply(right_fade(cell), edit @coverage, window, smoothing)
+      }
+    }
+
+    @shelf.take_window(edit @coverage, window, strip.left, smoothing)
+    if right == strip.right { break }
+    (cursor, left) = (rewind(font, text, cursor, first_to_reach(font, origin, right)), right)
+  }
+}
