@@ -45,7 +45,7 @@ TooFewPixels is Shown {
   }
 }
 
-// Draws lines of text. It only holds scratch space, so keep one and use it for every line.
+// Draws lines of text. It remembers the last frame's, so keep one and use it for every line.
 pub type Painter { scratch: Scratch }
 
 pub fn Painter.new() -> Painter { Painter { scratch: Scratch.new() } }

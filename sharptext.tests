@@ -91,6 +91,19 @@ test "a fade stays at its cell's edge when the target ends first" {
   expect faded_bar(99, 0, 4, target_width: 10) == faded_bar(99, 0, 4)[..10]
 }
 
+test "a glyph that's added or replaced shows at once, and not in an earlier copy of its font" {
+  var font = bars(3, 3), painter = Painter.new()
+  (first, ink) = (copy font, Ink.new(black, :gamma(1.0)))
+  for level in [u8(90), 30, 90] {
+    font.add('l', Mask { coverage: [level; 3], width: 3, height: 1, left: 0, top: 1 }, 3)
+    var pixels = [u8(255); 8]
+    painter.draw(edit pixels, one_row(2), cell_at(0, 1), "l", font, ink)
+    expect pixels[1] == 255 - level
+    painter.draw(edit pixels, one_row(2), cell_at(0, 1), "l", first, ink)
+    expect pixels[1] == 0
+  }
+}
+
 test "too few pixels are refused, and the last row needs no padding" {
   target = Target { ..one_row(2), height: 2, stride: 12 }
   var pixels = List.filled(20, u8(255)), painter = Painter.new()

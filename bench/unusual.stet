@@ -56,8 +56,17 @@ fn time(name: Str, paper: Paper, alpha: Alpha, cell: Cell, text: Str, font: Font
   rounds = 2000
   for round in 0..rounds {
     pixels.copy_from(blank)
+
+    // No two lines are alike, so none has been kept.
+    unique = Cell {
+      ..cell,
+      fade: cell.fade + round % 16,
+      indent: cell.indent + round / 16 % 9,
+      left: round / 144,
+    }
+
     start = Clock.monotonic()
-    painter.draw(edit pixels, target, cell, text, font, inks[round % inks.size])
+    painter.draw(edit pixels, target, unique, text, font, inks[round % inks.size])
     total += (Clock.monotonic() - start).micros()
   }
 

@@ -1,4 +1,5 @@
 // A set of prepared glyphs, and where each goes along a line.
+import sha256
 import ./area { Area }
 import ./filter { Filter }
 import ./glyph { extent, gray_picture, striped_picture }
@@ -28,6 +29,9 @@ pub type Font {
   internal striped: Sheet,
   internal gray: Sheet,
   internal reach: Area,  // No glyph goes outside these pixels, which are counted from its pen's.
+
+  // A digest of all that the font was given. Fonts that have the same one draw alike.
+  internal fingerprint: [u8; 32],
 } where ids.size >= 2 * page_size
 
 // Makes a font that draws `missing`, which is usually a box, for any character that wasn't added.
@@ -42,9 +46,11 @@ pub fn Font.new(scale: Scale, missing: Mask, advance: Advance, filter: Filter = 
     striped: Sheet.new(:striped),
     gray: Sheet.new(:gray),
     reach: Area { left: 0, top: 0, right: 0, bottom: 0 },
+    fingerprint: sha256.sha256("{scale} {filter}"),
   }
 
   font.prepare(missing_id, to_stripes(missing, scale.across, scale.down), advance)
+  font.record('\0', missing, advance)
   font
 }
 
@@ -53,6 +59,7 @@ pub fn Font.add(edit self, char: Char, mask: Mask, advance: Advance) fails Wrong
   stripes = to_stripes(mask, @scale.across, @scale.down)
   if not @has(char) { @set_id(char, u32(@striped.glyphs.size)) }
   @prepare(@id_of(char), stripes, advance)
+  @record(char, mask, advance)
 }
 
 // Whether the character has been added.
@@ -69,6 +76,17 @@ fn Font.prepare(edit self, id: Size, stripes: Stripes, advance: Advance) {
   @striped.put(id, [striped_picture(stripes, @filter)], advance)
   @gray.put(id, List.filled_by(3, offset => gray_picture(stripes, offset)), advance)
   @reach = @reach.union(extent(stripes))
+}
+
+// Adds a glyph to the fingerprint. The first is always the one for missing characters.
+fn Font.record(edit self, char: Char, mask: Mask, advance: Advance) {
+  var hash = sha256.Sha256.new()
+  hash.add(@fingerprint)
+  for number in [Int(char), advance, mask.width, mask.height, mask.left, mask.top] {
+    hash.add(u64.wrap(number).le_bytes())
+  }
+
+  @fingerprint = hash.digest_with(mask.coverage)
 }
 
 inline fn Font.id_of(self, char: Char) -> Size { @id_of_code(Int(char)) }

@@ -1,6 +1,7 @@
 // Draws a line, by working out the tiles of each strip of it and blending them.
 import ./area { Area }
 import ./blend { blend_tiles }
+import ./cache { Cache }
 import ./cell { Cell, extent }
 import ./coverage { home_band, window_bands }
 import ./font { Font }
@@ -9,13 +10,13 @@ import ./ink { Ink }
 import ./lanes { pixel_bytes }
 import ./paper { blend_on_paper }
 import ./ramp { Ramps }
-import ./strip { Strip, Strips }
+import ./strip { Strip }
 import ./target { Target, bounds, smoothing_of }
 import ./tiles { Tiles, View }
 
-pub type Scratch { strips: Strips, ramps: Ramps }
+pub type Scratch { cache: Cache, ramps: Ramps }
 
-pub fn Scratch.new() -> Scratch { Scratch { strips: Strips.new(), ramps: Ramps.new() } }
+pub fn Scratch.new() -> Scratch { Scratch { cache: Cache.new(), ramps: Ramps.new() } }
 
 pub fn Scratch.draw(
   edit self,
@@ -37,7 +38,7 @@ pub fn Scratch.draw(
   first_top = first_band - (first_band - home_band).floor_mod(window_bands)
   for top in first_top..end_row.ceil_div(band_rows) by window_bands {
     strip = Strip { left: visible.left, right: visible.right, top, smoothing: smoothing_of(target) }
-    place = @strips.prepare(strip, cell, text, font)
+    place = @cache.find_or_make(strip, cell, text, font)
     view = View {
       left: visible.left,
       top: visible.top,
@@ -46,7 +47,7 @@ pub fn Scratch.draw(
       first_row: baseline + top * band_rows,
     }
 
-    blend(edit pixels, target, view, @strips.tiles(place), ink, edit @ramps)
+    blend(edit pixels, target, view, @cache.tiles(place), ink, edit @ramps)
   }
 }
 

@@ -7,6 +7,9 @@ import ./ramp { Levels, Ramp }
 import ./target { Length, Target, smoothing_of }
 import ./tiles { Tiles, View }
 
+// How many vectors ahead tiles are fetched. The next line's usually follow this one's.
+const prefetch_distance = 48
+
 // How many vectors a tile has, and which of them each of a pixel's color bytes is looked up by.
 table Wiring       | vectors: Int | first: Int | second: Int | third: Int {
   stripes          | 3            | 0          | 1           | 2
@@ -47,6 +50,7 @@ inline fn blend_run(
 ) -> Size {
   var at: Size = 0
   while at + wiring.vectors <= tiles.vectors.size {
+    for k in 0..wiring.vectors { tiles.vectors.prefetch(at + prefetch_distance + k) }
     rows = to_rows([
       look_up(ramp[0], tiles.vectors[at + wiring.first]),
       look_up(ramp[1], tiles.vectors[at + wiring.second]),

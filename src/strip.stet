@@ -5,29 +5,25 @@ import ./fade { Fader, left_fade, right_fade }
 import ./font { Cursor, Font, ends_past, rewind, skip }
 import ./glyph { Smoothing }
 import ./target { Length }
-import ./tiles { Shelf, Tiles }
+import ./tiles { Shelf }
 
 // A row of windows, across the target's pixels from `left` to `right`. It starts `top` bands below
 // the baseline. A line of small text has only one.
 pub data Strip { left: Length, right: Length, top: Position, smoothing: Smoothing }
 
-// Where a strip's tiles are on the shelf.
-pub data Place { from: Size, to: Size }
+pub type Tiler { coverage: Coverage, fader: Fader }
 
-pub type Strips { coverage: Coverage, fader: Fader, shelf: Shelf = Shelf {} }
+pub fn Tiler.new() -> Tiler { Tiler { coverage: Coverage.new(), fader: Fader.new() } }
 
-pub fn Strips.new() -> Strips { Strips { coverage: Coverage.new(), fader: Fader.new() } }
-
-// Returns where the strip's tiles are, until the next call.
-pub fn Strips.prepare(edit self, strip: Strip, cell: Cell, text: Str, font: Font) -> Place {
-  @shelf.end = 0
-  @add_tiles(strip, cell, text, font)
-  Place { from: 0, to: @shelf.end }
-}
-
-pub fn Strips.tiles(self, place: Place) -> Tiles { @shelf.tiles(place.from, place.to) }
-
-fn Strips.add_tiles(edit self, strip: Strip, cell: Cell, text: Str, font: Font) {
+// Anything that this reads of the cell has to be in the cache's key.
+pub fn Tiler.add_tiles(
+  edit self,
+  edit shelf: Shelf,
+  strip: Strip,
+  cell: Cell,
+  text: Str,
+  font: Font,
+) {
   (smoothing, origin) = (strip.smoothing, 3 * cell.left + cell.indent)
   var cursor = skip(font, text, Cursor { at: 0, pen: 0 }, first_to_reach(font, origin, strip.left))
   var left = strip.left
@@ -54,7 +50,7 @@ fn Strips.add_tiles(edit self, strip: Strip, cell: Cell, text: Str, font: Font) 
       }
     }
 
-    @shelf.take_window(edit @coverage, window, strip.left, smoothing)
+    shelf.take_window(edit @coverage, window, strip.left, smoothing)
     if right == strip.right { break }
     (cursor, left) = (rewind(font, text, cursor, first_to_reach(font, origin, right)), right)
   }

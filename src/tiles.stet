@@ -42,11 +42,20 @@ pub fn Tiles.part(self, from: Size, to: Size) -> Tiles {
 // rows of them only takes the cheapest shuffles.
 pub inline fn byte_of(x: Int, row: Int) -> Int { x / 4 * 16 + row * 4 + x % 4 }
 
+// Writing tiles also spoils up to this many vectors after them.
+pub const overrun = 3
+
 // Room for tiles, which are written at `end`.
 pub data Shelf { vectors: List<Vector> = [], spots: List<Spot> = [], end: Size = 0 }
 
 pub fn Shelf.tiles(self, from: Size, to: Size) -> Tiles {
   Tiles { vectors: @vectors[from..to], spots: @spots[from..to] }
+}
+
+// Only address space is taken until the room is used, and growing into it copies nothing.
+pub fn Shelf.reserve(edit self, size: Size) {
+  @vectors.reserve_exact(max(size - @vectors.size, 0))
+  @spots.reserve_exact(max(size - @spots.size, 0))
 }
 
 // Moves a window's coverage here, and leaves it blank. Spots are counted from the pixel `left`.

@@ -136,6 +136,44 @@ fn on_any_papers(scene: Scene, seed: u64) -> Scene {
   Scene { ..scene, pixels }
 }
 
+const kinds_of_change = 25
+
+// Changes one of the things that a picture depends on.
+fn changed(take scene: Scene, kind: Int) -> Scene {
+  match kind {
+    0 => scene.cell.left -= 1
+    1 => scene.cell.top += 1
+    2 => scene.cell.width += 3
+    3 => scene.cell.height -= 1
+    4 => scene.cell.baseline += 1
+    5 => scene.cell.indent += 1
+    6 => scene.cell.fade /= 2
+    7 => scene.target.width /= 2
+    8 => scene.target.stripes = StripeOrder.all[(Int(scene.target.stripes) + 1) % 3]
+    9 => scene.target.alpha = Alpha.all[(Int(scene.target.alpha) + 1) % 3]
+    10 => scene.target.format = Format.all[1 - Int(scene.target.format)]
+    11 => scene.text = scene.text.replace("a", "z")
+    12 => scene.color.green ^= 128
+    13 => scene.curve = :gamma(3.0)
+    14 => scene.filter = Filter.all[(Int(scene.filter) + 1) % 3]
+    15 => scene.scale.across += 1
+    16 => scene.scale.down += 1
+    17 => scene.scale.units *= 2
+    18 => scene.shapes[0].samples.reverse()
+    19 => scene.shapes[1].samples.reverse()
+    20 => scene.shapes[1].char = 'z'
+    21 => scene.shapes[1].advance += scene.scale.units
+    22 => scene.shapes[1].left += 1
+    23 => scene.shapes[1].top += 1
+    else => {
+      edit shape = scene.shapes[1]
+      (shape.width, shape.height) = (shape.height, shape.width)
+    }
+  }
+
+  scene
+}
+
 fn mask_of(shape: Shape) -> Mask {
   Mask {
     coverage: shape.samples,
@@ -204,6 +242,20 @@ test "lines on plain paper are drawn as the plain version does" (seed: u64) {
     papered = on_any_papers(scene, seed)
     expect draw(papered, edit painter) == plain_draw(papered)
   }
+}
+
+test "a painter never shows an earlier line in place of one that's nearly the same" (seed: u64) {
+  set_time_limit(120s)
+  scene = on_any_papers(any_scene(seed), seed)
+  var painter = Painter.new()
+  var rng = random.new(seed.rotate_left(2))
+  for kind in List.filled_by(8, _ => rng.below(kinds_of_change)) {
+    other = changed(scene, kind)
+    expect draw(other, edit painter) == drawn(other)
+  }
+
+  // The second of these finds the tiles that the first made.
+  for _ in 0..2 { expect draw(scene, edit painter) == plain_draw(scene) }
 }
 
 test "most scenes have something to see" {

@@ -1,0 +1,78 @@
+import ./coverage { home_band }
+import ./font { Scale }
+import ./glyph { Smoothing }
+import ./mask { Mask }
+
+const column = Cell { left: 0, top: 0, width: 900, height: 16, baseline: 12 }
+
+fn dashes() -> Font {
+  dash = Mask { coverage: [50, 150, 250], width: 3, height: 1, left: 0, top: 1 }
+  var font = Font.new(Scale { across: 1, down: 1, units: 1 }, dash, 8)
+  for digit in 0..10 {
+    font.add(Char(u8(48 + digit)), Mask { ..dash, top: digit }, 3 + digit)
+  }
+
+  font.add(' ', Mask { ..dash, coverage: [], width: 0 }, 20)
+  font
+}
+
+// Each number stands for a different line.
+fn ask(edit cache: Cache, font: Font, number: Int, smoothing: Smoothing = :striped) -> Place {
+  strip = Strip { left: 0, right: column.width, top: home_band, smoothing }
+  cache.find_or_make(
+    strip,
+    column,
+    "{number}{"-".repeat(number % 40)}{" ".repeat(number % 3)}",
+    font,
+  )
+}
+
+test "the tiles are a new cache's, however the ring has grown and gone around" (
+  requests: [(u8, Smoothing); 150],
+  limit: u16,
+) {
+  font = dashes()
+  var cache = Cache.new(limit % 2000)
+  for (number, smoothing) in requests {
+    var fresh = Cache.new()
+    (place, expected) =
+      (ask(edit cache, font, number % 32, smoothing), ask(edit fresh, font, number % 32, smoothing))
+    (found, made) = (cache.tiles(place), fresh.tiles(expected))
+    expect found.vectors == made.vectors
+    for at in 0..made.spots.size by smoothing.pixel_columns {
+      expect found.spots[at] == made.spots[at]
+    }
+  }
+}
+
+test "a list that scrolls soon makes only its new lines, in a ring of about one frame" {
+  font = dashes()
+  var cache = Cache.new(), works = List<Int>()
+  for first in 0..40 {
+    before = cache.work
+    for number in first..first + 80 { _ = ask(edit cache, font, number) }
+    works.push(cache.work - before)
+  }
+
+  expect works[10..].sum() < 30 * works[0] / 8
+  expect cache.shelf.vectors.size < 3 * works[0] / 2
+}
+
+test "the ring stays small if lines never come back, or are too many for it" {
+  (font, period) = (dashes(), each(1500, 300))
+  var cache = Cache.new(4000)
+  for number in 0..1500 { _ = ask(edit cache, font, number % period) }
+  expect cache.capacity == least_capacity and cache.entries.size < 200
+}
+
+test "blank lines don't pile up, and a very long one isn't kept" {
+  (font, strip) = (dashes(), Strip { left: 0, right: 9, top: home_band, smoothing: :gray })
+  var cache = Cache.new(800)
+  _ = cache.find_or_make(strip, column, "-".repeat(longest_text + 1), font)
+  expect cache.entries.is_empty()
+  for indent in 0..1000 {
+    _ = cache.find_or_make(strip, Cell { ..column, indent }, " ", font)
+  }
+
+  expect cache.entries.size < 120
+}
