@@ -1,6 +1,6 @@
 // Blends coverage into any pixels, a block at a time.
 import cpu/simd
-import ./ink { Ink, table_size }
+import ./ink { Ink, mixed }
 import ./lanes {
   Lanes, Vector, alpha_byte, bits_in_all, bits_in_any, block_bytes, block_pixels, bytes_of, load,
   pixel_bytes, put_bytes, store,
@@ -9,9 +9,7 @@ import ./ramp { Ramp }
 import ./target { Alpha, Byte, Target, color_bytes, smoothing_of }
 import ./tiles { Tiles, View, byte_of }
 
-pub simd fn blend_tiles(edit pixels: [u8], target: Target, view: View, tiles: Tiles, mixes: [u32]) {
-  require mixes.size == table_size
-
+pub simd fn blend_tiles(edit pixels: [u8], target: Target, view: View, tiles: Tiles, ink: Ink) {
   simd.enable_gathers()
   count = smoothing_of(target).pixel_columns
   (red, blue) = if target.stripes is :bgr { (count - 1, 0) } else { (0, count - 1) }
@@ -27,7 +25,7 @@ pub simd fn blend_tiles(edit pixels: [u8], target: Target, view: View, tiles: Ti
 
       start = y * target.stride
       edit block = pixels[start + area.left * pixel_bytes..start + area.right * pixel_bytes]
-      store_some(edit block, over_any(load_some(block), covered, mixes, target))
+      store_some(edit block, over_any(load_some(block), covered, ink, target))
     }
   }
 }
@@ -38,7 +36,7 @@ pub simd fn fill_ramp(edit ramp: Ramp, ink: Ink, paper: u32, target: Target) {
   for start in 0..256 by block_pixels {
     var coverage = [u32(0); block_pixels]
     for k in 0..block_pixels { coverage[k] = u32(start + k) }
-    blended = over_any([paper; block_pixels], [coverage; 3], ink.mixes, target)
+    blended = over_any([paper; block_pixels], [coverage; 3], ink, target)
     for byte in 0..pixel_bytes {
       levels = bytes_of(blended, byte)
       for k in 0..block_pixels { ramp[byte][start / 128][start % 128 + k] = u8(levels[k]) }
@@ -59,19 +57,19 @@ inline fn is_blank(covered: [Lanes; 3]) -> Bool {
   bits == 0
 }
 
-inline fn over_any(under: Lanes, covered: [Lanes; 3], mixes: [u32], target: Target) -> Lanes {
+inline fn over_any(under: Lanes, covered: [Lanes; 3], ink: Ink, target: Target) -> Lanes {
   colors = color_bytes(target.format)
 
   // Most of a transparent target is wholly solid or wholly clear, and needs no division.
   if target.alpha is :opaque or bits_in_all(under) >> 24 == 255 {
-    return over_opaque(under, covered, mixes, colors)
+    return over_opaque(under, covered, ink, colors)
   }
 
   gray = covered[0]
   var lanes = if bits_in_any(under) >> 24 == 0 {
-    over_clear(gray, mixes, colors, target.alpha)
+    over_clear(gray, ink, colors, target.alpha)
   } else {
-    over_translucent(under, gray, mixes, colors, target.alpha)
+    over_translucent(under, gray, ink, colors, target.alpha)
   }
 
   for k in 0..block_pixels {
@@ -81,23 +79,22 @@ inline fn over_any(under: Lanes, covered: [Lanes; 3], mixes: [u32], target: Targ
   lanes
 }
 
-inline fn over_opaque(under: Lanes, covered: [Lanes; 3], mixes: [u32], colors: [Byte; 3]) -> Lanes {
+inline fn over_opaque(under: Lanes, covered: [Lanes; 3], ink: Ink, colors: [Byte; 3]) -> Lanes {
   var blended = [u32(0); block_pixels]
   put_bytes(edit blended, alpha_byte, bytes_of(under, alpha_byte))
   for channel in 0..3 {
-    levels = mixed(mixes, channel, bytes_of(under, colors[channel]), covered[channel])
+    levels = mixed(ink, channel, bytes_of(under, colors[channel]), covered[channel])
     put_bytes(edit blended, colors[channel], levels)
   }
 
   blended
 }
 
-inline fn over_clear(gray: Lanes, mixes: [u32], colors: [Byte; 3], alpha: Alpha) -> Lanes {
-  ink_color = [mixes[255]; block_pixels]  // That's the entry for black that's fully covered.
+inline fn over_clear(gray: Lanes, ink: Ink, colors: [Byte; 3], alpha: Alpha) -> Lanes {
   var blended = [u32(0); block_pixels]
   put_bytes(edit blended, alpha_byte, gray)
   for channel in 0..3 {
-    var levels = bytes_of(ink_color, channel)
+    var levels = [u32(ink.levels[channel]); block_pixels]
     if alpha is :premultiplied { levels = scaled(levels, gray) }
     put_bytes(edit blended, colors[channel], levels)
   }
@@ -110,7 +107,7 @@ inline fn over_clear(gray: Lanes, mixes: [u32], colors: [Byte; 3], alpha: Alpha)
 inline fn over_translucent(
   under: Lanes,
   gray: Lanes,
-  mixes: [u32],
+  ink: Ink,
   colors: [Byte; 3],
   alpha: Alpha,
 ) -> Lanes {
@@ -126,21 +123,12 @@ inline fn over_translucent(
   for channel in 0..3 {
     var levels = bytes_of(under, colors[channel])
     if alpha is :premultiplied { levels = unscaled(levels, before) }
-    levels = mixed(mixes, channel, levels, share)
+    levels = mixed(ink, channel, levels, share)
     if alpha is :premultiplied { levels = scaled(levels, after) }
     put_bytes(edit blended, colors[channel], levels)
   }
 
   blended
-}
-
-// Looks up what each level of one channel becomes under that much ink.
-inline fn mixed(mixes: [u32], channel: Byte, levels: Lanes, coverage: Lanes) -> Lanes {
-  // The lookup has a loop to itself, and a mask that changes nothing, or it isn't one gather.
-  var lanes = [u32(0); block_pixels]
-  for k in 0..block_pixels { lanes[k] = (levels[k] <<% 8) | coverage[k] }
-  for k in 0..block_pixels { lanes[k] = mixes[Int(lanes[k] & 0xffff)] }
-  bytes_of(lanes, channel)
 }
 
 // Multiplies each level by an alpha, where 255 stands for 1, and rounds to the nearest.

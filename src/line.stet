@@ -74,7 +74,7 @@ fn blend(edit pixels: [u8], target: Target, view: View, tiles: Tiles, ink: Ink, 
 
     // The longer that the paper hasn't been plain, the less often it's tried.
     end = min(at + stretch, size)
-    blend_tiles(edit pixels, target, view, tiles.part(at, end), ink.mixes)
+    blend_tiles(edit pixels, target, view, tiles.part(at, end), ink)
     (at, stretch) = (end, 2 * stretch)
   }
 }

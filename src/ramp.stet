@@ -33,8 +33,9 @@ pub fn Ramps.start_line(edit self) { @allowance = new_ramps_per_line }
 
 // Returns the position of the ramp for an ink on a paper, unless this line can't afford to make it.
 pub fn Ramps.find(edit self, ink: Ink, paper: u32, target: Target) -> Size? {
+  color = (Int(ink.levels[0]) << 16) | (Int(ink.levels[1]) << 8) | Int(ink.levels[2])
   layout = 2 * Int(target.alpha) + Int(target.format)
-  key = Key { colors: (layout << 56) | (Int(ink.rgb) << 32) | Int(paper), curve: ink.curve_id }
+  key = Key { colors: (layout << 56) | (color << 32) | Int(paper), curve: ink.curve_id }
   if @keys.get(@last_found) == key { return @last_found }
   if @keys.find(key) is some(at) {
     @last_found = at
