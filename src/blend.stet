@@ -1,15 +1,15 @@
 // Blends coverage into any pixels, a block at a time.
 import cpu/simd
-import ./ink { Ink, mixed }
 import ./lanes {
   Lanes, Vector, alpha_byte, bits_in_all, bits_in_any, block_bytes, block_pixels, bytes_of, load,
   pixel_bytes, put_bytes, store,
 }
+import ./mixes { Mixer }
 import ./ramp { Ramp }
 import ./target { Alpha, Byte, Target, color_bytes, smoothing_of }
 import ./tiles { Tiles, View, byte_of }
 
-pub simd fn blend_tiles(edit pixels: [u8], target: Target, view: View, tiles: Tiles, ink: Ink) {
+pub simd fn blend_tiles(edit pixels: [u8], target: Target, view: View, tiles: Tiles, mixer: Mixer) {
   simd.enable_gathers()
   count = smoothing_of(target).pixel_columns
   (red, blue) = if target.stripes is :bgr { (count - 1, 0) } else { (0, count - 1) }
@@ -25,18 +25,18 @@ pub simd fn blend_tiles(edit pixels: [u8], target: Target, view: View, tiles: Ti
 
       start = y * target.stride
       edit block = pixels[start + area.left * pixel_bytes..start + area.right * pixel_bytes]
-      store_some(edit block, over_any(load_some(block), covered, ink, target))
+      store_some(edit block, over_any(load_some(block), covered, mixer, target))
     }
   }
 }
 
 // Works out what a paper becomes at every coverage.
-pub simd fn fill_ramp(edit ramp: Ramp, ink: Ink, paper: u32, target: Target) {
+pub simd fn fill_ramp(edit ramp: Ramp, mixer: Mixer, paper: u32, target: Target) {
   simd.enable_gathers()
   for start in 0..256 by block_pixels {
     var coverage = [u32(0); block_pixels]
     for k in 0..block_pixels { coverage[k] = u32(start + k) }
-    blended = over_any([paper; block_pixels], [coverage; 3], ink, target)
+    blended = over_any([paper; block_pixels], [coverage; 3], mixer, target)
     for byte in 0..pixel_bytes {
       levels = bytes_of(blended, byte)
       for k in 0..block_pixels { ramp[byte][start / 128][start % 128 + k] = u8(levels[k]) }
@@ -57,19 +57,19 @@ inline fn is_blank(covered: [Lanes; 3]) -> Bool {
   bits == 0
 }
 
-inline fn over_any(under: Lanes, covered: [Lanes; 3], ink: Ink, target: Target) -> Lanes {
+inline fn over_any(under: Lanes, covered: [Lanes; 3], mixer: Mixer, target: Target) -> Lanes {
   colors = color_bytes(target.format)
 
   // Most of a transparent target is wholly solid or wholly clear, and needs no division.
   if target.alpha is :opaque or bits_in_all(under) >> 24 == 255 {
-    return over_opaque(under, covered, ink, colors)
+    return over_opaque(under, covered, mixer, colors)
   }
 
   gray = covered[0]
   var lanes = if bits_in_any(under) >> 24 == 0 {
-    over_clear(gray, ink, colors, target.alpha)
+    over_clear(gray, mixer, colors, target.alpha)
   } else {
-    over_translucent(under, gray, ink, colors, target.alpha)
+    over_translucent(under, gray, mixer, colors, target.alpha)
   }
 
   for k in 0..block_pixels {
@@ -79,22 +79,22 @@ inline fn over_any(under: Lanes, covered: [Lanes; 3], ink: Ink, target: Target) 
   lanes
 }
 
-inline fn over_opaque(under: Lanes, covered: [Lanes; 3], ink: Ink, colors: [Byte; 3]) -> Lanes {
+inline fn over_opaque(under: Lanes, covered: [Lanes; 3], mixer: Mixer, colors: [Byte; 3]) -> Lanes {
   var blended = [u32(0); block_pixels]
   put_bytes(edit blended, alpha_byte, bytes_of(under, alpha_byte))
   for channel in 0..3 {
-    levels = mixed(ink, channel, bytes_of(under, colors[channel]), covered[channel])
+    levels = mixer.mix(channel, bytes_of(under, colors[channel]), covered[channel])
     put_bytes(edit blended, colors[channel], levels)
   }
 
   blended
 }
 
-inline fn over_clear(gray: Lanes, ink: Ink, colors: [Byte; 3], alpha: Alpha) -> Lanes {
+inline fn over_clear(gray: Lanes, mixer: Mixer, colors: [Byte; 3], alpha: Alpha) -> Lanes {
   var blended = [u32(0); block_pixels]
   put_bytes(edit blended, alpha_byte, gray)
   for channel in 0..3 {
-    var levels = [u32(ink.levels[channel]); block_pixels]
+    var levels = [u32(mixer.ink.id.levels[channel]); block_pixels]
     if alpha is :premultiplied { levels = scaled(levels, gray) }
     put_bytes(edit blended, colors[channel], levels)
   }
@@ -107,7 +107,7 @@ inline fn over_clear(gray: Lanes, ink: Ink, colors: [Byte; 3], alpha: Alpha) -> 
 inline fn over_translucent(
   under: Lanes,
   gray: Lanes,
-  ink: Ink,
+  mixer: Mixer,
   colors: [Byte; 3],
   alpha: Alpha,
 ) -> Lanes {
@@ -123,7 +123,7 @@ inline fn over_translucent(
   for channel in 0..3 {
     var levels = bytes_of(under, colors[channel])
     if alpha is :premultiplied { levels = unscaled(levels, before) }
-    levels = mixed(ink, channel, levels, share)
+    levels = mixer.mix(channel, levels, share)
     if alpha is :premultiplied { levels = scaled(levels, after) }
     put_bytes(edit blended, colors[channel], levels)
   }

@@ -26,10 +26,12 @@ const rough_error = 8
 // how far the light is past the nearest boundary between levels.
 const distance_bits = 18
 
+// All that an ink is made from. No two curves have the same number.
+pub data InkId { levels: [u8; 3], curve: u64 }
+
 // A color to draw text in, with its brightness tables.
 pub type Ink {
-  internal levels: [u8; 3],
-  internal curve_id: u64,  // No two curves have the same one.
+  internal id: InkId,
 
   // Item 2 * n is the light of level n, and the items between are where rounding changes level.
   lights: List<F64>,
@@ -45,8 +47,10 @@ pub fn Ink.new(color: Color, curve: Curve = :srgb) -> Ink {
   boundaries = List.filled_by(255, level => Int(rough(lights[2 * level + 1]).bits()))
   darkest = ((boundaries[0] >> bucket_bits) - 1) << bucket_bits
   Ink {
-    levels: [color.red, color.green, color.blue],
-    curve_id: if curve is :gamma(gamma) { gamma.bits() } else { 0 },
+    id: InkId {
+      levels: [color.red, color.green, color.blue],
+      curve: if curve is :gamma(gamma) { gamma.bits() } else { 0 },
+    },
     rough_lights: List.filled_by(256, level => F32(lights[2 * level])),
     lights,
     buckets: buckets_from(darkest, boundaries),
@@ -84,7 +88,7 @@ fn buckets_from(darkest: Int, boundaries: [Int]) -> List<u32> {
 
 // Returns what each level of one channel becomes under that much ink.
 pub inline fn mixed(ink: Ink, channel: Channel, under: Lanes, coverage: Lanes) -> Lanes {
-  over = ink.rough_lights[Int(ink.levels[channel])]
+  over = ink.rough_lights[Int(ink.id.levels[channel])]
   last = u32(ink.buckets.size - 1)
 
   // Each lookup has a loop to itself, and a limit that changes nothing, or it isn't one gather.
@@ -127,7 +131,7 @@ fn corrected(
 }
 
 fn exact_mix(ink: Ink, channel: Channel, under: u8, coverage: u8) -> u8 {
-  (over, share) = (ink.levels[channel], F64(coverage) / 255.0)
+  (over, share) = (ink.id.levels[channel], F64(coverage) / 255.0)
   total = (1.0 - share) * ink.lights[2 * Int(under)] + share * ink.lights[2 * Int(over)]
 
   // Coverage only ever moves the level toward the ink's, so it's found by walking there.

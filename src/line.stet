@@ -8,15 +8,18 @@ import ./font { Font }
 import ./glyph { band_rows }
 import ./ink { Ink }
 import ./lanes { pixel_bytes }
+import ./mixes { Mixer, Mixes }
 import ./paper { blend_on_paper }
 import ./ramp { Ramps }
 import ./strip { Strip }
 import ./target { Target, bounds, smoothing_of }
 import ./tiles { Tiles, View }
 
-pub type Scratch { cache: Cache, ramps: Ramps }
+pub type Scratch { cache: Cache, ramps: Ramps, mixes: Mixes }
 
-pub fn Scratch.new() -> Scratch { Scratch { cache: Cache.new(), ramps: Ramps.new() } }
+pub fn Scratch.new() -> Scratch {
+  Scratch { cache: Cache.new(), ramps: Ramps.new(), mixes: Mixes.new() }
+}
 
 pub fn Scratch.draw(
   edit self,
@@ -47,12 +50,20 @@ pub fn Scratch.draw(
       first_row: baseline + top * band_rows,
     }
 
-    blend(edit pixels, target, view, @cache.tiles(place), ink, edit @ramps)
+    blend(edit pixels, target, view, @cache.tiles(place), ink, edit @ramps, edit @mixes)
   }
 }
 
 // Blends tiles through a ramp wherever the paper is plain, and the slow way elsewhere.
-fn blend(edit pixels: [u8], target: Target, view: View, tiles: Tiles, ink: Ink, edit ramps: Ramps) {
+fn blend(
+  edit pixels: [u8],
+  target: Target,
+  view: View,
+  tiles: Tiles,
+  ink: Ink,
+  edit ramps: Ramps,
+  edit mixes: Mixes,
+) {
   (size, step) = (tiles.spots.size, smoothing_of(target).pixel_columns)
   var at: Size = 0, stretch = step
   while at < size {
@@ -74,7 +85,12 @@ fn blend(edit pixels: [u8], target: Target, view: View, tiles: Tiles, ink: Ink, 
 
     // The longer that the paper hasn't been plain, the less often it's tried.
     end = min(at + stretch, size)
-    blend_tiles(edit pixels, target, view, tiles.part(at, end), ink)
+    mixes.charge(ink, (end - at) / step)
+    blend_tiles(edit pixels, target, view, tiles.part(at, end), Mixer {
+      ink,
+      table: mixes.latest(),
+    })
+
     (at, stretch) = (end, 2 * stretch)
   }
 }

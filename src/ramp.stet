@@ -2,6 +2,7 @@
 import ./blend { fill_ramp }
 import ./ink { Ink }
 import ./lanes { pixel_bytes }
+import ./mixes { Mixer }
 import ./target { Target }
 
 // What each byte of a paper's pixels becomes at each coverage, in two halves of 128.
@@ -33,9 +34,10 @@ pub fn Ramps.start_line(edit self) { @allowance = new_ramps_per_line }
 
 // Returns the position of the ramp for an ink on a paper, unless this line can't afford to make it.
 pub fn Ramps.find(edit self, ink: Ink, paper: u32, target: Target) -> Size? {
-  color = (Int(ink.levels[0]) << 16) | (Int(ink.levels[1]) << 8) | Int(ink.levels[2])
+  [red, green, blue] = ink.id.levels
+  color = (Int(red) << 16) | (Int(green) << 8) | Int(blue)
   layout = 2 * Int(target.alpha) + Int(target.format)
-  key = Key { colors: (layout << 56) | (color << 32) | Int(paper), curve: ink.curve_id }
+  key = Key { colors: (layout << 56) | (color << 32) | Int(paper), curve: ink.id.curve }
   if @keys.get(@last_found) == key { return @last_found }
   if @keys.find(key) is some(at) {
     @last_found = at
@@ -50,6 +52,6 @@ pub fn Ramps.find(edit self, ink: Ink, paper: u32, target: Target) -> Size? {
   @keys.grow_to(at + 1, key)
   @items.grow_to(at + 1, [[[0; 128]; 2]; pixel_bytes])
   @keys[at] = key
-  fill_ramp(edit @items[at], ink, paper, target)
+  fill_ramp(edit @items[at], Mixer { ink, table: [] }, paper, target)
   at
 }

@@ -258,6 +258,35 @@ test "a painter never shows an earlier line in place of one that's nearly the sa
   for _ in 0..2 { expect draw(scene, edit painter) == plain_draw(scene) }
 }
 
+test "a line over a picture is the same after its ink has been given a table" {
+  set_time_limit(120s)
+  var scene = any_long_scene(3), painter = Painter.new()
+  scene.target.alpha = each(Alpha.all)
+
+  // These blots fill the line, so that it has enough tiles.
+  (width, height) = (9 * scene.scale.across, 12 * scene.scale.down)
+  samples = List.filled_by(width * height, at => u8.wrap(37 * at))
+  scene.shapes = [
+    Shape {
+      char: '?',
+      samples,
+      width,
+      height,
+      left: 0,
+      top: height / 2,
+      advance: 9 * scene.scale.units,
+    },
+  ]
+  scene.text = "a".repeat(200)
+  (font, ink, expected) = (font_of(scene), Ink.new(scene.color, scene.curve), plain_draw(scene))
+  expect List.filled_by(expected.size, at => Int(expected[at] != scene.pixels[at])).sum() > 2000
+  for _ in 0..70 {
+    var pixels = copy scene.pixels
+    painter.draw(edit pixels, scene.target, scene.cell, scene.text, font, ink)
+    expect pixels == expected
+  }
+}
+
 test "most scenes have something to see" {
   scenes = List.filled_by(40, seed => any_scene(u64(seed)))
   expect scenes.count(scene => drawn(scene) != scene.pixels) >= 20
