@@ -15,7 +15,8 @@ pub simd fn blend_tiles(edit pixels: [u8], target: Target, view: View, tiles: Ti
   (red, blue) = if target.stripes is :bgr { (count - 1, 0) } else { (0, count - 1) }
   for at in 0..tiles.spots.size by count {
     area = view.area(tiles.spots[at])
-    top = view.corner(tiles.spots[at]).1
+    (left, top) = view.corner(tiles.spots[at])
+    hidden = (area.left - left) * pixel_bytes
     vectors = tiles.vectors[at..]
     tile = [to_columns(vectors[red]), to_columns(vectors[count / 2]), to_columns(vectors[blue])]
     for y in area.top..area.bottom {
@@ -25,7 +26,7 @@ pub simd fn blend_tiles(edit pixels: [u8], target: Target, view: View, tiles: Ti
 
       start = y * target.stride
       edit block = pixels[start + area.left * pixel_bytes..start + area.right * pixel_bytes]
-      store_some(edit block, over_any(load_some(block), covered, mixer, target))
+      store_some(edit block, hidden, over_any(load_some(block, hidden), covered, mixer, target))
     }
   }
 }
@@ -155,17 +156,18 @@ inline fn unscaled(levels: Lanes, alphas: Lanes) -> Lanes {
   lanes
 }
 
-// The last few pixels of a row go through a copy, since what follows them isn't ours to touch.
-inline fn load_some(bytes: [u8]) -> Lanes {
+// A block at either end of a row goes through a copy, since the rest of it isn't ours to touch. Its
+// first `hidden` bytes come before `bytes`.
+inline fn load_some(bytes: [u8], hidden: Size) -> Lanes {
   if bytes.size == block_bytes { return load(bytes, 0) }
   var padded = [u8(0); block_bytes]
-  padded[..bytes.size].copy_from(bytes)
+  padded[hidden..hidden + bytes.size].copy_from(bytes)
   load(padded, 0)
 }
 
-inline fn store_some(edit bytes: [u8], lanes: Lanes) {
+inline fn store_some(edit bytes: [u8], hidden: Size, lanes: Lanes) {
   if bytes.size == block_bytes { return store(edit bytes, 0, lanes) }
   var padded = [u8(0); block_bytes]
   store(edit padded, 0, lanes)
-  bytes.copy_from(padded[..bytes.size])
+  bytes.copy_from(padded[hidden..hidden + bytes.size])
 }

@@ -13,7 +13,7 @@ import ./paper { blend_on_paper }
 import ./ramp { Ramps }
 import ./strip { Strip }
 import ./target { Target, bounds, smoothing_of }
-import ./tiles { Tiles, View }
+import ./tiles { Tiles, View, tile_edge }
 
 pub type Scratch { cache: Cache, ramps: Ramps, mixes: Mixes }
 
@@ -40,7 +40,13 @@ pub fn Scratch.draw(
   first_band = first_row.floor_div(band_rows)
   first_top = first_band - (first_band - home_band).floor_mod(window_bands)
   for top in first_top..end_row.ceil_div(band_rows) by window_bands {
-    strip = Strip { left: visible.left, right: visible.right, top, smoothing: smoothing_of(target) }
+    strip = Strip {
+      left: tile_edge(visible.left),
+      right: visible.right,
+      top,
+      smoothing: smoothing_of(target),
+    }
+
     place = @cache.find_or_make(strip, cell, text, font)
     view = View {
       left: visible.left,

@@ -65,7 +65,8 @@ inline fn blend_run(
     // Nearly every tile is shown whole, so that case has its own copy.
     (x, y) = view.corner(tiles.spots[at])
     start = y * target.stride + x * pixel_bytes
-    is_done = if x + block_pixels <= view.right and view.top <= y <= view.bottom - band_rows {
+    is_done = if view.left <= x <= view.right - block_pixels
+        and view.top <= y <= view.bottom - band_rows {
       put_tile(
         edit pixels,
         start,
@@ -76,7 +77,7 @@ inline fn blend_run(
       )
     } else {
       shown = Area {
-        left: 0,
+        left: max(view.left - x, 0),
         top: view.top - y,
         right: min(view.right - x, block_pixels),
         bottom: view.bottom - y,
@@ -113,17 +114,19 @@ inline fn put_tile(
     }
   }
 
-  if u32(masks.bitmask_x16(k => others[k] != 0)) & ((u32(1) << shown.right) - 1) != 0 {
+  if u32(masks.bitmask_x16(k => others[k] != 0))
+        & ((u32(1) << shown.right) - (u32(1) << shown.left))
+      != 0 {
     return false
   }
 
-  size = u8(shown.right * pixel_bytes)
+  (from, to) = (u8(shown.left * pixel_bytes), u8(shown.right * pixel_bytes))
   for row in 0..band_rows {
     if shown.top <= row < shown.bottom {
       edit block = pixels[start + row * stride..start + row * stride + block_bytes]
       var merged = load_vector(block, 0)
       for k in 0..block_bytes {
-        merged[k] = if u8(k) < size { rows[row][k] } else { merged[k] }
+        merged[k] = if from <= u8(k) < to { rows[row][k] } else { merged[k] }
       }
 
       for k in 0..block_bytes { block[k] = merged[k] }

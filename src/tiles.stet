@@ -13,18 +13,22 @@ pub inline fn Spot.band(self) -> Int { Int(@bits % window_bands) }
 
 pub inline fn Spot.x(self) -> Int { Int(@bits / window_bands) * block_pixels }
 
-// The part of the target that tiles are shown in. They start at its left edge, and at `first_row`.
+// Tiles are lined up with the target's left edge, so that a row of one is usually one cache line.
+pub inline fn tile_edge(x: Length) -> Length { x / block_pixels * block_pixels }
+
+// The part of the target that tiles are shown in. They start with the one that has its left edge,
+// and at `first_row`.
 pub data View { left: Length, top: Length, right: Length, bottom: Length, first_row: Position }
 
 pub inline fn View.corner(self, spot: Spot) -> (Int, Int) {
-  (@left + spot.x(), @first_row + spot.band() * band_rows)
+  (tile_edge(@left) + spot.x(), @first_row + spot.band() * band_rows)
 }
 
 // Returns the pixels of a tile that are shown.
 pub inline fn View.area(self, spot: Spot) -> Area {
   (x, y) = @corner(spot)
   Area {
-    left: x,
+    left: max(x, @left),
     top: max(y, @top),
     right: min(x + block_pixels, @right),
     bottom: min(y + band_rows, @bottom),
