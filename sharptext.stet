@@ -66,9 +66,9 @@ pub fn Painter.draw(
   }
 
   // It only refuses pixels that end before the target's last one does, and then it changes nothing.
-  tested claim fails
+  claim fails
     == (target.height > 0 and pixels.size < (target.height - 1) * target.stride + 4 * target.width)
-  tested claim if fails { pixels == old pixels }
+  claim if fails { pixels == old pixels }
 
   needed = targets.bytes_needed(target)
   if pixels.size < needed { fail TooFewPixels { needed, found: pixels.size } }

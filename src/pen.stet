@@ -47,7 +47,7 @@ spec fn is_nearest(stripe: Int, pen: Int, units: Int) -> Bool {
 pub inline fn split(stripe: Int) -> (Int, Offset) {
   // They add up to exactly the stripe, even left of the target. So three stripes further on, a
   // glyph has the same image, one pixel over.
-  tested claim 3 * result.0 + result.1 == stripe
+  claim 3 * result.0 + result.1 == stripe
 
   (stripe.floor_div(3), stripe.floor_mod(3))
 }

@@ -47,7 +47,7 @@ pub table color_bytes(format: Format) -> [Byte; 3] {
 
 pub fn smoothing_of(target: Target) -> Smoothing {
   // One alpha can't say how much of each stripe is covered, so a transparent target gets gray too.
-  tested claim (result is :gray) == (target.alpha is not :opaque or target.stripes is :unknown)
+  claim (result is :gray) == (target.alpha is not :opaque or target.stripes is :unknown)
 
   if target.alpha is not :opaque { return :gray }
   match target.stripes {
