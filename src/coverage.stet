@@ -1,7 +1,6 @@
 // The coverage of a line. Neighbors' fringes overlap, and they only cancel if they're added up
 // before they're blended. That's done for one window of the line at a time, which stays in the
 // processor's nearest cache.
-import hint
 import cpu/simd512
 import ./font { Cursor, Font, glyph_at }
 import ./glyph { Smoothing, band_rows }
@@ -134,7 +133,6 @@ simd fn Coverage.queue_glyphs(
   limit: Int,
   window: Window,
 ) -> Cursor {
-  hint.no_inline()  // This loop needs all of the registers.
   simd512.enable()
   first = 3 * (window.left - slack) - window.origin
   span = min(limit - first, 3 * (window_width(sheet.smoothing) + 2 * slack))
@@ -154,8 +152,8 @@ simd fn Coverage.queue_glyphs(
 
     // Every place is written, to save a branch, and the next glyph overwrites the unused ones.
     var places = [u16(0); most_pieces], pieces = [u32(0); most_pieces]
-    for k in 0..most_pieces { places[k] = glyph.places[k] +% u16(stripe) }
-    for k in 0..most_pieces { pieces[k] = glyph.first_piece +% u32(k) }
+    for k in 0..most_pieces { places[k] = glyph.places[k] + u16(stripe) }
+    for k in 0..most_pieces { pieces[k] = glyph.first_piece + u32(k) }
     for k in 0..most_pieces { scratch.places[queued + k] = places[k] }
     for k in 0..most_pieces { scratch.pieces[queued + k] = pieces[k] }
     queued += glyph.count
@@ -170,7 +168,7 @@ simd fn Coverage.queue_glyphs(
 // Turns each place from a stripe into a pixel, and picks the piece for the offset that's left over.
 inline fn choose_offsets(edit scratch: Scratch, queued: Queued) {
   for at in 0..queued {
-    scratch.pieces[at] = 3 *% scratch.pieces[at] +% u32(scratch.places[at] % 3)
+    scratch.pieces[at] = 3 * scratch.pieces[at] + u32(scratch.places[at] % 3)
     scratch.places[at] /= 3
   }
 }

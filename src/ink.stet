@@ -1,6 +1,5 @@
 // Brightness tables. A pixel's bytes aren't proportional to the light that it gives, and a filtered
 // fringe only adds up to gray if light is what's mixed.
-import hint
 import masks
 import ./lanes { Lanes, block_pixels }
 
@@ -103,11 +102,11 @@ pub inline fn mixed(ink: Ink, channel: Channel, under: Lanes, coverage: Lanes) -
     lanes[k] = ink.buckets[Int(min(bits[k] >> bucket_bits, last))]
   }
 
-  for k in 0..block_pixels { lanes[k] +%= bits[k] % (1 << bucket_bits) }
+  for k in 0..block_pixels { lanes[k] += bits[k] % (1 << bucket_bits) }
 
   // About one mix in 10,000 is too near a boundary to tell which side it's on.
   doubtful =
-    masks.bitmask_x16(k => (lanes[k] +% rough_error) % (1 << distance_bits) < 2 * rough_error)
+    masks.bitmask_x16(k => (lanes[k] + rough_error) % (1 << distance_bits) < 2 * rough_error)
   for k in 0..block_pixels { lanes[k] >>= distance_bits }
   if doubtful == 0 { lanes } else { corrected(ink, channel, under, coverage, lanes, doubtful) }
 }
@@ -120,7 +119,6 @@ fn corrected(
   take levels: Lanes,
   doubtful: u16,
 ) -> Lanes {
-  hint.no_inline()
   for k in 0..block_pixels {
     if (doubtful >> k) & 1 == 1 {
       levels[k] = exact_mix(ink, channel, u8(under[k]), u8(coverage[k]))
