@@ -1,3 +1,6 @@
+import sharptext { Alpha, Cell, Color, Ink, Painter, StripeOrder, Target }
+import ../tests/model { Scene, Shape, plain_draw }
+
 test "the fonts have every printable ASCII character" {
   font = each(regular(), bold())
   for code in 32..127 { expect font.has(Char(u8(code))) }
@@ -7,4 +10,42 @@ test "the fonts have every printable ASCII character" {
 test "a long line is as wide as the font's own advances say" {
   // DejaVu Sans's i is 569/2048 of 11 pixels wide.
   expect regular().measure("i".repeat(2048)) == 3 * 11 * 569
+}
+
+fn shapes_of(masks: [u8]) -> (Scale, List<Shape>) {
+  var file = cursor.new(masks), shapes = List<Shape>()
+  scale = Scale { across: file.le16(), down: file.le16(), units: file.le16() }
+  while not file.is_at_end() {
+    Baked { char, advance, mask } = read_glyph(edit file)
+    Mask { coverage, width, height, left, top } = mask
+    shapes.push(Shape { char, samples: coverage, width, height, left, top, advance })
+  }
+
+  (scale, shapes)
+}
+
+test "a real subject that overflows is drawn as the plain version does" {
+  masks = each(regular_masks, bold_masks)
+  (stripes, alpha, paper) = each(
+    (StripeOrder.rgb, Alpha.opaque, u8(241)),
+    (StripeOrder.unknown, Alpha.opaque, u8(255)),
+    (StripeOrder.rgb, Alpha.premultiplied, u8(0)),
+  )
+
+  (scale, shapes) = shapes_of(masks)
+  scene = Scene {
+    scale,
+    filter: :balanced,
+    shapes,
+    color: Color { red: 26, green: 86, blue: 196 },
+    curve: :srgb,
+    target: Target { width: 560, height: 16, stride: 2240, format: :bgra, stripes, alpha },
+    pixels: List.filled(2240 * 16, paper),
+    cell: Cell { left: 6, top: 0, width: 530, height: 16, baseline: 12, indent: 3 },
+    text: "Fwd: Émile's jumpy Wombat, €1,148 - Щедрый жест, γρήγορα 中 ".repeat(2),
+  }
+
+  var pixels = copy scene.pixels, painter = Painter.new()
+  painter.draw(edit pixels, scene.target, scene.cell, scene.text, load(masks), Ink.new(scene.color))
+  expect pixels == plain_draw(scene) and pixels != scene.pixels
 }
