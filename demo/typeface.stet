@@ -12,7 +12,7 @@ pub fn bold() -> Font { load(bold_masks) }
 // The file has a scale, the glyph for missing characters, and then the other glyphs.
 fn load(bytes: [u8]) -> Font {
   var file = cursor.new(bytes)
-  scale = Scale { across: file.le16(), down: file.le16(), units: file.le16() }
+  scale = read_scale(edit file)
   missing = read_glyph(edit file)
   var font = Font.new(scale, missing.mask, missing.advance)
   while not file.is_at_end() {
@@ -23,16 +23,24 @@ fn load(bytes: [u8]) -> Font {
   font
 }
 
+pub type DamagedFont = zero_scale | not_a_character
+
+fn read_scale(edit file: Cursor) -> Scale {
+  (across, down, units) = (file.le16(), file.le16(), file.le16())
+  if across == 0 or down == 0 or units == 0 { fail DamagedFont.zero_scale }
+  Scale { across, down, units }
+}
+
 data Baked { char: Char, advance: u32, mask: Mask }
 
 fn read_glyph(edit file: Cursor) -> Baked {
-  char = Char.of(file.le32()) else panic("bake.c only writes characters")
+  char = Char.of(file.le32()) else fail DamagedFont.not_a_character
   advance = file.le32()
   (width, height) = (file.le16(), file.le16())
   (left, top) = (i16.wrap(file.le16()), i16.wrap(file.le16()))
   Baked {
     char,
     advance,
-    mask: Mask { coverage: file.bytes(width * height), width, height, left, top },
+    mask: Mask { coverage: file.bytes(Int(width) * height), width, height, left, top },
   }
 }

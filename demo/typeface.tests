@@ -14,7 +14,7 @@ test "a long line is as wide as the font's own advances say" {
 
 fn shapes_of(masks: [u8]) -> (Scale, List<Shape>) {
   var file = cursor.new(masks), shapes = List<Shape>()
-  scale = Scale { across: file.le16(), down: file.le16(), units: file.le16() }
+  scale = read_scale(edit file)
   while not file.is_at_end() {
     Baked { char, advance, mask } = read_glyph(edit file)
     Mask { coverage, width, height, left, top } = mask

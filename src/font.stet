@@ -125,6 +125,8 @@ pub data Cursor { at: Size, pen: Pen }
 
 // Moves to the first character that's at least `limit` stripes along the line, or else to the end.
 pub fn skip(font: Font, text: Str, from: Cursor, limit: Int) -> Cursor {
+  require text.is_boundary(from.at)
+
   var at = from.at, pen = from.pen
   while at < text.size and font.ruler.nearest_stripe(pen) < limit {
     (id, next) = glyph_at(font, text, at)
@@ -136,6 +138,8 @@ pub fn skip(font: Font, text: Str, from: Cursor, limit: Int) -> Cursor {
 
 // Moves back over the characters that are at least `limit` stripes along the line.
 pub fn rewind(font: Font, text: Str, from: Cursor, limit: Int) -> Cursor {
+  require text.is_boundary(from.at)
+
   var cursor = copy from
   for at in reverse 0..from.at {
     if text[at] & 0xc0 == 0x80 { continue }  // This byte is inside a character.
@@ -149,5 +153,7 @@ pub fn rewind(font: Font, text: Str, from: Cursor, limit: Int) -> Cursor {
 
 // Whether the line is wider than `room` stripes. The rest of a long text isn't read.
 pub fn ends_past(font: Font, text: Str, from: Cursor, room: Int) -> Bool {
+  require text.is_boundary(from.at)
+
   font.ruler.nearest_stripe(skip(font, text, from, room + 1).pen) > room
 }
