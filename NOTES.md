@@ -4,6 +4,7 @@
 - **How much oversized is a mask?** The spec doesn't say, so any whole number of samples to a pixel is taken, across and down.
 - **When does a line overflow?** It's taken to overflow when its advances don't fit in the column. Ink that only overhangs, like the tail of a j, is cut off at the edge, and doesn't fade the line.
 - **Does moving text by three stripes move its fade?** No. The fade and the clipping belong to the column, so they move only when the column does.
+- **Does preparing three offsets mean storing three pictures?** It's taken not to. Gray smoothing stores three. A glyph's filtered stripes are the same at each offset, one stripe further on, so they're stored once.
 
 ## Rules that must always hold
 1. A letter is never more than half a stripe from where it belongs, however long the line is.
@@ -13,6 +14,7 @@
 5. The filter shares every bit of ink evenly among red, green and blue, and adds or loses none, apart from rounding to a byte.
 6. A line that's too long fades out before its column ends, and a line that fits doesn't fade.
 7. A whole screen of the list is repainted well within one frame.
+8. A picture never depends on what its painter drew before, and what a painter keeps doesn't grow with the number of lines that it has drawn.
 
 ## Other rules
 - A pen that's exactly halfway between two stripes goes to the right one.

@@ -37,7 +37,8 @@ fn main() {
 | `Font.new(scale, missing, advance, filter)` | Makes a font that draws the mask `missing` for any character that wasn't added. The filter is `:crisp`, `:balanced` (the default) or `:soft`. |
 | `font.add(char, mask, advance)` | Prepares a glyph, in place of any that the character had. With `font.has(char)`, you can add glyphs as they're first needed. |
 | `font.measure(text)` | Returns the text's width in stripes. |
-| `Ink.new(color, curve)` | Builds a color's brightness table, which takes 256 KB and about a millisecond. The curve is `:srgb` (the default) or `:gamma(g)`. The screen's true curve shows the least color, and a gamma near 1.6 makes thin, dark text stronger. |
+| `Ink.new(color, curve)` | Builds a color's brightness tables, which take about 20 KB and 20 microseconds. The curve is `:srgb` (the default) or `:gamma(g)`. The screen's true curve shows the least color, and a gamma near 1.6 makes thin, dark text stronger. |
+| `Painter.new()` | Makes a painter. It remembers the lines that it drew lately, so keep one from frame to frame. |
 | `painter.draw(edit pixels, target, cell, text, font, ink)` | Draws one line over whatever is in the cell. |
 
 - **A Mask** has a byte of coverage for each sample. Its top left corner is `left` samples right of the pen and `top` above the baseline.
@@ -48,19 +49,37 @@ fn main() {
 Each character is one glyph, from left to right. There's no kerning, shaping or line breaking.
 
 ## Speed
-`stet build bench/main.stet -o tmp/bench && tmp/bench` scrolls a list that's filled with 11-pixel text from edge to edge. On one core of a shared Xeon with AVX2, a whole frame with its background takes 2 to 4 ms at 1920x1080, and about 2 ms at 1366x768, opaque or transparent. Drawing stops just past the cell's right edge, however long the text is.
+`stet build bench/crowded.stet -o tmp/crowded && tmp/crowded` scrolls through 20,000 messages in 11-pixel text, with 3,000 whole repaints of a 1920x1080 screen. These times are for a frame, on one core of a shared EPYC with AVX-512. They include 0.1 ms for the caller to fill the background.
+
+| The list | A frame |
+|-|-|
+| Scrolls by half a row in each frame | 0.18 ms |
+| Scrolls by 7 rows, as the benchmark does | 0.23 ms |
+| Jumps, so that every line is new | 0.37 ms |
+| Scrolls by 7 rows, with only AVX2 (`--no-avx512`) | 0.73 ms |
+
+- **Plain backgrounds are fastest.** A new line over a gradient or a picture takes four to ten times as long. bench/unusual.stet times those, and large and tiny text. bench/main.stet times the demo's list.
+- **A painter keeps the coverage of lines that keep coming back,** whatever their ink, background or height on the screen. That grows to about one frame's worth, which is 5 MB here and at most about 8, and stays small if no line comes back. A line is known by its text, its column and a SHA-256 digest of its font, so there's nothing to invalidate.
+- **An ink that's used a lot over pictures gets a table of 256 KB** in the painter, which keeps up to 16 of those.
+- **Drawing stops just past the cell's right edge,** however long the text is.
+
+## How it works
+1. A glyph is filtered, and cut into pieces of 8 by 4 pixels (src/glyph.stet, src/sheet.stet). Gray has a picture for each of the three offsets. The three striped ones only differ in where they start, so they share their pieces.
+2. A line's pieces are added up and faded, in a small window that moves along it (src/coverage.stet, src/strip.stet).
+3. The tiles of 16 by 4 pixels that have ink are kept (src/tiles.stet, src/cache.stet).
+4. A tile on one color is blended through that color's ramp (src/paper.stet, src/ramp.stet), and any other pixel by pixel (src/blend.stet, src/ink.stet, src/mixes.stet).
 
 ## What's proved
 These hold for every call that returns.
-- Drawing changes no byte outside its cell or its target. It fails only if there are too few pixels for the target, and then changes none.
-- Each glyph that's laid out is within half a stripe of the exact sum of the advances before it, so rounding doesn't add up.
-- A glyph's pixel and offset add up to exactly its stripe, so three stripes further on it's the same prepared image, one pixel over.
+- Drawing fails only if there are too few pixels for the target, and then changes none.
 - Gray smoothing is chosen exactly when the target is transparent or its stripe order is unknown.
 - Each filter's weights are shared equally among the three colors, and filtering leaves an even shade as it is. Filtering anything else is only tested.
-- A fade's strengths fall in a straight ramp to zero, and its length is at most half of its cell.
+- A fade's strengths fall in a straight ramp to zero, and its length is at most half of its cell. Keeping and applying them is only tested.
 
 ## What's only tested
-The picture itself is only tested: shrinking masks, finding and preparing glyphs, adding them up, deciding on a fade and applying it, the brightness tables and the blending. Random scenes are compared byte for byte with a slow, plain version in tests/model.tests, and checked for the shift by three stripes, for color where there should be only gray, and for fades. test/large.stet draws the widest and tallest masks, a subject of ten million letters and an 8K screen. The speed is only measured.
+Two claims are tested and not proved: that drawing changes no byte outside its cell or its target, and that a pen is rounded to its nearest stripe.
+
+The picture itself is only tested too: shrinking masks, finding and preparing glyphs, placing each by the exact sum of the advances before it, adding them up, fading, the brightness tables, the blending, and that what a painter has kept is never stale. Random scenes and a line in the demo's fonts are compared byte for byte with a slow, plain version in tests/model.tests. The scenes are also checked for the shift by three stripes, for color where there should be only gray, and for fades. test/large.stet draws the widest and tallest masks, a subject of ten million letters and an 8K screen. The speed is only measured.
 
 ## What's checked at run time
 A mask with the wrong number of bytes fails with `WrongMaskSize`. A number outside its type's range panics where it's passed, as does a stride that's too short for its row. A mask's sizes and oversize have 16 bits, and positions and advances 32. Many indexes and sums also keep a run-time check, so it isn't proved that a call never panics. Only a line of hundreds of millions of letters, with the largest advances, is known to overflow one.
