@@ -1,5 +1,7 @@
 // A pen moves along a line by exact advances, and is only rounded to place each glyph.
 
+part proofs/pen
+
 // How far a glyph moves the pen, in its font's own units.
 pub type Advance = Int where 0 <= it < 1 << 32
 pub type UnitsPerPixel = Int where 1 <= it < 1 << 32
@@ -17,16 +19,18 @@ type Shift = Int where 0 <= it <= 32
 
 // Turns a font's units into stripes. It divides by 2 * units as a compiler does by a constant, with
 // a multiplication and a shift, which is exact for any Int (Granlund and Montgomery, 1994).
-pub type Ruler { units: UnitsPerPixel, reciprocal: u64, shift: Shift }
+pub type Ruler { pub readonly units: UnitsPerPixel, reciprocal: u64, shift: Shift }
   claim 0 <= i128(@reciprocal) * @units - (i128(1) << (63 + @shift)) < @units <= 1 << @shift
 
 pub fn Ruler.new(units: UnitsPerPixel) -> Ruler {
+  claim result.units == units
+
   shift = u64(units - 1).bit_width()
   Ruler { units, reciprocal: u64(((i128(1) << (63 + shift)) + units - 1) / units), shift }
 }
 
 pub inline fn Ruler.nearest_stripe(self, pen: Pen) -> Int {
-  tested claim is_nearest(result, pen, @units)
+  claim result == rounded(pen, @units) and is_nearest(result, pen, @units)
 
   Int(@stripe_at(u64(ticks_per_unit * pen + @units)))
 }
@@ -36,10 +40,24 @@ pub inline fn Ruler.ticks_past(self, pen: Pen, stripe: Int) -> u64 {
   u64(ticks_per_unit * pen + @units - 2 * @units * stripe)
 }
 
-pub inline fn Ruler.stripe_at(self, ticks: u64) -> u64 { ticks.mul_high(@reciprocal) >> @shift }
+pub inline fn Ruler.stripe_at(self, ticks: u64) -> u64 {
+  claim if ticks < 1 << 63 { result == ticks / (2 * @units) }
+
+  proof if ticks < 1 << 63 { reciprocal_divides(ticks, @units, @reciprocal, 1 << @shift) }
+  ticks.mul_high(@reciprocal) >> @shift
+}
+
+// The stripe that's nearest to a pen. One that's halfway between two goes to the right.
+pub spec fn rounded(pen: Int, units: UnitsPerPixel) -> Int {
+  opaque
+
+  claim is_nearest(result, pen, units) and not is_nearest(result + 1, pen, units)
+
+  (6 * pen + units).floor_div(2 * units)
+}
 
 // Whether a stripe is within half a stripe of a pen that has moved by `pen` units.
-spec fn is_nearest(stripe: Int, pen: Int, units: Int) -> Bool {
+pub spec fn is_nearest(stripe: Int, pen: Int, units: Int) -> Bool {
   2 * (stripe * units - 3 * pen).abs() <= units
 }
 
