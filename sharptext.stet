@@ -61,7 +61,7 @@ pub fn Painter.draw(
   ink: Ink,
 ) fails TooFewPixels {
   // Nothing outside the cell changes, and nor does a row's padding.
-  tested claim every at in 0..pixels.size {
+  claim every at in 0..pixels.size {
     pixels[at] == (old pixels)[at] or is_in_cell(target, cell, at)
   }
 

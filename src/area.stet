@@ -5,6 +5,8 @@ pub data Area { left: Int, top: Int, right: Int, bottom: Int }
 
 pub fn Area.is_empty(self) -> Bool { @right <= @left or @bottom <= @top }
 
+pub spec fn Area.has(self, x: Int, y: Int) -> Bool { @left <= x < @right and @top <= y < @bottom }
+
 pub spec fn Area.is_within(self, other: Area) -> Bool {
   other.left <= @left and other.top <= @top and @right <= other.right and @bottom <= other.bottom
 }

@@ -6,24 +6,33 @@ import ./lanes {
 }
 import ./mixes { Mixer }
 import ./ramp { Ramp }
-import ./target { Alpha, Byte, Target, color_bytes, smoothing_of }
+import ./target { Alpha, Byte, Target, color_bytes, run_is_in, same_outside, smoothing_of }
 import ./tiles { Tiles, View, byte_of }
 
 pub simd fn blend_tiles(edit pixels: [u8], target: Target, view: View, tiles: Tiles, mixer: Mixer) {
+  proved require view.right <= target.width
+
+  claim same_outside(view.shown(), target.stride, old pixels, pixels)
+
   simd.enable_gathers()
   count = smoothing_of(target).pixel_columns
   (red, blue) = if target.stripes is :bgr { (count - 1, 0) } else { (0, count - 1) }
   for at in 0..tiles.spots.size by count {
+    invariant same_outside(view.shown(), target.stride, old pixels, pixels)
+
     area = view.area(tiles.spots[at])
     (left, top) = view.corner(tiles.spots[at])
     hidden = (area.left - left) * pixel_bytes
     vectors = tiles.vectors[at..]
     tile = [to_columns(vectors[red]), to_columns(vectors[count / 2]), to_columns(vectors[blue])]
     for y in area.top..area.bottom {
+      invariant same_outside(view.shown(), target.stride, old pixels, pixels)
+
       row: Byte = y - top
       covered = [bytes_of(tile[0], row), bytes_of(tile[1], row), bytes_of(tile[2], row)]
       if is_blank(covered) { continue }
 
+      proof run_is_in(view.shown(), target.stride, y, area.left, area.right)
       start = y * target.stride
       edit block = pixels[start + area.left * pixel_bytes..start + area.right * pixel_bytes]
       store_some(edit block, hidden, over_any(load_some(block, hidden), covered, mixer, target))

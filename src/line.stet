@@ -12,7 +12,7 @@ import ./mixes { Mixer, Mixes }
 import ./paper { blend_on_paper }
 import ./ramp { Ramps }
 import ./strip { Strip }
-import ./target { Target, bounds, smoothing_of }
+import ./target { Target, bounds, same_outside, smoothing_of }
 import ./tiles { Tiles, View, tile_edge }
 
 pub type Scratch { cache: Cache, ramps: Ramps, mixes: Mixes }
@@ -30,6 +30,8 @@ pub fn Scratch.draw(
   font: Font,
   ink: Ink,
 ) {
+  claim same_outside(extent(cell).intersection(bounds(target)), target.stride, old pixels, pixels)
+
   visible = extent(cell).intersection(bounds(target))
   baseline = cell.top + cell.baseline
   first_row = max(visible.top - baseline, font.reach.top)
@@ -40,6 +42,8 @@ pub fn Scratch.draw(
   first_band = first_row.floor_div(band_rows)
   first_top = first_band - (first_band - home_band).floor_mod(window_bands)
   for top in first_top..end_row.ceil_div(band_rows) by window_bands {
+    invariant same_outside(visible, target.stride, old pixels, pixels)
+
     strip = Strip {
       left: tile_edge(visible.left),
       right: visible.right,
@@ -70,9 +74,15 @@ fn blend(
   edit ramps: Ramps,
   edit mixes: Mixes,
 ) {
+  proved require view.right <= target.width
+
+  claim same_outside(view.shown(), target.stride, old pixels, pixels)
+
   (size, step) = (tiles.spots.size, smoothing_of(target).pixel_columns)
   var at: Size = 0, stretch = step
   while at < size {
+    invariant same_outside(view.shown(), target.stride, old pixels, pixels)
+
     area = view.area(tiles.spots[at])
     if area.is_empty() {
       at += step

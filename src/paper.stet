@@ -4,7 +4,7 @@ import ./area { Area }
 import ./glyph { band_rows }
 import ./lanes { Vector, alpha_byte, block_bytes, block_pixels, load, load_vector, pixel_bytes }
 import ./ramp { Levels, Ramp }
-import ./target { Length, Target, smoothing_of }
+import ./target { Length, Target, is_in, run_is_in, same_outside, smoothing_of }
 import ./tiles { Tiles, View }
 
 // How many vectors ahead tiles are fetched. The next line's usually follow this one's.
@@ -28,6 +28,10 @@ pub simd fn blend_on_paper(
   paper: u32,
   ramp: Ramp,
 ) -> Size {
+  proved require view.right <= target.width
+
+  claim same_outside(view.shown(), target.stride, old pixels, pixels)
+
   if target.alpha is not :opaque {
     blend_run(edit pixels, target, view, tiles, paper, ramp, :gray_and_alpha)
   } else if smoothing_of(target) is :gray {
@@ -48,8 +52,14 @@ inline fn blend_run(
   ramp: Ramp,
   wiring: Wiring,
 ) -> Size {
+  proved require view.right <= target.width
+
+  claim same_outside(view.shown(), target.stride, old pixels, pixels)
+
   var at: Size = 0
   while at + wiring.vectors <= tiles.vectors.size {
+    invariant same_outside(view.shown(), target.stride, old pixels, pixels)
+
     for k in 0..wiring.vectors { tiles.vectors.prefetch(at + prefetch_distance + k) }
     rows = to_rows([
       look_up(ramp[0], tiles.vectors[at + wiring.first]),
@@ -65,6 +75,15 @@ inline fn blend_run(
     // Nearly every tile is shown whole, so that case has its own copy.
     (x, y) = view.corner(tiles.spots[at])
     start = y * target.stride + x * pixel_bytes
+    prove every row in max(view.top - y, 0)..view.bottom - y {
+      every byte in start + row * target.stride + 4 * (view.left - x)
+          ..start + row * target.stride + 4 * (view.right - x) {
+        is_in(view.shown(), target.stride, byte)
+      }
+    } by {
+      run_is_in(view.shown(), target.stride, y + row, view.left, view.right)
+    }
+
     is_done = if view.left <= x <= view.right - block_pixels
         and view.top <= y <= view.bottom - band_rows {
       put_tile(
@@ -102,6 +121,12 @@ inline fn put_tile(
   paper: u32,
   rows: [Vector; band_rows],
 ) -> Bool {
+  claim every at in 0..pixels.size {
+    pixels[at] == (old pixels)[at] or any row in max(shown.top, 0)..min(shown.bottom, band_rows) {
+      4 * shown.left <= at - start - row * stride < 4 * shown.right
+    }
+  }
+
   if start + (min(shown.bottom, band_rows) - 1) * stride + block_bytes > pixels.size {
     return false
   }

@@ -36,6 +36,25 @@ pub fn bytes_needed(target: Target) -> Int {
   if target.height == 0 { 0 } else { (target.height - 1) * target.stride + 4 * target.width }
 }
 
+// Whether a byte belongs to one of an area's pixels.
+pub spec fn is_in(area: Area, stride: Int, at: Int) -> Bool {
+  stride > 0 and area.has(at % stride / 4, at / stride)
+}
+
+pub spec fn same_outside(area: Area, stride: Int, before: [u8], after: [u8]) -> Bool {
+  after.size == before.size
+    and every at in 0..after.size { after[at] == before[at] or is_in(area, stride, at) }
+}
+
+pub proof fn run_is_in(area: Area, stride: Int, y: Int, left: Int, right: Int) {
+  require 0 <= area.left <= left, right <= area.right, 4 * area.right <= stride
+  require 0 <= area.top <= y < area.bottom
+
+  claim every at in y * stride + 4 * left..y * stride + 4 * right { is_in(area, stride, at) } by {
+    prove at / stride == y
+  }
+}
+
 // One of the four bytes of a pixel.
 pub type Byte = Int where 0 <= it < 4
 

@@ -20,6 +20,10 @@ pub inline fn tile_edge(x: Length) -> Length { x / block_pixels * block_pixels }
 // and at `first_row`.
 pub data View { left: Length, top: Length, right: Length, bottom: Length, first_row: Position }
 
+pub spec fn View.shown(self) -> Area {
+  Area { left: @left, top: @top, right: @right, bottom: @bottom }
+}
+
 pub inline fn View.corner(self, spot: Spot) -> (Int, Int) {
   (tile_edge(@left) + spot.x(), @first_row + spot.band() * band_rows)
 }
