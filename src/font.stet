@@ -1,64 +1,100 @@
 // A set of prepared glyphs, and where each goes along a line.
 import sha256
 import ./area { Area }
+import ./charmap { CharMap, missing_id }
 import ./filter { Filter }
 import ./glyph { extent, gray_picture, striped_picture }
 import ./mask { Mask, Oversize, Stripes, WrongMaskSize, to_stripes }
-import ./pen { Advance, Pen, Ruler, UnitsPerPixel }
+import ./pen { Advance, Pen, Ruler, UnitsPerPixel, rounded }
 import ./sheet { Sheet }
 
 // What one pixel is to a font: `across` by `down` of a mask's samples, and `units` of an advance.
 // The units are separate so that advances can be given exactly, with no rounding to add up.
 pub data Scale { across: Oversize, down: Oversize, units: UnitsPerPixel }
 
-// The first glyph is for every character that has none of its own.
-const missing_id = 0
-
-// Characters are looked up by pages. The first page is ASCII, and the second stands for every page
-// that has no glyphs.
-const page_size = 128
-const blank_page = 1
-
 // One typeface at one size.
 pub type Font {
   scale: Scale,
   filter: Filter,
-  pages: List<u16>,
-  ids: List<u32>,
-  internal ruler: Ruler,
-  internal striped: Sheet,
-  internal gray: Sheet,
-  internal reach: Area,  // No glyph goes outside these pixels, which are counted from its pen's.
+  internal readonly ids: CharMap,
+  internal readonly ruler: Ruler,
+  internal readonly striped: Sheet,
+  internal readonly gray: Sheet,
+  // No glyph goes outside these pixels, which are counted from its pen's.
+  internal readonly reach: Area,
 
   // A digest of all that the font was given. Fonts that have the same one draw alike.
-  internal fingerprint: [u8; 32],
-} where ids.size >= 2 * page_size
+  internal readonly fingerprint: [u8; 32],
+}
+  claim @striped.smoothing is :striped and @gray.smoothing is :gray
+  claim 0 < @striped.glyphs.size and @gray.glyphs.size == @striped.glyphs.size
+  claim every code: Size { @ids.get(code) < @striped.glyphs.size }
+
+  // Only the missing glyph is shared.
+  claim every code: Size {
+    every other: Size {
+      code == other or @ids.get(code) != @ids.get(other) or @ids.get(code) == missing_id
+    }
+  }
+
+  // A line is the same width with either smoothing.
+  claim every id in 0..min(@gray.glyphs.size, @striped.glyphs.size) {
+    @gray.glyphs[id].advance == @striped.glyphs[id].advance
+  }
+
+pub spec fn Font.advance_of(self, code: Size) -> Advance { @striped.glyphs[@ids.get(code)].advance }
+
+// The exact sum of a text's advances.
+pub spec fn Font.width_of(self, text: [u8]) -> Int {
+  utf8_chars(text).sum(code => if 0 <= code <= last_code { @advance_of(code) } else { 0 })
+}
+
+const last_code = 0x10_ffff
 
 // Makes a font that draws `missing`, which is usually a box, for any character that wasn't added.
 pub fn Font.new(scale: Scale, missing: Mask, advance: Advance, filter: Filter = :balanced) -> Font
     fails WrongMaskSize {
+  claim fails == (missing.coverage.size != missing.width * missing.height)
+  claim if succeeds {
+    result.ruler.units == scale.units and every code: Size { result.advance_of(code) == advance }
+  }
+
+  stripes = to_stripes(missing, scale.across, scale.down)
+  var striped = Sheet.new(:striped), gray = Sheet.new(:gray)
+  prepare(edit striped, missing_id, stripes, filter, advance)
+  prepare(edit gray, missing_id, stripes, filter, advance)
   var font = Font {
     scale,
     filter,
-    pages: [0],
-    ids: List<u32>.filled(2 * page_size, missing_id),
+    ids: CharMap.new(),
     ruler: Ruler.new(scale.units),
-    striped: Sheet.new(:striped),
-    gray: Sheet.new(:gray),
-    reach: Area { left: 0, top: 0, right: 0, bottom: 0 },
+    striped,
+    gray,
+    reach: Area { left: 0, top: 0, right: 0, bottom: 0 }.union(extent(stripes)),
     fingerprint: sha256.sha256("{scale} {filter}"),
   }
 
-  font.prepare(missing_id, to_stripes(missing, scale.across, scale.down), advance)
   font.record('\0', missing, advance)
   font
 }
 
 // Prepares a character's glyph, in place of any that it had. A failure changes nothing.
 pub fn Font.add(edit self, char: Char, mask: Mask, advance: Advance) fails WrongMaskSize {
+  claim fails == (mask.coverage.size != mask.width * mask.height)
+  claim if fails { identical(self, old self) }
+  claim @ruler.units == old @ruler.units
+  claim if succeeds {
+    every code: Size {
+      @advance_of(code) == if code == Int(char) { advance } else { (old self).advance_of(code) }
+    }
+  }
+
   stripes = to_stripes(mask, @scale.across, @scale.down)
-  if not @has(char) { @set_id(char, u32(@striped.glyphs.size)) }
-  @prepare(@id_of(char), stripes, advance)
+  id = if @has(char) { @id_of(char) } else { @striped.glyphs.size }
+  prepare(edit @striped, id, stripes, @filter, advance)
+  prepare(edit @gray, id, stripes, @filter, advance)
+  @ids.set(char, u32(id))
+  @reach = @reach.union(extent(stripes))
   @record(char, mask, advance)
 }
 
@@ -67,15 +103,23 @@ pub fn Font.has(self, char: Char) -> Bool { @id_of(char) != missing_id }
 
 // Returns the text's width in stripes, which are thirds of a pixel.
 pub fn Font.measure(self, text: Str) -> Int {
+  claim result == rounded(@width_of(text), @ruler.units)
+
   var pen: Pen = 0
-  for char in text.chars { pen += @striped.glyphs[@id_of(char)].advance }
+  for char in text.chars {
+    invariant pen + @width_of(_rest) == @width_of(text)
+
+    pen += @striped.glyphs[@id_of(char)].advance
+  }
+
   @ruler.nearest_stripe(pen)
 }
 
-fn Font.prepare(edit self, id: Size, stripes: Stripes, advance: Advance) {
-  @striped.put(id, [striped_picture(stripes, @filter)], advance)
-  @gray.put(id, List.filled_by(3, offset => gray_picture(stripes, offset)), advance)
-  @reach = @reach.union(extent(stripes))
+fn prepare(edit sheet: Sheet, id: Size, stripes: Stripes, filter: Filter, advance: Advance) {
+  match sheet.smoothing {
+    :striped => sheet.put(id, [striped_picture(stripes, filter)], advance)
+    :gray => sheet.put(id, List.filled_by(3, offset => gray_picture(stripes, offset)), advance)
+  }
 }
 
 // Adds a glyph to the fingerprint. The first is always the one for missing characters.
@@ -89,35 +133,19 @@ fn Font.record(edit self, char: Char, mask: Mask, advance: Advance) {
   @fingerprint = hash.digest_with(mask.coverage)
 }
 
-inline fn Font.id_of(self, char: Char) -> Size { @id_of_code(Int(char)) }
-
-inline fn Font.id_of_code(self, code: Size) -> Size {
-  page = @pages.get(code / page_size) else return missing_id
-  @ids[Int(page) * page_size + code % page_size]
-}
-
-fn Font.set_id(edit self, char: Char, id: u32) {
-  number = Int(char) / page_size
-  @pages.grow_to(number + 1, blank_page)
-  if @pages[number] == blank_page {
-    @pages[number] = u16(@ids.size / page_size)
-    @ids.grow_by(page_size, missing_id)
-  }
-
-  @ids[Int(@pages[number]) * page_size + Int(char) % page_size] = id
-}
+inline fn Font.id_of(self, char: Char) -> Size { @ids.get(Int(char)) }
 
 // Returns the glyph of the character that starts at byte `at`, and where the next one starts.
 pub inline fn glyph_at(font: Font, text: Str, at: Size) -> (Size, Size) {
   lead = Int(text[at])
-  if lead < 0x80 { return (font.ids[lead], at + 1) }
+  if lead < 0x80 { return (font.ids.get_ascii(lead), at + 1) }
   if lead < 0xe0 {
-    return (font.id_of_code((lead & 0x1f) * 64 + (text[at + 1] & 0x3f)), at + 2)
+    return (font.ids.get((lead & 0x1f) * 64 + (text[at + 1] & 0x3f)), at + 2)
   }
 
   high = (lead & 0x0f) * 4096 + Int(text[at + 1] & 0x3f) * 64 + (text[at + 2] & 0x3f)
-  if lead < 0xf0 { return (font.id_of_code(high), at + 3) }
-  (font.id_of_code(high * 64 + (text[at + 3] & 0x3f)), at + 4)
+  if lead < 0xf0 { return (font.ids.get(high), at + 3) }
+  (font.ids.get(high * 64 + (text[at + 3] & 0x3f)), at + 4)
 }
 
 // A place in a line: the byte where a character starts, and that character's pen.

@@ -36,6 +36,12 @@ pub fn Sheet.new(smoothing: Smoothing) -> Sheet { Sheet { smoothing } }
 pub fn Sheet.put(edit self, id: Size, pictures: [Picture], advance: Advance) {
   require pictures.size == @smoothing.pictures
 
+  claim @smoothing == old @smoothing and @glyphs.size == max(old @glyphs.size, id + 1)
+  claim id <= old @glyphs.size and @glyphs[id].advance == advance
+  claim every other in 0..old @glyphs.size {
+    other == id or @glyphs[other].advance == (old @glyphs)[other].advance
+  }
+
   grid = @grid_of(pictures[0])
   glyph = @next_glyph(grid, advance)
   @pieces.grow_by(grid.size() * @piece_bytes(), 0)

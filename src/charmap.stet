@@ -1,0 +1,55 @@
+// Which glyph each character has.
+
+// The first glyph is for every character that has none of its own.
+pub const missing_id = 0
+
+// Characters are looked up by pages. The first page is ASCII, and the second stands for every page
+// that has no glyphs.
+const page_size = 128
+const blank_page = 1
+
+pub type CharMap { pages: List<u16>, ids: List<u32> } where ids.size >= 2 * page_size
+  claim @pages.size > 0 and @pages[0] == 0 and @ids.size % page_size == 0
+  claim every page in @pages { page < @ids.size / page_size }
+  claim every at in blank_page * page_size..(blank_page + 1) * page_size { @ids[at] == missing_id }
+
+  // Only the blank page is shared.
+  claim every later in 0..@pages.size {
+    every earlier in 0..later {
+      @pages[earlier] != @pages[later] or @pages[later] == blank_page
+    }
+  }
+
+pub fn CharMap.new() -> CharMap {
+  claim every code: Size { result.get(code) == missing_id }
+
+  CharMap { pages: [0], ids: List<u32>.filled(2 * page_size, missing_id) }
+}
+
+pub inline fn CharMap.get(self, code: Size) -> Size {
+  page = @pages.get(code / page_size) else return missing_id
+  @ids[Int(page) * page_size + code % page_size]
+}
+
+pub inline fn CharMap.get_ascii(self, code: Size) -> Size {
+  require code < page_size
+
+  claim result == @get(code)
+
+  @ids[code]
+}
+
+pub fn CharMap.set(edit self, char: Char, id: u32) {
+  claim every code: Size {
+    @get(code) == if code == Int(char) { Int(id) } else { (old self).get(code) }
+  }
+
+  number = Int(char) / page_size
+  @pages.grow_to(number + 1, blank_page)
+  if @pages[number] == blank_page {
+    @pages[number] = u16(@ids.size / page_size)
+    @ids.grow_by(page_size, missing_id)
+  }
+
+  @ids[Int(@pages[number]) * page_size + Int(char) % page_size] = id
+}
