@@ -2,7 +2,7 @@
 // before they're blended. That's done for one window of the line at a time, which stays in the
 // processor's nearest cache.
 import cpu/simd512
-import ./font { Cursor, Font, glyph_at }
+import ./font { Cursor, Font, glyph_at, moves_by_advance, pen_at }
 import ./glyph { Smoothing, band_rows }
 import ./pen { split, ticks_per_unit }
 import ./sheet { Sheet, most_pieces }
@@ -80,6 +80,10 @@ pub simd fn Coverage.gather(
   from: Cursor,
   window: Window,
 ) -> Cursor {
+  proved require from.is_on(font, text)
+
+  claim result.is_on(font, text)
+
   simd512.enable()
   match smoothing {
     :striped => @gather_from<96>(font, font.striped, :striped, text, from, window)
@@ -97,10 +101,16 @@ inline fn Coverage.gather_from<size>(
   from: Cursor,
   window: Window,
 ) -> Cursor {
+  proved require from.is_on(font, text), sheet == font.sheet(smoothing)
+
+  claim result.is_on(font, text)
+
   (@bands, @queued) = (0, 0)
   limit = 3 * (window.right - font.reach.left) - window.origin
   var cursor = copy from, stripe = 0
   loop {
+    invariant cursor.is_on(font, text)
+
     if window.top == home_band {
       cursor = @queue_glyphs(font, sheet, text, cursor, limit, window)
     }
@@ -108,6 +118,7 @@ inline fn Coverage.gather_from<size>(
     stripe = font.ruler.nearest_stripe(cursor.pen)
     if cursor.at == text.size or stripe >= limit { break }
 
+    proof moves_by_advance(font, text, cursor.at)
     (id, next) = glyph_at(font, text, cursor.at)
     @add_glyph<size>(sheet, smoothing, id, window.origin + stripe - 3 * window.left, window)
     cursor = Cursor { at: next, pen: cursor.pen + sheet.glyphs[id].advance }
@@ -133,6 +144,10 @@ simd fn Coverage.queue_glyphs(
   limit: Int,
   window: Window,
 ) -> Cursor {
+  proved require from.is_on(font, text), sheet == font.sheet(sheet.smoothing)
+
+  claim result.is_on(font, text)
+
   simd512.enable()
   first = 3 * (window.left - slack) - window.origin
   span = min(limit - first, 3 * (window_width(sheet.smoothing) + 2 * slack))
@@ -144,6 +159,10 @@ simd fn Coverage.queue_glyphs(
   start = ruler.ticks_past(from.pen, first)
   var at = from.at, ticks = start, queued = @queued, bands = @bands
   while at < text.size {
+    invariant text.is_boundary(at)
+    invariant ticks == start + ticks_per_unit * (pen_at(font, text, at) - from.pen)
+
+    proof moves_by_advance(font, text, at)
     stripe = ruler.stripe_at(ticks)
     if stripe >= u64(span) { break }
     (id, next) = glyph_at(font, text, at)

@@ -1,11 +1,13 @@
 // A set of prepared glyphs, and where each goes along a line.
+part proofs/font
+
 import sha256
 import ./area { Area }
 import ./charmap { CharMap, missing_id }
 import ./filter { Filter }
-import ./glyph { extent, gray_picture, striped_picture }
+import ./glyph { Smoothing, extent, gray_picture, striped_picture }
 import ./mask { Mask, Oversize, Stripes, WrongMaskSize, to_stripes }
-import ./pen { Advance, Pen, Ruler, UnitsPerPixel, rounded }
+import ./pen { Advance, Pen, Ruler, UnitsPerPixel, is_nearest, rounded, rounds_in_order }
 import ./sheet { Sheet }
 
 // What one pixel is to a font: `across` by `down` of a mask's samples, and `units` of an advance.
@@ -43,6 +45,10 @@ pub type Font {
   }
 
 pub spec fn Font.advance_of(self, code: Size) -> Advance { @striped.glyphs[@ids.get(code)].advance }
+
+internal spec fn Font.sheet(self, smoothing: Smoothing) -> Sheet {
+  if smoothing is :gray { @gray } else { @striped }
+}
 
 // The exact sum of a text's advances.
 pub spec fn Font.width_of(self, text: [u8]) -> Int {
@@ -135,8 +141,53 @@ fn Font.record(edit self, char: Char, mask: Mask, advance: Advance) {
 
 inline fn Font.id_of(self, char: Char) -> Size { @ids.get(Int(char)) }
 
+pub spec fn starts_char(text: Str, at: Int) -> Bool { at < text.size and text.is_boundary(at) }
+
+// The glyph of the character that starts at byte `at`.
+pub spec fn id_at(font: Font, text: Str, at: Int) -> Int {
+  opaque
+
+  claim 0 <= result < font.striped.glyphs.size
+
+  if 0 <= at < text.size and utf8_whole(text, at) {
+    font.ids.get(utf8_point(text, at))
+  } else {
+    missing_id
+  }
+}
+
+// The exact sum of the advances before byte `at`.
+pub spec fn pen_at(font: Font, text: Str, at: Int) -> Int {
+  opaque
+
+  claim at != 0 or result == 0
+  claim at != text.size or result == font.width_of(text)
+
+  font.width_of(text.bytes[..at.clamp(0, text.size)])
+}
+
+// How many stripes along its line the character at byte `at` belongs.
+pub spec fn stripe_of(font: Font, text: Str, at: Int) -> Int {
+  // Rounding never accumulates.
+  claim is_nearest(result, pen_at(font, text, at), font.ruler.units)
+
+  rounded(pen_at(font, text, at), font.ruler.units)
+}
+
+// Whether all the characters before byte `end` are less than `limit` stripes along.
+pub spec fn are_before(font: Font, text: Str, end: Int, limit: Int) -> Bool {
+  every at in 0..end {
+    not starts_char(text, at) or stripe_of(font, text, at) < limit
+  }
+}
+
 // Returns the glyph of the character that starts at byte `at`, and where the next one starts.
 pub inline fn glyph_at(font: Font, text: Str, at: Size) -> (Size, Size) {
+  proved require starts_char(text, at)
+
+  claim result.0 == id_at(font, text, at) and result.1 == at + utf8_width(text[at])
+
+  proof moves_by_advance(font, text, at)
   lead = Int(text[at])
   if lead < 0x80 { return (font.ids.get_ascii(lead), at + 1) }
   if lead < 0xe0 {
@@ -151,12 +202,24 @@ pub inline fn glyph_at(font: Font, text: Str, at: Size) -> (Size, Size) {
 // A place in a line: the byte where a character starts, and that character's pen.
 pub data Cursor { at: Size, pen: Pen }
 
+pub spec fn Cursor.is_on(self, font: Font, text: Str) -> Bool {
+  text.is_boundary(@at) and @pen == pen_at(font, text, @at)
+}
+
 // Moves to the first character that's at least `limit` stripes along the line, or else to the end.
 pub fn skip(font: Font, text: Str, from: Cursor, limit: Int) -> Cursor {
-  require text.is_boundary(from.at)
+  proved require from.is_on(font, text)
+
+  claim result.is_on(font, text)
+  claim if are_before(font, text, from.at, limit) { are_before(font, text, result.at, limit) }
+  claim result.at == text.size or stripe_of(font, text, result.at) >= limit
 
   var at = from.at, pen = from.pen
   while at < text.size and font.ruler.nearest_stripe(pen) < limit {
+    invariant text.is_boundary(at) and pen == pen_at(font, text, at)
+    invariant if are_before(font, text, from.at, limit) { are_before(font, text, at, limit) }
+
+    proof moves_by_advance(font, text, at)
     (id, next) = glyph_at(font, text, at)
     (at, pen) = (next, pen + font.striped.glyphs[id].advance)
   }
@@ -166,11 +229,18 @@ pub fn skip(font: Font, text: Str, from: Cursor, limit: Int) -> Cursor {
 
 // Moves back over the characters that are at least `limit` stripes along the line.
 pub fn rewind(font: Font, text: Str, from: Cursor, limit: Int) -> Cursor {
-  require text.is_boundary(from.at)
+  proved require from.is_on(font, text)
+
+  claim result.is_on(font, text) and are_before(font, text, result.at, limit)
 
   var cursor = copy from
   for at in reverse 0..from.at {
+    invariant at <= cursor.at and cursor.is_on(font, text)
+    invariant every inside in at..cursor.at { not starts_char(text, inside) }
+
     if text[at] & 0xc0 == 0x80 { continue }  // This byte is inside a character.
+    proof moves_by_advance(font, text, at)
+    proof stripes_are_in_order(font, text, at)
     pen = cursor.pen - font.striped.glyphs[glyph_at(font, text, at).0].advance
     if font.ruler.nearest_stripe(pen) < limit { break }
     cursor = Cursor { at, pen }
@@ -181,7 +251,10 @@ pub fn rewind(font: Font, text: Str, from: Cursor, limit: Int) -> Cursor {
 
 // Whether the line is wider than `room` stripes. The rest of a long text isn't read.
 pub fn ends_past(font: Font, text: Str, from: Cursor, room: Int) -> Bool {
-  require text.is_boundary(from.at)
+  proved require from.is_on(font, text)
 
+  claim result == (stripe_of(font, text, text.size) > room)
+
+  proof stripes_are_in_order(font, text, text.size)
   font.ruler.nearest_stripe(skip(font, text, from, room + 1).pen) > room
 }

@@ -32,6 +32,8 @@ pub fn Tiler.add_tiles(
   var overflows: Bool? = none
 
   while cursor.at < text.size {
+    invariant cursor.is_on(font, text)
+
     right = min(left + window_width(smoothing), strip.right)
     window = Window { left, right, top: strip.top, origin }
     cursor = @coverage.gather(font, smoothing, text, cursor, window)

@@ -16,3 +16,9 @@ proof fn reciprocal_divides(ticks: Int, units: Int, reciprocal: Int, power: Int)
   prove units * (ticks * reciprocal) < units * ((1 << 64) * power * (quotient + 1))
   prove (1 << 64) * power * quotient <= ticks * reciprocal < (1 << 64) * power * (quotient + 1)
 }
+
+pub proof fn rounds_in_order(pen: Int, later: Int, units: UnitsPerPixel) {
+  require pen <= later
+
+  claim rounded(pen, units) <= rounded(later, units)
+}
