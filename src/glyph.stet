@@ -27,7 +27,19 @@ pub inline fn Smoothing.locate(self, stripe: Int) -> (Int, Offset) {
 
 // A glyph's coverage, in rows of `width` columns. It starts `left` columns to the right of the
 // pen's pixel, and `top` rows below the baseline.
-pub data Picture { left: Int, top: Int, width: Int, height: Int, coverage: List<u8> }
+pub data Picture { left: Int, top: Int, width: Size, height: Size, coverage: List<u8> }
+  where coverage.size == width * height
+
+// A picture's coverage, `x` columns right of the pen's and `y` rows below the baseline.
+pub spec fn Picture.level(self, x: Int, y: Int) -> Int {
+  if 0 <= x - @left < @width and 0 <= y - @top < @height {
+    @coverage[(y - @top) * @width + x - @left]
+  } else {
+    0
+  }
+}
+
+pub spec fn Picture.area(self) -> (Int, Int, Int, Int) { (@left, @top, @width, @height) }
 
 // Returns the filtered stripes at offset 0.
 pub fn striped_picture(stripes: Stripes, filter: Filter) -> Picture {

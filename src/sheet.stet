@@ -1,13 +1,46 @@
 // All of a font's glyphs for one kind of smoothing, cut into pieces of one size.
+part proofs/sheet
+
 import ./coverage { band_columns, home_band, margin, slack, window_bands }
 import ./glyph { Picture, Smoothing, band_rows }
 import ./pen { Advance }
+
+// With either smoothing, a piece has this many bytes in all of its versions together.
+pub const piece_bytes = 96
 
 // A glyph's pieces go across each band in turn, from `left` columns to the right of the pen and
 // `top` bands below the baseline. In gray, a piece has a version for each offset.
 pub data Grid { left: i32, top: i16, across: u16, down: u16 }
 
 pub fn Grid.size(self) -> Size { Int(@across) * @down }
+
+spec fn Grid.covers(self, smoothing: Smoothing, picture: Picture) -> Bool {
+  @left == picture.left
+    and picture.width <= @across * smoothing.piece_columns
+    and @top * band_rows <= picture.top
+    and picture.top + picture.height <= (Int(@top) + @down) * band_rows
+}
+
+// The coverage that a grid's pieces have, `x` columns right of the pen's and `y` rows below the
+// baseline.
+pub spec fn Grid.level(
+  self,
+  smoothing: Smoothing,
+  pieces: [u8],
+  version: Int,
+  x: Int,
+  y: Int,
+) -> Int {
+  claim 0 <= result <= 255
+
+  (column, band, columns) = (x - @left, y.floor_div(band_rows) - @top, smoothing.piece_columns)
+  if not (0 <= column < @across * columns and 0 <= band < @down) { return 0 }
+  piece = band * @across + column / columns
+  at = piece * piece_bytes
+    + (version * columns + column % columns) * band_rows
+    + y.floor_mod(band_rows)
+  if 0 <= at < pieces.size { pieces[at] } else { 0 }
+}
 
 // A small glyph has no more pieces than this at an offset, and they're near its pen.
 pub const most_pieces = 8
@@ -28,6 +61,25 @@ pub type Sheet {
   pub readonly grids: List<Grid> = [],
   pub readonly pieces: List<u8> = [],
   unused_bytes: Int = 0,  // How much of `pieces` is left from glyphs that were replaced.
+} where grids.size == glyphs.size
+  claim @pieces.size % piece_bytes == 0
+  claim every id in 0..@glyphs.size {
+    (@glyphs[id].first_piece + @grids[id].size()) * piece_bytes <= @pieces.size
+  }
+
+// The coverage of one of a glyph's pictures, as the sheet stores it.
+pub spec fn Sheet.level(self, id: Int, version: Int, x: Int, y: Int) -> Int {
+  opaque
+
+  claim 0 <= result <= 255
+
+  if not 0 <= id < @glyphs.size { return 0 }
+  @grids[id].level(@smoothing, stored(@pieces, @glyphs[id], @grids[id]), version, x, y)
+}
+
+spec fn stored(pieces: [u8], glyph: Glyph, grid: Grid) -> [u8] {
+  (from, to) = (glyph.first_piece * piece_bytes, (glyph.first_piece + grid.size()) * piece_bytes)
+  if to <= pieces.size { pieces[from..to] } else { [] }
 }
 
 pub fn Sheet.new(smoothing: Smoothing) -> Sheet { Sheet { smoothing } }
@@ -35,6 +87,7 @@ pub fn Sheet.new(smoothing: Smoothing) -> Sheet { Sheet { smoothing } }
 // Replaces a glyph, or adds the next new one. Its pictures all have the same size and position.
 pub fn Sheet.put(edit self, id: Size, pictures: [Picture], advance: Advance) {
   require pictures.size == @smoothing.pictures
+  proved require every picture in pictures { picture.area() == pictures[0].area() }
 
   claim @smoothing == old @smoothing and @glyphs.size == max(old @glyphs.size, id + 1)
   claim id <= old @glyphs.size and @glyphs[id].advance == advance
@@ -42,22 +95,36 @@ pub fn Sheet.put(edit self, id: Size, pictures: [Picture], advance: Advance) {
     other == id or @glyphs[other].advance == (old @glyphs)[other].advance
   }
 
+  // Cutting the pictures up changes none of their coverage, and no other glyph's.
+  claim every version in 0..pictures.size {
+    every x: Int {
+      every y: Int { @level(id, version, x, y) == pictures[version].level(x, y) }
+    }
+  }
+
+  claim every other in 0..old @glyphs.size { other == id or @has_same(old self, other) }
+
   grid = @grid_of(pictures[0])
   glyph = @next_glyph(grid, advance)
-  @pieces.grow_by(grid.size() * @piece_bytes(), 0)
-  for version, picture in pictures { @cut(picture, grid, glyph.first_piece, version) }
+  @pieces.extend(cut(pictures, @smoothing, grid))
   if id == @glyphs.size {
     @glyphs.push(glyph)
     @grids.push(grid)
     return
   }
 
-  @unused_bytes += @pieces_of(id).size
+  @unused_bytes += @grids[id].size() * piece_bytes
   (@glyphs[id], @grids[id]) = (glyph, grid)
   if @unused_bytes > @pieces.size / 2 { @compact() }
 }
 
-fn Sheet.piece_bytes(self) -> Int { @smoothing.pictures * @smoothing.piece_columns * band_rows }
+// Whether another sheet has the same pictures for a glyph.
+pub spec fn Sheet.has_same(self, other: Sheet, id: Int) -> Bool {
+  0 <= id < min(@glyphs.size, other.glyphs.size)
+    and @grids[id] == other.grids[id]
+    and stored(@pieces, @glyphs[id], @grids[id])
+      == stored(other.pieces, other.glyphs[id], other.grids[id])
+}
 
 fn Sheet.grid_of(self, picture: Picture) -> Grid {
   top = picture.top.floor_div(band_rows)
@@ -71,7 +138,7 @@ fn Sheet.grid_of(self, picture: Picture) -> Grid {
 
 // Returns the glyph whose pieces will be cut next.
 fn Sheet.next_glyph(self, grid: Grid, advance: Advance) -> Glyph {
-  first_piece = u32(@pieces.size / @piece_bytes())
+  first_piece = u32(@pieces.size / piece_bytes)
   var glyph = Glyph { places: [0; most_pieces], advance, first_piece, count: not_small, bands: 0 }
   columns = @smoothing.piece_columns
   is_small = grid.size() <= most_pieces
@@ -91,29 +158,96 @@ fn Sheet.next_glyph(self, grid: Grid, advance: Advance) -> Glyph {
   glyph
 }
 
-fn Sheet.cut(edit self, picture: Picture, grid: Grid, first_piece: Int, version: Int) {
-  columns = @smoothing.piece_columns
-  for y in 0..picture.height {
-    row = picture.top + y - band_rows * Int(grid.top)
-    var piece = first_piece + row / band_rows * grid.across
-    for part in picture.coverage.chunk(y, picture.width).chunks(columns) {
-      edit bytes = @pieces.chunk(@smoothing.pictures * piece + version, columns * band_rows)
-      for x, coverage in part { bytes[band_rows * x + row % band_rows] = coverage }
-      piece += 1
+// Returns all of a glyph's pieces.
+fn cut(pictures: [Picture], smoothing: Smoothing, grid: Grid) -> List<u8> {
+  require pictures.size == smoothing.pictures
+  proved require every picture in pictures { grid.covers(smoothing, picture) }
+
+  claim result.size == grid.size() * piece_bytes
+  claim every version in 0..pictures.size {
+    every x: Int {
+      every y: Int {
+        grid.level(smoothing, result, version, x, y) == pictures[version].level(x, y)
+      }
+    }
+  }
+
+  columns = smoothing.piece_columns
+  var pieces = List.filled(grid.size() * piece_bytes, u8(0))
+  for piece in 0..grid.size() {
+    invariant every at in 0..piece * piece_bytes {
+      pieces[at] == cut_byte(pictures, smoothing, grid, at / piece_bytes, at % piece_bytes)
+    }
+
+    left = grid.left + piece % grid.across * columns
+    top = (grid.top + piece / grid.across) * band_rows
+    cut_piece(edit pieces.chunk(piece, piece_bytes), pictures, smoothing, left, top)
+  }
+
+  prove every version in 0..pictures.size {
+    every x: Int {
+      every y: Int {
+        grid.level(smoothing, pieces, version, x, y) == pictures[version].level(x, y)
+      }
+    }
+  } by {
+    reads_back(pictures, smoothing, grid, pieces, version, x, y)
+  }
+
+  pieces
+}
+
+fn cut_piece(edit bytes: [u8], pictures: [Picture], smoothing: Smoothing, left: Int, top: Int) {
+  require bytes.size == piece_bytes, pictures.size == smoothing.pictures
+
+  claim every at in 0..piece_bytes { bytes[at] == piece_byte(pictures, smoothing, left, top, at) }
+
+  size = smoothing.piece_columns * band_rows
+  for version, picture in pictures {
+    invariant every at in 0..version * size {
+      bytes[at] == piece_byte(pictures, smoothing, left, top, at)
+    }
+
+    for next in 0..size {
+      invariant every at in 0..version * size + next {
+        bytes[at] == piece_byte(pictures, smoothing, left, top, at)
+      }
+
+      (x, y) = (left + next / band_rows - picture.left, top + next % band_rows - picture.top)
+      is_inside = 0 <= x < picture.width and 0 <= y < picture.height
+      bytes[version * size + next] = if is_inside {
+        picture.coverage[y * picture.width + x]
+      } else {
+        0
+      }
     }
   }
 }
 
-fn Sheet.pieces_of(self, id: Size) -> [u8] {
-  size = @grids[id].size() * @piece_bytes()
-  @pieces[@glyphs[id].first_piece * @piece_bytes()..][..size]
-}
-
 fn Sheet.compact(edit self) {
+  claim @smoothing == old @smoothing and @glyphs.size == old @glyphs.size
+  claim every id in 0..@glyphs.size {
+    @has_same(old self, id) and @glyphs[id].advance == (old @glyphs)[id].advance
+  }
+
   var kept = List<u8>()
   for id in 0..@glyphs.size {
-    first_piece = u32(kept.size / @piece_bytes())
-    kept.extend(@pieces_of(id))
+    invariant kept.size % piece_bytes == 0
+    invariant every later in id..@glyphs.size { @glyphs[later] == (old @glyphs)[later] }
+    invariant every done in 0..id {
+      @glyphs[done] == Glyph { ..(old @glyphs)[done], first_piece: @glyphs[done].first_piece }
+        and (@glyphs[done].first_piece + @grids[done].size()) * piece_bytes <= kept.size
+    }
+
+    invariant every done in 0..id {
+      stored(kept, @glyphs[done], @grids[done])
+        == stored(@pieces, (old @glyphs)[done], @grids[done])
+    }
+
+    first_piece = u32(kept.size / piece_bytes)
+    kept.extend(
+      @pieces[Int(@glyphs[id].first_piece) * piece_bytes..][..@grids[id].size() * piece_bytes]
+    )
     @glyphs[id].first_piece = first_piece
   }
 
