@@ -21,9 +21,38 @@ pub const reach = 2
 // The ink on five stripes in a row.
 pub type Neighborhood = [Int; 5]
 
+// The weighted sum of the ink on five stripes in a row. The weights add up to 3 * filter.center.
+pub spec fn weigh(
+  filter: Filter,
+  far_left: Int,
+  left: Int,
+  middle: Int,
+  right: Int,
+  far_right: Int,
+) -> Int {
+  filter.far * far_left
+    + filter.near * left
+    + filter.center * middle
+    + filter.near * right
+    + filter.far * far_right
+}
+
+// The nearest number of 255ths.
+pub spec fn share(ink: Int, solid: Int) -> Int {
+  opaque
+
+  claim if solid > 0 and ink >= 0 { 2 * (result * solid - 255 * ink).abs() <= solid }
+  claim ink != 0 or result == 0
+
+  if solid > 0 { (510 * ink + solid) / (2 * solid) } else { 0 }
+}
+
 // Returns the coverage of the middle stripe, where `solid` is the ink on a fully covered one.
 pub fn filtered(filter: Filter, ink: Neighborhood, solid: Int) -> u8 {
   require solid > 0, every amount in ink { 0 <= amount <= solid }
+
+  claim result
+    == share(weigh(filter, ink[0], ink[1], ink[2], ink[3], ink[4]), 3 * filter.center * solid)
 
   // An area of even ink keeps its shade, so blank stays blank and solid stays solid.
   claim if every amount in ink { amount == ink[2] } { result == to_coverage(ink[2], solid) }
@@ -37,7 +66,7 @@ pub fn filtered(filter: Filter, ink: Neighborhood, solid: Int) -> u8 {
 pub fn to_coverage(ink: Int, solid: Int) -> u8 {
   require solid > 0, 0 <= ink <= solid
 
-  claim 2 * (result * solid - 255 * ink).abs() <= solid
+  claim 2 * (result * solid - 255 * ink).abs() <= solid and result == share(ink, solid)
 
   u8((510 * ink + solid) / (2 * solid))
 }

@@ -5,7 +5,7 @@ import sha256
 import ./area { Area }
 import ./charmap { CharMap, missing_id }
 import ./filter { Filter }
-import ./glyph { Smoothing, extent, gray_picture, striped_picture }
+import ./glyph { Smoothing, extent, gray_picture, smoothed, striped_picture }
 import ./mask { Mask, Oversize, Stripes, WrongMaskSize, to_stripes }
 import ./pen { Advance, Pen, Ruler, UnitsPerPixel, is_nearest, rounded, rounds_in_order }
 import ./sheet { Sheet }
@@ -32,6 +32,8 @@ pub type Font {
   claim 0 < @striped.glyphs.size and @gray.glyphs.size == @striped.glyphs.size
   claim every code: Size { @ids.get(code) < @striped.glyphs.size }
 
+  claim @striped.stays_in(@reach) and @gray.stays_in(@reach)
+
   // Only the missing glyph is shared.
   claim every code: Size {
     every other: Size {
@@ -50,6 +52,26 @@ internal spec fn Font.sheet(self, smoothing: Smoothing) -> Sheet {
   if smoothing is :gray { @gray } else { @striped }
 }
 
+// Whether a character is drawn as these stripes, with either smoothing.
+spec fn Font.shows(self, code: Size, stripes: Stripes) -> Bool {
+  shows(@striped, @ids.get(code), stripes, @filter)
+    and shows(@gray, @ids.get(code), stripes, @filter)
+}
+
+spec fn shows(sheet: Sheet, id: Int, stripes: Stripes, filter: Filter) -> Bool {
+  every x: Int {
+    every y: Int {
+      sheet.covered(id, x, y) == smoothed(stripes, filter, sheet.smoothing, x, y)
+    }
+  }
+}
+
+spec fn are_alike(sheet: Sheet, other: Sheet, id: Int) -> Bool {
+  every x: Int {
+    every y: Int { sheet.covered(id, x, y) == other.covered(id, x, y) }
+  }
+}
+
 // The exact sum of a text's advances.
 pub spec fn Font.width_of(self, text: [u8]) -> Int {
   utf8_chars(text).sum(code => if 0 <= code <= last_code { @advance_of(code) } else { 0 })
@@ -63,6 +85,12 @@ pub fn Font.new(scale: Scale, missing: Mask, advance: Advance, filter: Filter = 
   claim fails == (missing.coverage.size != missing.width * missing.height)
   claim if succeeds {
     result.ruler.units == scale.units and every code: Size { result.advance_of(code) == advance }
+  }
+
+  claim if succeeds {
+    result.scale == scale and result.filter == filter and every code: Size {
+      result.shows(code, to_stripes(missing, scale.across, scale.down))
+    }
   }
 
   stripes = to_stripes(missing, scale.across, scale.down)
@@ -88,7 +116,21 @@ pub fn Font.new(scale: Scale, missing: Mask, advance: Advance, filter: Filter = 
 pub fn Font.add(edit self, char: Char, mask: Mask, advance: Advance) fails WrongMaskSize {
   claim fails == (mask.coverage.size != mask.width * mask.height)
   claim if fails { identical(self, old self) }
-  claim @ruler.units == old @ruler.units
+  claim @ruler.units == old @ruler.units and @scale == old @scale and @filter == old @filter
+
+  // The character gets this picture and this advance, and the others keep theirs.
+  claim if succeeds {
+    @shows(Int(char), to_stripes(mask, @scale.across, @scale.down))
+  }
+
+  claim every code: Size {
+    id = (old @ids).get(code)
+    code == Int(char)
+      or (@ids.get(code) == id
+        and are_alike(@striped, old @striped, id)
+        and are_alike(@gray, old @gray, id))
+  }
+
   claim if succeeds {
     every code: Size {
       @advance_of(code) == if code == Int(char) { advance } else { (old self).advance_of(code) }
@@ -122,9 +164,23 @@ pub fn Font.measure(self, text: Str) -> Int {
 }
 
 fn prepare(edit sheet: Sheet, id: Size, stripes: Stripes, filter: Filter, advance: Advance) {
+  proved require stripes.is_valid()
+
+  claim sheet.smoothing == old sheet.smoothing
+    and sheet.glyphs.size == max(old sheet.glyphs.size, id + 1)
+  claim shows(sheet, id, stripes, filter) and sheet.glyphs[id].advance == advance
+  claim every other in 0..old sheet.glyphs.size {
+    other == id
+      or (are_alike(sheet, old sheet, other)
+        and sheet.glyphs[other].advance == (old sheet).glyphs[other].advance)
+  }
+
   match sheet.smoothing {
     :striped => sheet.put(id, [striped_picture(stripes, filter)], advance)
-    :gray => sheet.put(id, List.filled_by(3, offset => gray_picture(stripes, offset)), advance)
+    :gray => {
+      pictures = [gray_picture(stripes, 0), gray_picture(stripes, 1), gray_picture(stripes, 2)]
+      sheet.put(id, pictures, advance)
+    }
   }
 }
 

@@ -3,8 +3,10 @@
 //
 // Coverage is kept in bands of four rows, counted from the baseline. A band is a run of columns,
 // each with a byte for each row, so one or two vectors hold the whole width of a letter.
+part proofs/glyph
+
 import ./area { Area }
-import ./filter { Filter, filtered, reach, to_coverage }
+import ./filter { Filter, filtered, reach, share, to_coverage, weigh }
 import ./mask { Stripes }
 import ./pen { Offset, split }
 
@@ -41,12 +43,103 @@ pub spec fn Picture.level(self, x: Int, y: Int) -> Int {
 
 pub spec fn Picture.area(self) -> (Int, Int, Int, Int) { (@left, @top, @width, @height) }
 
+// What a glyph should cover of the column that starts `x` stripes right of its pen.
+pub spec fn smoothed(
+  stripes: Stripes,
+  filter: Filter,
+  smoothing: Smoothing,
+  x: Int,
+  y: Int,
+) -> Int {
+  if smoothing is :gray { gray_level(stripes, x, y) } else { striped_level(stripes, filter, x, y) }
+}
+
+// Ordinary gray smoothing: the share of a whole pixel that has ink, with no filter.
+spec fn gray_level(stripes: Stripes, x: Int, y: Int) -> Int {
+  opaque
+
+  claim if stripes.is_valid() and result != 0 {
+    is_near(stripes, x, y) and x < stripes.left + stripes.width
+  }
+
+  share(stripes.ink(x, y) + stripes.ink(x + 1, y) + stripes.ink(x + 2, y), 3 * stripes.solid)
+}
+
+spec fn striped_level(stripes: Stripes, filter: Filter, x: Int, y: Int) -> Int {
+  opaque
+
+  claim if stripes.is_valid() and result != 0 { is_near(stripes, x, y) }
+
+  share(spread(stripes, filter, x, y), 3 * filter.center * stripes.solid)
+}
+
+// The ink that the filter gives a stripe, times the sum of its weights.
+pub spec fn spread(stripes: Stripes, filter: Filter, x: Int, y: Int) -> Int {
+  weigh(
+    filter,
+    stripes.ink(x - 2, y),
+    stripes.ink(x - 1, y),
+    stripes.ink(x, y),
+    stripes.ink(x + 1, y),
+    stripes.ink(x + 2, y),
+  )
+}
+
+spec fn is_near(stripes: Stripes, x: Int, y: Int) -> Bool {
+  -reach <= x - stripes.left < stripes.width + reach and 0 <= y - stripes.top < stripes.rows.size
+}
+
+// Before it's rounded to bytes, each color gets exactly a third of a row's ink. The stripe `first`
+// may be of any color, and the pixels from there span the row and its fringes.
+pub proof fn colors_share_ink_evenly(
+  stripes: Stripes,
+  filter: Filter,
+  y: Int,
+  first: Int,
+  pixels: Int,
+) {
+  require stripes.is_valid(), first <= stripes.left - reach
+  require first + 3 * pixels >= stripes.left + stripes.width + reach
+
+  claim range_list(0, pixels).sum(pixel => spread(stripes, filter, first + 3 * pixel, y))
+    == filter.center * range_list(first, first + 3 * pixels).sum(x => stripes.ink(x, y))
+
+  shares_ink_so_far(stripes, filter, y, first, pixels)
+}
+
 // Returns the filtered stripes at offset 0.
 pub fn striped_picture(stripes: Stripes, filter: Filter) -> Picture {
+  proved require stripes.is_valid()
+
+  claim every x: Int {
+    every y: Int { result.level(x, y) == striped_level(stripes, filter, x, y) }
+  }
+
   width = stripes.width + 2 * reach
   var coverage = List<u8>()
-  for row in stripes.rows {
+  for y, row in stripes.rows {
+    invariant coverage.size == y * width
+    invariant every at, level in coverage {
+      level == striped_level(
+        stripes,
+        filter,
+        stripes.left - reach + at % width,
+        stripes.top + at / width,
+      )
+    }
+
     for x in -reach..stripes.width + reach {
+      invariant coverage.size == y * width + x + reach
+      invariant every at, level in coverage {
+        level == striped_level(
+          stripes,
+          filter,
+          stripes.left - reach + at % width,
+          stripes.top + at / width,
+        )
+      }
+
+      prove coverage.size / width == y and coverage.size % width == x + reach
       ink = [
         ink_at(row, x - 2),
         ink_at(row, x - 1),
@@ -69,12 +162,30 @@ pub fn striped_picture(stripes: Stripes, filter: Filter) -> Picture {
 
 // The picture is wide enough for any offset.
 pub fn gray_picture(stripes: Stripes, offset: Offset) -> Picture {
+  proved require stripes.is_valid()
+
+  claim every x: Int {
+    every y: Int { result.level(x, y) == gray_level(stripes, 3 * x - offset, y) }
+  }
+
   start = stripes.left + offset
   left = stripes.left.floor_div(3)
   right = (stripes.left + 2 + stripes.width).ceil_div(3)
   var coverage = List<u8>()
-  for row in stripes.rows {
+  spec width = right - left
+  for y, row in stripes.rows {
+    invariant coverage.size == y * width
+    invariant every at, level in coverage {
+      level == gray_level(stripes, 3 * (left + at % width) - offset, stripes.top + at / width)
+    }
+
     for pixel in left..right {
+      invariant coverage.size == y * width + pixel - left
+      invariant every at, level in coverage {
+        level == gray_level(stripes, 3 * (left + at % width) - offset, stripes.top + at / width)
+      }
+
+      prove coverage.size / width == y and coverage.size % width == pixel - left
       x = 3 * pixel - start
       ink = ink_at(row, x) + ink_at(row, x + 1) + ink_at(row, x + 2)
       coverage.push(to_coverage(ink, 3 * stripes.solid))

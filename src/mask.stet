@@ -24,9 +24,22 @@ WrongMaskSize is Shown {
 // the baseline.
 pub data Stripes { rows: List<List<Int>>, width: Int, left: Int, top: Int, solid: Int }
 
+pub spec fn Stripes.is_valid(self) -> Bool {
+  @width >= 0 and every row in @rows { row.size == @width }
+}
+
+// The ink that's `x` stripes right of the pen and `y` rows below the baseline.
+pub spec fn Stripes.ink(self, x: Int, y: Int) -> Int {
+  (column, row) = (x - @left, y - @top)
+  if 0 <= row < @rows.size and 0 <= column < @rows[row].size { @rows[row][column] } else { 0 }
+}
+
 // Gives each stripe the ink that lies on it. A sample that straddles two stripes is split between
 // them by area.
 pub fn to_stripes(mask: Mask, across: Oversize, down: Oversize) -> Stripes fails WrongMaskSize {
+  claim fails == (mask.coverage.size != mask.width * mask.height)
+  claim if succeeds { result.is_valid() }
+
   expected = mask.width * mask.height
   if mask.coverage.size != expected { fail WrongMaskSize { expected, found: mask.coverage.size } }
   solid = 255 * across * down

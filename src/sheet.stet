@@ -1,6 +1,7 @@
 // All of a font's glyphs for one kind of smoothing, cut into pieces of one size.
 part proofs/sheet
 
+import ./area { Area }
 import ./coverage { band_columns, home_band, margin, slack, window_bands }
 import ./glyph { Picture, Smoothing, band_rows }
 import ./pen { Advance }
@@ -75,6 +76,31 @@ pub spec fn Sheet.level(self, id: Int, version: Int, x: Int, y: Int) -> Int {
 
   if not 0 <= id < @glyphs.size { return 0 }
   @grids[id].level(@smoothing, stored(@pieces, @glyphs[id], @grids[id]), version, x, y)
+}
+
+// What a glyph covers of the column that starts `x` stripes right of its pen.
+pub spec fn Sheet.covered(self, id: Int, x: Int, y: Int) -> Int {
+  opaque
+
+  claim 0 <= result <= 255 and (result == 0 or max(x.abs(), y.abs()) < 1 << 40)
+
+  if @smoothing is :gray {
+    @level(id, (-x).floor_mod(3), x.ceil_div(3), y)
+  } else {
+    @level(id, 0, x, y)
+  }
+}
+
+// Whether all the glyphs stay in these pixels, at every offset.
+pub spec fn Sheet.stays_in(self, reach: Area) -> Bool {
+  every id in 0..@glyphs.size {
+    every x: Int {
+      every y: Int {
+        @covered(id, x, y) == 0
+          or (3 * reach.left <= x < 3 * reach.right - 2 and reach.top <= y < reach.bottom)
+      }
+    }
+  }
 }
 
 spec fn stored(pieces: [u8], glyph: Glyph, grid: Grid) -> [u8] {
