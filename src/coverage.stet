@@ -1,6 +1,8 @@
 // The coverage of a line. Neighbors' fringes overlap, and they only cancel if they're added up
 // before they're blended. That's done for one window of the line at a time, which stays in the
 // processor's nearest cache.
+part proofs/queue
+
 import cpu/simd512
 import ./font { Cursor, Font, glyph_at, moves_by_advance, pen_at }
 import ./glyph { Smoothing, band_rows }
@@ -186,6 +188,14 @@ simd fn Coverage.queue_glyphs(
 
 // Turns each place from a stripe into a pixel, and picks the piece for the offset that's left over.
 inline fn choose_offsets(edit scratch: Scratch, queued: Queued) {
+  // A piece's pixel and its offset add up to its stripe.
+  claim every at in 0..queued {
+    3 * scratch.places[at] + scratch.pieces[at] % 3 == (old scratch).places[at]
+      and scratch.pieces[at] / 3 == (old scratch).pieces[at]
+  }
+
+  claim scratch.bytes == old scratch.bytes
+
   for at in 0..queued {
     scratch.pieces[at] = 3 * scratch.pieces[at] + u32(scratch.places[at] % 3)
     scratch.places[at] /= 3
@@ -193,15 +203,42 @@ inline fn choose_offsets(edit scratch: Scratch, queued: Queued) {
 }
 
 inline fn add_queue<size>(edit scratch: Scratch, queued: Queued, pieces: [u8]) {
+  spec queue = Queue.of(old scratch, size, 1, pieces)
+
+  // Each piece is added just once.
+  claim every byte in 0..window_bytes {
+    scratch.bytes[byte] == min((old scratch).bytes[byte] + queue.ink(queued, byte), 255)
+  }
+
   part_size = queued / queue_parts
   for turn in 0..part_size {
+    invariant every byte in 0..window_bytes {
+      scratch.bytes[byte]
+        == min((old scratch).bytes[byte] + queue.taken(part_size, turn, 0, byte), 255)
+    }
+
     for part in 0..queue_parts {
+      invariant every byte in 0..window_bytes {
+        scratch.bytes[byte]
+          == min((old scratch).bytes[byte] + queue.taken(part_size, turn, part, byte), 255)
+      }
+
       at = part * part_size + turn
       add_piece<size>(edit scratch.bytes, scratch.places[at], pieces, scratch.pieces[at])
     }
   }
 
+  prove every byte in 0..window_bytes {
+    queue.taken(part_size, part_size, 0, byte) == queue.ink(queue_parts * part_size, byte)
+  } by {
+    parts_meet(queue, part_size, queue_parts, byte)
+  }
+
   for at in queue_parts * part_size..queued {
+    invariant every byte in 0..window_bytes {
+      scratch.bytes[byte] == min((old scratch).bytes[byte] + queue.ink(at, byte), 255)
+    }
+
     add_piece<size>(edit scratch.bytes, scratch.places[at], pieces, scratch.pieces[at])
   }
 }
@@ -238,6 +275,10 @@ inline fn Coverage.add_glyph<size>(
 }
 
 inline fn add_piece<size>(edit bytes: [u8; window_bytes], place: Size, pieces: [u8], piece: Size) {
+  claim every byte in 0..window_bytes {
+    bytes[byte] == min((old bytes)[byte] + piece_ink(size, pieces, place, piece, byte), 255)
+  }
+
   edit under = bytes[place * band_rows..place * band_rows + size]
   over = pieces[piece * size..piece * size + size]
 
