@@ -1,16 +1,21 @@
 // The coverage of a line. Neighbors' fringes overlap, and they only cancel if they're added up
 // before they're blended. That's done for one window of the line at a time, which stays in the
 // processor's nearest cache.
-part proofs/queue
+part proofs/queue, proofs/gather
 
 import cpu/simd512
-import ./font { Cursor, Font, glyph_at, moves_by_advance, pen_at }
+import ./font {
+  Cursor, Font, are_before, glyph_at, id_at, moves_by_advance, pen_at, starts_char, stripe_of,
+  stripes_are_in_order,
+}
 import ./glyph { Smoothing, band_rows }
-import ./pen { split, ticks_per_unit }
-import ./sheet { Sheet, most_pieces }
+import ./ideal { adds_one_glyph, earlier_glyphs_fall_short, ink_before, later_glyphs_fall_short }
+import ./pen { split, ticks_per_unit, ticks_round_alike }
+import ./sheet { Glyph, Sheet, most_pieces, not_small }
 
 pub const window_columns = 1536
 pub const window_bands = 8
+pub const window_rows = window_bands * band_rows
 
 // One row of windows starts this many bands below the baseline, and holds all of a small font.
 pub const home_band = -6
@@ -40,7 +45,49 @@ pub type Coverage {
   pub readonly width: Int = 0,  // There's no ink past this many pixels.
 }
 
+pub spec fn Coverage.level(self, column: Int, row: Int) -> Int {
+  level_in(@scratch.bytes, column, row)
+}
+
+spec fn level_in(bytes: [u8; window_bytes], column: Int, row: Int) -> Int {
+  opaque
+
+  claim 0 <= result <= 255
+
+  if 0 <= column < window_columns and 0 <= row < window_rows {
+    bytes[byte_at(column, row)]
+  } else {
+    0
+  }
+}
+
+spec fn byte_at(column: Int, row: Int) -> Int {
+  (row / band_rows * band_columns + margin + column) * band_rows + row % band_rows
+}
+
+pub spec fn Coverage.is_blank(self) -> Bool {
+  every column in 0..window_columns {
+    every row in 0..window_rows { @level(column, row) == 0 }
+  }
+}
+
+// Whether all of the ink is in the bands and the width that were noted.
+pub spec fn Coverage.is_noted(self, smoothing: Smoothing) -> Bool {
+  0 <= smoothing.columns(@width) <= window_columns and every column in 0..window_columns {
+    every row in 0..window_rows {
+      @level(column, row) == 0
+        or (has_band(@bands, row / band_rows) and column < smoothing.columns(@width))
+    }
+  }
+}
+
+pub spec fn has_band(bands: u8, band: Int) -> Bool {
+  0 <= band < window_bands and (bands >> band) & 1 == 1
+}
+
 pub fn Coverage.new() -> Coverage {
+  claim result.is_blank()
+
   Coverage {
     scratch: Box.of(Scratch {
       bytes: [0; window_bytes],
@@ -56,6 +103,51 @@ pub type Position = Int where -(1 << 36) < it < 1 << 36
 // A window shows the target's pixels from `left` to `right`, and starts `top` bands below the
 // baseline of a line that starts on the target's stripe `origin`.
 pub data Window { left: Position, right: Position, top: Position, origin: Position }
+
+pub spec fn Window.fits(self, smoothing: Smoothing) -> Bool {
+  0 <= @columns(smoothing) <= window_columns
+}
+
+pub spec fn Window.columns(self, smoothing: Smoothing) -> Int { smoothing.columns(@right - @left) }
+
+// What the characters before byte `end` should add up to, at one of the window's columns and rows.
+pub spec fn Window.ink(
+  self,
+  font: Font,
+  smoothing: Smoothing,
+  text: Str,
+  end: Int,
+  column: Int,
+  row: Int,
+) -> Int {
+  ink_before(font, smoothing, text, end, @along(smoothing, column), @top * band_rows + row)
+}
+
+// How many stripes along the line a column starts.
+pub spec fn Window.along(self, smoothing: Smoothing, column: Int) -> Int {
+  3 * @left - @origin + smoothing.stripes(column)
+}
+
+// Whether no character before a cursor reaches the window.
+pub spec fn Window.starts_after(self, font: Font, text: Str, cursor: Cursor) -> Bool {
+  cursor.is_on(font, text)
+    and are_before(font, text, cursor.at, 3 * (@left - font.reach.right + 1) - @origin)
+}
+
+// Whether the window has the sum of all of a line's glyphs, as far as solid.
+pub spec fn Coverage.shows(
+  self,
+  font: Font,
+  smoothing: Smoothing,
+  text: Str,
+  window: Window,
+) -> Bool {
+  every column in 0..window.columns(smoothing) {
+    every row in 0..window_rows {
+      @level(column, row) == min(window.ink(font, smoothing, text, text.size, column, row), 255)
+    }
+  }
+}
 
 pub fn window_width(smoothing: Smoothing) -> Int {
   if smoothing is :gray { window_columns } else { window_columns / 3 }
@@ -82,7 +174,7 @@ pub simd fn Coverage.gather(
   from: Cursor,
   window: Window,
 ) -> Cursor {
-  proved require from.is_on(font, text)
+  proved require from.is_on(font, text), window.fits(smoothing)
 
   claim result.is_on(font, text)
 
@@ -103,7 +195,8 @@ inline fn Coverage.gather_from<size>(
   from: Cursor,
   window: Window,
 ) -> Cursor {
-  proved require from.is_on(font, text), sheet == font.sheet(smoothing)
+  proved require from.is_on(font, text), window.fits(smoothing)
+  proved require sheet == font.sheet(smoothing), size == piece_size(smoothing)
 
   claim result.is_on(font, text)
 
@@ -252,6 +345,15 @@ inline fn Coverage.add_glyph<size>(
   stripe: Int,
   window: Window,
 ) {
+  proved require sheet.smoothing == smoothing, size == piece_size(smoothing), window.fits(smoothing)
+  proved require id < sheet.glyphs.size
+
+  spec stamp = Stamp { sheet, id, stripe, top: window.top }
+
+  claim stamp.is_added(window.columns(smoothing), (old @scratch).bytes, @scratch.bytes, @bands)
+  claim @bands & old @bands == old @bands and @queued == old @queued
+  claim @scratch.places == (old @scratch).places and @scratch.pieces == (old @scratch).pieces
+
   grid = sheet.grids[id]
   (column, picture) = smoothing.locate(stripe)
   first_piece = Int(sheet.glyphs[id].first_piece)
@@ -259,9 +361,38 @@ inline fn Coverage.add_glyph<size>(
   room = (window.right - window.left) * smoothing.pixel_columns - left
   first = max(-left, 0) / smoothing.piece_columns
   last = min(room.ceil_div(smoothing.piece_columns), Int(grid.across))
+  prove left == stamp.left() and top == stamp.first_band()
+  prove every x in 0..window_columns {
+    every row in 0..window_rows {
+      stamp.ink(x, row) == 0 or stamp.has(row / band_rows, stamp.across(x))
+    }
+  } by {
+    ink_is_in_grid(stamp, x, row)
+  }
+
+  prove every x in 0..window.columns(smoothing) {
+    if 0 <= stamp.across(x) < grid.across { first <= stamp.across(x) < last }
+  } by {
+    cases smoothing
+  }
+
   for band in max(top, 0)..min(top + grid.down, window_bands) {
+    invariant stamp.is_added_up_to(first, last, band, first, (old @scratch).bytes, @scratch.bytes)
+    invariant @bands & old @bands == old @bands
+    invariant every done in max(top, 0)..band { has_band(@bands, done) }
+
     @bands |= u8(1) << band
     for across in first..last {
+      invariant stamp.is_added_up_to(
+        first,
+        last,
+        band,
+        across,
+        (old @scratch).bytes,
+        @scratch.bytes,
+      )
+
+      spec before = @scratch.bytes
       place = band * band_columns + margin + left + across * smoothing.piece_columns
       piece = first_piece + (band - top) * grid.across + across
       add_piece<size>(
@@ -269,6 +400,17 @@ inline fn Coverage.add_glyph<size>(
         place,
         sheet.pieces,
         smoothing.pictures * piece + picture,
+      )
+
+      proof adds_next_piece(
+        stamp,
+        first,
+        last,
+        band,
+        across,
+        (old @scratch).bytes,
+        before,
+        @scratch.bytes,
       )
     }
   }

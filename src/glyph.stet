@@ -22,6 +22,16 @@ pub table Smoothing | pixel_columns: Int | piece_columns: Int | pictures: Int {
   gray              | 1                  | 8                  | 3
 }
 
+// How many stripes wide some columns are.
+pub spec fn Smoothing.stripes(self, columns: Int) -> Int {
+  if self is :gray { 3 * columns } else { columns }
+}
+
+// How many columns some pixels have.
+pub spec fn Smoothing.columns(self, pixels: Int) -> Int {
+  if self is :gray { pixels } else { 3 * pixels }
+}
+
 // Returns the column of a pen that's on a stripe, and which of a glyph's pictures goes there.
 pub inline fn Smoothing.locate(self, stripe: Int) -> (Int, Offset) {
   if self is :gray { split(stripe) } else { (stripe, 0) }

@@ -2,7 +2,7 @@
 part proofs/sheet
 
 import ./area { Area }
-import ./coverage { band_columns, home_band, margin, slack, window_bands }
+import ./coverage { band_columns, has_band, home_band, margin, slack, window_bands }
 import ./glyph { Picture, Smoothing, band_rows }
 import ./pen { Advance }
 
@@ -56,6 +56,22 @@ pub data Glyph {
   bands: u8,   // A bit for each of the window's bands that has one.
 }
 
+// Whether a glyph is small, and has the right place for each of its pieces.
+pub spec fn Glyph.is_placed(self, grid: Grid, smoothing: Smoothing) -> Bool {
+  @count == grid.size()
+    and @count <= most_pieces
+    and -margin / 2 <= grid.left <= margin / 2 - grid.across * smoothing.piece_columns
+    and home_band <= grid.top <= home_band + window_bands - grid.down
+    and every piece in 0..Int(@count) { grid.has_place(smoothing, piece, @places[piece], @bands) }
+}
+
+pub spec fn Grid.has_place(self, smoothing: Smoothing, piece: Int, place: Int, bands: u8) -> Bool {
+  if @across == 0 { return false }
+  band = @top + piece / @across - home_band
+  column = band * band_columns + margin + @left + piece % @across * smoothing.piece_columns
+  has_band(bands, band) and place + 3 * slack == smoothing.stripes(column)
+}
+
 pub type Sheet {
   pub readonly smoothing: Smoothing,
   pub readonly glyphs: List<Glyph> = [],
@@ -64,6 +80,9 @@ pub type Sheet {
   unused_bytes: Int = 0,  // How much of `pieces` is left from glyphs that were replaced.
 } where grids.size == glyphs.size
   claim @pieces.size % piece_bytes == 0
+  claim every id, glyph in @glyphs {
+    glyph.count == not_small or glyph.is_placed(@grids[id], @smoothing)
+  }
   claim every id in 0..@glyphs.size {
     (@glyphs[id].first_piece + @grids[id].size()) * piece_bytes <= @pieces.size
   }
@@ -164,6 +183,9 @@ fn Sheet.grid_of(self, picture: Picture) -> Grid {
 
 // Returns the glyph whose pieces will be cut next.
 fn Sheet.next_glyph(self, grid: Grid, advance: Advance) -> Glyph {
+  claim result.advance == advance and result.first_piece * piece_bytes == @pieces.size
+  claim result.count == not_small or result.is_placed(grid, @smoothing)
+
   first_piece = u32(@pieces.size / piece_bytes)
   var glyph = Glyph { places: [0; most_pieces], advance, first_piece, count: not_small, bands: 0 }
   columns = @smoothing.piece_columns
@@ -175,6 +197,10 @@ fn Sheet.next_glyph(self, grid: Grid, advance: Advance) -> Glyph {
   left = margin - slack * @smoothing.pixel_columns + grid.left
   glyph.count = u16(grid.size())
   for piece in 0..grid.size() {
+    invariant every done in 0..piece {
+      grid.has_place(@smoothing, done, glyph.places[done], glyph.bands)
+    }
+
     band = grid.top + piece / grid.across - home_band
     column = band * band_columns + left + piece % grid.across * columns
     glyph.places[piece] = u16(3 * column / @smoothing.pixel_columns)

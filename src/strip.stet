@@ -10,6 +10,7 @@ import ./tiles { Shelf }
 // A row of windows, across the target's pixels from `left` to `right`. It starts `top` bands below
 // the baseline. A line of small text has only one.
 pub data Strip { left: Length, right: Length, top: Position, smoothing: Smoothing }
+  where left <= right
 
 pub type Tiler { coverage: Coverage, fader: Fader }
 

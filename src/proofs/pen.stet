@@ -22,3 +22,10 @@ pub proof fn rounds_in_order(pen: Int, later: Int, units: UnitsPerPixel) {
 
   claim rounded(pen, units) <= rounded(later, units)
 }
+
+// Counting ticks from some stripe rounds just as counting them from the line's start does.
+pub proof fn ticks_round_alike(pen: Int, units: UnitsPerPixel, stripe: Int, ticks: Int) {
+  require ticks >= 0, ticks == ticks_per_unit * pen + units - 2 * units * stripe
+
+  claim stripe + ticks / (2 * units) == rounded(pen, units)
+}
