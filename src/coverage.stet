@@ -1,7 +1,7 @@
 // The coverage of a line. Neighbors' fringes overlap, and they only cancel if they're added up
 // before they're blended. That's done for one window of the line at a time, which stays in the
 // processor's nearest cache.
-part proofs/queue, proofs/gather
+part proofs/queue, proofs/gather, proofs/window
 
 import cpu/simd512
 import ./font {
@@ -178,6 +178,12 @@ pub simd fn Coverage.gather(
 
   claim result.is_on(font, text)
 
+  // Every character's own glyph is there, on its nearest stripe. So no ink is dropped by starting
+  // at `from`, or by stopping before the end.
+  claim if (old self).is_blank() and window.starts_after(font, text, from) {
+    @shows(font, smoothing, text, window) and @is_noted(smoothing)
+  }
+
   simd512.enable()
   match smoothing {
     :striped => @gather_from<96>(font, font.striped, :striped, text, from, window)
@@ -198,13 +204,21 @@ inline fn Coverage.gather_from<size>(
   proved require from.is_on(font, text), window.fits(smoothing)
   proved require sheet == font.sheet(smoothing), size == piece_size(smoothing)
 
+  spec is_ready = (old self).is_blank() and window.starts_after(font, text, from)
+  spec job = Job { font, smoothing, text, window }
+
   claim result.is_on(font, text)
+  claim if is_ready {
+    @shows(font, smoothing, text, window) and @is_noted(smoothing)
+  }
 
   (@bands, @queued) = (0, 0)
+  proof if is_ready { starts_blank(job, @scratch, from) }
   limit = 3 * (window.right - font.reach.left) - window.origin
   var cursor = copy from, stripe = 0
   loop {
     invariant cursor.is_on(font, text)
+    invariant if is_ready { job.is_done_to(cursor.at, @scratch, @queued, @bands) }
 
     if window.top == home_band {
       cursor = @queue_glyphs(font, sheet, text, cursor, limit, window)
@@ -213,14 +227,28 @@ inline fn Coverage.gather_from<size>(
     stripe = font.ruler.nearest_stripe(cursor.pen)
     if cursor.at == text.size or stripe >= limit { break }
 
+    spec before = self
     proof moves_by_advance(font, text, cursor.at)
     (id, next) = glyph_at(font, text, cursor.at)
     @add_glyph<size>(sheet, smoothing, id, window.origin + stripe - 3 * window.left, window)
+    proof if is_ready { adds_next_glyph(job, cursor.at, before, self) }
     cursor = Cursor { at: next, pen: cursor.pen + sheet.glyphs[id].advance }
   }
 
+  spec queued: Scratch = @scratch
   if smoothing is :gray { choose_offsets(edit @scratch, @queued) }
+  spec chosen = Queue.of(@scratch, size, 1, sheet.pieces)
+  prove every byte in 0..window_bytes {
+    chosen.ink(@queued, byte) == job.queue(queued).ink(@queued, byte)
+  } by {
+    queues_agree(chosen, job.queue(queued), @queued, byte)
+  }
+
   add_queue<size>(edit @scratch, @queued, sheet.pieces)
+  proof if is_ready {
+    ends_whole(job, cursor.at, queued, @queued, @bands, @scratch.bytes)
+  }
+
   reached = split(window.origin + stripe).0 + font.reach.right - window.left
   @width = reached.clamp(0, window_width(smoothing))
   cursor
@@ -241,7 +269,13 @@ simd fn Coverage.queue_glyphs(
 ) -> Cursor {
   proved require from.is_on(font, text), sheet == font.sheet(sheet.smoothing)
 
+  proved require window.top == home_band
+
+  spec job = Job { font, smoothing: sheet.smoothing, text, window }
+  spec was_done = job.is_done_to(from.at, old @scratch, old @queued, old @bands)
+
   claim result.is_on(font, text)
+  claim if was_done { job.is_done_to(result.at, @scratch, @queued, @bands) }
 
   simd512.enable()
   first = 3 * (window.left - slack) - window.origin
@@ -252,10 +286,13 @@ simd fn Coverage.queue_glyphs(
   edit scratch = @scratch
   glyphs = sheet.glyphs[..]
   start = ruler.ticks_past(from.pen, first)
+  proof ticks_round_alike(from.pen, ruler.units, first, start)
   var at = from.at, ticks = start, queued = @queued, bands = @bands
   while at < text.size {
     invariant text.is_boundary(at)
     invariant ticks == start + ticks_per_unit * (pen_at(font, text, at) - from.pen)
+      and ticks < 1 << 48
+    invariant if was_done { job.is_done_to(at, scratch, queued, bands) }
 
     proof moves_by_advance(font, text, at)
     stripe = ruler.stripe_at(ticks)
@@ -264,12 +301,13 @@ simd fn Coverage.queue_glyphs(
     glyph = glyphs[id]
     if queued + glyph.count > queue_size { break }
 
-    // Every place is written, to save a branch, and the next glyph overwrites the unused ones.
-    var places = [u16(0); most_pieces], pieces = [u32(0); most_pieces]
-    for k in 0..most_pieces { places[k] = glyph.places[k] + u16(stripe) }
-    for k in 0..most_pieces { pieces[k] = glyph.first_piece + u32(k) }
-    for k in 0..most_pieces { scratch.places[queued + k] = places[k] }
-    for k in 0..most_pieces { scratch.pieces[queued + k] = pieces[k] }
+    spec before: Scratch = scratch
+    enqueue(edit scratch, queued, glyph, u16(stripe))
+    proof ticks_round_alike(pen_at(font, text, at), ruler.units, first, ticks)
+    proof if was_done {
+      queues_next_glyph(job, at, stripe, queued, bands, before, scratch)
+    }
+
     queued += glyph.count
     bands |= glyph.bands
     (at, ticks) = (next, ticks + u64(ticks_per_unit * glyph.advance))
@@ -277,6 +315,18 @@ simd fn Coverage.queue_glyphs(
 
   (@queued, @bands) = (queued, bands)
   Cursor { at, pen: from.pen + Int(ticks - start) / ticks_per_unit }
+}
+
+// The glyph's pen is `stripe` stripes past the start of the slack.
+inline fn enqueue(edit scratch: Scratch, queued: Queued, glyph: Glyph, stripe: u16) {
+  claim is_enqueued(old scratch, scratch, queued, glyph, stripe)
+
+  // Every place is written, to save a branch, and the next glyph overwrites the unused ones.
+  var places = [u16(0); most_pieces], pieces = [u32(0); most_pieces]
+  for k in 0..most_pieces { places[k] = glyph.places[k] + stripe }
+  for k in 0..most_pieces { pieces[k] = glyph.first_piece + u32(k) }
+  for k in 0..most_pieces { scratch.places[queued + k] = places[k] }
+  for k in 0..most_pieces { scratch.pieces[queued + k] = pieces[k] }
 }
 
 // Turns each place from a stripe into a pixel, and picks the piece for the offset that's left over.

@@ -179,3 +179,102 @@ spec fn Stamp.is_added(
     }
   }
 }
+
+spec fn Stamp.is_near_home(self) -> Bool {
+  @top == home_band and -3 * slack <= @stripe < @sheet.smoothing.stripes(window_columns) + 3 * slack
+}
+
+// Whether a queue has a small glyph's pieces, starting at `start`.
+spec fn Stamp.is_queued(self, queue: Queue, start: Int) -> Bool {
+  (glyph, smoothing) = (@sheet.glyphs[@id], @sheet.smoothing)
+  @is_near_home()
+    and glyph.count <= most_pieces
+    and queue.size == piece_size(smoothing)
+    and queue.versions == smoothing.pictures
+    and queue.pieces == @sheet.pieces
+    and 0 <= start <= min(queue.places.size, queue.numbers.size) - most_pieces
+    and every k in 0..most_pieces {
+      queue.places[start + k] == glyph.places[k] + @stripe + 3 * slack
+        and queue.numbers[start + k] == glyph.first_piece + k
+    }
+}
+
+// Which of the glyph's pieces has a column and a row, if any does.
+spec fn Stamp.piece_at(self, column: Int, row: Int) -> Int {
+  opaque
+
+  claim if @has(row / band_rows, @across(column)) { 0 <= result < @sheet.grids[@id].size() }
+
+  (band, across) = (row / band_rows, @across(column))
+  if @has(band, across) { (band - @first_band()) * @sheet.grids[@id].across + across } else { -1 }
+}
+
+proof fn queued_piece_has_its_part(
+  stamp: Stamp,
+  queue: Queue,
+  start: Int,
+  piece: Int,
+  column: Int,
+  row: Int,
+) {
+  require stamp.is_queued(queue, start), 0 <= piece < stamp.sheet.glyphs[stamp.id].count
+  require 0 <= column < window_columns, 0 <= row < window_rows
+
+  claim queue.ink_of(start + piece, byte_at(column, row))
+    == if stamp.piece_at(column, row) == piece { stamp.ink(column, row) } else { 0 }
+
+  (glyph, grid, smoothing) =
+    (stamp.sheet.glyphs[stamp.id], stamp.sheet.grids[stamp.id], stamp.sheet.smoothing)
+  prove glyph.is_placed(grid, smoothing)
+  prove grid.has_place(smoothing, piece, glyph.places[piece], glyph.bands)
+  (band, across) = (stamp.first_band() + piece / grid.across, piece % grid.across)
+  prove stamp.has(band, across) and stamp.is_in_margins(across)
+  prove queue.ink_of(start + piece, byte_at(column, row))
+      == stamp.piece_ink(band, across, byte_at(column, row)) by {
+    cases smoothing
+  }
+
+  prove (stamp.piece_at(column, row) == piece)
+    == (row / band_rows == band and stamp.across(column) == across)
+  piece_has_its_part(stamp, band, across, column, row)
+}
+
+proof fn queued_pieces_add_up(
+  stamp: Stamp,
+  queue: Queue,
+  start: Int,
+  count: Int,
+  column: Int,
+  row: Int,
+) {
+  require stamp.is_queued(queue, start), 0 <= count <= stamp.sheet.glyphs[stamp.id].count
+  require 0 <= column < window_columns, 0 <= row < window_rows
+  decreases count
+
+  claim queue.ink(start + count, byte_at(column, row)) - queue.ink(start, byte_at(column, row))
+    == if 0 <= stamp.piece_at(column, row) < count { stamp.ink(column, row) } else { 0 }
+
+  if count > 0 {
+    queued_pieces_add_up(stamp, queue, start, count - 1, column, row)
+    queued_piece_has_its_part(stamp, queue, start, count - 1, column, row)
+  }
+}
+
+proof fn queued_glyph_adds_up(stamp: Stamp, queue: Queue, start: Int, column: Int, row: Int) {
+  require stamp.is_queued(queue, start), 0 <= column < window_columns, 0 <= row < window_rows
+
+  (glyph, grid) = (stamp.sheet.glyphs[stamp.id], stamp.sheet.grids[stamp.id])
+
+  claim queue.ink(start + glyph.count, byte_at(column, row))
+    == queue.ink(start, byte_at(column, row)) + stamp.ink(column, row)
+  claim stamp.ink(column, row) == 0 or has_band(glyph.bands, row / band_rows)
+
+  prove glyph.is_placed(grid, stamp.sheet.smoothing)
+  queued_pieces_add_up(stamp, queue, start, glyph.count, column, row)
+  ink_is_in_grid(stamp, column, row)
+  if stamp.ink(column, row) != 0 {
+    piece = stamp.piece_at(column, row)
+    prove grid.has_place(stamp.sheet.smoothing, piece, glyph.places[piece], glyph.bands)
+    prove piece / grid.across == row / band_rows - stamp.first_band()
+  }
+}

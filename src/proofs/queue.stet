@@ -67,3 +67,28 @@ proof fn parts_meet(queue: Queue, part_size: Int, parts: Int, byte: Int) {
 
   if parts > 0 { parts_meet(queue, part_size, parts - 1, byte) }
 }
+
+proof fn queues_agree(queue: Queue, other: Queue, count: Int, byte: Int) {
+  require every at in 0..count { queue.ink_of(at, byte) == other.ink_of(at, byte) }
+
+  claim queue.ink(count, byte) == other.ink(count, byte)
+
+  if count > 0 { queues_agree(queue, other, count - 1, byte) }
+}
+
+spec fn is_enqueued(
+  before: Scratch,
+  after: Scratch,
+  queued: Queued,
+  glyph: Glyph,
+  stripe: Int,
+) -> Bool {
+  after.bytes == before.bytes
+    and (every at in 0..queued {
+      after.places[at] == before.places[at] and after.pieces[at] == before.pieces[at]
+    })
+    and every k in 0..most_pieces {
+      after.places[queued + k] == glyph.places[k] + stripe
+        and after.pieces[queued + k] == glyph.first_piece + k
+    }
+}

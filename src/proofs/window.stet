@@ -1,0 +1,235 @@
+// Why gathering a line's glyphs one by one leaves their sum in the window.
+part of coverage
+
+spec data Job { font: Font, smoothing: Smoothing, text: Text, window: Window }
+
+spec fn Job.queue(self, scratch: Scratch) -> Queue {
+  Queue.of(scratch, piece_size(@smoothing), @smoothing.pictures, @font.sheet(@smoothing).pieces)
+}
+
+spec fn Job.ink(self, end: Int, column: Int, row: Int) -> Int {
+  @window.ink(@font, @smoothing, @text, end, column, row)
+}
+
+// The glyph of the character at byte `at`, where it belongs.
+spec fn Job.stamp(self, at: Int) -> Stamp {
+  Stamp {
+    sheet: @font.sheet(@smoothing),
+    id: id_at(@font, @text, at),
+    stripe: @window.origin + stripe_of(@font, @text, at) - 3 * @window.left,
+    top: @window.top,
+  }
+}
+
+// Whether each character before byte `end` has been either added or queued.
+spec fn Job.is_done_to(self, end: Int, scratch: Scratch, queued: Int, bands: u8) -> Bool {
+  opaque
+
+  every column in 0..window_columns {
+    every row in 0..window_rows {
+      @allows(end, column, row, @level(scratch, queued, column, row), bands)
+    }
+  }
+}
+
+// What a level will be once the queue has been added.
+spec fn Job.level(self, scratch: Scratch, queued: Int, column: Int, row: Int) -> Int {
+  min(level_in(scratch.bytes, column, row) + @queue(scratch).ink(queued, byte_at(column, row)), 255)
+}
+
+// A column that's past the window's right edge may lack some of its ink.
+spec fn Job.allows(self, end: Int, column: Int, row: Int, level: Int, bands: u8) -> Bool {
+  level <= @ink(end, column, row)
+    and (column >= @window.columns(@smoothing) or level == min(@ink(end, column, row), 255))
+    and (level == 0 or has_band(bands, row / band_rows))
+}
+
+proof fn starts_blank(job: Job, scratch: Scratch, from: Cursor) {
+  require job.window.starts_after(job.font, job.text, from)
+  require every column in 0..window_columns {
+    every row in 0..window_rows { level_in(scratch.bytes, column, row) == 0 }
+  }
+
+  claim job.is_done_to(from.at, scratch, 0, 0)
+
+  Job { font, smoothing, text, window } = job
+  limit = 3 * (window.left - font.reach.right + 1) - window.origin
+  prove every column in 0..window_columns {
+    every row in 0..window_rows { job.ink(from.at, column, row) == 0 }
+  } by {
+    earlier_glyphs_fall_short(
+      font,
+      smoothing,
+      text,
+      from.at,
+      limit,
+      window.along(smoothing, column),
+      window.top * band_rows + row,
+    )
+  }
+}
+
+proof fn ink_grows_by_stamp(job: Job, at: Int, column: Int, row: Int) {
+  require starts_char(job.text, at)
+
+  claim job.ink(at + utf8_width(job.text[at]), column, row)
+    == job.ink(at, column, row) + job.stamp(at).ink(column, row)
+
+  adds_one_glyph(
+    job.font,
+    job.smoothing,
+    job.text,
+    at,
+    job.window.along(job.smoothing, column),
+    job.window.top * band_rows + row,
+  )
+}
+
+proof fn adds_next_glyph(job: Job, at: Int, before: Coverage, after: Coverage) {
+  require starts_char(job.text, at), job.is_done_to(at, before.scratch, before.queued, before.bands)
+  require job.stamp(at).is_added(
+    job.window.columns(job.smoothing),
+    before.scratch.bytes,
+    after.scratch.bytes,
+    after.bands,
+  )
+  require after.bands & before.bands == before.bands, after.queued == before.queued
+  require job.queue(after.scratch) == job.queue(before.scratch)
+
+  next = at + utf8_width(job.text[at])
+
+  claim job.is_done_to(next, after.scratch, after.queued, after.bands)
+
+  prove every band in 0..window_bands {
+    if has_band(before.bands, band) { has_band(after.bands, band) }
+  }
+
+  prove every column in 0..window_columns {
+    every row in 0..window_rows {
+      job.allows(
+        next,
+        column,
+        row,
+        job.level(after.scratch, after.queued, column, row),
+        after.bands,
+      )
+    }
+  } by {
+    prove job.allows(
+      at,
+      column,
+      row,
+      job.level(before.scratch, before.queued, column, row),
+      before.bands,
+    )
+    ink_grows_by_stamp(job, at, column, row)
+  }
+}
+
+proof fn queues_next_glyph(
+  job: Job,
+  at: Int,
+  stripe: Int,
+  queued: Queued,
+  bands: u8,
+  before: Scratch,
+  after: Scratch,
+) {
+  stamp = job.stamp(at)
+  glyph = stamp.sheet.glyphs[stamp.id]
+
+  require starts_char(job.text, at), job.is_done_to(at, before, queued, bands)
+  require stamp.is_near_home(), glyph.count != not_small
+  require stripe == stamp.stripe + 3 * slack, is_enqueued(before, after, queued, glyph, stripe)
+
+  next = at + utf8_width(job.text[at])
+
+  claim job.is_done_to(next, after, queued + glyph.count, bands | glyph.bands)
+
+  prove stamp.is_queued(job.queue(after), queued)
+  prove every band in 0..window_bands {
+    has_band(bands | glyph.bands, band) == (has_band(bands, band) or has_band(glyph.bands, band))
+  }
+
+  prove every column in 0..window_columns {
+    every row in 0..window_rows {
+      job.allows(
+        next,
+        column,
+        row,
+        job.level(after, queued + glyph.count, column, row),
+        bands | glyph.bands,
+      )
+    }
+  } by {
+    prove job.allows(at, column, row, job.level(before, queued, column, row), bands)
+    ink_grows_by_stamp(job, at, column, row)
+    queues_agree(job.queue(before), job.queue(after), queued, byte_at(column, row))
+    queued_glyph_adds_up(stamp, job.queue(after), queued, column, row)
+  }
+}
+
+// Once the rest of the text is out of reach, adding the queue finishes the window.
+proof fn ends_whole(
+  job: Job,
+  end: Int,
+  scratch: Scratch,
+  queued: Int,
+  bands: u8,
+  bytes: [u8; window_bytes],
+) {
+  (font, smoothing, text, window) = (job.font, job.smoothing, job.text, job.window)
+  stripe = stripe_of(font, text, end)
+
+  require text.is_boundary(end), job.is_done_to(end, scratch, queued, bands), window.fits(smoothing)
+  require end == text.size or stripe >= 3 * (window.right - font.reach.left) - window.origin
+  require every byte in 0..window_bytes {
+    bytes[byte] == min(scratch.bytes[byte] + job.queue(scratch).ink(queued, byte), 255)
+  }
+
+  reached = (window.origin + stripe).floor_div(3) + font.reach.right - window.left
+
+  claim every column in 0..window.columns(smoothing) {
+    every row in 0..window_rows {
+      level_in(bytes, column, row) == min(job.ink(text.size, column, row), 255)
+    }
+  } by {
+    later_glyphs_fall_short(
+      font,
+      smoothing,
+      text,
+      end,
+      text.size,
+      window.along(smoothing, column),
+      window.top * band_rows + row,
+    )
+  }
+
+  claim every column in 0..window_columns {
+    every row in 0..window_rows {
+      level_in(bytes, column, row) == 0
+        or (has_band(bands, row / band_rows) and column < smoothing.columns(reached))
+    }
+  } by {
+    if column >= smoothing.columns(reached) {
+      earlier_glyphs_fall_short(
+        font,
+        smoothing,
+        text,
+        end,
+        stripe + 1,
+        window.along(smoothing, column),
+        window.top * band_rows + row,
+      )
+    }
+  }
+
+  prove are_before(font, text, end, stripe + 1) by { stripes_are_in_order(font, text, end) }
+  prove every column in 0..window_columns {
+    every row in 0..window_rows {
+      job.allows(end, column, row, level_in(bytes, column, row), bands)
+    }
+  } by {
+    prove level_in(bytes, column, row) == job.level(scratch, queued, column, row)
+  }
+}
