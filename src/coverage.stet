@@ -41,7 +41,7 @@ data Scratch {
 pub type Coverage {
   scratch: Box<Scratch>,
   queued: Queued = 0,
-  bands: u8 = 0,                // A bit for each band that may have ink.
+  pub readonly bands: u8 = 0,   // A bit for each band that may have ink.
   pub readonly width: Int = 0,  // There's no ink past this many pixels.
 }
 

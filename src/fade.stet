@@ -1,7 +1,8 @@
 // Fades a line toward each edge of its cell that it overflows.
 import ./cell { Cell }
-import ./coverage { Coverage, Window, window_bands }
+import ./coverage { Coverage, Window, has_band, window_bands, window_columns, window_rows }
 import ./glyph { Smoothing, band_rows }
+import ./ideal { faded, kept_at }
 import ./target { Length }
 
 // How much of a pixel's coverage is kept, in 256ths. Its three stripes are faded alike, so that
@@ -12,7 +13,15 @@ type Strength = u16 where it <= full
 // The `length` pixels from `left` fade toward the one at `edge`.
 pub data Fade { left: Int, edge: Int, length: Length }
 
-pub fn left_fade(cell: Cell) -> Fade {
+spec fn Fade.strength_at(self, x: Int) -> Int {
+  opaque
+
+  claim @left <= x < @left + @length or result == full
+
+  if @left <= x < @left + @length { full * (x - @edge).abs() / @length } else { full }
+}
+
+fn left_fade(cell: Cell) -> Fade {
   Fade { left: cell.left, edge: cell.left, length: fade_length(cell) }
 }
 
@@ -51,17 +60,65 @@ pub proof fn fades_steadily(nearer: Length, farther: Length, length: Length) {
   claim strength(nearer, length) <= strength(farther, length)
 }
 
-// The strengths for the pixels from `left` to `right`, each of which has `pixel_bytes` in a band.
-data Span { fade: Fade, left: Int, right: Int, pixel_bytes: Int }
+// The part of a fade from the pixel `left` to `right`.
+data Span { fade: Fade, left: Int, right: Int, smoothing: Smoothing }
+
+spec fn Span.has(self, strengths: [Strength], right: Int) -> Bool {
+  strengths.size == @smoothing.columns(right - @left) * band_rows and every at, kept in strengths {
+    kept == @fade.strength_at(@left + @smoothing.pixel_of(at / band_rows))
+  }
+}
 
 // Every line of a column fades alike, so the last strengths are kept. There's one for each byte,
 // which makes a band one plain vector loop.
 pub type Fader { span: Span? = none, strengths: List<Strength> = [] }
+  // They're never stale, and are at most one window's worth.
+  claim if @span is some(span) { span.has(@strengths, span.right) }
+  claim @strengths.size <= window_columns * band_rows
 
 pub fn Fader.new() -> Fader { Fader {} }
 
-// Fades the part of a line that's in a window.
-pub simd fn Fader.apply(
+// Fades the part of a line that's in a window. `overflows` says whether it does so on the right.
+pub fn Fader.fade_edges(
+  edit self,
+  edit coverage: Coverage,
+  window: Window,
+  smoothing: Smoothing,
+  cell: Cell,
+  overflows: Bool,
+) {
+  proved require window.fits(smoothing)
+
+  claim if (old coverage).is_noted(smoothing) {
+    coverage.is_noted(smoothing) and every column in 0..window.columns(smoothing) {
+      every row in 0..window_rows {
+        kept = kept_at(cell, overflows, window.left + smoothing.pixel_of(column))
+        coverage.level(column, row) == faded((old coverage).level(column, row), kept)
+      }
+    }
+  }
+
+  (on_left, on_right) = (left_fade(cell), right_fade(cell))
+  prove every x in window.left..window.right {
+    (left, right) = (
+      if cell.indent < 0 { on_left.strength_at(x) } else { full },
+      if overflows { on_right.strength_at(x) } else { full },
+    )
+    if x < on_right.left {
+      kept_at(cell, overflows, x) == left and right == full
+    } else {
+      kept_at(cell, overflows, x) == right and left == full
+    }
+  }
+
+  if cell.indent < 0 and on_left.touches(window) {
+    @apply(on_left, edit coverage, window, smoothing)
+  }
+
+  if overflows and on_right.touches(window) { @apply(on_right, edit coverage, window, smoothing) }
+}
+
+simd fn Fader.apply(
   edit self,
   fade: Fade,
   edit coverage: Coverage,
@@ -69,25 +126,69 @@ pub simd fn Fader.apply(
   smoothing: Smoothing,
 ) {
   require fade.touches(window)
+  proved require window.fits(smoothing)
+
+  claim if (old coverage).is_noted(smoothing) {
+    coverage.is_noted(smoothing) and every column in 0..window.columns(smoothing) {
+      every row in 0..window_rows {
+        kept = fade.strength_at(window.left + smoothing.pixel_of(column))
+        coverage.level(column, row) == faded((old coverage).level(column, row), kept)
+      }
+    }
+  }
 
   left = max(fade.left, window.left)
   right = min(fade.left + fade.length, window.right)
   pixel_bytes = smoothing.pixel_columns * band_rows
-  span = Span { fade, left, right, pixel_bytes }
+  span = Span { fade, left, right, smoothing }
   if @span != span {
     @span = span
     @strengths.clear()
     for x in left..right {
+      invariant span.has(@strengths, x)
+
       @strengths.grow_by(pixel_bytes, strength((x - fade.edge).abs(), fade.length))
     }
   }
 
-  strengths = @strengths[..]
+  weaken(edit coverage, (left - window.left) * smoothing.pixel_columns, @strengths)
+}
+
+// Applies the strengths to each band that has ink, starting at the column `first`.
+inline fn weaken(edit coverage: Coverage, first: Size, strengths: [Strength]) {
+  claim is_weakened(old coverage, coverage, first, strengths, window_bands)
+
   for band in 0..window_bands {
+    invariant is_weakened(old coverage, coverage, first, strengths, band)
+
     if not coverage.has_ink(band) { continue }
-    edit bytes = coverage.band(band)[(left - window.left) * pixel_bytes..][..strengths.size]
+    edit bytes = coverage.band(band)[first * band_rows..][..strengths.size]
+    spec before = bytes
     for at in 0..bytes.size {
+      invariant every k in 0..bytes.size {
+        bytes[k] == if k < at { faded(before[k], strengths[k]) } else { before[k] }
+      }
+
       bytes[at] = u8((u16(bytes[at]) * strengths[at] + full / 2) / full)
     }
   }
+}
+
+spec fn is_weakened(
+  before: Coverage,
+  after: Coverage,
+  first: Int,
+  strengths: [Strength],
+  bands: Int,
+) -> Bool {
+  after.width == before.width
+    and after.bands == before.bands
+    and every column in 0..window_columns {
+      every row in 0..window_rows {
+        (at, band) = ((column - first) * band_rows + row % band_rows, row / band_rows)
+        was = before.level(column, row)
+        is_done = band < bands and has_band(before.bands, band) and 0 <= at < strengths.size
+        after.level(column, row) == if is_done { faded(was, strengths[at]) } else { was }
+      }
+    }
 }

@@ -32,6 +32,10 @@ pub spec fn Smoothing.columns(self, pixels: Int) -> Int {
   if self is :gray { pixels } else { 3 * pixels }
 }
 
+pub spec fn Smoothing.pixel_of(self, column: Int) -> Int {
+  if self is :gray { column } else { column / 3 }
+}
+
 // Returns the column of a pen that's on a stripe, and which of a glyph's pictures goes there.
 pub inline fn Smoothing.locate(self, stripe: Int) -> (Int, Offset) {
   if self is :gray { split(stripe) } else { (stripe, 0) }

@@ -5,7 +5,50 @@ part proofs/ideal
 import ./font {
   Font, are_before, id_at, moves_by_advance, starts_char, stripe_of, stripes_are_in_order,
 }
+import ./cell { Cell }
 import ./glyph { Smoothing }
+
+// All that a line's coverage depends on.
+pub spec data Line { font: Font, text: Text, smoothing: Smoothing, column: Cell }
+
+// It doesn't matter how far down its column a cell is, or how tall.
+pub spec fn Line.of(font: Font, text: Str, smoothing: Smoothing, cell: Cell) -> Line {
+  Line { font, text, smoothing, column: Cell { ..cell, top: 0, height: 0, baseline: 0 } }
+}
+
+// How much the line covers of one stripe of the target's pixel `x`, `y` rows below the baseline. In
+// gray, stripe 0 stands for the whole pixel.
+pub spec fn Line.coverage(self, x: Int, stripe: Int, y: Int) -> Int {
+  opaque
+
+  along = 3 * (x - @column.left) - @column.indent + stripe
+  ink = ink_before(@font, @smoothing, @text, @text.size, along, y)
+  faded(min(ink, 255), kept_at(@column, @overflows(), x))
+}
+
+pub spec fn Line.overflows(self) -> Bool {
+  @column.indent + stripe_of(@font, @text, @text.size) > 3 * @column.width
+}
+
+// How many 256ths of its coverage the pixel `x` keeps.
+pub spec fn kept_at(cell: Cell, overflows: Bool, x: Int) -> Int {
+  opaque
+
+  length = min(cell.fade, cell.width / 2)
+  (from_left, from_right) = (x - cell.left, cell.left + cell.width - 1 - x)
+  if cell.indent < 0 and 0 <= from_left < length { return 256 * from_left / length }
+  if overflows and 0 <= from_right < length { return 256 * from_right / length }
+  256
+}
+
+pub spec fn faded(level: Int, strength: Int) -> Int {
+  opaque
+
+  claim if level == 0 or strength == 0 { result == 0 }
+  claim if level >= 0 and strength == 256 { result == level }
+
+  (level * strength + 128) / 256
+}
 
 // Adds up the glyphs of all the characters before byte `end`, each on its own nearest stripe. The
 // column starts `x` stripes along the line, and the row is `y` below the baseline.

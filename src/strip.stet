@@ -1,7 +1,7 @@
 // Works out the tiles of a strip of a line, one window at a time.
 import ./cell { Cell }
 import ./coverage { Coverage, Position, Window, first_to_reach, window_width }
-import ./fade { Fader, left_fade, right_fade }
+import ./fade { Fader, right_fade }
 import ./font { Cursor, Font, ends_past, rewind, skip }
 import ./glyph { Smoothing }
 import ./target { Length }
@@ -38,21 +38,11 @@ pub fn Tiler.add_tiles(
     right = min(left + window_width(smoothing), strip.right)
     window = Window { left, right, top: strip.top, origin }
     cursor = @coverage.gather(font, smoothing, text, cursor, window)
-
-    if cell.indent < 0 and left_fade(cell).touches(window) {
-      @fader.apply(left_fade(cell), edit @coverage, window, smoothing)
+    if overflows is none and right_fade(cell).touches(window) {
+      overflows = ends_past(font, text, cursor, 3 * cell.width - cell.indent)
     }
 
-    if right_fade(cell).touches(window) {
-      if overflows is none {
-        overflows = ends_past(font, text, cursor, 3 * cell.width - cell.indent)
-      }
-
-      if overflows == true {
-        @fader.apply(right_fade(cell), edit @coverage, window, smoothing)
-      }
-    }
-
+    @fader.fade_edges(edit @coverage, window, smoothing, cell, overflows == true)
     shelf.take_window(edit @coverage, window, strip.left, smoothing)
     if right == strip.right { break }
     (cursor, left) = (rewind(font, text, cursor, first_to_reach(font, origin, right)), right)
