@@ -27,7 +27,7 @@ data Entry { place: Place, lap: Int, work: Int }
 pub type Cache {
   tiler: Tiler,
   limit: Size,
-  shelf: Shelf = Shelf {},
+  shelf: Shelf = Shelf.new(),
   capacity: Size = least_capacity,
   lap: Int = 0,
 
@@ -111,7 +111,8 @@ fn Cache.review(edit self) {
     @capacity = min(@shelf.end + @shelf.end / 16, @limit)
     @shelf.reserve(@limit + @limit / 8)
   } else {
-    (@shelf.end, @lap) = (0, @lap + 1)
+    @shelf.rewind()
+    @lap += 1
   }
 
   (@work_at_review, @repeated_work) = (@work, 0)

@@ -36,6 +36,11 @@ pub spec fn Smoothing.pixel_of(self, column: Int) -> Int {
   if self is :gray { column } else { column / 3 }
 }
 
+// The column that has one of a pixel's stripes.
+pub spec fn Smoothing.column_of(self, pixel: Int, stripe: Int) -> Int {
+  if self is :gray { pixel } else { 3 * pixel + stripe }
+}
+
 // Returns the column of a pen that's on a stripe, and which of a glyph's pictures goes there.
 pub inline fn Smoothing.locate(self, stripe: Int) -> (Int, Offset) {
   if self is :gray { split(stripe) } else { (stripe, 0) }

@@ -17,11 +17,11 @@ pub spec fn Line.of(font: Font, text: Str, smoothing: Smoothing, cell: Cell) -> 
 }
 
 // How much the line covers of one stripe of the target's pixel `x`, `y` rows below the baseline. In
-// gray, stripe 0 stands for the whole pixel.
+// gray, each stripe has the whole pixel's coverage.
 pub spec fn Line.coverage(self, x: Int, stripe: Int, y: Int) -> Int {
   opaque
 
-  along = 3 * (x - @column.left) - @column.indent + stripe
+  along = 3 * (x - @column.left) - @column.indent + if @smoothing is :gray { 0 } else { stripe }
   ink = ink_before(@font, @smoothing, @text, @text.size, along, y)
   faded(min(ink, 255), kept_at(@column, @overflows(), x))
 }

@@ -1,18 +1,29 @@
 // Works out the tiles of a strip of a line, one window at a time.
+part proofs/strip
+
 import ./cell { Cell }
-import ./coverage { Coverage, Position, Window, first_to_reach, window_width }
+import ./ideal { Line, earlier_glyphs_fall_short, faded, kept_at }
+import ./patch { Patch, Tile, blanks_need_no_tiles, tiles_join }
+import ./lanes { block_pixels }
+import ./coverage { Coverage, Position, Window, first_to_reach, window_rows, window_width }
 import ./fade { Fader, right_fade }
-import ./font { Cursor, Font, ends_past, rewind, skip }
-import ./glyph { Smoothing }
+import ./font { Cursor, Font, are_before, ends_past, rewind, skip }
+import ./glyph { Smoothing, band_rows }
 import ./target { Length }
-import ./tiles { Shelf }
+import ./tiles { Shelf, is_finished, listing_grows }
 
 // A row of windows, across the target's pixels from `left` to `right`. It starts `top` bands below
 // the baseline. A line of small text has only one.
 pub data Strip { left: Length, right: Length, top: Position, smoothing: Smoothing }
   where left <= right
 
+pub spec fn Strip.patch(self, cell: Cell, text: Str, font: Font) -> Patch {
+  Patch { line: Line.of(font, text, @smoothing, cell), left: @left, right: @right, top: @top }
+}
+
 pub type Tiler { coverage: Coverage, fader: Fader }
+  // Nothing is left over from one line to the next.
+  claim @coverage.is_blank()
 
 pub fn Tiler.new() -> Tiler { Tiler { coverage: Coverage.new(), fader: Fader.new() } }
 
@@ -25,6 +36,11 @@ pub fn Tiler.add_tiles(
   text: Str,
   font: Font,
 ) {
+  spec patch = strip.patch(cell, text, font)
+
+  claim shelf.follows(old shelf, strip.smoothing)
+  claim patch.is_made_of(shelf.listed(strip.smoothing, old shelf.end, shelf.end))
+
   (smoothing, origin) = (strip.smoothing, 3 * cell.left + cell.indent)
   var cursor = skip(font, text, Cursor { at: 0, pen: 0 }, first_to_reach(font, origin, strip.left))
   var left = strip.left
@@ -33,7 +49,14 @@ pub fn Tiler.add_tiles(
   var overflows: Bool? = none
 
   while cursor.at < text.size {
-    invariant cursor.is_on(font, text)
+    invariant @coverage.is_blank() and shelf.follows(old shelf, smoothing)
+    invariant strip.left <= left <= strip.right and (left - strip.left) % block_pixels == 0
+    invariant Window { left, right: left, top: strip.top, origin }.starts_after(font, text, cursor)
+    invariant overflows is none or overflows == patch.line.overflows()
+    invariant patch.has_tiles(
+      shelf.listed(smoothing, old shelf.end, shelf.end),
+      patch.spots(strip.left, left),
+    )
 
     right = min(left + window_width(smoothing), strip.right)
     window = Window { left, right, top: strip.top, origin }
@@ -42,9 +65,14 @@ pub fn Tiler.add_tiles(
       overflows = ends_past(font, text, cursor, 3 * cell.width - cell.indent)
     }
 
+    spec (unfaded, before) = (@coverage, shelf)
     @fader.fade_edges(edit @coverage, window, smoothing, cell, overflows == true)
-    shelf.take_window(edit @coverage, window, strip.left, smoothing)
-    if right == strip.right { break }
+    proof window_is_finished(strip, cell, text, font, window, overflows == true, unfaded, @coverage)
+    shelf.take_window(edit @coverage, window, strip.left, smoothing, proof_only(patch))
+    proof adds_next_window(patch, window, smoothing, old shelf, before, shelf)
+    if right == strip.right { return }
     (cursor, left) = (rewind(font, text, cursor, first_to_reach(font, origin, right)), right)
   }
+
+  proof rest_is_blank(patch, left, shelf.listed(smoothing, old shelf.end, shelf.end))
 }
