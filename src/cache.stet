@@ -5,9 +5,10 @@
 // strips that were overwritten keep coming back. So it ends up holding about one frame.
 import ./cell { Cell }
 import ./font { Font }
-import ./lanes { block_bytes }
+import ./lanes { Vector, block_bytes }
+import ./patch { Patch }
 import ./strip { Strip, Tiler }
-import ./tiles { Shelf, Tiles, overrun }
+import ./tiles { Shelf, Spot, Tiles, listed, listed_alike, overrun }
 
 // Sizes here are in vectors. Tiles that have left the processor's caches are as slow to read as to
 // make, so a larger ring wouldn't help.
@@ -22,7 +23,7 @@ const most_bytes_per_pixel = 16
 pub data Place { from: Size, to: Size }
 
 // `lap` and `work` are the cache's when the strip was made.
-data Entry { place: Place, lap: Int, work: Int }
+data Entry { place: Place, lap: Int, work: Int, patch: ProofOnly<Patch> }
 
 pub type Cache {
   tiler: Tiler,
@@ -43,6 +44,39 @@ pub type Cache {
   // How much of the work since the last review had been done before.
   repeated_work: Int = 0,
 }
+  claim every key, entry in @entries { is_key_of(key, entry.patch) }
+  claim every _, entry in @entries {
+    entry.lap < @lap or (entry.lap == @lap and entry.place.to <= @shelf.end)
+  }
+
+  // What's kept is never stale.
+  claim every _, entry in @entries {
+    if entry.is_intact(@lap, @shelf.end) {
+      holds(@shelf.vectors, @shelf.spots, entry.place, entry.patch)
+    }
+  }
+
+spec fn holds(vectors: [Vector], spots: [Spot], place: Place, patch: Patch) -> Bool {
+  opaque
+
+  claim if result { place.from <= place.to <= vectors.size }
+
+  smoothing = patch.line.smoothing
+  place.from <= place.to <= vectors.size
+    and (smoothing is :gray or (place.to - place.from) % 3 == 0)
+    and patch.is_made_of(listed(vectors, spots, smoothing, place.from, place.to))
+}
+
+pub spec fn Cache.holds(self, place: Place, patch: Patch) -> Bool {
+  holds(@shelf.vectors, @shelf.spots, place, patch)
+}
+
+// Whether no other font that the cache has a line in has this one's SHA-256 digest.
+pub spec fn Cache.tells_apart(self, font: Font) -> Bool {
+  every _, entry in @entries {
+    entry.patch.line.font.fingerprint != font.fingerprint or entry.patch.line.font == font
+  }
+}
 
 pub fn Cache.new(limit: Size = most_capacity) -> Cache { Cache { tiler: Tiler.new(), limit } }
 
@@ -50,6 +84,11 @@ pub fn Cache.tiles(self, place: Place) -> Tiles { @shelf.tiles(place.from, place
 
 // Returns where a strip's tiles are, until the next call.
 pub fn Cache.find_or_make(edit self, strip: Strip, cell: Cell, text: Str, font: Font) -> Place {
+  spec patch = strip.patch(cell, text, font)
+
+  claim if (old self).tells_apart(font) { @holds(result, patch) }
+  claim @adds_only(old self, font)
+
   if text.size > min(longest_text, most_bytes_per_pixel * (strip.right - strip.left)) {
     return @make(strip, cell, text, font)
   }
@@ -57,7 +96,8 @@ pub fn Cache.find_or_make(edit self, strip: Strip, cell: Cell, text: Str, font: 
   write_key(edit @key, strip, cell, text, font)
   var is_repeated = false
   if @entries.get(@key) is some(entry) {
-    if @is_intact(entry) { return entry.place }
+    proof key_has_everything(@key, entry.patch, patch)
+    if entry.is_intact(@lap, @shelf.end) { return entry.place }
     is_repeated = @work - entry.work < @limit
   }
 
@@ -67,13 +107,55 @@ pub fn Cache.find_or_make(edit self, strip: Strip, cell: Cell, text: Str, font: 
   // A key counts for several times its size, which bounds the entries even if strips are blank.
   @work += @key.size / 8
   if is_repeated { @repeated_work += @work - work }
-  @entries.set(@key, Entry { place, lap: @lap, work })
+  @entries.set(@key, Entry { place, lap: @lap, work, patch: proof_only(patch) })
   if @work - @work_at_sweep > @limit / 8 { @sweep() }
   place
 }
 
+// Whether `font` is the only one that another could newly be mistaken for.
+pub spec fn Cache.adds_only(self, earlier: Cache, font: Font) -> Bool {
+  every other: Font {
+    if earlier.tells_apart(other) and (other.fingerprint != font.fingerprint or other == font) {
+      @tells_apart(other)
+    }
+  }
+}
+
+spec fn is_key_of(key: [u8], patch: Patch) -> Bool {
+  opaque
+
+  (line, column) = (patch.line, patch.line.column)
+  numbers = [
+    patch.left,
+    patch.right,
+    patch.top,
+    Int(line.smoothing),
+    column.left,
+    column.width,
+    column.indent,
+    column.fade,
+  ]
+  key.size >= 64
+    and (every at in 0..8 { i32.wrap(key.load_le32(4 * at)) == numbers[at] })
+    and key[32..64] == line.font.fingerprint[..]
+    and key[64..] == line.text.bytes
+    and column.top == 0
+    and column.height == 0
+    and column.baseline == 0
+}
+
+proof fn key_has_everything(key: [u8], patch: Patch, other: Patch) {
+  require is_key_of(key, patch), is_key_of(key, other)
+
+  claim patch.line.font.fingerprint == other.line.font.fingerprint
+    and patch.line.smoothing == other.line.smoothing
+  claim patch.line.font != other.line.font or patch == other
+}
+
 // A key has all that a strip's tiles depend on.
 fn write_key(edit key: List<u8>, strip: Strip, cell: Cell, text: Str, font: Font) {
+  claim is_key_of(key, strip.patch(cell, text, font)) and key.size == 64 + text.size
+
   // The range of each of these has no more than 32 bits.
   numbers = [
     strip.left,
@@ -93,14 +175,38 @@ fn write_key(edit key: List<u8>, strip: Strip, cell: Cell, text: Str, font: Font
   key.extend(text)
 }
 
-fn Cache.is_intact(self, entry: Entry) -> Bool {
-  entry.lap == @lap or (entry.lap == @lap - 1 and entry.place.from >= @shelf.end + overrun)
+// The ring is at `end` in this lap.
+fn Entry.is_intact(self, lap: Int, end: Size) -> Bool {
+  @lap == lap or (@lap < lap and @lap + 1 == lap and @place.from - overrun >= end)
 }
 
 fn Cache.make(edit self, strip: Strip, cell: Cell, text: Str, font: Font) -> Place {
+  claim @holds(result, strip.patch(cell, text, font)) and result.to == @shelf.end
+  claim identical(@entries, old @entries) and @key == old @key
+
   if @shelf.end >= @capacity { @review() }
   from = @shelf.end
+  spec before = @shelf
   @tiler.add_tiles(edit @shelf, strip, cell, text, font)
+  prove every _, entry in @entries {
+    if entry.is_intact(@lap, @shelf.end) {
+      holds(@shelf.vectors, @shelf.spots, entry.place, entry.patch)
+    }
+  } by {
+    prove holds(before.vectors, before.spots, entry.place, entry.patch)
+    Place { from: start, to: end } = entry.place
+    listed_alike(
+      before.vectors,
+      before.spots,
+      start,
+      @shelf.vectors,
+      @shelf.spots,
+      start,
+      end - start,
+      entry.patch.line.smoothing,
+    )
+  }
+
   @work += @shelf.end - from
   Place { from, to: @shelf.end }
 }

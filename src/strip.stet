@@ -9,12 +9,12 @@ import ./coverage { Coverage, Position, Window, first_to_reach, window_rows, win
 import ./fade { Fader, right_fade }
 import ./font { Cursor, Font, are_before, ends_past, rewind, skip }
 import ./glyph { Smoothing, band_rows }
-import ./target { Length }
+import ./target { Coordinate, Length }
 import ./tiles { Shelf, is_finished, listing_grows }
 
 // A row of windows, across the target's pixels from `left` to `right`. It starts `top` bands below
 // the baseline. A line of small text has only one.
-pub data Strip { left: Length, right: Length, top: Position, smoothing: Smoothing }
+pub data Strip { left: Length, right: Length, top: Coordinate, smoothing: Smoothing }
   where left <= right
 
 pub spec fn Strip.patch(self, cell: Cell, text: Str, font: Font) -> Patch {

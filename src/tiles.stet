@@ -51,6 +51,10 @@ pub fn Tiles.part(self, from: Size, to: Size) -> Tiles {
   Tiles { vectors: @vectors[from..to], spots: @spots[from..to] }
 }
 
+pub spec fn Tiles.listed(self, smoothing: Smoothing) -> [Tile] {
+  listed(@vectors, @spots, smoothing, 0, @spots.size)
+}
+
 // The tiles that some vectors make up.
 pub spec fn listed(
   vectors: [Vector],
