@@ -8,7 +8,7 @@ import ./font { Font }
 import ./lanes { Vector, block_bytes }
 import ./patch { Patch }
 import ./strip { Strip, Tiler }
-import ./tiles { Shelf, Spot, Tiles, listed, listed_alike, overrun }
+import ./tiles { Shelf, Spot, Tiles, listed, listed_alike, most_room, most_vectors, overrun }
 
 // Sizes here are in vectors. Tiles that have left the processor's caches are as slow to read as to
 // make, so a larger ring wouldn't help.
@@ -49,12 +49,35 @@ pub type Cache {
     entry.lap < @lap or (entry.lap == @lap and entry.place.to <= @shelf.end)
   }
 
+  // The keys are bounded, since each counts as work, and a sweep drops all but the latest work.
+  claim @work_at_sweep <= @work and @capacity <= max(least_capacity, @limit)
+  claim every _, entry in @entries { entry.work <= @work }
+  claim every start: Int { weight_after(@entries, start) <= max(@work - start, 0) }
+  claim weight(@entries) <= @limit + min(@work - @work_at_sweep, @limit / 8)
+
   // What's kept is never stale.
   claim every _, entry in @entries {
     if entry.is_intact(@lap, @shelf.end) {
       holds(@shelf.vectors, @shelf.spots, entry.place, entry.patch)
     }
   }
+
+spec fn weight(entries: Map<List<u8>, Entry>) -> Int {
+  entries.entry_list().sum(each => each.key.size / 8)
+}
+
+spec fn weight_after(entries: Map<List<u8>, Entry>, start: Int) -> Int {
+  entries.entry_list().sum(each => if each.value.work > start { each.key.size / 8 } else { 0 })
+}
+
+// Whether the cache has the usual limit, and keeps no more than it should for strips of this width:
+// a ring of 8 MB with one strip past its end, and keys of 1.2 MB, each of at least 64 bytes.
+pub spec fn Cache.is_bounded(self, width: Int) -> Bool {
+  @limit <= most_capacity
+    and (@shelf.vectors.size - most_vectors(width) - most_room) * block_bytes <= 8 << 20
+    and 8 * weight(@entries) <= 1_200_000
+    and every key, _ in @entries { key.size >= 64 }
+}
 
 spec fn holds(vectors: [Vector], spots: [Spot], place: Place, patch: Patch) -> Bool {
   opaque
@@ -88,6 +111,9 @@ pub fn Cache.find_or_make(edit self, strip: Strip, cell: Cell, text: Str, font: 
 
   claim if (old self).tells_apart(font) { @holds(result, patch) }
   claim @adds_only(old self, font)
+  claim every width in strip.right - strip.left..1 << 31 {
+    if (old self).is_bounded(width) { @is_bounded(width) }
+  }
 
   if text.size > min(longest_text, most_bytes_per_pixel * (strip.right - strip.left)) {
     return @make(strip, cell, text, font)
@@ -104,12 +130,28 @@ pub fn Cache.find_or_make(edit self, strip: Strip, cell: Cell, text: Str, font: 
   work = @work
   place = @make(strip, cell, text, font)
 
+  @remember(Entry { place, lap: @lap, work, patch: proof_only(patch) })
+  if is_repeated { @repeated_work += @work - work }
+  place
+}
+
+// Keeps an entry for the strip that was just made, under the key that was just written.
+fn Cache.remember(edit self, entry: Entry) {
+  proved require is_key_of(@key, entry.patch), @holds(entry.place, entry.patch)
+  proved require entry.lap == @lap, entry.place.to == @shelf.end, entry.work <= @work
+  proved require every start: Int { weight_after(@entries, start) <= max(entry.work - start, 0) }
+
+  claim @shelf == old @shelf and @limit == old @limit
+  claim every key, kept in @entries { kept == entry or (old @entries).get(key) == kept }
+
   // A key counts for several times its size, which bounds the entries even if strips are blank.
   @work += @key.size / 8
-  if is_repeated { @repeated_work += @work - work }
-  @entries.set(@key, Entry { place, lap: @lap, work, patch: proof_only(patch) })
-  if @work - @work_at_sweep > @limit / 8 { @sweep() }
-  place
+  @entries.set(@key, entry)
+  if @work - @work_at_sweep <= @limit / 8 { return }
+
+  // Even the largest ring would have overwritten these.
+  sweep(edit @entries, @work - @limit)
+  @work_at_sweep = @work
 }
 
 // Whether `font` is the only one that another could newly be mistaken for.
@@ -182,7 +224,14 @@ fn Entry.is_intact(self, lap: Int, end: Size) -> Bool {
 
 fn Cache.make(edit self, strip: Strip, cell: Cell, text: Str, font: Font) -> Place {
   claim @holds(result, strip.patch(cell, text, font)) and result.to == @shelf.end
-  claim identical(@entries, old @entries) and @key == old @key
+  claim identical(@entries, old @entries)
+    and @key == old @key
+    and @limit == old @limit
+    and @work >= old @work
+  claim @shelf.vectors.size <= max(
+    old @shelf.vectors.size,
+    max(least_capacity, @limit) + most_vectors(strip.right - strip.left) + most_room,
+  )
 
   if @shelf.end >= @capacity { @review() }
   from = @shelf.end
@@ -224,9 +273,13 @@ fn Cache.review(edit self) {
   (@work_at_review, @repeated_work) = (@work, 0)
 }
 
-// Drops the entries that even the largest ring would have overwritten.
-fn Cache.sweep(edit self) {
-  oldest = @work - @limit
-  @entries.retain((_, entry) => entry.work > oldest)
-  @work_at_sweep = @work
+fn sweep(edit entries: Map<List<u8>, Entry>, oldest: Int) {
+  claim weight(entries) == weight_after(old entries, oldest)
+  claim every start: Int {
+    weight_after(entries, start) <= weight_after(old entries, start)
+  }
+
+  claim every key, kept in entries { (old entries).get(key) == kept }
+
+  entries.retain((_, entry) => entry.work > oldest)
 }

@@ -10,7 +10,7 @@ import ./fade { Fader, right_fade }
 import ./font { Cursor, Font, are_before, ends_past, rewind, skip }
 import ./glyph { Smoothing, band_rows }
 import ./target { Coordinate, Length }
-import ./tiles { Shelf, is_finished, listing_grows }
+import ./tiles { Shelf, is_finished, listing_grows, most_vectors }
 
 // A row of windows, across the target's pixels from `left` to `right`. It starts `top` bands below
 // the baseline. A line of small text has only one.
@@ -39,6 +39,7 @@ pub fn Tiler.add_tiles(
   spec patch = strip.patch(cell, text, font)
 
   claim shelf.follows(old shelf, strip.smoothing)
+  claim shelf.end - old shelf.end <= most_vectors(strip.right - strip.left)
   claim patch.is_made_of(shelf.listed(strip.smoothing, old shelf.end, shelf.end))
 
   (smoothing, origin) = (strip.smoothing, 3 * cell.left + cell.indent)
@@ -50,6 +51,7 @@ pub fn Tiler.add_tiles(
 
   while cursor.at < text.size {
     invariant @coverage.is_blank() and shelf.follows(old shelf, smoothing)
+    invariant shelf.end - old shelf.end <= most_vectors(left - strip.left)
     invariant strip.left <= left <= strip.right and (left - strip.left) % block_pixels == 0
     invariant Window { left, right: left, top: strip.top, origin }.starts_after(font, text, cursor)
     invariant overflows is none or overflows == patch.line.overflows()

@@ -99,6 +99,9 @@ pub inline fn byte_of(x: Int, row: Int) -> Int { x / 4 * 16 + row * 4 + x % 4 }
 // Writing tiles also spoils up to this many vectors after them.
 pub const overrun = 3
 
+// A strip that's this many pixels wide has no more vectors than this.
+pub spec fn most_vectors(width: Int) -> Int { 3 * window_bands * width.ceil_div(block_pixels) }
+
 // Room is made for one band of a window at a time.
 pub const most_room = window_columns / block_pixels
 
@@ -152,6 +155,7 @@ pub simd fn Shelf.take_window(
   proved require left == patch.left, is_finished(coverage, window, smoothing, patch)
 
   claim coverage.is_blank() and @follows(old self, smoothing)
+  claim @end - old @end <= most_vectors(window.right - window.left)
   claim patch.has_tiles(@listed(smoothing, old @end, @end), patch.spots(window.left, window.right))
 
   used = coverage.width.ceil_div(block_pixels)
@@ -159,6 +163,7 @@ pub simd fn Shelf.take_window(
   spec all = patch.spots(window.left, window.right)
   for band in 0..window_bands {
     invariant is_cleared(old coverage, coverage, 0, band) and @follows(old self, smoothing)
+    invariant @end - old @end <= 3 * band * shown
     invariant patch.has_tiles(@listed(smoothing, old @end, @end), Spots { ..all, bottom: band })
 
     spec before = self
@@ -206,6 +211,7 @@ inline fn Shelf.take_band(
 
   claim is_cleared(old coverage, coverage, band, band + 1) and @follows(old self, smoothing)
   claim patch.has_tiles(@listed(smoothing, old @end, @end), first.run(0, shown))
+  claim @end - old @end <= 3 * shown
 
   tile_bytes = smoothing.pixel_columns * block_bytes
   prove shown * tile_bytes == smoothing.columns(shown) * block_bytes
@@ -249,6 +255,7 @@ inline fn Shelf.take_tiles(
     and @follows(old self, smoothing)
     and @vectors.size == old @vectors.size
   claim patch.has_tiles(@listed(smoothing, old @end, @end), first.run(0, tiles))
+  claim @end - old @end <= 3 * tiles
 
   size = columns.size / block_bytes
   kept = pack(
