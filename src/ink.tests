@@ -66,6 +66,6 @@ test "rough lights give exactly the plain version's levels" (over: u8, step: u16
   curve: Curve = if is_srgb { :srgb } else { :gamma(1.0 + 3.0 * F64(step) / 65535.0) }
   ink = Ink.new(Color { red: 0, green: over, blue: 0 }, curve)
   for under in 0..256 {
-    expect mixes(ink, 1, under) == plain_mixes(ink.lights, under, over)
+    expect mixes(ink, 1, under) == plain_mixes(ink.tables.lights, under, over)
   }
 }

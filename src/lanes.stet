@@ -13,15 +13,49 @@ pub type Vector = [u8; block_bytes]
 // One number for each pixel of a block.
 pub type Lanes = [u32; block_pixels]
 
+pub spec fn are_bytes(lanes: Lanes) -> Bool {
+  every k in 0..block_pixels { lanes[k] <= 255 }
+}
+
+// One of a word's bytes, counted from the lowest.
+pub spec fn byte_in(word: u32, byte: Int) -> Int {
+  opaque
+
+  claim 0 <= result <= 255
+
+  match byte {
+    0 => word % 256
+    1 => word / (1 << 8) % 256
+    2 => word / (1 << 16) % 256
+    _ => word / (1 << 24)
+  }
+}
+
 pub inline fn bytes_of(lanes: Lanes, byte: Byte) -> Lanes {
+  claim every k in 0..block_pixels { result[k] == byte_in(lanes[k], byte) }
+
   var bytes = [u32(0); block_pixels]
   for k in 0..block_pixels { bytes[k] = (lanes[k] >> (8 * byte)) & 0xff }
   bytes
 }
 
-// That byte of each lane has to be 0 beforehand.
 pub inline fn put_bytes(edit lanes: Lanes, byte: Byte, bytes: Lanes) {
-  for k in 0..block_pixels { lanes[k] |= bytes[k] <<% (8 * byte) }
+  claim every k in 0..block_pixels { has_put((old lanes)[k], lanes[k], byte, bytes[k]) }
+
+  for k in 0..block_pixels { lanes[k] = with_byte(lanes[k], byte, bytes[k]) }
+}
+
+inline fn with_byte(word: u32, byte: Byte, level: u32) -> u32 {
+  claim has_put(word, result, byte, level)
+
+  word | (level <<% (8 * byte))
+}
+
+// The byte has to be 0 beforehand.
+pub spec fn has_put(before: u32, after: u32, byte: Int, level: Int) -> Bool {
+  byte_in(before, byte) != 0 or level > 255 or every other in 0..pixel_bytes {
+    byte_in(after, other) == if other == byte { level } else { byte_in(before, other) }
+  }
 }
 
 pub inline fn bits_in_any(lanes: Lanes) -> u32 {
