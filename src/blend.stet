@@ -2,9 +2,11 @@
 import cpu/simd
 import ./lanes {
   Lanes, Vector, alpha_byte, bits_in_all, bits_in_any, block_bytes, block_pixels, bytes_of, load,
-  pixel_bytes, put_bytes, store,
+  pixel_bytes, put_bytes, store, are_bytes, byte_in,
 }
-import ./mixes { Mixer }
+import ./ink { Ink }
+import ./mixes { Mixer, suits }
+import ./pixel { blended, channel_of, over, times }
 import ./ramp { Ramp }
 import ./target { Alpha, Byte, Target, color_bytes, run_is_in, same_outside, smoothing_of }
 import ./tiles { Tiles, View, byte_of }
@@ -46,9 +48,9 @@ pub simd fn fill_ramp(edit ramp: Ramp, mixer: Mixer, paper: u32, target: Target)
   for start in 0..256 by block_pixels {
     var coverage = [u32(0); block_pixels]
     for k in 0..block_pixels { coverage[k] = u32(start + k) }
-    blended = over_any([paper; block_pixels], [coverage; 3], mixer, target)
+    lanes = over_any([paper; block_pixels], [coverage; 3], mixer, target)
     for byte in 0..pixel_bytes {
-      levels = bytes_of(blended, byte)
+      levels = bytes_of(lanes, byte)
       for k in 0..block_pixels { ramp[byte][start / 128][start % 128 + k] = u8(levels[k]) }
     }
   }
@@ -67,19 +69,37 @@ inline fn is_blank(covered: [Lanes; 3]) -> Bool {
   bits == 0
 }
 
+// What one of a pixel's bytes becomes.
+pub spec fn blended_byte(ink: Ink, target: Target, pixel: u32, byte: Int, coverage: Int) -> Int {
+  blended(ink, target, byte, byte_in(pixel, byte), byte_in(pixel, alpha_byte), coverage)
+}
+
+// The coverage is for red, green and blue, which are the same if the target is transparent.
 inline fn over_any(under: Lanes, covered: [Lanes; 3], mixer: Mixer, target: Target) -> Lanes {
-  colors = color_bytes(target.format)
+  spec is_valid = suits(mixer.table, mixer.ink)
+    and (every lanes in covered { are_bytes(lanes) })
+    and (target.alpha is :opaque or (covered[1] == covered[0] and covered[2] == covered[0]))
+
+  // No pixel depends on its neighbors, though they choose which way it's blended.
+  claim if is_valid {
+    every k in 0..block_pixels {
+      every byte in 0..pixel_bytes {
+        coverage = covered[if byte == alpha_byte { 0 } else { channel_of(target, byte) }][k]
+        byte_in(result[k], byte) == blended_byte(mixer.ink, target, under[k], byte, coverage)
+      }
+    }
+  }
 
   // Most of a transparent target is wholly solid or wholly clear, and needs no division.
   if target.alpha is :opaque or bits_in_all(under) >> 24 == 255 {
-    return over_opaque(under, covered, mixer, colors)
+    return over_opaque(under, covered, mixer, target)
   }
 
   gray = covered[0]
   var lanes = if bits_in_any(under) >> 24 == 0 {
-    over_clear(gray, mixer, colors, target.alpha)
+    over_clear(gray, mixer, target)
   } else {
-    over_translucent(under, gray, mixer, colors, target.alpha)
+    over_translucent(under, gray, mixer, target)
   }
 
   for k in 0..block_pixels {
@@ -89,38 +109,61 @@ inline fn over_any(under: Lanes, covered: [Lanes; 3], mixer: Mixer, target: Targ
   lanes
 }
 
-inline fn over_opaque(under: Lanes, covered: [Lanes; 3], mixer: Mixer, colors: [Byte; 3]) -> Lanes {
-  var blended = [u32(0); block_pixels]
-  put_bytes(edit blended, alpha_byte, bytes_of(under, alpha_byte))
-  for channel in 0..3 {
-    levels = mixer.mix(channel, bytes_of(under, colors[channel]), covered[channel])
-    put_bytes(edit blended, colors[channel], levels)
+inline fn over_opaque(under: Lanes, covered: [Lanes; 3], mixer: Mixer, target: Target) -> Lanes {
+  claim if suits(mixer.table, mixer.ink) and every lanes in covered { are_bytes(lanes) } {
+    every k in 0..block_pixels {
+      byte_in(result[k], alpha_byte) == byte_in(under[k], alpha_byte) and every byte in 0..3 {
+        channel = channel_of(target, byte)
+        byte_in(result[k], byte)
+          == mixer.ink.mix(channel, byte_in(under[k], byte), covered[channel][k])
+      }
+    }
   }
 
-  blended
+  colors = color_bytes(target.format)
+  to_pixels(
+    [
+      mixer.mix(0, bytes_of(under, colors[0]), covered[0]),
+      mixer.mix(1, bytes_of(under, colors[1]), covered[1]),
+      mixer.mix(2, bytes_of(under, colors[2]), covered[2]),
+    ],
+    bytes_of(under, alpha_byte),
+    target,
+  )
 }
 
-inline fn over_clear(gray: Lanes, mixer: Mixer, colors: [Byte; 3], alpha: Alpha) -> Lanes {
-  var blended = [u32(0); block_pixels]
-  put_bytes(edit blended, alpha_byte, gray)
-  for channel in 0..3 {
-    var levels = [u32(mixer.ink.id.levels[channel]); block_pixels]
-    if alpha is :premultiplied { levels = scaled(levels, gray) }
-    put_bytes(edit blended, colors[channel], levels)
+inline fn over_clear(gray: Lanes, mixer: Mixer, target: Target) -> Lanes {
+  claim if are_bytes(gray) {
+    every k in 0..block_pixels {
+      byte_in(result[k], alpha_byte) == gray[k] and every byte in 0..3 {
+        level = Int(mixer.ink.id.levels[channel_of(target, byte)])
+        byte_in(result[k], byte)
+          == if target.alpha is :premultiplied { times(level, gray[k]) } else { level }
+      }
+    }
   }
 
-  blended
+  [red, green, blue] = mixer.ink.id.levels
+  var levels = [[u32(red); block_pixels], [u32(green); block_pixels], [u32(blue); block_pixels]]
+  if target.alpha is :premultiplied {
+    levels = [scaled(levels[0], gray), scaled(levels[1], gray), scaled(levels[2], gray)]
+  }
+
+  to_pixels(levels, gray, target)
 }
 
 // The ink adds to a pixel's alpha, and has a say in its color in proportion to its share of that
 // alpha. So a clear pixel takes the ink's own color, and a solid one is blended as if opaque.
-inline fn over_translucent(
-  under: Lanes,
-  gray: Lanes,
-  mixer: Mixer,
-  colors: [Byte; 3],
-  alpha: Alpha,
-) -> Lanes {
+inline fn over_translucent(under: Lanes, gray: Lanes, mixer: Mixer, target: Target) -> Lanes {
+  claim if suits(mixer.table, mixer.ink) and are_bytes(gray) and target.alpha is not :opaque {
+    every k in 0..block_pixels {
+      every byte in 0..pixel_bytes {
+        gray[k] == 0
+          or byte_in(result[k], byte) == blended_byte(mixer.ink, target, under[k], byte, gray[k])
+      }
+    }
+  }
+
   before = bytes_of(under, alpha_byte)
   var uncovered = [u32(0); block_pixels]
   for k in 0..block_pixels { uncovered[k] = 255 - gray[k] }
@@ -128,41 +171,95 @@ inline fn over_translucent(
   for k in 0..block_pixels { after[k] += gray[k] }
   share = unscaled(gray, after)
 
-  var blended = [u32(0); block_pixels]
-  put_bytes(edit blended, alpha_byte, after)
-  for channel in 0..3 {
-    var levels = bytes_of(under, colors[channel])
-    if alpha is :premultiplied { levels = unscaled(levels, before) }
-    levels = mixer.mix(channel, levels, share)
-    if alpha is :premultiplied { levels = scaled(levels, after) }
-    put_bytes(edit blended, colors[channel], levels)
+  colors = color_bytes(target.format)
+  var levels = [bytes_of(under, colors[0]), bytes_of(under, colors[1]), bytes_of(under, colors[2])]
+  if target.alpha is :premultiplied {
+    levels = [unscaled(levels[0], before), unscaled(levels[1], before), unscaled(levels[2], before)]
   }
 
-  blended
+  levels = [
+    mixer.mix(0, levels[0], share),
+    mixer.mix(1, levels[1], share),
+    mixer.mix(2, levels[2], share),
+  ]
+  if target.alpha is :premultiplied {
+    levels = [scaled(levels[0], after), scaled(levels[1], after), scaled(levels[2], after)]
+  }
+
+  to_pixels(levels, after, target)
+}
+
+// The levels are red, green and blue.
+inline fn to_pixels(levels: [Lanes; 3], alphas: Lanes, target: Target) -> Lanes {
+  claim if are_bytes(alphas)
+      and are_bytes(levels[0])
+      and are_bytes(levels[1])
+      and are_bytes(levels[2]) {
+    every k in 0..block_pixels {
+      every byte in 0..pixel_bytes {
+        byte_in(result[k], byte)
+          == if byte == alpha_byte { alphas[k] } else { levels[channel_of(target, byte)][k] }
+      }
+    }
+  }
+
+  colors = color_bytes(target.format)
+  var pixels = [u32(0); block_pixels]
+  put_bytes(edit pixels, alpha_byte, alphas)
+  for channel in 0..3 { put_bytes(edit pixels, colors[channel], levels[channel]) }
+  pixels
 }
 
 // Multiplies each level by an alpha, where 255 stands for 1, and rounds to the nearest.
 inline fn scaled(levels: Lanes, alphas: Lanes) -> Lanes {
-  var lanes = [u32(0); block_pixels]
-  for k in 0..block_pixels {
-    product = levels[k] * alphas[k] + 128
-    lanes[k] = (product + (product >> 8)) >> 8
+  claim if are_bytes(levels) and are_bytes(alphas) {
+    every k in 0..block_pixels { result[k] == times(levels[k], alphas[k]) }
   }
 
+  var lanes = [u32(0); block_pixels]
+  for k in 0..block_pixels { lanes[k] = in_255ths(levels[k] * alphas[k]) }
   lanes
 }
 
-// Divides each level by an alpha, and rounds to the nearest. Only floats have a vector division,
-// and it's exact for numbers this small. A premultiplied level shouldn't be over its alpha, but the
-// pixels are the caller's, so one that is counts as full. 0 over 0 is 0.
+inline fn in_255ths(product: u32) -> u32 {
+  claim product > 255 * 255 or result == (2 * product + 255) / 510
+
+  (product + 128 + (product + 128) / 256) / 256
+}
+
+// Divides each level by an alpha, and rounds to the nearest. A premultiplied level shouldn't be
+// over its alpha, but the pixels are the caller's, so one that is counts as full. 0 over 0 is 0.
 inline fn unscaled(levels: Lanes, alphas: Lanes) -> Lanes {
-  var lanes = [u32(0); block_pixels]
-  for k in 0..block_pixels {
-    quotient = F32(i32(255 * levels[k] + (alphas[k] >> 1))) / F32(i32(alphas[k]))
-    lanes[k] = u32(quotient.to_int_clamped(0, 255))
+  claim if are_bytes(levels) and are_bytes(alphas) {
+    every k in 0..block_pixels { result[k] == over(levels[k], alphas[k]) }
   }
 
+  var lanes = [u32(0); block_pixels]
+  for k in 0..block_pixels { lanes[k] = quotient(levels[k], alphas[k]) }
   lanes
+}
+
+inline fn quotient(level: u32, alpha: u32) -> u32 {
+  claim level > 255 or alpha > 255 or result == over(level, alpha)
+
+  divided(255 * (level & 0xff) + (alpha & 0xff) / 2, max(alpha & 0xff, 1))
+}
+
+// Only floats have a vector division. The half keeps a quotient so far from any whole number that
+// rounding can't take it past one.
+inline fn divided(number: u32, divisor: u32) -> u32 {
+  proved require number < 1 << 16, 1 <= divisor <= 255
+
+  claim result == min(number / divisor, 255)
+
+  rough = (F32(i32(number)) + 0.5) / F32(i32(divisor))
+  spec whole = i32(number / divisor)
+  prove F32(whole) + 0.001 < rough or rough > 256.0
+  prove rough < F32(whole) + 0.999 or whole > 255
+  level = rough.to_int_clamped(0, 255)
+  prove F32(level) <= rough and (level == 255 or rough < F32(level) + 1.0001)
+  prove whole > 255 or -0.9999 < F32(level - whole) < 0.9999
+  u32(level)
 }
 
 // A block at either end of a row goes through a copy, since the rest of it isn't ours to touch. Its

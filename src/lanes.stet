@@ -59,12 +59,20 @@ pub spec fn has_put(before: u32, after: u32, byte: Int, level: Int) -> Bool {
 }
 
 pub inline fn bits_in_any(lanes: Lanes) -> u32 {
+  claim if result >> 24 == 0 {
+    every k in 0..block_pixels { byte_in(lanes[k], alpha_byte) == 0 }
+  }
+
   var bits: u32 = 0
   for k in 0..block_pixels { bits |= lanes[k] }
   bits
 }
 
 pub inline fn bits_in_all(lanes: Lanes) -> u32 {
+  claim if result >> 24 == 255 {
+    every k in 0..block_pixels { byte_in(lanes[k], alpha_byte) == 255 }
+  }
+
   var bits: u32 = 0xffff_ffff
   for k in 0..block_pixels { bits &= lanes[k] }
   bits
