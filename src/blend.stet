@@ -7,7 +7,7 @@ import ./lanes {
 import ./ink { Ink }
 import ./mixes { Mixer, suits }
 import ./pixel { blended, channel_of, over, times }
-import ./ramp { Ramp }
+import ./ramp { Ramp, is_ramp_of, is_ramp_up_to }
 import ./target { Alpha, Byte, Target, color_bytes, run_is_in, same_outside, smoothing_of }
 import ./tiles { Tiles, View, byte_of }
 
@@ -43,15 +43,34 @@ pub simd fn blend_tiles(edit pixels: [u8], target: Target, view: View, tiles: Ti
 }
 
 // Works out what a paper becomes at every coverage.
-pub simd fn fill_ramp(edit ramp: Ramp, mixer: Mixer, paper: u32, target: Target) {
+pub simd fn fill_ramp(edit ramp: Ramp, ink: Ink, paper: u32, target: Target) {
+  claim is_ramp_of(ramp, ink, paper, target)
+
   simd.enable_gathers()
-  for start in 0..256 by block_pixels {
+  for block in 0..256 / block_pixels {
+    invariant every byte in 0..pixel_bytes {
+      is_ramp_up_to(ramp[byte], ink, paper, target, byte, block * block_pixels)
+    }
+
+    start = block * block_pixels
     var coverage = [u32(0); block_pixels]
     for k in 0..block_pixels { coverage[k] = u32(start + k) }
-    lanes = over_any([paper; block_pixels], [coverage; 3], mixer, target)
+    lanes = over_any([paper; block_pixels], [coverage; 3], Mixer { ink, table: [] }, target)
     for byte in 0..pixel_bytes {
+      invariant every each in 0..pixel_bytes {
+        is_ramp_up_to(
+          ramp[each],
+          ink,
+          paper,
+          target,
+          each,
+          if each < byte { start + block_pixels } else { start },
+        )
+      }
+
       levels = bytes_of(lanes, byte)
-      for k in 0..block_pixels { ramp[byte][start / 128][start % 128 + k] = u8(levels[k]) }
+      edit half = ramp[byte][start / 128]
+      for k in 0..block_pixels { half[start % 128 + k] = u8(levels[k]) }
     }
   }
 }
