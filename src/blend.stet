@@ -1,44 +1,120 @@
 // Blends coverage into any pixels, a block at a time.
+part proofs/blend
+
 import cpu/simd
 import ./lanes {
   Lanes, Vector, alpha_byte, bits_in_all, bits_in_any, block_bytes, block_pixels, bytes_of, load,
-  pixel_bytes, put_bytes, store, are_bytes, byte_in,
+  pixel_bytes, put_bytes, store, are_at, are_bytes, byte_in,
 }
 import ./ink { Ink }
 import ./mixes { Mixer, suits }
 import ./pixel { blended, channel_of, over, times }
 import ./ramp { Ramp, is_ramp_of, is_ramp_up_to }
 import ./target { Alpha, Byte, Target, color_bytes, run_is_in, same_outside, smoothing_of }
-import ./tiles { Tiles, View, byte_of }
+import ./tiles { Tiles, View, are_whole, byte_of }
+import ./canvas {
+  Canvas, has_room, inked, level_at, paints_next_tile, paints_tile, rows_are_apart, stripe_for,
+}
+import ./patch { Tile }
+import ./glyph { band_rows }
 
 pub simd fn blend_tiles(edit pixels: [u8], target: Target, view: View, tiles: Tiles, mixer: Mixer) {
-  proved require view.right <= target.width
+  spec canvas = Canvas { target, view, ink: mixer.ink }
+
+  proved require has_room(target, view, pixels.size), suits(mixer.table, mixer.ink)
+  proved require are_whole(smoothing_of(target), tiles.spots.size)
 
   claim same_outside(view.shown(), target.stride, old pixels, pixels)
+  claim canvas.paints_between(tiles, 0, tiles.spots.size, old pixels, pixels)
 
   simd.enable_gathers()
-  count = smoothing_of(target).pixel_columns
-  (red, blue) = if target.stripes is :bgr { (count - 1, 0) } else { (0, count - 1) }
-  for at in 0..tiles.spots.size by count {
+  var at: Size = 0
+  while at < tiles.spots.size {
+    invariant at <= tiles.spots.size and are_whole(smoothing_of(target), at)
     invariant same_outside(view.shown(), target.stride, old pixels, pixels)
+    invariant canvas.paints_between(tiles, 0, at, old pixels, pixels)
 
-    area = view.area(tiles.spots[at])
-    (left, top) = view.corner(tiles.spots[at])
-    hidden = (area.left - left) * pixel_bytes
-    vectors = tiles.vectors[at..]
-    tile = [to_columns(vectors[red]), to_columns(vectors[count / 2]), to_columns(vectors[blue])]
-    for y in area.top..area.bottom {
-      invariant same_outside(view.shown(), target.stride, old pixels, pixels)
+    spec before = pixels
+    blend_tile(edit pixels, target, view, tiles, at, mixer)
+    proof paints_next_tile(canvas, tiles, at, old pixels, before, pixels)
+    at += smoothing_of(target).pixel_columns
+  }
+}
 
-      row: Byte = y - top
-      covered = [bytes_of(tile[0], row), bytes_of(tile[1], row), bytes_of(tile[2], row)]
-      if is_blank(covered) { continue }
+inline fn blend_tile(
+  edit pixels: [u8],
+  target: Target,
+  view: View,
+  tiles: Tiles,
+  at: Size,
+  mixer: Mixer,
+) {
+  spec canvas = Canvas { target, view, ink: mixer.ink }
+  spec tile = tiles.at(smoothing_of(target), at)
 
-      proof run_is_in(view.shown(), target.stride, y, area.left, area.right)
-      start = y * target.stride
-      edit block = pixels[start + area.left * pixel_bytes..start + area.right * pixel_bytes]
-      store_some(edit block, hidden, over_any(load_some(block, hidden), covered, mixer, target))
+  proved require has_room(target, view, pixels.size), suits(mixer.table, mixer.ink)
+  proved require at + smoothing_of(target).columns(1) <= tiles.spots.size
+
+  claim same_outside(view.shown(), target.stride, old pixels, pixels)
+  claim canvas.paints([tile], old pixels, pixels)
+
+  area = view.area(tiles.spots[at])
+  if area.is_empty() {
+    proof paints_tile(canvas, tile, view.bottom, pixels, pixels)
+    return
+  }
+
+  (left, top) = view.corner(tiles.spots[at])
+  colors = to_colors(tiles, at, target)
+  for y in area.top..area.bottom {
+    invariant same_outside(view.shown(), target.stride, old pixels, pixels)
+    invariant canvas.paints_rows(tile, y, old pixels, pixels)
+
+    spec before = pixels
+    proof run_is_in(view.shown(), target.stride, y, area.left, area.right)
+    proof rows_are_apart(target, view, pixels.size, y)
+    start = y * target.stride
+    edit block = pixels[start + area.left * pixel_bytes..start + area.right * pixel_bytes]
+    blend_row(edit block, area.left - left, colors, y - top, mixer, target, proof_only(tile))
+    proof paints_next_row(canvas, tile, y, old pixels, before, pixels)
+  }
+
+  proof paints_tile(canvas, tile, area.bottom, old pixels, pixels)
+}
+
+// The block lacks the first `hidden` pixels of its row of the tile.
+inline fn blend_row(
+  edit block: [u8],
+  hidden: Size,
+  colors: [Lanes; 3],
+  row: Byte,
+  mixer: Mixer,
+  target: Target,
+  tile: ProofOnly<Tile>,
+) {
+  proved require suits(mixer.table, mixer.ink), are_colors_of(colors, tile, target)
+  proved require block.size % pixel_bytes == 0, hidden * pixel_bytes + block.size <= block_bytes
+
+  claim is_row_blended(old block, block, hidden, tile, row, mixer.ink, target)
+
+  covered = [bytes_of(colors[0], row), bytes_of(colors[1], row), bytes_of(colors[2], row)]
+  prove every k in 0..block_pixels {
+    every byte in 0..pixel_bytes {
+      tile.level(k, stripe_for(target, byte), row)
+        == covered[if byte == alpha_byte { 1 } else { channel_of(target, byte) }][k]
     }
+  }
+
+  if is_blank(covered) { return }
+
+  under = load_some(block, hidden * pixel_bytes)
+  lanes = over_any(under, covered, mixer, target)
+  store_some(edit block, hidden * pixel_bytes, lanes)
+  prove every at in 0..block.size {
+    (k, byte) = (hidden + at / pixel_bytes, at % pixel_bytes)
+    block[at] == byte_in(lanes[k], byte)
+      and (old block)[at] == byte_in(under[k], byte)
+      and (old block)[at - byte + alpha_byte] == byte_in(under[k], alpha_byte)
   }
 }
 
@@ -75,14 +151,38 @@ pub simd fn fill_ramp(edit ramp: Ramp, ink: Ink, paper: u32, target: Target) {
   }
 }
 
+// Returns a tile's columns for red, green and blue.
+inline fn to_colors(tiles: Tiles, at: Size, target: Target) -> [Lanes; 3] {
+  proved require at + smoothing_of(target).columns(1) <= tiles.spots.size
+
+  claim are_colors_of(result, tiles.at(smoothing_of(target), at), target)
+
+  count = smoothing_of(target).pixel_columns
+  (red, blue) = if target.stripes is :bgr { (count - 1, 0) } else { (0, count - 1) }
+  vectors = tiles.vectors[at..]
+  [to_columns(vectors[red]), to_columns(vectors[count / 2]), to_columns(vectors[blue])]
+}
+
 // Returns a lane for each of a tile's columns, whose bytes are its rows.
 inline fn to_columns(vector: Vector) -> Lanes {
+  claim every x in 0..block_pixels {
+    every row in 0..band_rows {
+      byte_in(result[x], row) == vector[x / 4 * 16 + row * 4 + x % 4]
+    }
+  }
+
   var bytes = [u8(0); block_bytes]
   for k in 0..block_bytes { bytes[k] = vector[byte_of(k / 4, k % 4)] }
   load(bytes, 0)
 }
 
 inline fn is_blank(covered: [Lanes; 3]) -> Bool {
+  claim if result {
+    every k in 0..block_pixels {
+      covered[0][k] == 0 and covered[1][k] == 0 and covered[2][k] == 0
+    }
+  }
+
   var bits: u32 = 0
   for k in 0..block_pixels { bits |= covered[0][k] | covered[1][k] | covered[2][k] }
   bits == 0
@@ -103,7 +203,7 @@ inline fn over_any(under: Lanes, covered: [Lanes; 3], mixer: Mixer, target: Targ
   claim if is_valid {
     every k in 0..block_pixels {
       every byte in 0..pixel_bytes {
-        coverage = covered[if byte == alpha_byte { 0 } else { channel_of(target, byte) }][k]
+        coverage = covered[if byte == alpha_byte { 1 } else { channel_of(target, byte) }][k]
         byte_in(result[k], byte) == blended_byte(mixer.ink, target, under[k], byte, coverage)
       }
     }
@@ -284,6 +384,10 @@ inline fn divided(number: u32, divisor: u32) -> u32 {
 // A block at either end of a row goes through a copy, since the rest of it isn't ours to touch. Its
 // first `hidden` bytes come before `bytes`.
 inline fn load_some(bytes: [u8], hidden: Size) -> Lanes {
+  proved require hidden + bytes.size <= block_bytes
+
+  claim are_at(result, bytes, -hidden)
+
   if bytes.size == block_bytes { return load(bytes, 0) }
   var padded = [u8(0); block_bytes]
   padded[hidden..hidden + bytes.size].copy_from(bytes)
@@ -291,6 +395,10 @@ inline fn load_some(bytes: [u8], hidden: Size) -> Lanes {
 }
 
 inline fn store_some(edit bytes: [u8], hidden: Size, lanes: Lanes) {
+  proved require hidden + bytes.size <= block_bytes
+
+  claim are_at(lanes, bytes, -hidden)
+
   if bytes.size == block_bytes { return store(edit bytes, 0, lanes) }
   var padded = [u8(0); block_bytes]
   store(edit padded, 0, lanes)

@@ -8,7 +8,9 @@ import ./font { Font }
 import ./lanes { Vector, block_bytes }
 import ./patch { Patch }
 import ./strip { Strip, Tiler }
-import ./tiles { Shelf, Spot, Tiles, listed, listed_alike, most_room, most_vectors, overrun }
+import ./tiles {
+  Shelf, Spot, Tiles, are_whole, listed, listed_alike, most_room, most_vectors, overrun,
+}
 
 // Sizes here are in vectors. Tiles that have left the processor's caches are as slow to read as to
 // make, so a larger ring wouldn't help.
@@ -86,7 +88,7 @@ spec fn holds(vectors: [Vector], spots: [Spot], place: Place, patch: Patch) -> B
 
   smoothing = patch.line.smoothing
   place.from <= place.to <= vectors.size
-    and (smoothing is :gray or (place.to - place.from) % 3 == 0)
+    and are_whole(smoothing, place.to - place.from)
     and patch.is_made_of(listed(vectors, spots, smoothing, place.from, place.to))
 }
 
@@ -103,6 +105,8 @@ pub spec fn Cache.tells_apart(self, font: Font) -> Bool {
 
 pub fn Cache.new(limit: Size = most_capacity) -> Cache { Cache { tiler: Tiler.new(), limit } }
 
+pub spec fn Cache.has(self, place: Place) -> Bool { place.from <= place.to <= @shelf.vectors.size }
+
 pub fn Cache.tiles(self, place: Place) -> Tiles { @shelf.tiles(place.from, place.to) }
 
 // Returns where a strip's tiles are, until the next call.
@@ -110,6 +114,7 @@ pub fn Cache.find_or_make(edit self, strip: Strip, cell: Cell, text: Str, font: 
   spec patch = strip.patch(cell, text, font)
 
   claim if (old self).tells_apart(font) { @holds(result, patch) }
+  claim @has(result) and are_whole(strip.smoothing, result.to - result.from)
   claim @adds_only(old self, font)
   claim every width in strip.right - strip.left..1 << 31 {
     if (old self).is_bounded(width) { @is_bounded(width) }

@@ -78,13 +78,27 @@ pub inline fn bits_in_all(lanes: Lanes) -> u32 {
   bits
 }
 
+// Whether these lanes are the pixels that start at `at`, as far as there are bytes for those.
+pub spec fn are_at(lanes: Lanes, bytes: [u8], at: Int) -> Bool {
+  every k in 0..block_pixels {
+    every byte in 0..pixel_bytes {
+      not 0 <= at + pixel_bytes * k + byte < bytes.size
+        or byte_in(lanes[k], byte) == bytes[at + pixel_bytes * k + byte]
+    }
+  }
+}
+
 pub inline fn load(bytes: [u8], at: Size) -> Lanes {
+  claim are_at(result, bytes, at)
+
   var lanes = [u32(0); block_pixels]
   for k in 0..block_pixels { lanes[k] = bytes.load_le32(at + pixel_bytes * k) }
   lanes
 }
 
 pub inline fn store(edit bytes: [u8], at: Size, lanes: Lanes) {
+  claim are_at(lanes, bytes, at)
+
   for k in 0..block_pixels { bytes.store_le32(at + pixel_bytes * k, lanes[k]) }
 }
 

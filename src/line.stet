@@ -2,6 +2,7 @@
 import ./area { Area }
 import ./blend { blend_tiles }
 import ./cache { Cache }
+import ./canvas { has_room }
 import ./cell { Cell, extent }
 import ./coverage { home_band, window_bands }
 import ./font { Font }
@@ -12,8 +13,8 @@ import ./mixes { Mixer, Mixes }
 import ./paper { blend_on_paper }
 import ./ramp { Ramps }
 import ./strip { Strip }
-import ./target { Target, bounds, same_outside, smoothing_of }
-import ./tiles { Tiles, View, tile_edge }
+import ./target { Target, bounds, bytes_needed, same_outside, smoothing_of }
+import ./tiles { Tiles, View, are_whole, tile_edge }
 
 pub type Scratch { cache: Cache, ramps: Ramps, mixes: Mixes }
 
@@ -30,6 +31,8 @@ pub fn Scratch.draw(
   font: Font,
   ink: Ink,
 ) {
+  proved require pixels.size >= bytes_needed(target)
+
   claim same_outside(extent(cell).intersection(bounds(target)), target.stride, old pixels, pixels)
 
   visible = extent(cell).intersection(bounds(target))
@@ -74,13 +77,17 @@ fn blend(
   edit ramps: Ramps,
   edit mixes: Mixes,
 ) {
-  proved require view.right <= target.width
+  proved require has_room(target, view, pixels.size),
+    are_whole(smoothing_of(target), tiles.spots.size)
 
   claim same_outside(view.shown(), target.stride, old pixels, pixels)
 
   (size, step) = (tiles.spots.size, smoothing_of(target).pixel_columns)
   var at: Size = 0, stretch = step
   while at < size {
+    invariant at <= size
+      and are_whole(smoothing_of(target), at)
+      and are_whole(smoothing_of(target), stretch)
     invariant same_outside(view.shown(), target.stride, old pixels, pixels)
 
     area = view.area(tiles.spots[at])

@@ -5,7 +5,7 @@ import ./glyph { band_rows }
 import ./lanes { Vector, alpha_byte, block_bytes, block_pixels, load, load_vector, pixel_bytes }
 import ./ramp { Levels, Ramp }
 import ./target { Length, Target, is_in, run_is_in, same_outside, smoothing_of }
-import ./tiles { Tiles, View }
+import ./tiles { Tiles, View, are_whole }
 
 // How many vectors ahead tiles are fetched. The next line's usually follow this one's.
 const prefetch_distance = 48
@@ -32,6 +32,8 @@ pub simd fn blend_on_paper(
 
   claim same_outside(view.shown(), target.stride, old pixels, pixels)
 
+  claim result <= tiles.spots.size and are_whole(smoothing_of(target), result)
+
   if target.alpha is not :opaque {
     blend_run(edit pixels, target, view, tiles, paper, ramp, :gray_and_alpha)
   } else if smoothing_of(target) is :gray {
@@ -55,6 +57,8 @@ inline fn blend_run(
   proved require view.right <= target.width
 
   claim same_outside(view.shown(), target.stride, old pixels, pixels)
+
+  claim result <= tiles.spots.size and (wiring.vectors == 1 or result % 3 == 0)
 
   var at: Size = 0
   while at + wiring.vectors <= tiles.vectors.size {

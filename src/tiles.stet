@@ -55,6 +55,19 @@ pub spec fn Tiles.listed(self, smoothing: Smoothing) -> [Tile] {
   listed(@vectors, @spots, smoothing, 0, @spots.size)
 }
 
+pub spec fn Tiles.between(self, smoothing: Smoothing, from: Int, to: Int) -> [Tile] {
+  listed(@vectors, @spots, smoothing, from, to)
+}
+
+pub spec fn Tiles.at(self, smoothing: Smoothing, at: Int) -> Tile {
+  tile_at(@vectors, @spots, smoothing, at)
+}
+
+// Whether this many vectors make a whole number of tiles.
+pub spec fn are_whole(smoothing: Smoothing, vectors: Int) -> Bool {
+  smoothing is :gray or vectors % 3 == 0
+}
+
 // The tiles that some vectors make up.
 pub spec fn listed(
   vectors: [Vector],
@@ -129,7 +142,7 @@ pub spec fn Shelf.listed(self, smoothing: Smoothing, from: Int, to: Int) -> [Til
 // alone.
 pub spec fn Shelf.follows(self, earlier: Shelf, smoothing: Smoothing) -> Bool {
   earlier.end <= @end
-    and (smoothing is :gray or (@end - earlier.end) % 3 == 0)
+    and are_whole(smoothing, @end - earlier.end)
     and earlier.vectors.size <= @vectors.size <= max(earlier.vectors.size, @end + most_room)
     and every at in 0..earlier.vectors.size {
       earlier.end <= at < @end + overrun
@@ -296,7 +309,7 @@ inline fn pack(
   proved require are_columns_of(columns, first, tiles, smoothing, patch)
 
   claim every level in columns { level == 0 }
-  claim result <= vectors.size and (smoothing is :gray or result % 3 == 0)
+  claim result <= vectors.size and are_whole(smoothing, result)
   claim every at in result + overrun..vectors.size {
     vectors[at] == (old vectors)[at] and spots[at] == (old spots)[at]
   }
@@ -307,7 +320,7 @@ inline fn pack(
   var kept: Size = 0
   prove vectors.size / count == tiles
   for tile in 0..vectors.size / count {
-    invariant kept <= smoothing.columns(tile) and (smoothing is :gray or kept % 3 == 0)
+    invariant kept <= smoothing.columns(tile) and are_whole(smoothing, kept)
     invariant every at in 0..columns.size {
       columns[at] == if at < smoothing.columns(tile) * block_bytes { 0 } else { (old columns)[at] }
     }

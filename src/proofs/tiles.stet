@@ -134,7 +134,7 @@ pub proof fn listed_in_parts(
   middle: Int,
   to: Int,
 ) {
-  require from <= middle <= to, smoothing is :gray or (middle - from) % 3 == 0
+  require from <= middle <= to, are_whole(smoothing, middle - from)
 
   claim listed(vectors, spots, smoothing, from, to)
     == listed(vectors, spots, smoothing, from, middle)
@@ -194,7 +194,7 @@ proof fn packs_next_tile(
 ) {
   require 0 <= next < tiles, columns.size == smoothing.columns(tiles) * block_bytes
   require 0 <= kept <= min(vectors.size, spots.size) - smoothing.columns(1),
-    smoothing is :gray or kept % 3 == 0
+    are_whole(smoothing, kept)
 
   bytes = columns[smoothing.columns(next) * block_bytes..smoothing.columns(next + 1) * block_bytes]
   done = listed(vectors, spots, smoothing, 0, kept)
