@@ -98,8 +98,15 @@ fn blend(
 
     if likely_paper(pixels, target, area) is some(paper)
         and ramps.find(ink, paper, target) is some(ramp) {
-      done =
-        blend_on_paper(edit pixels, target, view, tiles.part(at, size), paper, ramps.items[ramp])
+      done = blend_on_paper(
+        edit pixels,
+        target,
+        view,
+        tiles.part(at, size),
+        paper,
+        ramps.items[ramp],
+        proof_only(ink),
+      )
       if done > 0 {
         (at, stretch) = (at + done, step)
         continue
