@@ -6,7 +6,7 @@ import ./src/cell as cells
 import ./src/filter
 import ./src/font as fonts
 import ./src/ink as inks
-import ./src/line { Scratch }
+import ./src/line { Drawing, Scratch }
 import ./src/mask
 import ./src/pen
 import ./src/target as targets
@@ -48,7 +48,18 @@ TooFewPixels is Shown {
 // Draws lines of text. It remembers the last frame's, so keep one and use it for every line.
 pub type Painter { scratch: Scratch }
 
-pub fn Painter.new() -> Painter { Painter { scratch: Scratch.new() } }
+// A painter knows a font by its SHA-256 digest. This says that it has met no other with this one's.
+pub spec fn Painter.tells_apart(self, font: Font) -> Bool { @scratch.tells_apart(font) }
+
+// Whether a painter keeps no more than it may after drawing on targets up to this wide.
+pub spec fn Painter.is_bounded(self, width: Int) -> Bool { @scratch.is_bounded(width) }
+
+pub fn Painter.new() -> Painter {
+  claim every font: Font { result.tells_apart(font) }
+  claim every width: Length { result.is_bounded(width) }
+
+  Painter { scratch: Scratch.new() }
+}
 
 // Draws one line of text over the pixels in a cell, and fades it toward any edge that it overflows.
 pub fn Painter.draw(
@@ -63,6 +74,21 @@ pub fn Painter.draw(
   // Nothing outside the cell changes, and nor does a row's padding.
   claim every at in 0..pixels.size {
     pixels[at] == (old pixels)[at] or is_in_cell(target, cell, at)
+  }
+
+  // Each pixel in the cell gets just the ink that src/ideal.stet says, whatever was drawn before.
+  claim if succeeds and (old self).tells_apart(font) {
+    Drawing { target, cell, text, font, ink }.turns(old pixels, pixels)
+  }
+
+  // Only two fonts that have the same digest can stop it from telling them apart.
+  claim every other: Font {
+    if (old self).tells_apart(other) and not font.collides_with(other) { @tells_apart(other) }
+  }
+
+  // What it keeps doesn't grow with the number of lines that it has drawn.
+  claim every width: Length {
+    if width >= target.width and (old self).is_bounded(width) { @is_bounded(width) }
   }
 
   // It only refuses pixels that end before the target's last one does, and then it changes nothing.

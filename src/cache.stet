@@ -5,6 +5,7 @@
 // strips that were overwritten keep coming back. So it ends up holding about one frame.
 import ./cell { Cell }
 import ./font { Font }
+import ./glyph { Smoothing }
 import ./lanes { Vector, block_bytes }
 import ./patch { Patch }
 import ./strip { Strip, Tiler }
@@ -98,16 +99,35 @@ pub spec fn Cache.holds(self, place: Place, patch: Patch) -> Bool {
 
 // Whether no other font that the cache has a line in has this one's SHA-256 digest.
 pub spec fn Cache.tells_apart(self, font: Font) -> Bool {
-  every _, entry in @entries {
-    entry.patch.line.font.fingerprint != font.fingerprint or entry.patch.line.font == font
-  }
+  every _, entry in @entries { not entry.patch.line.font.collides_with(font) }
 }
 
 pub fn Cache.new(limit: Size = most_capacity) -> Cache { Cache { tiler: Tiler.new(), limit } }
 
 pub spec fn Cache.has(self, place: Place) -> Bool { place.from <= place.to <= @shelf.vectors.size }
 
-pub fn Cache.tiles(self, place: Place) -> Tiles { @shelf.tiles(place.from, place.to) }
+pub fn Cache.tiles(self, place: Place) -> Tiles {
+  require place.from <= place.to
+
+  claim result.spots.size == place.to - place.from
+  claim every smoothing: Smoothing {
+    result.between(smoothing, 0, result.spots.size)
+      == @shelf.listed(smoothing, place.from, place.to)
+  } by {
+    listed_alike(
+      result.vectors,
+      result.spots,
+      0,
+      @shelf.vectors,
+      @shelf.spots,
+      place.from,
+      result.spots.size,
+      smoothing,
+    )
+  }
+
+  @shelf.tiles(place.from, place.to)
+}
 
 // Returns where a strip's tiles are, until the next call.
 pub fn Cache.find_or_make(edit self, strip: Strip, cell: Cell, text: Str, font: Font) -> Place {
@@ -162,9 +182,7 @@ fn Cache.remember(edit self, entry: Entry) {
 // Whether `font` is the only one that another could newly be mistaken for.
 pub spec fn Cache.adds_only(self, earlier: Cache, font: Font) -> Bool {
   every other: Font {
-    if earlier.tells_apart(other) and (other.fingerprint != font.fingerprint or other == font) {
-      @tells_apart(other)
-    }
+    if earlier.tells_apart(other) and not font.collides_with(other) { @tells_apart(other) }
   }
 }
 

@@ -52,6 +52,10 @@ internal spec fn Font.sheet(self, smoothing: Smoothing) -> Sheet {
   if smoothing is :gray { @gray } else { @striped }
 }
 
+pub spec fn Font.collides_with(self, other: Font) -> Bool {
+  @fingerprint == other.fingerprint and self != other
+}
+
 // Whether a character is drawn as these stripes, with either smoothing.
 spec fn Font.shows(self, code: Size, stripes: Stripes) -> Bool {
   shows(@striped, @ids.get(code), stripes, @filter)

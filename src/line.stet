@@ -1,24 +1,69 @@
 // Draws a line, by working out the tiles of each strip of it and blending them.
+part proofs/line
+
 import ./area { Area }
+import ./ideal { Line, other_rows_are_blank }
+import ./patch { Patch, Tile, are_apart, has_spot }
 import ./blend { blend_tiles }
 import ./cache { Cache }
-import ./canvas { has_room }
+import ./canvas {
+  Canvas, coverage_in, has_room, inked, level_at, paints_further, paints_next_tile, paints_tile,
+  stripe_for,
+}
 import ./cell { Cell, extent }
-import ./coverage { home_band, window_bands }
+import ./coverage { home_band, window_bands, window_rows }
 import ./font { Font }
 import ./glyph { band_rows }
 import ./ink { Ink }
-import ./lanes { pixel_bytes }
+import ./lanes { block_pixels, pixel_bytes }
 import ./mixes { Mixer, Mixes }
 import ./paper { blend_on_paper }
 import ./ramp { Ramps }
 import ./strip { Strip }
 import ./target { Target, bounds, bytes_needed, same_outside, smoothing_of }
-import ./tiles { Tiles, View, are_whole, tile_edge }
+import ./tiles { Tiles, View, are_whole, listed_alike, tile_edge }
+
+// What a call draws. Only claims use this, and it has nothing of the painter's.
+pub spec data Drawing { target: Target, cell: Cell, text: Text, font: Font, ink: Ink }
+
+// Whether each pixel of the cell has had the line's coverage blended into it.
+pub spec fn Drawing.turns(self, before: [u8], after: [u8]) -> Bool {
+  opaque
+
+  every x in @visible().left..@visible().right {
+    every y in @visible().top..@visible().bottom {
+      every byte in 0..pixel_bytes {
+        level_at(after, @target, x, y, byte)
+          == inked(before, @target, @ink, x, y, byte, @coverage(x, y, byte))
+      }
+    }
+  }
+}
+
+pub spec fn Drawing.coverage(self, x: Int, y: Int, byte: Int) -> Int {
+  @line().coverage(x, stripe_for(@target, byte), y - @baseline())
+}
+
+pub spec fn Drawing.line(self) -> Line { Line.of(@font, @text, smoothing_of(@target), @cell) }
+
+pub spec fn Drawing.baseline(self) -> Int { @cell.top + @cell.baseline }
+
+pub spec fn Drawing.visible(self) -> Area { extent(@cell).intersection(bounds(@target)) }
 
 pub type Scratch { cache: Cache, ramps: Ramps, mixes: Mixes }
 
+pub spec fn Scratch.tells_apart(self, font: Font) -> Bool { @cache.tells_apart(font) }
+
+pub spec fn Scratch.adds_only(self, earlier: Scratch, font: Font) -> Bool {
+  @cache.adds_only(earlier.cache, font)
+}
+
+// The types of the other parts bound those.
+pub spec fn Scratch.is_bounded(self, width: Int) -> Bool { @cache.is_bounded(width) }
+
 pub fn Scratch.new() -> Scratch {
+  claim result.is_bounded(0) and every font: Font { result.tells_apart(font) }
+
   Scratch { cache: Cache.new(), ramps: Ramps.new(), mixes: Mixes.new() }
 }
 
@@ -31,21 +76,42 @@ pub fn Scratch.draw(
   font: Font,
   ink: Ink,
 ) {
+  spec drawing = Drawing { target, cell, text, font, ink }
+  spec is_known = (old self).tells_apart(font)
+
   proved require pixels.size >= bytes_needed(target)
 
-  claim same_outside(extent(cell).intersection(bounds(target)), target.stride, old pixels, pixels)
+  claim same_outside(drawing.visible(), target.stride, old pixels, pixels)
+  claim if is_known { drawing.turns(old pixels, pixels) }
+  claim @adds_only(old self, font)
+  claim every width in target.width..1 << 31 {
+    if (old self).is_bounded(width) { @is_bounded(width) }
+  }
 
   visible = extent(cell).intersection(bounds(target))
   baseline = cell.top + cell.baseline
   first_row = max(visible.top - baseline, font.reach.top)
   end_row = min(visible.bottom - baseline, font.reach.bottom)
-  if visible.is_empty() or text.is_empty() or end_row <= first_row { return }
+  if visible.is_empty() or text.is_empty() or end_row <= first_row {
+    proof starts_drawing(drawing, baseline + first_row, pixels)
+    proof ends_drawing(drawing, baseline + first_row, pixels, pixels)
+    return
+  }
 
   @ramps.start_line()
   first_band = first_row.floor_div(band_rows)
-  first_top = first_band - (first_band - home_band).floor_mod(window_bands)
-  for top in first_top..end_row.ceil_div(band_rows) by window_bands {
+  var top = first_band - (first_band - home_band).floor_mod(window_bands)
+  proof starts_drawing(drawing, baseline + top * band_rows, pixels)
+  while top * band_rows < end_row {
     invariant same_outside(visible, target.stride, old pixels, pixels)
+    invariant if is_known {
+      @tells_apart(font) and drawing.is_done_above(baseline + top * band_rows, old pixels, pixels)
+    }
+
+    invariant @adds_only(old self, font)
+    invariant every width in target.width..1 << 31 {
+      if (old self).is_bounded(width) { @is_bounded(width) }
+    }
 
     strip = Strip {
       left: tile_edge(visible.left),
@@ -63,7 +129,26 @@ pub fn Scratch.draw(
       first_row: baseline + top * band_rows,
     }
 
-    blend(edit pixels, target, view, @cache.tiles(place), ink, edit @ramps, edit @mixes)
+    spec before = pixels
+    tiles = @cache.tiles(place)
+    blend(edit pixels, target, view, tiles, ink, edit @ramps, edit @mixes)
+    proof if is_known {
+      draws_next_strip(
+        drawing,
+        view,
+        top,
+        tiles.between(strip.smoothing, 0, tiles.spots.size),
+        old pixels,
+        before,
+        pixels,
+      )
+    }
+
+    top += window_bands
+  }
+
+  proof if is_known {
+    ends_drawing(drawing, baseline + top * band_rows, old pixels, pixels)
   }
 }
 
@@ -80,7 +165,10 @@ fn blend(
   proved require has_room(target, view, pixels.size),
     are_whole(smoothing_of(target), tiles.spots.size)
 
+  spec canvas = Canvas { target, view, ink }
+
   claim same_outside(view.shown(), target.stride, old pixels, pixels)
+  claim canvas.paints_between(tiles, 0, tiles.spots.size, old pixels, pixels)
 
   (size, step) = (tiles.spots.size, smoothing_of(target).pixel_columns)
   var at: Size = 0, stretch = step
@@ -89,9 +177,13 @@ fn blend(
       and are_whole(smoothing_of(target), at)
       and are_whole(smoothing_of(target), stretch)
     invariant same_outside(view.shown(), target.stride, old pixels, pixels)
+    invariant canvas.paints_between(tiles, 0, at, old pixels, pixels)
 
+    spec before = pixels
     area = view.area(tiles.spots[at])
     if area.is_empty() {
+      proof paints_tile(canvas, tiles.at(smoothing_of(target), at), view.bottom, pixels, pixels)
+      proof paints_next_tile(canvas, tiles, at, old pixels, pixels, pixels)
       at += step
       continue
     }
@@ -107,6 +199,7 @@ fn blend(
         ramps.items[ramp],
         proof_only(ink),
       )
+      proof paints_part(canvas, tiles, tiles.part(at, size), at, done, old pixels, before, pixels)
       if done > 0 {
         (at, stretch) = (at + done, step)
         continue
@@ -116,12 +209,23 @@ fn blend(
     // The longer that the paper hasn't been plain, the less often it's tried.
     end = min(at + stretch, size)
     mixes.charge(ink, (end - at) / step)
+    spec unblended = pixels
     blend_tiles(edit pixels, target, view, tiles.part(at, end), Mixer {
       ink,
       table: mixes.latest(),
     })
 
-    (at, stretch) = (end, 2 * stretch)
+    proof paints_part(
+      canvas,
+      tiles,
+      tiles.part(at, end),
+      at,
+      end - at,
+      old pixels,
+      unblended,
+      pixels,
+    )
+    (at, stretch) = (end, 2 * (end - at))
   }
 }
 

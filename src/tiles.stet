@@ -51,10 +51,6 @@ pub fn Tiles.part(self, from: Size, to: Size) -> Tiles {
   Tiles { vectors: @vectors[from..to], spots: @spots[from..to] }
 }
 
-pub spec fn Tiles.listed(self, smoothing: Smoothing) -> [Tile] {
-  listed(@vectors, @spots, smoothing, 0, @spots.size)
-}
-
 pub spec fn Tiles.between(self, smoothing: Smoothing, from: Int, to: Int) -> [Tile] {
   listed(@vectors, @spots, smoothing, from, to)
 }

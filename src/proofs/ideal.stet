@@ -49,3 +49,31 @@ pub proof fn later_glyphs_fall_short(
     later_glyphs_fall_short(font, smoothing, text, at, end - 1, x, y)
   }
 }
+
+pub proof fn glyphs_keep_to_their_rows(
+  font: Font,
+  smoothing: Smoothing,
+  text: Str,
+  end: Int,
+  x: Int,
+  y: Int,
+) {
+  require not font.reach.top <= y < font.reach.bottom
+
+  claim ink_before(font, smoothing, text, end, x, y) == 0
+
+  if end > 0 {
+    glyphs_keep_to_their_rows(font, smoothing, text, end - 1, x, y)
+  }
+}
+
+pub proof fn other_rows_are_blank(line: Line, x: Int, stripe: Int, y: Int) {
+  require line.text.is_empty() or not line.font.reach.top <= y < line.font.reach.bottom
+
+  claim line.coverage(x, stripe, y) == 0
+
+  along = 3 * (x - line.column.left) - line.column.indent + line.smoothing.column_of(0, stripe)
+  if not line.text.is_empty() {
+    glyphs_keep_to_their_rows(line.font, line.smoothing, line.text, line.text.size, along, y)
+  }
+}
