@@ -21,9 +21,16 @@ pub spec fn Line.of(font: Font, text: Str, smoothing: Smoothing, cell: Cell) -> 
 pub spec fn Line.coverage(self, x: Int, stripe: Int, y: Int) -> Int {
   opaque
 
-  along = 3 * (x - @column.left) - @column.indent + if @smoothing is :gray { 0 } else { stripe }
-  ink = ink_before(@font, @smoothing, @text, @text.size, along, y)
-  faded(min(ink, 255), kept_at(@column, @overflows(), x))
+  faded(@unfaded(x, stripe, y), kept_at(@column, @overflows(), x))
+}
+
+pub spec fn Line.unfaded(self, x: Int, stripe: Int, y: Int) -> Int {
+  min(ink_before(@font, @smoothing, @text, @text.size, @along(x, stripe), y), 255)
+}
+
+// How many stripes along the line a stripe's column starts.
+pub spec fn Line.along(self, x: Int, stripe: Int) -> Int {
+  3 * (x - @column.left) - @column.indent + if @smoothing is :gray { 0 } else { stripe }
 }
 
 pub spec fn Line.overflows(self) -> Bool {

@@ -52,6 +52,8 @@ data Tables {
 } where lights.size == 511 and rough_lights.size == 256 and 0 < buckets.size < 1 << 16
 
 pub fn Ink.new(color: Color, curve: Curve = :srgb) -> Ink {
+  claim result.id.levels == [color.red, color.green, color.blue]
+
   number = if curve is :gamma(gamma) { gamma.bits() } else { 0 }
   Ink {
     id: InkId { levels: [color.red, color.green, color.blue], curve: number },

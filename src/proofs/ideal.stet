@@ -72,7 +72,7 @@ pub proof fn other_rows_are_blank(line: Line, x: Int, stripe: Int, y: Int) {
 
   claim line.coverage(x, stripe, y) == 0
 
-  along = 3 * (x - line.column.left) - line.column.indent + line.smoothing.column_of(0, stripe)
+  along = line.along(x, stripe)
   if not line.text.is_empty() {
     glyphs_keep_to_their_rows(line.font, line.smoothing, line.text, line.text.size, along, y)
   }

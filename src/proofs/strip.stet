@@ -91,7 +91,7 @@ proof fn rest_is_blank(patch: Patch, left: Int, tiles: [Tile]) {
       every row in 0..window_rows { patch.coverage(x, stripe, row) == 0 }
     }
   } by {
-    along = 3 * (x - column.left) - column.indent + smoothing.column_of(0, stripe)
+    along = line.along(x, stripe)
     earlier_glyphs_fall_short(
       font,
       smoothing,

@@ -1,0 +1,176 @@
+// What follows from the claims of Painter.draw, in a reader's terms. If the ideal picture were
+// wrong, the code could still draw it, but these would fail.
+import ./canvas { level_at }
+import ./cell { Cell }
+import ./font { Font, id_at, starts_char, stripe_of }
+import ./glyph { Smoothing }
+import ./ideal { Line, faded, ink_before, kept_at }
+import ./line { Drawing }
+import ./pen { rounded }
+import ./target { Byte, is_in, same_outside }
+
+// The claims leave no byte open, so any two painters draw the same picture.
+pub proof fn there_is_one_picture(drawing: Drawing, before: [u8], after: [u8], other: [u8]) {
+  (visible, stride) = (drawing.visible(), drawing.target.stride)
+
+  require drawing.turns(before, after), same_outside(visible, stride, before, after)
+  require drawing.turns(before, other), same_outside(visible, stride, before, other)
+
+  claim after == other
+
+  prove every at in 0..after.size {
+    if is_in(visible, stride, at) { after[at] == other[at] }
+  } by {
+    (x, y, byte) = (at % stride / 4, at / stride, at % stride % 4)
+    prove level_at(after, drawing.target, x, y, byte) == after[at]
+    prove level_at(other, drawing.target, x, y, byte) == other[at]
+  }
+}
+
+// This is the line's width as Font.measure gives it.
+spec fn is_too_long(drawing: Drawing) -> Bool {
+  (font, cell) = (drawing.font, drawing.cell)
+  cell.indent + rounded(font.width_of(drawing.text), font.ruler.units) > 3 * cell.width
+}
+
+// Whether a pixel is near an edge that the line overflows.
+spec fn may_fade(drawing: Drawing, x: Int) -> Bool {
+  cell = drawing.cell
+  (cell.indent < 0 and x < cell.left + cell.fade)
+    or (is_too_long(drawing) and x >= cell.left + cell.width - cell.fade)
+}
+
+spec fn pixel_at(drawing: Drawing, pixels: [u8], x: Int, y: Int) -> (Int, Int, Int, Int) {
+  target = drawing.target
+  (
+    level_at(pixels, target, x, y, 0),
+    level_at(pixels, target, x, y, 1),
+    level_at(pixels, target, x, y, 2),
+    level_at(pixels, target, x, y, 3),
+  )
+}
+
+// Moving a cell by a pixel moves its whole picture. Moving just its text leaves the fades behind.
+pub proof fn three_stripes_are_one_pixel(
+  drawing: Drawing,
+  cell: Cell,
+  before: [u8],
+  after: [u8],
+  moved_before: [u8],
+  moved_after: [u8],
+  x: Int,
+  y: Int,
+) {
+  moved = Drawing { ..drawing, cell }
+
+  require cell == Cell { ..drawing.cell, left: cell.left, indent: cell.indent }
+  require 3 * cell.left + cell.indent == 3 * drawing.cell.left + drawing.cell.indent + 3
+  require cell.indent == drawing.cell.indent or not (may_fade(drawing, x) or may_fade(moved, x + 1))
+  require drawing.turns(before, after), moved.turns(moved_before, moved_after)
+  require drawing.visible().has(x, y), moved.visible().has(x + 1, y)
+  require pixel_at(moved, moved_before, x + 1, y) == pixel_at(drawing, before, x, y)
+
+  claim pixel_at(moved, moved_after, x + 1, y) == pixel_at(drawing, after, x, y)
+
+  prove kept_at(moved.line().column, is_too_long(moved), x + 1)
+    == kept_at(drawing.line().column, is_too_long(drawing), x)
+  prove every byte in 0..4 {
+    moved.coverage(x + 1, y, byte) == drawing.coverage(x, y, byte)
+  }
+}
+
+pub proof fn only_overflows_fade(drawing: Drawing, x: Int, stripe: Int, y: Int) {
+  (now, whole) = (drawing.line().coverage(x, stripe, y), drawing.line().unfaded(x, stripe, y))
+
+  claim 0 <= now <= whole and (may_fade(drawing, x) or now == whole)
+}
+
+// The pixel is `distance` pixels from an edge that the line overflows.
+pub proof fn every_overflow_fades(
+  drawing: Drawing,
+  before: [u8],
+  after: [u8],
+  x: Int,
+  y: Int,
+  distance: Int,
+) {
+  (cell, line) = (drawing.cell, drawing.line())
+
+  require (cell.indent < 0 and x == cell.left + distance)
+    or (is_too_long(drawing) and x == cell.left + cell.width - 1 - distance)
+  require 0 <= distance < min(cell.fade, cell.width / 2)
+  require drawing.turns(before, after), drawing.visible().has(x, y)
+
+  // None of the fade is solid, and no ink is left at the very edge.
+  claim every byte in 0..4 { drawing.coverage(x, y, byte) < 255 }
+  claim distance > 0 or pixel_at(drawing, after, x, y) == pixel_at(drawing, before, x, y)
+
+  prove 0 <= kept_at(line.column, line.overflows(), x) < 256
+  prove distance > 0 or kept_at(line.column, line.overflows(), x) == 0
+}
+
+pub proof fn gray_has_no_fringes(drawing: Drawing, before: [u8], after: [u8], x: Int, y: Int) {
+  (was, now, ink) =
+    (pixel_at(drawing, before, x, y), pixel_at(drawing, after, x, y), drawing.ink.id.levels)
+
+  require drawing.target.alpha is not :opaque or drawing.target.stripes is :unknown
+  require drawing.turns(before, after), drawing.visible().has(x, y)
+
+  // Each color is covered alike, by the unfiltered glyphs, so gray ink on a gray pixel stays gray.
+  claim drawing.font.sheet(drawing.line().smoothing) == drawing.font.gray
+  claim every byte in 0..4 { drawing.coverage(x, y, byte) == drawing.coverage(x, y, 0) }
+  claim if was.0 == was.1 and was.1 == was.2 and ink[0] == ink[1] and ink[1] == ink[2] {
+    now.0 == now.1 and now.1 == now.2
+  }
+
+  prove every byte in 0..4 { drawing.coverage(x, y, byte) == drawing.coverage(x, y, 0) }
+}
+
+// Before it's faded, a stripe has at least the ink of any one character of the text.
+pub proof fn no_letter_is_dropped(line: Line, at: Int, x: Int, stripe: Int, y: Int) {
+  (font, text) = (line.font, line.text)
+  from_pen = line.along(x, stripe) - stripe_of(font, text, at)
+
+  require starts_char(text, at)
+
+  claim line.unfaded(x, stripe, y)
+    >= font.sheet(line.smoothing).covered(id_at(font, text, at), from_pen, y)
+
+  ink_only_grows(font, line.smoothing, text, at + 1, text.size, line.along(x, stripe), y)
+}
+
+proof fn ink_only_grows(
+  font: Font,
+  smoothing: Smoothing,
+  text: Str,
+  at: Int,
+  end: Int,
+  x: Int,
+  y: Int,
+) {
+  require 0 <= at <= end
+  decreases end
+
+  claim ink_before(font, smoothing, text, at, x, y) <= ink_before(font, smoothing, text, end, x, y)
+
+  if at < end { ink_only_grows(font, smoothing, text, at, end - 1, x, y) }
+}
+
+// A stripe with no coverage keeps its byte, and a solid one takes the ink's.
+pub proof fn ink_is_true_to_its_color(
+  drawing: Drawing,
+  before: [u8],
+  after: [u8],
+  x: Int,
+  y: Int,
+  channel: Int,
+) {
+  byte = if drawing.target.format is :bgra { 2 - channel } else { channel }
+  (was, now) =
+    (level_at(before, drawing.target, x, y, byte), level_at(after, drawing.target, x, y, byte))
+
+  require drawing.turns(before, after), drawing.visible().has(x, y), 0 <= channel < 3
+
+  claim drawing.coverage(x, y, byte) != 0 or now == was
+  claim drawing.coverage(x, y, byte) != 255 or now == drawing.ink.id.levels[channel]
+}
