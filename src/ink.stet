@@ -53,6 +53,7 @@ data Tables {
 
 pub fn Ink.new(color: Color, curve: Curve = :srgb) -> Ink {
   claim result.id.levels == [color.red, color.green, color.blue]
+  claim never panics
 
   number = if curve is :gamma(gamma) { gamma.bits() } else { 0 }
   Ink {
@@ -62,14 +63,19 @@ pub fn Ink.new(color: Color, curve: Curve = :srgb) -> Ink {
 }
 
 fn tables_of(curve: u64) -> Tables {
+  claim never panics
+  claim terminates
+
   lights = List.filled_by(511, half_levels => light(curve, F64(half_levels) / 510.0))
-  boundaries = List.filled_by(255, level => Int(rough(lights[2 * level + 1]).bits()))
-  darkest = ((boundaries[0] >> bucket_bits) - 1) << bucket_bits
+  boundaries = List.filled_by(255, level => rough(lights[2 * level + 1]).bits())
+
+  // The limits change nothing for any Curve, but a proof can't follow `pow`.
+  darkest = ((boundaries[0] >> bucket_bits).clamp(1, brightest >> bucket_bits) - 1) << bucket_bits
   Tables {
     rough_lights: List.filled_by(256, level => F32(lights[2 * level])),
     lights,
     buckets: buckets_from(darkest, boundaries),
-    darkest: u32(darkest),
+    darkest,
   }
 }
 
@@ -81,13 +87,19 @@ fn light(curve: u64, value: F64) -> F64 {
 
 fn rough(exact: F64) -> F32 { F32(255.0 * exact) }
 
+const brightest: u32 = rough(1.0).bits()
+
 // Boundary n is between level n and the next.
-fn buckets_from(darkest: Int, boundaries: [Int]) -> List<Bucket> {
+fn buckets_from(darkest: u32, boundaries: [u32]) -> List<Bucket> {
+  require darkest <= brightest, boundaries.size == 255
+
+  claim 0 < result.size < 1 << 16
+
   width = 1 << bucket_bits
-  var buckets = List<Bucket>.filled((Int(rough(1.0).bits()) - darkest) / width + 2, 0), nearest = 0
+  var buckets = List<Bucket>.filled(Int(brightest - darkest) / width + 2, 0), nearest = 0
   for at in 0..buckets.size {
     start = darkest + at * width
-    while nearest < 254 and 2 * start + width > boundaries[nearest] + boundaries[nearest + 1] {
+    while nearest < 254 and 2 * start + width > Int(boundaries[nearest]) + boundaries[nearest + 1] {
       nearest += 1
     }
 
