@@ -13,6 +13,9 @@ pub type CharMap { pages: List<u16>, ids: List<u32> } where ids.size >= 2 * page
   claim every page in @pages { page < @ids.size / page_size }
   claim every at in blank_page * page_size..(blank_page + 1) * page_size { @ids[at] == missing_id }
 
+  claim @pages.size <= 0x11_0000 / page_size
+    and @ids.size == (1 + @pages.count(page => page != blank_page)) * page_size
+
   // Only the blank page is shared.
   claim every later in 0..@pages.size {
     every earlier in 0..later {
@@ -21,9 +24,16 @@ pub type CharMap { pages: List<u16>, ids: List<u32> } where ids.size >= 2 * page
   }
 
 pub fn CharMap.new() -> CharMap {
-  claim every code: Size { result.get(code) == missing_id }
+  claim result.count() == 0 and every code: Size { result.get(code) == missing_id }
 
   CharMap { pages: [0], ids: List<u32>.filled(2 * page_size, missing_id) }
+}
+
+// How many characters have a glyph of their own.
+pub spec fn CharMap.count(self) -> Int {
+  claim result < 1 << 21
+
+  @ids.count(id => id != missing_id)
 }
 
 pub inline fn CharMap.get(self, code: Size) -> Size {
@@ -40,8 +50,13 @@ pub inline fn CharMap.get_ascii(self, code: Size) -> Size {
 }
 
 pub fn CharMap.set(edit self, char: Char, id: u32) {
+  claim never panics
   claim every code: Size {
     @get(code) == if code == Int(char) { Int(id) } else { (old self).get(code) }
+  }
+
+  claim if id != missing_id {
+    @count() == (old self).count() + Int((old self).get(Int(char)) == missing_id)
   }
 
   number = Int(char) / page_size

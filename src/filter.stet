@@ -49,8 +49,9 @@ pub spec fn share(ink: Int, solid: Int) -> Int {
 
 // Returns the coverage of the middle stripe, where `solid` is the ink on a fully covered one.
 pub fn filtered(filter: Filter, ink: Neighborhood, solid: Int) -> u8 {
-  require solid > 0, every amount in ink { 0 <= amount <= solid }
+  require 0 < solid < 1 << 40, every amount in ink { 0 <= amount <= solid }
 
+  claim never panics
   claim result
     == share(weigh(filter, ink[0], ink[1], ink[2], ink[3], ink[4]), 3 * filter.center * solid)
 
@@ -64,8 +65,9 @@ pub fn filtered(filter: Filter, ink: Neighborhood, solid: Int) -> u8 {
 
 // Returns the nearest number of 255ths.
 pub fn to_coverage(ink: Int, solid: Int) -> u8 {
-  require solid > 0, 0 <= ink <= solid
+  require 0 < solid < 1 << 48, 0 <= ink <= solid
 
+  claim never panics
   claim 2 * (result * solid - 255 * ink).abs() <= solid and result == share(ink, solid)
 
   u8((510 * ink + solid) / (2 * solid))

@@ -8,7 +8,7 @@ import ./filter { Filter }
 import ./glyph { Smoothing, extent, gray_picture, smoothed, striped_picture }
 import ./mask { Mask, Oversize, Stripes, WrongMaskSize, to_stripes }
 import ./pen { Advance, Pen, Ruler, UnitsPerPixel, is_nearest, rounded, rounds_in_order }
-import ./sheet { Sheet }
+import ./sheet { Sheet, font_is_too_large }
 
 // What one pixel is to a font: `across` by `down` of a mask's samples, and `units` of an advance.
 // The units are separate so that advances can be given exactly, with no rounding to add up.
@@ -29,10 +29,12 @@ pub type Font {
   internal readonly fingerprint: [u8; 32],
 }
   claim @striped.smoothing is :striped and @gray.smoothing is :gray
-  claim 0 < @striped.glyphs.size and @gray.glyphs.size == @striped.glyphs.size
+  claim @striped.glyphs.size == 1 + @ids.count() and @gray.glyphs.size == @striped.glyphs.size
   claim every code: Size { @ids.get(code) < @striped.glyphs.size }
 
   claim @striped.stays_in(@reach) and @gray.stays_in(@reach)
+  claim max(max(@reach.left.abs(), @reach.right.abs()), max(@reach.top.abs(), @reach.bottom.abs()))
+    < 1 << 20
 
   // Only the missing glyph is shared.
   claim every code: Size {
@@ -86,6 +88,7 @@ const last_code = 0x10_ffff
 // Makes a font that draws `missing`, which is usually a box, for any character that wasn't added.
 pub fn Font.new(scale: Scale, missing: Mask, advance: Advance, filter: Filter = :balanced) -> Font
     fails WrongMaskSize {
+  claim never panics except [font_is_too_large]
   claim fails == (missing.coverage.size != missing.width * missing.height)
   claim if succeeds {
     result.ruler.units == scale.units and every code: Size { result.advance_of(code) == advance }
@@ -118,6 +121,7 @@ pub fn Font.new(scale: Scale, missing: Mask, advance: Advance, filter: Filter = 
 
 // Prepares a character's glyph, in place of any that it had. A failure changes nothing.
 pub fn Font.add(edit self, char: Char, mask: Mask, advance: Advance) fails WrongMaskSize {
+  claim never panics except [font_is_too_large]
   claim fails == (mask.coverage.size != mask.width * mask.height)
   claim if fails { identical(self, old self) }
   claim @ruler.units == old @ruler.units and @scale == old @scale and @filter == old @filter
@@ -151,7 +155,11 @@ pub fn Font.add(edit self, char: Char, mask: Mask, advance: Advance) fails Wrong
 }
 
 // Whether the character has been added.
-pub fn Font.has(self, char: Char) -> Bool { @id_of(char) != missing_id }
+pub fn Font.has(self, char: Char) -> Bool {
+  claim never panics
+
+  @id_of(char) != missing_id
+}
 
 // Returns the text's width in stripes, which are thirds of a pixel.
 pub fn Font.measure(self, text: Str) -> Int {
@@ -168,8 +176,9 @@ pub fn Font.measure(self, text: Str) -> Int {
 }
 
 fn prepare(edit sheet: Sheet, id: Size, stripes: Stripes, filter: Filter, advance: Advance) {
-  proved require stripes.is_valid()
+  proved require stripes.is_valid(), id <= sheet.glyphs.size
 
+  claim never panics except [font_is_too_large]
   claim sheet.smoothing == old sheet.smoothing
     and sheet.glyphs.size == max(old sheet.glyphs.size, id + 1)
   claim shows(sheet, id, stripes, filter) and sheet.glyphs[id].advance == advance

@@ -49,7 +49,11 @@ pub inline fn Smoothing.locate(self, stripe: Int) -> (Int, Offset) {
 // A glyph's coverage, in rows of `width` columns. It starts `left` columns to the right of the
 // pen's pixel, and `top` rows below the baseline.
 pub data Picture { left: Int, top: Int, width: Size, height: Size, coverage: List<u8> }
-  where coverage.size == width * height
+  where -(1 << 19) < left < 1 << 19
+    and width < 3 << 17
+    and -(1 << 16) < top < 1 << 16
+    and height <= 1 << 16
+    and coverage.size == width * height
 
 // A picture's coverage, `x` columns right of the pen's and `y` rows below the baseline.
 pub spec fn Picture.level(self, x: Int, y: Int) -> Int {
@@ -130,6 +134,7 @@ pub proof fn colors_share_ink_evenly(
 pub fn striped_picture(stripes: Stripes, filter: Filter) -> Picture {
   proved require stripes.is_valid()
 
+  claim never panics
   claim every x: Int {
     every y: Int { result.level(x, y) == striped_level(stripes, filter, x, y) }
   }
@@ -183,6 +188,7 @@ pub fn striped_picture(stripes: Stripes, filter: Filter) -> Picture {
 pub fn gray_picture(stripes: Stripes, offset: Offset) -> Picture {
   proved require stripes.is_valid()
 
+  claim never panics
   claim every x: Int {
     every y: Int { result.level(x, y) == gray_level(stripes, 3 * x - offset, y) }
   }

@@ -85,6 +85,7 @@ pub spec fn Mask.ink_on(self, across: Oversize, down: Oversize, x: Int, y: Int) 
 // Gives each stripe the ink that lies on it. A sample that straddles two stripes is split between
 // them by area.
 pub fn to_stripes(mask: Mask, across: Oversize, down: Oversize) -> Stripes fails WrongMaskSize {
+  claim never panics
   claim fails == (mask.coverage.size != mask.width * mask.height)
   claim if succeeds { result.is_valid() and result.solid == 255 * across * down }
   claim if succeeds {
@@ -143,8 +144,11 @@ fn shrink_rows(
   spec start = left * across - 3 * mask.left
 
   proved require mask.coverage.size == mask.width * mask.height, every ink in stripes { ink == 0 }
-  proved require -across < start <= 0, start + stripes.size * across >= 3 * mask.width
+  proved require -across < start <= 0,
+    start + stripes.size * across >= 3 * mask.width,
+    stripes.size < 1 << 18
 
+  claim never panics
   claim every x, ink in stripes { ink == mask.ink_on(across, down, left + x, y) }
 
   first = y * down + mask.top
@@ -177,8 +181,9 @@ fn shrink_rows(
 // The first stripe starts `start` thirds of a sample along the row.
 inline fn add_samples(edit stripes: [Int], samples: [u8], across: Oversize, start: Int) {
   proved require -across < start <= 0, start + stripes.size * across >= 3 * samples.size
-  proved require every ink in stripes { 0 <= ink < 1 << 48 }
+  proved require stripes.size < 1 << 18, every ink in stripes { 0 <= ink < 1 << 48 }
 
+  claim never panics
   claim every x, ink in stripes {
     added = ink - (old stripes)[x]
     added

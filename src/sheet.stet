@@ -9,6 +9,16 @@ import ./pen { Advance }
 // With either smoothing, a piece has this many bytes in all of its versions together.
 pub const piece_bytes = 96
 
+// Each version of a piece is numbered in 32 bits. That allows 96 GB of them.
+const piece_limit = 1 << 30
+type PieceNumber = u32 where it <= piece_limit
+
+pub fn font_is_too_large(bytes: Int) -> never {
+  proved require bytes > 96 << 30
+
+  panic("a font can't have {bytes} bytes of glyphs")
+}
+
 // A glyph's pieces go across each band in turn, from `left` columns to the right of the pen and
 // `top` bands below the baseline. In gray, a piece has a version for each offset.
 pub data Grid { left: i32, top: i16, across: u16, down: u16 }
@@ -51,7 +61,7 @@ pub const not_small: u16 = 0xffff
 pub data Glyph {
   places: [u16; most_pieces],  // Each piece's stripe, if the pen is `slack` before the window.
   advance: Advance,
-  first_piece: u32,
+  first_piece: PieceNumber,
   count: u16,  // How many places there are, or `not_small`.
   bands: u8,   // A bit for each of the window's bands that has one.
 }
@@ -79,7 +89,7 @@ pub type Sheet {
   pub readonly pieces: List<u8> = [],
   unused_bytes: Int = 0,  // How much of `pieces` is left from glyphs that were replaced.
 } where grids.size == glyphs.size
-  claim @pieces.size % piece_bytes == 0
+  claim @pieces.size % piece_bytes == 0 and 0 <= @unused_bytes <= @pieces.size / 2
   claim every id, glyph in @glyphs {
     glyph.count == not_small or glyph.is_placed(@grids[id], @smoothing)
   }
@@ -132,8 +142,10 @@ pub fn Sheet.new(smoothing: Smoothing) -> Sheet { Sheet { smoothing } }
 // Replaces a glyph, or adds the next new one. Its pictures all have the same size and position.
 pub fn Sheet.put(edit self, id: Size, pictures: [Picture], advance: Advance) {
   require pictures.size == @smoothing.pictures
-  proved require every picture in pictures { picture.area() == pictures[0].area() }
+  proved require id <= @glyphs.size,
+    every picture in pictures { picture.area() == pictures[0].area() }
 
+  claim never panics except [font_is_too_large]
   claim @smoothing == old @smoothing and @glyphs.size == max(old @glyphs.size, id + 1)
   claim id <= old @glyphs.size and @glyphs[id].advance == advance
   claim every other in 0..old @glyphs.size {
@@ -158,9 +170,15 @@ pub fn Sheet.put(edit self, id: Size, pictures: [Picture], advance: Advance) {
     return
   }
 
-  @unused_bytes += @grids[id].size() * piece_bytes
+  unused = @unused_bytes + @grids[id].size() * piece_bytes
   (@glyphs[id], @grids[id]) = (glyph, grid)
-  if @unused_bytes > @pieces.size / 2 { @compact() }
+  if unused > @pieces.size / 2 { @compact() } else { @unused_bytes = unused }
+}
+
+// Returns the number of the piece that will follow these.
+fn next_number(pieces: [u8]) -> PieceNumber {
+  if pieces.size > piece_limit * piece_bytes { font_is_too_large(pieces.size) }
+  u32(pieces.size / piece_bytes)
 }
 
 // Whether another sheet has the same pictures for a glyph.
@@ -183,10 +201,11 @@ fn Sheet.grid_of(self, picture: Picture) -> Grid {
 
 // Returns the glyph whose pieces will be cut next.
 fn Sheet.next_glyph(self, grid: Grid, advance: Advance) -> Glyph {
+  claim never panics except [font_is_too_large]
   claim result.advance == advance and result.first_piece * piece_bytes == @pieces.size
   claim result.count == not_small or result.is_placed(grid, @smoothing)
 
-  first_piece = u32(@pieces.size / piece_bytes)
+  first_piece = next_number(@pieces)
   var glyph = Glyph { places: [0; most_pieces], advance, first_piece, count: not_small, bands: 0 }
   columns = @smoothing.piece_columns
   is_small = grid.size() <= most_pieces
@@ -215,6 +234,7 @@ fn cut(pictures: [Picture], smoothing: Smoothing, grid: Grid) -> List<u8> {
   require pictures.size == smoothing.pictures
   proved require every picture in pictures { grid.covers(smoothing, picture) }
 
+  claim never panics
   claim result.size == grid.size() * piece_bytes
   claim every version in 0..pictures.size {
     every x: Int {
@@ -251,7 +271,9 @@ fn cut(pictures: [Picture], smoothing: Smoothing, grid: Grid) -> List<u8> {
 
 fn cut_piece(edit bytes: [u8], pictures: [Picture], smoothing: Smoothing, left: Int, top: Int) {
   require bytes.size == piece_bytes, pictures.size == smoothing.pictures
+  proved require max(left.abs(), top.abs()) < 1 << 40
 
+  claim never panics
   claim every at in 0..piece_bytes { bytes[at] == piece_byte(pictures, smoothing, left, top, at) }
 
   size = smoothing.piece_columns * band_rows
@@ -277,6 +299,7 @@ fn cut_piece(edit bytes: [u8], pictures: [Picture], smoothing: Smoothing, left: 
 }
 
 fn Sheet.compact(edit self) {
+  claim never panics except [font_is_too_large]
   claim @smoothing == old @smoothing and @glyphs.size == old @glyphs.size
   claim every id in 0..@glyphs.size {
     @has_same(old self, id) and @glyphs[id].advance == (old @glyphs)[id].advance
@@ -296,7 +319,7 @@ fn Sheet.compact(edit self) {
         == stored(@pieces, (old @glyphs)[done], @grids[done])
     }
 
-    first_piece = u32(kept.size / piece_bytes)
+    first_piece = next_number(kept)
     kept.extend(
       @pieces[Int(@glyphs[id].first_piece) * piece_bytes..][..@grids[id].size() * piece_bytes]
     )
