@@ -6,7 +6,7 @@ part proofs/queue, proofs/gather, proofs/window
 import cpu/simd512
 import ./font {
   Cursor, Font, are_before, glyph_at, id_at, moves_by_advance, pen_at, starts_char, stripe_of,
-  stripes_are_in_order,
+  stripes_are_in_order, line_is_too_long, to_pen,
 }
 import ./glyph { Smoothing, band_rows }
 import ./ideal { adds_one_glyph, earlier_glyphs_fall_short, ink_before, later_glyphs_fall_short }
@@ -176,6 +176,7 @@ pub simd fn Coverage.gather(
 ) -> Cursor {
   proved require from.is_on(font, text), window.fits(smoothing)
 
+  claim never panics except [line_is_too_long]
   claim result.is_on(font, text)
 
   // Every character's own glyph is there, on its nearest stripe. So no ink is dropped by starting
@@ -207,6 +208,7 @@ inline fn Coverage.gather_from<size>(
   spec is_ready = (old self).is_blank() and window.starts_after(font, text, from)
   spec job = Job { font, smoothing, text, window }
 
+  claim never panics except [line_is_too_long]
   claim result.is_on(font, text)
   claim if is_ready {
     @shows(font, smoothing, text, window) and @is_noted(smoothing)
@@ -217,7 +219,7 @@ inline fn Coverage.gather_from<size>(
   limit = 3 * (window.right - font.reach.left) - window.origin
   var cursor = copy from, stripe = 0
   loop {
-    invariant cursor.is_on(font, text)
+    invariant cursor.is_on(font, text) and job.queue(@scratch).is_in_range(@queued)
     invariant if is_ready { job.is_done_to(cursor.at, @scratch, @queued, @bands) }
 
     if window.top == home_band {
@@ -232,7 +234,7 @@ inline fn Coverage.gather_from<size>(
     (id, next) = glyph_at(font, text, cursor.at)
     @add_glyph<size>(sheet, smoothing, id, window.origin + stripe - 3 * window.left, window)
     proof if is_ready { adds_next_glyph(job, cursor.at, before, self) }
-    cursor = Cursor { at: next, pen: cursor.pen + sheet.glyphs[id].advance }
+    cursor = Cursor { at: next, pen: to_pen(cursor.pen + sheet.glyphs[id].advance, text) }
   }
 
   spec queued: Scratch = @scratch
@@ -268,14 +270,16 @@ simd fn Coverage.queue_glyphs(
   window: Window,
 ) -> Cursor {
   proved require from.is_on(font, text), sheet == font.sheet(sheet.smoothing)
-
-  proved require window.top == home_band
+  proved require window.top == home_band, limit.abs() < 1 << 48
 
   spec job = Job { font, smoothing: sheet.smoothing, text, window }
   spec was_done = job.is_done_to(from.at, old @scratch, old @queued, old @bands)
+  spec was_in_range = job.queue(old @scratch).is_in_range(old @queued)
 
+  claim never panics except [line_is_too_long]
   claim result.is_on(font, text)
   claim if was_done { job.is_done_to(result.at, @scratch, @queued, @bands) }
+  claim if was_in_range { job.queue(@scratch).is_in_range(@queued) }
 
   simd512.enable()
   first = 3 * (window.left - slack) - window.origin
@@ -293,6 +297,7 @@ simd fn Coverage.queue_glyphs(
     invariant ticks == start + ticks_per_unit * (pen_at(font, text, at) - from.pen)
       and ticks < 1 << 48
     invariant if was_done { job.is_done_to(at, scratch, queued, bands) }
+    invariant start <= ticks and (not was_in_range or job.queue(scratch).is_in_range(queued))
 
     proof moves_by_advance(font, text, at)
     stripe = ruler.stripe_at(ticks)
@@ -302,7 +307,12 @@ simd fn Coverage.queue_glyphs(
     if queued + glyph.count > queue_size { break }
 
     spec before: Scratch = scratch
+    proof small_glyph_is_in_range(sheet, id, stripe)
     enqueue(edit scratch, queued, glyph, u16(stripe))
+    proof if was_in_range {
+      queue_stays_in_range(job, id, stripe, queued, before, scratch)
+    }
+
     proof ticks_round_alike(pen_at(font, text, at), ruler.units, first, ticks)
     proof if was_done {
       queues_next_glyph(job, at, stripe, queued, bands, before, scratch)
@@ -314,16 +324,17 @@ simd fn Coverage.queue_glyphs(
   }
 
   (@queued, @bands) = (queued, bands)
-  Cursor { at, pen: from.pen + Int(ticks - start) / ticks_per_unit }
+  Cursor { at, pen: to_pen(from.pen + Int(ticks - start) / ticks_per_unit, text) }
 }
 
 // The glyph's pen is `stripe` stripes past the start of the slack.
 inline fn enqueue(edit scratch: Scratch, queued: Queued, glyph: Glyph, stripe: u16) {
+  claim never panics
   claim is_enqueued(old scratch, scratch, queued, glyph, stripe)
 
   // Every place is written, to save a branch, and the next glyph overwrites the unused ones.
   var places = [u16(0); most_pieces], pieces = [u32(0); most_pieces]
-  for k in 0..most_pieces { places[k] = glyph.places[k] + stripe }
+  for k in 0..most_pieces { places[k] = glyph.places[k] +% stripe }
   for k in 0..most_pieces { pieces[k] = glyph.first_piece + u32(k) }
   for k in 0..most_pieces { scratch.places[queued + k] = places[k] }
   for k in 0..most_pieces { scratch.pieces[queued + k] = pieces[k] }
@@ -331,6 +342,10 @@ inline fn enqueue(edit scratch: Scratch, queued: Queued, glyph: Glyph, stripe: u
 
 // Turns each place from a stripe into a pixel, and picks the piece for the offset that's left over.
 inline fn choose_offsets(edit scratch: Scratch, queued: Queued) {
+  proved require every at in 0..queued { scratch.pieces[at] < (1 << 32) / 3 }
+
+  claim never panics
+
   // A piece's pixel and its offset add up to its stripe.
   claim every at in 0..queued {
     3 * scratch.places[at] + scratch.pieces[at] % 3 == (old scratch).places[at]
@@ -347,6 +362,10 @@ inline fn choose_offsets(edit scratch: Scratch, queued: Queued) {
 
 inline fn add_queue<size>(edit scratch: Scratch, queued: Queued, pieces: [u8]) {
   spec queue = Queue.of(old scratch, size, 1, pieces)
+
+  proved require queue.is_in_range(queued)
+
+  claim never panics
 
   // Each piece is added just once.
   claim every byte in 0..window_bytes {
@@ -396,10 +415,11 @@ inline fn Coverage.add_glyph<size>(
   window: Window,
 ) {
   proved require sheet.smoothing == smoothing, size == piece_size(smoothing), window.fits(smoothing)
-  proved require id < sheet.glyphs.size
+  proved require id < sheet.glyphs.size, stripe.abs() < 3 << 61
 
   spec stamp = Stamp { sheet, id, stripe, top: window.top }
 
+  claim never panics
   claim stamp.is_added(window.columns(smoothing), (old @scratch).bytes, @scratch.bytes, @bands)
   claim @bands & old @bands == old @bands and @queued == old @queued
   claim @scratch.places == (old @scratch).places and @scratch.pieces == (old @scratch).pieces

@@ -7,7 +7,7 @@ import ./charmap { CharMap, missing_id }
 import ./filter { Filter }
 import ./glyph { Smoothing, extent, gray_picture, smoothed, striped_picture }
 import ./mask { Mask, Oversize, Stripes, WrongMaskSize, to_stripes }
-import ./pen { Advance, Pen, Ruler, UnitsPerPixel, is_nearest, rounded, rounds_in_order }
+import ./pen { Advance, Pen, Ruler, UnitsPerPixel, is_nearest, last_pen, rounded, rounds_in_order }
 import ./sheet { Sheet, font_is_too_large }
 
 // What one pixel is to a font: `across` by `down` of a mask's samples, and `units` of an advance.
@@ -161,15 +161,34 @@ pub fn Font.has(self, char: Char) -> Bool {
   @id_of(char) != missing_id
 }
 
+// Only hundreds of millions of letters, with the largest advances, can move a pen too far.
+pub fn line_is_too_long(text: Str) -> never {
+  proved require text.size > 256 << 20
+
+  panic("the advances in a line of {text.size} bytes add up to too much")
+}
+
+// Checks a sum of some of a text's advances.
+pub inline fn to_pen(sum: Int, text: Str) -> Pen {
+  proved require 0 <= sum <= text.size * (1 << 32)
+
+  claim never panics except [line_is_too_long]
+
+  if sum > last_pen { line_is_too_long(text) }
+  sum
+}
+
 // Returns the text's width in stripes, which are thirds of a pixel.
 pub fn Font.measure(self, text: Str) -> Int {
+  claim never panics except [line_is_too_long]
   claim result == rounded(@width_of(text), @ruler.units)
 
   var pen: Pen = 0
   for char in text.chars {
     invariant pen + @width_of(_rest) == @width_of(text)
+      and pen <= (text.size - _rest.size) * (1 << 32)
 
-    pen += @striped.glyphs[@id_of(char)].advance
+    pen = to_pen(pen + @striped.glyphs[@id_of(char)].advance, text)
   }
 
   @ruler.nearest_stripe(pen)
@@ -229,6 +248,10 @@ pub spec fn id_at(font: Font, text: Str, at: Int) -> Int {
 pub spec fn pen_at(font: Font, text: Str, at: Int) -> Int {
   opaque
 
+  claim 0 <= result <= text.size * (1 << 32) by {
+    width_is_bounded(font, text.bytes[..at.clamp(0, text.size)])
+  }
+
   claim at != 0 or result == 0
   claim at != text.size or result == font.width_of(text)
 
@@ -254,6 +277,7 @@ pub spec fn are_before(font: Font, text: Str, end: Int, limit: Int) -> Bool {
 pub inline fn glyph_at(font: Font, text: Str, at: Size) -> (Size, Size) {
   proved require starts_char(text, at)
 
+  claim never panics
   claim result.0 == id_at(font, text, at) and result.1 == at + utf8_width(text[at])
 
   proof moves_by_advance(font, text, at)
@@ -279,6 +303,7 @@ pub spec fn Cursor.is_on(self, font: Font, text: Str) -> Bool {
 pub fn skip(font: Font, text: Str, from: Cursor, limit: Int) -> Cursor {
   proved require from.is_on(font, text)
 
+  claim never panics except [line_is_too_long]
   claim result.is_on(font, text)
   claim if are_before(font, text, from.at, limit) { are_before(font, text, result.at, limit) }
   claim result.at == text.size or stripe_of(font, text, result.at) >= limit
@@ -290,7 +315,7 @@ pub fn skip(font: Font, text: Str, from: Cursor, limit: Int) -> Cursor {
 
     proof moves_by_advance(font, text, at)
     (id, next) = glyph_at(font, text, at)
-    (at, pen) = (next, pen + font.striped.glyphs[id].advance)
+    (at, pen) = (next, to_pen(pen + font.striped.glyphs[id].advance, text))
   }
 
   Cursor { at, pen }
@@ -300,6 +325,7 @@ pub fn skip(font: Font, text: Str, from: Cursor, limit: Int) -> Cursor {
 pub fn rewind(font: Font, text: Str, from: Cursor, limit: Int) -> Cursor {
   proved require from.is_on(font, text)
 
+  claim never panics
   claim result.is_on(font, text) and are_before(font, text, result.at, limit)
 
   var cursor = copy from
@@ -320,8 +346,9 @@ pub fn rewind(font: Font, text: Str, from: Cursor, limit: Int) -> Cursor {
 
 // Whether the line is wider than `room` stripes. The rest of a long text isn't read.
 pub fn ends_past(font: Font, text: Str, from: Cursor, room: Int) -> Bool {
-  proved require from.is_on(font, text)
+  proved require from.is_on(font, text), room < Int.max_value()
 
+  claim never panics except [line_is_too_long]
   claim result == (stripe_of(font, text, text.size) > room)
 
   proof stripes_are_in_order(font, text, text.size)

@@ -7,7 +7,8 @@ pub type Advance = Int where 0 <= it < 1 << 32
 pub type UnitsPerPixel = Int where 1 <= it < 1 << 32
 
 // The sum of the advances so far.
-pub type Pen = Int where 0 <= it <= (Int.max_value() - (1 << 32)) / 6
+pub type Pen = Int where 0 <= it <= last_pen
+pub const last_pen = (Int.max_value() - (1 << 32)) / 6
 
 // Which of a pixel's three stripes the pen is on.
 pub type Offset = Int where 0 <= it < 3

@@ -1,5 +1,3 @@
-const last_pen = (Int.max_value() - (1 << 32)) / 6
-
 fn expect_divides(units: UnitsPerPixel, pen: Pen) {
   expect Ruler.new(units).nearest_stripe(pen) == (6 * pen + units) / (2 * units)
 }

@@ -18,6 +18,12 @@ pub proof fn moves_by_advance(font: Font, text: Str, at: Int) {
   prove utf8_chars(text.bytes[at..next]) == [utf8_point(text, at)]
 }
 
+proof fn width_is_bounded(font: Font, text: [u8]) {
+  claim 0 <= font.width_of(text) <= text.size * (1 << 32)
+
+  if text.size > 0 and utf8_whole(text, 0) { width_is_bounded(font, text[utf8_width(text[0])..]) }
+}
+
 pub proof fn stripes_are_in_order(font: Font, text: Str, at: Int) {
   require text.is_boundary(at)
 

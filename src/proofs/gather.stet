@@ -193,7 +193,7 @@ spec fn Stamp.is_queued(self, queue: Queue, start: Int) -> Bool {
     and queue.versions == smoothing.pictures
     and queue.pieces == @sheet.pieces
     and 0 <= start <= min(queue.places.size, queue.numbers.size) - most_pieces
-    and every k in 0..most_pieces {
+    and every k in 0..Int(glyph.count) {
       queue.places[start + k] == glyph.places[k] + @stripe + 3 * slack
         and queue.numbers[start + k] == glyph.first_piece + k
     }

@@ -37,6 +37,70 @@ spec fn Queue.ink_of(self, at: Int, byte: Int) -> Int {
   }
 }
 
+// Whether each of the first `count` pieces exists, and has a place in the window or its margins.
+spec fn Queue.is_in_range(self, count: Int) -> Bool {
+  every at in 0..min(count, min(@places.size, @numbers.size)) {
+    is_in_range(@size, @versions, @pieces.size, @places[at], @numbers[at])
+  }
+}
+
+spec fn is_in_range(size: Int, versions: Int, bytes: Int, place: Int, piece: Int) -> Bool {
+  if versions == 1 {
+    return place * band_rows + size <= window_bytes and (piece + 1) * size <= bytes
+  }
+
+  place / 3 * band_rows + size <= window_bytes
+    and 3 * (piece + 1) * size <= bytes
+    and piece < (1 << 32) / 3
+}
+
+proof fn small_glyph_is_in_range(sheet: Sheet, id: Size, stripe: Int) {
+  require id < sheet.glyphs.size
+
+  (glyph, smoothing) = (sheet.glyphs[id], sheet.smoothing)
+
+  require glyph.count != not_small, 0 <= stripe < smoothing.stripes(window_columns) + 6 * slack
+
+  claim glyph.count <= most_pieces
+  claim every k in 0..min(Int(glyph.count), most_pieces) {
+    place = glyph.places[k] + stripe
+    place < 1 << 16
+      and is_in_range(
+        piece_size(smoothing),
+        smoothing.pictures,
+        sheet.pieces.size,
+        place,
+        glyph.first_piece + k,
+      )
+  } by {
+    grid = sheet.grids[id]
+    prove glyph.is_placed(grid, smoothing)
+      and grid.has_place(smoothing, k, glyph.places[k], glyph.bands)
+    prove k % grid.across < grid.across
+    cases smoothing
+  }
+}
+
+proof fn queue_stays_in_range(
+  job: Job,
+  id: Size,
+  stripe: Int,
+  queued: Queued,
+  before: Scratch,
+  after: Scratch,
+) {
+  sheet = job.font.sheet(job.smoothing)
+
+  require id < sheet.glyphs.size, sheet.glyphs[id].count != not_small
+  require 0 <= stripe < job.smoothing.stripes(window_columns) + 6 * slack
+  require job.queue(before).is_in_range(queued),
+    is_enqueued(before, after, queued, sheet.glyphs[id], stripe)
+
+  claim job.queue(after).is_in_range(queued + sheet.glyphs[id].count)
+
+  small_glyph_is_in_range(sheet, id, stripe)
+}
+
 // The ink of the first `count` pieces.
 spec fn Queue.ink(self, count: Int, byte: Int) -> Int {
   claim result >= 0
@@ -88,7 +152,7 @@ spec fn is_enqueued(
       after.places[at] == before.places[at] and after.pieces[at] == before.pieces[at]
     })
     and every k in 0..most_pieces {
-      after.places[queued + k] == glyph.places[k] + stripe
+      after.places[queued + k] == (glyph.places[k] + stripe) % (1 << 16)
         and after.pieces[queued + k] == glyph.first_piece + k
     }
 }

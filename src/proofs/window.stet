@@ -146,6 +146,7 @@ proof fn queues_next_glyph(
 
   claim job.is_done_to(next, after, queued + glyph.count, bands | glyph.bands)
 
+  small_glyph_is_in_range(stamp.sheet, stamp.id, stripe)
   prove stamp.is_queued(job.queue(after), queued)
   prove every band in 0..window_bands {
     has_band(bands | glyph.bands, band) == (has_band(bands, band) or has_band(glyph.bands, band))
