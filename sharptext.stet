@@ -55,6 +55,7 @@ pub spec fn Painter.tells_apart(self, font: Font) -> Bool { @scratch.tells_apart
 pub spec fn Painter.is_bounded(self, width: Int) -> Bool { @scratch.is_bounded(width) }
 
 pub fn Painter.new() -> Painter {
+  claim never panics
   claim every font: Font { result.tells_apart(font) }
   claim every width: Length { result.is_bounded(width) }
 
@@ -71,6 +72,8 @@ pub fn Painter.draw(
   font: Font,
   ink: Ink,
 ) fails TooFewPixels {
+  claim never panics except [fonts.line_is_too_long]
+
   // Nothing outside the cell changes, and nor does a row's padding.
   claim every at in 0..pixels.size {
     pixels[at] == (old pixels)[at] or is_in_cell(target, cell, at)

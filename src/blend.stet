@@ -24,6 +24,7 @@ pub simd fn blend_tiles(edit pixels: [u8], target: Target, view: View, tiles: Ti
   proved require has_room(target, view, pixels.size), suits(mixer.table, mixer.ink)
   proved require are_whole(smoothing_of(target), tiles.spots.size)
 
+  claim never panics
   claim same_outside(view.shown(), target.stride, old pixels, pixels)
   claim canvas.paints_between(tiles, 0, tiles.spots.size, old pixels, pixels)
 
@@ -55,6 +56,7 @@ inline fn blend_tile(
   proved require has_room(target, view, pixels.size), suits(mixer.table, mixer.ink)
   proved require at + smoothing_of(target).columns(1) <= tiles.spots.size
 
+  claim never panics
   claim same_outside(view.shown(), target.stride, old pixels, pixels)
   claim canvas.paints([tile], old pixels, pixels)
 
@@ -95,6 +97,7 @@ inline fn blend_row(
   proved require suits(mixer.table, mixer.ink), are_colors_of(colors, tile, target)
   proved require block.size % pixel_bytes == 0, hidden * pixel_bytes + block.size <= block_bytes
 
+  claim never panics
   claim is_row_blended(old block, block, hidden, tile, row, mixer.ink, target)
 
   covered = [bytes_of(colors[0], row), bytes_of(colors[1], row), bytes_of(colors[2], row)]
@@ -120,6 +123,7 @@ inline fn blend_row(
 
 // Works out what a paper becomes at every coverage.
 pub simd fn fill_ramp(edit ramp: Ramp, ink: Ink, paper: u32, target: Target) {
+  claim never panics
   claim is_ramp_of(ramp, ink, paper, target)
 
   simd.enable_gathers()
@@ -195,17 +199,16 @@ pub spec fn blended_byte(ink: Ink, target: Target, pixel: u32, byte: Int, covera
 
 // The coverage is for red, green and blue, which are the same if the target is transparent.
 inline fn over_any(under: Lanes, covered: [Lanes; 3], mixer: Mixer, target: Target) -> Lanes {
-  spec is_valid = suits(mixer.table, mixer.ink)
-    and (every lanes in covered { are_bytes(lanes) })
-    and (target.alpha is :opaque or (covered[1] == covered[0] and covered[2] == covered[0]))
+  proved require suits(mixer.table, mixer.ink), every lanes in covered { are_bytes(lanes) }
+  proved require target.alpha is :opaque or (covered[1] == covered[0] and covered[2] == covered[0])
+
+  claim never panics
 
   // No pixel depends on its neighbors, though they choose which way it's blended.
-  claim if is_valid {
-    every k in 0..block_pixels {
-      every byte in 0..pixel_bytes {
-        coverage = covered[if byte == alpha_byte { 1 } else { channel_of(target, byte) }][k]
-        byte_in(result[k], byte) == blended_byte(mixer.ink, target, under[k], byte, coverage)
-      }
+  claim every k in 0..block_pixels {
+    every byte in 0..pixel_bytes {
+      coverage = covered[if byte == alpha_byte { 1 } else { channel_of(target, byte) }][k]
+      byte_in(result[k], byte) == blended_byte(mixer.ink, target, under[k], byte, coverage)
     }
   }
 
@@ -252,13 +255,13 @@ inline fn over_opaque(under: Lanes, covered: [Lanes; 3], mixer: Mixer, target: T
 }
 
 inline fn over_clear(gray: Lanes, mixer: Mixer, target: Target) -> Lanes {
-  claim if are_bytes(gray) {
-    every k in 0..block_pixels {
-      byte_in(result[k], alpha_byte) == gray[k] and every byte in 0..3 {
-        level = Int(mixer.ink.id.levels[channel_of(target, byte)])
-        byte_in(result[k], byte)
-          == if target.alpha is :premultiplied { times(level, gray[k]) } else { level }
-      }
+  proved require are_bytes(gray)
+
+  claim every k in 0..block_pixels {
+    byte_in(result[k], alpha_byte) == gray[k] and every byte in 0..3 {
+      level = Int(mixer.ink.id.levels[channel_of(target, byte)])
+      byte_in(result[k], byte)
+        == if target.alpha is :premultiplied { times(level, gray[k]) } else { level }
     }
   }
 
@@ -274,12 +277,12 @@ inline fn over_clear(gray: Lanes, mixer: Mixer, target: Target) -> Lanes {
 // The ink adds to a pixel's alpha, and has a say in its color in proportion to its share of that
 // alpha. So a clear pixel takes the ink's own color, and a solid one is blended as if opaque.
 inline fn over_translucent(under: Lanes, gray: Lanes, mixer: Mixer, target: Target) -> Lanes {
-  claim if suits(mixer.table, mixer.ink) and are_bytes(gray) and target.alpha is not :opaque {
-    every k in 0..block_pixels {
-      every byte in 0..pixel_bytes {
-        gray[k] == 0
-          or byte_in(result[k], byte) == blended_byte(mixer.ink, target, under[k], byte, gray[k])
-      }
+  proved require suits(mixer.table, mixer.ink), are_bytes(gray), target.alpha is not :opaque
+
+  claim every k in 0..block_pixels {
+    every byte in 0..pixel_bytes {
+      gray[k] == 0
+        or byte_in(result[k], byte) == blended_byte(mixer.ink, target, under[k], byte, gray[k])
     }
   }
 
@@ -331,9 +334,9 @@ inline fn to_pixels(levels: [Lanes; 3], alphas: Lanes, target: Target) -> Lanes 
 
 // Multiplies each level by an alpha, where 255 stands for 1, and rounds to the nearest.
 inline fn scaled(levels: Lanes, alphas: Lanes) -> Lanes {
-  claim if are_bytes(levels) and are_bytes(alphas) {
-    every k in 0..block_pixels { result[k] == times(levels[k], alphas[k]) }
-  }
+  proved require are_bytes(levels), are_bytes(alphas)
+
+  claim every k in 0..block_pixels { result[k] == times(levels[k], alphas[k]) }
 
   var lanes = [u32(0); block_pixels]
   for k in 0..block_pixels { lanes[k] = in_255ths(levels[k] * alphas[k]) }
@@ -341,7 +344,9 @@ inline fn scaled(levels: Lanes, alphas: Lanes) -> Lanes {
 }
 
 inline fn in_255ths(product: u32) -> u32 {
-  claim product > 255 * 255 or result == (2 * product + 255) / 510
+  proved require product <= 255 * 255
+
+  claim result == (2 * product + 255) / 510
 
   (product + 128 + (product + 128) / 256) / 256
 }

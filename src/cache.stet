@@ -4,7 +4,7 @@
 // The shelf is a ring, which overwrites the oldest strips. It starts small, and only grows while
 // strips that were overwritten keep coming back. So it ends up holding about one frame.
 import ./cell { Cell }
-import ./font { Font }
+import ./font { Font, line_is_too_long }
 import ./glyph { Smoothing }
 import ./lanes { Vector, block_bytes }
 import ./patch { Patch }
@@ -18,6 +18,11 @@ import ./tiles {
 const least_capacity = (16 << 10) / block_bytes
 const most_capacity = (8 << 20) / block_bytes
 
+type Limit = Int where 0 <= it <= most_capacity
+
+// A cache starts afresh before its counts can overflow, which would take decades.
+const most_work = 1 << 59
+
 // Keeping a text means reading all of it, which isn't worth it if it has more bytes than these.
 const longest_text = 4096
 const most_bytes_per_pixel = 16
@@ -30,7 +35,7 @@ data Entry { place: Place, lap: Int, work: Int, patch: ProofOnly<Patch> }
 
 pub type Cache {
   tiler: Tiler,
-  limit: Size,
+  limit: Limit,
   shelf: Shelf = Shelf.new(),
   capacity: Size = least_capacity,
   lap: Int = 0,
@@ -47,14 +52,16 @@ pub type Cache {
   // How much of the work since the last review had been done before.
   repeated_work: Int = 0,
 }
+  claim @capacity <= max(least_capacity, @limit)
+    and 0 <= @work_at_review
+    and 0 <= @repeated_work <= @work
   claim every key, entry in @entries { is_key_of(key, entry.patch) }
   claim every _, entry in @entries {
     entry.lap < @lap or (entry.lap == @lap and entry.place.to <= @shelf.end)
   }
 
   // The keys are bounded, since each counts as work, and a sweep drops all but the latest work.
-  claim @work_at_sweep <= @work and @capacity <= max(least_capacity, @limit)
-  claim every _, entry in @entries { entry.work <= @work }
+  claim 0 <= @work_at_sweep <= @work and every _, entry in @entries { 0 <= entry.work <= @work }
   claim every start: Int { weight_after(@entries, start) <= max(@work - start, 0) }
   claim weight(@entries) <= @limit + min(@work - @work_at_sweep, @limit / 8)
 
@@ -73,11 +80,11 @@ spec fn weight_after(entries: Map<List<u8>, Entry>, start: Int) -> Int {
   entries.entry_list().sum(each => if each.value.work > start { each.key.size / 8 } else { 0 })
 }
 
-// Whether the cache has the usual limit, and keeps no more than it should for strips of this width:
-// a ring of 8 MB with one strip past its end, and keys of 1.2 MB, each of at least 64 bytes.
+// Whether the cache keeps no more than it should for strips of this width: a ring of 8 MB with one
+// strip past its end, and keys of 1.2 MB, each of at least 64 bytes.
 pub spec fn Cache.is_bounded(self, width: Int) -> Bool {
-  @limit <= most_capacity
-    and (@shelf.vectors.size - most_vectors(width) - most_room) * block_bytes <= 8 << 20
+  (@shelf.vectors.size - most_vectors(width) - most_room) * block_bytes <= 8 << 20
+    and @key.size <= 64 + longest_text
     and 8 * weight(@entries) <= 1_200_000
     and every key, _ in @entries { key.size >= 64 }
 }
@@ -102,13 +109,14 @@ pub spec fn Cache.tells_apart(self, font: Font) -> Bool {
   every _, entry in @entries { not entry.patch.line.font.collides_with(font) }
 }
 
-pub fn Cache.new(limit: Size = most_capacity) -> Cache { Cache { tiler: Tiler.new(), limit } }
+pub fn Cache.new(limit: Limit = most_capacity) -> Cache { Cache { tiler: Tiler.new(), limit } }
 
 pub spec fn Cache.has(self, place: Place) -> Bool { place.from <= place.to <= @shelf.vectors.size }
 
 pub fn Cache.tiles(self, place: Place) -> Tiles {
-  require place.from <= place.to
+  proved require @has(place)
 
+  claim never panics
   claim result.spots.size == place.to - place.from
   claim every smoothing: Smoothing {
     result.between(smoothing, 0, result.spots.size)
@@ -133,6 +141,7 @@ pub fn Cache.tiles(self, place: Place) -> Tiles {
 pub fn Cache.find_or_make(edit self, strip: Strip, cell: Cell, text: Str, font: Font) -> Place {
   spec patch = strip.patch(cell, text, font)
 
+  claim never panics except [line_is_too_long]
   claim if (old self).tells_apart(font) { @holds(result, patch) }
   claim @has(result) and are_whole(strip.smoothing, result.to - result.from)
   claim @adds_only(old self, font)
@@ -140,6 +149,7 @@ pub fn Cache.find_or_make(edit self, strip: Strip, cell: Cell, text: Str, font: 
     if (old self).is_bounded(width) { @is_bounded(width) }
   }
 
+  if max(@work, @lap) > most_work { self = Cache.new(@limit) }
   if text.size > min(longest_text, most_bytes_per_pixel * (strip.right - strip.left)) {
     return @make(strip, cell, text, font)
   }
@@ -163,7 +173,7 @@ pub fn Cache.find_or_make(edit self, strip: Strip, cell: Cell, text: Str, font: 
 // Keeps an entry for the strip that was just made, under the key that was just written.
 fn Cache.remember(edit self, entry: Entry) {
   proved require is_key_of(@key, entry.patch), @holds(entry.place, entry.patch)
-  proved require entry.lap == @lap, entry.place.to == @shelf.end, entry.work <= @work
+  proved require entry.lap == @lap, entry.place.to == @shelf.end, 0 <= entry.work <= @work
   proved require every start: Int { weight_after(@entries, start) <= max(entry.work - start, 0) }
 
   claim @shelf == old @shelf and @limit == old @limit
@@ -246,6 +256,10 @@ fn Entry.is_intact(self, lap: Int, end: Size) -> Bool {
 }
 
 fn Cache.make(edit self, strip: Strip, cell: Cell, text: Str, font: Font) -> Place {
+  proved require max(@work, @lap) <= most_work
+
+  claim never panics except [line_is_too_long]
+  claim @work < 2 * most_work and @repeated_work <= old @work
   claim @holds(result, strip.patch(cell, text, font)) and result.to == @shelf.end
   claim identical(@entries, old @entries)
     and @key == old @key

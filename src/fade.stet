@@ -1,6 +1,8 @@
 // Fades a line toward each edge of its cell that it overflows.
 import ./cell { Cell }
-import ./coverage { Coverage, Window, has_band, window_bands, window_columns, window_rows }
+import ./coverage {
+  Coverage, Position, Window, has_band, window_bands, window_columns, window_rows,
+}
 import ./glyph { Smoothing, band_rows }
 import ./ideal { faded, kept_at }
 import ./target { Length }
@@ -11,7 +13,8 @@ const full = 256
 type Strength = u16 where it <= full
 
 // The `length` pixels from `left` fade toward the one at `edge`.
-pub data Fade { left: Int, edge: Int, length: Length }
+pub data Fade { left: Position, edge: Position, length: Length }
+  where edge == left or edge == left + length - 1
 
 spec fn Fade.strength_at(self, x: Int) -> Int {
   opaque
@@ -89,6 +92,7 @@ pub fn Fader.fade_edges(
 ) {
   proved require window.fits(smoothing)
 
+  claim never panics
   claim if (old coverage).is_noted(smoothing) {
     coverage.is_noted(smoothing) and every column in 0..window.columns(smoothing) {
       every row in 0..window_rows {
@@ -128,6 +132,7 @@ simd fn Fader.apply(
   require fade.touches(window)
   proved require window.fits(smoothing)
 
+  claim never panics
   claim if (old coverage).is_noted(smoothing) {
     coverage.is_noted(smoothing) and every column in 0..window.columns(smoothing) {
       every row in 0..window_rows {

@@ -12,7 +12,7 @@ import ./canvas {
 }
 import ./cell { Cell, extent }
 import ./coverage { home_band, window_bands, window_rows }
-import ./font { Font }
+import ./font { Font, line_is_too_long }
 import ./glyph { band_rows }
 import ./ink { Ink }
 import ./lanes { block_pixels, pixel_bytes }
@@ -81,6 +81,7 @@ pub fn Scratch.draw(
 
   proved require pixels.size >= bytes_needed(target)
 
+  claim never panics except [line_is_too_long]
   claim same_outside(drawing.visible(), target.stride, old pixels, pixels)
   claim if is_known { drawing.turns(old pixels, pixels) }
   claim @adds_only(old self, font)
@@ -167,6 +168,7 @@ fn blend(
 
   spec canvas = Canvas { target, view, ink }
 
+  claim never panics
   claim same_outside(view.shown(), target.stride, old pixels, pixels)
   claim canvas.paints_between(tiles, 0, tiles.spots.size, old pixels, pixels)
 
@@ -231,6 +233,12 @@ fn blend(
 
 // Returns an area's color, if two opposite corners agree on it.
 fn likely_paper(pixels: [u8], target: Target, area: Area) -> u32? {
+  proved require area.is_within(bounds(target)),
+    not area.is_empty(),
+    pixels.size >= bytes_needed(target)
+
+  claim never panics
+
   first = pixels.load_le32(area.top * target.stride + area.left * pixel_bytes)
   last = pixels.load_le32((area.bottom - 1) * target.stride + (area.right - 1) * pixel_bytes)
   if first == last { first } else { none }

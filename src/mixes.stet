@@ -55,7 +55,7 @@ pub fn Mixes.charge(edit self, ink: Ink, tiles: Size) {
 
   edit account = @accounts[@accounts.size - 1]
   if not account.table.is_empty() { return }
-  account.tiles += tiles
+  account.tiles = account.tiles.saturating_add(tiles)
   if account.tiles >= tiles_to_pay { account.table = table_of(ink) }
   prove every other: Ink {
     if other.id == ink.id { identical(other, ink) }

@@ -48,6 +48,7 @@ pub simd fn blend_on_paper(
 ) -> Size {
   proved require has_room(target, view, pixels.size), is_ramp_of(ramp, ink, paper, target)
 
+  claim never panics
   claim same_outside(view.shown(), target.stride, old pixels, pixels)
   claim result <= tiles.spots.size and are_whole(smoothing_of(target), result)
   claim Canvas { target, view, ink }.paints_between(tiles, 0, result, old pixels, pixels)
@@ -78,6 +79,7 @@ inline fn blend_run(
   proved require has_room(target, view, pixels.size), is_ramp_of(ramp, ink, paper, target)
   proved require wiring == wiring_of(target)
 
+  claim never panics
   claim same_outside(view.shown(), target.stride, old pixels, pixels)
   claim result <= tiles.spots.size and are_whole(smoothing_of(target), result)
   claim canvas.paints_between(tiles, 0, result, old pixels, pixels)
@@ -134,6 +136,7 @@ inline fn put_on_paper(
 ) -> Bool {
   proved require has_room(target, view, pixels.size)
 
+  claim never panics
   claim same_outside(view.shown(), target.stride, old pixels, pixels)
   claim if result {
     replaces(
@@ -201,6 +204,7 @@ inline fn put_tile(
   proved require shown.is_within(whole_tile), not shown.is_empty(), start + shown.top * stride >= 0
   proved require (shown.right - shown.left) * pixel_bytes <= stride, start <= pixels.size
 
+  claim never panics
   claim if result {
     was_paper(old pixels, start, stride, shown, paper)
       and has_rows(old pixels, pixels, start, stride, shown, rows)

@@ -7,7 +7,7 @@ import ./patch { Patch, Tile, blanks_need_no_tiles, tiles_join }
 import ./lanes { block_pixels }
 import ./coverage { Coverage, Position, Window, first_to_reach, window_rows, window_width }
 import ./fade { Fader, right_fade }
-import ./font { Cursor, Font, are_before, ends_past, rewind, skip }
+import ./font { Cursor, Font, are_before, ends_past, line_is_too_long, rewind, skip }
 import ./glyph { Smoothing, band_rows }
 import ./target { Coordinate, Length }
 import ./tiles { Shelf, is_finished, listing_grows, most_vectors }
@@ -38,6 +38,7 @@ pub fn Tiler.add_tiles(
 ) {
   spec patch = strip.patch(cell, text, font)
 
+  claim never panics except [line_is_too_long]
   claim shelf.follows(old shelf, strip.smoothing)
   claim shelf.end - old shelf.end <= most_vectors(strip.right - strip.left)
   claim patch.is_made_of(shelf.listed(strip.smoothing, old shelf.end, shelf.end))

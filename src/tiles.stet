@@ -163,6 +163,7 @@ pub simd fn Shelf.take_window(
 ) {
   proved require left == patch.left, is_finished(coverage, window, smoothing, patch)
 
+  claim never panics
   claim coverage.is_blank() and @follows(old self, smoothing)
   claim @end - old @end <= most_vectors(window.right - window.left)
   claim patch.has_tiles(@listed(smoothing, old @end, @end), patch.spots(window.left, window.right))
