@@ -354,9 +354,9 @@ inline fn in_255ths(product: u32) -> u32 {
 // Divides each level by an alpha, and rounds to the nearest. A premultiplied level shouldn't be
 // over its alpha, but the pixels are the caller's, so one that is counts as full. 0 over 0 is 0.
 inline fn unscaled(levels: Lanes, alphas: Lanes) -> Lanes {
-  claim if are_bytes(levels) and are_bytes(alphas) {
-    every k in 0..block_pixels { result[k] == over(levels[k], alphas[k]) }
-  }
+  proved require are_bytes(levels), are_bytes(alphas)
+
+  claim every k in 0..block_pixels { result[k] == over(levels[k], alphas[k]) }
 
   var lanes = [u32(0); block_pixels]
   for k in 0..block_pixels { lanes[k] = quotient(levels[k], alphas[k]) }
@@ -364,9 +364,11 @@ inline fn unscaled(levels: Lanes, alphas: Lanes) -> Lanes {
 }
 
 inline fn quotient(level: u32, alpha: u32) -> u32 {
-  claim level > 255 or alpha > 255 or result == over(level, alpha)
+  proved require level <= 255, alpha <= 255
 
-  divided(255 * (level & 0xff) + (alpha & 0xff) / 2, max(alpha & 0xff, 1))
+  claim result == over(level, alpha)
+
+  divided(255 * level + alpha / 2, max(alpha, 1))
 }
 
 // Only floats have a vector division. The half keeps a quotient so far from any whole number that

@@ -181,7 +181,8 @@ fn shrink_rows(
 // The first stripe starts `start` thirds of a sample along the row.
 inline fn add_samples(edit stripes: [Int], samples: [u8], across: Oversize, start: Int) {
   proved require -across < start <= 0, start + stripes.size * across >= 3 * samples.size
-  proved require stripes.size < 1 << 18, every ink in stripes { 0 <= ink < 1 << 48 }
+  proved require max(stripes.size, samples.size) < 1 << 18,
+    every ink in stripes { 0 <= ink < 1 << 48 }
 
   claim never panics
   claim every x, ink in stripes {
@@ -215,7 +216,7 @@ inline fn add_samples(edit stripes: [Int], samples: [u8], across: Oversize, star
       invariant from <= third <= min(end, 3 * samples.size) and 0 <= ink <= 255 * (third - from)
       invariant ink == ink_before(samples, third) - ink_before(samples, from)
 
-      ink += samples[third / 3]
+      ink += samples[Int(u32(third) / 3)]
       third += 1
     }
 
