@@ -76,3 +76,13 @@ test "blank lines don't pile up, and a very long one isn't kept" {
 
   expect cache.entries.size < 120
 }
+
+test "a cache whose counts are about to overflow starts afresh, with the same tiles" {
+  (font, count) = (dashes(), each("work", "lap"))
+  var cache = Cache.new(), fresh = Cache.new()
+  for number in 0..5 { _ = ask(edit cache, font, number) }
+  if count == "work" { cache.work = most_work + 1 } else { cache.lap = most_work + 1 }
+  (place, expected) = (ask(edit cache, font, 3), ask(edit fresh, font, 3))
+  expect cache.tiles(place).vectors == fresh.tiles(expected).vectors
+  expect cache.entries.size == 1 and cache.work == fresh.work and cache.lap == 0
+}

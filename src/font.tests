@@ -84,3 +84,44 @@ test "replacing glyphs again and again doesn't use up memory" {
   expect font.striped.pieces.size <= 2 * once.striped.pieces.size
   expect font.gray.pieces.size <= 2 * once.gray.pieces.size
 }
+
+test "the largest advances add up exactly, well past 48 bits" {
+  most = (1 << 32) - 1
+  (font, text) = (font_with([('a', most)]), "a".repeat(100_000))
+  expect font.measure(text) == 300 * most
+}
+
+test "a font's digest changes with each thing that it's given, and with nothing else" {
+  scale = Scale { across: 3, down: 1, units: 1000 }
+  mask = Mask { coverage: [255, 9], width: 2, height: 1, left: 0, top: 1 }
+  masks = [
+    mask,
+    Mask { ..mask, coverage: [255, 8] },
+    Mask { ..mask, width: 1, height: 2 },
+    Mask { ..mask, left: -1 },
+    Mask { ..mask, top: 0 },
+  ]
+
+  var fonts = [
+    Scale { ..scale, across: 4 },
+    Scale { ..scale, down: 2 },
+    Scale { ..scale, units: 999 },
+  ].map(other => Font.new(other, mask, 7))
+  fonts.push(Font.new(scale, mask, 7, :soft))
+  for other in masks {
+    for advance in [7, 8] {
+      fonts.push(Font.new(scale, other, advance))
+      for chars in ["\0", "a", "b", "ab"] {
+        var font = Font.new(scale, mask, 7)
+        for char in chars.chars { font.add(char, other, advance) }
+        fonts.push(font)
+      }
+    }
+  }
+
+  for font in fonts {
+    expect fonts.count(other => other.fingerprint == font.fingerprint) == 1
+  }
+
+  expect font_with([('a', 5)]).fingerprint == font_with([('a', 5)]).fingerprint
+}
