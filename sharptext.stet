@@ -1,6 +1,7 @@
 // Draws small text with a screen's separate red, green and blue stripes.
 
 pub module
+must only panic explicitly
 
 import ./src/cell as cells
 import ./src/filter

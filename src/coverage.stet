@@ -153,7 +153,11 @@ pub fn window_width(smoothing: Smoothing) -> Int {
   if smoothing is :gray { window_columns } else { window_columns / 3 }
 }
 
-pub fn Coverage.has_ink(self, band: Int) -> Bool { (@bands >> band) & 1 == 1 }
+pub fn Coverage.has_ink(self, band: Int) -> Bool {
+  proved require 0 <= band < window_bands
+
+  (@bands >> band) & 1 == 1
+}
 
 // Returns a band's columns. Whoever reads them has to leave them blank for the next window.
 pub inline fn Coverage.band(self, band: Int) -> edit [u8] {

@@ -49,7 +49,7 @@ pub spec fn share(ink: Int, solid: Int) -> Int {
 
 // Returns the coverage of the middle stripe, where `solid` is the ink on a fully covered one.
 pub fn filtered(filter: Filter, ink: Neighborhood, solid: Int) -> u8 {
-  require 0 < solid < 1 << 40, every amount in ink { 0 <= amount <= solid }
+  proved require 0 < solid < 1 << 40, every amount in ink { 0 <= amount <= solid }
 
   claim never panics
   claim result

@@ -89,6 +89,8 @@ pub spec fn are_at(lanes: Lanes, bytes: [u8], at: Int) -> Bool {
 }
 
 pub inline fn load(bytes: [u8], at: Size) -> Lanes {
+  proved require at + block_bytes <= bytes.size
+
   claim are_at(result, bytes, at)
 
   var lanes = [u32(0); block_pixels]
@@ -97,12 +99,16 @@ pub inline fn load(bytes: [u8], at: Size) -> Lanes {
 }
 
 pub inline fn store(edit bytes: [u8], at: Size, lanes: Lanes) {
+  proved require at + block_bytes <= bytes.size
+
   claim are_at(lanes, bytes, at)
 
   for k in 0..block_pixels { bytes.store_le32(at + pixel_bytes * k, lanes[k]) }
 }
 
 pub inline fn load_vector(bytes: [u8], at: Size) -> Vector {
+  proved require at + block_bytes <= bytes.size
+
   var vector = [u8(0); block_bytes]
   for k in 0..block_bytes { vector[k] = bytes[at + k] }
   vector

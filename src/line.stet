@@ -48,7 +48,14 @@ pub spec fn Drawing.line(self) -> Line { Line.of(@font, @text, smoothing_of(@tar
 
 pub spec fn Drawing.baseline(self) -> Int { @cell.top + @cell.baseline }
 
-pub spec fn Drawing.visible(self) -> Area { extent(@cell).intersection(bounds(@target)) }
+pub spec fn Drawing.visible(self) -> Area {
+  Area {
+    left: max(@cell.left, 0),
+    top: max(@cell.top, 0),
+    right: min(@cell.left + @cell.width, @target.width),
+    bottom: min(@cell.top + @cell.height, @target.height),
+  }
+}
 
 pub type Scratch { cache: Cache, ramps: Ramps, mixes: Mixes }
 

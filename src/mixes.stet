@@ -71,7 +71,9 @@ pub spec fn Mixes.is_ready_for(self, ink: Ink) -> Bool {
 pub spec fn suits(table: [u32], ink: Ink) -> Bool { table.is_empty() or is_table_of(table, ink) }
 
 // Returns the table of the ink that was charged last, which is empty if it has none.
-pub fn Mixes.latest(self) -> [u32] { @accounts[@accounts.size - 1].table }
+pub fn Mixes.latest(self) -> [u32] {
+  if @accounts.is_empty() { [] } else { @accounts[@accounts.size - 1].table }
+}
 
 simd fn table_of(ink: Ink) -> List<u32> {
   claim is_table_of(result, ink)

@@ -38,6 +38,8 @@ pub inline fn Ruler.nearest_stripe(self, pen: Pen) -> Int {
 
 // Returns how many ticks a pen is past the first point that rounds to `stripe`.
 pub inline fn Ruler.ticks_past(self, pen: Pen, stripe: Int) -> u64 {
+  proved require 0 <= rounded(pen, @units) - stripe < 1 << 16
+
   u64(ticks_per_unit * pen + @units - 2 * @units * stripe)
 }
 

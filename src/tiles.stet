@@ -48,6 +48,8 @@ pub inline fn View.area(self, spot: Spot) -> Area {
 pub data Tiles { vectors: [Vector], spots: [Spot] } where vectors.size == spots.size
 
 pub fn Tiles.part(self, from: Size, to: Size) -> Tiles {
+  proved require from <= to <= @spots.size
+
   Tiles { vectors: @vectors[from..to], spots: @spots[from..to] }
 }
 
@@ -103,7 +105,7 @@ pub spec fn tile_at(vectors: [Vector], spots: [Spot], smoothing: Smoothing, at: 
 
 // Returns where a pixel is in a tile's vector. Each 16 bytes are a square of pixels, so that making
 // rows of them only takes the cheapest shuffles.
-pub inline fn byte_of(x: Int, row: Int) -> Int { x / 4 * 16 + row * 4 + x % 4 }
+pub inline fn byte_of(x: Size, row: Size) -> Int { x / 4 * 16 + row * 4 + x % 4 }
 
 // Writing tiles also spoils up to this many vectors after them.
 pub const overrun = 3
@@ -127,6 +129,8 @@ pub fn Shelf.new() -> Shelf { Shelf {} }
 pub fn Shelf.rewind(edit self) { @end = 0 }
 
 pub fn Shelf.tiles(self, from: Size, to: Size) -> Tiles {
+  proved require from <= to <= @spots.size
+
   Tiles { vectors: @vectors[from..to], spots: @spots[from..to] }
 }
 
