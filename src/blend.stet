@@ -32,8 +32,6 @@ pub simd fn blend_tiles(edit pixels: [u8], target: Target, view: View, tiles: Ti
   var at: Size = 0
   while at < tiles.spots.size {
     invariant at <= tiles.spots.size and are_whole(smoothing_of(target), at)
-    invariant same_outside(view.shown(), target.stride, old pixels, pixels)
-    invariant canvas.paints_between(tiles, 0, at, old pixels, pixels)
 
     spec before = pixels
     blend_tile(edit pixels, target, view, tiles, at, mixer)
@@ -61,19 +59,14 @@ inline fn blend_tile(
   claim canvas.paints([tile], old pixels, pixels)
 
   area = view.area(tiles.spots[at])
-  if area.is_empty() {
-    proof paints_tile(canvas, tile, view.bottom, pixels, pixels)
-    return
-  }
+  if area.is_empty() { return }
 
   (left, top) = view.corner(tiles.spots[at])
   colors = to_colors(tiles, at, target)
   for y in area.top..area.bottom {
-    invariant same_outside(view.shown(), target.stride, old pixels, pixels)
     invariant canvas.paints_rows(tile, y, old pixels, pixels)
 
     spec before = pixels
-    proof run_is_in(view.shown(), target.stride, y, area.left, area.right)
     proof rows_are_apart(target, view, pixels.size, y)
     start = y * target.stride
     edit block = pixels[start + area.left * pixel_bytes..start + area.right * pixel_bytes]
@@ -380,8 +373,9 @@ inline fn divided(number: u32, divisor: u32) -> u32 {
 
   rough = (F32(i32(number)) + 0.5) / F32(i32(divisor))
   spec whole = i32(number / divisor)
-  prove F32(whole) + 0.001 < rough or rough > 256.0
-  prove rough < F32(whole) + 0.999 or whole > 255
+
+  // The exact quotient is at least 1/510 from a whole number.
+  prove whole > 255 or F32(whole) + 0.001 < rough < F32(whole) + 0.999
   level = rough.to_int_clamped(0, 255)
   prove F32(level) <= rough and (level == 255 or rough < F32(level) + 1.0001)
   prove whole > 255 or -0.9999 < F32(level - whole) < 0.9999

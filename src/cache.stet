@@ -121,17 +121,6 @@ pub fn Cache.tiles(self, place: Place) -> Tiles {
   claim every smoothing: Smoothing {
     result.between(smoothing, 0, result.spots.size)
       == @shelf.listed(smoothing, place.from, place.to)
-  } by {
-    listed_alike(
-      result.vectors,
-      result.spots,
-      0,
-      @shelf.vectors,
-      @shelf.spots,
-      place.from,
-      result.spots.size,
-      smoothing,
-    )
   }
 
   @shelf.tiles(place.from, place.to)

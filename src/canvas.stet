@@ -174,10 +174,7 @@ pub proof fn paints_further(
 
   listed_in_parts(tiles.vectors, tiles.spots, smoothing, 0, from, to)
   (first, second) = (tiles.between(smoothing, 0, from), tiles.between(smoothing, from, to))
-  if are_apart(first + second) {
-    prove are_apart(first) and are_apart(second)
-    paints_more(canvas, first, second, start, before, after)
-  }
+  if are_apart(first + second) { paints_more(canvas, first, second, start, before, after) }
 }
 
 pub proof fn paints_next_tile(
@@ -196,7 +193,6 @@ pub proof fn paints_next_tile(
 
   claim canvas.paints_between(tiles, 0, next, start, after)
 
-  prove tiles.between(smoothing, at, next) == [tiles.at(smoothing, at)]
   paints_further(canvas, tiles, at, next, start, before, after)
 }
 

@@ -224,6 +224,8 @@ inline fn Coverage.gather_from<size>(
   var cursor = copy from, stripe = 0
   loop {
     invariant cursor.is_on(font, text) and job.queue(@scratch).is_in_range(@queued)
+
+    // Each character before the cursor is either in the window or in the queue.
     invariant if is_ready { job.is_done_to(cursor.at, @scratch, @queued, @bands) }
 
     if window.top == home_band {
@@ -294,14 +296,11 @@ simd fn Coverage.queue_glyphs(
   edit scratch = @scratch
   glyphs = sheet.glyphs[..]
   start = ruler.ticks_past(from.pen, first)
-  proof ticks_round_alike(from.pen, ruler.units, first, start)
   var at = from.at, ticks = start, queued = @queued, bands = @bands
   while at < text.size {
     invariant text.is_boundary(at)
     invariant ticks == start + ticks_per_unit * (pen_at(font, text, at) - from.pen)
       and ticks < 1 << 48
-    invariant if was_done { job.is_done_to(at, scratch, queued, bands) }
-    invariant start <= ticks and (not was_in_range or job.queue(scratch).is_in_range(queued))
 
     proof moves_by_advance(font, text, at)
     stripe = ruler.stripe_at(ticks)
@@ -378,11 +377,6 @@ inline fn add_queue<size>(edit scratch: Scratch, queued: Queued, pieces: [u8]) {
 
   part_size = queued / queue_parts
   for turn in 0..part_size {
-    invariant every byte in 0..window_bytes {
-      scratch.bytes[byte]
-        == min((old scratch).bytes[byte] + queue.taken(part_size, turn, 0, byte), 255)
-    }
-
     for part in 0..queue_parts {
       invariant every byte in 0..window_bytes {
         scratch.bytes[byte]
@@ -444,15 +438,8 @@ inline fn Coverage.add_glyph<size>(
     ink_is_in_grid(stamp, x, row)
   }
 
-  prove every x in 0..window.columns(smoothing) {
-    if 0 <= stamp.across(x) < grid.across { first <= stamp.across(x) < last }
-  } by {
-    cases smoothing
-  }
-
   for band in max(top, 0)..min(top + grid.down, window_bands) {
     invariant stamp.is_added_up_to(first, last, band, first, (old @scratch).bytes, @scratch.bytes)
-    invariant @bands & old @bands == old @bands
     invariant every done in max(top, 0)..band { has_band(@bands, done) }
 
     @bands |= u8(1) << band

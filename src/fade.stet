@@ -150,8 +150,6 @@ simd fn Fader.apply(
     @span = span
     @strengths.clear()
     for x in left..right {
-      invariant span.has(@strengths, x)
-
       @strengths.grow_by(pixel_bytes, strength((x - fade.edge).abs(), fade.length))
     }
   }

@@ -311,7 +311,6 @@ pub fn skip(font: Font, text: Str, from: Cursor, limit: Int) -> Cursor {
   var at = from.at, pen = from.pen
   while at < text.size and font.ruler.nearest_stripe(pen) < limit {
     invariant text.is_boundary(at) and pen == pen_at(font, text, at)
-    invariant if are_before(font, text, from.at, limit) { are_before(font, text, at, limit) }
 
     proof moves_by_advance(font, text, at)
     (id, next) = glyph_at(font, text, at)

@@ -143,17 +143,8 @@ pub fn striped_picture(stripes: Stripes, filter: Filter) -> Picture {
   var coverage = List<u8>()
   for y, row in stripes.rows {
     invariant coverage.size == y * width
-    invariant every at, level in coverage {
-      level == striped_level(
-        stripes,
-        filter,
-        stripes.left - reach + at % width,
-        stripes.top + at / width,
-      )
-    }
 
     for x in -reach..stripes.width + reach {
-      invariant coverage.size == y * width + x + reach
       invariant every at, level in coverage {
         level == striped_level(
           stripes,

@@ -122,8 +122,6 @@ pub proof fn gray_has_no_fringes(drawing: Drawing, before: [u8], after: [u8], x:
   claim if was.0 == was.1 and was.1 == was.2 and ink[0] == ink[1] and ink[1] == ink[2] {
     now.0 == now.1 and now.1 == now.2
   }
-
-  prove every byte in 0..4 { drawing.coverage(x, y, byte) == drawing.coverage(x, y, 0) }
 }
 
 // Before it's faded, a stripe has at least the ink of any one character of the text.

@@ -102,7 +102,6 @@ pub fn Scratch.draw(
   end_row = min(visible.bottom - baseline, font.reach.bottom)
   if visible.is_empty() or text.is_empty() or end_row <= first_row {
     proof starts_drawing(drawing, baseline + first_row, pixels)
-    proof ends_drawing(drawing, baseline + first_row, pixels, pixels)
     return
   }
 
@@ -111,14 +110,9 @@ pub fn Scratch.draw(
   var top = first_band - (first_band - home_band).floor_mod(window_bands)
   proof starts_drawing(drawing, baseline + top * band_rows, pixels)
   while top * band_rows < end_row {
-    invariant same_outside(visible, target.stride, old pixels, pixels)
+    // Strips don't overlap, so each pixel is blended just once.
     invariant if is_known {
       @tells_apart(font) and drawing.is_done_above(baseline + top * band_rows, old pixels, pixels)
-    }
-
-    invariant @adds_only(old self, font)
-    invariant every width in target.width..1 << 31 {
-      if (old self).is_bounded(width) { @is_bounded(width) }
     }
 
     strip = Strip {
@@ -155,6 +149,7 @@ pub fn Scratch.draw(
     top += window_bands
   }
 
+  // No glyph reaches the rows below the last strip.
   proof if is_known {
     ends_drawing(drawing, baseline + top * band_rows, old pixels, pixels)
   }
@@ -185,13 +180,10 @@ fn blend(
     invariant at <= size
       and are_whole(smoothing_of(target), at)
       and are_whole(smoothing_of(target), stretch)
-    invariant same_outside(view.shown(), target.stride, old pixels, pixels)
-    invariant canvas.paints_between(tiles, 0, at, old pixels, pixels)
 
     spec before = pixels
     area = view.area(tiles.spots[at])
     if area.is_empty() {
-      proof paints_tile(canvas, tiles.at(smoothing_of(target), at), view.bottom, pixels, pixels)
       proof paints_next_tile(canvas, tiles, at, old pixels, pixels, pixels)
       at += step
       continue

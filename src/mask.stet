@@ -124,7 +124,6 @@ pub fn to_stripes(mask: Mask, across: Oversize, down: Oversize) -> Stripes fails
     every y: Int { stripes.ink(x, y) == mask.ink_on(across, down, x, y) }
   } by {
     prove x >= left or (x + 1) * across <= left * across
-    prove x < left + width or x * across >= (left + width) * across
     prove y >= top or (y + 1) * down <= top * down
     prove y < top + height or y * down >= (top + height) * down
   }
@@ -196,17 +195,6 @@ inline fn add_samples(edit stripes: [Int], samples: [u8], across: Oversize, star
   var third: Size = 0, end = start
   for x in 0..stripes.size {
     invariant end == edge(start, across, x) and third == end.clamp(0, 3 * samples.size)
-    invariant every at, ink in stripes {
-      added = ink - (old stripes)[at]
-      0 <= added < 1 << 24
-        and added
-          == if at < x {
-            ink_before(samples, edge(start, across, at + 1))
-              - ink_before(samples, edge(start, across, at))
-          } else {
-            0
-          }
-    }
 
     spec from = third
     proof ink_grows(samples, min(third, end), max(third, end))

@@ -57,11 +57,6 @@ pub fn Mixes.charge(edit self, ink: Ink, tiles: Size) {
   if not account.table.is_empty() { return }
   account.tiles = account.tiles.saturating_add(tiles)
   if account.tiles >= tiles_to_pay { account.table = table_of(ink) }
-  prove every other: Ink {
-    if other.id == ink.id { identical(other, ink) }
-  } by {
-    id_is_enough(other, ink)
-  }
 }
 
 pub spec fn Mixes.is_ready_for(self, ink: Ink) -> Bool {
@@ -81,8 +76,6 @@ simd fn table_of(ink: Ink) -> List<u32> {
   simd.enable_gathers()
   var entries = List.filled(table_size, u32(0))
   for block in 0..table_size / block_pixels {
-    invariant has_mixes(entries, ink, block * block_pixels)
-
     start = block * block_pixels
     entries[start..start + block_pixels].copy_from(entries_from(ink, start / 256, start % 256))
   }

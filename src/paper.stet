@@ -86,10 +86,6 @@ inline fn blend_run(
 
   var at: Size = 0
   while at + wiring.vectors <= tiles.vectors.size {
-    invariant at <= tiles.spots.size and are_whole(smoothing_of(target), at)
-    invariant same_outside(view.shown(), target.stride, old pixels, pixels)
-    invariant canvas.paints_between(tiles, 0, at, old pixels, pixels)
-
     for k in 0..wiring.vectors { tiles.vectors.prefetch(at + prefetch_distance + k) }
     levels = [
       look_up(ramp[0], tiles.vectors[at + wiring.first]),
@@ -113,7 +109,6 @@ inline fn blend_run(
       }
     } by {
       prove byte_from(rows, x, row, byte) == levels[byte][x / 4 * 16 + row * 4 + x % 4]
-      cases byte
     }
 
     if not put_on_paper(edit pixels, target, view, tiles.spots[at], paper, rows) { break }
@@ -161,8 +156,6 @@ inline fn put_on_paper(
         ..start + row * target.stride + 4 * (view.right - x) {
       is_in(view.shown(), target.stride, byte)
     }
-  } by {
-    run_is_in(view.shown(), target.stride, y + row, view.left, view.right)
   }
 
   // Nearly every tile is shown whole, so that case has its own copy.
@@ -227,7 +220,6 @@ inline fn put_tile(
     )
 
     if shown.top <= row < shown.bottom {
-      prove row * stride == offset_of(row, stride)
       merge(
         edit pixels[start + row * stride..start + row * stride + block_bytes],
         rows[row],

@@ -216,10 +216,6 @@ fn Sheet.next_glyph(self, grid: Grid, advance: Advance) -> Glyph {
   left = margin - slack * @smoothing.pixel_columns + grid.left
   glyph.count = u16(grid.size())
   for piece in 0..grid.size() {
-    invariant every done in 0..piece {
-      grid.has_place(@smoothing, done, glyph.places[done], glyph.bands)
-    }
-
     band = grid.top + piece / grid.across - home_band
     column = band * band_columns + left + piece % grid.across * columns
     glyph.places[piece] = u16(3 * column / @smoothing.pixel_columns)
@@ -247,10 +243,6 @@ fn cut(pictures: [Picture], smoothing: Smoothing, grid: Grid) -> List<u8> {
   columns = smoothing.piece_columns
   var pieces = List.filled(grid.size() * piece_bytes, u8(0))
   for piece in 0..grid.size() {
-    invariant every at in 0..piece * piece_bytes {
-      pieces[at] == cut_byte(pictures, smoothing, grid, at / piece_bytes, at % piece_bytes)
-    }
-
     left = grid.left + piece % grid.across * columns
     top = (grid.top + piece / grid.across) * band_rows
     cut_piece(edit pieces.chunk(piece, piece_bytes), pictures, smoothing, left, top)
@@ -278,15 +270,7 @@ fn cut_piece(edit bytes: [u8], pictures: [Picture], smoothing: Smoothing, left: 
 
   size = smoothing.piece_columns * band_rows
   for version, picture in pictures {
-    invariant every at in 0..version * size {
-      bytes[at] == piece_byte(pictures, smoothing, left, top, at)
-    }
-
     for next in 0..size {
-      invariant every at in 0..version * size + next {
-        bytes[at] == piece_byte(pictures, smoothing, left, top, at)
-      }
-
       (x, y) = (left + next / band_rows - picture.left, top + next % band_rows - picture.top)
       is_inside = 0 <= x < picture.width and 0 <= y < picture.height
       bytes[version * size + next] = if is_inside {
@@ -307,18 +291,6 @@ fn Sheet.compact(edit self) {
 
   var kept = List<u8>()
   for id in 0..@glyphs.size {
-    invariant kept.size % piece_bytes == 0
-    invariant every later in id..@glyphs.size { @glyphs[later] == (old @glyphs)[later] }
-    invariant every done in 0..id {
-      @glyphs[done] == Glyph { ..(old @glyphs)[done], first_piece: @glyphs[done].first_piece }
-        and (@glyphs[done].first_piece + @grids[done].size()) * piece_bytes <= kept.size
-    }
-
-    invariant every done in 0..id {
-      stored(kept, @glyphs[done], @grids[done])
-        == stored(@pieces, (old @glyphs)[done], @grids[done])
-    }
-
     first_piece = next_number(kept)
     kept.extend(
       @pieces[Int(@glyphs[id].first_piece) * piece_bytes..][..@grids[id].size() * piece_bytes]

@@ -51,15 +51,16 @@ pub fn Tiler.add_tiles(
   var overflows: Bool? = none
 
   while cursor.at < text.size {
-    invariant @coverage.is_blank() and shelf.follows(old shelf, smoothing)
     invariant shelf.end - old shelf.end <= most_vectors(left - strip.left)
-    invariant strip.left <= left <= strip.right and (left - strip.left) % block_pixels == 0
     invariant Window { left, right: left, top: strip.top, origin }.starts_after(font, text, cursor)
     invariant overflows is none or overflows == patch.line.overflows()
-    invariant patch.has_tiles(
-      shelf.listed(smoothing, old shelf.end, shelf.end),
-      patch.spots(strip.left, left),
-    )
+
+    // All the ink that's left of this window is on the shelf, and none is left in the window.
+    invariant @coverage.is_blank()
+      and patch.has_tiles(
+        shelf.listed(smoothing, old shelf.end, shelf.end),
+        patch.spots(strip.left, left),
+      )
 
     right = min(left + window_width(smoothing), strip.right)
     window = Window { left, right, top: strip.top, origin }

@@ -50,9 +50,7 @@ pub proof fn run_is_in(area: Area, stride: Int, y: Int, left: Int, right: Int) {
   require 0 <= area.left <= left, right <= area.right, 4 * area.right <= stride
   require 0 <= area.top <= y < area.bottom
 
-  claim every at in y * stride + 4 * left..y * stride + 4 * right { is_in(area, stride, at) } by {
-    prove at / stride == y
-  }
+  claim every at in y * stride + 4 * left..y * stride + 4 * right { is_in(area, stride, at) }
 }
 
 // One of the four bytes of a pixel.

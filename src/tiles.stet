@@ -178,20 +178,11 @@ pub simd fn Shelf.take_window(
   for band in 0..window_bands {
     invariant is_cleared(old coverage, coverage, 0, band) and @follows(old self, smoothing)
     invariant @end - old @end <= 3 * band * shown
-    invariant patch.has_tiles(@listed(smoothing, old @end, @end), Spots { ..all, bottom: band })
 
     spec before = self
     spec done = @listed(smoothing, old @end, @end)
     proof unnoted_spots_are_blank(old coverage, window, smoothing, patch)
-    if not coverage.has_ink(band) {
-      proof blanks_need_no_tiles(
-        patch,
-        done,
-        Spots { ..all, bottom: band },
-        Spots { ..all, bottom: band + 1 },
-      )
-      continue
-    }
+    if not coverage.has_ink(band) { continue }
 
     first = Spot { bits: u32((window.left - left) / block_pixels * window_bands + band) }
     @take_band(edit coverage, band, first, shown, used, smoothing, patch)
@@ -319,22 +310,15 @@ inline fn pack(
 
   count = smoothing.pixel_columns
   var kept: Size = 0
-  prove vectors.size / count == tiles
   for tile in 0..vectors.size / count {
     invariant kept <= smoothing.columns(tile) and are_whole(smoothing, kept)
     invariant every at in 0..columns.size {
       columns[at] == if at < smoothing.columns(tile) * block_bytes { 0 } else { (old columns)[at] }
     }
 
-    invariant every at in kept + overrun..vectors.size {
-      vectors[at] == (old vectors)[at] and spots[at] == (old spots)[at]
-    }
-
     invariant patch.has_tiles(listed(vectors, spots, smoothing, 0, kept), first.run(0, tile))
 
     spec (vectors_before, spots_before) = (vectors, spots)
-    prove tile * count == smoothing.columns(tile)
-      and (tile + 1) * count == smoothing.columns(tile + 1)
 
     // A branch can't predict which tiles are blank, so those are written and then overwritten.
     has_ink = take_tile(
@@ -389,21 +373,14 @@ inline fn take_tile(
     load_vector(bytes, 1 % count * block_bytes),
     load_vector(bytes, 2 % count * block_bytes),
   ]
-  prove every k in 0..bytes.size { bytes[k] == parts[k / block_bytes][k % block_bytes] } by {
-    cases smoothing
-  }
+  prove every k in 0..bytes.size { bytes[k] == parts[k / block_bytes][k % block_bytes] }
 
   for column in 0..count {
     invariant every k in 0..column * block_bytes { bytes[k] == 0 }
-    invariant every other in 0..vectors.size {
-      at <= other < at + column or vectors[other] == (old vectors)[other]
-    }
-
-    invariant every done in 0..column { is_picked(vectors[at + done], old bytes, smoothing, done) }
 
     for k in 0..block_bytes { bytes[column * block_bytes + k] = 0 }
     vectors[at + column] = pick_column(parts, count, column)
-    prove is_picked(vectors[at + column], old bytes, smoothing, column) by { cases smoothing }
+    prove is_picked(vectors[at + column], old bytes, smoothing, column)
   }
 
   masks.bitmask_x64(k => (parts[0][k] | parts[1][k] | parts[2][k]) != 0) != 0

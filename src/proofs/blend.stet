@@ -63,7 +63,6 @@ proof fn paints_next_row(
 
   claim canvas.paints_rows(tile, row + 1, start, after)
 
-  rows_are_apart(target, view, before.size, row)
   prove every x in view.left..view.right {
     every y in view.top..view.bottom {
       every byte in 0..pixel_bytes {
@@ -79,9 +78,5 @@ proof fn paints_next_row(
       level_at(after, target, x, row, byte)
         == inked(before, target, canvas.ink, x, row, byte, coverage)
     }
-  } by {
-    at = (x - first) * pixel_bytes + byte
-    prove at / pixel_bytes == x - first and at % pixel_bytes == byte
-    prove level_at(after, target, x, row, byte) == after[from..to][at]
   }
 }

@@ -35,8 +35,6 @@ pub proof fn stripes_are_in_order(font: Font, text: Str, at: Int) {
 
   claim every later in at..=text.size {
     if text.is_boundary(later) { stripe_of(font, text, at) <= stripe_of(font, text, later) }
-  } by {
-    pair_is_in_order(font, text, at, later)
   }
 }
 
@@ -45,8 +43,6 @@ proof fn pair_is_in_order(font: Font, text: Str, at: Int, later: Int) {
 
   claim stripe_of(font, text, at) <= stripe_of(font, text, later)
 
-  utf8_chars_cut(text, at)
   utf8_chars_join(text.bytes[..at], text.bytes[at..later])
-  prove text.bytes[..later] == text.bytes[..at] + text.bytes[at..later]
   rounds_in_order(pen_at(font, text, at), pen_at(font, text, later), font.ruler.units)
 }

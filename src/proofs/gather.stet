@@ -56,8 +56,6 @@ proof fn ink_is_in_grid(stamp: Stamp, column: Int, row: Int) {
   require row >= 0
 
   claim stamp.ink(column, row) == 0 or stamp.has(row / band_rows, stamp.across(column))
-
-  ink_is_stored(stamp, column, row)
 }
 
 proof fn ink_is_stored(stamp: Stamp, column: Int, row: Int) {
@@ -80,11 +78,6 @@ proof fn ink_is_stored(stamp: Stamp, column: Int, row: Int) {
   prove stamp.ink(column, row) == sheet.level(stamp.id, version, x, y)
   prove y.floor_div(band_rows) - grid.top == band - stamp.first_band()
     and y.floor_mod(band_rows) == row % band_rows
-  prove if stamp.has(band, across) {
-    0 <= (band - stamp.first_band()) * grid.across + across < grid.size()
-  }
-
-  unfold sheet.level(stamp.id, version, x, y)
 }
 
 proof fn piece_has_its_part(stamp: Stamp, band: Int, across: Int, column: Int, row: Int) {
@@ -100,10 +93,6 @@ proof fn piece_has_its_part(stamp: Stamp, band: Int, across: Int, column: Int, r
 
   if row / band_rows == band and stamp.across(column) == across {
     ink_is_stored(stamp, column, row)
-  } else {
-    prove not 0
-      <= byte_at(column, row) - (band * band_columns + margin + stamp.column(across)) * band_rows
-      < piece_size(stamp.sheet.smoothing)
   }
 }
 
@@ -225,14 +214,9 @@ proof fn queued_piece_has_its_part(
 
   (glyph, grid, smoothing) =
     (stamp.sheet.glyphs[stamp.id], stamp.sheet.grids[stamp.id], stamp.sheet.smoothing)
-  prove glyph.is_placed(grid, smoothing)
   prove grid.has_place(smoothing, piece, glyph.places[piece], glyph.bands)
   (band, across) = (stamp.first_band() + piece / grid.across, piece % grid.across)
   prove stamp.has(band, across) and stamp.is_in_margins(across)
-  prove queue.ink_of(start + piece, byte_at(column, row))
-      == stamp.piece_ink(band, across, byte_at(column, row)) by {
-    cases smoothing
-  }
 
   prove (stamp.piece_at(column, row) == piece)
     == (row / band_rows == band and stamp.across(column) == across)
@@ -269,12 +253,9 @@ proof fn queued_glyph_adds_up(stamp: Stamp, queue: Queue, start: Int, column: In
     == queue.ink(start, byte_at(column, row)) + stamp.ink(column, row)
   claim stamp.ink(column, row) == 0 or has_band(glyph.bands, row / band_rows)
 
-  prove glyph.is_placed(grid, stamp.sheet.smoothing)
   queued_pieces_add_up(stamp, queue, start, glyph.count, column, row)
-  ink_is_in_grid(stamp, column, row)
   if stamp.ink(column, row) != 0 {
     piece = stamp.piece_at(column, row)
     prove grid.has_place(stamp.sheet.smoothing, piece, glyph.places[piece], glyph.bands)
-    prove piece / grid.across == row / band_rows - stamp.first_band()
   }
 }

@@ -25,10 +25,7 @@ proof fn other_rows_are_blank(mask: Mask, left: Int, right: Int, top: Int, botto
   claim mask.ink(left, right, top, bottom)
     == mask.ink(left, right, max(top, 0), min(bottom, mask.height))
 
-  if top < bottom {
-    other_rows_are_blank(mask, left, right, top, bottom - 1)
-    ink_grows(mask.row(bottom - 1), left, right)
-  }
+  if top < bottom { other_rows_are_blank(mask, left, right, top, bottom - 1) }
 }
 
 spec fn Mask.misses(self, left: Int, right: Int, top: Int, bottom: Int) -> Bool {
@@ -44,7 +41,6 @@ proof fn ink_is_bounded(mask: Mask, left: Int, right: Int, top: Int, bottom: Int
 
   if top < bottom {
     ink_is_bounded(mask, left, right, top, bottom - 1)
-    prove mask.row(bottom - 1).size <= mask.width
     ink_grows(mask.row(bottom - 1), left, right)
   }
 }

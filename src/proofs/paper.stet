@@ -143,16 +143,9 @@ proof fn put_tile_replaces(
   } by {
     at = y * target.stride + x * pixel_bytes + byte
     row = row_of(at - start, target.stride, shown)
-    k = at - start - offset_of(row, target.stride)
-    rows_are_apart(target, view, before.size, y)
-    prove 0 <= at < before.size
-    prove k == y * target.stride - (top + row) * target.stride + (x - left) * pixel_bytes + byte
     if whole_tile.has(x - left, y - top) {
-      prove at - start == offset_of(y - top, target.stride) + (x - left) * pixel_bytes + byte
       prove row == y - top
         and has_pixel(before, start + offset_of(row, target.stride), x - left, paper)
-    } else {
-      prove not (0 <= k < block_bytes and shown.has(k / pixel_bytes, row))
     }
   }
 }
@@ -184,6 +177,4 @@ proof fn paints_on_paper(
   }
 
   claim canvas.paints([tile], before, after)
-
-  paints_tile(canvas, tile, view.bottom, before, after)
 }

@@ -9,12 +9,8 @@ proof fn reciprocal_divides(ticks: Int, units: Int, reciprocal: Int, power: Int)
   quotient = ticks / (2 * units)
   excess = reciprocal * units - (1 << 63) * power
   prove 0 <= ticks * excess < (1 << 63) * power
-  prove 2 * units * quotient <= ticks < 2 * units * (quotient + 1)
-  prove 2 * units * quotient * power <= ticks * power
-  prove (ticks + 1) * power <= 2 * units * (quotient + 1) * power
   prove units * ((1 << 64) * power * quotient) <= units * (ticks * reciprocal)
   prove units * (ticks * reciprocal) < units * ((1 << 64) * power * (quotient + 1))
-  prove (1 << 64) * power * quotient <= ticks * reciprocal < (1 << 64) * power * (quotient + 1)
 }
 
 pub proof fn rounds_in_order(pen: Int, later: Int, units: UnitsPerPixel) {

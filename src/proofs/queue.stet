@@ -72,12 +72,6 @@ proof fn small_glyph_is_in_range(sheet: Sheet, id: Size, stripe: Int) {
         place,
         glyph.first_piece + k,
       )
-  } by {
-    grid = sheet.grids[id]
-    prove glyph.is_placed(grid, smoothing)
-      and grid.has_place(smoothing, k, glyph.places[k], glyph.bands)
-    prove k % grid.across < grid.across
-    cases smoothing
   }
 }
 

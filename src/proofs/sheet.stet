@@ -47,10 +47,6 @@ proof fn reads_back(
     at = (version * columns + column % columns) * band_rows + y.floor_mod(band_rows)
     prove 0 <= column / columns < grid.across
     prove 0 <= piece < grid.size() and 0 <= at < piece_bytes
-    prove piece / grid.across == band and piece % grid.across == column / columns
     prove pieces[piece * piece_bytes + at] == cut_byte(pictures, smoothing, grid, piece, at)
-    prove cut_byte(pictures, smoothing, grid, piece, at) == pictures[version].level(x, y) by {
-      cases smoothing
-    }
   }
 }

@@ -69,7 +69,6 @@ proof fn adds_next_window(
     patch.spots(patch.left, window.right),
   )
 
-  listing_grows(start, before, after, smoothing)
   tiles_join(patch, done, done_spots, added, added_spots, patch.spots(patch.left, window.right))
 }
 

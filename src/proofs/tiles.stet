@@ -119,11 +119,6 @@ pub proof fn listed_alike(
 
   claim listed(vectors, spots, smoothing, from, from + size)
     == listed(other_vectors, other_spots, smoothing, other_from, other_from + size)
-
-  prove every at in 0..smoothing.pixel_of(size) {
-    tile_at(vectors, spots, smoothing, from + smoothing.columns(at))
-      == tile_at(other_vectors, other_spots, smoothing, other_from + smoothing.columns(at))
-  }
 }
 
 pub proof fn listed_in_parts(
@@ -148,18 +143,6 @@ pub proof fn listing_grows(start: Shelf, before: Shelf, after: Shelf, smoothing:
   claim after.listed(smoothing, start.end, after.end)
     == before.listed(smoothing, start.end, before.end)
       + after.listed(smoothing, before.end, after.end)
-
-  listed_alike(
-    before.vectors,
-    before.spots,
-    start.end,
-    after.vectors,
-    after.spots,
-    start.end,
-    before.end - start.end,
-    smoothing,
-  )
-  listed_in_parts(after.vectors, after.spots, smoothing, start.end, before.end, after.end)
 }
 
 proof fn unnoted_spots_are_blank(
@@ -228,14 +211,10 @@ proof fn packs_next_tile(
         tile.level(x, stripe, row) == level_in(bytes, smoothing.column_of(x, stripe), row)
       }
     }
-  } by {
-    prove is_picked(tile.stripes[stripe], bytes, smoothing, smoothing.column_of(0, stripe))
   }
 
   prove patch.has_tile(tile) and (has_ink or patch.is_blank(tile.across, tile.band))
   added = listed(vectors, spots, smoothing, kept, end)
-  prove added == if has_ink { [tile] } else { [] }
-  listed_in_parts(vectors, spots, smoothing, 0, kept, end)
   tiles_join(
     patch,
     done,

@@ -100,10 +100,6 @@ proof fn adds_next_glyph(job: Job, at: Int, before: Coverage, after: Coverage) {
 
   claim job.is_done_to(next, after.scratch, after.queued, after.bands)
 
-  prove every band in 0..window_bands {
-    if has_band(before.bands, band) { has_band(after.bands, band) }
-  }
-
   prove every column in 0..window_columns {
     every row in 0..window_rows {
       job.allows(
@@ -147,10 +143,6 @@ proof fn queues_next_glyph(
   claim job.is_done_to(next, after, queued + glyph.count, bands | glyph.bands)
 
   small_glyph_is_in_range(stamp.sheet, stamp.id, stripe)
-  prove stamp.is_queued(job.queue(after), queued)
-  prove every band in 0..window_bands {
-    has_band(bands | glyph.bands, band) == (has_band(bands, band) or has_band(glyph.bands, band))
-  }
 
   prove every column in 0..window_columns {
     every row in 0..window_rows {
