@@ -70,16 +70,40 @@ Each character is one glyph, from left to right. There's no kerning, shaping or 
 4. A tile on one color is blended through that color's ramp (src/paper.stet, src/ramp.stet), and any other pixel by pixel (src/blend.stet, src/ink.stet, src/mixes.stet).
 
 ## What's proved
-These hold for every call that returns.
-- Drawing fails only if there are too few pixels for the target, and then changes none.
-- Gray smoothing is chosen exactly when the target is transparent or its stripe order is unknown.
-- Each filter's weights are shared equally among the three colors, and filtering leaves an even shade as it is. Filtering anything else is only tested.
-- A fade's strengths fall in a straight ramp to zero, and its length is at most half of its cell. Keeping and applying them is only tested.
+These are about the code that drawing runs, for every font, text, cell and target.
+
+**Drawing**
+- No byte changes outside the cell or the target, not even in a row's padding.
+- It fails only if there are too few pixels for the target, and then changes none.
+- Each pixel in the cell gets just the ink that it should. That's the sum of every character's own glyph, as far as solid, which is then faded and blended in once. So skipping glyphs or stopping early drops no visible ink. src/ideal.stet and src/pixel.stet define that picture, with no windows, tiles or caches.
+- Each glyph is on the stripe that's nearest to the exact sum of the advances before it, so rounding never accumulates. `measure` returns the stripe that's nearest to the sum of them all.
+
+**The picture** (src/laws.stet)
+- It doesn't depend on what its painter drew before.
+- Text that's moved by three stripes is the same picture, one pixel over, outside the fades. A cell that's moved by a pixel takes its fades along too.
+- A line fades at each edge that it overflows, in a straight ramp to nothing, and nowhere else. The fade takes at most half of its cell.
+- Gray smoothing is drawn exactly when the target is transparent or its stripe order is unknown. It covers a pixel's three colors alike, so gray ink on gray stays gray.
+- A stripe that isn't covered keeps its byte, and one that's wholly covered takes the ink's.
+
+**Fonts**
+- Shrinking a mask gives each stripe just the ink that lies on it.
+- A character is drawn as those stripes, filtered or averaged for gray, to the nearest byte and at each offset. It keeps the advance that it was given. Adding it changes no other character, and one that wasn't added gets the missing glyph.
+- Before that rounding, a filter gives each color exactly a third of a row's ink.
+- A mask is refused exactly when it has the wrong number of bytes, and the font is then unchanged.
+
+**Limits**
+- However many lines it draws, a painter keeps at most 8 MB of tiles plus one strip, which is about 96 bytes for each pixel across its widest target. It also keeps at most 1.2 MB of keys, 16 tables of 256 KB, 32 ramps and one window's fade. Those figures leave out a list's spare room and a map's overhead.
+- No call panics, unless a text has over 256 MB and its advances add up to too much, or a font has over 96 GB of glyphs.
+
+### Where the proofs stop
+- **What's proved of the pixels in a cell supposes that a painter never meets two different fonts with the same digest.** That rests on SHA-256, and on the digest's covering all that a font was given, which is only tested. Staying inside the cell, and the limits, are proved either way.
+- **The brightness tables are only tested.** A partly covered stripe is proved to get the same byte whichever way it's blended, but not that it's the nearest one to the mixed light. Tests compare whole tables with the plain formula.
+- It isn't proved that a call ends, or that there's enough memory for it.
 
 ## What's only tested
-Two claims are tested and not proved: that drawing changes no byte outside its cell or its target, and that a pen is rounded to its nearest stripe.
+Besides the digest and the brightness tables, these are only tested: that a painter reuses its lines, ramps and tables, that its ring stays small if no line comes back, and that drawing doesn't read on past the cell's right edge. The speed is only measured.
 
-The picture itself is only tested too: shrinking masks, finding and preparing glyphs, placing each by the exact sum of the advances before it, adding them up, fading, the brightness tables, the blending, and that what a painter has kept is never stale. Random scenes and a line in the demo's fonts are compared byte for byte with a slow, plain version in tests/model.tests. The scenes are also checked for the shift by three stripes, for color where there should be only gray, and for fades. test/large.stet draws the widest and tallest masks, a subject of ten million letters and an 8K screen. The speed is only measured.
+The tests also check the proofs' idea of the picture from outside. Random scenes and a line in the demo's fonts are compared byte for byte with a slow, plain version in tests/model.tests. test/large.stet draws the widest and tallest masks, a subject of ten million letters and an 8K screen.
 
 ## What's checked at run time
-A mask with the wrong number of bytes fails with `WrongMaskSize`. A number outside its type's range panics where it's passed, as does a stride that's too short for its row. A mask's sizes and oversize have 16 bits, and positions and advances 32. Many indexes and sums also keep a run-time check, so it isn't proved that a call never panics. Only a line of hundreds of millions of letters, with the largest advances, is known to overflow one.
+A number outside its type's range panics in the caller, where it's passed, as does a stride that's too short for its row. A mask's sizes and oversize have 16 bits, and positions and advances 32. The two limits on a text's advances and a font's size are checked as those grow.
