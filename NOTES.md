@@ -1,10 +1,7 @@
 # Notes
 
 ## Open questions about the spec
-- **How much oversized is a mask?** The spec doesn't say, so any whole number of samples to a pixel is taken, across and down.
-- **When does a line overflow?** It's taken to overflow when its advances don't fit in the column. Ink that only overhangs, like the tail of a j, is cut off at the edge, and doesn't fade the line.
-- **Does moving text by three stripes move its fade?** No. The fade and the clipping belong to the column, so they move only when the column does.
-- **Does preparing three offsets mean storing three pictures?** It's taken not to. Gray smoothing stores three. A glyph's filtered stripes are the same at each offset, one stripe further on, so they're stored once.
+None.
 
 ## Rules that must always hold
 1. A letter is never more than half a stripe from where it belongs, however long the line is.
@@ -17,6 +14,10 @@
 8. A picture never depends on what its painter drew before, and what a painter keeps doesn't grow with the number of lines that it has drawn.
 
 ## Other rules
+- A mask may have any whole number of samples to a pixel, across and down.
+- A line overflows by its advances. Ink that only overhangs, like the tail of a j, is cut off at the edge, and doesn't fade the line.
+- The fade and the clipping belong to the column, so they move only when the column does.
+- The three striped offsets may share one stored picture.
 - A pen that's exactly halfway between two stripes goes to the right one.
 - A line overflows on the right when its indent plus its measured width is more than its cell's, and trailing spaces count. It overflows on the left when its indent is negative.
 - The fade of a narrow cell is shortened to half of its width, so a cell that's one pixel wide has none. A `fade` of 0 cuts the line off sharply.
