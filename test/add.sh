@@ -1,0 +1,28 @@
+#!/bin/sh
+# Adds the package to a new, empty tool and runs the README's example there, as a new user does.
+# `stet add` leaves proofs/found/ behind, so it can reject what `stet prove` accepts here.
+set -eu
+
+package=$PWD
+work=$(mktemp -d)
+trap 'rm -rf "$work"' EXIT
+
+fail() {
+  echo "$1" >&2
+  exit 1
+}
+
+stet new "$work/tool" tool empty >/dev/null
+cd "$work/tool"
+
+said=$(stet add "$package" local/sharptext 2>&1) || fail "add exited with $?: $said"
+[ "$(echo "$said" | tail -n 1)" = "add: passed." ] || fail "add didn't pass: $said"
+if echo "$said" | grep -iE 'unproved|not proved|not ready|may not terminate'; then
+  fail "add speaks of something that isn't proved"
+fi
+
+sed -n '/^```stet$/,/^```$/p' "$package/README.md" | grep -v '^```' >src/main.stet
+stet build
+printed=$(tmp/main)
+[ "$printed" = "30 stripes wide
+156 73 156" ] || fail "the example printed: $printed"
