@@ -12,6 +12,7 @@ None.
 6. A line that's too long fades out before its column ends, and a line that fits doesn't fade.
 7. A whole screen of the list is repainted well within one frame.
 8. A picture never depends on what its painter drew before, and what a painter keeps doesn't grow with the number of lines that it has drawn.
+9. A new program can add the package at the first try, with no extra step and no word of anything unproved. It can then run the README's example, prove itself and its dependencies, and be released.
 
 ## Other rules
 - A mask may have any whole number of samples to a pixel, across and down.

@@ -1,19 +1,21 @@
 #!/bin/sh
 # Adds the package to a new, empty tool and runs the README's example there, as a new user does.
 # `stet add` leaves proofs/found/ behind, so it can reject what `stet prove` accepts here.
+# If it's given a folder, it makes the tool there and leaves it.
 set -eu
 
 package=$PWD
 work=$(mktemp -d)
 trap 'rm -rf "$work"' EXIT
+tool=${1:-$work/tool}
 
 fail() {
   echo "$1" >&2
   exit 1
 }
 
-stet new "$work/tool" tool empty >/dev/null
-cd "$work/tool"
+stet new "$tool" tool empty >/dev/null
+cd "$tool"
 
 said=$(stet add "$package" local/sharptext 2>&1) || fail "add exited with $?: $said"
 [ "$(echo "$said" | tail -n 1)" = "add: passed." ] || fail "add didn't pass: $said"
