@@ -164,6 +164,7 @@ fn Cache.remember(edit self, entry: Entry) {
   proved require is_key_of(@key, entry.patch), @holds(entry.place, entry.patch)
   proved require entry.lap == @lap, entry.place.to == @shelf.end, 0 <= entry.work <= @work
   proved require every start: Int { weight_after(@entries, start) <= max(entry.work - start, 0) }
+  proved require @work < 2 * most_work
 
   claim @shelf == old @shelf and @limit == old @limit
   claim every key, kept in @entries { kept == entry or (old @entries).get(key) == kept }
@@ -288,6 +289,9 @@ fn Cache.make(edit self, strip: Strip, cell: Cell, text: Str, font: Font) -> Pla
 
 // The ring is full, so this either makes it larger or starts its next lap.
 fn Cache.review(edit self) {
+  // A `proved require` would leave a guard on the lap, which `stet add` reports as unproved.
+  require max(@work, @lap) <= most_work
+
   if @shelf.end < @limit and 8 * @repeated_work > @work - @work_at_review {
     @capacity = min(@shelf.end + @shelf.end / 16, @limit)
     @shelf.reserve(@limit + @limit / 8)
