@@ -223,6 +223,7 @@ inline fn Coverage.gather_from<size>(
   limit = 3 * (window.right - font.reach.left) - window.origin
   var cursor = copy from, stripe = 0
   loop {
+    decreases text.size - cursor.at
     invariant cursor.is_on(font, text) and job.queue(@scratch).is_in_range(@queued)
 
     // Each character before the cursor is either in the window or in the queue.
@@ -284,6 +285,7 @@ simd fn Coverage.queue_glyphs(
 
   claim never panics except [line_is_too_long]
   claim result.is_on(font, text)
+  claim result.at >= from.at  // `stet add` only sees that gathering ends if this stands alone.
   claim if was_done { job.is_done_to(result.at, @scratch, @queued, @bands) }
   claim if was_in_range { job.queue(@scratch).is_in_range(@queued) }
 

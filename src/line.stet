@@ -177,6 +177,7 @@ fn blend(
   (size, step) = (tiles.spots.size, smoothing_of(target).pixel_columns)
   var at: Size = 0, stretch = step
   while at < size {
+    decreases size - at
     invariant at <= size
       and are_whole(smoothing_of(target), at)
       and are_whole(smoothing_of(target), stretch)
