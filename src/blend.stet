@@ -67,7 +67,6 @@ inline fn blend_tile(
     invariant canvas.paints_rows(tile, y, old pixels, pixels)
 
     spec before = pixels
-    proof rows_are_apart(target, view, pixels.size, y)
     start = y * target.stride
     edit block = pixels[start + area.left * pixel_bytes..start + area.right * pixel_bytes]
     blend_row(edit block, area.left - left, colors, y - top, mixer, target, proof_only(tile))
@@ -378,7 +377,6 @@ inline fn divided(number: u32, divisor: u32) -> u32 {
   prove whole > 255 or F32(whole) + 0.001 < rough < F32(whole) + 0.999
   level = rough.to_int_clamped(0, 255)
   prove F32(level) <= rough and (level == 255 or rough < F32(level) + 1.0001)
-  prove whole > 255 or -0.9999 < F32(level - whole) < 0.9999
   u32(level)
 }
 

@@ -314,9 +314,6 @@ simd fn Coverage.queue_glyphs(
     spec before: Scratch = scratch
     proof small_glyph_is_in_range(sheet, id, stripe)
     enqueue(edit scratch, queued, glyph, u16(stripe))
-    proof if was_in_range {
-      queue_stays_in_range(job, id, stripe, queued, before, scratch)
-    }
 
     proof ticks_round_alike(pen_at(font, text, at), ruler.units, first, ticks)
     proof if was_done {

@@ -100,14 +100,13 @@ pub fn Scratch.draw(
   baseline = cell.top + cell.baseline
   first_row = max(visible.top - baseline, font.reach.top)
   end_row = min(visible.bottom - baseline, font.reach.bottom)
-  if visible.is_empty() or text.is_empty() or end_row <= first_row {
-    proof starts_drawing(drawing, baseline + first_row, pixels)
-    return
-  }
+  if visible.is_empty() or text.is_empty() or end_row <= first_row { return }
 
   @ramps.start_line()
   first_band = first_row.floor_div(band_rows)
   var top = first_band - (first_band - home_band).floor_mod(window_bands)
+
+  // No glyph reaches the visible rows above the first strip.
   proof starts_drawing(drawing, baseline + top * band_rows, pixels)
   while top * band_rows < end_row {
     // Strips don't overlap, so each pixel is blended just once.

@@ -208,7 +208,6 @@ inline fn add_samples(edit stripes: [Int], samples: [u8], across: Oversize, star
       third += 1
     }
 
-    proof ink_grows(samples, third, end)
     stripes[x] += ink
   }
 }

@@ -318,8 +318,6 @@ inline fn pack(
 
     invariant patch.has_tiles(listed(vectors, spots, smoothing, 0, kept), first.run(0, tile))
 
-    spec (vectors_before, spots_before) = (vectors, spots)
-
     // A branch can't predict which tiles are blank, so those are written and then overwritten.
     has_ink = take_tile(
       edit columns[tile * count * block_bytes..(tile + 1) * count * block_bytes],
@@ -328,7 +326,6 @@ inline fn pack(
       smoothing,
     )
     spots[kept] = Spot { bits: u32(first.bits + tile * window_bands) }
-    proof listed_alike(vectors_before, spots_before, 0, vectors, spots, 0, kept, smoothing)
     proof packs_next_tile(
       patch,
       old columns,

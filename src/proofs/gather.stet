@@ -216,7 +216,6 @@ proof fn queued_piece_has_its_part(
     (stamp.sheet.glyphs[stamp.id], stamp.sheet.grids[stamp.id], stamp.sheet.smoothing)
   prove grid.has_place(smoothing, piece, glyph.places[piece], glyph.bands)
   (band, across) = (stamp.first_band() + piece / grid.across, piece % grid.across)
-  prove stamp.has(band, across) and stamp.is_in_margins(across)
 
   prove (stamp.piece_at(column, row) == piece)
     == (row / band_rows == band and stamp.across(column) == across)

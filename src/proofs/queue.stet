@@ -75,26 +75,6 @@ proof fn small_glyph_is_in_range(sheet: Sheet, id: Size, stripe: Int) {
   }
 }
 
-proof fn queue_stays_in_range(
-  job: Job,
-  id: Size,
-  stripe: Int,
-  queued: Queued,
-  before: Scratch,
-  after: Scratch,
-) {
-  sheet = job.font.sheet(job.smoothing)
-
-  require id < sheet.glyphs.size, sheet.glyphs[id].count != not_small
-  require 0 <= stripe < job.smoothing.stripes(window_columns) + 6 * slack
-  require job.queue(before).is_in_range(queued),
-    is_enqueued(before, after, queued, sheet.glyphs[id], stripe)
-
-  claim job.queue(after).is_in_range(queued + sheet.glyphs[id].count)
-
-  small_glyph_is_in_range(sheet, id, stripe)
-}
-
 // The ink of the first `count` pieces.
 spec fn Queue.ink(self, count: Int, byte: Int) -> Int {
   claim result >= 0

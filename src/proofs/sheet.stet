@@ -46,7 +46,6 @@ proof fn reads_back(
     piece = band * grid.across + column / columns
     at = (version * columns + column % columns) * band_rows + y.floor_mod(band_rows)
     prove 0 <= column / columns < grid.across
-    prove 0 <= piece < grid.size() and 0 <= at < piece_bytes
     prove pieces[piece * piece_bytes + at] == cut_byte(pictures, smoothing, grid, piece, at)
   }
 }
