@@ -1,7 +1,7 @@
 # sharptext
 A Stet package that draws small text with a screen's separate red, green and blue stripes, for three times the horizontal detail. You give it oversized glyph masks from any rasterizer. It filters them against colored fringes, prepares each at three offsets, and blends lines of text into your pixels through brightness tables. A line that's too long for its column fades out.
 
-Add it with `stet add DIR local/sharptext`, where DIR is this folder.
+Add it with `stet add DIR local/sharptext`, where DIR is this folder. The first time, that takes a minute or so on four cores, since it proves the package's guards.
 
 ```stet
 import local/sharptext { Cell, Color, Font, Ink, Mask, Painter, Scale, Target }
@@ -103,7 +103,9 @@ These are about the code that drawing runs, for every font, text, cell and targe
 ## What's only tested
 Besides the digest and the brightness tables, these are only tested: that a painter reuses its lines, ramps and tables, that its ring stays small if no line comes back, and that drawing doesn't read on past the cell's right edge. The speed is only measured.
 
-The tests also check the proofs' idea of the picture from outside. Random scenes and a line in the demo's fonts are compared byte for byte with a slow, plain version in tests/model.tests. test/large.stet draws the widest and tallest masks, a subject of ten million letters and an 8K screen.
+The tests also check the proofs' idea of the picture from outside. Random scenes and a line in the demo's fonts are compared byte for byte with a slow, plain version in tests/model.tests. test/large.stet draws the widest and tallest masks, a subject of ten million letters and an 8K screen. test/crowded.sh checks the benchmark's checksum.
+
+test/add.sh adds the package to a new tool, and runs the example above. slow/release.sh does that with an empty cache, and then proves and releases the tool. It takes about three minutes, so run it by hand after you change a claim or a proof.
 
 ## What's checked at run time
 A number outside its type's range panics in the caller, where it's passed, as does a stride that's too short for its row. A mask's sizes and oversize have 16 bits, and positions and advances 32. The two limits on a text's advances and a font's size are checked as those grow.
