@@ -7,10 +7,10 @@ const window = Target {
   alpha: :opaque,
 }
 
-fn frame(scroll: Size) -> List<u8> {
+fn frame(scroll: Size, target: Target = window) -> List<u8> {
   var list = Inbox.new(sample_mail(8, 3))
-  var pixels = List.filled(window.stride * window.height, u8(0))
-  list.paint(edit pixels, window, scroll, selected: 1)
+  var pixels = List.filled(target.stride * target.height, u8(0))
+  list.paint(edit pixels, target, scroll, selected: 1)
   pixels
 }
 
@@ -26,4 +26,9 @@ test "the gap after the subjects is bare paper" {
   expect first_row.chunks(window.stride).any(row => row[..4 * gap_left].any(level => level < 128))
   expect first_row.chunks(window.stride)
     .all(row => row[4 * gap_left..][..4 * gap].all(level => level == 255))
+}
+
+test "a window with no room for subjects is still drawn" {
+  expect frame(0, Target { ..window, width: 171, height: row_height, stride: 684 })
+    .any(level => level < 128)
 }
