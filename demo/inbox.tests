@@ -32,3 +32,17 @@ test "a window with no room for subjects is still drawn" {
   expect frame(0, Target { ..window, width: 171, height: row_height, stride: 684 })
     .any(level => level < 128)
 }
+
+test "a window of any size shows the same senders, and no other column runs into them" (
+  width: u8,
+  height: u8,
+  scroll: u8,
+) {
+  set_time_limit(120s)
+  target = Target { ..window, width, height, stride: 4 * Int(width) }
+  (narrow, wide) = (frame(scroll, target), frame(scroll, Target { ..window, height }))
+  shown = 4 * min(target.width, sender_width + 2 * gap)
+  for y in 0..target.height {
+    expect narrow[y * target.stride..][..shown] == wide[y * window.stride..][..shown]
+  }
+}
