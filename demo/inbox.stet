@@ -7,6 +7,7 @@ pub const row_height = 16
 const baseline = 12
 const gap = 8
 const sender_width = 96
+const subject_left = sender_width + 2 * gap
 const date_width = 44
 
 pub data Message { sender: Text, subject: Text, date: Text, is_unread: Bool }
@@ -86,6 +87,10 @@ pub fn Inbox.paint(edit self, edit pixels: [u8], target: Target, scroll: Size, s
     fill(edit pixels[y * target.stride..][..4 * target.width], color)
   }
 
+  // The subjects get the room that's left. Once there's none, the dates hang off the target.
+  subject_width = max(target.width - subject_left - date_width - 2 * gap, 0)
+  date_left = subject_left + subject_width + gap
+
   last = min((scroll + target.height).ceil_div(row_height), @messages.size)
   for row in scroll / row_height..last {
     message = @messages[row]
@@ -95,9 +100,7 @@ pub fn Inbox.paint(edit self, edit pixels: [u8], target: Target, scroll: Size, s
 
     top = row * row_height - scroll
     sender = Cell { left: gap, top, width: sender_width, height: row_height, baseline, indent: 3 }
-    date_left = target.width - gap - date_width
-    subject_left = sender_width + 2 * gap
-    subject = Cell { ..sender, left: subject_left, width: date_left - gap - subject_left }
+    subject = Cell { ..sender, left: subject_left, width: subject_width }
 
     // The date is aligned on the right, with a pixel to spare for its fringe.
     indent = 3 * (date_width - 1) - @regular.measure(message.date)
