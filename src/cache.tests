@@ -77,6 +77,17 @@ test "blank lines don't pile up, and a very long one isn't kept" {
   expect cache.entries.size < 120
 }
 
+test "the keys of many short, blank lines stay within 1.2 MB" {
+  (font, strip) = (dashes(), Strip { left: 0, right: 9, top: home_band, smoothing: :gray })
+  var cache = Cache.new(), most_keys = 0
+  for fade in 0..20_000 {
+    _ = cache.find_or_make(strip, Cell { ..column, fade }, " ".repeat(7), font)
+    most_keys = max(most_keys, cache.entries.size)
+  }
+
+  expect 1_000_000 < most_keys * cache.key.size <= 1_200_000
+}
+
 test "a cache whose counts are about to overflow starts afresh, with the same tiles" {
   (font, count) = (dashes(), each("work", "lap"))
   var cache = Cache.new(), fresh = Cache.new()
