@@ -62,8 +62,10 @@ pub type Cache {
 
   // The keys are bounded, since each counts as work, and a sweep drops all but the latest work.
   claim 0 <= @work_at_sweep <= @work and every _, entry in @entries { 0 <= entry.work <= @work }
-  claim every start: Int { weight_after(@entries, start) <= max(@work - start, 0) }
-  claim weight(@entries) <= @limit + min(@work - @work_at_sweep, @limit / 8)
+  claim every start: Int {
+    key_bytes_after(@entries, start) <= 8 * max(@work - start, 0)
+  }
+  claim key_bytes(@entries) <= 8 * (@limit + min(@work - @work_at_sweep, @limit / 8))
 
   // What's kept is never stale.
   claim every _, entry in @entries {
@@ -72,12 +74,12 @@ pub type Cache {
     }
   }
 
-spec fn weight(entries: Map<List<u8>, Entry>) -> Int {
-  entries.entry_list().sum(each => each.key.size / 8)
+spec fn key_bytes(entries: Map<List<u8>, Entry>) -> Int {
+  entries.entry_list().sum(each => each.key.size)
 }
 
-spec fn weight_after(entries: Map<List<u8>, Entry>, start: Int) -> Int {
-  entries.entry_list().sum(each => if each.value.work > start { each.key.size / 8 } else { 0 })
+spec fn key_bytes_after(entries: Map<List<u8>, Entry>, start: Int) -> Int {
+  entries.entry_list().sum(each => if each.value.work > start { each.key.size } else { 0 })
 }
 
 // Whether the cache keeps no more than it should for strips of this width: a ring of 8 MB with one
@@ -85,7 +87,7 @@ spec fn weight_after(entries: Map<List<u8>, Entry>, start: Int) -> Int {
 pub spec fn Cache.is_bounded(self, width: Int) -> Bool {
   (@shelf.vectors.size - most_vectors(width) - most_room) * block_bytes <= 8 << 20
     and @key.size <= 64 + longest_text
-    and 8 * weight(@entries) <= 1_200_000
+    and key_bytes(@entries) <= 1_200_000
     and every key, _ in @entries { key.size >= 64 }
 }
 
@@ -163,7 +165,10 @@ pub fn Cache.find_or_make(edit self, strip: Strip, cell: Cell, text: Str, font: 
 fn Cache.remember(edit self, entry: Entry) {
   proved require is_key_of(@key, entry.patch), @holds(entry.place, entry.patch)
   proved require entry.lap == @lap, entry.place.to == @shelf.end, 0 <= entry.work <= @work
-  proved require every start: Int { weight_after(@entries, start) <= max(entry.work - start, 0) }
+  proved require every start: Int {
+    key_bytes_after(@entries, start) <= 8 * max(entry.work - start, 0)
+  }
+
   proved require @work < 2 * most_work
 
   claim @shelf == old @shelf and @limit == old @limit
@@ -304,9 +309,9 @@ fn Cache.review(edit self) {
 }
 
 fn sweep(edit entries: Map<List<u8>, Entry>, oldest: Int) {
-  claim weight(entries) == weight_after(old entries, oldest)
+  claim key_bytes(entries) == key_bytes_after(old entries, oldest)
   claim every start: Int {
-    weight_after(entries, start) <= weight_after(old entries, start)
+    key_bytes_after(entries, start) <= key_bytes_after(old entries, start)
   }
 
   claim every key, kept in entries { (old entries).get(key) == kept }
