@@ -175,7 +175,7 @@ fn Cache.remember(edit self, entry: Entry) {
   claim every key, kept in @entries { kept == entry or (old @entries).get(key) == kept }
 
   // A key counts for several times its size, which bounds the entries even if strips are blank.
-  @work += @key.size / 8
+  @work += @key.size.ceil_div(8)
   @entries.set(@key, entry)
   if @work - @work_at_sweep <= @limit / 8 { return }
 
