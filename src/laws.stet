@@ -33,11 +33,14 @@ spec fn is_too_long(drawing: Drawing) -> Bool {
   cell.indent + rounded(font.width_of(drawing.text), font.ruler.units) > 3 * cell.width
 }
 
+// A fade takes at most half of its cell.
+spec fn fade_width(cell: Cell) -> Int { min(cell.fade, cell.width / 2) }
+
 // Whether a pixel is near an edge that the line overflows.
 spec fn may_fade(drawing: Drawing, x: Int) -> Bool {
   cell = drawing.cell
-  (cell.indent < 0 and x < cell.left + cell.fade)
-    or (is_too_long(drawing) and x >= cell.left + cell.width - cell.fade)
+  (cell.indent < 0 and x < cell.left + fade_width(cell))
+    or (is_too_long(drawing) and x >= cell.left + cell.width - fade_width(cell))
 }
 
 spec fn pixel_at(drawing: Drawing, pixels: [u8], x: Int, y: Int) -> (Int, Int, Int, Int) {
@@ -98,15 +101,31 @@ pub proof fn every_overflow_fades(
 
   require (cell.indent < 0 and x == cell.left + distance)
     or (is_too_long(drawing) and x == cell.left + cell.width - 1 - distance)
-  require 0 <= distance < min(cell.fade, cell.width / 2)
+  require 0 <= distance < fade_width(cell)
   require drawing.turns(before, after), drawing.visible().has(x, y)
 
   // None of the fade is solid, and no ink is left at the very edge.
   claim every byte in 0..4 { drawing.coverage(x, y, byte) < 255 }
   claim distance > 0 or pixel_at(drawing, after, x, y) == pixel_at(drawing, before, x, y)
 
+  // It's a straight ramp, to within two levels of coverage.
+  claim every stripe in 0..3 {
+    row = y - drawing.baseline()
+    (now, whole) = (line.coverage(x, stripe, row), line.unfaded(x, stripe, row))
+    (now * fade_width(cell) - whole * distance).abs() < 2 * fade_width(cell)
+  } by {
+    rounding_is_small(line.unfaded(x, stripe, y - drawing.baseline()), distance, fade_width(cell))
+  }
+
+  prove kept_at(line.column, line.overflows(), x) == 256 * distance / fade_width(cell)
   prove 0 <= kept_at(line.column, line.overflows(), x) < 256
   prove distance > 0 or kept_at(line.column, line.overflows(), x) == 0
+}
+
+proof fn rounding_is_small(level: Int, distance: Int, width: Int) {
+  require 0 <= level <= 255, 0 <= distance < width
+
+  claim (faded(level, 256 * distance / width) * width - level * distance).abs() < 2 * width
 }
 
 pub proof fn gray_has_no_fringes(drawing: Drawing, before: [u8], after: [u8], x: Int, y: Int) {
