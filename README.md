@@ -93,12 +93,12 @@ These are about the code that drawing runs, for every font, text, cell and targe
 
 **Limits**
 - However many lines it draws, a painter keeps at most 8 MB of tiles plus one strip, which is about 96 bytes for each pixel across its widest target. It also keeps at most 1.2 MB of keys, 16 tables of 256 KB, 32 ramps and one window's fade. Those figures leave out a list's spare room and a map's overhead.
-- No call panics, unless a text has over 256 MB and its advances add up to too much, or a font has over 96 GB of glyphs.
+- Every call ends. None panics, unless a text has over 256 MB and its advances add up to too much, or a font has over 96 GB of glyphs.
 
 ### Where the proofs stop
 - **What's proved of the pixels in a cell supposes that a painter never meets two different fonts with the same digest.** That rests on SHA-256, and on the digest's covering all that a font was given, which is only tested. Staying inside the cell, and the limits, are proved either way.
 - **The brightness tables are only tested.** A partly covered stripe is proved to get the same byte whichever way it's blended, but not that it's the nearest one to the mixed light. Tests compare whole tables with the plain formula.
-- It isn't proved that a call ends, or that there's enough memory for it.
+- It isn't proved how long a call takes, or that there's enough memory for it.
 
 ## What's only tested
 Besides the digest and the brightness tables, these are only tested: that a painter reuses its lines, ramps and tables, that its ring stays small if no line comes back, and that drawing doesn't read on past the cell's right edge. The speed is only measured.

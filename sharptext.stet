@@ -57,6 +57,7 @@ pub spec fn Painter.is_bounded(self, width: Int) -> Bool { @scratch.is_bounded(w
 
 pub fn Painter.new() -> Painter {
   claim never panics
+  claim terminates
   claim every font: Font { result.tells_apart(font) }
   claim every width: Length { result.is_bounded(width) }
 
@@ -74,6 +75,7 @@ pub fn Painter.draw(
   ink: Ink,
 ) fails TooFewPixels {
   claim never panics except [fonts.line_is_too_long]
+  claim terminates
 
   // Nothing outside the cell changes, and nor does a row's padding.
   claim every at in 0..pixels.size {

@@ -89,6 +89,7 @@ const last_code = 0x10_ffff
 pub fn Font.new(scale: Scale, missing: Mask, advance: Advance, filter: Filter = :balanced) -> Font
     fails WrongMaskSize {
   claim never panics except [font_is_too_large]
+  claim terminates
   claim fails == (missing.coverage.size != missing.width * missing.height)
   claim if succeeds {
     result.ruler.units == scale.units and every code: Size { result.advance_of(code) == advance }
@@ -122,6 +123,7 @@ pub fn Font.new(scale: Scale, missing: Mask, advance: Advance, filter: Filter = 
 // Prepares a character's glyph, in place of any that it had. A failure changes nothing.
 pub fn Font.add(edit self, char: Char, mask: Mask, advance: Advance) fails WrongMaskSize {
   claim never panics except [font_is_too_large]
+  claim terminates
   claim fails == (mask.coverage.size != mask.width * mask.height)
   claim if fails { identical(self, old self) }
   claim @ruler.units == old @ruler.units and @scale == old @scale and @filter == old @filter
@@ -157,6 +159,7 @@ pub fn Font.add(edit self, char: Char, mask: Mask, advance: Advance) fails Wrong
 // Whether the character has been added.
 pub fn Font.has(self, char: Char) -> Bool {
   claim never panics
+  claim terminates
 
   @id_of(char) != missing_id
 }
@@ -181,6 +184,7 @@ pub inline fn to_pen(sum: Int, text: Str) -> Pen {
 // Returns the text's width in stripes, which are thirds of a pixel.
 pub fn Font.measure(self, text: Str) -> Int {
   claim never panics except [line_is_too_long]
+  claim terminates
   claim result == rounded(@width_of(text), @ruler.units)
 
   var pen: Pen = 0

@@ -54,6 +54,7 @@ data Tables {
 pub fn Ink.new(color: Color, curve: Curve = :srgb) -> Ink {
   claim result.id.levels == [color.red, color.green, color.blue]
   claim never panics
+  claim terminates
 
   number = if curve is :gamma(gamma) { gamma.bits() } else { 0 }
   Ink {
