@@ -96,12 +96,12 @@ These are about the code that drawing runs, for every font, text, cell and targe
 - Every call ends. None panics, unless a text has over 256 MB and its advances add up to too much, or a font has over 96 GB of glyphs.
 
 ### Where the proofs stop
-- **What's proved of the pixels in a cell supposes that a painter never meets two different fonts with the same digest.** That rests on SHA-256, and on the digest's covering all that a font was given, which is only tested. Staying inside the cell, and the limits, are proved either way.
+- **What's proved of the pixels in a cell supposes that a painter never meets two different fonts with the same digest.** That rests on SHA-256: each digest is proved to be the hash of bytes that have all that its call was given, and the digest before it. Staying inside the cell, and the limits, are proved either way.
 - **The brightness tables are only tested.** A partly covered stripe is proved to get the same byte whichever way it's blended, but not that it's the nearest one to the mixed light. Tests compare whole tables with the plain formula.
 - It isn't proved how long a call takes, or that there's enough memory for it.
 
 ## What's only tested
-Besides the digest and the brightness tables, these are only tested: that a painter reuses its lines, ramps and tables, that its ring stays small if no line comes back, and that drawing doesn't read on past the cell's right edge. The speed is only measured.
+Besides the brightness tables, these are only tested: that a painter reuses its lines, ramps and tables, that its ring stays small if no line comes back, and that drawing doesn't read on past the cell's right edge. The speed is only measured.
 
 The tests also check the proofs' idea of the picture from outside. Random scenes and a line in the demo's fonts are compared byte for byte with a slow, plain version in tests/model.tests. test/large.stet draws the widest and tallest masks, a subject of ten million letters and an 8K screen. test/crowded.sh checks the benchmark's checksum.
 

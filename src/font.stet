@@ -1,7 +1,7 @@
 // A set of prepared glyphs, and where each goes along a line.
 part proofs/font
 
-import sha256
+import sha256 { sha256 }
 import ./area { Area }
 import ./charmap { CharMap, missing_id }
 import ./filter { Filter }
@@ -101,11 +101,17 @@ pub fn Font.new(scale: Scale, missing: Mask, advance: Advance, filter: Filter = 
     }
   }
 
+  // Its fingerprint covers all that it was given.
+  claim if succeeds {
+    result.fingerprint
+      == sha256(glyph_bytes(sha256(settings_bytes(scale, filter)), '\0', missing, advance))
+  }
+
   stripes = to_stripes(missing, scale.across, scale.down)
   var striped = Sheet.new(:striped), gray = Sheet.new(:gray)
   prepare(edit striped, missing_id, stripes, filter, advance)
   prepare(edit gray, missing_id, stripes, filter, advance)
-  var font = Font {
+  Font {
     scale,
     filter,
     ids: CharMap.new(),
@@ -113,11 +119,8 @@ pub fn Font.new(scale: Scale, missing: Mask, advance: Advance, filter: Filter = 
     striped,
     gray,
     reach: Area { left: 0, top: 0, right: 0, bottom: 0 }.union(extent(stripes)),
-    fingerprint: sha256.sha256("{scale} {filter}"),
+    fingerprint: sha256(glyph_bytes(sha256(settings_bytes(scale, filter)), '\0', missing, advance)),
   }
-
-  font.record('\0', missing, advance)
-  font
 }
 
 // Prepares a character's glyph, in place of any that it had. A failure changes nothing.
@@ -147,13 +150,18 @@ pub fn Font.add(edit self, char: Char, mask: Mask, advance: Advance) fails Wrong
     }
   }
 
+  // Its fingerprint covers the new glyph, so a painter doesn't take it for the font that it was.
+  claim if succeeds {
+    @fingerprint == sha256(glyph_bytes(old @fingerprint, char, mask, advance))
+  }
+
   stripes = to_stripes(mask, @scale.across, @scale.down)
   id = if @has(char) { @id_of(char) } else { @striped.glyphs.size }
   prepare(edit @striped, id, stripes, @filter, advance)
   prepare(edit @gray, id, stripes, @filter, advance)
   @ids.set(char, u32(id))
   @reach = @reach.union(extent(stripes))
-  @record(char, mask, advance)
+  @fingerprint = sha256(glyph_bytes(@fingerprint, char, mask, advance))
 }
 
 // Whether the character has been added.
@@ -220,15 +228,35 @@ fn prepare(edit sheet: Sheet, id: Size, stripes: Stripes, filter: Filter, advanc
   }
 }
 
-// Adds a glyph to the fingerprint. The first is always the one for missing characters.
-fn Font.record(edit self, char: Char, mask: Mask, advance: Advance) {
-  var hash = sha256.Sha256.new()
-  hash.add(@fingerprint)
+// What's hashed to start a fingerprint.
+fn settings_bytes(scale: Scale, filter: Filter) -> List<u8> {
+  var bytes = List<u8>()
+  for number in [scale.across, scale.down, scale.units, Int(filter)] { bytes.put_le32(u32(number)) }
+  bytes
+}
+
+// What's hashed to add a glyph to a fingerprint. The first is always the missing glyph.
+fn glyph_bytes(earlier: [u8; 32], char: Char, mask: Mask, advance: Advance) -> List<u8> {
+  var bytes = copy earlier[..]
   for number in [Int(char), advance, mask.width, mask.height, mask.left, mask.top] {
-    hash.add(u64.wrap(number).le_bytes())
+    bytes.put_le32(u32.wrap(number))
   }
 
-  @fingerprint = hash.digest_with(mask.coverage)
+  bytes.extend(mask.coverage)
+  bytes
+}
+
+// Neither leaves anything out, so fonts that were given different things hash different bytes.
+pub proof fn every_setting_is_hashed(one: (Scale, Filter), other: (Scale, Filter)) {
+  claim one == other or settings_bytes(one.0, one.1) != settings_bytes(other.0, other.1)
+}
+
+pub proof fn all_of_a_glyph_is_hashed(
+  one: ([u8; 32], Char, Mask, Advance),
+  other: ([u8; 32], Char, Mask, Advance),
+) {
+  claim one == other
+    or glyph_bytes(one.0, one.1, one.2, one.3) != glyph_bytes(other.0, other.1, other.2, other.3)
 }
 
 inline fn Font.id_of(self, char: Char) -> Size { @ids.get(Int(char)) }
