@@ -92,6 +92,10 @@ pub fn Font.new(scale: Scale, missing: Mask, advance: Advance, filter: Filter = 
   claim terminates
   claim fails == (missing.coverage.size != missing.width * missing.height)
   claim if succeeds {
+    every char: Char { not result.has(char) }
+  }
+
+  claim if succeeds {
     result.ruler.units == scale.units and every code: Size { result.advance_of(code) == advance }
   }
 
@@ -130,6 +134,9 @@ pub fn Font.add(edit self, char: Char, mask: Mask, advance: Advance) fails Wrong
   claim fails == (mask.coverage.size != mask.width * mask.height)
   claim if fails { identical(self, old self) }
   claim @ruler.units == old @ruler.units and @scale == old @scale and @filter == old @filter
+  claim if succeeds {
+    every other: Char { @has(other) == (other == char or (old self).has(other)) }
+  }
 
   // The character gets this picture and this advance, and the others keep theirs.
   claim if succeeds {
