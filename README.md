@@ -98,7 +98,7 @@ These are about the code that drawing runs, for every font, text, cell and targe
 
 ### Where the proofs stop
 - **What's proved of the pixels in a cell supposes that a painter never meets two different fonts with the same digest.** That rests on SHA-256: each digest is proved to be the hash of bytes that have all that its call was given, and the digest before it. Staying inside the cell, and the limits, are proved either way.
-- **The brightness tables are only tested.** A partly covered stripe is proved to get the same byte whichever way it's blended, but not that it's the nearest one to the mixed light. Tests compare whole tables with the plain formula.
+- **The brightness tables are only tested.** A partly covered stripe is proved to get the same byte whichever way it's blended, but not that it's the nearest one to the mixed light. test/brightness.stet checks that for every ink, paper and coverage, with sRGB and four gammas. Other gammas are sampled.
 - It isn't proved how long a call takes, or that there's enough memory for it.
 
 ## What's only tested
