@@ -1,0 +1,61 @@
+// A painter that kept nothing would draw the same pictures, so these look at what it keeps.
+import ./font { Scale }
+import ./ink { Color }
+import ./mask { Mask }
+
+const screen = Target {
+  width: 800,
+  height: 5,
+  stride: 3200,
+  format: :rgba,
+  stripes: :rgb,
+  alpha: :opaque,
+}
+
+const column = Cell { left: 3, top: 0, width: 790, height: 4, baseline: 4 }
+
+fn dashes() -> Font {
+  dash = Mask { coverage: [50, 150, 250], width: 3, height: 1, left: 0, top: 1 }
+  Font.new(Scale { across: 1, down: 1, units: 1 }, dash, 8)
+}
+
+fn draw_over(edit scratch: Scratch, take pixels: List<u8>, target: Target, text: Str) {
+  black = Ink.new(Color { red: 0, green: 0, blue: 0 })
+  scratch.draw(edit pixels, target, column, text, dashes(), black)
+}
+
+fn plain(level: u8) -> List<u8> { List.filled(bytes_needed(screen), level) }
+
+// Draws each text on another paper, and returns how far along the ring the next line would go.
+fn room_taken(texts: [Str]) -> Int {
+  var scratch = Scratch.new()
+  for at, text in texts { draw_over(edit scratch, plain(u8(at)), screen, text) }
+  strip = Strip { left: 0, right: screen.width, top: home_band, smoothing: :gray }
+  scratch.cache.find_or_make(strip, column, "next", dashes()).from
+}
+
+test "lines that are drawn again aren't worked out again, even on another paper" {
+  expect room_taken(["a", "b"]) > room_taken(["b"])
+  expect room_taken(["a", "b", "a", "b"]) == room_taken(["a", "b"])
+}
+
+test "no line on plain paper is blended pixel by pixel" {
+  target = Target { ..screen, stripes: each(:rgb, :bgr, :unknown), alpha: each(:opaque, :straight) }
+  var scratch = Scratch.new()
+  for paper in [u8(255), 200, 100, 0] {
+    draw_over(edit scratch, plain(paper), target, "a".repeat(100))
+  }
+
+  expect scratch.ramps.items.size == 4 and scratch.mixes == Mixes.new()
+}
+
+test "an ink that's often drawn over a picture gets a table" {
+  picture = List.filled_by(bytes_needed(screen), at => u8(at % 251))
+  var scratch = Scratch.new()
+  for turn in 0..50 {
+    draw_over(edit scratch, copy picture, screen, "a".repeat(100))
+    if turn == 0 { expect scratch.mixes.latest().is_empty() }
+  }
+
+  expect not scratch.mixes.latest().is_empty()
+}
