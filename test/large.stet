@@ -8,11 +8,12 @@ fn main() {
   check("the tallest mask", tallest_mask())
   check("the most oversized mask", most_oversized_mask())
   check("a subject of ten million letters", long_subject())
+  check("the start of that subject as fast as a short one's", stops_at_the_edge())
   check("a glyph that fills an 8K screen", full_screen())
 }
 
 fn check(name: Str, is_right: Bool) {
-  if not is_right { panic("wrong picture for {name}") }
+  if not is_right { panic("didn't draw {name}") }
   Console.print("drew {name}")
 }
 
@@ -64,6 +65,34 @@ fn long_subject() -> Bool {
   start = greens(100, 1, text, font)
   end = greens(100, 1, text, font, indent: 3 * (50 - 11_000_000))
   start[0] == 0 and start[99] == 255 and end[48..52] == [132, 0, 243, 255]
+}
+
+// Reading the whole subject would take about a thousand times as long.
+fn stops_at_the_edge() -> Bool {
+  best_time("a".repeat(10_000_000)) < (best_time("a".repeat(5000)) + 1us) * 20
+}
+
+// The best of many tries is steady, even on a busy machine.
+fn best_time(text: Str) -> Duration {
+  target = Target {
+    width: 600,
+    height: 1,
+    stride: 2400,
+    format: :rgba,
+    stripes: :rgb,
+    alpha: :opaque,
+  }
+
+  cell = Cell { left: 0, top: 0, width: 600, height: 1, baseline: 0 }
+  (font, ink) = (slabs(11, 1, 10, 1), Ink.new(Color { red: 0, green: 0, blue: 0 }))
+  var pixels = List.filled(target.stride, u8(255)), painter = Painter.new(), best = 1h
+  for _ in 0..100 {
+    start = Clock.monotonic()
+    painter.draw(edit pixels, target, cell, text, font, ink)
+    best = min(best, Clock.monotonic() - start)
+  }
+
+  best
 }
 
 fn full_screen() -> Bool {
