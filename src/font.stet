@@ -340,6 +340,7 @@ pub spec fn Cursor.is_on(self, font: Font, text: Str) -> Bool {
 
 // Moves to the first character that's at least `limit` stripes along the line, or else to the end.
 pub fn skip(font: Font, text: Str, from: Cursor, limit: Int) -> Cursor {
+  require text.is_boundary(from.at)  // `stet test --for` swaps the text, and only heeds this kind.
   proved require from.is_on(font, text)
 
   claim never panics except [line_is_too_long]
