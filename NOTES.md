@@ -1,7 +1,8 @@
 # Notes
 
 ## Open questions about the spec
-None.
+- **Should there be a limit on glyphs that don't move the pen?** Today every one is drawn. If a font has such accents, a subject with a million of them takes about 20 ms in each frame, which breaks rule 7. A limit would keep the list fast, but drop ink. Until then, a caller should shorten text from strangers.
+- **Should a tab or a line break be drawn as a space?** Mail subjects can have them. Today they get the missing glyph, unless the caller adds one.
 
 ## Rules that must always hold
 1. A letter is never more than half a stripe from where it belongs, however long the line is.
@@ -26,5 +27,6 @@ None.
 - Gray smoothing is placed to the nearest stripe too, so a line is the same width either way.
 - Where glyphs overlap, their coverage adds up, as far as solid.
 - An opaque target's fourth bytes are left alone. A transparent target's solid pixels get just what gray smoothing gives an opaque one.
+- On a clear pixel, the coverage becomes the alpha, so an ink's curve makes no difference there.
 - A premultiplied color that's over its alpha counts as full.
 - A tab or a line break is a character like any other, and draws the missing glyph unless it was added.

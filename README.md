@@ -61,7 +61,8 @@ Each character is one glyph, from left to right. There's no kerning, shaping or 
 - **Plain backgrounds are fastest.** A new line over a gradient or a picture takes four to ten times as long. bench/unusual.stet times those, and large and tiny text. bench/main.stet times the demo's list.
 - **A painter keeps the coverage of lines that keep coming back,** whatever their ink, background or height on the screen. That grows to about one frame's worth, which is 5 MB here and at most about 8, and stays small if no line comes back. A line is known by its text, its column and a SHA-256 digest of its font, so there's nothing to invalidate.
 - **An ink that's used a lot over pictures gets a table of 256 KB** in the painter, which keeps up to 16 of those.
-- **Drawing stops just past the cell's right edge,** however long the text is.
+- **Drawing stops just past the cell's right edge,** however long the text is. All the characters before that are read, including those that are off the left edge or have no advance. A line of over 4 KB isn't kept, so a million accents on one letter take about 20 ms in every frame.
+- **A glyph that reaches thousands of pixels from its pen slows all of its font's long lines,** even after it's replaced.
 
 ## How it works
 1. A glyph is filtered, and cut into pieces of 8 by 4 pixels (src/glyph.stet, src/sheet.stet). Gray has a picture for each of the three offsets. The three striped ones only differ in where they start, so they share their pieces.
@@ -93,7 +94,7 @@ These are about the code that drawing runs, for every font, text, cell and targe
 - A mask is refused exactly when it has the wrong number of bytes, and the font is then unchanged.
 
 **Limits**
-- However many lines it draws, a painter keeps at most 8 MB of tiles plus one strip, which is about 96 bytes for each pixel across its widest target. It also keeps at most 1.2 MB of keys, 16 tables of 256 KB, 32 ramps and one window's fade. Those figures leave out a list's spare room and a map's overhead.
+- However many lines it draws, a painter keeps at most 8 MB of tiles plus one strip, which is about 96 bytes for each pixel across its widest target. It also keeps at most 1.2 MB of keys, 16 tables of 256 KB, 32 ramps and one window's fade. The tiles' positions add a sixteenth to their size. Those figures leave out a fixed 60 KB to work in, a list's spare room, and the map's entries, of which there are fewer than 19,000.
 - Every call ends. None panics, unless a text has over 256 MB and its advances add up to too much, or a font has over 96 GB of glyphs.
 
 ### Where the proofs stop
@@ -104,7 +105,7 @@ These are about the code that drawing runs, for every font, text, cell and targe
 ## What's only tested
 Besides the brightness tables, these are only tested: that a painter reuses its lines, ramps and tables, that its ring stays small if no line comes back, and that drawing doesn't read on past the cell's right edge. The speed is only measured.
 
-The tests also check the proofs' idea of the picture from outside. Random scenes and a line in the demo's fonts are compared byte for byte with a slow, plain version in tests/model.tests. test/large.stet draws the widest and tallest masks, a subject of ten million letters and an 8K screen. test/crowded.sh checks the benchmark's checksum.
+The tests also check the proofs' idea of the picture from outside. Random scenes and a line in the demo's fonts are compared byte for byte with a slow, plain version in tests/model.tests. test/large.stet draws the widest and tallest masks, a subject of ten million letters and an 8K screen, and checks that the long subject is no slower for its hidden part. test/crowded.sh checks the benchmark's checksum.
 
 test/add.sh adds the package to a new tool, and runs the example above. slow/release.sh does that with an empty cache, and then proves and releases the tool. It takes about three minutes, so run it by hand after you change a claim or a proof.
 
