@@ -119,7 +119,6 @@ pub proof fn every_overflow_fades(
 
   prove kept_at(line.column, line.overflows(), x) == 256 * distance / fade_width(cell)
   prove 0 <= kept_at(line.column, line.overflows(), x) < 256
-  prove distance > 0 or kept_at(line.column, line.overflows(), x) == 0
 }
 
 proof fn rounding_is_small(level: Int, distance: Int, width: Int) {

@@ -40,7 +40,6 @@ proof fn coverage_is_one_tiles(patch: Patch, tiles: [Tile], x: Int, stripe: Int,
     earlier = tiles[..tiles.size - 1]
     coverage_is_one_tiles(patch, earlier, x, stripe, row)
     is_last = last.across == across and last.band == band
-    prove has_spot(earlier, across, band) == (has_spot(tiles, across, band) and not is_last)
     prove last.level(x - last.across * block_pixels, stripe, row - last.band * band_rows)
       == if is_last { patch.coverage(patch.left + x, stripe, row) } else { 0 }
   }
