@@ -1,9 +1,5 @@
 # Notes
 
-## Open questions about the spec
-- **Should there be a limit on glyphs that don't move the pen?** Today every one is drawn. If a font has such accents, a subject with a million of them takes about 20 ms in each frame, which breaks rule 7. A limit would keep the list fast, but drop ink. Until then, a caller should shorten text from strangers.
-- **Should a tab or a line break be drawn as a space?** Mail subjects can have them. Today they get the missing glyph, unless the caller adds one.
-
 ## Rules that must always hold
 1. A letter is never more than half a stripe from where it belongs, however long the line is.
 2. Text that's moved by three stripes is the same picture, one pixel over.
@@ -11,9 +7,10 @@
 4. A transparent target, or a screen whose stripe order is unknown, gets gray smoothing and no colored fringes.
 5. The filter shares every bit of ink evenly among red, green and blue, and adds or loses none, apart from rounding to a byte.
 6. A line that's too long fades out before its column ends, and a line that fits doesn't fade.
-7. A whole screen of the list is repainted well within one frame.
+7. A whole screen of the list is repainted well within one frame. That leaves out lines that have more than 1,000 bytes of glyphs that don't move the pen.
 8. A picture never depends on what its painter drew before, and what a painter keeps doesn't grow with the number of lines that it has drawn.
 9. A new program can add the package at the first try, with no extra step and no word of anything unproved. It can then run the README's example, prove itself and its dependencies, and be released.
+10. A line looks and measures just as it would with a space in place of each tab or line break that its font wasn't given. Those are U+0009 to U+000D, U+0085, U+2028 and U+2029.
 
 ## Other rules
 - A mask may have any whole number of samples to a pixel, across and down.
@@ -29,4 +26,8 @@
 - An opaque target's fourth bytes are left alone. A transparent target's solid pixels get just what gray smoothing gives an opaque one.
 - On a clear pixel, the coverage becomes the alpha, so an ink's curve makes no difference there.
 - A premultiplied color that's over its alpha counts as full.
-- A tab or a line break is a character like any other, and draws the missing glyph unless it was added.
+- Each tab or line break that stands for a space counts as one. Nothing is merged or trimmed, and one at the end of a line counts toward overflow.
+- A tab or a line break that was added keeps its own glyph, whether that came before or after the space. Adding it changes none of the other seven.
+- Adding or replacing the space changes those that stand for it, at once. That's the only way in which adding a character changes another.
+- There's no limit on glyphs that don't move the pen: every one is drawn.
+- A glyph that reaches thousands of pixels may slow its font, as README.md says.
