@@ -34,7 +34,7 @@ fn main() {
 ## The calls
 | Call | What it does |
 |-|-|
-| `Font.new(scale, missing, advance, filter)` | Makes a font that draws the mask `missing` for any character that wasn't added. The filter is `:crisp`, `:balanced` (the default) or `:soft`. |
+| `Font.new(scale, missing, advance, filter)` | Makes a font that draws the mask `missing` for any character that wasn't added, apart from tabs and line breaks (below). The filter is `:crisp`, `:balanced` (the default) or `:soft`. |
 | `font.add(char, mask, advance)` | Prepares a glyph, in place of any that the character had. With `font.has(char)`, you can add glyphs as they're first needed. |
 | `font.measure(text)` | Returns the text's width in stripes. |
 | `Ink.new(color, curve)` | Builds a color's brightness tables, which take about 20 KB and 20 microseconds. The curve is `:srgb` (the default) or `:gamma(g)`. The screen's true curve shows the least color, and a gamma near 1.6 makes thin, dark text stronger. |
@@ -47,6 +47,8 @@ fn main() {
 - **A Cell** is one line's part of a column, in pixels, and may hang off the target. Its `baseline` is counted from its top. The line starts `indent` stripes from its left, so `3 * width - font.measure(text)` aligns it on the right. A fringe reaches two stripes past the ink and is cut at the cell's edge, so leave a pixel to spare. A line fades over the last `fade` pixels (24 by default) of an edge that it overflows.
 
 Each character is one glyph, from left to right. There's no kerning, shaping or line breaking.
+
+**A tab or a line break is drawn and measured as one space,** unless it was added itself. Those are U+0009 to U+000D, U+0085, U+2028 and U+2029, and there are no tab stops. If the font has no space either, they get the missing glyph. `has` is false of them until they're added, so if you add glyphs as they're first needed, add the space at the start and pass over these eight.
 
 ## Speed
 `stet build bench/crowded.stet -o tmp/crowded && tmp/crowded` scrolls through 20,000 messages in 11-pixel text, with 3,000 whole repaints of a 1920x1080 screen. These times are for a frame, on one core of a shared EPYC with AVX-512. They include 0.1 ms for the caller to fill the background.

@@ -49,3 +49,31 @@ test "a real subject that overflows is drawn as the plain version does" {
   painter.draw(edit pixels, scene.target, scene.cell, scene.text, load(masks), Ink.new(scene.color))
   expect pixels == plain_draw(scene) and pixels != scene.pixels
 }
+
+fn preview(text: Str) -> List<u8> {
+  target = Target {
+    width: 160,
+    height: 16,
+    stride: 640,
+    format: :bgra,
+    stripes: :rgb,
+    alpha: :opaque,
+  }
+
+  cell = Cell { left: 0, top: 0, width: 160, height: 16, baseline: 12 }
+  var pixels = List.filled(target.stride * target.height, u8(255)), painter = Painter.new()
+  painter.draw(
+    edit pixels,
+    target,
+    cell,
+    text,
+    regular(),
+    Ink.new(Color { red: 0, green: 0, blue: 0 }),
+  )
+  pixels
+}
+
+test "a preview's line breaks are drawn as spaces" {
+  expect preview("Hi Tara,\r\n\r\nThe figures") == preview("Hi Tara,    The figures")
+  expect preview("Hi Tara,\r\n\r\nThe figures") != preview("Hi Tara, The figures")
+}

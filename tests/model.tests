@@ -31,7 +31,7 @@ pub fn plain_draw(scene: Scene) -> List<u8> {
   cell = scene.cell
   var letters = List<Letter>(), pen = 0
   for char in scene.text.chars {
-    shape = scene.shapes[scene.shapes.find_last_where(known => known.char == char) else 0]
+    shape = scene.shapes[find_shape(scene.shapes, char)]
     letters.push(Letter {
       shape,
       stripe: 3 * cell.left + cell.indent + rounded(3 * pen, scene.scale.units),
@@ -59,6 +59,11 @@ pub fn plain_draw(scene: Scene) -> List<u8> {
   }
 
   pixels
+}
+
+fn find_shape(shapes: [Shape], char: Char) -> Int {
+  if shapes.find_last_where(known => known.char == char) is some(at) { return at }
+  if Int(char) is 0x09..=0x0d | 0x85 | 0x2028 | 0x2029 { find_shape(shapes, ' ') } else { 0 }
 }
 
 // Leaving out the letters that are nowhere near a pixel keeps a long line quick enough to test.

@@ -121,6 +121,20 @@ fn any_tall_scene(seed: u64) -> Scene {
   scene
 }
 
+// The line has tabs and line breaks. Its font may be given the space or any of them, in any order.
+fn any_folded_scene(seed: u64) -> Scene {
+  var rng = random.new(~seed), scene = any_scene(seed)
+  chars = "    a\t\n\u{b}\u{c}\r\u{85}\u{2028}\u{2029}\u{e}\u{a0}".char_list()
+  for _ in 0..rng.below(12) {
+    char = pick(edit rng, chars)
+    scene.shapes.push(any_shape(edit rng, char, scene.scale))
+  }
+
+  scene.text = ""
+  for _ in 0..rng.below(14) { scene.text.push_char(pick(edit rng, chars)) }
+  scene
+}
+
 // Puts a scene on a few plain papers side by side, with a speck here and there.
 fn on_any_papers(scene: Scene, seed: u64) -> Scene {
   var rng = random.new(seed.rotate_left(1)), pixels = copy scene.pixels
@@ -231,6 +245,14 @@ test "very long and very tall lines are drawn as the plain version does" (seed: 
   set_time_limit(120s)
   var painter = Painter.new()
   for scene in [any_long_scene(seed), any_tall_scene(seed), any_long_scene(seed +% 1)] {
+    expect draw(scene, edit painter) == plain_draw(scene)
+  }
+}
+
+test "tabs and line breaks are drawn as the plain version does" (seeds: [u64; 4]) {
+  var painter = Painter.new()
+  for seed in seeds {
+    scene = any_folded_scene(seed)
     expect draw(scene, edit painter) == plain_draw(scene)
   }
 }
