@@ -1,7 +1,15 @@
 // Which glyph each character has.
 
-// The first glyph is for every character that has none of its own.
+// The first glyph is for every character that has none of its own, and doesn't share the space's.
 pub const missing_id = 0
+
+// Each of these shares the space's glyph until it's given its own. That's stored like any other
+// character's, so looking one up takes no extra test.
+const tabs_and_breaks: [Char; 8] = [
+  '\t', '\n', '\u{b}', '\u{c}', '\r', '\u{85}', '\u{2028}', '\u{2029}',
+]
+
+pub const space_code = 0x20
 
 // Characters are looked up by pages. The first page is ASCII, and the second stands for every page
 // that has no glyphs.
@@ -49,7 +57,23 @@ pub inline fn CharMap.get_ascii(self, code: Size) -> Size {
   @ids[code]
 }
 
+// Whether a character has a glyph of its own.
+pub fn CharMap.has(self, code: Size) -> Bool {
+  id = @get(code)
+  id != missing_id and (code == space_code or id != @get(space_code))
+}
+
+// Gives a character a glyph of its own.
 pub fn CharMap.set(edit self, char: Char, id: u32) {
+  @store(char, id)
+  if char == ' ' {
+    for other in tabs_and_breaks {
+      if @get(Int(other)) == missing_id { @store(other, id) }
+    }
+  }
+}
+
+fn CharMap.store(edit self, char: Char, id: u32) {
   claim never panics
   claim every code: Size {
     @get(code) == if code == Int(char) { Int(id) } else { (old self).get(code) }

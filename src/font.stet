@@ -168,21 +168,8 @@ pub fn Font.add(edit self, char: Char, mask: Mask, advance: Advance) fails Wrong
   prepare(edit @striped, id, stripes, @filter, advance)
   prepare(edit @gray, id, stripes, @filter, advance)
   @ids.set(char, u32(id))
-  if char == ' ' { share_space(edit @ids, u32(id)) }
   @reach = @reach.union(extent(stripes))
   @fingerprint = sha256(glyph_bytes(@fingerprint, char, mask, advance))
-}
-
-const tabs_and_breaks: [Char; 8] = [
-  '\t', '\n', '\u{b}', '\u{c}', '\r', '\u{85}', '\u{2028}', '\u{2029}',
-]
-
-// Gives the space's glyph to each tab or line break that has none, so drawing needs no test for
-// them.
-fn share_space(edit ids: CharMap, space: u32) {
-  for char in tabs_and_breaks {
-    if ids.get(Int(char)) == missing_id { ids.set(char, space) }
-  }
 }
 
 // Whether the character has been added. One that only stands for the space hasn't.
@@ -190,8 +177,7 @@ pub fn Font.has(self, char: Char) -> Bool {
   claim never panics
   claim terminates
 
-  id = @id_of(char)
-  id != missing_id and (char == ' ' or id != @id_of(' '))
+  @ids.has(Int(char))
 }
 
 // Only hundreds of millions of letters, with the largest advances, can move a pen too far.
