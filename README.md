@@ -90,7 +90,8 @@ These are about the code that drawing runs, for every font, text, cell and targe
 
 **Fonts**
 - Shrinking a mask gives each stripe just the ink that lies on it.
-- A character is drawn as those stripes, filtered or averaged for gray, to the nearest byte and at each offset. It keeps the advance that it was given. Adding it changes no other character, and one that wasn't added gets the missing glyph.
+- A character is drawn as those stripes, filtered or averaged for gray, to the nearest byte and at each offset. It keeps the advance that it was given. Adding it changes no other character, except that the space changes the tabs and line breaks that weren't added.
+- A tab or a line break that wasn't added gets the space's glyph, if there is one. Any other character that wasn't added gets the missing glyph.
 - `has` is true of just the characters that were added.
 - Before it's rounded to bytes, a filter gives each color exactly a third of a row's ink.
 - A mask is refused exactly when it has the wrong number of bytes, and the font is then unchanged.

@@ -1,4 +1,5 @@
 // Which glyph each character has.
+part proofs/charmap
 
 // The first glyph is for every character that has none of its own, and doesn't share the space's.
 pub const missing_id = 0
@@ -10,6 +11,8 @@ const tabs_and_breaks: [Char; 8] = [
 ]
 
 pub const space_code = 0x20
+
+pub spec fn is_tab_or_break(code: Int) -> Bool { code is 0x09..=0x0d | 0x85 | 0x2028 | 0x2029 }
 
 // Characters are looked up by pages. The first page is ASCII, and the second stands for every page
 // that has no glyphs.
@@ -39,9 +42,34 @@ pub fn CharMap.new() -> CharMap {
 
 // How many characters have a glyph of their own.
 pub spec fn CharMap.count(self) -> Int {
+  opaque
+
   claim result < 1 << 21
 
-  @ids.count(id => id != missing_id)
+  @stored() - @shared(tabs_and_breaks.size)
+}
+
+// Whether a character is a tab or a line break that has no glyph of its own.
+pub spec fn CharMap.stands_for_space(self, code: Size) -> Bool {
+  is_tab_or_break(code) and not @has(code)
+}
+
+// Whether giving `char` a glyph gives it to the character `code`.
+pub spec fn CharMap.follows(self, code: Size, char: Char) -> Bool {
+  code == Int(char) or (char == ' ' and @stands_for_space(code))
+}
+
+// Whether no two characters own the same glyph, and each that owns none has the right one instead.
+pub spec fn CharMap.is_valid(self) -> Bool {
+  every code: Size {
+    if @has(code) {
+      every other: Size {
+        other == code or not @has(other) or @get(other) != @get(code)
+      }
+    } else {
+      @get(code) == if is_tab_or_break(code) { @get(space_code) } else { missing_id }
+    }
+  }
 }
 
 pub inline fn CharMap.get(self, code: Size) -> Size {
@@ -65,11 +93,53 @@ pub fn CharMap.has(self, code: Size) -> Bool {
 
 // Gives a character a glyph of its own.
 pub fn CharMap.set(edit self, char: Char, id: u32) {
+  proved require @is_valid(), id != missing_id
+  proved require if @has(Int(char)) {
+    id == @get(Int(char))
+  } else {
+    every code: Size { @get(code) != id }
+  }
+
+  claim never panics
+  claim every code: Size {
+    @get(code) == if (old self).follows(code, char) { Int(id) } else { (old self).get(code) }
+  }
+
+  claim every code: Size { @has(code) == (code == Int(char) or (old self).has(code)) }
+  claim @is_valid()
+  claim @count() == (old self).count() + Int(not (old self).has(Int(char)))
+
   @store(char, id)
-  if char == ' ' {
-    for other in tabs_and_breaks {
-      if @get(Int(other)) == missing_id { @store(other, id) }
+  if char == ' ' { @share(id) }
+  proof counts_shared(old self, self, char, id, tabs_and_breaks.size)
+
+  // Without this, the count takes a long search.
+  prove @stored()
+    == (old self).stored()
+      + Int((old self).get(Int(char)) == missing_id)
+      + if char == ' ' { (old self).unshared(tabs_and_breaks.size) } else { 0 }
+}
+
+fn CharMap.share(edit self, id: u32) {
+  proved require id != missing_id
+
+  claim never panics
+  claim every code: Size {
+    was = (old self).get(code)
+    @get(code) == if is_tab_or_break(code) and was == missing_id { Int(id) } else { was }
+  }
+
+  claim @stored() == (old self).stored() + (old self).unshared(tabs_and_breaks.size)
+
+  for at, char in tabs_and_breaks {
+    invariant every code: Size {
+      was = (old self).get(code)
+      @get(code) == if is_among_first(code, at) and was == missing_id { Int(id) } else { was }
     }
+
+    invariant @stored() == (old self).stored() + (old self).unshared(at)
+
+    if @get(Int(char)) == missing_id { @store(char, id) }
   }
 }
 
@@ -80,7 +150,7 @@ fn CharMap.store(edit self, char: Char, id: u32) {
   }
 
   claim if id != missing_id {
-    @count() == (old self).count() + Int((old self).get(Int(char)) == missing_id)
+    @stored() == (old self).stored() + Int((old self).get(Int(char)) == missing_id)
   }
 
   number = Int(char) / page_size

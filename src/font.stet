@@ -36,12 +36,8 @@ pub type Font {
   claim max(max(@reach.left.abs(), @reach.right.abs()), max(@reach.top.abs(), @reach.bottom.abs()))
     < 1 << 20
 
-  // Only the missing glyph is shared.
-  claim every code: Size {
-    every other: Size {
-      code == other or @ids.get(code) != @ids.get(other) or @ids.get(code) == missing_id
-    }
-  }
+  // Only the missing glyph is shared, and the space's with tabs and line breaks that weren't added.
+  claim @ids.is_valid()
 
   // A line is the same width with either smoothing.
   claim every id in 0..min(@gray.glyphs.size, @striped.glyphs.size) {
@@ -139,14 +135,19 @@ pub fn Font.add(edit self, char: Char, mask: Mask, advance: Advance) fails Wrong
     every other: Char { @has(other) == (other == char or (old self).has(other)) }
   }
 
-  // The character gets this picture and this advance, and the others keep theirs.
+  // The character gets this picture and this advance, as do any that stand for it. The others keep
+  // theirs.
   claim if succeeds {
-    @shows(Int(char), to_stripes(mask, @scale.across, @scale.down))
+    every code: Size {
+      if (old @ids).follows(code, char) {
+        @shows(code, to_stripes(mask, @scale.across, @scale.down))
+      }
+    }
   }
 
   claim every code: Size {
     id = (old @ids).get(code)
-    code == Int(char)
+    (old @ids).follows(code, char)
       or (@ids.get(code) == id
         and are_alike(@striped, old @striped, id)
         and are_alike(@gray, old @gray, id))
@@ -154,7 +155,8 @@ pub fn Font.add(edit self, char: Char, mask: Mask, advance: Advance) fails Wrong
 
   claim if succeeds {
     every code: Size {
-      @advance_of(code) == if code == Int(char) { advance } else { (old self).advance_of(code) }
+      @advance_of(code)
+        == if (old @ids).follows(code, char) { advance } else { (old self).advance_of(code) }
     }
   }
 
