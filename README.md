@@ -85,6 +85,7 @@ These are about the code that drawing runs, for every font, text, cell and targe
 - It doesn't depend on what its painter drew before.
 - Text that's moved by three stripes is the same picture, one pixel over, outside the fades. A cell that's moved by a pixel takes its fades along too.
 - A line fades at each edge that it overflows, in a straight ramp to nothing, and nowhere else. The fade takes at most half of its cell.
+- A line looks and measures just as it would with a space in place of each tab or line break that its font wasn't given.
 - Gray smoothing is drawn exactly when the target is transparent or its stripe order is unknown. It covers a pixel's three colors alike, so gray ink on gray stays gray.
 - A stripe that isn't covered keeps its byte, and one that's wholly covered takes the ink's.
 

@@ -50,7 +50,7 @@ pub spec fn CharMap.count(self) -> Int {
 }
 
 // Whether a character is a tab or a line break that has no glyph of its own.
-pub spec fn CharMap.stands_for_space(self, code: Size) -> Bool {
+pub spec fn CharMap.stands_for_space(self, code: Int) -> Bool {
   is_tab_or_break(code) and not @has(code)
 }
 

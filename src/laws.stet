@@ -1,10 +1,13 @@
 // What follows from the claims of Painter.draw, in a reader's terms. If the ideal picture were
 // wrong, the code could still draw it, but these would fail.
-import ./canvas { level_at }
+part proofs/laws
+
+import ./canvas { level_at, stripe_for }
 import ./cell { Cell }
-import ./font { Font, id_at, starts_char, stripe_of }
+import ./charmap { space_code }
+import ./font { Font, id_at, moves_by_advance, pen_at, starts_char, stripe_of }
 import ./glyph { Smoothing }
-import ./ideal { Line, faded, ink_before, kept_at }
+import ./ideal { Line, adds_one_glyph, faded, ink_before, kept_at }
 import ./line { Drawing }
 import ./pen { rounded }
 import ./target { Byte, is_in, same_outside }
@@ -189,4 +192,37 @@ pub proof fn ink_is_true_to_its_color(
 
   claim drawing.coverage(x, y, byte) != 0 or now == was
   claim drawing.coverage(x, y, byte) != 255 or now == drawing.ink.id.levels[channel]
+}
+
+// A text's characters, with a space for each tab or line break that the font wasn't given.
+spec fn spaced(font: Font, text: [u8]) -> [Int] {
+  utf8_chars(text).map(code => if font.ids.stands_for_space(code) { space_code } else { code })
+}
+
+// A line measures and looks just as it would with those spaces, fades and all.
+pub proof fn tabs_and_breaks_are_spaces(drawing: Drawing, text: Str, before: [u8], after: [u8]) {
+  (font, other) = (drawing.font, Drawing { ..drawing, text })
+
+  require utf8_chars(text) == spaced(font, drawing.text)
+
+  claim font.width_of(drawing.text) == font.width_of(text)
+  claim if drawing.turns(before, after) { other.turns(before, after) }
+
+  rests_agree(font, :gray, drawing.text, 0, text, 0, 0, 0)
+  prove every x: Int {
+    every y: Int {
+      every byte in 0..4 { drawing.coverage(x, y, byte) == other.coverage(x, y, byte) }
+    }
+  } by {
+    rests_agree(
+      font,
+      drawing.line().smoothing,
+      drawing.text,
+      0,
+      text,
+      0,
+      drawing.line().along(x, stripe_for(drawing.target, byte)),
+      y - drawing.baseline(),
+    )
+  }
 }
