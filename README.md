@@ -109,7 +109,7 @@ These are about the code that drawing runs, for every font, text, cell and targe
 ## What's only tested
 Besides the brightness tables, these are only tested: that a painter reuses its lines, ramps and tables, that its ring stays small if no line comes back, and that drawing doesn't read on past the cell's right edge. The speed is only measured.
 
-The tests also check the proofs' idea of the picture from outside. Random scenes and a line in the demo's fonts are compared byte for byte with a slow, plain version in tests/model.tests. test/large.stet draws the widest and tallest masks, a subject of ten million letters and an 8K screen. It also times that subject, to see that its hidden part isn't read. test/crowded.sh checks the benchmark's checksum.
+The tests also check the proofs' idea of the picture from outside. Random scenes and a line in the demo's fonts are compared byte for byte with a slow, plain version in tests/model.tests. test/large.stet draws the widest and tallest masks, a subject of ten million letters, as many tabs and line breaks, and an 8K screen. It also times that subject, to see that its hidden part isn't read. test/crowded.sh checks the benchmark's checksum.
 
 test/add.sh adds the package to a new tool, and runs the example above. slow/release.sh does that with an empty cache, and then proves and releases the tool. It takes about three minutes, so run it by hand after you change a claim or a proof.
 

@@ -9,6 +9,7 @@ fn main() {
   check("the most oversized mask", most_oversized_mask())
   check("a subject of ten million letters", long_subject())
   check("the start of that subject as fast as a short one's", stops_at_the_edge())
+  check("ten million tabs and line breaks", long_preview())
   check("a glyph that fills an 8K screen", full_screen())
 }
 
@@ -65,6 +66,16 @@ fn long_subject() -> Bool {
   start = greens(100, 1, text, font)
   end = greens(100, 1, text, font, indent: 3 * (50 - 11_000_000))
   start[0] == 0 and start[99] == 255 and end[48..52] == [132, 0, 243, 255]
+}
+
+// Each is a blank pixel, so the letter after them should be on pixel 50.
+fn long_preview() -> Bool {
+  var font = slabs(3, 1, 3, 1)
+  font.add(' ', Mask { coverage: [], width: 0, height: 0, left: 0, top: 0 }, 3)
+  text = "\t\n\u{b}\u{c}\r\u{85}\u{2028}\u{2029}".repeat(1_250_000) + "a"
+  font.measure(text) == 30_000_003
+    and greens(100, 1, text, font, indent: 3 * (50 - 10_000_000))
+      == List.filled_by(100, x => if x == 50 { u8(0) } else { u8(255) })
 }
 
 // Reading the whole subject would take about a thousand times as long.
