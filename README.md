@@ -46,7 +46,7 @@ fn main() {
 - **A Target** describes your pixels, which are `:rgba` or `:bgra` bytes, with `stride` bytes from row to row. Its `stripes` are `:rgb`, `:bgr` or `:unknown`, and its `alpha` is `:opaque`, `:premultiplied` or `:straight`. It gets gray smoothing unless it's opaque and its stripe order is known.
 - **A Cell** is one line's part of a column, in pixels, and may hang off the target. Its `baseline` is counted from its top. The line starts `indent` stripes from its left, so `3 * width - font.measure(text)` aligns it on the right. A fringe reaches two stripes past the ink and is cut at the cell's edge, so leave a pixel to spare. A line fades over the last `fade` pixels (24 by default) of an edge that it overflows.
 
-Each character is one glyph, from left to right. There's no kerning, shaping or line breaking.
+Each character is one glyph, from left to right. There's no kerning, shaping, right-to-left text or line breaking, so Arabic and Hebrew come out wrong.
 
 **A tab or a line break is drawn and measured as one space,** unless it was added itself. Those are U+0009 to U+000D, U+0085, U+2028 and U+2029, and there are no tab stops. If the font has no space either, they get the missing glyph. `has` is false of them until they're added, so if you add glyphs as they're first needed, add the space at the start and pass over these eight.
 
@@ -63,7 +63,8 @@ Each character is one glyph, from left to right. There's no kerning, shaping or 
 - **Plain backgrounds are fastest.** A new line over a gradient or a picture takes four to ten times as long. bench/unusual.stet times those, and large and tiny text. bench/main.stet times the demo's list.
 - **A painter keeps the coverage of lines that keep coming back,** whatever their ink, background or height on the screen. That grows to about one frame's worth, which is 5 MB here and at most about 8, and stays small if no line comes back. A line is known by its text, its column and a SHA-256 digest of its font, so there's nothing to invalidate.
 - **An ink that's used a lot over pictures gets a table of 256 KB** in the painter, which keeps up to 16 of those.
-- **Drawing stops just past the cell's right edge,** however long the text is. All the characters before that are read, including those that are off the left edge or have no advance. A line of over 4 KB isn't kept, so a million accents on one letter take about 20 ms in every frame.
+- **Drawing stops just past the cell's right edge,** however long the text is. All the characters before that are read, including those that are off the left edge or have no advance.
+- **Cut text from strangers to about 1,000 bytes,** as `text.first_bytes(1000)` does. Every glyph that doesn't move the pen is drawn, and a line with more than 1,000 bytes of them may not be repainted within a frame. 204 new lines of 1,000 bytes that are nearly all accents take about 3 ms. But a line of over 4 KB isn't kept, so a million accents on one letter take about 20 ms in every frame.
 - **A glyph that reaches thousands of pixels from its pen slows all of its font's long lines,** even after it's replaced.
 
 ## How it works
