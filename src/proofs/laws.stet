@@ -50,8 +50,4 @@ proof fn reads_one_char(text: Str, at: Int) {
   claim utf8_whole(text, at) and text.is_boundary(at + utf8_width(text[at]))
   claim utf8_chars(text.bytes[at..])
     == [utf8_point(text, at)] + utf8_chars(text.bytes[at + utf8_width(text[at])..])
-
-  prove utf8_whole(text, at)
-
-  utf8_chars_cut(text, at)
 }
