@@ -1,16 +1,19 @@
 # Notes
 
 ## Rules that must always hold
+Each holds for a plain line, and for a line of runs as a whole.
+
 1. A letter is never more than half a stripe from where it belongs, however long the line is.
 2. Text that's moved by three stripes is the same picture, one pixel over.
 3. Nothing outside a line's column changes, not even by a fringe.
 4. A transparent target, or a screen whose stripe order is unknown, gets gray smoothing and no colored fringes.
 5. The filter shares every bit of ink evenly among red, green and blue, and adds or loses none, apart from rounding to a byte.
 6. A line that's too long fades out before its column ends, and a line that fits doesn't fade.
-7. A whole screen of the list is repainted well within one frame. That leaves out lines that have more than 1,000 bytes of glyphs that don't move the pen.
+7. A whole screen of the list is repainted well within one frame. That leaves out lines that have more than 20 runs, or more than 1,000 bytes of glyphs that don't move the pen.
 8. A picture never depends on what its painter drew before, and what a painter keeps doesn't grow with the number of lines that it has drawn.
 9. A new program can add the package at the first try, with no extra step and no word of anything unproved. It can then run the README's example, prove itself and its dependencies, and be released.
 10. A line looks and measures just as it would with a space in place of each tab or line break that its font wasn't given. Those are U+0009 to U+000D, U+0085, U+2028 and U+2029.
+11. Cutting a run in two between any characters, or putting in an empty run that has the same units, changes neither the picture nor the width. A line of one run is the plain line.
 
 ## Other rules
 - A mask may have any whole number of samples to a pixel, across and down.
@@ -22,7 +25,13 @@
 - The fade of a narrow cell is shortened to half of its width, so a cell that's one pixel wide has none. A `fade` of 0 cuts the line off sharply.
 - Text that's cut by the top or bottom of its cell, or by the edge of the target, doesn't fade there.
 - Gray smoothing is placed to the nearest stripe too, so a line is the same width either way.
-- Where glyphs overlap, their coverage adds up, as far as solid.
+- Where glyphs of a plain line or of one stretch overlap, their coverage adds up, as far as solid. It's then faded and blended once.
+- A stretch is the runs next to each other that have the same color and curve, whatever their fonts, once the empty runs are left out. Stretches are blended in order, each over those before it, and nothing is cut where two runs meet.
+- Each character comes from its own run's font, as do the missing glyph and the space that stands for a tab or a line break.
+- Every run gets the column's fade wherever it lies under it, if the whole line overflows.
+- A line whose fonts differ in their units to a pixel is refused by drawing and by measuring, even if the odd run is empty or out of sight. The error has the first run's units, and the first that differ from those.
+- Too few pixels are refused before the units are looked at, and even for a line of no runs.
+- Measuring gives a start for every run. An empty run starts where the next one does, or else at the line's end.
 - An opaque target's fourth bytes are left alone. A transparent target's solid pixels get just what gray smoothing gives an opaque one.
 - On a clear pixel, the coverage becomes the alpha, so an ink's curve makes no difference there.
 - A premultiplied color that's over its alpha counts as full.
