@@ -108,7 +108,7 @@ pub spec fn Cache.holds(self, place: Place, patch: Patch) -> Bool {
 
 // Whether no other font that the cache has a line in has this one's SHA-256 digest.
 pub spec fn Cache.tells_apart(self, font: Font) -> Bool {
-  every _, entry in @entries { not entry.patch.line.font.collides_with(font) }
+  every _, entry in @entries { not entry.patch.line.span.font.collides_with(font) }
 }
 
 pub fn Cache.new(limit: Limit = most_capacity) -> Cache { Cache { tiler: Tiler.new(), limit } }
@@ -207,8 +207,8 @@ spec fn is_key_of(key: [u8], patch: Patch) -> Bool {
   ]
   key.size >= 64
     and (every at in 0..8 { i32.wrap(key.load_le32(4 * at)) == numbers[at] })
-    and key[32..64] == line.font.fingerprint[..]
-    and key[64..] == line.text.bytes
+    and key[32..64] == line.span.font.fingerprint[..]
+    and key[64..] == line.span.text.bytes
     and column.top == 0
     and column.height == 0
     and column.baseline == 0
@@ -217,9 +217,9 @@ spec fn is_key_of(key: [u8], patch: Patch) -> Bool {
 proof fn key_has_everything(key: [u8], patch: Patch, other: Patch) {
   require is_key_of(key, patch), is_key_of(key, other)
 
-  claim patch.line.font.fingerprint == other.line.font.fingerprint
+  claim patch.line.span.font.fingerprint == other.line.span.font.fingerprint
     and patch.line.smoothing == other.line.smoothing
-  claim patch.line.font != other.line.font or patch == other
+  claim patch.line.span.font != other.line.span.font or patch == other
 }
 
 // A key has all that a strip's tiles depend on.

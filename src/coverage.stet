@@ -5,7 +5,7 @@ part proofs/queue, proofs/gather, proofs/window
 
 import cpu/simd512
 import ./font {
-  Cursor, Font, are_before, glyph_at, id_at, moves_by_advance, pen_at, starts_char, stripe_of,
+  Cursor, Font, Span, are_before, glyph_at, id_at, moves_by_advance, pen_at, starts_char, stripe_of,
   stripes_are_in_order, line_is_too_long, to_pen,
 }
 import ./glyph { Smoothing, band_rows }
@@ -113,14 +113,13 @@ pub spec fn Window.columns(self, smoothing: Smoothing) -> Int { smoothing.column
 // What the characters before byte `end` should add up to, at one of the window's columns and rows.
 pub spec fn Window.ink(
   self,
-  font: Font,
+  span: Span,
   smoothing: Smoothing,
-  text: Str,
   end: Int,
   column: Int,
   row: Int,
 ) -> Int {
-  ink_before(font, smoothing, text, end, @along(smoothing, column), @top * band_rows + row)
+  ink_before(span, smoothing, end, @along(smoothing, column), @top * band_rows + row)
 }
 
 // How many stripes along the line a column starts.
@@ -129,22 +128,16 @@ pub spec fn Window.along(self, smoothing: Smoothing, column: Int) -> Int {
 }
 
 // Whether no character before a cursor reaches the window.
-pub spec fn Window.starts_after(self, font: Font, text: Str, cursor: Cursor) -> Bool {
-  cursor.is_on(font, text)
-    and are_before(font, text, cursor.at, 3 * (@left - font.reach.right + 1) - @origin)
+pub spec fn Window.starts_after(self, span: Span, cursor: Cursor) -> Bool {
+  cursor.is_on(span)
+    and are_before(span, cursor.at, 3 * (@left - span.font.reach.right + 1) - @origin)
 }
 
-// Whether the window has the sum of all of a line's glyphs, as far as solid.
-pub spec fn Coverage.shows(
-  self,
-  font: Font,
-  smoothing: Smoothing,
-  text: Str,
-  window: Window,
-) -> Bool {
+// Whether the window has the sum of all of a span's glyphs, as far as solid.
+pub spec fn Coverage.shows(self, span: Span, smoothing: Smoothing, window: Window) -> Bool {
   every column in 0..window.columns(smoothing) {
     every row in 0..window_rows {
-      @level(column, row) == min(window.ink(font, smoothing, text, text.size, column, row), 255)
+      @level(column, row) == min(window.ink(span, smoothing, span.text.size, column, row), 255)
     }
   }
 }
@@ -172,76 +165,71 @@ pub fn first_to_reach(font: Font, origin: Position, pixel: Position) -> Int {
 // Adds up the glyphs that reach a window, and returns the place after the last.
 pub simd fn Coverage.gather(
   edit self,
-  font: Font,
+  span: Span,
   smoothing: Smoothing,
-  text: Str,
   from: Cursor,
   window: Window,
 ) -> Cursor {
-  proved require from.is_on(font, text), window.fits(smoothing)
+  proved require from.is_on(span), window.fits(smoothing)
 
   claim never panics except [line_is_too_long]
-  claim result.is_on(font, text)
+  claim result.is_on(span)
 
   // Every character's own glyph is there, on its nearest stripe. So no ink is dropped by starting
   // at `from`, or by stopping before the end.
-  claim if (old self).is_blank() and window.starts_after(font, text, from) {
-    @shows(font, smoothing, text, window) and @is_noted(smoothing)
+  claim if (old self).is_blank() and window.starts_after(span, from) {
+    @shows(span, smoothing, window) and @is_noted(smoothing)
   }
 
   simd512.enable()
   match smoothing {
-    :striped => @gather_from<96>(font, font.striped, :striped, text, from, window)
-    :gray => @gather_from<32>(font, font.gray, :gray, text, from, window)
+    :striped => @gather_from<96>(span, span.font.striped, :striped, from, window)
+    :gray => @gather_from<32>(span, span.font.gray, :gray, from, window)
   }
 }
 
 // Each smoothing gets its own copy of this, for pieces of `size` bytes.
 inline fn Coverage.gather_from<size>(
   edit self,
-  font: Font,
+  span: Span,
   sheet: Sheet,
   smoothing: Smoothing,
-  text: Str,
   from: Cursor,
   window: Window,
 ) -> Cursor {
-  proved require from.is_on(font, text), window.fits(smoothing)
-  proved require sheet == font.sheet(smoothing), size == piece_size(smoothing)
+  proved require from.is_on(span), window.fits(smoothing)
+  proved require sheet == span.font.sheet(smoothing), size == piece_size(smoothing)
 
-  spec is_ready = (old self).is_blank() and window.starts_after(font, text, from)
-  spec job = Job { font, smoothing, text, window }
+  spec is_ready = (old self).is_blank() and window.starts_after(span, from)
+  spec job = Job { span, smoothing, window }
 
   claim never panics except [line_is_too_long]
-  claim result.is_on(font, text)
-  claim if is_ready {
-    @shows(font, smoothing, text, window) and @is_noted(smoothing)
-  }
+  claim result.is_on(span)
+  claim if is_ready { @shows(span, smoothing, window) and @is_noted(smoothing) }
 
+  (font, text) = (span.font, span.text)
   (@bands, @queued) = (0, 0)
   proof if is_ready { starts_blank(job, @scratch, from) }
   limit = 3 * (window.right - font.reach.left) - window.origin
   var cursor = copy from, stripe = 0
   loop {
     decreases text.size - cursor.at
-    invariant cursor.is_on(font, text) and job.queue(@scratch).is_in_range(@queued)
+    invariant cursor.is_on(span) and job.queue(@scratch).is_in_range(@queued)
 
     // Each character before the cursor is either in the window or in the queue.
     invariant if is_ready { job.is_done_to(cursor.at, @scratch, @queued, @bands) }
 
-    if window.top == home_band {
-      cursor = @queue_glyphs(font, sheet, text, cursor, limit, window)
-    }
+    if window.top == home_band { cursor = @queue_glyphs(span, sheet, cursor, limit, window) }
 
     stripe = font.ruler.nearest_stripe(cursor.pen)
     if cursor.at == text.size or stripe >= limit { break }
 
     spec before = self
-    proof moves_by_advance(font, text, cursor.at)
+    proof moves_by_advance(span, cursor.at)
     (id, next) = glyph_at(font, text, cursor.at)
     @add_glyph<size>(sheet, smoothing, id, window.origin + stripe - 3 * window.left, window)
     proof if is_ready { adds_next_glyph(job, cursor.at, before, self) }
-    cursor = Cursor { at: next, pen: to_pen(cursor.pen + sheet.glyphs[id].advance, text) }
+    cursor = Cursor { at: next, pen: to_pen(cursor.pen + sheet.glyphs[id].advance, span) }
   }
 
   spec queued: Scratch = @scratch
@@ -269,31 +257,31 @@ pub const slack = margin / 6
 // Queues glyphs for as long as they're small, near the window and less than `limit` stripes along.
 simd fn Coverage.queue_glyphs(
   edit self,
-  font: Font,
+  span: Span,
   sheet: Sheet,
-  text: Str,
   from: Cursor,
   limit: Int,
   window: Window,
 ) -> Cursor {
-  proved require from.is_on(font, text), sheet == font.sheet(sheet.smoothing)
+  proved require from.is_on(span), sheet == span.font.sheet(sheet.smoothing)
   proved require window.top == home_band, limit.abs() < 1 << 48
 
-  spec job = Job { font, smoothing: sheet.smoothing, text, window }
+  spec job = Job { span, smoothing: sheet.smoothing, window }
   spec was_done = job.is_done_to(from.at, old @scratch, old @queued, old @bands)
   spec was_in_range = job.queue(old @scratch).is_in_range(old @queued)
 
   claim never panics except [line_is_too_long]
-  claim result.is_on(font, text)
+  claim result.is_on(span)
   claim result.at >= from.at  // `stet add` only sees that gathering ends if this stands alone.
   claim if was_done { job.is_done_to(result.at, @scratch, @queued, @bands) }
   claim if was_in_range { job.queue(@scratch).is_in_range(@queued) }
 
   simd512.enable()
+  (font, text) = (span.font, span.text)
   first = 3 * (window.left - slack) - window.origin
-  span = min(limit - first, 3 * (window_width(sheet.smoothing) + 2 * slack))
+  room = min(limit - first, 3 * (window_width(sheet.smoothing) + 2 * slack))
   ruler = copy font.ruler
-  if not first <= ruler.nearest_stripe(from.pen) < first + span { return from }
+  if not first <= ruler.nearest_stripe(from.pen) < first + room { return from }
 
   edit scratch = @scratch
   glyphs = sheet.glyphs[..]
@@ -301,12 +289,11 @@ simd fn Coverage.queue_glyphs(
   var at = from.at, ticks = start, queued = @queued, bands = @bands
   while at < text.size {
     invariant text.is_boundary(at)
-    invariant ticks == start + ticks_per_unit * (pen_at(font, text, at) - from.pen)
-      and ticks < 1 << 48
+    invariant ticks == start + ticks_per_unit * (pen_at(span, at) - from.pen) and ticks < 1 << 48
 
-    proof moves_by_advance(font, text, at)
+    proof moves_by_advance(span, at)
     stripe = ruler.stripe_at(ticks)
-    if stripe >= u64(span) { break }
+    if stripe >= u64(room) { break }
     (id, next) = glyph_at(font, text, at)
     glyph = glyphs[id]
     if queued + glyph.count > queue_size { break }
@@ -315,7 +302,7 @@ simd fn Coverage.queue_glyphs(
     proof small_glyph_is_in_range(sheet, id, stripe)
     enqueue(edit scratch, queued, glyph, u16(stripe))
 
-    proof ticks_round_alike(pen_at(font, text, at), ruler.units, first, ticks)
+    proof ticks_round_alike(pen_at(span, at), ruler.units, first, ticks)
     proof if was_done {
       queues_next_glyph(job, at, stripe, queued, bands, before, scratch)
     }
@@ -326,7 +313,7 @@ simd fn Coverage.queue_glyphs(
   }
 
   (@queued, @bands) = (queued, bands)
-  Cursor { at, pen: to_pen(from.pen + Int(ticks - start) / ticks_per_unit, text) }
+  Cursor { at, pen: to_pen(from.pen + Int(ticks - start) / ticks_per_unit, span) }
 }
 
 // The glyph's pen is `stripe` stripes past the start of the slack.

@@ -20,9 +20,8 @@ fn row_of(
 ) -> List<u8> {
   var coverage = Coverage.new()
   _ = coverage.gather(
-    font,
+    Span { font, text },
     smoothing,
-    text,
     Cursor { at: 0, pen: 0 },
     Window { ..window, origin: stripe },
   )

@@ -182,20 +182,24 @@ pub fn Font.has(self, char: Char) -> Bool {
   @ids.has(Int(char))
 }
 
-// Only hundreds of millions of letters, with the largest advances, can move a pen too far.
-pub fn line_is_too_long(text: Str) -> never {
-  proved require text.size > 256 << 20
+// A text in a font, whose first pen is `start` units along its line.
+pub data Span { font: read Font, text: Str, start: Pen = 0 }
 
-  panic("the advances in a line of {text.size} bytes add up to too much")
+// Only hundreds of millions of letters, with the largest advances, can move a pen too far. The line
+// has at least a byte before the span for each 2^32 units.
+pub fn line_is_too_long(span: Span) -> never {
+  proved require span.start / (1 << 32) + span.text.size > 256 << 20
+
+  panic("the advances in a line of over 256 MB add up to too much")
 }
 
-// Checks a sum of some of a text's advances.
-pub inline fn to_pen(sum: Int, text: Str) -> Pen {
-  proved require 0 <= sum <= text.size * (1 << 32)
+// Checks a sum of a span's start and some of its advances.
+pub inline fn to_pen(sum: Int, span: Span) -> Pen {
+  proved require 0 <= sum <= span.start + span.text.size * (1 << 32)
 
   claim never panics except [line_is_too_long]
 
-  if sum > last_pen { line_is_too_long(text) }
+  if sum > last_pen { line_is_too_long(span) }
   sum
 }
 
@@ -205,15 +209,23 @@ pub fn Font.measure(self, text: Str) -> Int {
   claim terminates
   claim result == rounded(@width_of(text), @ruler.units)
 
-  var pen: Pen = 0
-  for char in text.chars {
-    invariant pen + @width_of(_rest) == @width_of(text)
-      and pen <= (text.size - _rest.size) * (1 << 32)
+  @ruler.nearest_stripe(Span { font: self, text }.end())
+}
 
-    pen = to_pen(pen + @striped.glyphs[@id_of(char)].advance, text)
+// Returns the pen after the last character.
+pub inline fn Span.end(self) -> Pen {
+  claim never panics except [line_is_too_long]
+  claim result == @start + @font.width_of(@text)
+
+  var pen = @start
+  for char in @text.chars {
+    invariant pen + @font.width_of(_rest) == @start + @font.width_of(@text)
+      and pen <= @start + (@text.size - _rest.size) * (1 << 32)
+
+    pen = to_pen(pen + @font.striped.glyphs[@font.id_of(char)].advance, self)
   }
 
-  @ruler.nearest_stripe(pen)
+  pen
 }
 
 fn prepare(edit sheet: Sheet, id: Size, stripes: Stripes, filter: Filter, advance: Advance) {
@@ -287,31 +299,31 @@ pub spec fn id_at(font: Font, text: Str, at: Int) -> Int {
 }
 
 // The exact sum of the advances before byte `at`.
-pub spec fn pen_at(font: Font, text: Str, at: Int) -> Int {
+pub spec fn pen_at(span: Span, at: Int) -> Int {
   opaque
 
-  claim 0 <= result <= text.size * (1 << 32) by {
-    width_is_bounded(font, text.bytes[..at.clamp(0, text.size)])
+  claim 0 <= result - span.start <= span.text.size * (1 << 32) by {
+    width_is_bounded(span.font, span.text.bytes[..at.clamp(0, span.text.size)])
   }
 
-  claim at != 0 or result == 0
-  claim at != text.size or result == font.width_of(text)
+  claim at != 0 or result == span.start
+  claim at != span.text.size or result == span.start + span.font.width_of(span.text)
 
-  font.width_of(text.bytes[..at.clamp(0, text.size)])
+  span.start + span.font.width_of(span.text.bytes[..at.clamp(0, span.text.size)])
 }
 
 // How many stripes along its line the character at byte `at` belongs.
-pub spec fn stripe_of(font: Font, text: Str, at: Int) -> Int {
+pub spec fn stripe_of(span: Span, at: Int) -> Int {
   // Rounding never accumulates.
-  claim is_nearest(result, pen_at(font, text, at), font.ruler.units)
+  claim is_nearest(result, pen_at(span, at), span.font.ruler.units)
 
-  rounded(pen_at(font, text, at), font.ruler.units)
+  rounded(pen_at(span, at), span.font.ruler.units)
 }
 
 // Whether all the characters before byte `end` are less than `limit` stripes along.
-pub spec fn are_before(font: Font, text: Str, end: Int, limit: Int) -> Bool {
+pub spec fn are_before(span: Span, end: Int, limit: Int) -> Bool {
   every at in 0..end {
-    not starts_char(text, at) or stripe_of(font, text, at) < limit
+    not starts_char(span.text, at) or stripe_of(span, at) < limit
   }
 }
 
@@ -322,7 +334,7 @@ pub inline fn glyph_at(font: Font, text: Str, at: Size) -> (Size, Size) {
   claim never panics
   claim result.0 == id_at(font, text, at) and result.1 == at + utf8_width(text[at])
 
-  proof moves_by_advance(font, text, at)
+  proof moves_by_advance(Span { font, text }, at)
   lead = Int(text[at])
   if lead < 0x80 { return (font.ids.get_ascii(lead), at + 1) }
   if lead < 0xe0 {
@@ -334,50 +346,55 @@ pub inline fn glyph_at(font: Font, text: Str, at: Size) -> (Size, Size) {
   (font.ids.get(high * 64 + (text[at + 3] & 0x3f)), at + 4)
 }
 
-// A place in a line: the byte where a character starts, and that character's pen.
+// A place in a span: the byte where a character starts, and that character's pen.
 pub data Cursor { at: Size, pen: Pen }
 
-pub spec fn Cursor.is_on(self, font: Font, text: Str) -> Bool {
-  text.is_boundary(@at) and @pen == pen_at(font, text, @at)
+pub spec fn Cursor.is_on(self, span: Span) -> Bool {
+  span.text.is_boundary(@at) and @pen == pen_at(span, @at)
 }
 
+pub inline fn Span.beginning(self) -> Cursor { Cursor { at: 0, pen: @start } }
+
 // Moves to the first character that's at least `limit` stripes along the line, or else to the end.
-pub fn skip(font: Font, text: Str, from: Cursor, limit: Int) -> Cursor {
-  require text.is_boundary(from.at)  // `stet test --for` swaps the text, and only heeds this kind.
-  proved require from.is_on(font, text)
+pub fn skip(span: Span, from: Cursor, limit: Int) -> Cursor {
+  // `stet test --for` swaps the text, and only heeds the first kind.
+  require span.text.is_boundary(from.at)
+  proved require from.is_on(span)
 
   claim never panics except [line_is_too_long]
-  claim result.is_on(font, text)
-  claim if are_before(font, text, from.at, limit) { are_before(font, text, result.at, limit) }
-  claim result.at == text.size or stripe_of(font, text, result.at) >= limit
+  claim result.is_on(span)
+  claim if are_before(span, from.at, limit) { are_before(span, result.at, limit) }
+  claim result.at == span.text.size or stripe_of(span, result.at) >= limit
 
+  (font, text) = (span.font, span.text)
   var at = from.at, pen = from.pen
   while at < text.size and font.ruler.nearest_stripe(pen) < limit {
-    invariant text.is_boundary(at) and pen == pen_at(font, text, at)
+    invariant text.is_boundary(at) and pen == pen_at(span, at)
 
-    proof moves_by_advance(font, text, at)
+    proof moves_by_advance(span, at)
     (id, next) = glyph_at(font, text, at)
-    (at, pen) = (next, to_pen(pen + font.striped.glyphs[id].advance, text))
+    (at, pen) = (next, to_pen(pen + font.striped.glyphs[id].advance, span))
   }
 
   Cursor { at, pen }
 }
 
 // Moves back over the characters that are at least `limit` stripes along the line.
-pub fn rewind(font: Font, text: Str, from: Cursor, limit: Int) -> Cursor {
-  proved require from.is_on(font, text)
+pub fn rewind(span: Span, from: Cursor, limit: Int) -> Cursor {
+  proved require from.is_on(span)
 
   claim never panics
-  claim result.is_on(font, text) and are_before(font, text, result.at, limit)
+  claim result.is_on(span) and are_before(span, result.at, limit)
 
+  (font, text) = (span.font, span.text)
   var cursor = copy from
   for at in reverse 0..from.at {
-    invariant at <= cursor.at and cursor.is_on(font, text)
+    invariant at <= cursor.at and cursor.is_on(span)
     invariant every inside in at..cursor.at { not starts_char(text, inside) }
 
     if text[at] & 0xc0 == 0x80 { continue }  // This byte is inside a character.
-    proof moves_by_advance(font, text, at)
-    proof stripes_are_in_order(font, text, at)
+    proof moves_by_advance(span, at)
+    proof stripes_are_in_order(span, at)
     pen = cursor.pen - font.striped.glyphs[glyph_at(font, text, at).0].advance
     if font.ruler.nearest_stripe(pen) < limit { break }
     cursor = Cursor { at, pen }
@@ -386,13 +403,13 @@ pub fn rewind(font: Font, text: Str, from: Cursor, limit: Int) -> Cursor {
   cursor
 }
 
-// Whether the line is wider than `room` stripes. The rest of a long text isn't read.
-pub fn ends_past(font: Font, text: Str, from: Cursor, room: Int) -> Bool {
-  proved require from.is_on(font, text), room < Int.max_value()
+// Whether the span ends more than `room` stripes along. The rest of a long text isn't read.
+pub fn ends_past(span: Span, from: Cursor, room: Int) -> Bool {
+  proved require from.is_on(span), room < Int.max_value()
 
   claim never panics except [line_is_too_long]
-  claim result == (stripe_of(font, text, text.size) > room)
+  claim result == (stripe_of(span, span.text.size) > room)
 
-  proof stripes_are_in_order(font, text, text.size)
-  font.ruler.nearest_stripe(skip(font, text, from, room + 1).pen) > room
+  proof stripes_are_in_order(span, span.text.size)
+  span.font.ruler.nearest_stripe(skip(span, from, room + 1).pen) > room
 }

@@ -15,7 +15,7 @@ fn stripes_of(font: Font, text: Str) -> List<Int> {
   while cursor.at < text.size {
     stripe = font.ruler.nearest_stripe(cursor.pen)
     stripes.push(stripe)
-    cursor = skip(font, text, cursor, stripe + 1)
+    cursor = skip(Span { font, text }, cursor, stripe + 1)
   }
 
   stripes
@@ -30,6 +30,14 @@ test "rounding doesn't add up along a long line" {
   text = "i".repeat(10_000)
   expect font.measure(text) == 33_000
   expect stripes_of(font, text).last() == 32_997
+}
+
+test "a span goes on from the exact pen where the one before it ended" {
+  font = font_with([('i', 1100)])
+  span = Span { font, text: "iiii", start: Span { font, text: "iii" }.end() }
+  expect span.start == 3300 and span.end() == 7700
+  expect skip(span, span.beginning(), 17) == Cursor { at: 2, pen: 5500 }
+  expect ends_past(span, span.beginning(), 22) and not ends_past(span, span.beginning(), 23)
 }
 
 test "a character that wasn't added gets the missing glyph" {
@@ -52,12 +60,13 @@ test "a bad mask changes nothing" {
 
 test "a line overflows exactly when it measures more than its room" (text: Text, room: i8) {
   font = font_with([('a', 1100), (' ', 0)])
-  expect ends_past(font, text, line_start, room) == (font.measure(text) > room)
+  expect ends_past(Span { font, text }, line_start, room) == (font.measure(text) > room)
 }
 
 test "the part of a line that can't be seen isn't laid out" {
   var font = font_with([('i', 1000)])
-  expect skip(font, "i".repeat(1000), line_start, 7).at == 3 and font.reach.left == -1
+  expect skip(Span { font, text: "i".repeat(1000) }, line_start, 7).at == 3
+    and font.reach.left == -1
 
   // This glyph reaches back into sight from well beyond it.
   font.add('j', stem(-10), 1000)
@@ -66,8 +75,8 @@ test "the part of a line that can't be seen isn't laid out" {
 
 test "going back from the end stops where going forward does" (text: Text, limit: i8) {
   font = font_with([('a', 1100), (' ', 0)])
-  end = skip(font, text, line_start, Int.max_value())
-  expect rewind(font, text, end, limit) == skip(font, text, line_start, limit)
+  end = skip(Span { font, text }, line_start, Int.max_value())
+  expect rewind(Span { font, text }, end, limit) == skip(Span { font, text }, line_start, limit)
 }
 
 test "a character is found from its bytes, however many it has" (added: List<Char>, other: Char) {

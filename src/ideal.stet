@@ -3,17 +3,21 @@
 part proofs/ideal
 
 import ./font {
-  Font, are_before, id_at, moves_by_advance, starts_char, stripe_of, stripes_are_in_order,
+  Font, Span, are_before, id_at, moves_by_advance, starts_char, stripe_of, stripes_are_in_order,
 }
 import ./cell { Cell }
 import ./glyph { Smoothing }
 
 // All that a line's coverage depends on.
-pub spec data Line { font: Font, text: Text, smoothing: Smoothing, column: Cell }
+pub spec data Line { span: Span, smoothing: Smoothing, column: Cell }
 
 // It doesn't matter how far down its column a cell is, or how tall.
 pub spec fn Line.of(font: Font, text: Str, smoothing: Smoothing, cell: Cell) -> Line {
-  Line { font, text, smoothing, column: Cell { ..cell, top: 0, height: 0, baseline: 0 } }
+  Line {
+    span: Span { font, text },
+    smoothing,
+    column: Cell { ..cell, top: 0, height: 0, baseline: 0 },
+  }
 }
 
 // How much the line covers of one stripe of the target's pixel `x`, `y` rows below the baseline. In
@@ -25,7 +29,7 @@ pub spec fn Line.coverage(self, x: Int, stripe: Int, y: Int) -> Int {
 }
 
 pub spec fn Line.unfaded(self, x: Int, stripe: Int, y: Int) -> Int {
-  min(ink_before(@font, @smoothing, @text, @text.size, @along(x, stripe), y), 255)
+  min(ink_before(@span, @smoothing, @span.text.size, @along(x, stripe), y), 255)
 }
 
 // How many stripes along the line a stripe's column starts.
@@ -34,7 +38,7 @@ pub spec fn Line.along(self, x: Int, stripe: Int) -> Int {
 }
 
 pub spec fn Line.overflows(self) -> Bool {
-  @column.indent + stripe_of(@font, @text, @text.size) > 3 * @column.width
+  @column.indent + stripe_of(@span, @span.text.size) > 3 * @column.width
 }
 
 // How many 256ths of its coverage the pixel `x` keeps.
@@ -59,20 +63,14 @@ pub spec fn faded(level: Int, strength: Int) -> Int {
 
 // Adds up the glyphs of all the characters before byte `end`, each on its own nearest stripe. The
 // column starts `x` stripes along the line, and the row is `y` below the baseline.
-pub spec fn ink_before(
-  font: Font,
-  smoothing: Smoothing,
-  text: Str,
-  end: Int,
-  x: Int,
-  y: Int,
-) -> Int {
+pub spec fn ink_before(span: Span, smoothing: Smoothing, end: Int, x: Int, y: Int) -> Int {
   opaque
 
   claim result >= 0
 
   if end <= 0 { return 0 }
-  (at, earlier) = (end - 1, ink_before(font, smoothing, text, end - 1, x, y))
+  (font, text) = (span.font, span.text)
+  (at, earlier) = (end - 1, ink_before(span, smoothing, end - 1, x, y))
   if not starts_char(text, at) { return earlier }
-  earlier + font.sheet(smoothing).covered(id_at(font, text, at), x - stripe_of(font, text, at), y)
+  earlier + font.sheet(smoothing).covered(id_at(font, text, at), x - stripe_of(span, at), y)
 }

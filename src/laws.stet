@@ -5,7 +5,7 @@ part proofs/laws
 import ./canvas { level_at, stripe_for }
 import ./cell { Cell }
 import ./charmap { space_code }
-import ./font { Font, id_at, moves_by_advance, pen_at, starts_char, stripe_of }
+import ./font { Font, Span, id_at, moves_by_advance, pen_at, starts_char, stripe_of }
 import ./glyph { Smoothing }
 import ./ideal { Line, adds_one_glyph, faded, ink_before, kept_at }
 import ./line { Drawing }
@@ -147,32 +147,25 @@ pub proof fn gray_has_no_fringes(drawing: Drawing, before: [u8], after: [u8], x:
 
 // Before it's faded, a stripe has at least the ink of any one character of the text.
 pub proof fn no_letter_is_dropped(line: Line, at: Int, x: Int, stripe: Int, y: Int) {
-  (font, text) = (line.font, line.text)
-  from_pen = line.along(x, stripe) - stripe_of(font, text, at)
+  span = line.span
+  (font, text) = (span.font, span.text)
+  from_pen = line.along(x, stripe) - stripe_of(span, at)
 
   require starts_char(text, at)
 
   claim line.unfaded(x, stripe, y)
     >= font.sheet(line.smoothing).covered(id_at(font, text, at), from_pen, y)
 
-  ink_only_grows(font, line.smoothing, text, at + 1, text.size, line.along(x, stripe), y)
+  ink_only_grows(span, line.smoothing, at + 1, text.size, line.along(x, stripe), y)
 }
 
-proof fn ink_only_grows(
-  font: Font,
-  smoothing: Smoothing,
-  text: Str,
-  at: Int,
-  end: Int,
-  x: Int,
-  y: Int,
-) {
+proof fn ink_only_grows(span: Span, smoothing: Smoothing, at: Int, end: Int, x: Int, y: Int) {
   require 0 <= at <= end
   decreases end
 
-  claim ink_before(font, smoothing, text, at, x, y) <= ink_before(font, smoothing, text, end, x, y)
+  claim ink_before(span, smoothing, at, x, y) <= ink_before(span, smoothing, end, x, y)
 
-  if at < end { ink_only_grows(font, smoothing, text, at, end - 1, x, y) }
+  if at < end { ink_only_grows(span, smoothing, at, end - 1, x, y) }
 }
 
 // A stripe with no coverage keeps its byte, and a solid one takes the ink's.
@@ -208,18 +201,17 @@ pub proof fn tabs_and_breaks_are_spaces(drawing: Drawing, text: Str, before: [u8
   claim font.width_of(drawing.text) == font.width_of(text)
   claim if drawing.turns(before, after) { other.turns(before, after) }
 
-  rests_agree(font, :gray, drawing.text, 0, text, 0, 0, 0)
+  rests_agree(Span { font, text: drawing.text }, :gray, 0, Span { font, text }, 0, 0, 0)
   prove every x: Int {
     every y: Int {
       every byte in 0..4 { drawing.coverage(x, y, byte) == other.coverage(x, y, byte) }
     }
   } by {
     rests_agree(
-      font,
+      Span { font, text: drawing.text },
       drawing.line().smoothing,
-      drawing.text,
       0,
-      text,
+      Span { font, text },
       0,
       drawing.line().along(x, stripe_for(drawing.target, byte)),
       y - drawing.baseline(),

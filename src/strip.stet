@@ -7,7 +7,7 @@ import ./patch { Patch, Tile, blanks_need_no_tiles, tiles_join }
 import ./lanes { block_pixels }
 import ./coverage { Coverage, Position, Window, first_to_reach, window_rows, window_width }
 import ./fade { Fader, right_fade }
-import ./font { Cursor, Font, are_before, ends_past, line_is_too_long, rewind, skip }
+import ./font { Font, Span, are_before, ends_past, line_is_too_long, rewind, skip }
 import ./glyph { Smoothing, band_rows }
 import ./target { Coordinate, Length }
 import ./tiles { Shelf, is_finished, listing_grows, most_vectors }
@@ -44,7 +44,8 @@ pub fn Tiler.add_tiles(
   claim patch.is_made_of(shelf.listed(strip.smoothing, old shelf.end, shelf.end))
 
   (smoothing, origin) = (strip.smoothing, 3 * cell.left + cell.indent)
-  var cursor = skip(font, text, Cursor { at: 0, pen: 0 }, first_to_reach(font, origin, strip.left))
+  span = Span { font, text }
+  var cursor = skip(span, span.beginning(), first_to_reach(font, origin, strip.left))
   var left = strip.left
 
   // This is only worked out if the fade on the right is in sight.
@@ -52,7 +53,7 @@ pub fn Tiler.add_tiles(
 
   while cursor.at < text.size {
     invariant shelf.end - old shelf.end <= most_vectors(left - strip.left)
-    invariant Window { left, right: left, top: strip.top, origin }.starts_after(font, text, cursor)
+    invariant Window { left, right: left, top: strip.top, origin }.starts_after(span, cursor)
     invariant overflows is none or overflows == patch.line.overflows()
 
     // All the ink that's left of this window is on the shelf, and none is left in the window.
@@ -64,9 +65,9 @@ pub fn Tiler.add_tiles(
 
     right = min(left + window_width(smoothing), strip.right)
     window = Window { left, right, top: strip.top, origin }
-    cursor = @coverage.gather(font, smoothing, text, cursor, window)
+    cursor = @coverage.gather(span, smoothing, cursor, window)
     if overflows is none and right_fade(cell).touches(window) {
-      overflows = ends_past(font, text, cursor, 3 * cell.width - cell.indent)
+      overflows = ends_past(span, cursor, 3 * cell.width - cell.indent)
     }
 
     spec (unfaded, before) = (@coverage, shelf)
@@ -75,7 +76,7 @@ pub fn Tiler.add_tiles(
     shelf.take_window(edit @coverage, window, strip.left, smoothing, proof_only(patch))
     proof adds_next_window(patch, window, smoothing, old shelf, before, shelf)
     if right == strip.right { return }
-    (cursor, left) = (rewind(font, text, cursor, first_to_reach(font, origin, right)), right)
+    (cursor, left) = (rewind(span, cursor, first_to_reach(font, origin, right)), right)
   }
 
   proof rest_is_blank(patch, left, shelf.listed(smoothing, old shelf.end, shelf.end))

@@ -1,15 +1,16 @@
 part of font
 
 // The next character starts right after this one's bytes, and its pen is one advance further on.
-pub proof fn moves_by_advance(font: Font, text: Str, at: Int) {
+pub proof fn moves_by_advance(span: Span, at: Int) {
+  (font, text) = (span.font, span.text)
+
   require starts_char(text, at)
 
   next = at + utf8_width(text[at])
 
   claim utf8_whole(text, at) and text.is_boundary(next)
   claim every inside in at + 1..next { not starts_char(text, inside) }
-  claim pen_at(font, text, next)
-    == pen_at(font, text, at) + font.striped.glyphs[id_at(font, text, at)].advance
+  claim pen_at(span, next) == pen_at(span, at) + font.striped.glyphs[id_at(font, text, at)].advance
 
   prove utf8_whole(text, at)
   utf8_chars_cut(text, at)
@@ -24,25 +25,29 @@ proof fn width_is_bounded(font: Font, text: [u8]) {
   if text.size > 0 and utf8_whole(text, 0) { width_is_bounded(font, text[utf8_width(text[0])..]) }
 }
 
-pub proof fn stripes_are_in_order(font: Font, text: Str, at: Int) {
+pub proof fn stripes_are_in_order(span: Span, at: Int) {
+  text = span.text
+
   require text.is_boundary(at)
 
   claim every earlier in 0..=at {
-    if text.is_boundary(earlier) { stripe_of(font, text, earlier) <= stripe_of(font, text, at) }
+    if text.is_boundary(earlier) { stripe_of(span, earlier) <= stripe_of(span, at) }
   } by {
-    pair_is_in_order(font, text, earlier, at)
+    pair_is_in_order(span, earlier, at)
   }
 
   claim every later in at..=text.size {
-    if text.is_boundary(later) { stripe_of(font, text, at) <= stripe_of(font, text, later) }
+    if text.is_boundary(later) { stripe_of(span, at) <= stripe_of(span, later) }
   }
 }
 
-proof fn pair_is_in_order(font: Font, text: Str, at: Int, later: Int) {
+proof fn pair_is_in_order(span: Span, at: Int, later: Int) {
+  text = span.text
+
   require text.is_boundary(at), text.is_boundary(later), at <= later
 
-  claim stripe_of(font, text, at) <= stripe_of(font, text, later)
+  claim stripe_of(span, at) <= stripe_of(span, later)
 
   utf8_chars_join(text.bytes[..at], text.bytes[at..later])
-  rounds_in_order(pen_at(font, text, at), pen_at(font, text, later), font.ruler.units)
+  rounds_in_order(pen_at(span, at), pen_at(span, later), span.font.ruler.units)
 }

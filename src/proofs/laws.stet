@@ -2,42 +2,41 @@ part of laws
 
 // A tab or a line break may have more bytes than a space, so each text has its own position.
 proof fn rests_agree(
-  font: Font,
+  span: Span,
   smoothing: Smoothing,
-  text: Str,
   at: Int,
-  other: Str,
+  other: Span,
   other_at: Int,
   x: Int,
   y: Int,
 ) {
-  require text.is_boundary(at), other.is_boundary(other_at)
-  require utf8_chars(other.bytes[other_at..]) == spaced(font, text.bytes[at..])
-  require pen_at(font, text, at) == pen_at(font, other, other_at)
-  require ink_before(font, smoothing, text, at, x, y)
-    == ink_before(font, smoothing, other, other_at, x, y)
-  decreases text.size - at
+  (font, text, other_text) = (span.font, span.text, other.text)
 
-  claim pen_at(font, text, text.size) == pen_at(font, other, other.size)
-  claim ink_before(font, smoothing, text, text.size, x, y)
-    == ink_before(font, smoothing, other, other.size, x, y)
+  require other.font == font, text.is_boundary(at), other_text.is_boundary(other_at)
+  require utf8_chars(other_text.bytes[other_at..]) == spaced(font, text.bytes[at..])
+  require pen_at(span, at) == pen_at(other, other_at)
+  require ink_before(span, smoothing, at, x, y) == ink_before(other, smoothing, other_at, x, y)
+  decreases span.text.size - at
+
+  claim pen_at(span, text.size) == pen_at(other, other_text.size)
+  claim ink_before(span, smoothing, text.size, x, y)
+    == ink_before(other, smoothing, other_text.size, x, y)
 
   if at < text.size { reads_one_char(text, at) }
-  if other_at < other.size { reads_one_char(other, other_at) }
-  prove (at == text.size) == (other_at == other.size)
+  if other_at < other_text.size { reads_one_char(other_text, other_at) }
+  prove (at == text.size) == (other_at == other_text.size)
   if at < text.size {
-    moves_by_advance(font, text, at)
-    moves_by_advance(font, other, other_at)
-    prove id_at(font, text, at) == id_at(font, other, other_at)
-    adds_one_glyph(font, smoothing, text, at, x, y)
-    adds_one_glyph(font, smoothing, other, other_at, x, y)
+    moves_by_advance(span, at)
+    moves_by_advance(other, other_at)
+    prove id_at(font, text, at) == id_at(font, other_text, other_at)
+    adds_one_glyph(span, smoothing, at, x, y)
+    adds_one_glyph(other, smoothing, other_at, x, y)
     rests_agree(
-      font,
+      span,
       smoothing,
-      text,
       at + utf8_width(text[at]),
       other,
-      other_at + utf8_width(other[other_at]),
+      other_at + utf8_width(other_text[other_at]),
       x,
       y,
     )

@@ -21,7 +21,7 @@ proof fn window_is_finished(
     (window.left - strip.left) % block_pixels == 0
   require window.right == strip.right or (window.right - strip.left) % block_pixels == 0
   require overflows == patch.line.overflows() or not right_fade(cell).touches(window)
-  require unfaded.shows(font, smoothing, text, window), coverage.is_noted(smoothing)
+  require unfaded.shows(patch.line.span, smoothing, window), coverage.is_noted(smoothing)
   require every column in 0..window.columns(smoothing) {
     every row in 0..window_rows {
       kept = kept_at(cell, overflows, window.left + smoothing.pixel_of(column))
@@ -75,12 +75,13 @@ proof fn adds_next_window(
 // If no character reaches the pixel `left`, there's no need for more windows.
 proof fn rest_is_blank(patch: Patch, left: Int, tiles: [Tile]) {
   line = patch.line
-  (font, text, smoothing, column) = (line.font, line.text, line.smoothing, line.column)
+  (span, smoothing, column) = (line.span, line.smoothing, line.column)
+  (font, text) = (span.font, span.text)
   limit = 3 * (left - font.reach.right + 1 - column.left) - column.indent
   (done, all) = (patch.spots(patch.left, left), patch.spots(patch.left, patch.right))
 
   require patch.left <= left <= patch.right,
-    are_before(font, text, text.size, limit),
+    are_before(span, text.size, limit),
     patch.has_tiles(tiles, done)
 
   claim patch.is_made_of(tiles)
@@ -91,15 +92,7 @@ proof fn rest_is_blank(patch: Patch, left: Int, tiles: [Tile]) {
     }
   } by {
     along = line.along(x, stripe)
-    earlier_glyphs_fall_short(
-      font,
-      smoothing,
-      text,
-      text.size,
-      limit,
-      along,
-      patch.top * band_rows + row,
-    )
+    earlier_glyphs_fall_short(span, smoothing, text.size, limit, along, patch.top * band_rows + row)
   }
 
   blanks_need_no_tiles(patch, tiles, done, all)

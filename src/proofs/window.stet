@@ -1,22 +1,27 @@
 // Why gathering a line's glyphs one by one leaves their sum in the window.
 part of coverage
 
-spec data Job { font: Font, smoothing: Smoothing, text: Text, window: Window }
+spec data Job { span: Span, smoothing: Smoothing, window: Window }
 
 spec fn Job.queue(self, scratch: Scratch) -> Queue {
-  Queue.of(scratch, piece_size(@smoothing), @smoothing.pictures, @font.sheet(@smoothing).pieces)
+  Queue.of(
+    scratch,
+    piece_size(@smoothing),
+    @smoothing.pictures,
+    @span.font.sheet(@smoothing).pieces,
+  )
 }
 
 spec fn Job.ink(self, end: Int, column: Int, row: Int) -> Int {
-  @window.ink(@font, @smoothing, @text, end, column, row)
+  @window.ink(@span, @smoothing, end, column, row)
 }
 
 // The glyph of the character at byte `at`, where it belongs.
 spec fn Job.stamp(self, at: Int) -> Stamp {
   Stamp {
-    sheet: @font.sheet(@smoothing),
-    id: id_at(@font, @text, at),
-    stripe: @window.origin + stripe_of(@font, @text, at) - 3 * @window.left,
+    sheet: @span.font.sheet(@smoothing),
+    id: id_at(@span.font, @span.text, at),
+    stripe: @window.origin + stripe_of(@span, at) - 3 * @window.left,
     top: @window.top,
   }
 }
@@ -45,22 +50,21 @@ spec fn Job.allows(self, end: Int, column: Int, row: Int, level: Int, bands: u8)
 }
 
 proof fn starts_blank(job: Job, scratch: Scratch, from: Cursor) {
-  require job.window.starts_after(job.font, job.text, from)
+  require job.window.starts_after(job.span, from)
   require every column in 0..window_columns {
     every row in 0..window_rows { level_in(scratch.bytes, column, row) == 0 }
   }
 
   claim job.is_done_to(from.at, scratch, 0, 0)
 
-  Job { font, smoothing, text, window } = job
-  limit = 3 * (window.left - font.reach.right + 1) - window.origin
+  Job { span, smoothing, window } = job
+  limit = 3 * (window.left - span.font.reach.right + 1) - window.origin
   prove every column in 0..window_columns {
     every row in 0..window_rows { job.ink(from.at, column, row) == 0 }
   } by {
     earlier_glyphs_fall_short(
-      font,
+      span,
       smoothing,
-      text,
       from.at,
       limit,
       window.along(smoothing, column),
@@ -70,15 +74,14 @@ proof fn starts_blank(job: Job, scratch: Scratch, from: Cursor) {
 }
 
 proof fn ink_grows_by_stamp(job: Job, at: Int, column: Int, row: Int) {
-  require starts_char(job.text, at)
+  require starts_char(job.span.text, at)
 
-  claim job.ink(at + utf8_width(job.text[at]), column, row)
+  claim job.ink(at + utf8_width(job.span.text[at]), column, row)
     == job.ink(at, column, row) + job.stamp(at).ink(column, row)
 
   adds_one_glyph(
-    job.font,
+    job.span,
     job.smoothing,
-    job.text,
     at,
     job.window.along(job.smoothing, column),
     job.window.top * band_rows + row,
@@ -86,7 +89,8 @@ proof fn ink_grows_by_stamp(job: Job, at: Int, column: Int, row: Int) {
 }
 
 proof fn adds_next_glyph(job: Job, at: Int, before: Coverage, after: Coverage) {
-  require starts_char(job.text, at), job.is_done_to(at, before.scratch, before.queued, before.bands)
+  require starts_char(job.span.text, at),
+    job.is_done_to(at, before.scratch, before.queued, before.bands)
   require job.stamp(at).is_added(
     job.window.columns(job.smoothing),
     before.scratch.bytes,
@@ -96,7 +100,7 @@ proof fn adds_next_glyph(job: Job, at: Int, before: Coverage, after: Coverage) {
   require after.bands & before.bands == before.bands, after.queued == before.queued
   require job.queue(after.scratch) == job.queue(before.scratch)
 
-  next = at + utf8_width(job.text[at])
+  next = at + utf8_width(job.span.text[at])
 
   claim job.is_done_to(next, after.scratch, after.queued, after.bands)
 
@@ -134,11 +138,11 @@ proof fn queues_next_glyph(
   stamp = job.stamp(at)
   glyph = stamp.sheet.glyphs[stamp.id]
 
-  require starts_char(job.text, at), job.is_done_to(at, before, queued, bands)
+  require starts_char(job.span.text, at), job.is_done_to(at, before, queued, bands)
   require stamp.is_near_home(), glyph.count != not_small
   require stripe == stamp.stripe + 3 * slack, is_enqueued(before, after, queued, glyph, stripe)
 
-  next = at + utf8_width(job.text[at])
+  next = at + utf8_width(job.span.text[at])
 
   claim job.is_done_to(next, after, queued + glyph.count, bands | glyph.bands)
 
@@ -171,8 +175,9 @@ proof fn ends_whole(
   bands: u8,
   bytes: [u8; window_bytes],
 ) {
-  (font, smoothing, text, window) = (job.font, job.smoothing, job.text, job.window)
-  stripe = stripe_of(font, text, end)
+  (span, smoothing, window) = (job.span, job.smoothing, job.window)
+  (font, text) = (span.font, span.text)
+  stripe = stripe_of(span, end)
 
   require text.is_boundary(end), job.is_done_to(end, scratch, queued, bands), window.fits(smoothing)
   require end == text.size or stripe >= 3 * (window.right - font.reach.left) - window.origin
@@ -188,9 +193,8 @@ proof fn ends_whole(
     }
   } by {
     later_glyphs_fall_short(
-      font,
+      span,
       smoothing,
-      text,
       end,
       text.size,
       window.along(smoothing, column),
@@ -206,9 +210,8 @@ proof fn ends_whole(
   } by {
     if column >= smoothing.columns(reached) {
       earlier_glyphs_fall_short(
-        font,
+        span,
         smoothing,
-        text,
         end,
         stripe + 1,
         window.along(smoothing, column),
@@ -217,7 +220,7 @@ proof fn ends_whole(
     }
   }
 
-  prove are_before(font, text, end, stripe + 1) by { stripes_are_in_order(font, text, end) }
+  prove are_before(span, end, stripe + 1) by { stripes_are_in_order(span, end) }
   prove every column in 0..window_columns {
     every row in 0..window_rows {
       job.allows(end, column, row, level_in(bytes, column, row), bands)
