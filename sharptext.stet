@@ -10,6 +10,7 @@ import ./src/ink as inks
 import ./src/line { Drawing, Scratch }
 import ./src/mask
 import ./src/pen
+import ./src/stretch { Stretch }
 import ./src/target as targets
 
 pub type Mask = mask.Mask
@@ -84,7 +85,7 @@ pub fn Painter.draw(
 
   // Each pixel in the cell gets just the ink that src/ideal.stet says, whatever was drawn before.
   claim if succeeds and (old self).tells_apart(font) {
-    Drawing { target, cell, text, font, ink }.turns(old pixels, pixels)
+    Drawing.plain(target, cell, text, font, ink).turns(old pixels, pixels)
   }
 
   // Only two fonts that have the same digest can stop it from telling them apart.
@@ -104,7 +105,7 @@ pub fn Painter.draw(
 
   needed = targets.bytes_needed(target)
   if pixels.size < needed { fail TooFewPixels { needed, found: pixels.size } }
-  @scratch.draw(edit pixels, target, cell, text, font, ink)
+  @scratch.draw(edit pixels, target, cell, Stretch { spans: [fonts.Span { font, text }] }, ink)
 }
 
 // Whether a byte belongs to a pixel that's in both the target and the cell.

@@ -4,10 +4,11 @@
 // The shelf is a ring, which overwrites the oldest strips. It starts small, and only grows while
 // strips that were overwritten keep coming back. So it ends up holding about one frame.
 import ./cell { Cell }
-import ./font { Font, line_is_too_long }
+import ./font { Font, Span, line_is_too_long }
 import ./glyph { Smoothing }
 import ./lanes { Vector, block_bytes }
 import ./patch { Patch }
+import ./stretch { Stretch }
 import ./strip { Strip, Tiler }
 import ./tiles {
   Shelf, Spot, Tiles, are_whole, listed, listed_alike, most_room, most_vectors, overrun,
@@ -26,6 +27,10 @@ const most_work = 1 << 59
 // Keeping a text means reading all of it, which isn't worth it if it has more bytes than these.
 const longest_text = 4096
 const most_bytes_per_pixel = 16
+
+// A key has a strip's own numbers, and then each span's text and a label for it.
+const head_size = 32
+const label_size = 44
 
 // Where a strip's tiles are on the shelf.
 pub data Place { from: Size, to: Size }
@@ -86,8 +91,8 @@ spec fn key_bytes_after(entries: Map<List<u8>, Entry>, start: Int) -> Int {
 // strip past its end, and keys of 1.2 MB, each of at least 64 bytes.
 pub spec fn Cache.is_bounded(self, width: Int) -> Bool {
   (@shelf.vectors.size - most_vectors(width) - most_room) * block_bytes <= 8 << 20
-    and @key.size <= 64 + longest_text
-    and key_bytes(@entries) <= 1_200_000
+    and @key.size <= head_size + label_size + longest_text
+    and key_bytes(@entries) + @key.size <= 1_200_000
     and every key, _ in @entries { key.size >= 64 }
 }
 
@@ -108,7 +113,7 @@ pub spec fn Cache.holds(self, place: Place, patch: Patch) -> Bool {
 
 // Whether no other font that the cache has a line in has this one's SHA-256 digest.
 pub spec fn Cache.tells_apart(self, font: Font) -> Bool {
-  every _, entry in @entries { not entry.patch.line.span.font.collides_with(font) }
+  every _, entry in @entries { not entry.patch.line.stretch.collides_with(font) }
 }
 
 pub fn Cache.new(limit: Limit = most_capacity) -> Cache { Cache { tiler: Tiler.new(), limit } }
@@ -129,23 +134,23 @@ pub fn Cache.tiles(self, place: Place) -> Tiles {
 }
 
 // Returns where a strip's tiles are, until the next call.
-pub fn Cache.find_or_make(edit self, strip: Strip, cell: Cell, text: Str, font: Font) -> Place {
-  spec patch = strip.patch(cell, text, font)
+pub fn Cache.find_or_make(edit self, strip: Strip, cell: Cell, stretch: Stretch) -> Place {
+  spec patch = strip.patch(cell, stretch)
 
   claim never panics except [line_is_too_long]
-  claim if (old self).tells_apart(font) { @holds(result, patch) }
+  claim if every span in stretch.spans { (old self).tells_apart(span.font) } {
+    @holds(result, patch)
+  }
+
   claim @has(result) and are_whole(strip.smoothing, result.to - result.from)
-  claim @adds_only(old self, font)
+  claim @adds_only(old self, stretch)
   claim every width in strip.right - strip.left..1 << 31 {
     if (old self).is_bounded(width) { @is_bounded(width) }
   }
 
   if max(@work, @lap) > most_work { self = Cache.new(@limit) }
-  if text.size > min(longest_text, most_bytes_per_pixel * (strip.right - strip.left)) {
-    return @make(strip, cell, text, font)
-  }
+  if not write_key(edit @key, strip, cell, stretch) { return @make(strip, cell, stretch) }
 
-  write_key(edit @key, strip, cell, text, font)
   var is_repeated = false
   if @entries.get(@key) is some(entry) {
     proof key_has_everything(@key, entry.patch, patch)
@@ -154,7 +159,7 @@ pub fn Cache.find_or_make(edit self, strip: Strip, cell: Cell, text: Str, font: 
   }
 
   work = @work
-  place = @make(strip, cell, text, font)
+  place = @make(strip, cell, stretch)
 
   @remember(Entry { place, lap: @lap, work, patch: proof_only(patch) })
   if is_repeated { @repeated_work += @work - work }
@@ -184,10 +189,10 @@ fn Cache.remember(edit self, entry: Entry) {
   @work_at_sweep = @work
 }
 
-// Whether `font` is the only one that another could newly be mistaken for.
-pub spec fn Cache.adds_only(self, earlier: Cache, font: Font) -> Bool {
+// Whether the stretch's fonts are the only ones that another could newly be mistaken for.
+pub spec fn Cache.adds_only(self, earlier: Cache, stretch: Stretch) -> Bool {
   every other: Font {
-    if earlier.tells_apart(other) and not font.collides_with(other) { @tells_apart(other) }
+    if earlier.tells_apart(other) and not stretch.collides_with(other) { @tells_apart(other) }
   }
 }
 
@@ -199,7 +204,7 @@ spec fn is_key_of(key: [u8], patch: Patch) -> Bool {
     patch.left,
     patch.right,
     patch.top,
-    Int(line.smoothing),
+    style_of(line.smoothing, line.stretch),
     column.left,
     column.width,
     column.indent,
@@ -207,42 +212,85 @@ spec fn is_key_of(key: [u8], patch: Patch) -> Bool {
   ]
   key.size >= 64
     and (every at in 0..8 { i32.wrap(key.load_le32(4 * at)) == numbers[at] })
-    and key[32..64] == line.span.font.fingerprint[..]
-    and key[64..] == line.span.text.bytes
+    and lists(key[head_size..], line.stretch.spans)
     and column.top == 0
     and column.height == 0
     and column.baseline == 0
 }
 
+// Whether the bytes are just the text and the label of each span.
+spec fn lists(bytes: [u8], spans: [Span]) -> Bool {
+  span = spans.last() else return bytes.size == 0
+  (label, start) = (bytes.size - label_size, bytes.size - label_size - span.text.size)
+  start >= 0
+    and lists(bytes[..start], spans[..spans.size - 1])
+    and bytes[start..label] == span.text.bytes
+    and is_label_of(bytes[label..], span)
+}
+
+spec fn is_label_of(label: [u8], span: Span) -> Bool {
+  label.size == label_size
+    and label[..32] == span.font.fingerprint[..]
+    and label.load_le64(32) == span.start
+    and label.load_le32(40) == span.text.size
+}
+
 proof fn key_has_everything(key: [u8], patch: Patch, other: Patch) {
   require is_key_of(key, patch), is_key_of(key, other)
 
-  claim patch.line.span.font.fingerprint == other.line.span.font.fingerprint
-    and patch.line.smoothing == other.line.smoothing
-  claim patch.line.span.font != other.line.span.font or patch == other
+  claim patch.line.smoothing == other.line.smoothing
+  claim patch == other
+    or any span in other.line.stretch.spans { patch.line.stretch.collides_with(span.font) }
 }
 
-// A key has all that a strip's tiles depend on.
-fn write_key(edit key: List<u8>, strip: Strip, cell: Cell, text: Str, font: Font) {
-  claim is_key_of(key, strip.patch(cell, text, font)) and key.size == 64 + text.size
+// A key has all that a strip's tiles depend on. Returns false if it would be too long to keep.
+fn write_key(edit key: List<u8>, strip: Strip, cell: Cell, stretch: Stretch) -> Bool {
+  claim if result { is_key_of(key, strip.patch(cell, stretch)) }
+  claim key.size <= head_size + label_size + longest_text
 
   // The range of each of these has no more than 32 bits.
   numbers = [
     strip.left,
     strip.right,
     strip.top,
-    Int(strip.smoothing),
+    style_of(strip.smoothing, stretch),
     cell.left,
     cell.width,
     cell.indent,
     cell.fade,
   ]
-  var bytes = [u8(0); 32]
+  var bytes = [u8(0); head_size]
   for at in 0..numbers.size { bytes.store_le32(4 * at, u32.wrap(numbers[at])) }
   key.clear()
   key.extend(bytes)
-  key.extend(font.fingerprint)
-  key.extend(text)
+
+  most = head_size + min(longest_text, most_bytes_per_pixel * (strip.right - strip.left))
+  for at, span in stretch.spans {
+    invariant head_size <= key.size <= most + label_size and key[..head_size] == bytes[..]
+    invariant lists(key[head_size..], stretch.spans[..at])
+
+    if key.size + span.text.size > most { return false }
+    key.extend(span.text)
+    key.extend(label_of(span))
+  }
+
+  true
+}
+
+inline fn style_of(smoothing: Smoothing, stretch: Stretch) -> Int {
+  Int(smoothing) + 2 * Int(stretch.overflows == true) + 4 * Int(stretch.overflows == false)
+}
+
+inline fn label_of(span: Span) -> [u8; label_size] {
+  proved require span.text.size <= longest_text
+
+  claim is_label_of(result, span)
+
+  var label = [u8(0); label_size]
+  label[..32].copy_from(span.font.fingerprint)
+  label.store_le64(32, u64(span.start))
+  label.store_le32(40, u32(span.text.size))
+  label
 }
 
 // The ring is at `end` in this lap.
@@ -250,12 +298,12 @@ fn Entry.is_intact(self, lap: Int, end: Size) -> Bool {
   @lap == lap or (@lap < lap and @lap + 1 == lap and @place.from - overrun >= end)
 }
 
-fn Cache.make(edit self, strip: Strip, cell: Cell, text: Str, font: Font) -> Place {
+fn Cache.make(edit self, strip: Strip, cell: Cell, stretch: Stretch) -> Place {
   proved require max(@work, @lap) <= most_work
 
   claim never panics except [line_is_too_long]
   claim @work < 2 * most_work and @repeated_work <= old @work
-  claim @holds(result, strip.patch(cell, text, font)) and result.to == @shelf.end
+  claim @holds(result, strip.patch(cell, stretch)) and result.to == @shelf.end
   claim identical(@entries, old @entries)
     and @key == old @key
     and @limit == old @limit
@@ -268,7 +316,7 @@ fn Cache.make(edit self, strip: Strip, cell: Cell, text: Str, font: Font) -> Pla
   if @shelf.end >= @capacity { @review() }
   from = @shelf.end
   spec before = @shelf
-  @tiler.add_tiles(edit @shelf, strip, cell, text, font)
+  @tiler.add_tiles(edit @shelf, strip, cell, stretch)
   prove every _, entry in @entries {
     if entry.is_intact(@lap, @shelf.end) {
       holds(@shelf.vectors, @shelf.spots, entry.place, entry.patch)

@@ -19,12 +19,8 @@ fn dashes() -> Font {
 // Each number stands for a different line.
 fn ask(edit cache: Cache, font: Font, number: Int, smoothing: Smoothing = :striped) -> Place {
   strip = Strip { left: 0, right: column.width, top: home_band, smoothing }
-  cache.find_or_make(
-    strip,
-    column,
-    "{number}{"-".repeat(number % 40)}{" ".repeat(number % 3)}",
-    font,
-  )
+  text = "{number}{"-".repeat(number % 40)}{" ".repeat(number % 3)}"
+  cache.find_or_make(strip, column, Stretch { spans: [Span { font, text }] })
 }
 
 test "the tiles are a new cache's, however the ring has grown and gone around" (
@@ -68,10 +64,17 @@ test "the ring stays small if lines never come back, or are too many for it" {
 test "blank lines don't pile up, and a very long one isn't kept" {
   (font, strip) = (dashes(), Strip { left: 0, right: 9, top: home_band, smoothing: :gray })
   var cache = Cache.new(800)
-  _ = cache.find_or_make(strip, column, "-".repeat(longest_text + 1), font)
+  _ = cache.find_or_make(strip, column, Stretch {
+    spans: [Span { font, text: "-".repeat(longest_text + 1) }],
+  })
+
   expect cache.entries.is_empty()
   for indent in 0..1000 {
-    _ = cache.find_or_make(strip, Cell { ..column, indent }, " ", font)
+    _ = cache.find_or_make(
+      strip,
+      Cell { ..column, indent },
+      Stretch { spans: [Span { font, text: " " }] },
+    )
   }
 
   expect cache.entries.size < 120
@@ -81,7 +84,11 @@ test "the keys of many short, blank lines stay within 1.2 MB" {
   (font, strip) = (dashes(), Strip { left: 0, right: 9, top: home_band, smoothing: :gray })
   var cache = Cache.new(), most_keys = 0
   for fade in 0..20_000 {
-    _ = cache.find_or_make(strip, Cell { ..column, fade }, " ".repeat(7), font)
+    _ = cache.find_or_make(
+      strip,
+      Cell { ..column, fade },
+      Stretch { spans: [Span { font, text: " ".repeat(7) }] },
+    )
     most_keys = max(most_keys, cache.entries.size)
   }
 
@@ -96,4 +103,37 @@ test "a cache whose counts are about to overflow starts afresh, with the same ti
   (place, expected) = (ask(edit cache, font, 3), ask(edit fresh, font, 3))
   expect cache.tiles(place).vectors == fresh.tiles(expected).vectors
   expect cache.entries.size == 1 and cache.work == fresh.work and cache.lap == 0
+}
+
+test "stretches that differ in any one way have different keys" {
+  (font, strip) = (dashes(), Strip { left: 0, right: 900, top: home_band, smoothing: :gray })
+  var other = dashes(), keys = Set<List<u8>>(), key = List<u8>()
+  other.add('a', Mask { coverage: [], width: 0, height: 0, left: 0, top: 0 }, 8)
+  (a, b) = (Span { font, text: "a" }, Span { font, text: "b" })
+  stretches = [
+    Stretch { spans: [a] },
+    Stretch { spans: [a], overflows: false },
+    Stretch { spans: [a], overflows: true },
+    Stretch { spans: [Span { ..a, start: 1 }], overflows: true },
+    Stretch { spans: [Span { ..a, start: 1 << 32 }], overflows: true },
+    Stretch { spans: [a, b], overflows: true },
+    Stretch { spans: [b, a], overflows: true },
+    Stretch { spans: [a, Span { ..b, font: other }], overflows: true },
+    Stretch { spans: [Span { ..a, text: "ab" }, Span { ..b, text: "" }], overflows: true },
+  ]
+
+  for stretch in stretches {
+    expect write_key(edit key, strip, column, stretch)
+    keys.add(key)
+  }
+
+  expect keys.size == stretches.size
+}
+
+test "a stretch of very many spans isn't kept" {
+  (font, strip) = (dashes(), Strip { left: 0, right: 900, top: home_band, smoothing: :gray })
+  spans = List.filled_by(1000, at => Span { font, text: "-", start: 8 * at })
+  var cache = Cache.new()
+  _ = cache.find_or_make(strip, column, Stretch { spans, overflows: true })
+  expect cache.entries.is_empty() and cache.key.size <= head_size + label_size + longest_text
 }

@@ -9,7 +9,9 @@ import ./font {
   stripes_are_in_order, line_is_too_long, to_pen,
 }
 import ./glyph { Smoothing, band_rows }
-import ./ideal { adds_one_glyph, earlier_glyphs_fall_short, ink_before, later_glyphs_fall_short }
+import ./ideal {
+  adds_one_glyph, earlier_glyphs_fall_short, ink_before, ink_of, later_glyphs_fall_short,
+}
 import ./pen { split, ticks_per_unit, ticks_round_alike }
 import ./sheet { Glyph, Sheet, most_pieces, not_small }
 
@@ -133,11 +135,41 @@ pub spec fn Window.starts_after(self, span: Span, cursor: Cursor) -> Bool {
     and are_before(span, cursor.at, 3 * (@left - span.font.reach.right + 1) - @origin)
 }
 
-// Whether the window has the sum of all of a span's glyphs, as far as solid.
-pub spec fn Coverage.shows(self, span: Span, smoothing: Smoothing, window: Window) -> Bool {
-  every column in 0..window.columns(smoothing) {
+// The same, for a cursor in the span `first`, and all the spans before that.
+pub spec fn Window.starts_at(self, spans: [Span], first: Int, cursor: Cursor) -> Bool {
+  0 <= first < spans.size and @starts_after(spans[first], cursor) and @is_past(spans, first)
+}
+
+// Whether no character of the first `count` spans reaches the window.
+pub spec fn Window.is_past(self, spans: [Span], count: Int) -> Bool {
+  every at, span in spans {
+    at >= count
+      or are_before(span, span.text.size, 3 * (@left - span.font.reach.right + 1) - @origin)
+  }
+}
+
+// Whether the window has the sum of all of some spans' glyphs, as far as solid.
+pub spec fn Coverage.shows(self, spans: [Span], smoothing: Smoothing, window: Window) -> Bool {
+  @is_noted(smoothing) and every column in 0..window.columns(smoothing) {
     every row in 0..window_rows {
-      @level(column, row) == min(window.ink(span, smoothing, span.text.size, column, row), 255)
+      ink = ink_of(spans, smoothing, window.along(smoothing, column), window.top * band_rows + row)
+      @level(column, row) == min(ink, 255)
+    }
+  }
+}
+
+// Whether all of a span's glyphs have been added to an earlier window, as far as solid.
+pub spec fn Coverage.adds(
+  self,
+  earlier: Coverage,
+  span: Span,
+  smoothing: Smoothing,
+  window: Window,
+) -> Bool {
+  @is_noted(smoothing) and every column in 0..window.columns(smoothing) {
+    every row in 0..window_rows {
+      ink = window.ink(span, smoothing, span.text.size, column, row)
+      @level(column, row) == min(earlier.level(column, row) + ink, 255)
     }
   }
 }
@@ -162,8 +194,35 @@ pub fn first_to_reach(font: Font, origin: Position, pixel: Position) -> Int {
   3 * (pixel - font.reach.right + 1) - origin
 }
 
-// Adds up the glyphs that reach a window, and returns the place after the last.
-pub simd fn Coverage.gather(
+// Adds up the glyphs that reach a window, from a place in the span `first` on. Returns the place
+// after the last of that span's.
+pub fn Coverage.gather(
+  edit self,
+  spans: [Span],
+  smoothing: Smoothing,
+  first: Size,
+  from: Cursor,
+  window: Window,
+) -> Cursor {
+  proved require first < spans.size, from.is_on(spans[first]), window.fits(smoothing)
+
+  spec is_ready = (old self).is_blank() and window.starts_at(spans, first, from)
+
+  claim never panics except [line_is_too_long]
+  claim result.is_on(spans[first])
+  claim if is_ready { @shows(spans, smoothing, window) }
+
+  (@bands, @width) = (0, 0)
+  end = @add_span(spans[first], smoothing, from, window)
+  for later in first + 1..spans.size {
+    _ = @add_span(spans[later], smoothing, spans[later].beginning(), window)
+  }
+
+  end
+}
+
+// Adds a span's glyphs that reach a window, and returns the place after the last.
+simd fn Coverage.add_span(
   edit self,
   span: Span,
   smoothing: Smoothing,
@@ -177,8 +236,8 @@ pub simd fn Coverage.gather(
 
   // Every character's own glyph is there, on its nearest stripe. So no ink is dropped by starting
   // at `from`, or by stopping before the end.
-  claim if (old self).is_blank() and window.starts_after(span, from) {
-    @shows(span, smoothing, window) and @is_noted(smoothing)
+  claim if (old self).is_noted(smoothing) and window.starts_after(span, from) {
+    @adds(old self, span, smoothing, window)
   }
 
   simd512.enable()
@@ -200,16 +259,16 @@ inline fn Coverage.gather_from<size>(
   proved require from.is_on(span), window.fits(smoothing)
   proved require sheet == span.font.sheet(smoothing), size == piece_size(smoothing)
 
-  spec is_ready = (old self).is_blank() and window.starts_after(span, from)
-  spec job = Job { span, smoothing, window }
+  spec is_ready = (old self).is_noted(smoothing) and window.starts_after(span, from)
+  spec job = Job { span, smoothing, window, under: (old @scratch).bytes }
 
   claim never panics except [line_is_too_long]
   claim result.is_on(span)
-  claim if is_ready { @shows(span, smoothing, window) and @is_noted(smoothing) }
+  claim if is_ready { @adds(old self, span, smoothing, window) }
 
   (font, text) = (span.font, span.text)
-  (@bands, @queued) = (0, 0)
-  proof if is_ready { starts_blank(job, @scratch, from) }
+  @queued = 0
+  proof if is_ready { starts_with_earlier_ink(job, @scratch, @bands, from) }
   limit = 3 * (window.right - font.reach.left) - window.origin
   var cursor = copy from, stripe = 0
   loop {
@@ -219,7 +278,9 @@ inline fn Coverage.gather_from<size>(
     // Each character before the cursor is either in the window or in the queue.
     invariant if is_ready { job.is_done_to(cursor.at, @scratch, @queued, @bands) }
 
-    if window.top == home_band { cursor = @queue_glyphs(span, sheet, cursor, limit, window) }
+    if window.top == home_band {
+      cursor = @queue_glyphs(span, sheet, cursor, limit, window, proof_only(job.under))
+    }
 
     stripe = font.ruler.nearest_stripe(cursor.pen)
     if cursor.at == text.size or stripe >= limit { break }
@@ -247,7 +308,7 @@ inline fn Coverage.gather_from<size>(
   }
 
   reached = split(window.origin + stripe).0 + font.reach.right - window.left
-  @width = reached.clamp(0, window_width(smoothing))
+  @width = max(@width, reached.clamp(0, window_width(smoothing)))
   cursor
 }
 
@@ -262,11 +323,12 @@ simd fn Coverage.queue_glyphs(
   from: Cursor,
   limit: Int,
   window: Window,
+  under: ProofOnly<[u8; window_bytes]>,
 ) -> Cursor {
   proved require from.is_on(span), sheet == span.font.sheet(sheet.smoothing)
   proved require window.top == home_band, limit.abs() < 1 << 48
 
-  spec job = Job { span, smoothing: sheet.smoothing, window }
+  spec job = Job { span, smoothing: sheet.smoothing, window, under }
   spec was_done = job.is_done_to(from.at, old @scratch, old @queued, old @bands)
   spec was_in_range = job.queue(old @scratch).is_in_range(old @queued)
 

@@ -20,8 +20,9 @@ fn row_of(
 ) -> List<u8> {
   var coverage = Coverage.new()
   _ = coverage.gather(
-    Span { font, text },
+    [Span { font, text }],
     smoothing,
+    0,
     Cursor { at: 0, pen: 0 },
     Window { ..window, origin: stripe },
   )
@@ -85,4 +86,17 @@ test "glyphs that don't fit in the queue are still drawn" {
   font.add('.', Mask { coverage: [1], width: 1, height: 1, left: 0, top: 0 }, 0)
   expect row_of(font, ".".repeat(queue_size + 9) + "ll", 3, four_pixels)
     == row_of(font, "ll", 3, four_pixels)
+}
+
+test "spans in different fonts add up in one window, in any order" {
+  (narrow, wide, smoothing) = (bars(2, 2), bars(4, 4), each(Smoothing.all))
+  spans = [Span { font: wide, text: "a", start: 2 }, Span { font: narrow, text: "a" }]
+  var coverage = Coverage.new()
+  _ = coverage.gather(spans, smoothing, 0, spans[0].beginning(), Window {
+    ..four_pixels,
+    origin: 2,
+  })
+
+  expect List.filled_by(4 * smoothing.pixel_columns, x => coverage.band(5)[4 * x + 3])
+    == row_of(bars(6, 6), "a", 2, four_pixels, smoothing)
 }

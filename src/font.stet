@@ -185,6 +185,11 @@ pub fn Font.has(self, char: Char) -> Bool {
 // A text in a font, whose first pen is `start` units along its line.
 pub data Span { font: read Font, text: Str, start: Pen = 0 }
 
+// Whether a span has no ink outside the rows from `top` to `bottom`.
+pub spec fn Span.keeps_to(self, top: Int, bottom: Int) -> Bool {
+  @text.is_empty() or (top <= @font.reach.top and @font.reach.bottom <= bottom)
+}
+
 // Only hundreds of millions of letters, with the largest advances, can move a pen too far. The line
 // has at least a byte before the span for each 2^32 units.
 pub fn line_is_too_long(span: Span) -> never {

@@ -7,17 +7,14 @@ import ./font {
 }
 import ./cell { Cell }
 import ./glyph { Smoothing }
+import ./stretch { Stretch }
 
-// All that a line's coverage depends on.
-pub spec data Line { span: Span, smoothing: Smoothing, column: Cell }
+// All that the coverage of a plain line, or of one stretch of a line, depends on.
+pub spec data Line { stretch: Stretch, smoothing: Smoothing, column: Cell }
 
 // It doesn't matter how far down its column a cell is, or how tall.
-pub spec fn Line.of(font: Font, text: Str, smoothing: Smoothing, cell: Cell) -> Line {
-  Line {
-    span: Span { font, text },
-    smoothing,
-    column: Cell { ..cell, top: 0, height: 0, baseline: 0 },
-  }
+pub spec fn Line.of(stretch: Stretch, smoothing: Smoothing, cell: Cell) -> Line {
+  Line { stretch, smoothing, column: Cell { ..cell, top: 0, height: 0, baseline: 0 } }
 }
 
 // How much the line covers of one stripe of the target's pixel `x`, `y` rows below the baseline. In
@@ -29,7 +26,7 @@ pub spec fn Line.coverage(self, x: Int, stripe: Int, y: Int) -> Int {
 }
 
 pub spec fn Line.unfaded(self, x: Int, stripe: Int, y: Int) -> Int {
-  min(ink_before(@span, @smoothing, @span.text.size, @along(x, stripe), y), 255)
+  min(ink_of(@stretch.spans, @smoothing, @along(x, stripe), y), 255)
 }
 
 // How many stripes along the line a stripe's column starts.
@@ -38,7 +35,8 @@ pub spec fn Line.along(self, x: Int, stripe: Int) -> Int {
 }
 
 pub spec fn Line.overflows(self) -> Bool {
-  @column.indent + stripe_of(@span, @span.text.size) > 3 * @column.width
+  span = @stretch.spans[0]
+  @stretch.overflows else (@column.indent + stripe_of(span, span.text.size) > 3 * @column.width)
 }
 
 // How many 256ths of its coverage the pixel `x` keeps.
@@ -59,6 +57,17 @@ pub spec fn faded(level: Int, strength: Int) -> Int {
   claim if level >= 0 and strength == 256 { result == level }
 
   (level * strength + 128) / 256
+}
+
+// Adds up the glyphs of all the spans, as `ink_before` does for one.
+pub spec fn ink_of(spans: [Span], smoothing: Smoothing, x: Int, y: Int) -> Int {
+  opaque
+
+  claim result >= 0
+
+  last = spans.last() else return 0
+  ink_of(spans[..spans.size - 1], smoothing, x, y)
+    + ink_before(last, smoothing, last.text.size, x, y)
 }
 
 // Adds up the glyphs of all the characters before byte `end`, each on its own nearest stripe. The

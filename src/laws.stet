@@ -7,10 +7,12 @@ import ./cell { Cell }
 import ./charmap { space_code }
 import ./font { Font, Span, id_at, moves_by_advance, pen_at, starts_char, stripe_of }
 import ./glyph { Smoothing }
-import ./ideal { Line, adds_one_glyph, faded, ink_before, kept_at }
+import ./ideal { Line, adds_one_glyph, faded, ink_before, ink_of, kept_at }
+import ./ink { Ink }
 import ./line { Drawing }
 import ./pen { rounded }
-import ./target { Byte, is_in, same_outside }
+import ./stretch { Stretch }
+import ./target { Byte, Target, is_in, same_outside }
 
 // The claims leave no byte open, so any two painters draw the same picture.
 pub proof fn there_is_one_picture(drawing: Drawing, before: [u8], after: [u8], other: [u8]) {
@@ -30,10 +32,18 @@ pub proof fn there_is_one_picture(drawing: Drawing, before: [u8], after: [u8], o
   }
 }
 
+spec fn is_too_long(drawing: Drawing) -> Bool { drawing.line().overflows() }
+
 // This is the line's width as Font.measure gives it.
-spec fn is_too_long(drawing: Drawing) -> Bool {
-  (font, cell) = (drawing.font, drawing.cell)
-  cell.indent + rounded(font.width_of(drawing.text), font.ruler.units) > 3 * cell.width
+pub proof fn a_line_overflows_by_its_width(
+  target: Target,
+  cell: Cell,
+  text: Str,
+  font: Font,
+  ink: Ink,
+) {
+  claim is_too_long(Drawing.plain(target, cell, text, font, ink))
+    == (cell.indent + rounded(font.width_of(text), font.ruler.units) > 3 * cell.width)
 }
 
 // A fade takes at most half of its cell.
@@ -138,25 +148,38 @@ pub proof fn gray_has_no_fringes(drawing: Drawing, before: [u8], after: [u8], x:
   require drawing.turns(before, after), drawing.visible().has(x, y)
 
   // Each color is covered alike, by the unfiltered glyphs, so gray ink on a gray pixel stays gray.
-  claim drawing.font.sheet(drawing.line().smoothing) == drawing.font.gray
+  claim every span in drawing.stretch.spans {
+    span.font.sheet(drawing.line().smoothing) == span.font.gray
+  }
+
   claim every byte in 0..4 { drawing.coverage(x, y, byte) == drawing.coverage(x, y, 0) }
   claim if was.0 == was.1 and was.1 == was.2 and ink[0] == ink[1] and ink[1] == ink[2] {
     now.0 == now.1 and now.1 == now.2
   }
 }
 
-// Before it's faded, a stripe has at least the ink of any one character of the text.
-pub proof fn no_letter_is_dropped(line: Line, at: Int, x: Int, stripe: Int, y: Int) {
-  span = line.span
+// Before it's faded, a stripe has at least the ink of any one character of any one span.
+pub proof fn no_letter_is_dropped(line: Line, span: Span, at: Int, x: Int, stripe: Int, y: Int) {
   (font, text) = (span.font, span.text)
   from_pen = line.along(x, stripe) - stripe_of(span, at)
 
-  require starts_char(text, at)
+  require line.stretch.spans.has(span), starts_char(text, at)
 
   claim line.unfaded(x, stripe, y)
     >= font.sheet(line.smoothing).covered(id_at(font, text, at), from_pen, y)
 
   ink_only_grows(span, line.smoothing, at + 1, text.size, line.along(x, stripe), y)
+  each_span_counts(line.stretch.spans, span, line.smoothing, line.along(x, stripe), y)
+}
+
+proof fn each_span_counts(spans: [Span], span: Span, smoothing: Smoothing, x: Int, y: Int) {
+  require spans.has(span)
+
+  claim ink_before(span, smoothing, span.text.size, x, y) <= ink_of(spans, smoothing, x, y)
+
+  if spans[spans.size - 1] != span {
+    each_span_counts(spans[..spans.size - 1], span, smoothing, x, y)
+  }
 }
 
 proof fn ink_only_grows(span: Span, smoothing: Smoothing, at: Int, end: Int, x: Int, y: Int) {
@@ -193,22 +216,32 @@ spec fn spaced(font: Font, text: [u8]) -> [Int] {
 }
 
 // A line measures and looks just as it would with those spaces, fades and all.
-pub proof fn tabs_and_breaks_are_spaces(drawing: Drawing, text: Str, before: [u8], after: [u8]) {
-  (font, other) = (drawing.font, Drawing { ..drawing, text })
+pub proof fn tabs_and_breaks_are_spaces(
+  target: Target,
+  cell: Cell,
+  font: Font,
+  ink: Ink,
+  given: Str,
+  text: Str,
+  before: [u8],
+  after: [u8],
+) {
+  drawing = Drawing.plain(target, cell, given, font, ink)
+  other = Drawing.plain(target, cell, text, font, ink)
 
-  require utf8_chars(text) == spaced(font, drawing.text)
+  require utf8_chars(text) == spaced(font, given)
 
-  claim font.width_of(drawing.text) == font.width_of(text)
+  claim font.width_of(given) == font.width_of(text)
   claim if drawing.turns(before, after) { other.turns(before, after) }
 
-  rests_agree(Span { font, text: drawing.text }, :gray, 0, Span { font, text }, 0, 0, 0)
+  rests_agree(Span { font, text: given }, :gray, 0, Span { font, text }, 0, 0, 0)
   prove every x: Int {
     every y: Int {
       every byte in 0..4 { drawing.coverage(x, y, byte) == other.coverage(x, y, byte) }
     }
   } by {
     rests_agree(
-      Span { font, text: drawing.text },
+      Span { font, text: given },
       drawing.line().smoothing,
       0,
       Span { font, text },

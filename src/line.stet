@@ -2,7 +2,7 @@
 part proofs/line
 
 import ./area { Area }
-import ./ideal { Line, other_rows_are_blank }
+import ./ideal { Line, ink_of, other_rows_are_blank }
 import ./patch { Patch, Tile, are_apart, has_spot }
 import ./blend { blend_tiles }
 import ./cache { Cache }
@@ -12,19 +12,25 @@ import ./canvas {
 }
 import ./cell { Cell, extent }
 import ./coverage { home_band, window_bands, window_rows }
-import ./font { Font, line_is_too_long }
+import ./font { Font, Span, line_is_too_long }
 import ./glyph { band_rows }
 import ./ink { Ink }
 import ./lanes { block_pixels, pixel_bytes }
 import ./mixes { Mixer, Mixes }
 import ./paper { blend_on_paper }
 import ./ramp { Ramps }
+import ./stretch { Stretch }
 import ./strip { Strip }
 import ./target { Target, bounds, bytes_needed, same_outside, smoothing_of }
 import ./tiles { Tiles, View, are_whole, listed_alike, tile_edge }
 
-// What a call draws. Only claims use this, and it has nothing of the painter's.
-pub spec data Drawing { target: Target, cell: Cell, text: Text, font: Font, ink: Ink }
+// A plain line, or one stretch of a line, as it's drawn. Only claims use this, and it has nothing
+// of the painter's.
+pub spec data Drawing { target: Target, cell: Cell, stretch: Stretch, ink: Ink }
+
+pub spec fn Drawing.plain(target: Target, cell: Cell, text: Str, font: Font, ink: Ink) -> Drawing {
+  Drawing { target, cell, stretch: Stretch { spans: [Span { font, text }] }, ink }
+}
 
 // Whether each pixel of the cell has had the line's coverage blended into it.
 pub spec fn Drawing.turns(self, before: [u8], after: [u8]) -> Bool {
@@ -44,7 +50,7 @@ pub spec fn Drawing.coverage(self, x: Int, y: Int, byte: Int) -> Int {
   @line().coverage(x, stripe_for(@target, byte), y - @baseline())
 }
 
-pub spec fn Drawing.line(self) -> Line { Line.of(@font, @text, smoothing_of(@target), @cell) }
+pub spec fn Drawing.line(self) -> Line { Line.of(@stretch, smoothing_of(@target), @cell) }
 
 pub spec fn Drawing.baseline(self) -> Int { @cell.top + @cell.baseline }
 
@@ -61,8 +67,15 @@ pub type Scratch { cache: Cache, ramps: Ramps, mixes: Mixes }
 
 pub spec fn Scratch.tells_apart(self, font: Font) -> Bool { @cache.tells_apart(font) }
 
-pub spec fn Scratch.adds_only(self, earlier: Scratch, font: Font) -> Bool {
-  @cache.adds_only(earlier.cache, font)
+pub spec fn Scratch.adds_only(self, earlier: Scratch, stretch: Stretch) -> Bool {
+  @cache.adds_only(earlier.cache, stretch)
+}
+
+// Whether it can tell each of a stretch's fonts from those that it has met, and from each other.
+pub spec fn Scratch.knows(self, stretch: Stretch) -> Bool {
+  every span in stretch.spans {
+    @tells_apart(span.font) and not stretch.collides_with(span.font)
+  }
 }
 
 // The types of the other parts bound those.
@@ -79,39 +92,39 @@ pub fn Scratch.draw(
   edit pixels: [u8],
   target: Target,
   cell: Cell,
-  text: Str,
-  font: Font,
+  stretch: Stretch,
   ink: Ink,
 ) {
-  spec drawing = Drawing { target, cell, text, font, ink }
-  spec is_known = (old self).tells_apart(font)
+  spec drawing = Drawing { target, cell, stretch, ink }
+  spec is_known = (old self).knows(stretch)
 
   proved require pixels.size >= bytes_needed(target)
 
   claim never panics except [line_is_too_long]
   claim same_outside(drawing.visible(), target.stride, old pixels, pixels)
   claim if is_known { drawing.turns(old pixels, pixels) }
-  claim @adds_only(old self, font)
+  claim @adds_only(old self, stretch)
   claim every width in target.width..1 << 31 {
     if (old self).is_bounded(width) { @is_bounded(width) }
   }
 
   visible = extent(cell).intersection(bounds(target))
   baseline = cell.top + cell.baseline
-  first_row = max(visible.top - baseline, font.reach.top)
-  end_row = min(visible.bottom - baseline, font.reach.bottom)
-  if visible.is_empty() or text.is_empty() or end_row <= first_row { return }
+  (highest, lowest) = stretch.rows()
+  first_row = max(visible.top - baseline, highest)
+  end_row = min(visible.bottom - baseline, lowest)
+  if visible.is_empty() or end_row <= first_row { return }
 
   @ramps.start_line()
   first_band = first_row.floor_div(band_rows)
   var top = first_band - (first_band - home_band).floor_mod(window_bands)
 
   // No glyph reaches the visible rows above the first strip.
-  proof starts_drawing(drawing, baseline + top * band_rows, pixels)
+  proof starts_drawing(drawing, highest, lowest, baseline + top * band_rows, pixels)
   while top * band_rows < end_row {
     // Strips don't overlap, so each pixel is blended just once.
     invariant if is_known {
-      @tells_apart(font) and drawing.is_done_above(baseline + top * band_rows, old pixels, pixels)
+      @knows(stretch) and drawing.is_done_above(baseline + top * band_rows, old pixels, pixels)
     }
 
     strip = Strip {
@@ -121,7 +134,7 @@ pub fn Scratch.draw(
       smoothing: smoothing_of(target),
     }
 
-    place = @cache.find_or_make(strip, cell, text, font)
+    place = @cache.find_or_make(strip, cell, stretch)
     view = View {
       left: visible.left,
       top: visible.top,
@@ -150,7 +163,7 @@ pub fn Scratch.draw(
 
   // No glyph reaches the rows below the last strip.
   proof if is_known {
-    ends_drawing(drawing, baseline + top * band_rows, old pixels, pixels)
+    ends_drawing(drawing, highest, lowest, baseline + top * band_rows, old pixels, pixels)
   }
 }
 
@@ -174,12 +187,12 @@ fn blend(
   claim canvas.paints_between(tiles, 0, tiles.spots.size, old pixels, pixels)
 
   (size, step) = (tiles.spots.size, smoothing_of(target).pixel_columns)
-  var at: Size = 0, stretch = step
+  var at: Size = 0, batch = step
   while at < size {
     decreases size - at
     invariant at <= size
       and are_whole(smoothing_of(target), at)
-      and are_whole(smoothing_of(target), stretch)
+      and are_whole(smoothing_of(target), batch)
 
     spec before = pixels
     area = view.area(tiles.spots[at])
@@ -202,13 +215,13 @@ fn blend(
       )
       proof paints_part(canvas, tiles, tiles.part(at, size), at, done, old pixels, before, pixels)
       if done > 0 {
-        (at, stretch) = (at + done, step)
+        (at, batch) = (at + done, step)
         continue
       }
     }
 
     // The longer that the paper hasn't been plain, the less often it's tried.
-    end = min(at + stretch, size)
+    end = min(at + batch, size)
     mixes.charge(ink, (end - at) / step)
     spec unblended = pixels
     blend_tiles(edit pixels, target, view, tiles.part(at, end), Mixer {
@@ -226,7 +239,7 @@ fn blend(
       unblended,
       pixels,
     )
-    (at, stretch) = (end, 2 * (end - at))
+    (at, batch) = (end, 2 * (end - at))
   }
 }
 

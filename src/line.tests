@@ -20,8 +20,8 @@ fn dashes() -> Font {
 }
 
 fn draw_over(edit scratch: Scratch, take pixels: List<u8>, target: Target, text: Str) {
-  black = Ink.new(Color { red: 0, green: 0, blue: 0 })
-  scratch.draw(edit pixels, target, column, text, dashes(), black)
+  (font, black) = (dashes(), Ink.new(Color { red: 0, green: 0, blue: 0 }))
+  scratch.draw(edit pixels, target, column, Stretch { spans: [Span { font, text }] }, black)
 }
 
 fn plain(level: u8) -> List<u8> { List.filled(bytes_needed(screen), level) }
@@ -31,7 +31,8 @@ fn room_taken(texts: [Str]) -> Int {
   var scratch = Scratch.new()
   for at, text in texts { draw_over(edit scratch, plain(u8(at)), screen, text) }
   strip = Strip { left: 0, right: screen.width, top: home_band, smoothing: :gray }
-  scratch.cache.find_or_make(strip, column, "next", dashes()).from
+  font = dashes()
+  scratch.cache.find_or_make(strip, column, Stretch { spans: [Span { font, text: "next" }] }).from
 }
 
 test "lines that are drawn again aren't worked out again, even on another paper" {

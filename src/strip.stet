@@ -2,13 +2,16 @@
 part proofs/strip
 
 import ./cell { Cell }
-import ./ideal { Line, earlier_glyphs_fall_short, faded, kept_at }
+import ./ideal { Line, faded, kept_at }
 import ./patch { Patch, Tile, blanks_need_no_tiles, tiles_join }
 import ./lanes { block_pixels }
-import ./coverage { Coverage, Position, Window, first_to_reach, window_rows, window_width }
+import ./coverage {
+  Coverage, Position, Window, earlier_spans_fall_short, first_to_reach, window_rows, window_width,
+}
 import ./fade { Fader, right_fade }
-import ./font { Font, Span, are_before, ends_past, line_is_too_long, rewind, skip }
+import ./font { ends_past, line_is_too_long, rewind, skip }
 import ./glyph { Smoothing, band_rows }
+import ./stretch { Stretch }
 import ./target { Coordinate, Length }
 import ./tiles { Shelf, is_finished, listing_grows, most_vectors }
 
@@ -17,8 +20,8 @@ import ./tiles { Shelf, is_finished, listing_grows, most_vectors }
 pub data Strip { left: Length, right: Length, top: Coordinate, smoothing: Smoothing }
   where left <= right
 
-pub spec fn Strip.patch(self, cell: Cell, text: Str, font: Font) -> Patch {
-  Patch { line: Line.of(font, text, @smoothing, cell), left: @left, right: @right, top: @top }
+pub spec fn Strip.patch(self, cell: Cell, stretch: Stretch) -> Patch {
+  Patch { line: Line.of(stretch, @smoothing, cell), left: @left, right: @right, top: @top }
 }
 
 pub type Tiler { coverage: Coverage, fader: Fader }
@@ -28,33 +31,25 @@ pub type Tiler { coverage: Coverage, fader: Fader }
 pub fn Tiler.new() -> Tiler { Tiler { coverage: Coverage.new(), fader: Fader.new() } }
 
 // Anything that this reads of the cell has to be in the cache's key.
-pub fn Tiler.add_tiles(
-  edit self,
-  edit shelf: Shelf,
-  strip: Strip,
-  cell: Cell,
-  text: Str,
-  font: Font,
-) {
-  spec patch = strip.patch(cell, text, font)
+pub fn Tiler.add_tiles(edit self, edit shelf: Shelf, strip: Strip, cell: Cell, stretch: Stretch) {
+  spec patch = strip.patch(cell, stretch)
 
   claim never panics except [line_is_too_long]
   claim shelf.follows(old shelf, strip.smoothing)
   claim shelf.end - old shelf.end <= most_vectors(strip.right - strip.left)
   claim patch.is_made_of(shelf.listed(strip.smoothing, old shelf.end, shelf.end))
 
-  (smoothing, origin) = (strip.smoothing, 3 * cell.left + cell.indent)
-  span = Span { font, text }
-  var cursor = skip(span, span.beginning(), first_to_reach(font, origin, strip.left))
-  var left = strip.left
+  (spans, smoothing, origin) = (stretch.spans, strip.smoothing, 3 * cell.left + cell.indent)
+  var first: Size = 0, cursor = spans[0].beginning(), left = strip.left
 
-  // This is only worked out if the fade on the right is in sight.
-  var overflows: Bool? = none
+  // Unless it's given, this is only worked out if the fade on the right is in sight.
+  var overflows = stretch.overflows
 
-  while cursor.at < text.size {
+  loop {
+    decreases (spans.size - first, strip.right - left)
     invariant shelf.end - old shelf.end <= most_vectors(left - strip.left)
-    invariant Window { left, right: left, top: strip.top, origin }.starts_after(span, cursor)
-    invariant overflows is none or overflows == patch.line.overflows()
+    invariant Window { left, right: left, top: strip.top, origin }.starts_at(spans, first, cursor)
+    invariant overflows == stretch.overflows or overflows == patch.line.overflows()
 
     // All the ink that's left of this window is on the shelf, and none is left in the window.
     invariant @coverage.is_blank()
@@ -63,21 +58,33 @@ pub fn Tiler.add_tiles(
         patch.spots(strip.left, left),
       )
 
+    span = spans[first]
+    cursor = skip(span, cursor, first_to_reach(span.font, origin, left))
+    if cursor.at == span.text.size {
+      if first == spans.size - 1 { break }
+      (first, cursor) = (first + 1, spans[first + 1].beginning())
+      continue
+    }
+
     right = min(left + window_width(smoothing), strip.right)
     window = Window { left, right, top: strip.top, origin }
-    cursor = @coverage.gather(span, smoothing, cursor, window)
+    cursor = @coverage.gather(spans, smoothing, first, cursor, window)
     if overflows is none and right_fade(cell).touches(window) {
       overflows = ends_past(span, cursor, 3 * cell.width - cell.indent)
     }
 
     spec (unfaded, before) = (@coverage, shelf)
     @fader.fade_edges(edit @coverage, window, smoothing, cell, overflows == true)
-    proof window_is_finished(strip, cell, text, font, window, overflows == true, unfaded, @coverage)
+    proof window_is_finished(strip, cell, stretch, window, overflows == true, unfaded, @coverage)
     shelf.take_window(edit @coverage, window, strip.left, smoothing, proof_only(patch))
     proof adds_next_window(patch, window, smoothing, old shelf, before, shelf)
     if right == strip.right { return }
-    (cursor, left) = (rewind(span, cursor, first_to_reach(font, origin, right)), right)
+    (cursor, left) = (rewind(span, cursor, first_to_reach(span.font, origin, right)), right)
   }
 
-  proof rest_is_blank(patch, left, shelf.listed(smoothing, old shelf.end, shelf.end))
+  proof rest_is_blank(
+    patch,
+    Window { left, right: left, top: strip.top, origin },
+    shelf.listed(smoothing, old shelf.end, shelf.end),
+  )
 }

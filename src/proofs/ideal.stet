@@ -56,14 +56,22 @@ pub proof fn glyphs_keep_to_their_rows(span: Span, smoothing: Smoothing, end: In
   if end > 0 { glyphs_keep_to_their_rows(span, smoothing, end - 1, x, y) }
 }
 
-pub proof fn other_rows_are_blank(line: Line, x: Int, stripe: Int, y: Int) {
-  require line.span.text.is_empty()
-    or not line.span.font.reach.top <= y < line.span.font.reach.bottom
+pub proof fn other_rows_are_blank(
+  spans: [Span],
+  smoothing: Smoothing,
+  top: Int,
+  bottom: Int,
+  x: Int,
+  y: Int,
+) {
+  require not top <= y < bottom, every span in spans { span.keeps_to(top, bottom) }
 
-  claim line.coverage(x, stripe, y) == 0
+  claim ink_of(spans, smoothing, x, y) == 0
 
-  along = line.along(x, stripe)
-  if not line.span.text.is_empty() {
-    glyphs_keep_to_their_rows(line.span, line.smoothing, line.span.text.size, along, y)
+  if spans.last() is some(last) {
+    other_rows_are_blank(spans[..spans.size - 1], smoothing, top, bottom, x, y)
+    if not last.text.is_empty() {
+      glyphs_keep_to_their_rows(last, smoothing, last.text.size, x, y)
+    }
   }
 }

@@ -104,15 +104,26 @@ spec fn Drawing.is_done_above(self, end: Int, before: [u8], after: [u8]) -> Bool
   }
 }
 
-// There's nothing to draw in the rows from `from` to `to`.
-proof fn skips_rows(drawing: Drawing, from: Int, to: Int, before: [u8], after: [u8]) {
-  (visible, reach, baseline) = (drawing.visible(), drawing.font.reach, drawing.baseline())
+spec fn Drawing.keeps_to(self, top: Int, bottom: Int) -> Bool {
+  every span in @stretch.spans { span.keeps_to(top, bottom) }
+}
 
-  require from <= to, drawing.is_done_above(from, before, after)
-  require drawing.text.is_empty()
-    or visible.is_empty()
-    or min(min(to, visible.bottom), baseline + reach.bottom)
-      <= max(max(from, visible.top), baseline + reach.top)
+// There's nothing to draw in the rows from `from` to `to`.
+proof fn skips_rows(
+  drawing: Drawing,
+  top: Int,
+  bottom: Int,
+  from: Int,
+  to: Int,
+  before: [u8],
+  after: [u8],
+) {
+  (visible, line, baseline) = (drawing.visible(), drawing.line(), drawing.baseline())
+
+  require from <= to, drawing.keeps_to(top, bottom), drawing.is_done_above(from, before, after)
+  require visible.is_empty()
+    or min(min(to, visible.bottom), baseline + bottom)
+      <= max(max(from, visible.top), baseline + top)
 
   claim drawing.is_done_above(to, before, after)
 
@@ -121,27 +132,33 @@ proof fn skips_rows(drawing: Drawing, from: Int, to: Int, before: [u8], after: [
       every byte in 0..pixel_bytes { drawing.coverage(x, y, byte) == 0 }
     }
   } by {
-    other_rows_are_blank(drawing.line(), x, stripe_for(drawing.target, byte), y - baseline)
+    along = line.along(x, stripe_for(drawing.target, byte))
+    other_rows_are_blank(drawing.stretch.spans, line.smoothing, top, bottom, along, y - baseline)
   }
 }
 
-proof fn starts_drawing(drawing: Drawing, row: Int, pixels: [u8]) {
-  require row <= max(drawing.visible().top, drawing.baseline() + drawing.font.reach.top)
+proof fn starts_drawing(drawing: Drawing, top: Int, bottom: Int, row: Int, pixels: [u8]) {
+  require drawing.keeps_to(top, bottom), row <= max(drawing.visible().top, drawing.baseline() + top)
 
   claim drawing.is_done_above(row, pixels, pixels)
 
-  skips_rows(drawing, min(row, drawing.visible().top), row, pixels, pixels)
+  skips_rows(drawing, top, bottom, min(row, drawing.visible().top), row, pixels, pixels)
 }
 
-proof fn ends_drawing(drawing: Drawing, row: Int, before: [u8], after: [u8]) {
+proof fn ends_drawing(
+  drawing: Drawing,
+  top: Int,
+  bottom: Int,
+  row: Int,
+  before: [u8],
+  after: [u8],
+) {
   visible = drawing.visible()
 
-  require drawing.is_done_above(row, before, after)
-  require drawing.text.is_empty()
-    or visible.is_empty()
-    or row >= min(visible.bottom, drawing.baseline() + drawing.font.reach.bottom)
+  require drawing.keeps_to(top, bottom), drawing.is_done_above(row, before, after)
+  require visible.is_empty() or row >= min(visible.bottom, drawing.baseline() + bottom)
 
   claim drawing.turns(before, after)
 
-  skips_rows(drawing, row, max(row, visible.bottom), before, after)
+  skips_rows(drawing, top, bottom, row, max(row, visible.bottom), before, after)
 }

@@ -4,14 +4,13 @@ part of strip
 proof fn window_is_finished(
   strip: Strip,
   cell: Cell,
-  text: Str,
-  font: Font,
+  stretch: Stretch,
   window: Window,
   overflows: Bool,
   unfaded: Coverage,
   coverage: Coverage,
 ) {
-  (patch, smoothing) = (strip.patch(cell, text, font), strip.smoothing)
+  (patch, smoothing) = (strip.patch(cell, stretch), strip.smoothing)
 
   require window.fits(smoothing),
     window.top == strip.top,
@@ -21,7 +20,7 @@ proof fn window_is_finished(
     (window.left - strip.left) % block_pixels == 0
   require window.right == strip.right or (window.right - strip.left) % block_pixels == 0
   require overflows == patch.line.overflows() or not right_fade(cell).touches(window)
-  require unfaded.shows(patch.line.span, smoothing, window), coverage.is_noted(smoothing)
+  require unfaded.shows(stretch.spans, smoothing, window), coverage.is_noted(smoothing)
   require every column in 0..window.columns(smoothing) {
     every row in 0..window_rows {
       kept = kept_at(cell, overflows, window.left + smoothing.pixel_of(column))
@@ -72,17 +71,14 @@ proof fn adds_next_window(
   tiles_join(patch, done, done_spots, added, added_spots, patch.spots(patch.left, window.right))
 }
 
-// If no character reaches the pixel `left`, there's no need for more windows.
-proof fn rest_is_blank(patch: Patch, left: Int, tiles: [Tile]) {
-  line = patch.line
-  (span, smoothing, column) = (line.span, line.smoothing, line.column)
-  (font, text) = (span.font, span.text)
-  limit = 3 * (left - font.reach.right + 1 - column.left) - column.indent
+// If no character reaches a window, there's no need for it or any more.
+proof fn rest_is_blank(patch: Patch, window: Window, tiles: [Tile]) {
+  (line, left) = (patch.line, window.left)
+  (spans, column) = (line.stretch.spans, line.column)
   (done, all) = (patch.spots(patch.left, left), patch.spots(patch.left, patch.right))
 
-  require patch.left <= left <= patch.right,
-    are_before(span, text.size, limit),
-    patch.has_tiles(tiles, done)
+  require patch.left <= left <= patch.right, window.origin == 3 * column.left + column.indent
+  require window.is_past(spans, spans.size), patch.has_tiles(tiles, done)
 
   claim patch.is_made_of(tiles)
 
@@ -92,7 +88,7 @@ proof fn rest_is_blank(patch: Patch, left: Int, tiles: [Tile]) {
     }
   } by {
     along = line.along(x, stripe)
-    earlier_glyphs_fall_short(span, smoothing, text.size, limit, along, patch.top * band_rows + row)
+    earlier_spans_fall_short(window, spans, line.smoothing, along, patch.top * band_rows + row)
   }
 
   blanks_need_no_tiles(patch, tiles, done, all)

@@ -1,7 +1,8 @@
 // Why gathering a line's glyphs one by one leaves their sum in the window.
 part of coverage
 
-spec data Job { span: Span, smoothing: Smoothing, window: Window }
+// The span is added to the bytes that earlier ones left `under` it.
+spec data Job { span: Span, smoothing: Smoothing, window: Window, under: [u8; window_bytes] }
 
 spec fn Job.queue(self, scratch: Scratch) -> Queue {
   Queue.of(
@@ -13,7 +14,7 @@ spec fn Job.queue(self, scratch: Scratch) -> Queue {
 }
 
 spec fn Job.ink(self, end: Int, column: Int, row: Int) -> Int {
-  @window.ink(@span, @smoothing, end, column, row)
+  level_in(@under, column, row) + @window.ink(@span, @smoothing, end, column, row)
 }
 
 // The glyph of the character at byte `at`, where it belongs.
@@ -49,18 +50,20 @@ spec fn Job.allows(self, end: Int, column: Int, row: Int, level: Int, bands: u8)
     and (level == 0 or has_band(bands, row / band_rows))
 }
 
-proof fn starts_blank(job: Job, scratch: Scratch, from: Cursor) {
-  require job.window.starts_after(job.span, from)
+proof fn starts_with_earlier_ink(job: Job, scratch: Scratch, bands: u8, from: Cursor) {
+  require job.window.starts_after(job.span, from), scratch.bytes == job.under
   require every column in 0..window_columns {
-    every row in 0..window_rows { level_in(scratch.bytes, column, row) == 0 }
+    every row in 0..window_rows {
+      level_in(job.under, column, row) == 0 or has_band(bands, row / band_rows)
+    }
   }
 
-  claim job.is_done_to(from.at, scratch, 0, 0)
+  claim job.is_done_to(from.at, scratch, 0, bands)
 
-  Job { span, smoothing, window } = job
+  Job { span, smoothing, window, .. } = job
   limit = 3 * (window.left - span.font.reach.right + 1) - window.origin
   prove every column in 0..window_columns {
-    every row in 0..window_rows { job.ink(from.at, column, row) == 0 }
+    every row in 0..window_rows { window.ink(span, smoothing, from.at, column, row) == 0 }
   } by {
     earlier_glyphs_fall_short(
       span,
@@ -205,7 +208,8 @@ proof fn ends_whole(
   claim every column in 0..window_columns {
     every row in 0..window_rows {
       level_in(bytes, column, row) == 0
-        or (has_band(bands, row / band_rows) and column < smoothing.columns(reached))
+        or (has_band(bands, row / band_rows)
+          and (column < smoothing.columns(reached) or level_in(job.under, column, row) > 0))
     }
   } by {
     if column >= smoothing.columns(reached) {
@@ -227,5 +231,23 @@ proof fn ends_whole(
     }
   } by {
     prove level_in(bytes, column, row) == job.level(scratch, queued, column, row)
+  }
+}
+
+pub proof fn earlier_spans_fall_short(
+  window: Window,
+  spans: [Span],
+  smoothing: Smoothing,
+  x: Int,
+  y: Int,
+) {
+  require window.is_past(spans, spans.size), x >= window.along(smoothing, 0)
+
+  claim ink_of(spans, smoothing, x, y) == 0
+
+  if spans.last() is some(last) {
+    earlier_spans_fall_short(window, spans[..spans.size - 1], smoothing, x, y)
+    limit = 3 * (window.left - last.font.reach.right + 1) - window.origin
+    earlier_glyphs_fall_short(last, smoothing, last.text.size, limit, x, y)
   }
 }

@@ -1,0 +1,26 @@
+// The part of a line whose coverage is added up, faded and blended together.
+import ./font { Font, Span }
+
+// A plain line is a stretch of one span, which `overflows` on the right or not by its own width.
+// Any other stretch is told whether its whole line does.
+pub data Stretch { spans: [Span], overflows: Bool? = none }
+  where spans.size == 1 or (spans.size > 1 and overflows is not none)
+
+// Returns the first row below the baseline that any glyph reaches, and the one after the last.
+pub fn Stretch.rows(self) -> (Int, Int) {
+  claim max(result.0.abs(), result.1.abs()) <= 1 << 20
+  claim every span in @spans { span.keeps_to(result.0, result.1) }
+
+  var top = 1 << 20, bottom = -(1 << 20)
+  for span in @spans {
+    if span.text.is_empty() { continue }
+    (top, bottom) = (min(top, span.font.reach.top), max(bottom, span.font.reach.bottom))
+  }
+
+  (top, bottom)
+}
+
+// Whether one of its fonts is another than `font`, with the same digest.
+pub spec fn Stretch.collides_with(self, font: Font) -> Bool {
+  any span in @spans { span.font.collides_with(font) }
+}
