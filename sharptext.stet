@@ -10,6 +10,7 @@ import ./src/ink as inks
 import ./src/line { Drawing, Scratch }
 import ./src/mask
 import ./src/pen
+import ./src/run { check_units, end_of, measure, share_units }
 import ./src/stretch { Stretch }
 import ./src/target as targets
 
@@ -29,6 +30,10 @@ pub type Ink = inks.Ink
 pub type Color = inks.Color
 pub type Curve = inks.Curve
 pub type Gamma = inks.Gamma
+
+pub type Run = run.Run
+pub type Measures = run.Measures
+pub type MixedUnits = run.MixedUnits
 
 pub type Target = targets.Target
 pub type Format = targets.Format
@@ -106,6 +111,23 @@ pub fn Painter.draw(
   needed = targets.bytes_needed(target)
   if pixels.size < needed { fail TooFewPixels { needed, found: pixels.size } }
   @scratch.draw(edit pixels, target, cell, Stretch { spans: [fonts.Span { font, text }] }, ink)
+}
+
+// Returns the width of a line of runs and where each starts, in stripes from the line's start.
+pub fn measure_runs(runs: [Run]) -> Measures fails MixedUnits {
+  claim never panics except [fonts.line_is_too_long]
+  claim terminates
+  claim fails == not share_units(runs)
+
+  // Each is the exact sum of the advances before it, rounded once.
+  claim if succeeds {
+    result.width == end_of(runs)
+      and result.starts.size == runs.size
+      and every at, start in result.starts { start == end_of(runs[..at]) }
+  }
+
+  check_units(runs)
+  measure(runs)
 }
 
 // Whether a byte belongs to a pixel that's in both the target and the cell.

@@ -1,0 +1,60 @@
+// A line that's made of runs, each with its own font and ink.
+import ./font { Font, Span, line_is_too_long }
+import ./ink { Ink }
+import ./pen { Pen, UnitsPerPixel, rounded }
+
+// A run only borrows its parts, so making one copies none of them.
+pub data Run { text: Str, font: read Font, ink: read Ink }
+
+// A line's first font has `expected` units to a pixel, and a later one has `found`.
+pub data MixedUnits { expected: UnitsPerPixel, found: UnitsPerPixel }
+
+MixedUnits is Shown {
+  fn text(self) -> Text {
+    "a line's fonts must have the same units to a pixel, but these have {@expected} and {@found}"
+  }
+}
+
+// A line's width, and where each of its runs starts. Both are in stripes from the line's start.
+pub data Measures { width: Int, starts: List<Int> }
+
+pub spec fn share_units(runs: [Run]) -> Bool {
+  every run in runs { run.font.ruler.units == runs[0].font.ruler.units }
+}
+
+// The exact sum of all the runs' advances.
+pub spec fn width_of(runs: [Run]) -> Int { runs.sum(run => run.font.width_of(run.text)) }
+
+// The stripe that's nearest to that.
+pub spec fn end_of(runs: [Run]) -> Int {
+  if runs.size == 0 { 0 } else { rounded(width_of(runs), runs[0].font.ruler.units) }
+}
+
+// Advances can only be added up exactly if they're all in the same units.
+pub fn check_units(runs: [Run]) fails MixedUnits {
+  claim fails == not share_units(runs)
+
+  for run in runs {
+    (expected, found) = (runs[0].font.ruler.units, run.font.ruler.units)
+    if found != expected { fail MixedUnits { expected, found } }
+  }
+}
+
+pub fn measure(runs: [Run]) -> Measures {
+  proved require share_units(runs)
+
+  claim never panics except [line_is_too_long]
+  claim result.width == end_of(runs) and result.starts.size == runs.size
+  claim every at, start in result.starts { start == end_of(runs[..at]) }
+
+  var starts = List<Int>(), pen: Pen = 0, stripe = 0
+  for at, run in runs {
+    invariant pen == width_of(runs[..at]) and stripe == end_of(runs[..at])
+
+    starts.push(stripe)
+    pen = Span { font: run.font, text: run.text, start: pen }.end()
+    stripe = run.font.ruler.nearest_stripe(pen)
+  }
+
+  Measures { width: stripe, starts }
+}
