@@ -7,6 +7,7 @@ import ./src/cell as cells
 import ./src/filter
 import ./src/font as fonts
 import ./src/ink as inks
+import ./src/layout
 import ./src/line { Drawing, Scratch }
 import ./src/mask
 import ./src/pen
@@ -104,13 +105,32 @@ pub fn Painter.draw(
   }
 
   // It only refuses pixels that end before the target's last one does, and then it changes nothing.
-  claim fails
-    == (target.height > 0 and pixels.size < (target.height - 1) * target.stride + 4 * target.width)
+  claim fails == are_too_few(pixels, target)
   claim if fails { pixels == old pixels }
 
-  needed = targets.bytes_needed(target)
-  if pixels.size < needed { fail TooFewPixels { needed, found: pixels.size } }
+  check_size(pixels, target)
   @scratch.draw(edit pixels, target, cell, Stretch { spans: [fonts.Span { font, text }] }, ink)
+}
+
+// Draws runs one after another as one line, which overflows and fades as a whole.
+pub fn Painter.draw_runs(edit self, edit pixels: [u8], target: Target, cell: Cell, runs: [Run])
+    fails TooFewPixels | MixedUnits {
+  claim never panics except [fonts.line_is_too_long]
+  claim terminates
+  claim every at in 0..pixels.size {
+    pixels[at] == (old pixels)[at] or is_in_cell(target, cell, at)
+  }
+
+  claim every width: Length {
+    if width >= target.width and (old self).is_bounded(width) { @is_bounded(width) }
+  }
+
+  claim fails == (are_too_few(pixels, target) or not share_units(runs))
+  claim if fails { pixels == old pixels }
+
+  check_size(pixels, target)
+  check_units(runs)
+  layout.draw_runs(edit @scratch, edit pixels, target, cell, runs)
 }
 
 // Returns the width of a line of runs and where each starts, in stripes from the line's start.
@@ -128,6 +148,15 @@ pub fn measure_runs(runs: [Run]) -> Measures fails MixedUnits {
 
   check_units(runs)
   measure(runs)
+}
+
+fn check_size(pixels: [u8], target: Target) fails TooFewPixels {
+  needed = targets.bytes_needed(target)
+  if pixels.size < needed { fail TooFewPixels { needed, found: pixels.size } }
+}
+
+spec fn are_too_few(pixels: [u8], target: Target) -> Bool {
+  target.height > 0 and pixels.size < (target.height - 1) * target.stride + 4 * target.width
 }
 
 // Whether a byte belongs to a pixel that's in both the target and the cell.
