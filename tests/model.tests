@@ -25,30 +25,53 @@ pub data Scene {
 }
 
 // A shape whose pen is on a stripe of the target.
-data Letter { shape: read Shape, stripe: Int }
+data Letter { shape: read Shape, scale: Scale, filter: Filter, stripe: Int }
 
-pub fn plain_draw(scene: Scene) -> List<u8> {
-  cell = scene.cell
-  var letters = List<Letter>(), pen = 0
-  for char in scene.text.chars {
-    shape = scene.shapes[find_shape(scene.shapes, char)]
-    letters.push(Letter {
-      shape,
-      stripe: 3 * cell.left + cell.indent + rounded(3 * pen, scene.scale.units),
-    })
+// Letters that are blended together.
+data Stretch { color: Color, curve: Curve, letters: List<Letter> }
 
-    pen += shape.advance
+pub fn plain_draw(scene: Scene) -> List<u8> { plain_draw_runs([scene]) }
+
+// Each scene is a run. The first also has the line's target, pixels and cell.
+pub fn plain_draw_runs(runs: [Scene]) -> List<u8> {
+  (target, cell, units) = (runs[0].target, runs[0].cell, runs[0].scale.units)
+  var stretches = List<Stretch>(), pen = 0
+  for run in runs {
+    if run.text.is_empty() { continue }
+    if not (stretches.last() is some(last)
+        and last.color == run.color
+        and last.curve == run.curve) {
+      stretches.push(Stretch { color: run.color, curve: run.curve, letters: [] })
+    }
+
+    for char in run.text.chars {
+      shape = run.shapes[find_shape(run.shapes, char)]
+      stripe = 3 * cell.left + cell.indent + rounded(3 * pen, units)
+      stretches[stretches.size - 1].letters.push(Letter {
+        shape,
+        scale: run.scale,
+        filter: run.filter,
+        stripe,
+      })
+
+      pen += shape.advance
+    }
   }
 
-  end = cell.indent + rounded(3 * pen, scene.scale.units)
-  var pixels = copy scene.pixels
-  for y in 0..scene.target.height {
-    for x in 0..scene.target.width {
-      if cell.left <= x < cell.left + cell.width and cell.top <= y < cell.top + cell.height {
-        at = y * scene.target.stride + 4 * x
+  end = cell.indent + rounded(3 * pen, units)
+  var pixels = copy runs[0].pixels
+  for y in 0..target.height {
+    for x in 0..target.width {
+      if not (cell.left <= x < cell.left + cell.width and cell.top <= y < cell.top + cell.height) {
+        continue
+      }
+
+      at = y * target.stride + 4 * x
+      for stretch in stretches {
+        letters = stretch.letters.filter(letter => is_near(letter, x))
         draw_pixel(
-          scene,
-          letters.filter(letter => is_near(scene.scale, letter, x)),
+          target,
+          Stretch { color: stretch.color, curve: stretch.curve, letters },
           x,
           y - cell.top - cell.baseline,
           kept(cell, end, x),
@@ -61,14 +84,26 @@ pub fn plain_draw(scene: Scene) -> List<u8> {
   pixels
 }
 
+// Returns the stripe where each run starts, and then the one where the line ends.
+pub fn plain_stops(runs: [Scene]) -> List<Int> {
+  var stops: List<Int> = [0], pen = 0
+  for run in runs {
+    for char in run.text.chars { pen += run.shapes[find_shape(run.shapes, char)].advance }
+    stops.push(rounded(3 * pen, run.scale.units))
+  }
+
+  stops
+}
+
 fn find_shape(shapes: [Shape], char: Char) -> Int {
   if shapes.find_last_where(known => known.char == char) is some(at) { return at }
   if Int(char) is 0x09..=0x0d | 0x85 | 0x2028 | 0x2029 { find_shape(shapes, ' ') } else { 0 }
 }
 
 // Leaving out the letters that are nowhere near a pixel keeps a long line quick enough to test.
-fn is_near(scale: Scale, letter: Letter, x: Int) -> Bool {
-  (x - letter.stripe / 3).abs() <= (letter.shape.left.abs() + letter.shape.width) / scale.across + 4
+fn is_near(letter: Letter, x: Int) -> Bool {
+  (x - letter.stripe / 3).abs()
+    <= (letter.shape.left.abs() + letter.shape.width) / letter.scale.across + 4
 }
 
 // Returns how many 256ths of the coverage are kept at x, if the line ends `end` stripes into the
@@ -82,45 +117,46 @@ fn kept(cell: Cell, end: Int, x: Int) -> Int {
   256
 }
 
-fn draw_pixel(scene: Scene, letters: [Letter], x: Int, row: Int, strength: Int, edit pixel: [u8]) {
-  taps = match scene.filter {
-    :crisp => [0, 1, 1, 1, 0]
-    :balanced => [1, 9, 10, 9, 1]
-    :soft => [1, 2, 3, 2, 1]
+table taps_of(filter: Filter) -> [Int; 5] {
+  :crisp    => [0, 1, 1, 1, 0]
+  :balanced => [1, 9, 10, 9, 1]
+  :soft     => [1, 2, 3, 2, 1]
+}
+
+fn draw_pixel(target: Target, stretch: Stretch, x: Int, row: Int, strength: Int, edit pixel: [u8]) {
+  if stretch.letters.is_empty() { return }
+  gray = covered(stretch.letters, 3 * x + 1, row, is_gray: true)
+  if target.alpha is not :opaque {
+    return draw_transparent(target, stretch, rounded(gray * strength, 256), edit pixel)
   }
 
-  gray = covered(scene.scale, letters, 3 * x + 1, row, [0, 1, 1, 1, 0])
-  if scene.target.alpha is not :opaque {
-    return draw_transparent(scene, rounded(gray * strength, 256), edit pixel)
-  }
-
-  for channel, over in [scene.color.red, scene.color.green, scene.color.blue] {
-    edit level = pixel[if scene.target.format is :rgba { channel } else { 2 - channel }]
-    coverage = match scene.target.stripes {
-      :rgb => covered(scene.scale, letters, 3 * x + channel, row, taps)
-      :bgr => covered(scene.scale, letters, 3 * x + 2 - channel, row, taps)
+  for channel, over in [stretch.color.red, stretch.color.green, stretch.color.blue] {
+    edit level = pixel[if target.format is :rgba { channel } else { 2 - channel }]
+    coverage = match target.stripes {
+      :rgb => covered(stretch.letters, 3 * x + channel, row, is_gray: false)
+      :bgr => covered(stretch.letters, 3 * x + 2 - channel, row, is_gray: false)
       :unknown => gray
     }
 
-    level = u8(plain_mix(scene.curve, level, over, rounded(coverage * strength, 256)))
+    level = u8(plain_mix(stretch.curve, level, over, rounded(coverage * strength, 256)))
   }
 }
 
 // Porter and Duff's "over", with each step rounded to a byte.
-fn draw_transparent(scene: Scene, coverage: Int, edit pixel: [u8]) {
+fn draw_transparent(target: Target, stretch: Stretch, coverage: Int, edit pixel: [u8]) {
   if coverage == 0 { return }
   before = Int(pixel[3])
   after = rounded(255 * coverage + before * (255 - coverage), 255)
-  is_premultiplied = scene.target.alpha is :premultiplied
-  for channel, over in [scene.color.red, scene.color.green, scene.color.blue] {
-    edit level = pixel[if scene.target.format is :rgba { channel } else { 2 - channel }]
+  is_premultiplied = target.alpha is :premultiplied
+  for channel, over in [stretch.color.red, stretch.color.green, stretch.color.blue] {
+    edit level = pixel[if target.format is :rgba { channel } else { 2 - channel }]
     under = if is_premultiplied and before > 0 {
       min(rounded(255 * Int(level), before), 255)
     } else {
       Int(level)
     }
 
-    mixed = plain_mix(scene.curve, under, over, rounded(255 * coverage, after))
+    mixed = plain_mix(stretch.curve, under, over, rounded(255 * coverage, after))
     level = u8(if is_premultiplied { rounded(mixed * after, 255) } else { mixed })
   }
 
@@ -128,8 +164,9 @@ fn draw_transparent(scene: Scene, coverage: Int, edit pixel: [u8]) {
 }
 
 // Returns a stripe's coverage, from a weighted mean of the five stripes around it.
-fn covered(scale: Scale, letters: [Letter], stripe: Int, row: Int, taps: [Int]) -> Int {
+fn covered(letters: [Letter], stripe: Int, row: Int, is_gray: Bool) -> Int {
   total = letters.sum(letter => {
+    (scale, taps) = (letter.scale, if is_gray { [0, 1, 1, 1, 0] } else { taps_of(letter.filter) })
     var weighted = 0
     for k, tap in taps {
       weighted += tap * ink_on(scale, letter.shape, stripe + k - 2 - letter.stripe, row)

@@ -1,9 +1,10 @@
 // Draws random scenes, and checks the package's rules on each.
 import random { Rng }
 import ../sharptext {
-  Alpha, Cell, Color, Curve, Filter, Font, Format, Ink, Mask, Painter, Scale, StripeOrder, Target,
+  Alpha, Cell, Color, Curve, Filter, Font, Format, Ink, Mask, Painter, Run, Scale, StripeOrder,
+  Target, measure_runs,
 }
-import ./model { Scene, Shape, plain_draw }
+import ./model { Scene, Shape, plain_draw, plain_draw_runs, plain_stops }
 
 fn between(edit rng: Rng, low: Int, high: Int) -> Int { low + rng.below(high - low + 1) }
 
@@ -150,6 +151,31 @@ fn on_any_papers(scene: Scene, seed: u64) -> Scene {
   Scene { ..scene, pixels }
 }
 
+// Cuts a scene's text into runs, some of them empty. They have any of three fonts, which share only
+// their units, and any of three inks, two of which share a color.
+fn in_any_runs(scene: Scene, seed: u64, count: Int) -> List<Scene> {
+  var rng = random.new(seed.rotate_left(3))
+  fonts = [scene, any_folded_scene(seed +% 1), any_tall_scene(seed +% 2)]
+  inks = [
+    (scene.color, scene.curve),
+    (scene.color, Curve.gamma(1.6)),
+    (fonts[1].color, scene.curve),
+  ]
+  chars = scene.text.char_list()
+  cuts = List.filled_by(count - 1, _ => rng.below(chars.size + 1)).sorted() + [chars.size]
+  List.filled_by(count, at => {
+    (font, (color, curve)) = (pick(edit rng, fonts), inks[pick(edit rng, [0, 0, 0, 1, 2])])
+    var shapes = copy font.shapes, text = ""
+    for edit shape in shapes {
+      shape.advance = shape.advance * scene.scale.units / font.scale.units
+    }
+
+    for char in chars[if at == 0 { 0 } else { cuts[at - 1] }..cuts[at]] { text.push_char(char) }
+    scale = Scale { ..font.scale, units: scene.scale.units }
+    Scene { ..scene, scale, filter: font.filter, shapes, color, curve, text }
+  })
+}
+
 const kinds_of_change = 25
 
 // Changes one of the things that a picture depends on.
@@ -222,6 +248,18 @@ fn draw(scene: Scene, edit painter: Painter) -> List<u8> {
 fn drawn(scene: Scene) -> List<u8> {
   var painter = Painter.new()
   draw(scene, edit painter)
+}
+
+// Draws a line of runs, and returns its picture and its width.
+fn draw_runs(scenes: [Scene], edit painter: Painter) -> (List<u8>, Int) {
+  (fonts, inks) = (scenes.map(font_of), scenes.map(scene => Ink.new(scene.color, scene.curve)))
+  runs =
+    List.filled_by(scenes.size, at => Run { text: scenes[at].text, font: fonts[at], ink: inks[at] })
+  var pixels = copy scenes[0].pixels
+  painter.draw_runs(edit pixels, scenes[0].target, scenes[0].cell, runs)
+  measures = measure_runs(runs)
+  expect measures.starts + [measures.width] == plain_stops(scenes)
+  (pixels, measures.width)
 }
 
 fn pixel(pixels: [u8], target: Target, x: Int, y: Int) -> [u8] {
@@ -413,5 +451,76 @@ test "a line that fits doesn't fade, and one that doesn't is gone by its cell's 
     for y in 0..scene.target.height {
       expect pixel(pixels, scene.target, last, y) == pixel(scene.pixels, scene.target, last, y)
     }
+  }
+}
+
+test "lines of runs are drawn and measured as the plain version does" (seed: u64, count: u8) {
+  set_time_limit(120s)
+  var painter = Painter.new()
+  for scene in [any_scene(seed), any_folded_scene(seed), any_tall_scene(seed)] {
+    runs =
+      in_any_runs(if count < 128 { scene } else { on_any_papers(scene, seed) }, seed, 1 + count % 6)
+    expected = plain_draw_runs(runs)
+
+    // The second of these finds the tiles that the first made.
+    for _ in 0..2 { expect draw_runs(runs, edit painter).0 == expected }
+  }
+}
+
+test "runs that cross several windows are drawn as the plain version does" (seed: u64, count: u8) {
+  set_time_limit(120s)
+  var painter = Painter.new(), scene = on_any_papers(any_long_scene(seed), seed)
+  if count >= 192 { scene.cell.indent = -900 }
+  runs = in_any_runs(scene, seed, 2 + count % 12)
+  expect draw_runs(runs, edit painter).0 == plain_draw_runs(runs)
+}
+
+test "a line of one run is the plain line, however it's cut" (seed: u64, cut: u16) {
+  set_time_limit(120s)
+  var painter = Painter.new()
+  for scene in [any_folded_scene(seed), any_long_scene(seed)] {
+    expected = (drawn(scene), font_of(scene).measure(scene.text))
+    head = scene.text.first_bytes(cut % (scene.text.size + 1))
+    halves = [Scene { ..scene, text: head }, Scene { ..scene, text: scene.text[head.size..] }]
+    expect draw_runs([scene], edit painter) == expected
+    expect draw_runs(halves, edit painter) == expected
+  }
+}
+
+test "cutting a run, with an empty one between its parts, changes nothing" (
+  seed: u64,
+  at: u8,
+  cut: u8,
+) {
+  set_time_limit(120s)
+  runs = in_any_runs(any_scene(seed), seed, 3)
+  run = runs[at % 3]
+  head = run.text.first_bytes(cut % (run.text.size + 1))
+  parts = [
+    Scene { ..run, text: head },
+    Scene { ..runs[(at % 3 + 1) % 3], text: "", curve: :gamma(3.0) },
+    Scene { ..run, text: run.text[head.size..] },
+  ]
+
+  var painter = Painter.new()
+  expect draw_runs(runs[..at % 3] + parts + runs[at % 3 + 1..], edit painter)
+    == draw_runs(runs, edit painter)
+}
+
+test "a painter never shows earlier runs in place of ones that are nearly the same" (seed: u64) {
+  set_time_limit(120s)
+  runs = in_any_runs(on_any_papers(any_scene(seed), seed), seed, 3)
+  var painter = Painter.new(), rng = random.new(seed.rotate_left(2))
+  _ = draw_runs(runs, edit painter)
+  for _ in 0..4 {
+    var other = copy runs, fresh = Painter.new()
+    (at, kind) = (rng.below(3), rng.below(kinds_of_change))
+    if kind == 17 {
+      other = runs.map(run => changed(run, kind))
+    } else {
+      other[at] = changed(runs[at], kind)
+    }
+
+    expect draw_runs(other, edit painter) == draw_runs(other, edit fresh)
   }
 }
