@@ -1,6 +1,6 @@
 // A list of made-up mail, in three columns.
 import random
-import sharptext { Cell, Color, Curve, Font, Ink, Painter, Target }
+import sharptext { Cell, Color, Font, Ink, Painter, Run, Target }
 import ./typeface
 
 pub const row_height = 16
@@ -10,7 +10,7 @@ const sender_width = 96
 const subject_left = sender_width + 2 * gap
 const date_width = 44
 
-pub data Message { sender: Text, subject: Text, date: Text, is_unread: Bool }
+pub data Message { sender: Text, subject: Text, preview: Text = "", date: Text, is_unread: Bool }
 
 const senders: List<Text> = [
   "Ada Okafor",
@@ -41,42 +41,55 @@ const sentences: List<Text> = [
   "See pages 11-17, especially the table of willow varieties.",
 ]
 
-// Each subject goes on for up to `most_sentences`, as a preview of the message would.
+// Each message's preview has up to `most_sentences`.
 pub fn sample_mail(count: Size, most_sentences: Size) -> List<Message> {
   var rng = random.new(7)
   List.filled_by(count, row => {
-    var subject = copy openings[rng.below(openings.size)]
+    subject = openings[rng.below(openings.size)]
+    var preview = ""
     for at in 0..rng.below(most_sentences + 1) {
-      subject.add("{if at == 0 { " -" } else { "" }} {sentences[rng.below(sentences.size)]}")
+      preview.add("{if at == 0 { " -" } else { "" }} {sentences[rng.below(sentences.size)]}")
     }
 
     sender = senders[rng.below(senders.size)]
-    Message { sender, subject, date: "Jan {31 - row % 31}", is_unread: rng.below(4) == 0 }
+    Message { sender, subject, preview, date: "Jan {31 - row % 31}", is_unread: rng.below(4) == 0 }
   })
+}
+
+// The inks of a subject, of what's less important, and of a search match.
+data Inks { strong: Ink, faint: Ink, found: Ink }
+
+fn Inks.new(strong: u32, faint: u32, found: u32) -> Inks {
+  Inks { strong: ink_of(strong), faint: ink_of(faint), found: ink_of(found) }
+}
+
+fn ink_of(color: u32) -> Ink {
+  [_, red, green, blue] = color.be_bytes()
+
+  // Thin, dark letters look pale at a screen's true gamma of about 2.2.
+  Ink.new(Color { red, green, blue }, :gamma(1.6))
 }
 
 // Fonts and inks take a while to prepare, so they're kept from frame to frame.
 pub type Inbox {
   messages: List<Message>,
+  query: Text,
   painter: Painter,
   regular: Font,
   bold: Font,
-  black: Ink,
-  gray: Ink,
-  white: Ink,
+  inks: Inks,
+  selected_inks: Inks,
 }
 
-pub fn Inbox.new(take messages: List<Message>) -> Inbox {
-  // Thin, dark letters look pale at a screen's true gamma of about 2.2.
-  curve = Curve.gamma(1.6)
+pub fn Inbox.new(take messages: List<Message>, query: Str = "the") -> Inbox {
   Inbox {
     messages,
+    query,
     painter: Painter.new(),
     regular: typeface.regular(),
     bold: typeface.bold(),
-    black: Ink.new(Color { red: 0, green: 0, blue: 0 }, curve),
-    gray: Ink.new(Color { red: 80, green: 84, blue: 92 }, curve),
-    white: Ink.new(Color { red: 255, green: 255, blue: 255 }, curve),
+    inks: Inks.new(strong: 0x000000, faint: 0x50545c, found: 0xc5221f),
+    selected_inks: Inks.new(strong: 0xffffff, faint: 0xffffff, found: 0xffe14d),
   }
 }
 
@@ -95,8 +108,15 @@ pub fn Inbox.paint(edit self, edit pixels: [u8], target: Target, scroll: Size, s
   for row in scroll / row_height..last {
     message = @messages[row]
     font = if message.is_unread { @bold } else { @regular }
-    ink = if row == selected { @white } else { @black }
-    date_ink = if row == selected { @white } else { @gray }
+    inks = if row == selected { @selected_inks } else { @inks }
+    runs = picked_out(
+      [
+        Run { text: message.subject, font, ink: inks.strong },
+        Run { text: message.preview, font: @regular, ink: inks.faint },
+      ],
+      @query,
+      inks.found,
+    )
 
     top = row * row_height - scroll
     sender = Cell { left: gap, top, width: sender_width, height: row_height, baseline, indent: 3 }
@@ -106,10 +126,37 @@ pub fn Inbox.paint(edit self, edit pixels: [u8], target: Target, scroll: Size, s
     indent = 3 * (date_width - 1) - @regular.measure(message.date)
     date = Cell { ..sender, left: date_left, width: date_width, indent }
 
-    @painter.draw(edit pixels, target, sender, message.sender, font, ink)
-    @painter.draw(edit pixels, target, subject, message.subject, font, ink)
-    @painter.draw(edit pixels, target, date, message.date, @regular, date_ink)
+    @painter.draw(edit pixels, target, sender, message.sender, font, inks.strong)
+    @painter.draw_runs(edit pixels, target, subject, runs)
+    @painter.draw(edit pixels, target, date, message.date, @regular, inks.faint)
   }
+}
+
+// Gives another ink to the first word of a line that's `query`.
+fn picked_out(line: [Run], query: Str, ink: Ink) -> List<Run> {
+  for at, run in line {
+    start = find_word(run.text, query) else continue
+    end = start + query.size
+    parts = [
+      Run { ..run, text: run.text[..start] },
+      Run { ..run, text: run.text[start..end], ink },
+      Run { ..run, text: run.text[end..] },
+    ]
+
+    return line[..at] + parts + line[at + 1..]
+  }
+
+  copy line
+}
+
+fn find_word(text: Str, query: Str) -> Size? {
+  var start: Size = 0
+  for word in text.split(' ') {
+    if word == query { return start }
+    start += word.size + 1
+  }
+
+  none
 }
 
 // On a transparent target, only the selected row has a background.

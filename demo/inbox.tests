@@ -46,3 +46,45 @@ test "a window of any size shows the same senders, and no other column runs into
     expect narrow[y * target.stride..][..shown] == wide[y * window.stride..][..shown]
   }
 }
+
+test "only the first whole word that matches is picked out" {
+  (font, inks) = (typeface.regular(), Inks.new(0, 1, 2))
+  line = [
+    Run { text: "Other é", font, ink: inks.strong },
+    Run { text: " - the fox, the dog", font, ink: inks.faint },
+  ]
+
+  expect picked_out(line, "the", inks.found).map(run => run.text)
+    == ["Other é", " - ", "the", " fox, the dog"]
+  expect picked_out(line, "é", inks.found).map(run => run.text)
+    == ["Other ", "é", "", " - the fox, the dog"]
+  expect picked_out(line, "cat", inks.found).size == 2
+}
+
+test "a row has its subject in bold, and then its preview in regular gray with the match in red" {
+  message = Message {
+    sender: "",
+    subject: "Hi",
+    preview: " - see the van",
+    date: "",
+    is_unread: true,
+  }
+
+  var list = Inbox.new([message]), painter = Painter.new()
+  target = Target { ..window, height: row_height }
+  var pixels = List.filled(target.stride * row_height, u8(255))
+  var expected = copy pixels
+  list.paint(edit pixels, target, scroll: 0, selected: -1)
+
+  (bold, regular, gray) = (typeface.bold(), typeface.regular(), ink_of(0x50545c))
+  (black, red) = (ink_of(0), ink_of(0xc5221f))
+  cell = Cell { left: subject_left, top: 0, width: 148, height: row_height, baseline, indent: 3 }
+  painter.draw_runs(edit expected, target, cell, [
+    Run { text: "Hi", font: bold, ink: black },
+    Run { text: " - see ", font: regular, ink: gray },
+    Run { text: "the", font: regular, ink: red },
+    Run { text: " van", font: regular, ink: gray },
+  ])
+
+  expect pixels == expected
+}
