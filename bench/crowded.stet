@@ -1,6 +1,7 @@
 // Scrolls through 20,000 different messages for 3,000 whole repaints of a 1920x1080 screen. The
-// times go to the log, and a checksum of the pictures to standard output.
-import sharptext { Alpha, Cell, Color, Font, Ink, Painter, StripeOrder, Target }
+// times go to the log, and a checksum of the pictures to standard output. If it's given a number,
+// it draws each subject as that many runs.
+import sharptext { Alpha, Cell, Color, Font, Ink, Painter, Run, StripeOrder, Target }
 import ../demo/inbox { Message, fill, paper, row_height }
 import ../demo/typeface
 import ./mail { crowded_mail }
@@ -26,6 +27,7 @@ const colors: [u32; 8] = [
 data Style { regular: Font, bold: Font, inks: List<Ink> }
 
 fn main() {
+  run_count = Env.args().first().map(arg => arg.to_int() else panic("give a number of runs"))
   messages = crowded_mail(message_count)
   start = Clock.monotonic()
   style = Style { regular: typeface.regular(), bold: typeface.bold(), inks: colors.map(ink_of) }
@@ -40,7 +42,7 @@ fn main() {
     scroll = frame * (message_count * row_height - height) / frames
 
     before = Clock.monotonic()
-    paint(edit painter, edit pixels, target, messages, style, scroll)
+    paint(edit painter, edit pixels, target, messages, style, scroll, run_count)
     times[Int(screen)].push((Clock.monotonic() - before).micros())
     if frame % 97 == 0 { checksum = hash(checksum, pixels) }
   }
@@ -66,6 +68,7 @@ fn paint(
   messages: [Message],
   style: Style,
   scroll: Size,
+  run_count: Int?,
 ) {
   selected = scroll / row_height + 20
   for row in scroll / row_height..(scroll + height).ceil_div(row_height) {
@@ -81,9 +84,29 @@ fn paint(
     indent = 3 * 47 - style.regular.measure(message.date)
     date = Cell { ..sender, left: 1864, width: 48, indent }
     painter.draw(edit pixels, target, sender, message.sender, font, style.inks[inks[0]])
-    painter.draw(edit pixels, target, subject, message.subject, font, style.inks[inks[1]])
+    if run_count is some(count) {
+      first = Run { text: message.subject, font, ink: style.inks[inks[1]] }
+      painter.draw_runs(edit pixels, target, subject, cut_up(first, count, style))
+    } else {
+      painter.draw(edit pixels, target, subject, message.subject, font, style.inks[inks[1]])
+    }
+
     painter.draw(edit pixels, target, date, message.date, style.regular, style.inks[inks[2]])
   }
+}
+
+// Every cut is in sight, and changes the ink, so that each run is a stretch.
+fn cut_up(whole: Run, count: Int, style: Style) -> List<Run> {
+  var runs = List<Run>(), run = copy whole
+  for at in 1..count {
+    head = run.text.first_bytes(min(whole.text.size, 220) / count)
+    runs.push(Run { ..run, text: head })
+    font = if at % 2 == 0 { style.bold } else { style.regular }
+    run = Run { text: run.text[head.size..], font, ink: style.inks[2 + at % 5] }
+  }
+
+  runs.push(run)
+  runs
 }
 
 fn hash(seed: u64, pixels: [u8]) -> u64 {

@@ -3,8 +3,12 @@
 set -eu
 
 stet build bench/crowded.stet -o tmp/crowded
-checksum=$(tmp/crowded)
-if [ "$checksum" != 13812824808070585693 ]; then
-  echo "the checksum is now $checksum" >&2
-  exit 1
-fi
+
+# Subjects of one run each are the plain lines.
+for runs in "" 1; do
+  checksum=$(tmp/crowded $runs)
+  if [ "$checksum" != 13812824808070585693 ]; then
+    echo "the checksum of \`crowded $runs\` is now $checksum" >&2
+    exit 1
+  fi
+done

@@ -1,5 +1,5 @@
 // Runs the package on inputs that are far larger than an inbox's.
-import sharptext { Cell, Color, Font, Ink, Mask, Painter, Scale, Target }
+import sharptext { Cell, Color, Font, Ink, Mask, Painter, Run, Scale, Target, measure_runs }
 
 const most = (1 << 16) - 1
 
@@ -11,6 +11,9 @@ fn main() {
   check("the start of that subject as fast as a short one's", stops_at_the_edge())
   check("ten million tabs and line breaks", long_preview())
   check("a glyph that fills an 8K screen", full_screen())
+  check("a run of ten million letters as fast as a hundred", long_run())
+  check("a million runs", many_runs())
+  check("runs in a huge font as fast as in a small one", runs_borrow_their_fonts())
 }
 
 fn check(name: Str, is_right: Bool) {
@@ -108,4 +111,93 @@ fn best_time(text: Str) -> Duration {
 
 fn full_screen() -> Bool {
   greens(7680, 4320, "a".repeat(8), slabs(960, 4320, 1, 1)).all(green => green == 0)
+}
+
+const row = Target {
+  width: 80,
+  height: 12,
+  stride: 320,
+  format: :rgba,
+  stripes: :rgb,
+  alpha: :opaque,
+}
+
+const row_cell = Cell { left: 0, top: 0, width: 80, height: 12, baseline: 10 }
+const black = Color { red: 0, green: 0, blue: 0 }
+const red = Color { red: 255, green: 0, blue: 0 }
+
+// The picture of a black "l" and then some red text, and the best times to make its runs and draw
+// them, with a new line each time and with the same one.
+data Trial { pixels: List<u8>, first: Duration, again: Duration }
+
+fn trial(font: Font, text: Str, second_font: Font) -> Trial {
+  (first_ink, second_ink) = (Ink.new(black), Ink.new(red))
+  var pixels = List.filled(row.stride * row.height, u8(255))
+  var painter = Painter.new()
+  var best = [1h, 1h]
+  for turn in 0..200 {
+    pixels.fill(255)
+    start = Clock.monotonic()
+    runs = [
+      Run { text: "l", font, ink: first_ink },
+      Run { text, font: second_font, ink: second_ink },
+    ]
+    painter.draw_runs(edit pixels, row, Cell { ..row_cell, indent: 99 - turn / 2 }, runs)
+    best[turn % 2] = min(best[turn % 2], Clock.monotonic() - start)
+  }
+
+  Trial { pixels, first: best[0], again: best[1] }
+}
+
+fn Trial.is_like(self, other: Trial) -> Bool {
+  @pixels == other.pixels and @first < (other.first + 1us) * 5 and @again < (other.again + 1us) * 5
+}
+
+fn font_a() -> Font {
+  stem = Mask { coverage: List.filled(3 * 8, u8(255)), width: 3, height: 8, left: 3, top: 8 }
+  Font.new(Scale { across: 3, down: 1, units: 64 }, stem, 213)
+}
+
+fn font_b() -> Font {
+  slab = Mask { coverage: List.filled(12 * 20, u8(255)), width: 12, height: 20, left: 6, top: 20 }
+  Font.new(Scale { across: 6, down: 2, units: 64 }, slab, 224, :soft)
+}
+
+fn long_run() -> Bool {
+  (a, b) = (font_a(), font_b())
+  trial(a, "l".repeat(10_000_000), b).is_like(trial(a, "l".repeat(100), b))
+}
+
+// Copying this font's 50,000 glyphs would take about a thousand times as long.
+fn runs_borrow_their_fonts() -> Bool {
+  var huge = font_a()
+  box = Mask { coverage: List.filled(24 * 8, u8(255)), width: 24, height: 8, left: 3, top: 8 }
+  for code in 0x100..0x100 + 50_000 {
+    huge.add(Char.of(u32(code)) else panic("it's a character"), box, 640)
+  }
+
+  trial(huge, "ll", huge).is_like(trial(font_a(), "ll", font_a()))
+}
+
+// Only the line's end is in sight. The inks of the runs before that take turns, or are all the
+// same.
+fn many_runs() -> Bool {
+  (font, inks) = (font_a(), [Ink.new(black), Ink.new(red)])
+  text = "l".repeat(1_000_000)
+  cell = Cell { ..row_cell, indent: 200 - font.measure(text) }
+  var expected = List.filled(row.stride * row.height, u8(255)), painter = Painter.new()
+  painter.draw(edit expected, row, cell, text, font, inks[0])
+  for mixed in [0, text.size - 100] {
+    runs = List.filled_by(text.size, at => Run {
+      text: "l",
+      font,
+      ink: inks[if at < mixed { at % 2 } else { 0 }],
+    })
+
+    var pixels = List.filled(expected.size, u8(255))
+    painter.draw_runs(edit pixels, row, cell, runs)
+    if pixels != expected or measure_runs(runs).width != font.measure(text) { return false }
+  }
+
+  expected.has(73)
 }
