@@ -177,6 +177,7 @@ fn Cache.remember(edit self, entry: Entry) {
   proved require @work < 2 * most_work
 
   claim @shelf == old @shelf and @limit == old @limit
+  claim @work >= old @work and @repeated_work == old @repeated_work
   claim every key, kept in @entries { kept == entry or (old @entries).get(key) == kept }
 
   // A key counts for several times its size, which bounds the entries even if strips are blank.
@@ -236,11 +237,36 @@ spec fn is_label_of(label: [u8], span: Span) -> Bool {
 }
 
 proof fn key_has_everything(key: [u8], patch: Patch, other: Patch) {
+  (stretch, others) = (patch.line.stretch, other.line.stretch)
+
   require is_key_of(key, patch), is_key_of(key, other)
 
   claim patch.line.smoothing == other.line.smoothing
-  claim patch == other
-    or any span in other.line.stretch.spans { patch.line.stretch.collides_with(span.font) }
+  claim if every span in others.spans { not stretch.collides_with(span.font) } { patch == other }
+
+  prove style_of(patch.line.smoothing, stretch) == style_of(other.line.smoothing, others)
+  prove stretch.overflows == others.overflows
+  if every span in others.spans { not stretch.collides_with(span.font) } {
+    lists_just_one(key[head_size..], stretch.spans, others.spans)
+  }
+}
+
+proof fn lists_just_one(bytes: [u8], spans: [Span], others: [Span]) {
+  require lists(bytes, spans), lists(bytes, others)
+  require every span in spans {
+    every other in others { not span.font.collides_with(other.font) }
+  }
+
+  decreases spans.size
+
+  claim spans == others
+
+  if spans.last() is some(span) and others.last() is some(other) {
+    prove span.text.size == other.text.size and span.font.fingerprint == other.font.fingerprint
+    prove span == other
+    start = bytes.size - label_size - span.text.size
+    lists_just_one(bytes[..start], spans[..spans.size - 1], others[..others.size - 1])
+  }
 }
 
 // A key has all that a strip's tiles depend on. Returns false if it would be too long to keep.

@@ -10,7 +10,8 @@ import ./font {
 }
 import ./glyph { Smoothing, band_rows }
 import ./ideal {
-  adds_one_glyph, earlier_glyphs_fall_short, ink_before, ink_of, later_glyphs_fall_short,
+  adds_one_glyph, adds_one_span, earlier_glyphs_fall_short, ink_before, ink_of,
+  later_glyphs_fall_short,
 }
 import ./pen { split, ticks_per_unit, ticks_round_alike }
 import ./sheet { Glyph, Sheet, most_pieces, not_small }
@@ -213,9 +214,20 @@ pub fn Coverage.gather(
   claim if is_ready { @shows(spans, smoothing, window) }
 
   (@bands, @width) = (0, 0)
+  spec blank = self
   end = @add_span(spans[first], smoothing, from, window)
+  proof if is_ready {
+    adds_first_span(spans, first, smoothing, window, blank, self)
+  }
+
   for later in first + 1..spans.size {
+    invariant if is_ready { @shows(spans[..later], smoothing, window) }
+
+    spec before = self
     _ = @add_span(spans[later], smoothing, spans[later].beginning(), window)
+    proof if is_ready {
+      adds_next_span(spans, later, smoothing, window, before, self)
+    }
   }
 
   end

@@ -7,7 +7,7 @@ import ./cell { Cell }
 import ./charmap { space_code }
 import ./font { Font, Span, id_at, moves_by_advance, pen_at, starts_char, stripe_of }
 import ./glyph { Smoothing }
-import ./ideal { Line, adds_one_glyph, faded, ink_before, ink_of, kept_at }
+import ./ideal { Line, adds_one_glyph, adds_one_span, faded, ink_before, ink_of, kept_at }
 import ./ink { Ink }
 import ./line { Drawing }
 import ./pen { rounded }
@@ -240,14 +240,12 @@ pub proof fn tabs_and_breaks_are_spaces(
       every byte in 0..4 { drawing.coverage(x, y, byte) == other.coverage(x, y, byte) }
     }
   } by {
-    rests_agree(
-      Span { font, text: given },
-      drawing.line().smoothing,
-      0,
-      Span { font, text },
-      0,
-      drawing.line().along(x, stripe_for(drawing.target, byte)),
-      y - drawing.baseline(),
-    )
+    (smoothing, row) = (drawing.line().smoothing, y - drawing.baseline())
+    along = drawing.line().along(x, stripe_for(target, byte))
+    rests_agree(Span { font, text: given }, smoothing, 0, Span { font, text }, 0, along, row)
+    adds_one_span(drawing.stretch.spans, 0, smoothing, along, row)
+    adds_one_span(other.stretch.spans, 0, smoothing, along, row)
+    prove ink_of(drawing.stretch.spans, smoothing, along, row)
+      == ink_of(other.stretch.spans, smoothing, along, row)
   }
 }

@@ -23,7 +23,7 @@ pub fn draw_runs(
   if visible.is_empty() { return }
 
   Layout { spans, end } = lay_out(runs, sight_of(runs, cell, visible.right))
-  overflows = cell.indent + end > 3 * cell.width
+  overflows = end > 3 * cell.width - cell.indent
   var first: Size = 0
   while first < spans.size {
     decreases spans.size - first
@@ -55,8 +55,13 @@ data Layout { spans: List<Span>, end: Int }
 
 // Lays out the characters that are less than `sight` stripes along the line. The rest aren't read.
 fn lay_out(runs: [Run], sight: Int) -> Layout {
+  claim never panics except [line_is_too_long]
+  claim result.spans.size <= runs.size
+
   var spans = List<Span>(), pen: Pen = 0, end = 0
-  for run in runs {
+  for at, run in runs {
+    invariant spans.size == at
+
     if end >= sight { break }
     span = Span { font: run.font, text: run.text, start: pen }
     cursor = skip(span, span.beginning(), sight)
@@ -70,6 +75,8 @@ fn lay_out(runs: [Run], sight: Int) -> Layout {
 // Returns the first run after `first` that isn't empty and has another ink, or else the end.
 fn stretch_end(runs: [Run], first: Size) -> Size {
   proved require first < runs.size
+
+  claim first < result <= runs.size
 
   for at in first + 1..runs.size {
     if not runs[at].text.is_empty() and runs[at].ink.id != runs[first].ink.id { return at }

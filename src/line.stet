@@ -113,7 +113,11 @@ pub fn Scratch.draw(
   (highest, lowest) = stretch.rows()
   first_row = max(visible.top - baseline, highest)
   end_row = min(visible.bottom - baseline, lowest)
-  if visible.is_empty() or end_row <= first_row { return }
+  if visible.is_empty() or end_row <= first_row {
+    proof starts_drawing(drawing, highest, lowest, baseline + first_row, pixels)
+    proof ends_drawing(drawing, highest, lowest, baseline + first_row, pixels, pixels)
+    return
+  }
 
   @ramps.start_line()
   first_band = first_row.floor_div(band_rows)

@@ -13,6 +13,16 @@ pub proof fn adds_one_glyph(span: Span, smoothing: Smoothing, at: Int, x: Int, y
   unfold ink_before(span, smoothing, at + utf8_width(text[at]), x, y) 4
 }
 
+pub proof fn adds_one_span(spans: [Span], at: Int, smoothing: Smoothing, x: Int, y: Int) {
+  require 0 <= at < spans.size
+
+  claim ink_of(spans[..at + 1], smoothing, x, y)
+    == ink_of(spans[..at], smoothing, x, y)
+      + ink_before(spans[at], smoothing, spans[at].text.size, x, y)
+
+  prove spans[..at + 1][..at] == spans[..at]
+}
+
 pub proof fn earlier_glyphs_fall_short(
   span: Span,
   smoothing: Smoothing,

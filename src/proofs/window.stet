@@ -251,3 +251,69 @@ pub proof fn earlier_spans_fall_short(
     earlier_glyphs_fall_short(last, smoothing, last.text.size, limit, x, y)
   }
 }
+
+proof fn adds_first_span(
+  spans: [Span],
+  first: Int,
+  smoothing: Smoothing,
+  window: Window,
+  before: Coverage,
+  after: Coverage,
+) {
+  require 0 <= first < spans.size, window.is_past(spans, first), window.fits(smoothing)
+  require before.is_blank(),
+    before.is_noted(smoothing),
+    after.adds(before, spans[first], smoothing, window)
+
+  claim after.shows(spans[..first + 1], smoothing, window)
+
+  prove every column in 0..window.columns(smoothing) {
+    every row in 0..window_rows {
+      ink_of(
+        spans[..first],
+        smoothing,
+        window.along(smoothing, column),
+        window.top * band_rows + row,
+      ) == 0
+    }
+  } by {
+    earlier_spans_fall_short(
+      window,
+      spans[..first],
+      smoothing,
+      window.along(smoothing, column),
+      window.top * band_rows + row,
+    )
+  }
+
+  adds_next_span(spans, first, smoothing, window, before, after)
+}
+
+proof fn adds_next_span(
+  spans: [Span],
+  at: Int,
+  smoothing: Smoothing,
+  window: Window,
+  before: Coverage,
+  after: Coverage,
+) {
+  require 0 <= at < spans.size, before.shows(spans[..at], smoothing, window)
+  require after.adds(before, spans[at], smoothing, window)
+
+  claim after.shows(spans[..at + 1], smoothing, window)
+
+  prove every column in 0..window.columns(smoothing) {
+    every row in 0..window_rows {
+      (x, y) = (window.along(smoothing, column), window.top * band_rows + row)
+      after.level(column, row) == min(ink_of(spans[..at + 1], smoothing, x, y), 255)
+    }
+  } by {
+    adds_one_span(
+      spans,
+      at,
+      smoothing,
+      window.along(smoothing, column),
+      window.top * band_rows + row,
+    )
+  }
+}
