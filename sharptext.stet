@@ -10,8 +10,9 @@ import ./src/ink as inks
 import ./src/layout
 import ./src/line { Drawing, Scratch }
 import ./src/mask
+import ./src/mixed { MixedLine }
 import ./src/pen
-import ./src/run { check_units, end_of, measure, share_units }
+import ./src/run { check_units, collide_with, end_of, measure, share_units }
 import ./src/stretch { Stretch }
 import ./src/target as targets
 
@@ -119,6 +120,17 @@ pub fn Painter.draw_runs(edit self, edit pixels: [u8], target: Target, cell: Cel
   claim terminates
   claim every at in 0..pixels.size {
     pixels[at] == (old pixels)[at] or is_in_cell(target, cell, at)
+  }
+
+  // Each pixel in the cell gets just the inks that src/mixed.stet says, whatever was drawn before.
+  claim if succeeds and every each in runs {
+    (old self).tells_apart(each.font) and not collide_with(runs, each.font)
+  } {
+    MixedLine { target, cell, runs }.turns(old pixels, pixels)
+  }
+
+  claim every other: Font {
+    if (old self).tells_apart(other) and not collide_with(runs, other) { @tells_apart(other) }
   }
 
   claim every width: Length {

@@ -75,8 +75,14 @@ spec fn are_alike(sheet: Sheet, other: Sheet, id: Int) -> Bool {
 }
 
 // The exact sum of a text's advances.
-pub spec fn Font.width_of(self, text: [u8]) -> Int {
-  utf8_chars(text).sum(code => if 0 <= code <= last_code { @advance_of(code) } else { 0 })
+pub spec fn Font.width_of(self, text: [u8]) -> Int { @advances(utf8_chars(text)) }
+
+internal spec fn Font.advances(self, codes: [Int]) -> Int {
+  codes.sum(code => if 0 <= code <= last_code { @advance_of(code) } else { 0 })
+}
+
+internal spec fn Font.glyph_of(self, code: Int) -> Int {
+  if 0 <= code <= last_code { @ids.get(code) } else { missing_id }
 }
 
 const last_code = 0x10_ffff
@@ -358,7 +364,11 @@ pub spec fn Cursor.is_on(self, span: Span) -> Bool {
   span.text.is_boundary(@at) and @pen == pen_at(span, @at)
 }
 
-pub inline fn Span.beginning(self) -> Cursor { Cursor { at: 0, pen: @start } }
+pub inline fn Span.beginning(self) -> Cursor {
+  claim result.is_on(self)
+
+  Cursor { at: 0, pen: @start }
+}
 
 // Moves to the first character that's at least `limit` stripes along the line, or else to the end.
 pub fn skip(span: Span, from: Cursor, limit: Int) -> Cursor {

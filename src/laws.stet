@@ -5,7 +5,9 @@ part proofs/laws
 import ./canvas { level_at, stripe_for }
 import ./cell { Cell }
 import ./charmap { space_code }
-import ./font { Font, Span, id_at, moves_by_advance, pen_at, starts_char, stripe_of }
+import ./font {
+  Font, Span, id_at, moves_by_advance, pen_at, reads_one_char, starts_char, stripe_of,
+}
 import ./glyph { Smoothing }
 import ./ideal { Line, adds_one_glyph, adds_one_span, faded, ink_before, ink_of, kept_at }
 import ./ink { Ink }

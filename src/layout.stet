@@ -1,12 +1,35 @@
 // Draws a line of runs, by finding where each starts and then drawing one stretch after another.
+part proofs/layout
+
+import ./canvas { inked, level_at }
 import ./cell { Cell, extent }
 import ./fade { right_fade }
-import ./font { Span, line_is_too_long, skip }
-import ./line { Scratch }
-import ./pen { Pen }
-import ./run { Run, share_units }
+import ./font { Font, Span, line_is_too_long, pen_at, skip, stripes_are_in_order }
+import ./ideal { adds_one_span, faded, ink_before, ink_of, kept_at }
+import ./lanes { alpha_byte, pixel_bytes }
+import ./line { Drawing, Scratch }
+import ./mixed {
+  MixedLine, Site, a_span_has_its_letters, cuts_cleanly, later_letters_fall_short, paints_next_run,
+}
+import ./pen { Pen, rounded }
+import ./run { Run, collide_with, end_of, ends_are_in_order, share_units, width_of }
 import ./stretch { Stretch }
-import ./target { Length, Target, bounds, bytes_needed }
+import ./target { Length, Target, bounds, bytes_needed, same_outside, smoothing_of }
+
+// Whether a painter can tell each of the runs' fonts from those that it has met, and from each
+// other.
+pub spec fn knows(scratch: Scratch, runs: [Run]) -> Bool {
+  every run in runs {
+    scratch.tells_apart(run.font) and not collide_with(runs, run.font)
+  }
+}
+
+// Whether the runs' fonts are the only ones that another could newly be mistaken for.
+pub spec fn adds_only(scratch: Scratch, earlier: Scratch, runs: [Run]) -> Bool {
+  every other: Font {
+    if earlier.tells_apart(other) and not collide_with(runs, other) { scratch.tells_apart(other) }
+  }
+}
 
 pub fn draw_runs(
   edit scratch: Scratch,
@@ -15,33 +38,72 @@ pub fn draw_runs(
   cell: Cell,
   runs: [Run],
 ) {
+  spec line = MixedLine { target, cell, runs }
+  spec is_known = knows(old scratch, runs)
+
   proved require pixels.size >= bytes_needed(target), share_units(runs)
 
   claim never panics except [line_is_too_long]
+  claim same_outside(line.visible(), target.stride, old pixels, pixels)
+  claim if is_known { line.turns(old pixels, pixels) }
+  claim adds_only(scratch, old scratch, runs)
+  claim every width in target.width..1 << 31 {
+    if (old scratch).is_bounded(width) { scratch.is_bounded(width) }
+  }
 
   visible = extent(cell).intersection(bounds(target))
   if visible.is_empty() { return }
 
-  Layout { spans, end } = lay_out(runs, sight_of(runs, cell, visible.right))
+  sight = sight_of(runs, cell, visible.right)
+  Layout { spans, end } = lay_out(runs, sight)
   overflows = end > 3 * cell.width - cell.indent
+  proof if runs.size > 0 { ends_are_in_order(runs, spans.size, runs.size) }
+  prove is_laid_out(line, spans, overflows, sight)
+  prove every at, span in spans { span.font == runs[at].font }
+  proof starts_runs(line, spans.size, pixels)
   var first: Size = 0
   while first < spans.size {
     decreases spans.size - first
+    invariant first <= spans.size and adds_only(scratch, old scratch, runs)
+    invariant if is_known { is_drawn_to(line, first, spans.size, old pixels, pixels) }
 
     if runs[first].text.is_empty() {
+      proof if is_known { skips_empty_run(line, first, spans.size, old pixels, pixels) }
       first += 1
       continue
     }
 
     next = stretch_end(runs[..spans.size], first)
-    stretch = Stretch { spans: spans[first..next], overflows }
-    scratch.draw(edit pixels, target, cell, stretch, runs[first].ink)
+    (stretch, ink) = (Stretch { spans: spans[first..next], overflows }, runs[first].ink)
+    prove every font: Font { collide_with(runs, font) or not stretch.collides_with(font) }
+    prove if is_known { scratch.knows(stretch) }
+    spec (drawing, before) = (Drawing { target, cell, stretch, ink }, pixels)
+    scratch.draw(edit pixels, target, cell, stretch, ink)
+    proof if is_known {
+      draws_next_stretch(
+        line,
+        spans,
+        overflows,
+        sight,
+        first,
+        next,
+        drawing,
+        old pixels,
+        before,
+        pixels,
+      )
+    }
+
     first = next
   }
+
+  proof if is_known { ends_runs(line, spans.size, sight, old pixels, pixels) }
 }
 
 // Returns how many stripes of a line have to be read, to draw the pixels that are left of `right`.
 fn sight_of(runs: [Run], cell: Cell, right: Length) -> Int {
+  claim is_far_enough(result, runs, cell, right)
+
   var reach = 0
   for run in runs { reach = min(reach, run.font.reach.left) }
   sight = 3 * (right - reach - cell.left) - cell.indent
@@ -55,17 +117,27 @@ data Layout { spans: List<Span>, end: Int }
 
 // Lays out the characters that are less than `sight` stripes along the line. The rest aren't read.
 fn lay_out(runs: [Run], sight: Int) -> Layout {
+  proved require share_units(runs)
+
   claim never panics except [line_is_too_long]
   claim result.spans.size <= runs.size
+  claim every at, span in result.spans { is_span_of(span, runs, at, sight) }
+  claim result.end <= end_of(runs[..result.spans.size])
+  claim result.end >= sight or (result.spans.size == runs.size and result.end == end_of(runs))
 
   var spans = List<Span>(), pen: Pen = 0, end = 0
   for at, run in runs {
-    invariant spans.size == at
+    invariant spans.size == at and end <= end_of(runs[..at])
+    invariant end >= sight or (pen == width_of(runs[..at]) and end == end_of(runs[..at]))
+    invariant every done, span in spans { is_span_of(span, runs, done, sight) }
 
     if end >= sight { break }
     span = Span { font: run.font, text: run.text, start: pen }
     cursor = skip(span, span.beginning(), sight)
     spans.push(Span { ..span, text: run.text[..cursor.at] })
+    prove is_span_of(spans[at], runs, at, sight)
+    proof stripes_are_in_order(span, cursor.at)
+    prove width_of(runs[..at + 1]) == pen_at(span, run.text.size)
     (pen, end) = (cursor.pen, run.font.ruler.nearest_stripe(cursor.pen))
   }
 
@@ -77,6 +149,12 @@ fn stretch_end(runs: [Run], first: Size) -> Size {
   proved require first < runs.size
 
   claim first < result <= runs.size
+  claim every at in first..result {
+    runs[at].text.is_empty() or runs[at].ink.id == runs[first].ink.id
+  }
+
+  claim result == runs.size
+    or not (runs[result].text.is_empty() or runs[result].ink.id == runs[first].ink.id)
 
   for at in first + 1..runs.size {
     if not runs[at].text.is_empty() and runs[at].ink.id != runs[first].ink.id { return at }

@@ -54,12 +54,14 @@ pub spec fn Drawing.line(self) -> Line { Line.of(@stretch, smoothing_of(@target)
 
 pub spec fn Drawing.baseline(self) -> Int { @cell.top + @cell.baseline }
 
-pub spec fn Drawing.visible(self) -> Area {
+pub spec fn Drawing.visible(self) -> Area { visible_part(@target, @cell) }
+
+pub spec fn visible_part(target: Target, cell: Cell) -> Area {
   Area {
-    left: max(@cell.left, 0),
-    top: max(@cell.top, 0),
-    right: min(@cell.left + @cell.width, @target.width),
-    bottom: min(@cell.top + @cell.height, @target.height),
+    left: max(cell.left, 0),
+    top: max(cell.top, 0),
+    right: min(cell.left + cell.width, target.width),
+    bottom: min(cell.top + cell.height, target.height),
   }
 }
 

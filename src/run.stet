@@ -1,7 +1,7 @@
 // A line that's made of runs, each with its own font and ink.
 import ./font { Font, Span, line_is_too_long }
 import ./ink { Ink }
-import ./pen { Pen, UnitsPerPixel, rounded }
+import ./pen { Pen, UnitsPerPixel, rounded, rounds_in_order }
 
 // A run only borrows its parts, so making one copies none of them.
 pub data Run { text: Str, font: read Font, ink: read Ink }
@@ -28,6 +28,24 @@ pub spec fn width_of(runs: [Run]) -> Int { runs.sum(run => run.font.width_of(run
 // The stripe that's nearest to that.
 pub spec fn end_of(runs: [Run]) -> Int {
   if runs.size == 0 { 0 } else { rounded(width_of(runs), runs[0].font.ruler.units) }
+}
+
+pub proof fn ends_are_in_order(runs: [Run], at: Int, later: Int) {
+  require 0 <= at <= later <= runs.size, runs.size > 0
+
+  units = runs[0].font.ruler.units
+
+  claim end_of(runs[..at]) <= end_of(runs[..later])
+  claim end_of(runs[..later]) == rounded(width_of(runs[..later]), units)
+
+  prove width_of(runs[..at]) <= width_of(runs[..later])
+  prove rounded(0, units) == 0
+  rounds_in_order(width_of(runs[..at]), width_of(runs[..later]), units)
+}
+
+// Whether one of the runs' fonts is another than `font`, with the same digest.
+pub spec fn collide_with(runs: [Run], font: Font) -> Bool {
+  any run in runs { run.font.collides_with(font) }
 }
 
 // Advances can only be added up exactly if they're all in the same units.

@@ -51,3 +51,11 @@ proof fn pair_is_in_order(span: Span, at: Int, later: Int) {
   utf8_chars_join(text.bytes[..at], text.bytes[at..later])
   rounds_in_order(pen_at(span, at), pen_at(span, later), span.font.ruler.units)
 }
+
+pub proof fn reads_one_char(text: Str, at: Int) {
+  require starts_char(text, at)
+
+  claim utf8_whole(text, at) and text.is_boundary(at + utf8_width(text[at]))
+  claim utf8_chars(text.bytes[at..])
+    == [utf8_point(text, at)] + utf8_chars(text.bytes[at + utf8_width(text[at])..])
+}

@@ -42,11 +42,3 @@ proof fn rests_agree(
     )
   }
 }
-
-proof fn reads_one_char(text: Str, at: Int) {
-  require starts_char(text, at)
-
-  claim utf8_whole(text, at) and text.is_boundary(at + utf8_width(text[at]))
-  claim utf8_chars(text.bytes[at..])
-    == [utf8_point(text, at)] + utf8_chars(text.bytes[at + utf8_width(text[at])..])
-}

@@ -1,0 +1,101 @@
+part of mixed
+
+pub proof fn letters_join(
+  font: Font,
+  smoothing: Smoothing,
+  head: [Int],
+  tail: [Int],
+  pen: Int,
+  x: Int,
+  y: Int,
+) {
+  decreases head.size
+
+  claim letters(font, smoothing, head + tail, pen, x, y)
+    == letters(font, smoothing, head, pen, x, y)
+      + letters(font, smoothing, tail, pen + font.advances(head), x, y)
+
+  if head.first() is some(code) {
+    letters_join(font, smoothing, head[1..], tail, pen + font.advances([code]), x, y)
+    prove (head + tail)[1..] == head[1..] + tail
+    prove font.advances(head) == font.advances([code]) + font.advances(head[1..])
+  }
+}
+
+// Cutting a text between two characters moves none of them.
+pub proof fn cuts_cleanly(
+  font: Font,
+  smoothing: Smoothing,
+  text: Str,
+  at: Int,
+  pen: Int,
+  x: Int,
+  y: Int,
+) {
+  require text.is_boundary(at)
+
+  (head, tail) = (text.bytes[..at], text.bytes[at..])
+
+  claim font.width_of(text) == font.width_of(head) + font.width_of(tail)
+  claim letters(font, smoothing, utf8_chars(text), pen, x, y)
+    == letters(font, smoothing, utf8_chars(head), pen, x, y)
+      + letters(font, smoothing, utf8_chars(tail), pen + font.width_of(head), x, y)
+
+  utf8_chars_cut(text, at)
+  prove utf8_chars(text) == utf8_chars(head) + utf8_chars(tail)
+  letters_join(font, smoothing, utf8_chars(head), utf8_chars(tail), pen, x, y)
+}
+
+pub proof fn later_letters_fall_short(
+  font: Font,
+  smoothing: Smoothing,
+  codes: [Int],
+  pen: Int,
+  x: Int,
+  y: Int,
+) {
+  require x - rounded(pen, font.ruler.units) < 3 * font.reach.left
+  decreases codes.size
+
+  claim letters(font, smoothing, codes, pen, x, y) == 0
+
+  if codes.first() is some(code) {
+    next = pen + font.advances([code])
+    rounds_in_order(pen, next, font.ruler.units)
+    later_letters_fall_short(font, smoothing, codes[1..], next, x, y)
+  }
+}
+
+// A plain line's ideal picture has the same letters, from byte `at` on.
+pub proof fn a_span_has_its_letters(span: Span, smoothing: Smoothing, at: Int, x: Int, y: Int) {
+  (font, text) = (span.font, span.text)
+
+  require text.is_boundary(at)
+  decreases span.text.size - at
+
+  claim ink_before(span, smoothing, text.size, x, y)
+    == ink_before(span, smoothing, at, x, y)
+      + letters(font, smoothing, utf8_chars(text.bytes[at..]), pen_at(span, at), x, y)
+
+  if at < text.size {
+    (code, next) = (utf8_point(text, at), at + utf8_width(text[at]))
+    reads_one_char(text, at)
+    moves_by_advance(span, at)
+    adds_one_glyph(span, smoothing, at, x, y)
+    a_span_has_its_letters(span, smoothing, next, x, y)
+    prove font.glyph_of(code) == id_at(font, text, at)
+    prove pen_at(span, next) == pen_at(span, at) + font.advances([code])
+    prove utf8_chars(text.bytes[at..])[1..] == utf8_chars(text.bytes[next..])
+  }
+}
+
+pub proof fn paints_next_run(site: Site, runs: [Run], at: Int) {
+  require 0 <= at < runs.size
+
+  claim identical(
+    site.after(runs[..at + 1]),
+    site.painted(site.after(runs[..at]), runs[at], site.ink_of(runs[at], width_of(runs[..at]))),
+  )
+
+  prove identical(runs[..at + 1][..at], runs[..at])
+}
