@@ -49,7 +49,7 @@ pub proof fn a_line_overflows_by_its_width(
 }
 
 // A fade takes at most half of its cell.
-spec fn fade_width(cell: Cell) -> Int { min(cell.fade, cell.width / 2) }
+pub spec fn fade_width(cell: Cell) -> Int { min(cell.fade, cell.width / 2) }
 
 // Whether a pixel is near an edge that the line overflows.
 spec fn may_fade(drawing: Drawing, x: Int) -> Bool {
@@ -213,7 +213,7 @@ pub proof fn ink_is_true_to_its_color(
 }
 
 // A text's characters, with a space for each tab or line break that the font wasn't given.
-spec fn spaced(font: Font, text: [u8]) -> [Int] {
+pub spec fn spaced(font: Font, text: [u8]) -> [Int] {
   utf8_chars(text).map(code => if font.ids.stands_for_space(code) { space_code } else { code })
 }
 

@@ -19,7 +19,7 @@ pub proof fn moves_by_advance(span: Span, at: Int) {
   prove utf8_chars(text.bytes[at..next]) == [utf8_point(text, at)]
 }
 
-proof fn width_is_bounded(font: Font, text: [u8]) {
+pub proof fn width_is_bounded(font: Font, text: [u8]) {
   claim 0 <= font.width_of(text) <= text.size * (1 << 32)
 
   if text.size > 0 and utf8_whole(text, 0) { width_is_bounded(font, text[utf8_width(text[0])..]) }
