@@ -11,7 +11,7 @@ Each holds for a plain line, and for a line of runs as a whole.
 6. A line that's too long fades out before its column ends, and a line that fits doesn't fade.
 7. A whole screen of the list is repainted well within one frame. That leaves out lines that have more than 20 runs, or more than 1,000 bytes of glyphs that don't move the pen.
 8. A picture never depends on what its painter drew before, and what a painter keeps doesn't grow with the number of lines that it has drawn.
-9. A new program can add the package at the first try, with no extra step and no word of anything unproved. It can then run the README's example, prove itself and its dependencies, and be released.
+9. A new program can add the package at the first try, with no extra step and no word of anything unproved. It can then run the README's examples, prove itself and its dependencies, and be released.
 10. A line looks and measures just as it would with a space in place of each tab or line break that its font wasn't given. Those are U+0009 to U+000D, U+0085, U+2028 and U+2029.
 11. Cutting a run in two between any characters, or putting in an empty run that has the same units, changes neither the picture nor the width. A line of one run is the plain line.
 

@@ -1,5 +1,5 @@
 # sharptext
-A Stet package that draws small text with a screen's separate red, green and blue stripes, for three times the horizontal detail. You give it oversized glyph masks from any rasterizer. It filters them against colored fringes, prepares each at three offsets, and blends lines of text into your pixels through brightness tables. A line that's too long for its column fades out.
+A Stet package that draws small text with a screen's separate red, green and blue stripes, for three times the horizontal detail. You give it oversized glyph masks from any rasterizer. It filters them against colored fringes, prepares each at three offsets, and blends lines of text into your pixels through brightness tables. A line may mix fonts and inks, and one that's too long for its column fades out.
 
 Add it with `stet add DIR local/sharptext`, where DIR is this folder. The first time, that takes a minute or so on four cores, since it proves the package's guards.
 
@@ -29,7 +29,7 @@ fn main() {
 }
 ```
 
-`stet build demo/main.stet -o tmp/demo && tmp/demo` draws an inbox in a real typeface, and saves it as inbox.bmp. demo/inbox.stet is a scrolling list to start from, and demo/fonts/bake.c shows how to get masks from FreeType.
+`stet build demo/main.stet -o tmp/demo && tmp/demo` draws an inbox in a real typeface, with previews and a search match, and saves it as inbox.bmp. demo/inbox.stet is a scrolling list to start from, and demo/fonts/bake.c shows how to get masks from FreeType.
 
 ## The calls
 | Call | What it does |
@@ -40,6 +40,8 @@ fn main() {
 | `Ink.new(color, curve)` | Builds a color's brightness tables, which take about 20 KB and 20 microseconds. The curve is `:srgb` (the default) or `:gamma(g)`. The screen's true curve shows the least color, and a gamma near 1.6 makes thin, dark text stronger. |
 | `Painter.new()` | Makes a painter. It remembers the lines that it drew lately, so keep one from frame to frame. |
 | `painter.draw(edit pixels, target, cell, text, font, ink)` | Draws one line over whatever is in the cell. |
+| `painter.draw_runs(edit pixels, target, cell, runs)` | Draws a list of runs as one line. Each is a `Run { text, font, ink }`. |
+| `measure_runs(runs)` | Returns that line's `width`, and the `starts` of its runs, in stripes from the line's start. |
 
 - **A Mask** has a byte of coverage for each sample. Its top left corner is `left` samples right of the pen and `top` above the baseline.
 - **A Scale** says how many samples span a pixel, `across` and `down`, and how many `units` of an advance do. For exact advances, pass the typeface's units per em, and multiply each advance by the size in pixels.
@@ -49,6 +51,46 @@ fn main() {
 Each character is one glyph, from left to right. There's no kerning, shaping, right-to-left text or line breaking, so Arabic and Hebrew come out wrong.
 
 **A tab or a line break is drawn and measured as one space,** unless it was added itself. Those are U+0009 to U+000D, U+0085, U+2028 and U+2029, and there are no tab stops. If the font has no space either, they get the missing glyph. `has` is false of them until they're added, so if you add glyphs as they're first needed, add the space at the start and pass over these eight.
+
+## Mixing fonts and inks
+A `Run` only borrows its text, font and ink, so make the list afresh whenever you draw.
+
+**All of a line's fonts must have the same `units`,** though they may differ in size, oversize and filter. Otherwise both calls fail with `MixedUnits`, even if the odd run is empty or out of sight, and no pixel changes. For typefaces with different units to the em, use a multiple of them all. 256,000 is both 256 times 1,000 and 125 times 2,048, so no advance is rounded:
+
+```stet runs
+import local/sharptext { Cell, Color, Font, Ink, Mask, Painter, Run, Scale, Target, measure_runs }
+
+const units = 256_000
+
+// Every letter is a stem, whose advance is in its typeface's own units. The size is in pixels.
+fn stems(units_per_em: Int, size: Int, advance: Int) -> Font {
+  stem = Mask { coverage: List.filled(3 * 8, u8(255)), width: 3, height: 8, left: 3, top: 8 }
+  Font.new(Scale { across: 3, down: 1, units }, stem, advance * size * (units / units_per_em))
+}
+
+fn main() {
+  serif = stems(units_per_em: 1000, size: 12, advance: 278)
+  sans = stems(units_per_em: 2048, size: 11, advance: 569)
+  black = Ink.new(Color { red: 0, green: 0, blue: 0 })
+  red = Ink.new(Color { red: 255, green: 0, blue: 0 })
+  runs = [Run { text: "lll", font: serif, ink: black }, Run { text: "ll", font: sans, ink: red }]
+
+  // A highlight behind the red run would go from stripe 30 to 48, counted from the cell's indent.
+  measures = measure_runs(runs)
+  Console.print("{measures.starts} {measures.width}")  // [0, 30] 48
+
+  target = Target { width: 80, height: 12, stride: 320, format: :rgba, stripes: :rgb, alpha: :opaque }
+  var pixels = List.filled(target.stride * target.height, u8(255)), painter = Painter.new()
+  cell = Cell { left: 0, top: 0, width: 80, height: 12, baseline: 10 }
+  painter.draw_runs(edit pixels, target, cell, runs)
+  at = 5 * target.stride + 4 * 11  // This pixel is on the first red stem.
+  Console.print("{pixels[at]} {pixels[at + 1]} {pixels[at + 2]}")  // 255 73 156
+}
+```
+
+- **The runs share the cell's baseline,** and each letter is on the stripe that's nearest to the exact sum of all the advances before it. Each character comes from its own run's font, as do the missing glyph and the space for a tab. There's no fallback to another font.
+- **The line overflows and fades as a whole,** so a run that would fit alone fades too.
+- **Neighbors with the same color and curve form a stretch,** whatever their fonts, and empty runs are left out. A stretch's coverage adds up, and is blended once. Each stretch goes over those before it, and nothing is cut where two runs meet.
 
 ## Speed
 `stet build bench/crowded.stet -o tmp/crowded && tmp/crowded` scrolls through 20,000 messages in 11-pixel text, with 3,000 whole repaints of a 1920x1080 screen. These times are for a frame, on one core of a shared EPYC with AVX-512. They include 0.1 ms for the caller to fill the background.
@@ -60,23 +102,33 @@ Each character is one glyph, from left to right. There's no kerning, shaping, ri
 | Jumps, so that every line is new | 0.37 ms |
 | Scrolls by 7 rows, with only AVX2 (`--no-avx512`) | 0.73 ms |
 
+`tmp/crowded 5` draws every subject as five runs, each in sight and in another ink than the one before. These times are from a slower machine, a shared Xeon with AVX-512, so compare them with each other.
+
+| Each subject is | A frame |
+|-|-|
+| A plain line | 0.8 ms |
+| Five runs | 1.1 ms |
+| Twenty runs | 1.8 ms |
+
+- **There's no limit on the number of runs,** but a repaint within one frame is only promised for lines of up to 20. On the Xeon, 201 new lines of 20 runs in 100 inks take about 5 ms, even over a picture.
 - **Plain backgrounds are fastest.** A new line over a gradient or a picture takes four to ten times as long. bench/unusual.stet times those, and large and tiny text. bench/main.stet times the demo's list.
-- **A painter keeps the coverage of lines that keep coming back,** whatever their ink, background or height on the screen. That grows to about one frame's worth, which is 5 MB here and at most about 8, and stays small if no line comes back. A line is known by its text, its column and a SHA-256 digest of its font, so there's nothing to invalidate.
+- **A painter keeps the coverage of lines that keep coming back,** whatever their ink, background or height on the screen. That grows to about one frame's worth, which is 5 MB here and at most about 8, and stays small if no line comes back. A line is known by its text, its column and a SHA-256 digest of its font, so there's nothing to invalidate. A line of runs is kept a stretch at a time, but its text is measured again at each call, as far as the right edge.
 - **An ink that's used a lot over pictures gets a table of 256 KB** in the painter, which keeps up to 16 of those.
-- **Drawing stops just past the cell's right edge,** however long the text is. All the characters before that are read, including those that are off the left edge or have no advance.
+- **Drawing stops just past the cell's right edge,** however long the text is. All the characters before that are read, including those that are off the left edge or have no advance. Of the runs past the edge, only the fonts' units and reach are looked at. Measuring reads everything.
 - **Cut text from strangers to about 1,000 bytes,** as `text.first_bytes(1000)` does. Every glyph that doesn't move the pen is drawn, and a line with more than 1,000 bytes of them may not be repainted within a frame. 204 new lines of 1,000 bytes that are nearly all accents take about 3 ms. But a line of over 4 KB isn't kept, so a million accents on one letter take about 20 ms in every frame.
-- **A glyph that reaches thousands of pixels from its pen slows all of its font's long lines,** even after it's replaced.
+- **A glyph that reaches thousands of pixels from its pen slows all of its font's long lines,** even after it's replaced. That includes any line that has a run in that font.
 
 ## How it works
 1. A glyph is filtered, and cut into pieces of 8 by 4 pixels (src/glyph.stet, src/sheet.stet). Gray has a picture for each of the three offsets. The three striped ones only differ in where they start, so they share their pieces.
-2. A line's pieces are added up and faded, in a small window that moves along it (src/coverage.stet, src/strip.stet).
-3. The tiles of 16 by 4 pixels that have ink are kept (src/tiles.stet, src/cache.stet).
-4. A tile on one color is blended through that color's ramp (src/paper.stet, src/ramp.stet), and any other pixel by pixel (src/blend.stet, src/ink.stet, src/mixes.stet).
+2. A line of runs is laid out as far as it's in sight, and split into stretches (src/layout.stet). A plain line is one stretch.
+3. A stretch's pieces are added up and faded, in a small window that moves along it (src/coverage.stet, src/strip.stet).
+4. The tiles of 16 by 4 pixels that have ink are kept (src/tiles.stet, src/cache.stet).
+5. A tile on one color is blended through that color's ramp (src/paper.stet, src/ramp.stet), and any other pixel by pixel (src/blend.stet, src/ink.stet, src/mixes.stet).
 
 ## What's proved
 These are about the code that drawing runs, for every font, text, cell and target.
 
-**Drawing**
+**Drawing a plain line**
 - No byte changes outside the cell or the target, not even in a row's padding.
 - It fails only if there are too few pixels for the target, and then changes none.
 - Each pixel in the cell gets just the ink that it should. That's the sum of every character's own glyph, as far as solid, which is then faded and blended in once. So skipping glyphs or stopping early drops no visible ink. src/ideal.stet and src/pixel.stet define that picture, with no windows, tiles or caches.
@@ -90,6 +142,16 @@ These are about the code that drawing runs, for every font, text, cell and targe
 - Gray smoothing is drawn exactly when the target is transparent or its stripe order is unknown. It covers a pixel's three colors alike, so gray ink on gray stays gray.
 - A stripe that isn't covered keeps its byte, and one that's wholly covered takes the ink's.
 
+**A line of runs** (src/run_laws.stet)
+- No byte changes outside the cell or the target. Drawing fails just when there are too few pixels or the fonts' units differ, and then changes none. Measuring fails just when the units differ.
+- Each pixel in the cell gets just the inks that it should, whatever its painter drew before. Each letter is its own font's glyph, on the stripe that's nearest to the exact sum of all the advances before it. Each stretch is added up, faded and blended once, in order. src/mixed.stet defines that picture.
+- The width and each start are the exact sum of the advances before them, rounded once.
+- A line of one run is the plain line, and a line of none draws nothing and measures 0.
+- Cutting a run in two, or putting in an empty one that has the same units, changes neither the picture nor the width. Nor does putting a space in place of each tab or line break that its run's font wasn't given.
+- Runs that are moved by three stripes are the same picture, one pixel over, outside the fades.
+- Every stretch fades by the same straight ramp, to nothing, at each edge that the whole line overflows, and nowhere else.
+- On a target that's transparent or whose stripe order is unknown, gray inks on gray stay gray.
+
 **Fonts**
 - Shrinking a mask gives each stripe just the ink that lies on it.
 - A character is drawn as those stripes, filtered or averaged for gray, to the nearest byte and at each offset. It keeps the advance that it was given. Adding it changes no other character, except that the space changes the tabs and line breaks that weren't added.
@@ -99,8 +161,8 @@ These are about the code that drawing runs, for every font, text, cell and targe
 - A mask is refused exactly when it has the wrong number of bytes, and the font is then unchanged.
 
 **Limits**
-- However many lines it draws, a painter keeps at most 8 MB of tiles plus one strip, which is about 96 bytes for each pixel across its widest target. It also keeps at most 1.2 MB of keys, 16 tables of 256 KB, 32 ramps and one window's fade. The tiles' positions add a sixteenth to their size. Those figures leave out a fixed 60 KB to work in, a list's spare room, and the map's entries, of which there are fewer than 19,000.
-- Every call ends. None panics, unless a text has over 256 MB and its advances add up to too much, or a font has over 96 GB of glyphs.
+- However many lines it draws, a painter keeps at most 8 MB of tiles plus one strip, which is about 96 bytes for each pixel across its widest target. It also keeps at most 1.2 MB of keys, 16 tables of 256 KB, 32 ramps and one window's fade. The tiles' positions add a sixteenth to their size. Those figures leave out a fixed 60 KB to work in, a list's spare room, and the map's entries, of which there are fewer than 19,000. They also leave out a list of the runs up to the right edge, which only lasts for the call.
+- Every call ends. None panics, unless a line has over 256 MB of text and its advances add up to too much, or a font has over 96 GB of glyphs.
 
 ### Where the proofs stop
 - **What's proved of the pixels in a cell supposes that a painter never meets two different fonts with the same digest.** That rests on SHA-256: each digest is proved to be the hash of bytes that have all that its call was given, and the digest before it. Staying inside the cell, and the limits, are proved either way.
@@ -108,11 +170,11 @@ These are about the code that drawing runs, for every font, text, cell and targe
 - It isn't proved how long a call takes, or that there's enough memory for it.
 
 ## What's only tested
-Besides the brightness tables, these are only tested: that a painter reuses its lines, ramps and tables, that its ring stays small if no line comes back, and that drawing doesn't read on past the cell's right edge. The speed is only measured.
+Besides the brightness tables, these are only tested: that a painter reuses its lines, ramps and tables, that its ring stays small if no line comes back, that drawing doesn't read on past the cell's right edge, that making a run copies no font, and which error a refused line of runs gets, with its numbers. The speed is only measured.
 
-The tests also check the proofs' idea of the picture from outside. Random scenes and a line in the demo's fonts are compared byte for byte with a slow, plain version in tests/model.tests. test/large.stet draws the widest and tallest masks, a subject of ten million letters, as many tabs and line breaks, and an 8K screen. It also times that subject, to see that its hidden part isn't read. test/crowded.sh checks the benchmark's checksum.
+The tests also check the proofs' idea of the picture from outside. Random scenes, plain and in runs, and a line in the demo's fonts are compared byte for byte with a slow, plain version in tests/model.tests. test/large.stet draws the widest and tallest masks, a subject of ten million letters, a run of as many, as many tabs and line breaks, a million runs and an 8K screen. It also times that subject and that run, to see that their hidden parts aren't read. test/crowded.sh checks the benchmark's checksum.
 
-test/add.sh adds the package to a new tool, and runs the example above. slow/release.sh does that with an empty cache, and then proves and releases the tool. It takes about three minutes, so run it by hand after you change a claim or a proof.
+test/add.sh adds the package to a new tool, and runs the examples above. slow/release.sh does that with an empty cache, and then proves and releases the tool. It takes about three minutes, so run it by hand after you change a claim or a proof.
 
 ## What's checked at run time
-A number outside its type's range panics in the caller, where it's passed, as does a stride that's too short for its row. A mask's sizes and oversize have 16 bits, and positions and advances 32. The two limits on a text's advances and a font's size are checked as those grow.
+A number outside its type's range panics in the caller, where it's passed, as does a stride that's too short for its row. A mask's sizes and oversize have 16 bits, and positions and advances 32. The two limits on a line's advances and a font's size are checked as those grow.

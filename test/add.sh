@@ -1,5 +1,5 @@
 #!/bin/sh
-# Adds the package to a new, empty tool and runs the README's example there, as a new user does.
+# Adds the package to a new, empty tool and runs the README's examples there, as a new user does.
 # `stet add` leaves proofs/found/ behind, so it can reject what `stet prove` accepts here.
 # If it's given a folder, it makes the tool there and leaves it.
 set -eu
@@ -23,8 +23,15 @@ if echo "$said" | grep -iE 'unproved|not proved|not ready|may not terminate'; th
   fail "add speaks of something that isn't proved"
 fi
 
-sed -n '/^```stet$/,/^```$/p' "$package/README.md" | grep -v '^```' >src/main.stet
-stet build
-printed=$(tmp/main)
-[ "$printed" = "30 stripes wide
-156 73 156" ] || fail "the example printed: $printed"
+# Runs the example whose fence is labeled $1, which should print $2.
+run_example() {
+  sed -n "/^\`\`\`$1\$/,/^\`\`\`\$/p" "$package/README.md" | grep -v '^```' >src/main.stet
+  stet build
+  printed=$(tmp/main)
+  [ "$printed" = "$2" ] || fail "the example printed: $printed"
+}
+
+run_example stet "30 stripes wide
+156 73 156"
+run_example "stet runs" "[0, 30] 48
+255 73 156"
