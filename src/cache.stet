@@ -244,8 +244,6 @@ proof fn key_has_everything(key: [u8], patch: Patch, other: Patch) {
   claim patch.line.smoothing == other.line.smoothing
   claim if every span in others.spans { not stretch.collides_with(span.font) } { patch == other }
 
-  prove style_of(patch.line.smoothing, stretch) == style_of(other.line.smoothing, others)
-  prove stretch.overflows == others.overflows
   if every span in others.spans { not stretch.collides_with(span.font) } {
     lists_just_one(key[head_size..], stretch.spans, others.spans)
   }
@@ -262,8 +260,7 @@ proof fn lists_just_one(bytes: [u8], spans: [Span], others: [Span]) {
   claim spans == others
 
   if spans.last() is some(span) and others.last() is some(other) {
-    prove span.text.size == other.text.size and span.font.fingerprint == other.font.fingerprint
-    prove span == other
+    // The last label says where its text starts, so a key can be read back from its end.
     start = bytes.size - label_size - span.text.size
     lists_just_one(bytes[..start], spans[..spans.size - 1], others[..others.size - 1])
   }
@@ -292,7 +289,7 @@ fn write_key(edit key: List<u8>, strip: Strip, cell: Cell, stretch: Stretch) -> 
 
   most = head_size + min(longest_text, most_bytes_per_pixel * (strip.right - strip.left))
   for at, span in stretch.spans {
-    invariant head_size <= key.size <= most + label_size and key[..head_size] == bytes[..]
+    // The spans so far can be read back from the key.
     invariant lists(key[head_size..], stretch.spans[..at])
 
     if key.size + span.text.size > most { return false }

@@ -10,8 +10,7 @@ import ./font {
 }
 import ./glyph { Smoothing, band_rows }
 import ./ideal {
-  adds_one_glyph, adds_one_span, earlier_glyphs_fall_short, ink_before, ink_of,
-  later_glyphs_fall_short,
+  adds_one_glyph, earlier_glyphs_fall_short, ink_before, ink_of, later_glyphs_fall_short,
 }
 import ./pen { split, ticks_per_unit, ticks_round_alike }
 import ./sheet { Glyph, Sheet, most_pieces, not_small }
@@ -221,6 +220,7 @@ pub fn Coverage.gather(
   }
 
   for later in first + 1..spans.size {
+    // The window has the sum of the spans so far, including any before `first`.
     invariant if is_ready { @shows(spans[..later], smoothing, window) }
 
     spec before = self

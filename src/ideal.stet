@@ -3,7 +3,7 @@
 part proofs/ideal
 
 import ./font {
-  Font, Span, are_before, id_at, moves_by_advance, starts_char, stripe_of, stripes_are_in_order,
+  Span, are_before, id_at, moves_by_advance, starts_char, stripe_of, stripes_are_in_order,
 }
 import ./cell { Cell }
 import ./glyph { Smoothing }

@@ -13,7 +13,6 @@ import ./ideal { Line, adds_one_glyph, adds_one_span, faded, ink_before, ink_of,
 import ./ink { Ink }
 import ./line { Drawing }
 import ./pen { rounded }
-import ./stretch { Stretch }
 import ./target { Byte, Target, is_in, same_outside }
 
 // The claims leave no byte open, so any two painters draw the same picture.
@@ -247,7 +246,5 @@ pub proof fn tabs_and_breaks_are_spaces(
     rests_agree(Span { font, text: given }, smoothing, 0, Span { font, text }, 0, along, row)
     adds_one_span(drawing.stretch.spans, 0, smoothing, along, row)
     adds_one_span(other.stretch.spans, 0, smoothing, along, row)
-    prove ink_of(drawing.stretch.spans, smoothing, along, row)
-      == ink_of(other.stretch.spans, smoothing, along, row)
   }
 }

@@ -5,12 +5,10 @@ import ./canvas { inked, level_at }
 import ./cell { Cell, extent }
 import ./fade { right_fade }
 import ./font { Font, Span, line_is_too_long, pen_at, skip, stripes_are_in_order }
-import ./ideal { adds_one_span, faded, ink_before, ink_of, kept_at }
+import ./ideal { faded, ink_before, ink_of, kept_at }
 import ./lanes { alpha_byte, pixel_bytes }
 import ./line { Drawing, Scratch }
-import ./mixed {
-  MixedLine, Site, a_span_has_its_letters, cuts_cleanly, later_letters_fall_short, paints_next_run,
-}
+import ./mixed { MixedLine, Site, a_span_has_its_letters, cuts_cleanly, later_letters_fall_short }
 import ./pen { Pen, rounded }
 import ./run { Run, collide_with, end_of, ends_are_in_order, share_units, width_of }
 import ./stretch { Stretch }
@@ -65,6 +63,8 @@ pub fn draw_runs(
   while first < spans.size {
     decreases spans.size - first
     invariant first <= spans.size and adds_only(scratch, old scratch, runs)
+
+    // The pixels have the runs before `first`, and no stretch is left half drawn.
     invariant if is_known { is_drawn_to(line, first, spans.size, old pixels, pixels) }
 
     if runs[first].text.is_empty() {
@@ -129,7 +129,6 @@ fn lay_out(runs: [Run], sight: Int) -> Layout {
   for at, run in runs {
     invariant spans.size == at and end <= end_of(runs[..at])
     invariant end >= sight or (pen == width_of(runs[..at]) and end == end_of(runs[..at]))
-    invariant every done, span in spans { is_span_of(span, runs, done, sight) }
 
     if end >= sight { break }
     span = Span { font: run.font, text: run.text, start: pen }

@@ -2,7 +2,7 @@
 part proofs/line
 
 import ./area { Area }
-import ./ideal { Line, ink_of, other_rows_are_blank }
+import ./ideal { Line, other_rows_are_blank }
 import ./patch { Patch, Tile, are_apart, has_spot }
 import ./blend { blend_tiles }
 import ./cache { Cache }

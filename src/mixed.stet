@@ -4,13 +4,13 @@ part proofs/mixed
 import ./area { Area }
 import ./canvas { level_at, stripe_for }
 import ./cell { Cell }
-import ./font { Font, Span, id_at, moves_by_advance, pen_at, reads_one_char }
+import ./font { Font, Span, moves_by_advance, pen_at, reads_one_char }
 import ./glyph { Smoothing }
 import ./ideal { adds_one_glyph, faded, ink_before, kept_at }
 import ./ink { Ink }
 import ./lanes { alpha_byte, pixel_bytes }
 import ./line { visible_part }
-import ./pen { rounded, rounds_in_order }
+import ./pen { rounded }
 import ./pixel { blended }
 import ./run { Run, end_of, width_of }
 import ./target { Target, smoothing_of }

@@ -5,17 +5,14 @@ part proofs/run_laws
 import ./canvas { inked, level_at }
 import ./cell { Cell }
 import ./charmap { space_code }
-import ./font { Font, Span, width_is_bounded }
+import ./font { Font, width_is_bounded }
 import ./glyph { Smoothing }
 import ./ideal { adds_one_span, faded, ink_of, kept_at }
 import ./laws { fade_width, spaced }
 import ./line { Drawing }
-import ./mixed {
-  MixedLine, Paint, Site, a_span_has_its_letters, cuts_cleanly, letters, paints_next_run,
-}
+import ./mixed { MixedLine, Paint, Site, a_span_has_its_letters, cuts_cleanly, letters }
 import ./pen { rounded }
-import ./pixel { channel_of }
-import ./run { Run, end_of, share_units, width_of }
+import ./run { Run, end_of, width_of }
 import ./target { Target, is_in, same_outside, smoothing_of }
 
 // The claims leave no byte open, so any two painters draw the same picture.
@@ -32,7 +29,6 @@ pub proof fn runs_have_one_picture(line: MixedLine, before: [u8], after: [u8], o
   } by {
     (x, y, byte) = (at % stride / 4, at / stride, at % stride % 4)
     prove level_at(after, line.target, x, y, byte) == after[at]
-    prove level_at(other, line.target, x, y, byte) == other[at]
   }
 }
 
@@ -119,12 +115,10 @@ pub proof fn an_empty_run_changes_nothing(
 
   claim is_alike_with(line, earlier + [run] + later, before, after)
 
-  prove identical(line.runs, earlier + later)
   prove width_of(earlier + [run]) == width_of(earlier) and rounded(0, run.font.ruler.units) == 0
   prove every site: Site {
     identical(site.after(earlier + [run] + later), site.after(line.runs))
   } by {
-    paints_last_run(site, earlier, run)
     the_rest_paints_alike(site, earlier + [run], earlier, later)
   }
 
@@ -197,15 +191,6 @@ pub proof fn runs_move_by_whole_pixels(
   require pixel_at(moved, moved_before, x + 1, y) == pixel_at(line, before, x, y)
 
   claim pixel_at(moved, moved_after, x + 1, y) == pixel_at(line, after, x, y)
-
-  prove kept_at(cell, moved.overflows(), x + 1) == kept_at(line.cell, line.overflows(), x)
-  prove every byte in 0..4 {
-    level_at(moved_after, line.target, x + 1, y, byte) == level_at(after, line.target, x, y, byte)
-  } by {
-    prove moved.site(moved_before, x + 1, y, byte) == line.site(before, x, y, byte)
-    has_level(line, before, after, x, y, byte)
-    has_level(moved, moved_before, moved_after, x + 1, y, byte)
-  }
 }
 
 // Away from the edges that it overflows, a line is just as it would be with no fade.
@@ -242,13 +227,11 @@ pub proof fn every_run_fades(
 
   claim distance > 0 or pixel_at(line, after, x, y) == pixel_at(line, before, x, y)
 
-  prove kept_at(cell, line.overflows(), x) == 256 * distance / fade_width(cell)
   prove every byte in 0..4 {
     if distance == 0 {
       level_at(after, line.target, x, y, byte) == level_at(before, line.target, x, y, byte)
     }
   } by {
-    has_level(line, before, after, x, y, byte)
     nothing_is_kept(line.site(before, x, y, byte), line.runs)
   }
 }
@@ -268,8 +251,6 @@ pub proof fn gray_runs_have_no_fringes(line: MixedLine, before: [u8], after: [u8
   prove every byte in 1..3 {
     level_at(after, line.target, x, y, byte) == level_at(after, line.target, x, y, 0)
   } by {
-    has_level(line, before, after, x, y, 0)
-    has_level(line, before, after, x, y, byte)
     grays_paint_alike(line.site(before, x, y, 0), line.site(before, x, y, byte), line.runs)
   }
 }

@@ -19,8 +19,6 @@ pub proof fn adds_one_span(spans: [Span], at: Int, smoothing: Smoothing, x: Int,
   claim ink_of(spans[..at + 1], smoothing, x, y)
     == ink_of(spans[..at], smoothing, x, y)
       + ink_before(spans[at], smoothing, spans[at].text.size, x, y)
-
-  prove spans[..at + 1][..at] == spans[..at]
 }
 
 pub proof fn earlier_glyphs_fall_short(

@@ -73,12 +73,6 @@ proof fn starts_runs(line: MixedLine, shown: Int, pixels: [u8]) {
   require 0 <= shown <= line.runs.size
 
   claim is_drawn_to(line, 0, shown, pixels, pixels)
-
-  prove every x in line.visible().left..line.visible().right {
-    every y in line.visible().top..line.visible().bottom {
-      every byte in 0..pixel_bytes { is_drawn_at(line, 0, shown, pixels, pixels, x, y, byte) }
-    }
-  }
 }
 
 proof fn skips_empty_run(line: MixedLine, at: Int, shown: Int, before: [u8], after: [u8]) {
@@ -93,7 +87,6 @@ proof fn skips_empty_run(line: MixedLine, at: Int, shown: Int, before: [u8], aft
     }
   } by {
     prove is_drawn_at(line, at, shown, before, after, x, y, byte)
-    paints_next_run(line.site(before, x, y, byte), line.runs, at)
   }
 }
 
@@ -143,11 +136,7 @@ proof fn stretch_adds_up(
 
   last = next - 1
   if last > first { stretch_adds_up(site, spans, runs, first, last, sight) }
-  paints_next_run(site, runs, last)
   span_has_its_ink(site, spans[last], runs, last, sight)
-  adds_one_span(spans[first..], last - first, smoothing_of(site.target), site.along, site.row)
-  prove spans[first..][..last - first] == spans[first..last]
-  prove spans[first..][..next - first] == spans[first..next]
 }
 
 // Whether a layout has all that it takes to draw a line.
@@ -238,7 +227,6 @@ proof fn draws_next_stretch(
       == inked(before, target, ink, x, y, byte, drawing.coverage(x, y, byte))
     prove level_at(after, target, x, y, alpha_byte)
       == inked(before, target, ink, x, y, alpha_byte, drawing.coverage(x, y, alpha_byte))
-    prove level_at(after, target, x, y, byte) == site.finished(line.runs[..next]).level
     prove level_at(after, target, x, y, alpha_byte) == site.finished(line.runs[..next]).alpha
   }
 }
@@ -264,7 +252,6 @@ proof fn later_runs_fall_short(site: Site, runs: [Run], count: Int, end: Int, si
       site.along,
       site.row,
     )
-    paints_next_run(site, runs, last)
   }
 }
 
@@ -285,7 +272,6 @@ proof fn ends_runs(line: MixedLine, shown: Int, sight: Int, before: [u8], after:
       }
     }
   } by {
-    prove is_drawn_at(line, shown, shown, before, after, x, y, byte)
     later_runs_fall_short(line.site(before, x, y, byte), runs, shown, runs.size, sight)
   }
 }

@@ -17,8 +17,6 @@ pub proof fn letters_join(
 
   if head.first() is some(code) {
     letters_join(font, smoothing, head[1..], tail, pen + font.advances([code]), x, y)
-    prove (head + tail)[1..] == head[1..] + tail
-    prove font.advances(head) == font.advances([code]) + font.advances(head[1..])
   }
 }
 
@@ -42,7 +40,6 @@ pub proof fn cuts_cleanly(
       + letters(font, smoothing, utf8_chars(tail), pen + font.width_of(head), x, y)
 
   utf8_chars_cut(text, at)
-  prove utf8_chars(text) == utf8_chars(head) + utf8_chars(tail)
   letters_join(font, smoothing, utf8_chars(head), utf8_chars(tail), pen, x, y)
 }
 
@@ -61,7 +58,6 @@ pub proof fn later_letters_fall_short(
 
   if codes.first() is some(code) {
     next = pen + font.advances([code])
-    rounds_in_order(pen, next, font.ruler.units)
     later_letters_fall_short(font, smoothing, codes[1..], next, x, y)
   }
 }
@@ -83,9 +79,6 @@ pub proof fn a_span_has_its_letters(span: Span, smoothing: Smoothing, at: Int, x
     moves_by_advance(span, at)
     adds_one_glyph(span, smoothing, at, x, y)
     a_span_has_its_letters(span, smoothing, next, x, y)
-    prove font.glyph_of(code) == id_at(font, text, at)
-    prove pen_at(span, next) == pen_at(span, at) + font.advances([code])
-    prove utf8_chars(text.bytes[at..])[1..] == utf8_chars(text.bytes[next..])
   }
 }
 
@@ -96,6 +89,4 @@ pub proof fn paints_next_run(site: Site, runs: [Run], at: Int) {
     site.after(runs[..at + 1]),
     site.painted(site.after(runs[..at]), runs[at], site.ink_of(runs[at], width_of(runs[..at]))),
   )
-
-  prove identical(runs[..at + 1][..at], runs[..at])
 }

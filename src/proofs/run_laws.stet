@@ -1,19 +1,10 @@
 part of run_laws
 
-proof fn has_level(line: MixedLine, before: [u8], after: [u8], x: Int, y: Int, byte: Int) {
-  require line.turns(before, after), line.visible().has(x, y), 0 <= byte < 4
-
-  claim level_at(after, line.target, x, y, byte)
-    == line.site(before, x, y, byte).finished(line.runs).level
-}
-
 proof fn paints_last_run(site: Site, earlier: [Run], run: Run) {
   claim identical(
     site.after(earlier + [run]),
     site.painted(site.after(earlier), run, site.ink_of(run, width_of(earlier))),
   )
-
-  prove identical((earlier + [run])[..earlier.size], earlier)
 }
 
 proof fn one_run_is_plain_at(
@@ -35,14 +26,10 @@ proof fn one_run_is_plain_at(
     == inked(before, target, run.ink, x, y, byte, plain.coverage(x, y, byte))
 
   (spans, smoothing) = (plain.stretch.spans, smoothing_of(target))
-  paints_next_run(site, [run], 0)
   a_span_has_its_letters(spans[0], smoothing, 0, site.along, site.row)
   adds_one_span(spans, 0, smoothing, site.along, site.row)
-  prove ink_of(spans, smoothing, site.along, site.row) == site.ink_of(run, 0)
   prove plain.line().overflows() == line.overflows()
   prove kept_at(plain.line().column, line.overflows(), x) == site.kept
-  prove plain.coverage(x, y, byte) == faded(min(site.ink_of(run, 0), 255), site.kept)
-  prove not run.text.is_empty() or site.ink_of(run, 0) == 0
 }
 
 proof fn sites_decide(line: MixedLine, runs: [Run], before: [u8], after: [u8]) {
@@ -59,10 +46,6 @@ proof fn sites_decide(line: MixedLine, runs: [Run], before: [u8], after: [u8]) {
           == line.site(before, x, y, byte).finished(line.runs).level
       }
     }
-  } by {
-    site = line.site(before, x, y, byte)
-    prove other.site(before, x, y, byte) == site
-    prove identical(site.after(runs), site.after(line.runs))
   }
 }
 
@@ -75,11 +58,6 @@ proof fn the_rest_paints_alike(site: Site, one: [Run], other: [Run], rest: [Run]
   if rest.last() is some(last) {
     earlier = rest[..rest.size - 1]
     the_rest_paints_alike(site, one, other, earlier)
-    prove identical(one + rest, one + earlier + [last])
-    prove identical(other + rest, other + earlier + [last])
-    prove width_of(one + earlier) == width_of(other + earlier)
-    paints_last_run(site, one + earlier, last)
-    paints_last_run(site, other + earlier, last)
   }
 }
 
@@ -94,13 +72,9 @@ proof fn parts_paint_alike(site: Site, earlier: [Run], run: Run, head: Str, tail
   prove run.text.bytes[..head.size] == head.bytes and run.text.bytes[head.size..] == tail.bytes
   cuts_cleanly(run.font, smoothing_of(site.target), run.text, head.size, pen, site.along, site.row)
   prove next == pen + run.font.width_of(head)
-  prove site.ink_of(run, pen) == site.ink_of(first, pen) + site.ink_of(second, next)
   prove not head.is_empty() or site.ink_of(first, pen) == 0
-  prove not tail.is_empty() or site.ink_of(second, next) == 0
   paints_last_run(site, earlier, run)
   paints_last_run(site, earlier, first)
-  paints_last_run(site, earlier + [first], second)
-  prove identical(earlier + [first, second], earlier + [first] + [second])
 }
 
 proof fn spaces_are_the_same_letters(
@@ -134,8 +108,6 @@ proof fn spaces_are_the_same_letters(
       x,
       y,
     )
-    prove font.advances(codes) == font.advances([code]) + font.advances(codes[1..])
-    prove font.advances(others) == font.advances([others[0]]) + font.advances(others[1..])
   }
 }
 
@@ -160,8 +132,6 @@ proof fn spaces_paint_alike(site: Site, runs: [Run], others: [Run], count: Int) 
       site.row,
     )
     prove other.text.is_empty() == run.text.is_empty()
-    paints_next_run(site, runs, at)
-    paints_next_run(site, others, at)
   }
 }
 
@@ -170,10 +140,7 @@ proof fn nothing_is_kept(site: Site, runs: [Run]) {
 
   claim site.after(runs).level == site.level and site.finished(runs).level == site.level
 
-  if runs.size > 0 {
-    nothing_is_kept(site, runs[..runs.size - 1])
-    paints_next_run(site, runs, runs.size - 1)
-  }
+  if runs.size > 0 { nothing_is_kept(site, runs[..runs.size - 1]) }
 }
 
 proof fn grays_dry_alike(site: Site, other: Site, paint: Paint) {
@@ -181,15 +148,6 @@ proof fn grays_dry_alike(site: Site, other: Site, paint: Paint) {
   require if paint.ink is some(ink) { is_gray(ink.id.levels) }
 
   claim identical(site.dried(paint), other.dried(paint))
-
-  if paint.ink is some(ink) {
-    prove every under: Int {
-      every coverage: Int {
-        ink.mix(channel_of(site.target, site.byte), under, coverage)
-          == ink.mix(channel_of(site.target, other.byte), under, coverage)
-      }
-    }
-  }
 }
 
 proof fn grays_paint_alike(site: Site, other: Site, runs: [Run]) {
@@ -200,11 +158,7 @@ proof fn grays_paint_alike(site: Site, other: Site, runs: [Run]) {
     and identical(site.finished(runs), other.finished(runs))
   claim if site.after(runs).ink is some(ink) { is_gray(ink.id.levels) }
 
-  if runs.size > 0 {
-    grays_paint_alike(site, other, runs[..runs.size - 1])
-    paints_next_run(site, runs, runs.size - 1)
-    paints_next_run(other, runs, runs.size - 1)
-  }
+  if runs.size > 0 { grays_paint_alike(site, other, runs[..runs.size - 1]) }
 
   grays_dry_alike(site, other, site.after(runs))
 }

@@ -285,8 +285,6 @@ proof fn adds_first_span(
       window.top * band_rows + row,
     )
   }
-
-  adds_next_span(spans, first, smoothing, window, before, after)
 }
 
 proof fn adds_next_span(
@@ -301,19 +299,4 @@ proof fn adds_next_span(
   require after.adds(before, spans[at], smoothing, window)
 
   claim after.shows(spans[..at + 1], smoothing, window)
-
-  prove every column in 0..window.columns(smoothing) {
-    every row in 0..window_rows {
-      (x, y) = (window.along(smoothing, column), window.top * band_rows + row)
-      after.level(column, row) == min(ink_of(spans[..at + 1], smoothing, x, y), 255)
-    }
-  } by {
-    adds_one_span(
-      spans,
-      at,
-      smoothing,
-      window.along(smoothing, column),
-      window.top * band_rows + row,
-    )
-  }
 }
