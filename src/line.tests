@@ -1,7 +1,9 @@
 // A painter that kept nothing would draw the same pictures, so these look at what it keeps.
 import ./font { Scale }
 import ./ink { Color }
+import ./layout { draw_runs }
 import ./mask { Mask }
+import ./run { Run }
 
 const screen = Target {
   width: 800,
@@ -38,6 +40,24 @@ fn room_taken(texts: [Str]) -> Int {
 test "lines that are drawn again aren't worked out again, even on another paper" {
   expect room_taken(["a", "b"]) > room_taken(["b"])
   expect room_taken(["a", "b", "a", "b"]) == room_taken(["a", "b"])
+}
+
+test "runs that are drawn again aren't worked out again, even in other inks or with a long end" {
+  (font, long) = (dashes(), "b".repeat(10_000))
+  var scratch = Scratch.new(), places = List<Int>()
+  strip = Strip { left: 0, right: screen.width, top: home_band, smoothing: :gray }
+  for turn in 0..3 {
+    inks = [0, 9].map(blue => Ink.new(Color { red: u8(turn), green: 0, blue: u8(blue) }))
+    runs = [Run { text: "a", font, ink: inks[0] }, Run { text: long, font, ink: inks[1] }]
+    var pixels = plain(255)
+    draw_runs(edit scratch, edit pixels, screen, column, runs)
+
+    // This is a new line that takes no room, and shows how far along the ring is.
+    stretch = Stretch { spans: [Span { font, text: "", start: turn }] }
+    places.push(scratch.cache.find_or_make(strip, column, stretch).from)
+  }
+
+  expect places[0] > 0 and places == List.filled(3, places[0])
 }
 
 test "no line on plain paper is blended pixel by pixel" {
