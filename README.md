@@ -170,7 +170,7 @@ These are about the code that drawing runs, for every font, text, cell and targe
 - It isn't proved how long a call takes, or that there's enough memory for it.
 
 ## What's only tested
-Besides the brightness tables, these are only tested: that a painter reuses its lines, ramps and tables, that its ring stays small if no line comes back, that drawing doesn't read on past the cell's right edge, that making a run copies no font, and which error a refused line of runs gets, with its numbers. The speed is only measured.
+Besides the brightness tables, these are only tested: that a painter reuses its lines, ramps and tables, that its ring stays small if no line comes back, that drawing doesn't read on past the cell's right edge, that making a run copies no font, that two inks count as the same just when their color and curve are, and which error a refused line of runs gets, with its numbers. The speed is only measured.
 
 The tests also check the proofs' idea of the picture from outside. Random scenes, plain and in runs, and a line in the demo's fonts are compared byte for byte with a slow, plain version in tests/model.tests. test/large.stet draws the widest and tallest masks, a subject of ten million letters, a run of as many, as many tabs and line breaks, a million runs and an 8K screen. It also times that subject and that run, to see that their hidden parts aren't read. test/crowded.sh checks the benchmark's checksum.
 
