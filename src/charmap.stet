@@ -91,6 +91,13 @@ pub fn CharMap.has(self, code: Size) -> Bool {
   id != missing_id and (code == space_code or id != @get(space_code))
 }
 
+// Whether a character is the space, or stands for it.
+pub inline fn CharMap.is_space(self, char: Char) -> Bool {
+  claim result == (Int(char) == space_code or @stands_for_space(Int(char)))
+
+  char == ' ' or (tabs_and_breaks.has(char) and not @has(Int(char)))
+}
+
 // Gives a character a glyph of its own.
 pub fn CharMap.set(edit self, char: Char, id: u32) {
   proved require @is_valid(), id != missing_id

@@ -1,0 +1,104 @@
+// Finds where a line's words end, since the spaces after them don't make it overflow. A word is any
+// characters that aren't spaces.
+import ./charmap { space_code }
+import ./font { Cursor, Font, Span, glyph_at, starts_char, stripe_of }
+import ./pen { rounded }
+
+// A tab or a line break that stands for the space is one too. A character's glyph doesn't matter.
+pub spec fn is_space(font: Font, code: Int) -> Bool {
+  code == space_code or font.ids.stands_for_space(code)
+}
+
+pub spec fn are_spaces(font: Font, codes: [Int]) -> Bool {
+  every code in codes { is_space(font, code) }
+}
+
+// The exact sum of some characters' advances, without those of the spaces at their end.
+pub spec fn words_width(font: Font, codes: [Int]) -> Int {
+  opaque
+
+  last = codes.last() else return 0
+  if is_space(font, last) {
+    words_width(font, codes[..codes.size - 1])
+  } else {
+    font.advances(codes)
+  }
+}
+
+// The stripe that's nearest to the end of a span's last word, or else to its start.
+pub spec fn words_end(span: Span) -> Int {
+  rounded(span.start + words_width(span.font, utf8_chars(span.text)), span.font.ruler.units)
+}
+
+// Whether any of a span's words ends more than `room` stripes along, as the cursor `edge` is.
+pub fn has_word_past(span: Span, edge: Cursor, room: Int) -> Bool {
+  proved require edge.is_on(span), stripe_of(span, edge.at) > room
+
+  claim never panics
+  claim result == (not are_spaces(span.font, utf8_chars(span.text)) and words_end(span) > room)
+
+  // What's before the edge has been read already, but there may be any number of spaces after it.
+  back = before_spaces(span, edge)
+  (back.at > 0 and span.font.ruler.nearest_stripe(back.pen) > room)
+    or has_word(span.font, span.text[edge.at..])
+}
+
+// A text is only read as far as its first word, and not at all if it ends in one.
+pub fn has_word(font: Font, text: Str) -> Bool {
+  claim never panics
+  claim result == not are_spaces(font, utf8_chars(text))
+
+  if ends_in_word(font, text) { return true }
+  var at: Size = 0
+  while at < text.size {
+    // Padding is passed over many bytes at a time.
+    if text[at] == ' ' {
+      at = text.bytes.skip(at, " ")
+    } else {
+      (char, size) = text.bytes.decode_char(at) else panic("a character starts here")
+      if not font.ids.is_space(char) { return true }
+      at += size
+    }
+  }
+
+  false
+}
+
+pub fn ends_in_word(font: Font, text: Str) -> Bool {
+  claim never panics
+  claim result == (utf8_chars(text).last() is some(last) and not is_space(font, last))
+
+  not text.is_empty() and not font.ids.is_space(char_before(text, text.size).0)
+}
+
+// Moves back over the spaces that are just before a cursor.
+fn before_spaces(span: Span, from: Cursor) -> Cursor {
+  proved require from.is_on(span)
+
+  claim never panics
+
+  (font, text) = (span.font, span.text)
+  var cursor = copy from
+  while cursor.at > 0 {
+    (char, at) = char_before(text, cursor.at)
+    if not font.ids.is_space(char) { break }
+    cursor = Cursor {
+      at,
+      pen: cursor.pen - font.striped.glyphs[glyph_at(font, text, at).0].advance,
+    }
+  }
+
+  cursor
+}
+
+// Returns the character that ends at byte `end`, and where it starts.
+fn char_before(text: Str, end: Size) -> (Char, Size) {
+  proved require end > 0, text.is_boundary(end)
+
+  claim never panics
+
+  var at = end - 1
+  while not text.is_boundary(at) { at -= 1 }
+  (char, _) = text.bytes.decode_char(at) else panic("a character starts here")
+  (char, at)
+}
