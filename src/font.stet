@@ -417,14 +417,3 @@ pub fn rewind(span: Span, from: Cursor, limit: Int) -> Cursor {
 
   cursor
 }
-
-// Whether the span ends more than `room` stripes along. The rest of a long text isn't read.
-pub fn ends_past(span: Span, from: Cursor, room: Int) -> Bool {
-  proved require from.is_on(span), room < Int.max_value()
-
-  claim never panics except [line_is_too_long]
-  claim result == (stripe_of(span, span.text.size) > room)
-
-  proof stripes_are_in_order(span, span.text.size)
-  span.font.ruler.nearest_stripe(skip(span, from, room + 1).pen) > room
-}

@@ -1,3 +1,5 @@
+import ./words { words_end_past }
+
 fn stem(left: Int = 0) -> Mask { Mask { coverage: [255], width: 1, height: 1, left, top: 1 } }
 
 // An advance is in thousandths of a pixel, and a missing character's is 5 pixels.
@@ -37,7 +39,8 @@ test "a span goes on from the exact pen where the one before it ended" {
   span = Span { font, text: "iiii", start: Span { font, text: "iii" }.end() }
   expect span.start == 3300 and span.end() == 7700
   expect skip(span, span.beginning(), 17) == Cursor { at: 2, pen: 5500 }
-  expect ends_past(span, span.beginning(), 22) and not ends_past(span, span.beginning(), 23)
+  expect words_end_past(span, span.beginning(), 22)
+    and not words_end_past(span, span.beginning(), 23)
 }
 
 test "a character that wasn't added gets the missing glyph" {
@@ -58,9 +61,15 @@ test "a bad mask changes nothing" {
   expect font == font_with([('a', 1000)])
 }
 
-test "a line overflows exactly when it measures more than its room" (text: Text, room: i8) {
-  font = font_with([('a', 1100), (' ', 0)])
-  expect ends_past(Span { font, text }, line_start, room) == (font.measure(text) > room)
+test "a line overflows exactly when its words measure more than its room" (text: Text, room: i8) {
+  font = font_with([('a', 1100), (' ', each(0, 900))])
+  var words = text.char_list()
+  while words.last() is some(last) and Int(last) is 0x09..=0x0d | 0x20 | 0x85 | 0x2028 | 0x2029 {
+    _ = words.pop()
+  }
+
+  expect words_end_past(Span { font, text }, line_start, room)
+    == (font.measure(text[..words.sum(char => char.utf8_size())]) > room)
 }
 
 test "the part of a line that can't be seen isn't laid out" {

@@ -35,16 +35,23 @@ pub proof fn there_is_one_picture(drawing: Drawing, before: [u8], after: [u8], o
 
 spec fn is_too_long(drawing: Drawing) -> Bool { drawing.line().overflows() }
 
-// This is the line's width as Font.measure gives it.
-pub proof fn a_line_overflows_by_its_width(
+// A line is some `words` and then only spaces. It's the words' width that counts, as Font.measure
+// gives it.
+pub proof fn a_line_overflows_by_its_words(
   target: Target,
   cell: Cell,
   text: Str,
+  words: Str,
+  spaces: Str,
   font: Font,
   ink: Ink,
 ) {
+  require text.bytes == words.bytes + spaces.bytes
+  require every code in spaced(font, spaces) { code == 0x20 }
+  require spaced(font, words).last() != 0x20
+
   claim is_too_long(Drawing.plain(target, cell, text, font, ink))
-    == (cell.indent + rounded(font.width_of(text), font.ruler.units) > 3 * cell.width)
+    == (cell.indent + rounded(font.width_of(words), font.ruler.units) > 3 * cell.width)
 }
 
 // A fade takes at most half of its cell.

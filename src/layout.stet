@@ -10,9 +10,10 @@ import ./lanes { alpha_byte, pixel_bytes }
 import ./line { Drawing, Scratch }
 import ./mixed { MixedLine, Site, a_span_has_its_letters, cuts_cleanly, later_letters_fall_short }
 import ./pen { Pen, rounded }
-import ./run { Run, collide_with, end_of, ends_are_in_order, share_units, width_of }
+import ./run { Run, collide_with, end_of, ends_are_in_order, share_units, width_of, words_end_of }
 import ./stretch { Stretch }
 import ./target { Length, Target, bounds, bytes_needed, same_outside, smoothing_of }
+import ./words { ends_in_word, has_word, has_word_past }
 
 // Whether a painter can tell each of the runs' fonts from those that it has met, and from each
 // other.
@@ -53,9 +54,7 @@ pub fn draw_runs(
   if visible.is_empty() { return }
 
   sight = sight_of(runs, cell, visible.right)
-  Layout { spans, end } = lay_out(runs, sight)
-  overflows = end > 3 * cell.width - cell.indent
-  proof if runs.size > 0 { ends_are_in_order(runs, spans.size, runs.size) }
+  Layout { spans, overflows } = lay_out(runs, sight, 3 * cell.width - cell.indent)
   prove is_laid_out(line, spans, overflows, sight)
   prove every at, span in spans { span.font == runs[at].font }
   proof starts_runs(line, spans.size, pixels)
@@ -112,20 +111,23 @@ fn sight_of(runs: [Run], cell: Cell, right: Length) -> Int {
   if right_fade(cell).left < right { max(sight, 3 * cell.width - cell.indent + 1) } else { sight }
 }
 
-// There's a span for each of a line's first runs, and they end `end` stripes along it.
-data Layout { spans: List<Span>, end: Int }
+// There's a span for each of a line's first runs.
+data Layout { spans: List<Span>, overflows: Bool }
 
-// Lays out the characters that are less than `sight` stripes along the line. The rest aren't read.
-fn lay_out(runs: [Run], sight: Int) -> Layout {
+// Lays out the characters that are less than `sight` stripes along the line. If that's more than
+// `room`, it also finds whether the line overflows that, and only reads on to look for a word.
+fn lay_out(runs: [Run], sight: Int, room: Int) -> Layout {
   proved require share_units(runs)
 
   claim never panics except [line_is_too_long]
   claim result.spans.size <= runs.size
   claim every at, span in result.spans { is_span_of(span, runs, at, sight) }
-  claim result.end <= end_of(runs[..result.spans.size])
-  claim result.end >= sight or (result.spans.size == runs.size and result.end == end_of(runs))
+  claim result.spans.size == runs.size or end_of(runs[..result.spans.size]) >= sight
+  claim sight <= room or result.overflows == (words_end_of(runs) > room)
 
-  var spans = List<Span>(), pen: Pen = 0, end = 0
+  // A line that ends in a word overflows by its whole width, so no gap in it has to be read.
+  is_unpadded = last_is_word(runs)
+  var spans = List<Span>(), pen: Pen = 0, end = 0, overflows = room < 0
   for at, run in runs {
     invariant spans.size == at and end <= end_of(runs[..at])
     invariant end >= sight or (pen == width_of(runs[..at]) and end == end_of(runs[..at]))
@@ -138,9 +140,26 @@ fn lay_out(runs: [Run], sight: Int) -> Layout {
     proof stripes_are_in_order(span, cursor.at)
     prove width_of(runs[..at + 1]) == pen_at(span, run.text.size)
     (pen, end) = (cursor.pen, run.font.ruler.nearest_stripe(cursor.pen))
+    if end > room and not overflows { overflows = is_unpadded or has_word_past(span, cursor, room) }
   }
 
-  Layout { spans, end }
+  if end > room and not overflows {
+    overflows = runs[spans.size..].any(run => has_word(run.font, run.text))
+  }
+
+  Layout { spans, overflows }
+}
+
+// Whether a line has a last character, and that isn't a space.
+fn last_is_word(runs: [Run]) -> Bool {
+  claim never panics
+  claim if result { words_end_of(runs) == end_of(runs) }
+
+  for run in reverse runs {
+    if not run.text.is_empty() { return ends_in_word(run.font, run.text) }
+  }
+
+  false
 }
 
 // Returns the first run after `first` that isn't empty and has another ink, or else the end.

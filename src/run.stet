@@ -2,6 +2,7 @@
 import ./font { Font, Span, line_is_too_long }
 import ./ink { Ink }
 import ./pen { Pen, UnitsPerPixel, rounded, rounds_in_order }
+import ./words { are_spaces, words_width }
 
 // A run only borrows its parts, so making one copies none of them.
 pub data Run { text: Str, font: read Font, ink: read Ink }
@@ -28,6 +29,21 @@ pub spec fn width_of(runs: [Run]) -> Int { runs.sum(run => run.font.width_of(run
 // The stripe that's nearest to that.
 pub spec fn end_of(runs: [Run]) -> Int {
   if runs.size == 0 { 0 } else { rounded(width_of(runs), runs[0].font.ruler.units) }
+}
+
+// The exact sum of the advances, without those of the spaces at the line's end.
+pub spec fn words_width_of(runs: [Run]) -> Int {
+  opaque
+
+  run = runs.last() else return 0
+  (earlier, codes) = (runs[..runs.size - 1], utf8_chars(run.text))
+  if are_spaces(run.font, codes) { return words_width_of(earlier) }
+  width_of(earlier) + words_width(run.font, codes)
+}
+
+// The stripe that's nearest to that.
+pub spec fn words_end_of(runs: [Run]) -> Int {
+  if runs.size == 0 { 0 } else { rounded(words_width_of(runs), runs[0].font.ruler.units) }
 }
 
 pub proof fn ends_are_in_order(runs: [Run], at: Int, later: Int) {

@@ -12,7 +12,7 @@ import ./laws { fade_width, spaced }
 import ./line { Drawing }
 import ./mixed { MixedLine, Paint, Site, a_span_has_its_letters, cuts_cleanly, letters }
 import ./pen { rounded }
-import ./run { Run, end_of, width_of }
+import ./run { Run, end_of, width_of, words_end_of }
 import ./target { Target, is_in, same_outside, smoothing_of }
 
 // The claims leave no byte open, so any two painters draw the same picture.
@@ -156,7 +156,7 @@ pub proof fn tabs_and_breaks_in_runs_are_spaces(
 spec fn may_fade(line: MixedLine, x: Int) -> Bool {
   cell = line.cell
   (cell.indent < 0 and x < cell.left + fade_width(cell))
-    or (cell.indent + end_of(line.runs) > 3 * cell.width
+    or (cell.indent + words_end_of(line.runs) > 3 * cell.width
       and x >= cell.left + cell.width - fade_width(cell))
 }
 
@@ -216,7 +216,7 @@ pub proof fn every_run_fades(
   cell = line.cell
 
   require (cell.indent < 0 and x == cell.left + distance)
-    or (cell.indent + end_of(line.runs) > 3 * cell.width
+    or (cell.indent + words_end_of(line.runs) > 3 * cell.width
       and x == cell.left + cell.width - 1 - distance)
   require 0 <= distance < fade_width(cell)
   require line.turns(before, after), line.visible().has(x, y)

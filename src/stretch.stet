@@ -1,7 +1,7 @@
 // The part of a line whose coverage is added up, faded and blended together.
 import ./font { Font, Span }
 
-// A plain line is a stretch of one span, which `overflows` on the right or not by its own width.
+// A plain line is a stretch of one span, which `overflows` on the right or not by its own words.
 // Any other stretch is told whether its whole line does.
 pub data Stretch { spans: [Span], overflows: Bool? = none }
   where spans.size == 1 or (spans.size > 1 and overflows is not none)

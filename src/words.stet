@@ -1,7 +1,7 @@
 // Finds where a line's words end, since the spaces after them don't make it overflow. A word is any
 // characters that aren't spaces.
 import ./charmap { space_code }
-import ./font { Cursor, Font, Span, glyph_at, starts_char, stripe_of }
+import ./font { Cursor, Font, Span, glyph_at, line_is_too_long, skip, starts_char, stripe_of }
 import ./pen { rounded }
 
 // A tab or a line break that stands for the space is one too. A character's glyph doesn't matter.
@@ -28,6 +28,18 @@ pub spec fn words_width(font: Font, codes: [Int]) -> Int {
 // The stripe that's nearest to the end of a span's last word, or else to its start.
 pub spec fn words_end(span: Span) -> Int {
   rounded(span.start + words_width(span.font, utf8_chars(span.text)), span.font.ruler.units)
+}
+
+// Whether a span ends more than `room` stripes along, without the spaces at its end.
+pub fn words_end_past(span: Span, from: Cursor, room: Int) -> Bool {
+  proved require from.is_on(span), room < Int.max_value()
+
+  claim never panics except [line_is_too_long]
+  claim result == (words_end(span) > room)
+
+  (ruler, edge) = (span.font.ruler, skip(span, from, room + 1))
+  ruler.nearest_stripe(edge.pen) > room
+    and (ruler.nearest_stripe(span.start) > room or has_word_past(span, edge, room))
 }
 
 // Whether any of a span's words ends more than `room` stripes along, as the cursor `edge` is.

@@ -7,7 +7,7 @@ stet build bench/crowded.stet -o tmp/crowded
 # Subjects of one run each are the plain lines.
 for runs in "" 1; do
   checksum=$(tmp/crowded $runs)
-  if [ "$checksum" != 13812824808070585693 ]; then
+  if [ "$checksum" != 10857950692456770165 ]; then
     echo "the checksum of \`crowded $runs\` is now $checksum" >&2
     exit 1
   fi

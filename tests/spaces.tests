@@ -105,13 +105,13 @@ test "a tab that was added just like the space doesn't follow it" {
   expect font.has('\t') and font.measure("l\tl") == 29
 }
 
-test "a line break at the end counts toward overflow, as a space does" {
+test "a line break at the end is left out of overflow, as a space is" {
   font = with_a_space()
   whole = drawn("lll", font)
   expect font.measure("lll\n") == 39
   expect drawn("lll\n", font, width: 13) == whole
   expect drawn("lll\n", font, width: 12) == drawn("lll ", font, width: 12)
-  expect drawn("lll\n", font, width: 12) != whole and drawn("lll", font, width: 12) == whole
+  expect drawn("lll\n", font, width: 12) == whole and drawn("lll", font, width: 12) == whole
 }
 
 test "a tab has the space's ink, if it has any" {
