@@ -13,6 +13,9 @@ fn main() {
   check("a glyph that fills an 8K screen", full_screen())
   check("a run of ten million letters as fast as a hundred", long_run())
   check("a million runs", many_runs())
+  check("a line that's padded by ten million spaces, tabs or line breaks", long_padding())
+  check("a line that's padded by a million runs", many_runs_of_padding())
+  check("words that overflow as fast with those spaces as without", padding_is_seldom_read())
   check("runs in a huge font as fast as in a small one", runs_borrow_their_fonts())
 }
 
@@ -200,4 +203,64 @@ fn many_runs() -> Bool {
   }
 
   expected.has(73)
+}
+
+// Draws a black line in a cell that twelve l's just fill, and returns its picture and its best
+// time. One text is drawn as a plain line, and any more as runs.
+fn padded(texts: [Str], tries: Int = 1) -> (List<u8>, Duration) {
+  var font = font_a(), painter = Painter.new(), best = 1h
+  font.add(' ', Mask { coverage: [], width: 0, height: 0, left: 0, top: 0 }, 192)
+  (ink, cell) = (Ink.new(black), Cell { ..row_cell, width: 40 })
+  runs = List.filled_by(texts.size, at => Run { text: texts[at], font, ink })
+  var pixels = List.filled(row.stride * row.height, u8(255))
+  for _ in 0..tries {
+    pixels.fill(255)
+    start = Clock.monotonic()
+    if texts is [text] {
+      painter.draw(edit pixels, row, cell, text, font, ink)
+    } else {
+      painter.draw_runs(edit pixels, row, cell, runs)
+    }
+
+    best = min(best, Clock.monotonic() - start)
+  }
+
+  (pixels, best)
+}
+
+const twelve = "llllllllllll"
+
+fn long_padding() -> Bool {
+  (whole, faded) = (padded([twelve]).0, padded(["{twelve} l"]).0)
+  gaps = [" ".repeat(10_000_000), " \t\r\n\u{2028}".repeat(2_000_000)]
+  whole != faded and gaps.all(gap => {
+    padded([twelve + gap]).0 == whole
+      and padded([twelve, gap[..]]).0 == whole
+      and padded(["{twelve}{gap}l "]).0 == faded
+      and padded([twelve, gap[..], "l "]).0 == faded
+  })
+}
+
+fn many_runs_of_padding() -> Bool {
+  var texts: List<Str> = [twelve]
+  for at in 0..1_000_000 {
+    texts.push(if at < 500_000 { " " } else { "" })
+  }
+
+  padded(texts).0 == padded([twelve]).0 and padded(texts + ["l "]).0 == padded(["{twelve} l"]).0
+}
+
+// Neither a line that ends in a word, nor one with a word at or just past the edge, is read on.
+// Reading the spaces would take a hundred times as long. No line here is short enough to be kept.
+fn padding_is_seldom_read() -> Bool {
+  (long, short) = (" ".repeat(10_000_000), " ".repeat(5000))
+  [(twelve, "l"), ("{twelve}l"[..], ""), ("{twelve}     l"[..], "")].all(((head, tail)) => {
+    is_as_fast(["{head}{long}{tail}"], ["{head}{short}{tail}"])
+      and is_as_fast([head, long[..], tail], [head, short[..], tail])
+  })
+}
+
+fn is_as_fast(texts: [Str], others: [Str]) -> Bool {
+  ((pixels, time), (expected, usual)) = (padded(texts, 100), padded(others, 100))
+  pixels == expected and time < (usual + 1us) * 10
 }

@@ -136,6 +136,18 @@ fn any_folded_scene(seed: u64) -> Scene {
   scene
 }
 
+// Ends a line in spaces, tabs and line breaks, with now and then another character among them. Its
+// indent puts the end of one of its characters within a stripe of the cell's edge.
+fn any_padded_scene(seed: u64) -> Scene {
+  var rng = random.new(seed.rotate_left(4)), scene = any_folded_scene(seed)
+  chars = "      \t\n\u{85}\u{2028}\u{a0}".char_list()
+  for _ in 0..rng.below(8) { scene.text.push_char(pick(edit rng, chars)) }
+  head = scene.text.first_bytes(rng.below(scene.text.size + 1))
+  width = plain_stops([Scene { ..scene, text: head }])[1]
+  scene.cell.indent = 3 * scene.cell.width - width + between(edit rng, -1, 1)
+  scene
+}
+
 // Puts a scene on a few plain papers side by side, with a speck here and there.
 fn on_any_papers(scene: Scene, seed: u64) -> Scene {
   var rng = random.new(seed.rotate_left(1)), pixels = copy scene.pixels
@@ -293,6 +305,29 @@ test "tabs and line breaks are drawn as the plain version does" (seeds: [u64; 4]
     scene = any_folded_scene(seed)
     expect draw(scene, edit painter) == plain_draw(scene)
   }
+}
+
+test "lines that end in spaces near the edge are drawn as the plain version does" (
+  seeds: [u64; 4],
+  count: u8,
+) {
+  set_time_limit(120s)
+  var painter = Painter.new()
+  for seed in seeds {
+    scene = any_padded_scene(seed)
+    runs = in_any_runs(scene, seed, 1 + count % 6)
+    expect draw(scene, edit painter) == plain_draw(scene)
+    expect draw_runs(runs, edit painter).0 == plain_draw_runs(runs)
+  }
+}
+
+test "spaces after a line that crosses several windows don't fade it" (seed: u64, over: Bool) {
+  set_time_limit(120s)
+  var painter = Painter.new(), scene = any_long_scene(seed)
+  scene.cell.indent = 3 * scene.cell.width - plain_stops([scene])[1] + Int(over)
+  scene.text += " ".repeat(300)
+  expected = plain_draw(scene)
+  expect draw(scene, edit painter) == expected and draw_runs([scene], edit painter).0 == expected
 }
 
 test "lines on plain paper are drawn as the plain version does" (seed: u64) {
