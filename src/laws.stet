@@ -14,6 +14,7 @@ import ./ink { Ink }
 import ./line { Drawing }
 import ./pen { rounded }
 import ./target { Byte, Target, is_in, same_outside }
+import ./words { are_spaces, words_join, words_width }
 
 // The claims leave no byte open, so any two painters draw the same picture.
 pub proof fn there_is_one_picture(drawing: Drawing, before: [u8], after: [u8], other: [u8]) {
@@ -52,6 +53,9 @@ pub proof fn a_line_overflows_by_its_words(
 
   claim is_too_long(Drawing.plain(target, cell, text, font, ink))
     == (cell.indent + rounded(font.width_of(words), font.ruler.units) > 3 * cell.width)
+
+  utf8_chars_join(words, spaces)
+  words_join(font, utf8_chars(words), utf8_chars(spaces))
 }
 
 // A fade takes at most half of its cell.
@@ -242,6 +246,7 @@ pub proof fn tabs_and_breaks_are_spaces(
   claim font.width_of(given) == font.width_of(text)
   claim if drawing.turns(before, after) { other.turns(before, after) }
 
+  spaces_have_the_same_words(font, utf8_chars(given), utf8_chars(text))
   rests_agree(Span { font, text: given }, :gray, 0, Span { font, text }, 0, 0, 0)
   prove every x: Int {
     every y: Int {

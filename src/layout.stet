@@ -9,11 +9,14 @@ import ./ideal { faded, ink_before, ink_of, kept_at }
 import ./lanes { alpha_byte, pixel_bytes }
 import ./line { Drawing, Scratch }
 import ./mixed { MixedLine, Site, a_span_has_its_letters, cuts_cleanly, later_letters_fall_short }
-import ./pen { Pen, rounded }
-import ./run { Run, collide_with, end_of, ends_are_in_order, share_units, width_of, words_end_of }
+import ./pen { Pen, rounded, rounds_in_order }
+import ./run {
+  Run, collide_with, end_of, ends_are_in_order, have_no_words, share_units, width_of, words_end_of,
+  words_of_runs_join, words_width_of,
+}
 import ./stretch { Stretch }
 import ./target { Length, Target, bounds, bytes_needed, same_outside, smoothing_of }
-import ./words { ends_in_word, has_word, has_word_past }
+import ./words { are_spaces, ends_in_word, has_word, has_word_past, words_end, words_end_inside }
 
 // Whether a painter can tell each of the runs' fonts from those that it has met, and from each
 // other.
@@ -132,6 +135,13 @@ fn lay_out(runs: [Run], sight: Int, room: Int) -> Layout {
     invariant spans.size == at and end <= end_of(runs[..at])
     invariant end >= sight or (pen == width_of(runs[..at]) and end == end_of(runs[..at]))
 
+    // It's only ever set rightly, and no word of the runs so far has been missed.
+    invariant if overflows {
+      words_end_of(runs) > room
+    } else {
+      sight <= room or words_end_of(runs[..at]) <= room
+    }
+
     if end >= sight { break }
     span = Span { font: run.font, text: run.text, start: pen }
     cursor = skip(span, span.beginning(), sight)
@@ -139,10 +149,13 @@ fn lay_out(runs: [Run], sight: Int, room: Int) -> Layout {
     prove is_span_of(spans[at], runs, at, sight)
     proof stripes_are_in_order(span, cursor.at)
     prove width_of(runs[..at + 1]) == pen_at(span, run.text.size)
+    proof adds_next_words(runs, at, span)
+    proof later_words_count(runs, at + 1)
     (pen, end) = (cursor.pen, run.font.ruler.nearest_stripe(cursor.pen))
     if end > room and not overflows { overflows = is_unpadded or has_word_past(span, cursor, room) }
   }
 
+  proof later_words_count(runs, spans.size)
   if end > room and not overflows {
     overflows = runs[spans.size..].any(run => has_word(run.font, run.text))
   }
@@ -155,7 +168,10 @@ fn last_is_word(runs: [Run]) -> Bool {
   claim never panics
   claim if result { words_end_of(runs) == end_of(runs) }
 
-  for run in reverse runs {
+  for at, run in reverse runs {
+    invariant words_width_of(runs[..at]) == words_width_of(runs)
+      and width_of(runs[..at]) == width_of(runs)
+
     if not run.text.is_empty() { return ends_in_word(run.font, run.text) }
   }
 

@@ -31,9 +31,15 @@ pub spec fn end_of(runs: [Run]) -> Int {
   if runs.size == 0 { 0 } else { rounded(width_of(runs), runs[0].font.ruler.units) }
 }
 
+pub spec fn have_no_words(runs: [Run]) -> Bool {
+  every run in runs { are_spaces(run.font, utf8_chars(run.text)) }
+}
+
 // The exact sum of the advances, without those of the spaces at the line's end.
 pub spec fn words_width_of(runs: [Run]) -> Int {
   opaque
+
+  claim 0 <= result <= width_of(runs)
 
   run = runs.last() else return 0
   (earlier, codes) = (runs[..runs.size - 1], utf8_chars(run.text))
@@ -57,6 +63,21 @@ pub proof fn ends_are_in_order(runs: [Run], at: Int, later: Int) {
   prove width_of(runs[..at]) <= width_of(runs[..later])
   prove rounded(0, units) == 0
   rounds_in_order(width_of(runs[..at]), width_of(runs[..later]), units)
+}
+
+// Runs of spaces only count if there's a word after them.
+pub proof fn words_of_runs_join(head: [Run], tail: [Run]) {
+  decreases tail.size
+
+  claim have_no_words(head + tail) == (have_no_words(head) and have_no_words(tail))
+  claim words_width_of(head + tail)
+    == if have_no_words(tail) {
+      words_width_of(head)
+    } else {
+      width_of(head) + words_width_of(tail)
+    }
+
+  if tail.size > 0 { words_of_runs_join(head, tail[..tail.size - 1]) }
 }
 
 // Whether one of the runs' fonts is another than `font`, with the same digest.

@@ -8,12 +8,15 @@ import ./charmap { space_code }
 import ./font { Font, width_is_bounded }
 import ./glyph { Smoothing }
 import ./ideal { adds_one_span, faded, ink_of, kept_at }
-import ./laws { fade_width, spaced }
+import ./laws { fade_width, spaced, spaces_have_the_same_words }
 import ./line { Drawing }
 import ./mixed { MixedLine, Paint, Site, a_span_has_its_letters, cuts_cleanly, letters }
 import ./pen { rounded }
-import ./run { Run, end_of, width_of, words_end_of }
+import ./run {
+  Run, end_of, have_no_words, width_of, words_end_of, words_of_runs_join, words_width_of,
+}
 import ./target { Target, is_in, same_outside, smoothing_of }
+import ./words { are_spaces, is_space, words_join, words_width }
 
 // The claims leave no byte open, so any two painters draw the same picture.
 pub proof fn runs_have_one_picture(line: MixedLine, before: [u8], after: [u8], other: [u8]) {
@@ -98,6 +101,9 @@ pub proof fn cutting_a_run_changes_nothing(
     the_rest_paints_alike(site, earlier + parts, earlier + [run], later)
   }
 
+  words_join(run.font, utf8_chars(head), utf8_chars(tail))
+  words_of_runs_join([parts[0]], [parts[1]])
+  middles_end_alike(earlier, parts, [run], later)
   sites_decide(line, earlier + parts + later, before, after)
 }
 
@@ -122,6 +128,7 @@ pub proof fn an_empty_run_changes_nothing(
     the_rest_paints_alike(site, earlier + [run], earlier, later)
   }
 
+  middles_end_alike(earlier, [run], [], later)
   sites_decide(line, earlier + [run] + later, before, after)
 }
 
@@ -145,11 +152,48 @@ pub proof fn tabs_and_breaks_in_runs_are_spaces(
   claim is_alike_with(line, runs, before, after)
 
   spaces_paint_alike(line.site(before, 0, 0, 0), line.runs, runs, runs.size)
+  spaces_end_alike(line.runs, runs, runs.size)
   prove every site: Site { identical(site.after(runs), site.after(line.runs)) } by {
     spaces_paint_alike(site, line.runs, runs, runs.size)
   }
 
   sites_decide(line, runs, before, after)
+}
+
+// A line is some runs, the `last` of which ends in a word, and then runs that are only spaces. It's
+// the width of the first lot that counts, as measure_runs gives it. Cutting a run changes nothing,
+// so this covers any line that has a word.
+pub proof fn runs_overflow_by_their_words(line: MixedLine, last: Int) {
+  (runs, cell) = (line.runs, line.cell)
+
+  require 0 <= last < runs.size
+  require spaced(runs[last].font, runs[last].text).last() is some(code) and code != 0x20
+  require are_only_spaces(runs[last + 1..])
+
+  claim line.overflows() == (cell.indent + end_of(runs[..last + 1]) > 3 * cell.width)
+
+  (font, codes) = (runs[last].font, utf8_chars(runs[last].text))
+  prove codes.size > 0 and not is_space(font, codes[codes.size - 1])
+  prove words_width(font, codes) == font.advances(codes) and not are_spaces(font, codes)
+  prove words_width_of(runs[..last + 1]) == width_of(runs[..last + 1])
+  prove have_no_words(runs[last + 1..]) by { only_spaces_are_no_words(runs[last + 1..]) }
+  prove identical(runs[..last + 1] + runs[last + 1..], runs)
+  words_of_runs_join(runs[..last + 1], runs[last + 1..])
+}
+
+pub proof fn spaces_alone_have_no_width(line: MixedLine) {
+  require are_only_spaces(line.runs)
+
+  claim line.overflows() == (line.cell.indent > 3 * line.cell.width)
+
+  only_spaces_are_no_words(line.runs)
+  words_of_runs_join([], line.runs)
+}
+
+spec fn are_only_spaces(runs: [Run]) -> Bool {
+  every run in runs {
+    every code in spaced(run.font, run.text) { code == 0x20 }
+  }
 }
 
 // Whether a pixel is near an edge that the whole line overflows.

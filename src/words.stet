@@ -1,8 +1,13 @@
 // Finds where a line's words end, since the spaces after them don't make it overflow. A word is any
 // characters that aren't spaces.
+part proofs/words
+
 import ./charmap { space_code }
-import ./font { Cursor, Font, Span, glyph_at, line_is_too_long, skip, starts_char, stripe_of }
-import ./pen { rounded }
+import ./font {
+  Cursor, Font, Span, glyph_at, line_is_too_long, moves_by_advance, pen_at, reads_one_char, skip,
+  starts_char, stripe_of, stripes_are_in_order,
+}
+import ./pen { rounded, rounds_in_order }
 
 // A tab or a line break that stands for the space is one too. A character's glyph doesn't matter.
 pub spec fn is_space(font: Font, code: Int) -> Bool {
@@ -16,6 +21,9 @@ pub spec fn are_spaces(font: Font, codes: [Int]) -> Bool {
 // The exact sum of some characters' advances, without those of the spaces at their end.
 pub spec fn words_width(font: Font, codes: [Int]) -> Int {
   opaque
+
+  claim 0 <= result <= font.advances(codes)
+  claim result == 0 or not are_spaces(font, codes)
 
   last = codes.last() else return 0
   if is_space(font, last) {
@@ -37,6 +45,7 @@ pub fn words_end_past(span: Span, from: Cursor, room: Int) -> Bool {
   claim never panics except [line_is_too_long]
   claim result == (words_end(span) > room)
 
+  proof words_end_inside(span)
   (ruler, edge) = (span.font.ruler, skip(span, from, room + 1))
   ruler.nearest_stripe(edge.pen) > room
     and (ruler.nearest_stripe(span.start) > room or has_word_past(span, edge, room))
@@ -44,10 +53,13 @@ pub fn words_end_past(span: Span, from: Cursor, room: Int) -> Bool {
 
 // Whether any of a span's words ends more than `room` stripes along, as the cursor `edge` is.
 pub fn has_word_past(span: Span, edge: Cursor, room: Int) -> Bool {
+  require span.text.is_boundary(edge.at)
   proved require edge.is_on(span), stripe_of(span, edge.at) > room
 
   claim never panics
   claim result == (not are_spaces(span.font, utf8_chars(span.text)) and words_end(span) > room)
+
+  proof words_around(span, edge.at)
 
   // What's before the edge has been read already, but there may be any number of spaces after it.
   back = before_spaces(span, edge)
@@ -63,9 +75,16 @@ pub fn has_word(font: Font, text: Str) -> Bool {
   if ends_in_word(font, text) { return true }
   var at: Size = 0
   while at < text.size {
+    decreases text.size - at
+    invariant text.is_boundary(at)
+    invariant are_spaces(font, utf8_chars(text.bytes[at..])) == are_spaces(font, utf8_chars(text))
+
     // Padding is passed over many bytes at a time.
+    proof reads_one_char(text, at)
     if text[at] == ' ' {
-      at = text.bytes.skip(at, " ")
+      end = text.bytes.skip(at, " ")
+      proof passes_padding(font, text, at, end)
+      at = end
     } else {
       (char, size) = text.bytes.decode_char(at) else panic("a character starts here")
       if not font.ids.is_space(char) { return true }
@@ -88,11 +107,21 @@ fn before_spaces(span: Span, from: Cursor) -> Cursor {
   proved require from.is_on(span)
 
   claim never panics
+  claim result.pen == span.start + words_width(span.font, utf8_chars(span.text.bytes[..from.at]))
+  claim (result.at == 0) == are_spaces(span.font, utf8_chars(span.text.bytes[..from.at]))
 
   (font, text) = (span.font, span.text)
+  spec codes = utf8_chars(text.bytes[..from.at])
   var cursor = copy from
   while cursor.at > 0 {
+    decreases cursor.at
+    invariant cursor.is_on(span)
+    invariant words_width(font, utf8_chars(text.bytes[..cursor.at])) == words_width(font, codes)
+    invariant are_spaces(font, utf8_chars(text.bytes[..cursor.at])) == are_spaces(font, codes)
+
     (char, at) = char_before(text, cursor.at)
+    proof moves_by_advance(span, at)
+    proof words_join(font, utf8_chars(text.bytes[..at]), [Int(char)])
     if not font.ids.is_space(char) { break }
     cursor = Cursor {
       at,
@@ -108,9 +137,17 @@ fn char_before(text: Str, end: Size) -> (Char, Size) {
   proved require end > 0, text.is_boundary(end)
 
   claim never panics
+  claim starts_char(text, result.1) and result.1 + utf8_width(text[result.1]) == end
+  claim utf8_chars(text.bytes[..end]) == utf8_chars(text.bytes[..result.1]) + [Int(result.0)]
 
   var at = end - 1
-  while not text.is_boundary(at) { at -= 1 }
+  while not text.is_boundary(at) {
+    invariant 0 <= at < end and every inside in at + 1..end { not text.is_boundary(inside) }
+
+    at -= 1
+  }
+
+  proof adds_one_char(text, at)
   (char, _) = text.bytes.decode_char(at) else panic("a character starts here")
   (char, at)
 }

@@ -42,3 +42,22 @@ proof fn rests_agree(
     )
   }
 }
+
+pub proof fn spaces_have_the_same_words(font: Font, codes: [Int], others: [Int]) {
+  require others.size == codes.size
+  require every at, code in codes {
+    others[at] == if font.ids.stands_for_space(code) { space_code } else { code }
+  }
+
+  decreases codes.size
+
+  claim font.advances(others) == font.advances(codes)
+  claim are_spaces(font, others) == are_spaces(font, codes)
+  claim words_width(font, others) == words_width(font, codes)
+
+  if codes.last() is some(code) {
+    last = codes.size - 1
+    prove font.advances([others[last]]) == font.advances([code])
+    spaces_have_the_same_words(font, codes[..last], others[..last])
+  }
+}

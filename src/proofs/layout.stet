@@ -139,6 +139,47 @@ proof fn stretch_adds_up(
   span_has_its_ink(site, spans[last], runs, last, sight)
 }
 
+// The span is the whole of the run at `at`, where it belongs.
+proof fn adds_next_words(runs: [Run], at: Int, span: Span) {
+  require share_units(runs), 0 <= at < runs.size
+  require span.font == runs[at].font, span.text == runs[at].text, span.start == width_of(runs[..at])
+
+  claim words_end_of(runs[..at + 1])
+    == if are_spaces(span.font, utf8_chars(span.text)) {
+      words_end_of(runs[..at])
+    } else {
+      words_end(span)
+    }
+
+  claim words_end(span) <= end_of(runs[..at + 1])
+
+  words_end_inside(span)
+  prove rounded(0, span.font.ruler.units) == 0
+}
+
+// A line's words end past its first `count` runs if a later run has one, and else where theirs do.
+proof fn later_words_count(runs: [Run], count: Int) {
+  require share_units(runs), 0 <= count <= runs.size
+
+  (head, tail) = (runs[..count], runs[count..])
+
+  claim words_end_of(head) <= words_end_of(runs) and end_of(head) <= end_of(runs)
+  claim if have_no_words(tail) {
+    words_end_of(runs) == words_end_of(head)
+  } else {
+    words_end_of(runs) >= end_of(head)
+  }
+
+  if runs.size > 0 {
+    units = runs[0].font.ruler.units
+    words_of_runs_join(head, tail)
+    prove identical(head + tail, runs) and rounded(0, units) == 0
+    ends_are_in_order(runs, count, runs.size)
+    rounds_in_order(words_width_of(head), words_width_of(runs), units)
+    if not have_no_words(tail) { rounds_in_order(width_of(head), words_width_of(runs), units) }
+  }
+}
+
 // Whether a layout has all that it takes to draw a line.
 spec fn is_laid_out(line: MixedLine, spans: [Span], overflows: Bool, sight: Int) -> Bool {
   spans.size <= line.runs.size

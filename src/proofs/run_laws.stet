@@ -33,7 +33,7 @@ proof fn one_run_is_plain_at(
 }
 
 proof fn sites_decide(line: MixedLine, runs: [Run], before: [u8], after: [u8]) {
-  require end_of(runs) == end_of(line.runs)
+  require end_of(runs) == end_of(line.runs), words_end_of(runs) == words_end_of(line.runs)
   require every site: Site { identical(site.after(runs), site.after(line.runs)) }
 
   claim is_alike_with(line, runs, before, after)
@@ -59,6 +59,18 @@ proof fn the_rest_paints_alike(site: Site, one: [Run], other: [Run], rest: [Run]
     earlier = rest[..rest.size - 1]
     the_rest_paints_alike(site, one, other, earlier)
   }
+}
+
+proof fn middles_end_alike(earlier: [Run], one: [Run], other: [Run], later: [Run]) {
+  require width_of(one) == width_of(other), words_width_of(one) == words_width_of(other)
+  require have_no_words(one) == have_no_words(other)
+
+  claim words_width_of(earlier + one + later) == words_width_of(earlier + other + later)
+
+  words_of_runs_join(earlier, one)
+  words_of_runs_join(earlier, other)
+  words_of_runs_join(earlier + one, later)
+  words_of_runs_join(earlier + other, later)
 }
 
 proof fn parts_paint_alike(site: Site, earlier: [Run], run: Run, head: Str, tail: Str) {
@@ -135,6 +147,20 @@ proof fn spaces_paint_alike(site: Site, runs: [Run], others: [Run], count: Int) 
   }
 }
 
+proof fn spaces_end_alike(runs: [Run], others: [Run], count: Int) {
+  require are_spaced(runs, others), 0 <= count <= runs.size
+  decreases count
+
+  claim width_of(others[..count]) == width_of(runs[..count])
+  claim words_width_of(others[..count]) == words_width_of(runs[..count])
+
+  if count > 0 {
+    (run, other) = (runs[count - 1], others[count - 1])
+    spaces_end_alike(runs, others, count - 1)
+    spaces_have_the_same_words(run.font, utf8_chars(run.text), utf8_chars(other.text))
+  }
+}
+
 proof fn nothing_is_kept(site: Site, runs: [Run]) {
   require site.kept == 0
 
@@ -161,4 +187,18 @@ proof fn grays_paint_alike(site: Site, other: Site, runs: [Run]) {
   if runs.size > 0 { grays_paint_alike(site, other, runs[..runs.size - 1]) }
 
   grays_dry_alike(site, other, site.after(runs))
+}
+
+proof fn only_spaces_are_no_words(runs: [Run]) {
+  require are_only_spaces(runs)
+
+  claim have_no_words(runs)
+
+  if runs.last() is some(run) {
+    only_spaces_are_no_words(runs[..runs.size - 1])
+    codes = utf8_chars(run.text)
+    prove every at in 0..codes.size { is_space(run.font, codes[at]) } by {
+      prove spaced(run.font, run.text)[at] == 0x20
+    }
+  }
 }
