@@ -151,7 +151,6 @@ pub proof fn tabs_and_breaks_in_runs_are_spaces(
 
   claim is_alike_with(line, runs, before, after)
 
-  spaces_paint_alike(line.site(before, 0, 0, 0), line.runs, runs, runs.size)
   spaces_end_alike(line.runs, runs, runs.size)
   prove every site: Site { identical(site.after(runs), site.after(line.runs)) } by {
     spaces_paint_alike(site, line.runs, runs, runs.size)
@@ -174,10 +173,8 @@ pub proof fn runs_overflow_by_their_words(line: MixedLine, last: Int) {
 
   (font, codes) = (runs[last].font, utf8_chars(runs[last].text))
   prove codes.size > 0 and not is_space(font, codes[codes.size - 1])
-  prove words_width(font, codes) == font.advances(codes) and not are_spaces(font, codes)
   prove words_width_of(runs[..last + 1]) == width_of(runs[..last + 1])
-  prove have_no_words(runs[last + 1..]) by { only_spaces_are_no_words(runs[last + 1..]) }
-  prove identical(runs[..last + 1] + runs[last + 1..], runs)
+  prove have_no_words(runs[last + 1..])
   words_of_runs_join(runs[..last + 1], runs[last + 1..])
 }
 

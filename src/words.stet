@@ -121,7 +121,6 @@ fn before_spaces(span: Span, from: Cursor) -> Cursor {
 
     (char, at) = char_before(text, cursor.at)
     proof moves_by_advance(span, at)
-    proof words_join(font, utf8_chars(text.bytes[..at]), [Int(char)])
     if not font.ids.is_space(char) { break }
     cursor = Cursor {
       at,

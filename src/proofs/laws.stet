@@ -57,7 +57,6 @@ pub proof fn spaces_have_the_same_words(font: Font, codes: [Int], others: [Int])
 
   if codes.last() is some(code) {
     last = codes.size - 1
-    prove font.advances([others[last]]) == font.advances([code])
     spaces_have_the_same_words(font, codes[..last], others[..last])
   }
 }

@@ -194,11 +194,5 @@ proof fn only_spaces_are_no_words(runs: [Run]) {
 
   claim have_no_words(runs)
 
-  if runs.last() is some(run) {
-    only_spaces_are_no_words(runs[..runs.size - 1])
-    codes = utf8_chars(run.text)
-    prove every at in 0..codes.size { is_space(run.font, codes[at]) } by {
-      prove spaced(run.font, run.text)[at] == 0x20
-    }
-  }
+  if runs.last() is some(run) { only_spaces_are_no_words(runs[..runs.size - 1]) }
 }

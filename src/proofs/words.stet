@@ -23,11 +23,7 @@ proof fn adds_one_char(text: Str, at: Int) {
   claim utf8_whole(text, at) and text.is_boundary(next)
   claim utf8_chars(text.bytes[..next]) == utf8_chars(text.bytes[..at]) + [utf8_point(text, at)]
 
-  reads_one_char(text, at)
-  utf8_chars_cut(text, at)
   utf8_chars_join(text.bytes[..at], text.bytes[at..next])
-  prove text.bytes[..next] == text.bytes[..at] + text.bytes[at..next]
-  prove utf8_chars(text.bytes[at..next]) == [utf8_point(text, at)]
 }
 
 // The bytes from `at` to `end` are all the space itself.
@@ -41,10 +37,7 @@ proof fn passes_padding(font: Font, text: Str, at: Int, end: Int) {
   claim text.is_boundary(end)
   claim are_spaces(font, utf8_chars(text.bytes[end..])) == are_spaces(font, utf8_chars(text))
 
-  if at < end {
-    reads_one_char(text, at)
-    passes_padding(font, text, at + 1, end)
-  }
+  if at < end { passes_padding(font, text, at + 1, end) }
 }
 
 // A span's words end no sooner than it starts, and no later than it ends.
@@ -76,5 +69,4 @@ proof fn words_around(span: Span, at: Int) {
   words_join(font, head, tail)
   end = span.start + words_width(font, utf8_chars(text))
   rounds_in_order(span.start + words_width(font, head), end, font.ruler.units)
-  if not are_spaces(font, tail) { rounds_in_order(pen_at(span, at), end, font.ruler.units) }
 }
