@@ -73,23 +73,19 @@ pub fn has_word(font: Font, text: Str) -> Bool {
   claim result == not are_spaces(font, utf8_chars(text))
 
   if ends_in_word(font, text) { return true }
-  var at: Size = 0
-  while at < text.size {
+
+  // Padding is passed over many bytes at a time.
+  var at = text.bytes.skip(0, " ")
+  proof passes_padding(font, text, 0, at)
+  while text.bytes.decode_char(at) is some((char, size)) {
     decreases text.size - at
     invariant text.is_boundary(at)
     invariant are_spaces(font, utf8_chars(text.bytes[at..])) == are_spaces(font, utf8_chars(text))
 
-    // Padding is passed over many bytes at a time.
     proof reads_one_char(text, at)
-    if text[at] == ' ' {
-      end = text.bytes.skip(at, " ")
-      proof passes_padding(font, text, at, end)
-      at = end
-    } else {
-      (char, size) = text.bytes.decode_char(at) else panic("a character starts here")
-      if not font.ids.is_space(char) { return true }
-      at += size
-    }
+    if not font.ids.is_space(char) { return true }
+    proof passes_padding(font, text, at + size, text.bytes.skip(at + size, " "))
+    at = text.bytes.skip(at + size, " ")
   }
 
   false
@@ -99,7 +95,15 @@ pub fn ends_in_word(font: Font, text: Str) -> Bool {
   claim never panics
   claim result == (utf8_chars(text).last() is some(last) and not is_space(font, last))
 
-  not text.is_empty() and not font.ids.is_space(char_before(text, text.size).0)
+  for at in reverse 0..text.size {
+    invariant every inside in at..text.size { not starts_char(text, inside) }
+
+    (char, _) = text.bytes.decode_char(at) else continue  // This byte is inside a character.
+    proof adds_one_char(text, at)
+    return not font.ids.is_space(char)
+  }
+
+  false
 }
 
 // Moves back over the spaces that are just before a cursor.
@@ -113,40 +117,22 @@ fn before_spaces(span: Span, from: Cursor) -> Cursor {
   (font, text) = (span.font, span.text)
   spec codes = utf8_chars(text.bytes[..from.at])
   var cursor = copy from
-  while cursor.at > 0 {
-    decreases cursor.at
-    invariant cursor.is_on(span)
+  for at in reverse 0..from.at {
+    invariant at <= cursor.at and cursor.is_on(span)
+    invariant every inside in at..cursor.at { not starts_char(text, inside) }
     invariant words_width(font, utf8_chars(text.bytes[..cursor.at])) == words_width(font, codes)
     invariant are_spaces(font, utf8_chars(text.bytes[..cursor.at])) == are_spaces(font, codes)
 
-    (char, at) = char_before(text, cursor.at)
+    (char, _) = text.bytes.decode_char(at) else continue
+    proof adds_one_char(text, at)
     proof moves_by_advance(span, at)
+    prove cursor.at == at + utf8_width(text[at])
+    prove utf8_chars(text.bytes[..cursor.at]) == utf8_chars(text.bytes[..at]) + [Int(char)]
+    proof words_join(font, utf8_chars(text.bytes[..at]), [Int(char)])
     if not font.ids.is_space(char) { break }
-    cursor = Cursor {
-      at,
-      pen: cursor.pen - font.striped.glyphs[glyph_at(font, text, at).0].advance,
-    }
+    pen = cursor.pen - font.striped.glyphs[glyph_at(font, text, at).0].advance
+    cursor = Cursor { at, pen }
   }
 
   cursor
-}
-
-// Returns the character that ends at byte `end`, and where it starts.
-fn char_before(text: Str, end: Size) -> (Char, Size) {
-  proved require end > 0, text.is_boundary(end)
-
-  claim never panics
-  claim starts_char(text, result.1) and result.1 + utf8_width(text[result.1]) == end
-  claim utf8_chars(text.bytes[..end]) == utf8_chars(text.bytes[..result.1]) + [Int(result.0)]
-
-  var at = end - 1
-  while not text.is_boundary(at) {
-    invariant 0 <= at < end and every inside in at + 1..end { not text.is_boundary(inside) }
-
-    at -= 1
-  }
-
-  proof adds_one_char(text, at)
-  (char, _) = text.bytes.decode_char(at) else panic("a character starts here")
-  (char, at)
 }
