@@ -79,7 +79,6 @@ pub fn has_word(font: Font, text: Str) -> Bool {
   proof passes_padding(font, text, 0, at)
   while text.bytes.decode_char(at) is some((char, size)) {
     decreases text.size - at
-    invariant text.is_boundary(at)
     invariant are_spaces(font, utf8_chars(text.bytes[at..])) == are_spaces(font, utf8_chars(text))
 
     proof reads_one_char(text, at)

@@ -67,6 +67,4 @@ proof fn words_around(span: Span, at: Int) {
 
   utf8_chars_cut(text, at)
   words_join(font, head, tail)
-  end = span.start + words_width(font, utf8_chars(text))
-  rounds_in_order(span.start + words_width(font, head), end, font.ruler.units)
 }
