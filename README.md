@@ -119,7 +119,7 @@ fn main() {
 - **A painter keeps the coverage of lines that keep coming back,** whatever their ink, background or height on the screen. That grows to about one frame's worth, which is 5 MB here and at most about 8, and stays small if no line comes back. A line is known by its text, its column and a SHA-256 digest of its font, so there's nothing to invalidate. A line of runs is kept a stretch at a time, but its text is measured again at each call, as far as the right edge.
 - **An ink that's used a lot over pictures gets a table of 256 KB** in the painter, which keeps up to 16 of those.
 - **Drawing stops just past the cell's right edge,** however long the text is, unless it ends in a space (below). All the characters before that are read, including those that are off the left edge or have no advance. Of what's past the edge, only the fonts' units and reach and the line's last character are looked at. Measuring reads everything.
-- **If a line ends in a space, any spaces at its right edge are read on,** as far as the next word or the line's end, to see whether it overflows. On the Xeon, 204 new lines that are each padded by 1,000 spaces take about 1 ms, by 65,000 about 3 ms, and by a million about 20 ms, which misses a frame. Tabs and line breaks take about 2 to 3 ns each, which is 30 times as long as a space. Cutting the text, as below, bounds this too.
+- **If a line ends in a space, any spaces at its right edge are read on,** as far as the next word or the line's end, to see whether it overflows. On the Xeon, 204 new lines that are each padded by 1,000 spaces take under 1 ms, by 65,000 about 3 ms, and by a million about 30 ms, which misses a frame. Tabs and line breaks take about 4 ns each, which is some 50 times as long as a space. Cutting the text, as below, bounds this too.
 - **Cut text from strangers to about 1,000 bytes,** as `text.first_bytes(1000)` does. Every glyph that doesn't move the pen is drawn, and a line with more than 1,000 bytes of them may not be repainted within a frame. 204 new lines of 1,000 bytes that are nearly all accents take about 3 ms. But a line of over 4 KB isn't kept, so a million accents on one letter take about 20 ms in every frame.
 - **A glyph that reaches thousands of pixels from its pen slows all of its font's long lines,** even after it's replaced. That includes any line that has a run in that font.
 
