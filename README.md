@@ -131,7 +131,7 @@ fn main() {
 5. A tile on one color is blended through that color's ramp (src/paper.stet, src/ramp.stet), and any other pixel by pixel (src/blend.stet, src/ink.stet, src/mixes.stet).
 
 ## What's proved
-These are about the code that drawing runs, for every font, text, cell and target.
+These are about the code that drawing runs, for every font, text, cell and target. "Where the proofs stop", below, has the gaps that they share.
 
 **Drawing a plain line**
 - No byte changes outside the cell or the target, not even in a row's padding.
@@ -142,8 +142,8 @@ These are about the code that drawing runs, for every font, text, cell and targe
 **The picture** (src/laws.stet)
 - It doesn't depend on what its painter drew before.
 - Text that's moved by three stripes is the same picture, one pixel over, outside the fades. A cell that's moved by a pixel takes its fades along too.
-- A line fades at each edge that it overflows, in a straight ramp to nothing, and nowhere else. The fade takes at most half of its cell.
-- It overflows on the right just when its indent, plus what it would measure without the spaces at its end, is more than its cell's width. The tabs and line breaks that its font wasn't given are the only other characters that are left out.
+- A line fades at each edge that it overflows, in a straight ramp to nothing, and nowhere else. The fade takes at most half of its cell, so there's none if the cell is one pixel wide, or if its `fade` is 0.
+- A line overflows on the right just when its indent, plus what it would measure without the spaces at its end, is more than its cell's width. Only the ordinary space, and a tab or a line break that its font wasn't given, count as spaces.
 - A line looks and measures just as it would with a space in place of each tab or line break that its font wasn't given.
 - Gray smoothing is drawn exactly when the target is transparent or its stripe order is unknown. It covers a pixel's three colors alike, so gray ink on gray stays gray.
 - A stripe that isn't covered keeps its byte, and one that's wholly covered takes the ink's.
@@ -160,19 +160,20 @@ These are about the code that drawing runs, for every font, text, cell and targe
 
 **Fonts**
 - Shrinking a mask gives each stripe just the ink that lies on it.
-- A character is drawn as those stripes, filtered or averaged for gray, to the nearest byte and at each offset. It keeps the advance that it was given. Adding it changes no other character, except that the space changes the tabs and line breaks that weren't added.
+- A character is drawn as those stripes, filtered or averaged for gray, to the nearest byte and at each offset. It keeps the advance that it was given. Adding it changes no other character, except that adding the space also changes the tabs and line breaks that weren't added.
 - A tab or a line break that wasn't added gets the space's glyph, if there is one. Any other character that wasn't added gets the missing glyph.
 - `has` is true of just the characters that were added.
 - Before it's rounded to bytes, a filter gives each color exactly a third of a row's ink.
 - A mask is refused exactly when it has the wrong number of bytes, and the font is then unchanged.
 
 **Limits**
-- However many lines it draws, a painter keeps at most 8 MB of tiles plus one strip, which is about 96 bytes for each pixel across its widest target. It also keeps at most 1.2 MB of keys, 16 tables of 256 KB, 32 ramps and one window's fade. The tiles' positions add a sixteenth to their size. Those figures leave out a fixed 60 KB to work in, a list's spare room, and the map's entries, of which there are fewer than 19,000. They also leave out a list of the runs up to the right edge, which only lasts for the call.
-- Every call ends. None panics, unless a line has over 256 MB of text and its advances add up to too much, or a font has over 96 GB of glyphs.
+- However many lines it draws, a painter keeps under 15 MB, plus about 100 bytes for each pixel across its widest target. Most of that is 8 MB of recent lines' coverage, 1.2 MB to recognize those lines by, and 16 inks' tables of 256 KB.
+- That figure leaves out its lists' spare room, a small record for each of fewer than 19,000 lines, and a list of the runs up to the right edge, which only lasts for the call.
+- Every call ends. None panics, unless a line has over 256 MB of text and its advances add up to too much, or a font has over 96 GB of glyphs. But your own code panics if it passes a number that's out of range, such as a negative width (see "What's checked at run time").
 
 ### Where the proofs stop
-- **What's proved of the pixels in a cell supposes that a painter never meets two different fonts with the same digest.** That rests on SHA-256: each digest is proved to be the hash of bytes that have all that its call was given, and the digest before it. Staying inside the cell, and the limits, are proved either way.
-- **The brightness tables are only tested.** A partly covered stripe is proved to get the same byte whichever way it's blended, but not that it's the nearest one to the mixed light. test/brightness.stet checks that for every ink, paper and coverage, with sRGB and four gammas. Other gammas are sampled.
+- **The pixels in a cell are only proved right if no two of a painter's fonts differ and yet have the same SHA-256 digest.** A painter knows a font by that digest, which is proved to cover everything that the font was given. Staying inside the cell, and the limits, are proved either way.
+- **The shade of a partly covered stripe is only tested,** since it comes from the brightness tables. It's proved that the same ink, background and coverage always give the same byte, but not that this is the byte nearest to their mixed light. test/brightness.stet checks that for every ink, background and coverage, with sRGB and four gammas. Other gammas are sampled.
 - It isn't proved how long a call takes, or that there's enough memory for it.
 
 ## What's only tested
