@@ -172,3 +172,33 @@ test "a line of spaces overflows just when its indent is past the edge" {
       == (indent == 120)
   }
 }
+
+test "4,096 spaces are left out, but none of 4,097, however many bytes they have" {
+  (font, space) = (with_spaces(), each(" ", "\n", "\u{85}", "\u{2028}"))
+  expect pixel(drawn(twelve + space.repeat(4096), font)) == solid
+  expect pixel(drawn(twelve + space.repeat(4097), font)) == faded
+  expect font.measure(twelve + space.repeat(4097)) == 36_993
+}
+
+test "CR LF counts as two toward the limit" {
+  (font, text) = (with_spaces(), twelve + "\r\n".repeat(2048))
+  expect pixel(drawn(text, font)) == solid and pixel(drawn("{text} ", font)) == faded
+}
+
+test "the limit is on the spaces of all the runs together" {
+  (font, (black, red)) = (with_spaces(), inks())
+  (count, expected) = each((4096, solid), (4097, faded))
+  (words, tabs) = (twelve + " ".repeat(96), "\t".repeat(count - 96))
+  expect pixel(drawn_runs([run(words, font, black), run("", font, red), run(tabs, font, red)]))
+    == expected
+
+  spaces = List.filled_by(2 * count, at => run(if at % 2 == 0 { " " } else { "" }, font, black))
+  expect pixel(drawn_runs([run(twelve, font, black)] + spaces)) == expected
+}
+
+test "a line with too many spaces doesn't fade if its whole width fits" {
+  var font = with_no_space()
+  font.add(' ', empty, advance: 0)
+  text = twelve + " ".repeat(4097)
+  expect font.measure(text) == 120 and pixel(drawn(text, font)) == solid
+}
