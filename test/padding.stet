@@ -13,16 +13,51 @@ const screen = Target {
 
 const name = "Ada Okafor"
 
+const fillers: List<Text> = [
+  " ",
+  "\t",
+  "\n",
+  "\u{b}\u{c}",
+  "\r\n",
+  "\u{85}",
+  "\u{2028}\u{2029}",
+  " \n",
+]
+
+// Past 4,096 characters, padding takes no more time. That's so whatever it's made of, however it's
+// cut into runs, and even if there's a word after it.
 fn main() {
   font = typeface.regular()
-  (long, short) = ("\n".repeat(1_000_000), "\n".repeat(4096))
-  check("a million line breaks", time([name + long], font), time([name + short], font))
-  check("a run of as many", time([name, long[..]], font), time([name, short[..]], font))
+  for at, filler in fillers {
+    for count in [4097, 16_000, 65_000, 1_000_000] {
+      (long, short) = (padding(filler, count), padding(filler, 4096))
+      for tail in ["", "x", "x ", "x{short}"[..]] {
+        for run_count in [1, 2, 20] {
+          taken = time(in_runs(name + long + tail, run_count), font)
+          usual = time(in_runs(name + short + tail, run_count), font)
+          if taken > (usual + 100us) * 3 {
+            Log.line("{count} of filler {at} and {tail.size} more bytes, in {run_count} runs")
+            Log.line("took {taken}, against {usual}")
+            panic("padding stalls the list")
+          }
+        }
+      }
+    }
+  }
 }
 
-fn check(padding: Str, taken: Duration, usual: Duration) {
-  Console.print("{padding}: {taken}, against {usual}")
-  if taken > usual * 4 { panic("the list is stalled by {padding}") }
+fn padding(filler: Str, count: Int) -> Text { filler.repeat(count.ceil_div(filler.char_count())) }
+
+// The first of several runs is the name, and the others share what's left.
+fn in_runs(line: Str, count: Int) -> List<Str> {
+  var texts = List<Str>(), rest = line
+  for at in 0..count - 1 {
+    head = rest.first_bytes(if at == 0 { name.size } else { rest.size / (count - at) })
+    texts.push(head)
+    rest = rest[head.size..]
+  }
+
+  texts + [rest]
 }
 
 // Returns the time for 204 new lines. One text is drawn as a plain line, and any more as runs. The
@@ -30,22 +65,22 @@ fn check(padding: Str, taken: Duration, usual: Duration) {
 fn time(texts: [Str], font: Font) -> Duration {
   ink = Ink.new(Color { red: 0, green: 0, blue: 0 })
   runs = List.filled_by(texts.size, at => Run { text: texts[at], font, ink })
-  var pixels = List.filled(screen.stride * screen.height, u8(255)), best = List.filled(204, 1h)
-  for _ in 0..5 {
+  var pixels = List.filled(screen.stride * screen.height, u8(255)), best = 1h
+  for _ in 0..10 {
     var painter = Painter.new()
     pixels.fill(255)
-    for at in 0..best.size {
+    start = Clock.monotonic()
+    for at in 0..204 {
       cell = Cell { left: at % 3 * 640, top: at / 3 * 16, width: 200, height: 16, baseline: 12 }
-      start = Clock.monotonic()
       if texts is [text] {
         painter.draw(edit pixels, screen, cell, text, font, ink)
       } else {
         painter.draw_runs(edit pixels, screen, cell, runs)
       }
-
-      best[at] = min(best[at], Clock.monotonic() - start)
     }
+
+    best = min(best, Clock.monotonic() - start)
   }
 
-  best.sum(taken => taken.micros()) * 1us
+  best
 }

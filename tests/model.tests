@@ -35,7 +35,7 @@ pub fn plain_draw(scene: Scene) -> List<u8> { plain_draw_runs([scene]) }
 // Each scene is a run. The first also has the line's target, pixels and cell.
 pub fn plain_draw_runs(runs: [Scene]) -> List<u8> {
   (target, cell, units) = (runs[0].target, runs[0].cell, runs[0].scale.units)
-  var stretches = List<Stretch>(), pen = 0, words_end = 0
+  var stretches = List<Stretch>(), pen = 0, words_end = 0, spaces = 0
   for run in runs {
     if run.text.is_empty() { continue }
     if not (stretches.last() is some(last)
@@ -55,11 +55,11 @@ pub fn plain_draw_runs(runs: [Scene]) -> List<u8> {
       })
 
       pen += shape.advance
-      if not is_space(run.shapes, char) { words_end = pen }
+      if is_space(run.shapes, char) { spaces += 1 } else { (words_end, spaces) = (pen, 0) }
     }
   }
 
-  end = cell.indent + rounded(3 * words_end, units)
+  end = cell.indent + rounded(3 * (if spaces > 4096 { pen } else { words_end }), units)
   var pixels = copy runs[0].pixels
   for y in 0..target.height {
     for x in 0..target.width {
@@ -113,8 +113,8 @@ fn is_near(letter: Letter, x: Int) -> Bool {
     <= (letter.shape.left.abs() + letter.shape.width) / letter.scale.across + 4
 }
 
-// Returns how many 256ths of the coverage are kept at x, if the line's words end `end` stripes
-// into the cell.
+// Returns how many 256ths of the coverage are kept at x, if what counts of the line ends `end`
+// stripes into the cell.
 fn kept(cell: Cell, end: Int, x: Int) -> Int {
   length = min(cell.fade, cell.width / 2)
   from_left = x - cell.left

@@ -148,6 +148,22 @@ fn any_padded_scene(seed: u64) -> Scene {
   scene
 }
 
+// Adds so many spaces that, with any that the line ended in, there are about 4,096. Some lines then
+// have a word and a space more.
+fn any_heavily_padded_scene(seed: u64) -> Scene {
+  var rng = random.new(seed.rotate_left(5)), scene = any_padded_scene(seed)
+  space = pick(edit rng, [" ", " ", "\n", "\u{85}", "\u{2028}"])
+  scene.text += space.repeat(between(edit rng, 4090, 4098))
+  scene.text += pick(edit rng, ["", "", "", "a "])
+
+  // Now and then, it's the whole line that ends within a stripe of the edge.
+  if rng.below(4) == 0 {
+    scene.cell.indent = 3 * scene.cell.width - plain_stops([scene])[1] + between(edit rng, -1, 1)
+  }
+
+  scene
+}
+
 // Puts a scene on a few plain papers side by side, with a speck here and there.
 fn on_any_papers(scene: Scene, seed: u64) -> Scene {
   var rng = random.new(seed.rotate_left(1)), pixels = copy scene.pixels
@@ -319,6 +335,24 @@ test "lines that end in spaces near the edge are drawn as the plain version does
     expect draw(scene, edit painter) == plain_draw(scene)
     expect draw_runs(runs, edit painter).0 == plain_draw_runs(runs)
   }
+}
+
+test "lines that have about 4,096 spaces are drawn as the plain version does" (
+  seed: u64,
+  count: u8,
+) {
+  set_time_limit(120s)
+  var painter = Painter.new()
+  scene = any_heavily_padded_scene(seed)
+  runs = in_any_runs(scene, seed, 1 + count % 6)
+  expected = plain_draw(scene)
+  expect draw(scene, edit painter) == expected
+  expect draw_runs(runs, edit painter).0 == plain_draw_runs(runs)
+
+  // Those cuts are seldom in sight.
+  head = scene.text.first_bytes(count / 8)
+  halves = [Scene { ..scene, text: head }, Scene { ..scene, text: scene.text[head.size..] }]
+  expect draw_runs(halves, edit painter).0 == expected
 }
 
 test "spaces after a line that crosses several windows don't fade it" (seed: u64, over: Bool) {
