@@ -1,7 +1,7 @@
 # Notes
 
 ## Open question
-**Should there be a limit on the spaces that are left out at a line's end?** Only reading all of them shows whether a letter follows, so no program can keep both rule 6 and rule 7 for a screen of lines that are each padded by megabytes. A limit would keep rule 7, but would fade a line that fits. The ticket gives none, and asks that the picture stay proved for every text, so there is none, and such a screen misses its frame. README.md has the times.
+**Should rule 7 cover padding that never reaches the cell's right edge?** The limit of 4,096 spaces bounds what's read past that edge. But every character before it is read, since it may be a letter that has to be drawn. So a million spaces still miss the frame if the font's space has no advance, which rule 7 leaves out, or if the caller's indent puts them all left of the edge.
 
 ## Rules that must always hold
 Each holds for a plain line, and for a line of runs as a whole.
@@ -11,8 +11,8 @@ Each holds for a plain line, and for a line of runs as a whole.
 3. Nothing outside a line's column changes, not even by a fringe.
 4. A transparent target, or a screen whose stripe order is unknown, gets gray smoothing and no colored fringes.
 5. The filter shares every bit of ink evenly among red, green and blue, and adds or loses none, apart from rounding to a byte.
-6. A line that's too long fades out before its column ends, and a line that fits doesn't fade. The spaces at its end don't count toward that.
-7. A whole screen of the list is repainted well within one frame. That leaves out lines that have more than 20 runs, or more than 1,000 bytes of glyphs that don't move the pen.
+6. A line that's too long fades out before its column ends, and a line that fits doesn't fade. The spaces at its end don't count toward that, unless there are more than 4,096.
+7. A whole screen of the list is repainted well within one frame, however many spaces, tabs or line breaks its lines end in. That leaves out lines that have more than 20 runs, or more than 1,000 bytes of glyphs that don't move the pen.
 8. A picture never depends on what its painter drew before, and what a painter keeps doesn't grow with the number of lines that it has drawn.
 9. A new program can add the package at the first try, with no extra step and no word of anything unproved. It can then run the README's examples, prove itself and its dependencies, and be released.
 10. A line looks and measures just as it would with a space in place of each tab or line break that its font wasn't given. Those are U+0009 to U+000D, U+0085, U+2028 and U+2029.
@@ -24,8 +24,8 @@ Each holds for a plain line, and for a line of runs as a whole.
 - The fade and the clipping belong to the column, so they move only when the column does.
 - The three striped offsets may share one stored picture.
 - A pen that's exactly halfway between two stripes goes to the right one.
-- A line overflows on the right when its indent plus its width without the spaces at its end is more than its cell's. It overflows on the left when its indent is negative.
-- The spaces at a line's end are those after its last other character, whichever runs they're in. A line of only spaces is 0 wide without them.
+- A line overflows on the right when its indent plus its width without the spaces at its end is more than its cell's. If there are more than 4,096 of those, its whole width counts instead. It overflows on the left when its indent is negative.
+- The spaces at a line's end are those after its last other character, whichever runs they're in. They're counted as characters, so CR LF is two. A line of only spaces is 0 wide without them.
 - U+0020 is a space whatever its glyph, even the missing one. Any ink that it has is still drawn, and is cut off at the edge. No other blank character is a space, apart from the tabs and line breaks of rule 10.
 - The fade of a narrow cell is shortened to half of its width, so a cell that's one pixel wide has none. A `fade` of 0 cuts the line off sharply.
 - Text that's cut by the top or bottom of its cell, or by the edge of the target, doesn't fade there.
@@ -40,7 +40,7 @@ Each holds for a plain line, and for a line of runs as a whole.
 - An opaque target's fourth bytes are left alone. A transparent target's solid pixels get just what gray smoothing gives an opaque one.
 - On a clear pixel, the coverage becomes the alpha, so an ink's curve makes no difference there.
 - A premultiplied color that's over its alpha counts as full.
-- Each tab or line break that stands for a space counts as one. Nothing is merged or trimmed. At the end of a line it's left out of overflow, as a space is, but one that its run's font was given counts.
+- Each tab or line break that stands for a space counts as one. Nothing is merged or trimmed. At the end of a line it's left out of overflow and counts toward the 4,096, as a space does, unless its run's font was given it.
 - A tab or a line break that was added keeps its own glyph, whether that came before or after the space. Adding it changes none of the other seven.
 - Adding or replacing the space changes those that stand for it, at once. That's the only way in which adding a character changes another.
 - There's no limit on glyphs that don't move the pen: every one is drawn.

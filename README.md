@@ -50,8 +50,9 @@ fn main() {
 
 Each character is one glyph, from left to right. There's no kerning, shaping, right-to-left text or line breaking, so Arabic and Hebrew come out wrong.
 
-**The spaces at a line's end don't fade it.** A line overflows on the right when its indent, plus its width without those spaces, is more than its cell's width. That width is the exact sum of the advances, rounded once, and a line that ends exactly at the edge fits. It overflows on the left when its indent is negative. There's no option for this.
+**Up to 4,096 spaces at a line's end don't fade it.** A line overflows on the right when its indent, plus its width without those spaces, is more than its cell's width. That width is the exact sum of the advances, rounded once, and a line that ends exactly at the edge fits. It overflows on the left when its indent is negative. There's no option for this.
 - It's for the ordinary space, U+0020, whatever its glyph, and for a tab or a line break that stands for it (below). A no-break space counts, even if its glyph is blank. So do the spaces at a line's start, and those between its words.
+- **If a line ends in more than 4,096, none is left out,** and its whole width decides whether it overflows. They're counted as characters, whichever runs they're in, with the tabs and line breaks that stand for spaces.
 - Measuring counts every space, in a line's width and in the starts of its runs, so that you can place carets and highlights by those. So a line may measure more than its cell, and still not fade.
 
 **A tab or a line break is drawn and measured as one space,** unless it was added itself. Those are U+0009 to U+000D, U+0085, U+2028 and U+2029, and there are no tab stops. If the font has no space either, they get the missing glyph. `has` is false of them until they're added, so if you add glyphs as they're first needed, add the space at the start and pass over these eight.
@@ -93,7 +94,7 @@ fn main() {
 ```
 
 - **The runs share the cell's baseline,** and each letter is on the stripe that's nearest to the exact sum of all the advances before it. Each character comes from its own run's font, as do the missing glyph and the space for a tab. There's no fallback to another font.
-- **The line overflows and fades as a whole,** so a run that would fit alone fades too. The spaces at the whole line's end are left out, even if they're in several runs. Those at the end of a run count if a later run has anything but spaces.
+- **The line overflows and fades as a whole,** so a run that would fit alone fades too. The spaces at the whole line's end are left out, even if they're in several runs, unless there are more than 4,096 in all. Those at the end of a run count if a later run has anything but spaces.
 - **Neighbors with the same color and curve form a stretch,** whatever their fonts, and empty runs are left out. A stretch's coverage adds up, and is blended once. Each stretch goes over those before it, and nothing is cut where two runs meet.
 
 ## Speed
@@ -119,7 +120,7 @@ fn main() {
 - **A painter keeps the coverage of lines that keep coming back,** whatever their ink, background or height on the screen. That grows to about one frame's worth, which is 5 MB here and at most about 8, and stays small if no line comes back. A line is known by its text, its column and a SHA-256 digest of its font, so there's nothing to invalidate. A line of runs is kept a stretch at a time, but its text is measured again at each call, as far as the right edge.
 - **An ink that's used a lot over pictures gets a table of 256 KB** in the painter, which keeps up to 16 of those.
 - **Drawing stops just past the cell's right edge,** however long the text is, unless it ends in a space (below). All the characters before that are read, including those that are off the left edge or have no advance. Of what's past the edge, only the fonts' units and reach and the line's last character are looked at. Measuring reads everything.
-- **If a line ends in a space, any spaces at its right edge are read on,** as far as the next word or the line's end, to see whether it overflows. On the Xeon, 204 new lines that are each padded by 1,000 spaces take under 1 ms, by 65,000 about 3 ms, and by a million about 30 ms, which misses a frame. Tabs and line breaks take about 4 ns each, which is some 50 times as long as a space. Cutting the text, as below, bounds this too.
+- **If a line ends in a space, up to 4,096 spaces past its right edge are read,** as far as the next word or the line's end, to see whether it overflows. To keep to that, the characters of each hidden text of up to 16 KB are counted first. On the EPYC, 204 new lines that each end in 4,096 spaces take 0.1 ms, and in as many tabs or line breaks, 1.5 to 2.5 ms. More padding takes no longer.
 - **Cut text from strangers to about 1,000 bytes,** as `text.first_bytes(1000)` does. Every glyph that doesn't move the pen is drawn, and a line with more than 1,000 bytes of them may not be repainted within a frame. 204 new lines of 1,000 bytes that are nearly all accents take about 3 ms. But a line of over 4 KB isn't kept, so a million accents on one letter take about 20 ms in every frame.
 - **A glyph that reaches thousands of pixels from its pen slows all of its font's long lines,** even after it's replaced. That includes any line that has a run in that font.
 
@@ -143,7 +144,7 @@ These are about the code that drawing runs, for every font, text, cell and targe
 - It doesn't depend on what its painter drew before.
 - Text that's moved by three stripes is the same picture, one pixel over, outside the fades. A cell that's moved by a pixel takes its fades along too.
 - A line fades at each edge that it overflows, in a straight ramp to nothing, and nowhere else. The fade takes at most half of its cell, so there's none if the cell is one pixel wide, or if its `fade` is 0.
-- A line overflows on the right just when its indent, plus what it would measure without the spaces at its end, is more than its cell's width. Only the ordinary space, and a tab or a line break that its font wasn't given, count as spaces.
+- A line overflows on the right just when its indent, plus what it would measure without the spaces at its end, is more than its cell's width. If it ends in more than 4,096 spaces, its whole width counts instead. Only the ordinary space, and a tab or a line break that its font wasn't given, count as spaces.
 - A line looks and measures just as it would with a space in place of each tab or line break that its font wasn't given.
 - Gray smoothing is drawn exactly when the target is transparent or its stripe order is unknown. It covers a pixel's three colors alike, so gray ink on gray stays gray.
 - A stripe that isn't covered keeps its byte, and one that's wholly covered takes the ink's.
@@ -155,7 +156,7 @@ These are about the code that drawing runs, for every font, text, cell and targe
 - A line of one run is the plain line, and a line of none draws nothing and measures 0.
 - Cutting a run in two, or putting in an empty one that has the same units, changes neither the picture nor the width. Nor does putting a space in place of each tab or line break that its run's font wasn't given.
 - Runs that are moved by three stripes are the same picture, one pixel over, outside the fades.
-- Every stretch fades by the same straight ramp, to nothing, at each edge that the whole line overflows, and nowhere else. The spaces at the whole line's end are left out of that, whichever runs they're in.
+- Every stretch fades by the same straight ramp, to nothing, at each edge that the whole line overflows, and nowhere else. The spaces at the whole line's end are left out of that, whichever runs they're in, unless there are more than 4,096.
 - On a target that's transparent or whose stripe order is unknown, gray inks on gray stay gray.
 
 **Fonts**
@@ -179,7 +180,7 @@ These are about the code that drawing runs, for every font, text, cell and targe
 ## What's only tested
 Besides the brightness tables, these are only tested: that a painter reuses its lines, ramps and tables, that its ring stays small if no line comes back, that drawing reads no further past the cell's right edge than is said above, that making a run copies no font, that two inks count as the same just when their color and curve are, and which error a refused line of runs gets, with its numbers. The speed is only measured.
 
-The tests also check the proofs' idea of the picture from outside. Random scenes, plain and in runs, and a line in the demo's fonts are compared byte for byte with a slow, plain version in tests/model.tests. test/large.stet draws the widest and tallest masks, a subject of ten million letters, a run of as many, as many tabs and line breaks, as many spaces at a line's end, a million runs and an 8K screen. It also times that subject, that run and words that overflow before those spaces, to see that their hidden parts aren't read. test/crowded.sh checks the benchmark's checksum.
+The tests also check the proofs' idea of the picture from outside. Random scenes, plain and in runs, and a line in the demo's fonts are compared byte for byte with a slow, plain version in tests/model.tests. test/large.stet draws the widest and tallest masks, a subject of ten million letters, a run of as many, as many tabs and line breaks, as many spaces at a line's end, a million runs and an 8K screen. It also times that subject, that run and words that overflow before those spaces, to see that their hidden parts aren't read. test/padding.stet times screens of padded lines, to see that a million spaces, tabs or line breaks take no longer than 4,096. test/crowded.sh checks the benchmark's checksum.
 
 test/add.sh adds the package to a new tool, and runs the examples above. slow/release.sh does that with an empty cache, and then proves and releases the tool. It takes about three minutes, so run it by hand after you change a claim or a proof.
 

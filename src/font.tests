@@ -1,4 +1,4 @@
-import ./words { words_end_past }
+import ./words { ends_past }
 
 fn stem(left: Int = 0) -> Mask { Mask { coverage: [255], width: 1, height: 1, left, top: 1 } }
 
@@ -39,8 +39,7 @@ test "a span goes on from the exact pen where the one before it ended" {
   span = Span { font, text: "iiii", start: Span { font, text: "iii" }.end() }
   expect span.start == 3300 and span.end() == 7700
   expect skip(span, span.beginning(), 17) == Cursor { at: 2, pen: 5500 }
-  expect words_end_past(span, span.beginning(), 22)
-    and not words_end_past(span, span.beginning(), 23)
+  expect ends_past(span, span.beginning(), 22) and not ends_past(span, span.beginning(), 23)
 }
 
 test "a character that wasn't added gets the missing glyph" {
@@ -68,7 +67,7 @@ test "a line overflows exactly when its words measure more than its room" (text:
     _ = words.pop()
   }
 
-  expect words_end_past(Span { font, text }, line_start, room)
+  expect ends_past(Span { font, text }, line_start, room)
     == (font.measure(text[..words.sum(char => char.utf8_size())]) > room)
 }
 

@@ -8,7 +8,7 @@ import ./font {
 import ./cell { Cell }
 import ./glyph { Smoothing }
 import ./stretch { Stretch }
-import ./words { words_end }
+import ./words { counted_end }
 
 // All that the coverage of a plain line, or of one stretch of a line, depends on.
 pub spec data Line { stretch: Stretch, smoothing: Smoothing, column: Cell }
@@ -36,7 +36,7 @@ pub spec fn Line.along(self, x: Int, stripe: Int) -> Int {
 }
 
 pub spec fn Line.overflows(self) -> Bool {
-  @stretch.overflows else (@column.indent + words_end(@stretch.spans[0]) > 3 * @column.width)
+  @stretch.overflows else (@column.indent + counted_end(@stretch.spans[0]) > 3 * @column.width)
 }
 
 // How many 256ths of its coverage the pixel `x` keeps.

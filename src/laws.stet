@@ -14,7 +14,7 @@ import ./ink { Ink }
 import ./line { Drawing }
 import ./pen { rounded }
 import ./target { Byte, Target, is_in, same_outside }
-import ./words { are_spaces, words_join, words_width }
+import ./words { are_spaces, last_spaces, words_join, words_width }
 
 // The claims leave no byte open, so any two painters draw the same picture.
 pub proof fn there_is_one_picture(drawing: Drawing, before: [u8], after: [u8], other: [u8]) {
@@ -37,7 +37,7 @@ pub proof fn there_is_one_picture(drawing: Drawing, before: [u8], after: [u8], o
 spec fn is_too_long(drawing: Drawing) -> Bool { drawing.line().overflows() }
 
 // A line is some `words` and then only spaces. It's the words' width that counts, as Font.measure
-// gives it.
+// gives it, or the whole line's if there are more than 4,096 spaces.
 pub proof fn a_line_overflows_by_its_words(
   target: Target,
   cell: Cell,
@@ -47,12 +47,14 @@ pub proof fn a_line_overflows_by_its_words(
   font: Font,
   ink: Ink,
 ) {
+  counted = if utf8_chars(spaces).size > 4096 { text } else { words }
+
   require text.bytes == words.bytes + spaces.bytes
   require every code in spaced(font, spaces) { code == 0x20 }
   require spaced(font, words).last() != 0x20
 
   claim is_too_long(Drawing.plain(target, cell, text, font, ink))
-    == (cell.indent + rounded(font.width_of(words), font.ruler.units) > 3 * cell.width)
+    == (cell.indent + rounded(font.width_of(counted), font.ruler.units) > 3 * cell.width)
 
   utf8_chars_join(words, spaces)
   words_join(font, utf8_chars(words), utf8_chars(spaces))

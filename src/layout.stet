@@ -11,12 +11,15 @@ import ./line { Drawing, Scratch }
 import ./mixed { MixedLine, Site, a_span_has_its_letters, cuts_cleanly, later_letters_fall_short }
 import ./pen { Pen, rounded, rounds_in_order }
 import ./run {
-  Run, collide_with, end_of, ends_are_in_order, have_no_words, share_units, width_of, words_end_of,
-  words_of_runs_join, words_width_of,
+  Run, collide_with, counted_end_of, end_of, ends_are_in_order, have_no_words, last_spaces_of,
+  share_units, width_of, words_end_of, words_of_runs_join, words_width_of,
 }
 import ./stretch { Stretch }
 import ./target { Length, Target, bounds, bytes_needed, same_outside, smoothing_of }
-import ./words { are_spaces, ends_in_word, has_word, has_word_past, words_end, words_end_inside }
+import ./words {
+  Tally, are_spaces, ends_in_word, is_padding, last_spaces, most_spaces, overflows_in, words_end,
+  words_end_inside,
+}
 
 // Whether a painter can tell each of the runs' fonts from those that it has met, and from each
 // other.
@@ -126,20 +129,26 @@ fn lay_out(runs: [Run], sight: Int, room: Int) -> Layout {
   claim result.spans.size <= runs.size
   claim every at, span in result.spans { is_span_of(span, runs, at, sight) }
   claim result.spans.size == runs.size or end_of(runs[..result.spans.size]) >= sight
-  claim sight <= room or result.overflows == (words_end_of(runs) > room)
+  claim sight <= room or result.overflows == (counted_end_of(runs) > room)
 
   // A line that ends in a word overflows by its whole width, so no gap in it has to be read.
   is_unpadded = last_is_word(runs)
-  var spans = List<Span>(), pen: Pen = 0, end = 0, overflows = room < 0
+  var spans = List<Span>(), pen: Pen = 0, end = 0, overflows = room < 0, spaces: Tally = 0
   for at, run in runs {
     invariant spans.size == at and end <= end_of(runs[..at])
     invariant end >= sight or (pen == width_of(runs[..at]) and end == end_of(runs[..at]))
 
-    // It's only ever set rightly, and no word of the runs so far has been missed.
+    // It's only ever set rightly, and no word or space of the runs so far has been missed.
     invariant if overflows {
-      words_end_of(runs) > room
+      counted_end_of(runs) > room
     } else {
-      sight <= room or words_end_of(runs[..at]) <= room
+      sight <= room
+        or (counted_end_of(runs[..at]) <= room
+          and if is_unpadded {
+            end <= room
+          } else {
+            spaces == min(last_spaces_of(runs[..at]), most_spaces + 1)
+          })
     }
 
     if end >= sight { break }
@@ -152,21 +161,49 @@ fn lay_out(runs: [Run], sight: Int, room: Int) -> Layout {
     proof adds_next_words(runs, at, span)
     proof later_words_count(runs, at + 1)
     (pen, end) = (cursor.pen, run.font.ruler.nearest_stripe(cursor.pen))
-    if end > room and not overflows { overflows = is_unpadded or has_word_past(span, cursor, room) }
+    if sight > room and not overflows {
+      overflows = if is_unpadded {
+        end > room
+      } else {
+        overflows_in(span, cursor, room, edit spaces)
+      }
+    }
   }
 
   proof later_words_count(runs, spans.size)
-  if end > room and not overflows {
-    overflows = runs[spans.size..].any(run => has_word(run.font, run.text))
+  if end >= sight > room and not overflows {
+    prove spaces == last_spaces_of(runs[..spans.size]) and end_of(runs[..spans.size]) > room
+    overflows = not are_padding(runs[spans.size..], spaces)
   }
 
   Layout { spans, overflows }
 }
 
+// Whether some runs are only spaces, and not too many with the `earlier` ones before them.
+fn are_padding(runs: [Run], earlier: Tally) -> Bool {
+  proved require earlier <= most_spaces
+
+  claim never panics
+  claim result == (have_no_words(runs) and earlier + last_spaces_of(runs) <= most_spaces)
+
+  var spaces: Tally = earlier
+  for at, run in runs {
+    invariant have_no_words(runs[..at])
+      and spaces == earlier + last_spaces_of(runs[..at])
+      and spaces <= most_spaces
+
+    proof words_of_runs_join(runs[..at + 1], runs[at + 1..])
+    prove identical(runs[..at + 1] + runs[at + 1..], runs)
+    if not is_padding(run.font, run.text, edit spaces) { return false }
+  }
+
+  true
+}
+
 // Whether a line has a last character, and that isn't a space.
 fn last_is_word(runs: [Run]) -> Bool {
   claim never panics
-  claim if result { words_end_of(runs) == end_of(runs) }
+  claim if result { counted_end_of(runs) == end_of(runs) }
 
   for at, run in reverse runs {
     invariant words_width_of(runs[..at]) == words_width_of(runs)

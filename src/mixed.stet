@@ -12,7 +12,7 @@ import ./lanes { alpha_byte, pixel_bytes }
 import ./line { visible_part }
 import ./pen { rounded }
 import ./pixel { blended }
-import ./run { Run, width_of, words_end_of }
+import ./run { Run, counted_end_of, width_of }
 import ./target { Target, smoothing_of }
 
 // What a call draws. It has nothing of the painter's.
@@ -34,7 +34,7 @@ pub spec fn MixedLine.turns(self, before: [u8], after: [u8]) -> Bool {
 pub spec fn MixedLine.visible(self) -> Area { visible_part(@target, @cell) }
 
 pub spec fn MixedLine.overflows(self) -> Bool {
-  @cell.indent + words_end_of(@runs) > 3 * @cell.width
+  @cell.indent + counted_end_of(@runs) > 3 * @cell.width
 }
 
 // One byte of a pixel, which starts as `level`, with `alpha` as the pixel's fourth. It's `along`

@@ -2,7 +2,7 @@
 import ./font { Font, Span, line_is_too_long }
 import ./ink { Ink }
 import ./pen { Pen, UnitsPerPixel, rounded, rounds_in_order }
-import ./words { are_spaces, words_width }
+import ./words { are_spaces, last_spaces, most_spaces, words_width }
 
 // A run only borrows its parts, so making one copies none of them.
 pub data Run { text: Str, font: read Font, ink: read Ink }
@@ -52,6 +52,23 @@ pub spec fn words_end_of(runs: [Run]) -> Int {
   if runs.size == 0 { 0 } else { rounded(words_width_of(runs), runs[0].font.ruler.units) }
 }
 
+// How many spaces the line ends in, whichever runs they're in.
+pub spec fn last_spaces_of(runs: [Run]) -> Int {
+  opaque
+
+  claim result >= 0
+
+  run = runs.last() else return 0
+  (earlier, codes) = (runs[..runs.size - 1], utf8_chars(run.text))
+  last_spaces(run.font, codes)
+    + if are_spaces(run.font, codes) { last_spaces_of(earlier) } else { 0 }
+}
+
+// The stripe that decides whether the line overflows.
+pub spec fn counted_end_of(runs: [Run]) -> Int {
+  if last_spaces_of(runs) > most_spaces { end_of(runs) } else { words_end_of(runs) }
+}
+
 pub proof fn ends_are_in_order(runs: [Run], at: Int, later: Int) {
   require 0 <= at <= later <= runs.size, runs.size > 0
 
@@ -76,6 +93,9 @@ pub proof fn words_of_runs_join(head: [Run], tail: [Run]) {
     } else {
       width_of(head) + words_width_of(tail)
     }
+
+  claim last_spaces_of(head + tail)
+    == last_spaces_of(tail) + if have_no_words(tail) { last_spaces_of(head) } else { 0 }
 
   if tail.size > 0 { words_of_runs_join(head, tail[..tail.size - 1]) }
 }

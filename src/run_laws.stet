@@ -13,10 +13,11 @@ import ./line { Drawing }
 import ./mixed { MixedLine, Paint, Site, a_span_has_its_letters, cuts_cleanly, letters }
 import ./pen { rounded }
 import ./run {
-  Run, end_of, have_no_words, width_of, words_end_of, words_of_runs_join, words_width_of,
+  Run, counted_end_of, end_of, have_no_words, last_spaces_of, width_of, words_end_of,
+  words_of_runs_join, words_width_of,
 }
 import ./target { Target, is_in, same_outside, smoothing_of }
-import ./words { are_spaces, is_space, words_join, words_width }
+import ./words { are_spaces, is_space, last_spaces, words_join, words_width }
 
 // The claims leave no byte open, so any two painters draw the same picture.
 pub proof fn runs_have_one_picture(line: MixedLine, before: [u8], after: [u8], other: [u8]) {
@@ -160,8 +161,9 @@ pub proof fn tabs_and_breaks_in_runs_are_spaces(
 }
 
 // A line is some runs, the `last` of which ends in a word, and then runs that are only spaces. It's
-// the width of the first lot that counts, as measure_runs gives it. Cutting a run changes nothing,
-// so this covers any line that has a word.
+// the width of the first lot that counts, as measure_runs gives it, or the whole line's if there
+// are more than 4,096 spaces. Cutting a run changes nothing, so this covers any line that has a
+// word.
 pub proof fn runs_overflow_by_their_words(line: MixedLine, last: Int) {
   (runs, cell) = (line.runs, line.cell)
 
@@ -169,23 +171,30 @@ pub proof fn runs_overflow_by_their_words(line: MixedLine, last: Int) {
   require spaced(runs[last].font, runs[last].text).last() is some(code) and code != 0x20
   require are_only_spaces(runs[last + 1..])
 
-  claim line.overflows() == (cell.indent + end_of(runs[..last + 1]) > 3 * cell.width)
+  counted = if char_count(runs[last + 1..]) > 4096 { runs } else { runs[..last + 1] }
+
+  claim line.overflows() == (cell.indent + end_of(counted) > 3 * cell.width)
 
   (font, codes) = (runs[last].font, utf8_chars(runs[last].text))
   prove codes.size > 0 and not is_space(font, codes[codes.size - 1])
   prove words_width_of(runs[..last + 1]) == width_of(runs[..last + 1])
-  prove have_no_words(runs[last + 1..])
+  prove last_spaces_of(runs[..last + 1]) == 0
+  only_spaces_are_no_words(runs[last + 1..])
   words_of_runs_join(runs[..last + 1], runs[last + 1..])
 }
 
 pub proof fn spaces_alone_have_no_width(line: MixedLine) {
   require are_only_spaces(line.runs)
 
-  claim line.overflows() == (line.cell.indent > 3 * line.cell.width)
+  width = if char_count(line.runs) > 4096 { end_of(line.runs) } else { 0 }
+
+  claim line.overflows() == (line.cell.indent + width > 3 * line.cell.width)
 
   only_spaces_are_no_words(line.runs)
   words_of_runs_join([], line.runs)
 }
+
+spec fn char_count(runs: [Run]) -> Int { runs.sum(run => utf8_chars(run.text).size) }
 
 spec fn are_only_spaces(runs: [Run]) -> Bool {
   every run in runs {
@@ -197,7 +206,7 @@ spec fn are_only_spaces(runs: [Run]) -> Bool {
 spec fn may_fade(line: MixedLine, x: Int) -> Bool {
   cell = line.cell
   (cell.indent < 0 and x < cell.left + fade_width(cell))
-    or (cell.indent + words_end_of(line.runs) > 3 * cell.width
+    or (cell.indent + counted_end_of(line.runs) > 3 * cell.width
       and x >= cell.left + cell.width - fade_width(cell))
 }
 
@@ -257,7 +266,7 @@ pub proof fn every_run_fades(
   cell = line.cell
 
   require (cell.indent < 0 and x == cell.left + distance)
-    or (cell.indent + words_end_of(line.runs) > 3 * cell.width
+    or (cell.indent + counted_end_of(line.runs) > 3 * cell.width
       and x == cell.left + cell.width - 1 - distance)
   require 0 <= distance < fade_width(cell)
   require line.turns(before, after), line.visible().has(x, y)

@@ -14,7 +14,7 @@ import ./glyph { Smoothing, band_rows }
 import ./stretch { Stretch }
 import ./target { Coordinate, Length }
 import ./tiles { Shelf, is_finished, listing_grows, most_vectors }
-import ./words { words_end_past }
+import ./words { ends_past }
 
 // A row of windows, across the target's pixels from `left` to `right`. It starts `top` bands below
 // the baseline. A line of small text has only one.
@@ -71,7 +71,7 @@ pub fn Tiler.add_tiles(edit self, edit shelf: Shelf, strip: Strip, cell: Cell, s
     window = Window { left, right, top: strip.top, origin }
     cursor = @coverage.gather(spans, smoothing, first, cursor, window)
     if overflows is none and right_fade(cell).touches(window) {
-      overflows = words_end_past(span, cursor, 3 * cell.width - cell.indent)
+      overflows = ends_past(span, cursor, 3 * cell.width - cell.indent)
     }
 
     spec (unfaded, before) = (@coverage, shelf)

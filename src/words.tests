@@ -39,7 +39,8 @@ test "a word is found past the edge, however far beyond that the cursor is" (
   span = Span { font, text, start }
   for edge in start..=start + text.char_count() {
     for room in start - 1..edge {
-      expect has_word_past(span, skip(span, span.beginning(), edge), room)
+      var count: Tally = 0
+      expect overflows_in(span, skip(span, span.beginning(), edge), room, edit count)
         == (end is some(stripe) and stripe > room)
     }
   }

@@ -234,8 +234,8 @@ fn long_padding() -> Bool {
   (whole, faded) = (padded([twelve]).0, padded(["{twelve} l"]).0)
   gaps = [" ".repeat(10_000_000), " \t\r\n\u{2028}".repeat(2_000_000)]
   whole != faded and gaps.all(gap => {
-    padded([twelve + gap]).0 == whole
-      and padded([twelve, gap[..]]).0 == whole
+    padded([twelve + gap]).0 == faded
+      and padded([twelve, gap[..]]).0 == faded
       and padded(["{twelve}{gap}l "]).0 == faded
       and padded([twelve, gap[..], "l "]).0 == faded
   })
@@ -247,7 +247,10 @@ fn many_runs_of_padding() -> Bool {
     texts.push(if at < 500_000 { " " } else { "" })
   }
 
-  padded(texts).0 == padded([twelve]).0 and padded(texts + ["l "]).0 == padded(["{twelve} l"]).0
+  faded = padded(["{twelve} l"]).0
+  padded(texts).0 == faded
+    and padded(texts + ["l "]).0 == faded
+    and padded(texts[..1 + 4096] + texts[1 + 500_000..]).0 == padded([twelve]).0
 }
 
 // Neither a line that ends in a word, nor one with a word at or just past the edge, is read on.

@@ -1,4 +1,4 @@
-// Times screens of padded lines against those whose lines end in 4,096 spaces.
+// Times screens of padded lines against others that should take as long.
 import sharptext { Cell, Color, Font, Ink, Painter, Run, Target }
 import ../demo/typeface
 
@@ -24,24 +24,40 @@ const fillers: List<Text> = [
   " \n",
 ]
 
-// Past 4,096 characters, padding takes no more time. That's so whatever it's made of, however it's
-// cut into runs, and even if there's a word after it.
 fn main() {
   font = typeface.regular()
-  for at, filler in fillers {
+  check_long_padding(font)
+  check_unread_padding(font)
+}
+
+// Past 4,096 characters, padding takes no more time. That's so whatever it's made of, however it's
+// cut into runs, and even if there's a word after it.
+fn check_long_padding(font: Font) {
+  for filler in fillers {
     for count in [4097, 16_000, 65_000, 1_000_000] {
       (long, short) = (padding(filler, count), padding(filler, 4096))
       for tail in ["", "x", "x ", "x{short}"[..]] {
-        for run_count in [1, 2, 20] {
-          taken = time(in_runs(name + long + tail, run_count), font)
-          usual = time(in_runs(name + short + tail, run_count), font)
-          if taken > (usual + 100us) * 3 {
-            Log.line("{count} of filler {at} and {tail.size} more bytes, in {run_count} runs")
-            Log.line("took {taken}, against {usual}")
-            panic("padding stalls the list")
-          }
-        }
+        check_as_fast(name + long + tail, name + short + tail, font)
       }
+    }
+  }
+}
+
+// Less padding isn't read either, if the words before it overflow or the line ends in a word.
+fn check_unread_padding(font: Font) {
+  (gap, letters) = (padding("\u{2028}", 4000), padding("x", 12_000))
+  for (head, tail) in [(name.repeat(5), ""), (name.repeat(2) + " ".repeat(30), "x")] {
+    check_as_fast(head + gap + tail, head + letters + tail, font)
+  }
+}
+
+fn check_as_fast(line: Str, other: Str, font: Font) {
+  for count in [1, 2, 20] {
+    (taken, usual) = (time(in_runs(line, count), font), time(in_runs(other, count), font))
+    if taken > (usual + 100us) * 3 {
+      Log.line("{line.size} bytes that start {line.first_bytes(20)}, in {count} runs")
+      Log.line("took {taken}, against {usual}")
+      panic("padding stalls the list")
     }
   }
 }

@@ -126,9 +126,10 @@ test "a painter tells apart lines that only differ past the edge" {
 }
 
 test "a word is found after any number of spaces, even if the target ends inside the fade" {
-  (font, gap) = (with_spaces(), " ".repeat(each(1, 50, 5000)))
+  (count, alone) = each((1, solid), (50, solid), (4096, solid), (5000, faded))
+  (font, gap) = (with_spaces(), " ".repeat(count))
   target = Target { ..screen, width: each(32, 80) }
-  expect pixel(drawn("{twelve}{gap}", font, column, target)) == solid
+  expect pixel(drawn("{twelve}{gap}", font, column, target)) == alone
   expect pixel(drawn("{twelve}{gap}l{each("", " ")}", font, column, target)) == faded
 }
 

@@ -54,6 +54,7 @@ pub proof fn spaces_have_the_same_words(font: Font, codes: [Int], others: [Int])
   claim font.advances(others) == font.advances(codes)
   claim are_spaces(font, others) == are_spaces(font, codes)
   claim words_width(font, others) == words_width(font, codes)
+  claim last_spaces(font, others) == last_spaces(font, codes)
 
   if codes.last() is some(code) {
     last = codes.size - 1

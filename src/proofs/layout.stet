@@ -152,6 +152,9 @@ proof fn adds_next_words(runs: [Run], at: Int, span: Span) {
     }
 
   claim words_end(span) <= end_of(runs[..at + 1])
+  claim last_spaces_of(runs[..at + 1])
+    == last_spaces(span.font, utf8_chars(span.text))
+      + if are_spaces(span.font, utf8_chars(span.text)) { last_spaces_of(runs[..at]) } else { 0 }
 
   words_end_inside(span)
   prove rounded(0, span.font.ruler.units) == 0
@@ -170,12 +173,18 @@ proof fn later_words_count(runs: [Run], count: Int) {
     words_end_of(runs) >= end_of(head)
   }
 
+  // No later run can take a fade away.
+  claim words_end_of(head) <= counted_end_of(head) <= min(end_of(head), counted_end_of(runs))
+  claim last_spaces_of(runs)
+    == last_spaces_of(tail) + if have_no_words(tail) { last_spaces_of(head) } else { 0 }
+
   if runs.size > 0 {
     units = runs[0].font.ruler.units
     words_of_runs_join(head, tail)
     prove identical(head + tail, runs) and rounded(0, units) == 0
     ends_are_in_order(runs, count, runs.size)
     rounds_in_order(words_width_of(head), words_width_of(runs), units)
+    rounds_in_order(words_width_of(head), width_of(head), units)
     if not have_no_words(tail) { rounds_in_order(width_of(head), words_width_of(runs), units) }
   }
 }

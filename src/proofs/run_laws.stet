@@ -34,6 +34,7 @@ proof fn one_run_is_plain_at(
 
 proof fn sites_decide(line: MixedLine, runs: [Run], before: [u8], after: [u8]) {
   require end_of(runs) == end_of(line.runs), words_end_of(runs) == words_end_of(line.runs)
+  require last_spaces_of(runs) == last_spaces_of(line.runs)
   require every site: Site { identical(site.after(runs), site.after(line.runs)) }
 
   claim is_alike_with(line, runs, before, after)
@@ -63,9 +64,10 @@ proof fn the_rest_paints_alike(site: Site, one: [Run], other: [Run], rest: [Run]
 
 proof fn middles_end_alike(earlier: [Run], one: [Run], other: [Run], later: [Run]) {
   require width_of(one) == width_of(other), words_width_of(one) == words_width_of(other)
-  require have_no_words(one) == have_no_words(other)
+  require have_no_words(one) == have_no_words(other), last_spaces_of(one) == last_spaces_of(other)
 
   claim words_width_of(earlier + one + later) == words_width_of(earlier + other + later)
+  claim last_spaces_of(earlier + one + later) == last_spaces_of(earlier + other + later)
 
   words_of_runs_join(earlier, one)
   words_of_runs_join(earlier, other)
@@ -153,6 +155,7 @@ proof fn spaces_end_alike(runs: [Run], others: [Run], count: Int) {
 
   claim width_of(others[..count]) == width_of(runs[..count])
   claim words_width_of(others[..count]) == words_width_of(runs[..count])
+  claim last_spaces_of(others[..count]) == last_spaces_of(runs[..count])
 
   if count > 0 {
     (run, other) = (runs[count - 1], others[count - 1])
@@ -192,7 +195,7 @@ proof fn grays_paint_alike(site: Site, other: Site, runs: [Run]) {
 proof fn only_spaces_are_no_words(runs: [Run]) {
   require are_only_spaces(runs)
 
-  claim have_no_words(runs)
+  claim have_no_words(runs) and last_spaces_of(runs) == char_count(runs)
 
   if runs.last() is some(run) { only_spaces_are_no_words(runs[..runs.size - 1]) }
 }

@@ -12,6 +12,9 @@ pub proof fn words_join(font: Font, head: [Int], tail: [Int]) {
       font.advances(head) + words_width(font, tail)
     }
 
+  claim last_spaces(font, head + tail)
+    == last_spaces(font, tail) + if are_spaces(font, tail) { last_spaces(font, head) } else { 0 }
+
   if tail.size > 0 { words_join(font, head, tail[..tail.size - 1]) }
 }
 
@@ -64,6 +67,8 @@ proof fn words_around(span: Span, at: Int) {
 
   claim words_end(span) >= rounded(span.start + words_width(font, head), font.ruler.units)
   claim are_spaces(font, tail) or words_end(span) >= stripe_of(span, at)
+  claim not are_spaces(font, tail)
+    or last_spaces(font, utf8_chars(text)) == last_spaces(font, head) + tail.size
 
   utf8_chars_cut(text, at)
   words_join(font, head, tail)
