@@ -50,7 +50,7 @@ test "a real subject that overflows is drawn as the plain version does" {
   expect pixels == plain_draw(scene) and pixels != scene.pixels
 }
 
-fn preview(text: Str) -> List<u8> {
+fn preview(text: Str, font: Font) -> List<u8> {
   target = Target {
     width: 160,
     height: 16,
@@ -62,18 +62,24 @@ fn preview(text: Str) -> List<u8> {
 
   cell = Cell { left: 0, top: 0, width: 160, height: 16, baseline: 12 }
   var pixels = List.filled(target.stride * target.height, u8(255)), painter = Painter.new()
-  painter.draw(
-    edit pixels,
-    target,
-    cell,
-    text,
-    regular(),
-    Ink.new(Color { red: 0, green: 0, blue: 0 }),
-  )
+  painter.draw(edit pixels, target, cell, text, font, Ink.new(Color { red: 0, green: 0, blue: 0 }))
   pixels
 }
 
 test "a preview's line breaks are drawn as spaces" {
-  expect preview("Hi Tara,\r\n\r\nThe figures") == preview("Hi Tara,    The figures")
-  expect preview("Hi Tara,\r\n\r\nThe figures") != preview("Hi Tara, The figures")
+  font = regular()
+  expect preview("Hi Tara,\r\n\r\nThe figures", font) == preview("Hi Tara,    The figures", font)
+  expect preview("Hi Tara,\r\n\r\nThe figures", font) != preview("Hi Tara, The figures", font)
+}
+
+test "quotes, dashes, ellipses and no-break spaces have their own widths" {
+  (font, widths) = each((regular(), [10, 17, 17, 33, 10]), (bold(), [13, 22, 17, 33, 11]))
+  expect ["’", "“", "–", "…", "\u{a0}"].map(text => font.measure(text)) == widths
+  expect "It’s “due” – ещё… Ёї".chars.all(char => font.has(char))
+}
+
+test "a soft hyphen doesn't show" {
+  font = each(regular(), bold())
+  expect preview("in\u{ad}voice", font) == preview("invoice", font)
+  expect font.measure("\u{ad}".repeat(10_000)) == 0
 }
