@@ -24,6 +24,30 @@ fn shapes_of(masks: [u8]) -> (Scale, List<Shape>) {
   (scale, shapes)
 }
 
+// A character that the typeface lacks would be baked as the box, so `has` alone isn't enough.
+test "no character of the fonts' ranges is drawn as a box" {
+  masks = each(regular_masks, bold_masks)
+  (font, (_, shapes)) = (load(masks), shapes_of(masks))
+  for code in 0..0x2100 {
+    char = Char.of(u32(code)) else panic("it's a character")
+    is_latin = code is 0x20..=0x7e | 0xa0..=0xff
+    is_greek_or_cyrillic = code is 0x391..=0x3a1 | 0x3a3..=0x3ce | 0x400..=0x45f
+    expect font.has(char) == (is_latin or is_greek_or_cyrillic or code is 0x200b..=0x2026 | 0x20ac)
+  }
+
+  expect shapes[1..].all(shape => shape.samples != shapes[0].samples)
+}
+
+test "only the spaces and the invisible characters are blank, and the invisible take no room" {
+  (_, shapes) = shapes_of(each(regular_masks, bold_masks))
+  for shape in shapes {
+    is_invisible = shape.char is '\u{ad}' | '\u{200b}'..='\u{200f}'
+    is_blank = shape.samples.all(sample => sample == 0)
+    expect is_blank == (is_invisible or shape.char is ' ' | '\u{a0}')
+    expect (shape.advance == 0) == is_invisible
+  }
+}
+
 test "a real subject that overflows is drawn as the plain version does" {
   masks = each(regular_masks, bold_masks)
   (stripes, alpha, paper) = each(
