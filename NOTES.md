@@ -45,3 +45,4 @@ Each holds for a plain line, and for a line of runs as a whole.
 - Adding or replacing the space changes those that stand for it, at once. That's the only way in which adding a character changes another.
 - There's no limit on glyphs that don't move the pen: every one is drawn.
 - A glyph that reaches thousands of pixels may slow its font, as README.md says.
+- The demo's fonts have printable ASCII, U+00A0 to U+00FF, Greek from Α to ώ, U+0400 to U+045F, U+200B to U+2026 and the euro. Their soft hyphen is empty, with no advance.

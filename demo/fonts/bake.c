@@ -12,6 +12,8 @@
 // across.
 enum { ACROSS = 6, DOWN = 1 };
 
+enum { SOFT_HYPHEN = 0xad };
+
 static void put(long number, int bytes) {
   for (int i = 0; i < bytes; i++) putchar((unsigned long)number >> (8 * i) & 0xff);
 }
@@ -23,12 +25,20 @@ static void need(int is_ok, const char *problem) {
 }
 
 static void put_glyph(FT_Face face, int size, unsigned long code) {
+  put(code, 4);
+
+  // A soft hyphen should only show where a line is broken, and these lines never are.
+  if (code == SOFT_HYPHEN) {
+    put(0, 4);                              // It has no advance,
+    for (int i = 0; i < 4; i++) put(0, 2);  // and an empty mask.
+    return;
+  }
+
   FT_GlyphSlot glyph = face->glyph;
   FT_UInt index = code == 0 ? 0 : FT_Get_Char_Index(face, code);
 
   // With units_per_EM units to a pixel, this advance is exact.
   need(!FT_Load_Glyph(face, index, FT_LOAD_NO_SCALE | FT_LOAD_IGNORE_TRANSFORM), "bad glyph");
-  put(code, 4);
   put(glyph->metrics.horiAdvance * size, 4);
 
   need(!FT_Load_Glyph(face, index, FT_LOAD_RENDER | FT_LOAD_TARGET_LIGHT | FT_LOAD_NO_BITMAP),
@@ -55,8 +65,9 @@ int main(int count, char **args) {
   put(face->units_per_EM, 2);
   put_glyph(face, size, 0);  // This is the glyph for missing characters.
 
-  // Each pair is the first and last of a range: ASCII, Latin-1, Greek, Cyrillic and the euro.
-  for (const wchar_t *range = L" ~¡ÿΑΡΣώАя€€"; *range; range += 2)
+  // Each pair is the first and last of a range: ASCII, Latin-1, Greek, Cyrillic, punctuation and
+  // the euro.
+  for (const wchar_t *range = L" ~\u00a0ÿΑΡΣώЀџ\u200b…€€"; *range; range += 2)
     for (wchar_t code = range[0]; code <= range[1]; code++) put_glyph(face, size, code);
   need(fflush(stdout) == 0 && !ferror(stdout), "couldn't write the masks");
 }
