@@ -88,3 +88,35 @@ test "a row has its subject in bold, and then its preview in regular gray with t
 
   expect pixels == expected
 }
+
+const blank = Message { sender: "", subject: "", date: "", is_unread: false }
+
+fn drawn(message: Message) -> List<u8> {
+  target = Target { ..window, width: 560, height: row_height, stride: 4 * 560 }
+  var list = Inbox.new([message]), pixels = List.filled(target.stride * row_height, u8(0))
+  list.paint(edit pixels, target, scroll: 0, selected: -1)
+  pixels
+}
+
+test "no gap can hide a subject's end" {
+  gap_text = each(" ".repeat(120), " ".repeat(2000), "\u{a0}\u{200c}".repeat(120))
+  pixels = drawn(Message { ..blank, subject: "Invoice.pdf{gap_text}.exe" })
+  expect pixels == drawn(Message { ..blank, subject: "Invoice.pdf .exe" })
+  expect pixels != drawn(Message { ..blank, subject: "Invoice.pdf" })
+}
+
+test "an invisible character doesn't fade a sender that fits" {
+  expect drawn(Message { ..blank, sender: "jill@example.org \u{200e}" })
+    == drawn(Message { ..blank, sender: "jill@example.org" })
+}
+
+test "a word is picked out after a line break or a tab" {
+  expect drawn(Message { ..blank, preview: " - see{each("\r\n", "\t")}the van" })
+    == drawn(Message { ..blank, preview: " - see the van" })
+}
+
+// A repaint can only read what the list has kept.
+test "a list keeps at most 1,000 bytes of a preview, and only whole characters" {
+  list = Inbox.new([Message { ..blank, preview: "a" + "ё".repeat(each(600, 500_000)) + "b" }])
+  expect list.messages[0].preview == "a" + "ё".repeat(499)
+}
