@@ -120,3 +120,48 @@ test "a list keeps at most 1,000 bytes of a preview, and only whole characters" 
   list = Inbox.new([Message { ..blank, preview: "a" + "ё".repeat(each(600, 500_000)) + "b" }])
   expect list.messages[0].preview == "a" + "ё".repeat(499)
 }
+
+const invisibles = "\u{ad}\u{200b}\u{200c}\u{200d}\u{200e}\u{200f}"
+const blanks = " \u{a0}\t\n\u{b}\u{c}\r\u{85}\u{2028}\u{2029}"
+
+// These have every length in UTF-8, and include the neighbors of those above.
+const others = "aё€😀\u{8}\u{e}\u{1f}\u{84}\u{86}¡¬®\u{200a}\u{2010}\u{2027}\u{202a}\u{3000}"
+
+// It's often about as long as the limit, or far longer.
+fn any_text(edit rng: random.Rng) -> Text {
+  chars = (invisibles + blanks + others).char_list()
+  var text = "x".repeat([0, 0, 990][rng.below(3)])
+  for _ in 0..rng.below(20) {
+    text.add("{chars[rng.below(chars.size)]}".repeat([1, 1, 1, 1, 2, 3, 600][rng.below(7)]))
+  }
+
+  text
+}
+
+// Does each step to the whole text.
+fn plainly_cleaned(take text: Text) -> Text {
+  for char in invisibles.chars { text = text.replace("{char}", "") }
+  for char in blanks.chars { text = text.replace("{char}", " ") }
+  while text.contains("  ") { text = text.replace("  ", " ") }
+  text.first_bytes(1000)
+}
+
+test "a list keeps every text of every message as the plain version cleans it" (seed: u64) {
+  set_time_limit(120s)
+  var rng = random.new(seed)
+  mail = List.filled_by(8, _ => Message {
+    sender: any_text(edit rng),
+    subject: any_text(edit rng),
+    preview: any_text(edit rng),
+    date: any_text(edit rng),
+    is_unread: rng.below(2) == 0,
+  })
+
+  expect Inbox.new(mail).messages == mail.map(message => Message {
+    sender: plainly_cleaned(message.sender),
+    subject: plainly_cleaned(message.subject),
+    preview: plainly_cleaned(message.preview),
+    date: plainly_cleaned(message.date),
+    is_unread: message.is_unread,
+  })
+}
