@@ -57,6 +57,14 @@ Each character is one glyph, from left to right. There's no kerning, shaping, ri
 
 **A tab or a line break is drawn and measured as one space,** unless it was added itself. Those are U+0009 to U+000D, U+0085, U+2028 and U+2029, and there are no tab stops. If the font has no space either, they get the missing glyph. `has` is false of them until they're added, so if you add glyphs as they're first needed, add the space at the start and pass over these eight.
 
+## Text from strangers
+The package merges and trims nothing, and **a fade only shows where there's ink under it.** So "Invoice.pdf", 120 spaces and ".exe" can look exactly like "Invoice.pdf". Clean each text once, when you're given it, as `cleaned` in demo/inbox.stet does:
+1. Drop U+00AD and U+200B to U+200F, which are invisible.
+2. Turn each unbroken series of spaces, no-break spaces, tabs and line breaks into one space.
+3. Cut it to at most 1,000 bytes, between characters, as `text.first_bytes(1000)` does.
+
+Keep to that order, since cutting first can leave only spaces after a name, which then looks whole. **Cut text doesn't fade in a column that's wide enough for what's left.**
+
 ## Mixing fonts and inks
 A `Run` only borrows its text, font and ink, so make the list afresh whenever you draw.
 
@@ -121,7 +129,7 @@ fn main() {
 - **An ink that's used a lot over pictures gets a table of 256 KB** in the painter, which keeps up to 16 of those.
 - **Drawing stops just past the cell's right edge,** however long the text is, unless it ends in a space (below). All the characters before that are read, including those that are off the left edge or have no advance. Of what's past the edge, only the fonts' units and reach and the line's last character are looked at. Measuring reads everything.
 - **If a line ends in a space, up to 4,096 spaces past its right edge are read,** as far as the next word or the line's end, to see whether it overflows. To keep to that, the characters of each hidden text of up to 16 KB are counted first. On the EPYC, 204 new lines that each end in 4,096 spaces take 0.1 ms, and in as many tabs or line breaks, 1.5 to 2.5 ms. More padding takes no longer.
-- **Cut text from strangers to about 1,000 bytes,** as `text.first_bytes(1000)` does. Every glyph that doesn't move the pen is drawn, and a line with more than 1,000 bytes of them may not be repainted within a frame. 204 new lines of 1,000 bytes that are nearly all accents take about 3 ms. But a line of over 4 KB isn't kept, so a million accents on one letter take about 20 ms in every frame.
+- **Clean and cut text from strangers,** as above. Every glyph that doesn't move the pen is drawn, and a line with more than 1,000 bytes of them may not be repainted within a frame. 204 new lines of 1,000 bytes that are nearly all accents take about 3 ms. But a line of over 4 KB isn't kept, so a million accents on one letter take about 20 ms in every frame.
 - **A glyph that reaches thousands of pixels from its pen slows all of its font's long lines,** even after it's replaced. That includes any line that has a run in that font.
 
 ## How it works

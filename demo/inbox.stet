@@ -9,6 +9,7 @@ const gap = 8
 const sender_width = 96
 const subject_left = sender_width + 2 * gap
 const date_width = 44
+const most_bytes = 1000
 
 pub data Message { sender: Text, subject: Text, preview: Text = "", date: Text, is_unread: Bool }
 
@@ -82,6 +83,13 @@ pub type Inbox {
 }
 
 pub fn Inbox.new(take messages: List<Message>, query: Str = "the") -> Inbox {
+  for edit message in messages {
+    message.sender = cleaned(message.sender)
+    message.subject = cleaned(message.subject)
+    message.preview = cleaned(message.preview)
+    message.date = cleaned(message.date)
+  }
+
   Inbox {
     messages,
     query,
@@ -91,6 +99,25 @@ pub fn Inbox.new(take messages: List<Message>, query: Str = "the") -> Inbox {
     inks: Inks.new(strong: 0x000000, faint: 0x50545c, found: 0xc5221f),
     selected_inks: Inks.new(strong: 0xffffff, faint: 0xffffff, found: 0xffe14d),
   }
+}
+
+// Drops a stranger's invisible characters, makes each gap one space, and only then cuts the text.
+// So no gap can push a word out of sight, or past the cut.
+fn cleaned(text: Str) -> Text {
+  var kept = ""
+  for char in text.chars {
+    if kept.size >= most_bytes { break }
+    match char {
+      '\u{ad}' | '\u{200b}'..='\u{200f}' => {}
+      ' ' | '\u{a0}' | '\t'..='\r' | '\u{85}' | '\u{2028}' | '\u{2029}' => {
+        if not kept.ends_with(" ") { kept.push(' ') }
+      }
+
+      else => kept.push_char(char)
+    }
+  }
+
+  kept.first_bytes(most_bytes)
 }
 
 // Repaints a whole BGRA target, with the list scrolled down by `scroll` pixels.
