@@ -165,3 +165,10 @@ test "a list keeps every text of every message as the plain version cleans it" (
     is_unread: message.is_unread,
   })
 }
+
+test "a date is drawn the same, whatever padding is around it" {
+  long = " ".repeat(13)
+  (before, after) = (each("", long[..]), each("", " ", "   ", long[..], "\r\n", "\u{a0}\u{200e}"))
+  pixels = drawn(Message { ..blank, date: "{before}Jan 31{after}" })
+  expect pixels == drawn(Message { ..blank, date: "Jan 31" }) and pixels.any(level => level < 128)
+}
