@@ -46,4 +46,4 @@ Each holds for a plain line, and for a line of runs as a whole.
 - There's no limit on glyphs that don't move the pen: every one is drawn.
 - A glyph that reaches thousands of pixels may slow its font, as README.md says.
 - The demo's fonts have printable ASCII, U+00A0 to U+00FF, Greek from Α to ώ, U+0400 to U+045F, U+200B to U+2026 and the euro. Their soft hyphen is empty, with no advance.
-- The demo's list cleans each sender, subject, preview and date by itself, as README.md advises, once, when it's given the mail. It searches the cleaned text.
+- The demo's list cleans each sender, subject, preview and date by itself, as README.md advises, once, when it's given the mail. It then takes the spaces off both ends of the date. It searches the cleaned text.

@@ -46,7 +46,7 @@ fn main() {
 - **A Mask** has a byte of coverage for each sample. Its top left corner is `left` samples right of the pen and `top` above the baseline.
 - **A Scale** says how many samples span a pixel, `across` and `down`, and how many `units` of an advance do. For exact advances, pass the typeface's units per em, and multiply each advance by the size in pixels.
 - **A Target** describes your pixels, which are `:rgba` or `:bgra` bytes, with `stride` bytes from row to row. Its `stripes` are `:rgb`, `:bgr` or `:unknown`, and its `alpha` is `:opaque`, `:premultiplied` or `:straight`. It gets gray smoothing unless it's opaque and its stripe order is known.
-- **A Cell** is one line's part of a column, in pixels, and may hang off the target. Its `baseline` is counted from its top. The line starts `indent` stripes from its left, so `3 * width - font.measure(text)` aligns it on the right. A fringe reaches two stripes past the ink and is cut at the cell's edge, so leave a pixel to spare. A line fades over the last `fade` pixels (24 by default) of an edge that it overflows.
+- **A Cell** is one line's part of a column, in pixels, and may hang off the target. Its `baseline` is counted from its top. The line starts `indent` stripes from its left, so `3 * width - font.measure(text)` aligns it on the right. **Trim text before you align it so,** since measuring counts its spaces, and those at its end would push it into the left fade or out of sight. A fringe reaches two stripes past the ink and is cut at the cell's edge, so leave a pixel to spare. A line fades over the last `fade` pixels (24 by default) of an edge that it overflows.
 
 Each character is one glyph, from left to right. There's no kerning, shaping, right-to-left text or line breaking, so Arabic and Hebrew come out wrong.
 

@@ -87,7 +87,9 @@ pub fn Inbox.new(take messages: List<Message>, query: Str = "the") -> Inbox {
     message.sender = cleaned(message.sender)
     message.subject = cleaned(message.subject)
     message.preview = cleaned(message.preview)
-    message.date = cleaned(message.date)
+
+    // The date is aligned on the right by its width, which would count any spaces at its ends.
+    message.date = cleaned(message.date).trim()
   }
 
   Inbox {

@@ -161,7 +161,7 @@ test "a list keeps every text of every message as the plain version cleans it" (
     sender: plainly_cleaned(message.sender),
     subject: plainly_cleaned(message.subject),
     preview: plainly_cleaned(message.preview),
-    date: plainly_cleaned(message.date),
+    date: plainly_cleaned(message.date).trim_prefix(" ").trim_suffix(" "),
     is_unread: message.is_unread,
   })
 }
