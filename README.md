@@ -35,7 +35,7 @@ fn main() {
 | Call | What it does |
 |-|-|
 | `Font.new(scale, missing, advance, filter)` | Makes a font that draws the mask `missing` for any character that wasn't added, apart from tabs and line breaks (below). The filter is `:crisp`, `:balanced` (the default) or `:soft`. |
-| `font.add(char, mask, advance)` | Prepares a glyph, in place of any that the character had. With `font.has(char)`, you can add glyphs as they're first needed. |
+| `font.add(char, mask, advance)` | Prepares a glyph, in place of any that the character had. With `font.has(char)`, you can add glyphs as they're first needed. But one the size of a Chinese character takes about 12 microseconds, besides your rasterizer's time, so 1,500 new ones take 18 ms and miss a frame. |
 | `font.measure(text)` | Returns the text's width in stripes. |
 | `Ink.new(color, curve)` | Builds a color's brightness tables, which take about 20 KB and 20 microseconds. The curve is `:srgb` (the default) or `:gamma(g)`. The screen's true curve shows the least color, and a gamma near 1.6 makes thin, dark text stronger. |
 | `Painter.new()` | Makes a painter. It remembers the lines that it drew lately, so keep one from frame to frame. |
@@ -106,6 +106,8 @@ fn main() {
 - **Neighbors with the same color and curve form a stretch,** whatever their fonts, and empty runs are left out. A stretch's coverage adds up, and is blended once. Each stretch goes over those before it, and nothing is cut where two runs meet.
 
 ## Speed
+**A whole screen is repainted well within one frame, in an optimized native build whose glyphs are already added, up to 1920x1080 on any background and 3840x2160 on a plain one.** The points below have its limits on runs and on glyphs that don't move the pen. A development build takes about 70 ms to repaint the demo's list, and the JavaScript that a web page gets, 120 to 330 ms. New text on a 3840x2160 screen takes 3 ms on plain paper, but 25 ms over random pixels.
+
 `stet build bench/crowded.stet -o tmp/crowded && tmp/crowded` scrolls through 20,000 messages in 11-pixel text, with 3,000 whole repaints of a 1920x1080 screen. These times are for a frame, on one core of a shared EPYC with AVX-512. They include 0.1 ms for the caller to fill the background.
 
 | The list | A frame |
