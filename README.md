@@ -130,7 +130,7 @@ fn main() {
 - **A painter keeps the coverage of lines that keep coming back,** whatever their ink, background or height on the screen. That grows to about one frame's worth, which is 5 MB here and at most about 8, and stays small if no line comes back. A line is known by its text, its column and a SHA-256 digest of its font, so there's nothing to invalidate. A line of runs is kept a stretch at a time, but its text is measured again at each call, as far as the right edge.
 - **An ink that's used a lot over pictures gets a table of 256 KB** in the painter, which keeps up to 16 of those.
 - **Drawing stops just past the cell's right edge,** however long the text is, unless it ends in a space (below). All the characters before that are read, including those that are off the left edge or have no advance. Of what's past the edge, only the fonts' units and reach and the line's last character are looked at. Measuring reads everything.
-- **If a line ends in a space, up to 4,096 spaces past its right edge are read,** as far as the next word or the line's end, to see whether it overflows. To keep to that, the characters of each hidden text of up to 16 KB are counted first. On the EPYC, 204 new lines that each end in 4,096 spaces take 0.1 ms, and in as many tabs or line breaks, 1.5 to 2.5 ms. More padding takes no longer.
+- **If a line ends in a space, up to 4,096 spaces past its right edge are read,** as far as the next word or the line's end, to see whether it overflows. To keep to that, the characters of each hidden text of up to 16 KB are counted first. On the EPYC, 204 new lines that each end in 4,096 spaces take 0.1 ms, and in as many tabs or line breaks, 1.5 to 2.5 ms. A column as wide as the screen adds about 1 ms. More padding past the edge takes no longer.
 - **Clean and cut text from strangers,** as above. Every glyph that doesn't move the pen is drawn, and a line with more than 1,000 bytes of them may not be repainted within a frame. 204 new lines of 1,000 bytes that are nearly all accents take about 3 ms. But a line of over 4 KB isn't kept, so a million accents on one letter take about 20 ms in every frame.
 - **A glyph that reaches thousands of pixels from its pen slows all of its font's long lines,** even after it's replaced. That includes any line that has a run in that font.
 

@@ -9,7 +9,7 @@ fn main() {
   messages = sample_mail(2000, 40)
   start = Clock.monotonic()
   var list = Inbox.new(messages)
-  Console.print("preparing two fonts and six inks: {(Clock.monotonic() - start).micros()} us")
+  Console.print("preparing the mail, fonts and inks: {(Clock.monotonic() - start).micros()} us")
 
   for (width, height) in [(1366, 768), (1920, 1080)] {
     for (stripes, alpha) in [
