@@ -172,7 +172,6 @@ fn lay_out(runs: [Run], sight: Int, room: Int) -> Layout {
 
   proof later_words_count(runs, spans.size)
   if end >= sight > room and not overflows {
-    prove spaces == last_spaces_of(runs[..spans.size]) and end_of(runs[..spans.size]) > room
     overflows = not are_padding(runs[spans.size..], spaces)
   }
 
@@ -193,7 +192,6 @@ fn are_padding(runs: [Run], earlier: Tally) -> Bool {
       and spaces <= most_spaces
 
     proof words_of_runs_join(runs[..at + 1], runs[at + 1..])
-    prove identical(runs[..at + 1] + runs[at + 1..], runs)
     if not is_padding(run.font, run.text, edit spaces) { return false }
   }
 

@@ -94,7 +94,6 @@ pub fn overflows_in(span: Span, edge: Cursor, room: Int, edit spaces: Tally) -> 
   claim result or spaces == min(count, most_spaces + 1)
 
   proof words_around(span, edge.at)
-  proof words_end_inside(span)
   proof stripes_are_in_order(span, edge.at)
 
   // What's before the edge has been read already, but there may be any number of spaces after it.
