@@ -60,15 +60,22 @@ test "a bad mask changes nothing" {
   expect font == font_with([('a', 1000)])
 }
 
-test "a line overflows exactly when its words measure more than its room" (text: Text, room: i8) {
+test "a line overflows exactly when what counts is wider than its room" (text: Text, room: i8) {
   font = font_with([('a', 1100), (' ', each(0, 900))])
   var words = text.char_list()
   while words.last() is some(last) and Int(last) is 0x09..=0x0d | 0x20 | 0x85 | 0x2028 | 0x2029 {
     _ = words.pop()
   }
 
-  expect ends_past(Span { font, text }, line_start, room)
-    == (font.measure(text[..words.sum(char => char.utf8_size())]) > room)
+  is_all_counted = text.char_count() - words.size > 4096
+  size = if is_all_counted { text.size } else { words.sum(char => char.utf8_size()) }
+  expect ends_past(Span { font, text }, line_start, room) == (font.measure(text[..size]) > room)
+}
+
+test "a line of only spaces overflows once there are more than 4,096" {
+  (font, text) = (font_with([(' ', 900)]), " ".repeat(4097))
+  expect ends_past(Span { font, text }, line_start, 0)
+  expect not ends_past(Span { font, text: text[1..] }, line_start, 0)
 }
 
 test "the part of a line that can't be seen isn't laid out" {
