@@ -1,10 +1,10 @@
-// Times screens of padded lines against others that should take as long.
+// Times padded lines against others that should take as long.
 import sharptext { Cell, Color, Font, Ink, Painter, Run, Target }
 import ../demo/typeface
 
 const screen = Target {
   width: 1920,
-  height: 1080,
+  height: 64,
   stride: 4 * 1920,
   format: :rgba,
   stripes: :rgb,
@@ -54,7 +54,7 @@ fn check_unread_padding(font: Font) {
 fn check_as_fast(line: Str, other: Str, font: Font) {
   for count in [1, 2, 20] {
     (taken, usual) = (time(in_runs(line, count), font), time(in_runs(other, count), font))
-    if taken > (usual + 100us) * 3 {
+    if taken > (usual + 10us) * 3 {
       Log.line("{line.size} bytes that start {line.first_bytes(20)}, in {count} runs")
       Log.line("took {taken}, against {usual}")
       panic("padding stalls the list")
@@ -76,17 +76,17 @@ fn in_runs(line: Str, count: Int) -> List<Str> {
   texts + [rest]
 }
 
-// Returns the time for 204 new lines. One text is drawn as a plain line, and any more as runs. The
-// best of several tries is steady, even on a busy machine.
+// Returns the time for twelve new lines. One text is drawn as a plain line, and any more as runs.
+// The best of several tries is steady, even on a busy machine.
 fn time(texts: [Str], font: Font) -> Duration {
   ink = Ink.new(Color { red: 0, green: 0, blue: 0 })
   runs = List.filled_by(texts.size, at => Run { text: texts[at], font, ink })
   var pixels = List.filled(screen.stride * screen.height, u8(255)), best = 1h
-  for _ in 0..10 {
+  for _ in 0..20 {
     var painter = Painter.new()
     pixels.fill(255)
     start = Clock.monotonic()
-    for at in 0..204 {
+    for at in 0..12 {
       cell = Cell { left: at % 3 * 640, top: at / 3 * 16, width: 200, height: 16, baseline: 12 }
       if texts is [text] {
         painter.draw(edit pixels, screen, cell, text, font, ink)
