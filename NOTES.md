@@ -1,8 +1,5 @@
 # Notes
 
-## Open question
-**Should rule 7 cover padding that never reaches the cell's right edge?** The limit of 4,096 spaces bounds what's read past that edge. But every character before it is read, since it may be a letter that has to be drawn. So a million spaces still miss the frame if the font's space has no advance, which rule 7 leaves out, or if the caller's indent puts them all left of the edge.
-
 ## Rules that must always hold
 Each holds for a plain line, and for a line of runs as a whole.
 
@@ -12,7 +9,7 @@ Each holds for a plain line, and for a line of runs as a whole.
 4. A transparent target, or a screen whose stripe order is unknown, gets gray smoothing and no colored fringes.
 5. The filter shares every bit of ink evenly among red, green and blue, and adds or loses none, apart from rounding to a byte.
 6. A line that's too long fades out before its column ends, and a line that fits doesn't fade. The spaces at its end don't count toward that, unless there are more than 4,096.
-7. A whole screen of the list is repainted well within one frame, however many spaces, tabs or line breaks its lines end in. That's for an optimized native build whose glyphs are already added, up to 1920x1080 on any background and 3840x2160 on a plain one. It leaves out lines that have more than 20 runs, or more than 1,000 bytes of glyphs that don't move the pen.
+7. A whole screen of the list is repainted well within one frame, however many spaces, tabs or line breaks its lines end in. That's for an optimized native build whose glyphs are already added, up to 1920x1080 on any background and 3840x2160 on a plain one. It leaves out lines that have more than 20 runs, or more than 1,000 bytes of glyphs that don't move the pen. Nor does it cover padding that never reaches the cell's right edge.
 8. A picture never depends on what its painter drew before, and what a painter keeps doesn't grow with the number of lines that it has drawn.
 9. A new program can add the package at the first try, with no extra step and no word of anything unproved. It can then run the README's examples, prove itself and its dependencies, and be released.
 10. A line looks and measures just as it would with a space in place of each tab or line break that its font wasn't given. Those are U+0009 to U+000D, U+0085, U+2028 and U+2029.

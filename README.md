@@ -106,7 +106,7 @@ fn main() {
 - **Neighbors with the same color and curve form a stretch,** whatever their fonts, and empty runs are left out. A stretch's coverage adds up, and is blended once. Each stretch goes over those before it, and nothing is cut where two runs meet.
 
 ## Speed
-**A whole screen is repainted well within one frame, in an optimized native build whose glyphs are already added, up to 1920x1080 on any background and 3840x2160 on a plain one.** The points below have its limits on runs and on glyphs that don't move the pen. A development build takes about 70 ms to repaint the demo's list, and the JavaScript that a web page gets, 120 to 330 ms. New text on a 3840x2160 screen takes 3 ms on plain paper, but 25 ms over random pixels.
+**A whole screen is repainted well within one frame, in an optimized native build whose glyphs are already added, up to 1920x1080 on any background and 3840x2160 on a plain one.** The points below have its limits on runs and on glyphs that don't move the pen. It doesn't cover padding that never reaches the cell's right edge. A development build takes about 70 ms to repaint the demo's list, and the JavaScript that a web page gets, 120 to 330 ms. New text on a 3840x2160 screen takes 3 ms on plain paper, but 25 ms over random pixels.
 
 `stet build bench/crowded.stet -o tmp/crowded && tmp/crowded` scrolls through 20,000 messages in 11-pixel text, with 3,000 whole repaints of a 1920x1080 screen. These times are for a frame, on one core of a shared EPYC with AVX-512. They include 0.1 ms for the caller to fill the background.
 
