@@ -138,6 +138,18 @@ test "every run fades on the left if the line starts before its cell" {
   expect pixels == drawn("lll", a, cell) and pixels != drawn("ll", a)
 }
 
+test "runs fade at both edges at once" {
+  (stripes, left, right) = each(
+    (StripeOrder.rgb, [u8(209), 186, 209, 255], [u8(255), 208, 222, 255]),
+    (StripeOrder.unknown, [u8(180), 180, 180, 255], [u8(255), 203, 203, 255]),
+  )
+
+  font = spaced_font()
+  runs = [run("llllllllll", font, black), run("llllllllll   ", font, red)]
+  pixels = drawn_runs(runs, Cell { ..narrow, indent: -30 }, Target { ..screen, stripes })
+  expect pixel(pixels, 11) == left and pixel(pixels, 31) == right
+}
+
 test "a glyph reaches back into sight from a run that's well past the edge" {
   (a, cell) = (font_a(), Cell { ..wide, fade: 0 })
   var far = font_a()
@@ -155,6 +167,19 @@ test "fonts with different units aren't drawn, even if a run is empty or out of 
   var pixels = fresh(), painter = Painter.new()
   runs = [run(text, a, black), run(odd_text, odd, black)]
   expect painter.draw_runs(edit pixels, screen, cell, runs) fails MixedUnits {
+    expected: 64,
+    found: 2048,
+  }
+
+  expect pixels == fresh()
+}
+
+test "the error has the first run's units, and the first that differ from those" {
+  fonts = [64, 64, 2048, 1000].map(units => font_a(units))
+  runs = List.filled_by(fonts.size, at => run("l", fonts[at], black))
+  var pixels = fresh(), painter = Painter.new()
+  expect measure_runs(runs) fails MixedUnits { expected: 64, found: 2048 }
+  expect painter.draw_runs(edit pixels, screen, narrow, runs) fails MixedUnits {
     expected: 64,
     found: 2048,
   }

@@ -176,3 +176,34 @@ test "a line with too many spaces doesn't fade if its whole width fits" {
   text = twelve + " ".repeat(4097)
   expect font.measure(text) == 120 and tenth_l(drawn_both_ways(text, font)) == solid
 }
+
+test "spaces count toward the limit on both sides of the edge" {
+  (count, expected) = each((4096, [u8(73), 156, 213, 255]), (4097, [u8(186), 209, 234, 255]))
+  (font, first, rest) = (spaced_font(), "lllllllll ", " ".repeat(count - 2))
+  pixels = drawn_both_ways("{first} {rest}", font)
+  runs = [run(first, font, black), run(" ", font, red), run(rest, font, black)]
+  expect pixel(pixels, 28) == expected and drawn_runs(runs, narrow) == pixels
+}
+
+test "spaces before the last word don't count toward the limit" {
+  (count, expected) = each((4096, solid), (4097, faded))
+  (tight, font) = (spaced_font(advance: 0), spaced_font())
+  (first, second) = ("llllll" + " ".repeat(5000), "llllll" + " ".repeat(count))
+  runs = [run(first, tight, black), run(second, font, black)]
+  expect tenth_l(drawn_runs(runs, narrow)) == expected
+}
+
+test "a painter tells a plain line from the same words before a run of spaces" {
+  var painter = Painter.new()
+  font = spaced_font()
+  for _ in 0..3 {
+    for (count, expected) in [(4096, solid), (4097, faded)] {
+      var padded = fresh(), plain = fresh()
+      gap = " ".repeat(count)
+      runs = [run(twelve, font, black), run(gap, font, red)]
+      painter.draw_runs(edit padded, screen, narrow, runs)
+      painter.draw(edit plain, screen, narrow, twelve, font, black)
+      expect tenth_l(padded) == expected and tenth_l(plain) == solid
+    }
+  }
+}
