@@ -15,14 +15,14 @@ fn cell_at(left: Int, width: Int, indent: Int = 0) -> Cell {
 }
 
 // Draws in black with a gamma of 1, so that on white a level is 255 less its coverage.
-fn drawn(target: Target, cell: Cell, text: Str, font: Font, paper: u8 = 255) -> List<[u8; 4]> {
+fn drawn_row(target: Target, cell: Cell, text: Str, font: Font, paper: u8 = 255) -> List<[u8; 4]> {
   var pixels = List.filled(target.stride, paper), painter = Painter.new()
   painter.draw(edit pixels, target, cell, text, font, Ink.new(black, :gamma(1.0)))
   pixels.chunks(4).map(pixel => [pixel[0], pixel[1], pixel[2], pixel[3]])
 }
 
 test "a stem darkens the stripes that it stands on" {
-  expect drawn(one_row(3), cell_at(0, 3, 3), "l", bars(3, 3))
+  expect drawn_row(one_row(3), cell_at(0, 3, 3), "l", bars(3, 3))
     == [[255, 255, 170, 255], [85, 0, 85, 255], [170, 255, 255, 255]]
 }
 
@@ -33,17 +33,17 @@ test "the stripe order and the byte order each swap red and blue" {
     (Format.bgra, StripeOrder.bgr, [u8(255), 255, 170, 255]),
   )
 
-  expect drawn(Target { ..one_row(3), format, stripes }, cell_at(0, 3, 3), "l", bars(3, 3))[0]
+  expect drawn_row(Target { ..one_row(3), format, stripes }, cell_at(0, 3, 3), "l", bars(3, 3))[0]
     == first
 }
 
 test "a fringe stops at the edges of its column" {
-  expect drawn(one_row(3), cell_at(1, 1), "l", bars(3, 3))
+  expect drawn_row(one_row(3), cell_at(1, 1), "l", bars(3, 3))
     == [[255, 255, 255, 255], [85, 0, 85, 255], [255, 255, 255, 255]]
 }
 
 test "an unknown stripe order gets gray, with no fringes" {
-  expect drawn(Target { ..one_row(3), stripes: :unknown }, cell_at(0, 3, 4), "l", bars(3, 3))
+  expect drawn_row(Target { ..one_row(3), stripes: :unknown }, cell_at(0, 3, 4), "l", bars(3, 3))
     == [[255, 255, 255, 255], [85, 85, 85, 255], [170, 170, 170, 255]]
 }
 
@@ -69,7 +69,7 @@ test "on a clear target, the coverage becomes the alpha" {
 // Returns the green levels of a bar that's `width` stripes long, in a cell of 12 pixels.
 fn faded_bar(width: Int, indent: Int, fade: Int, target_width: Int = 12) -> List<u8> {
   cell = Cell { ..cell_at(0, 12, indent), fade }
-  drawn(one_row(target_width), cell, "l", bars(width, width)).map(pixel => pixel[1])
+  drawn_row(one_row(target_width), cell, "l", bars(width, width)).map(pixel => pixel[1])
 }
 
 test "a line fades if it's one stripe too long, and not if it just fits" {
@@ -126,7 +126,8 @@ test "cells at the ends of the ranges are drawn like any other" {
   top = each(-most - 1, 0, most)
   indent = each(-most - 1, 0, most)
   cell = Cell { left, top, width: most, height: most, baseline: 1, indent }
-  is_blank = drawn(one_row(3), cell, "ll", bars(3, (1 << 32) - 1)) == List.filled(3, [u8(255); 4])
+  is_blank =
+    drawn_row(one_row(3), cell, "ll", bars(3, (1 << 32) - 1)) == List.filled(3, [u8(255); 4])
   expect is_blank == (left != 0 or top != 0 or indent != 0)
 }
 

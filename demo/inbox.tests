@@ -139,14 +139,14 @@ fn any_text(edit rng: random.Rng) -> Text {
 }
 
 // Does each step to the whole text.
-fn plainly_cleaned(take text: Text) -> Text {
+fn model_cleaned(take text: Text) -> Text {
   for char in invisibles.chars { text = text.replace("{char}", "") }
   for char in blanks.chars { text = text.replace("{char}", " ") }
   while text.contains("  ") { text = text.replace("  ", " ") }
   text.first_bytes(1000)
 }
 
-test "a list keeps every text of every message as the plain version cleans it" (seed: u64) {
+test "a list keeps every text of every message as the model cleans it" (seed: u64) {
   set_time_limit(120s)
   var rng = random.new(seed)
   mail = List.filled_by(8, _ => Message {
@@ -158,10 +158,10 @@ test "a list keeps every text of every message as the plain version cleans it" (
   })
 
   expect Inbox.new(mail).messages == mail.map(message => Message {
-    sender: plainly_cleaned(message.sender),
-    subject: plainly_cleaned(message.subject),
-    preview: plainly_cleaned(message.preview),
-    date: plainly_cleaned(message.date).trim_prefix(" ").trim_suffix(" "),
+    sender: model_cleaned(message.sender),
+    subject: model_cleaned(message.subject),
+    preview: model_cleaned(message.preview),
+    date: model_cleaned(message.date).trim_prefix(" ").trim_suffix(" "),
     is_unread: message.is_unread,
   })
 }

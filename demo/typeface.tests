@@ -1,5 +1,5 @@
 import sharptext { Alpha, Cell, Color, Ink, Painter, StripeOrder, Target }
-import ../tests/model { Scene, Shape, plain_draw }
+import ../tests/model { Scene, Shape, model_draw }
 
 test "the fonts have every printable ASCII character" {
   font = each(regular(), bold())
@@ -48,7 +48,7 @@ test "only the spaces and the invisible characters are blank, and the invisible 
   }
 }
 
-test "a real subject that overflows is drawn as the plain version does" {
+test "a real subject that overflows is drawn as the model does" {
   masks = each(regular_masks, bold_masks)
   (stripes, alpha, paper) = each(
     (StripeOrder.rgb, Alpha.opaque, u8(241)),
@@ -71,7 +71,7 @@ test "a real subject that overflows is drawn as the plain version does" {
 
   var pixels = copy scene.pixels, painter = Painter.new()
   painter.draw(edit pixels, scene.target, scene.cell, scene.text, load(masks), Ink.new(scene.color))
-  expect pixels == plain_draw(scene) and pixels != scene.pixels
+  expect pixels == model_draw(scene) and pixels != scene.pixels
 }
 
 fn preview(text: Str, font: Font) -> List<u8> {

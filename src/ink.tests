@@ -1,4 +1,4 @@
-import ../tests/model { plain_mix }
+import ../tests/model { model_mix }
 
 // Returns what the level `under` becomes, where channel 0 is red, 1 is green and 2 is blue.
 fn mix(ink: Ink, channel: Int, under: u8, coverage: u8) -> u8 {
@@ -17,7 +17,7 @@ fn mixes(ink: Ink, channel: Int, under: Int) -> List<u32> {
 }
 
 // This is how the package first made its tables.
-fn plain_mixes(lights: [F64], under: Int, over: Int) -> List<u32> {
+fn model_mixes(lights: [F64], under: Int, over: Int) -> List<u32> {
   var levels = List<u32>(), level = under
   for coverage in 0..256 {
     share = F64(coverage) / 255.0
@@ -43,7 +43,7 @@ test "every entry of a table is the level nearest to the mixed light" {
   for channel, over in [0, 90, 255] {
     for under in 0..256 {
       for coverage, level in mixes(ink, channel, under) {
-        expect level == plain_mix(curve, under, over, coverage)
+        expect level == model_mix(curve, under, over, coverage)
       }
     }
   }
@@ -61,11 +61,11 @@ test "no coverage leaves a level alone, and full coverage gives the ink" (
   }
 }
 
-test "rough lights give exactly the plain version's levels" (over: u8, step: u16, is_srgb: Bool) {
+test "rough lights give exactly the model's levels" (over: u8, step: u16, is_srgb: Bool) {
   set_time_limit(120s)
   curve: Curve = if is_srgb { :srgb } else { :gamma(1.0 + 3.0 * F64(step) / 65535.0) }
   ink = Ink.new(Color { red: 0, green: over, blue: 0 }, curve)
   for under in 0..256 {
-    expect mixes(ink, 1, under) == plain_mixes(ink.tables.lights, under, over)
+    expect mixes(ink, 1, under) == model_mixes(ink.tables.lights, under, over)
   }
 }

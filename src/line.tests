@@ -26,12 +26,12 @@ fn draw_over(edit scratch: Scratch, take pixels: List<u8>, target: Target, text:
   scratch.draw(edit pixels, target, column, Stretch { spans: [Span { font, text }] }, black)
 }
 
-fn plain(level: u8) -> List<u8> { List.filled(bytes_needed(screen), level) }
+fn paper_of(level: u8) -> List<u8> { List.filled(bytes_needed(screen), level) }
 
 // Draws each text on another paper, and returns how far along the ring the next line would go.
 fn room_taken(texts: [Str]) -> Int {
   var scratch = Scratch.new()
-  for at, text in texts { draw_over(edit scratch, plain(u8(at)), screen, text) }
+  for at, text in texts { draw_over(edit scratch, paper_of(u8(at)), screen, text) }
   strip = Strip { left: 0, right: screen.width, top: home_band, smoothing: :gray }
   font = dashes()
   scratch.cache.find_or_make(strip, column, Stretch { spans: [Span { font, text: "next" }] }).from
@@ -49,7 +49,7 @@ test "runs that are drawn again aren't worked out again, even in other inks or w
   for turn in 0..3 {
     inks = [0, 9].map(blue => Ink.new(Color { red: u8(turn), green: 0, blue: u8(blue) }))
     runs = [Run { text: "a", font, ink: inks[0] }, Run { text: long, font, ink: inks[1] }]
-    var pixels = plain(255)
+    var pixels = paper_of(255)
     draw_runs(edit scratch, edit pixels, screen, column, runs)
 
     // This is a new line that takes no room, and shows how far along the ring is.
@@ -64,7 +64,7 @@ test "no line on plain paper is blended pixel by pixel" {
   target = Target { ..screen, stripes: each(:rgb, :bgr, :unknown), alpha: each(:opaque, :straight) }
   var scratch = Scratch.new()
   for paper in [u8(255), 200, 100, 0] {
-    draw_over(edit scratch, plain(paper), target, "a".repeat(100))
+    draw_over(edit scratch, paper_of(paper), target, "a".repeat(100))
   }
 
   expect scratch.ramps.items.size == 4 and scratch.mixes == Mixes.new()

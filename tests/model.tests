@@ -1,4 +1,4 @@
-// A slow, plain version of the package, which calls none of its code.
+// A slow, simple model of the package. It calls none of its code, so no slip can change both.
 import ../sharptext { Cell, Color, Curve, Filter, Scale, Target }
 
 pub data Shape {
@@ -30,10 +30,10 @@ data Letter { shape: read Shape, scale: Scale, filter: Filter, stripe: Int }
 // Letters that are blended together.
 data Stretch { color: Color, curve: Curve, letters: List<Letter> }
 
-pub fn plain_draw(scene: Scene) -> List<u8> { plain_draw_runs([scene]) }
+pub fn model_draw(scene: Scene) -> List<u8> { model_draw_runs([scene]) }
 
 // Each scene is a run. The first also has the line's target, pixels and cell.
-pub fn plain_draw_runs(runs: [Scene]) -> List<u8> {
+pub fn model_draw_runs(runs: [Scene]) -> List<u8> {
   (target, cell, units) = (runs[0].target, runs[0].cell, runs[0].scale.units)
   var stretches = List<Stretch>(), pen = 0, words_end = 0, spaces = 0
   for run in runs {
@@ -86,7 +86,7 @@ pub fn plain_draw_runs(runs: [Scene]) -> List<u8> {
 }
 
 // Returns the stripe where each run starts, and then the one where the line ends.
-pub fn plain_stops(runs: [Scene]) -> List<Int> {
+pub fn model_stops(runs: [Scene]) -> List<Int> {
   var stops: List<Int> = [0], pen = 0
   for run in runs {
     for char in run.text.chars { pen += run.shapes[find_shape(run.shapes, char)].advance }
@@ -145,7 +145,7 @@ fn draw_pixel(target: Target, stretch: Stretch, x: Int, row: Int, strength: Int,
       :unknown => gray
     }
 
-    level = u8(plain_mix(stretch.curve, level, over, rounded(coverage * strength, 256)))
+    level = u8(model_mix(stretch.curve, level, over, rounded(coverage * strength, 256)))
   }
 }
 
@@ -163,7 +163,7 @@ fn draw_transparent(target: Target, stretch: Stretch, coverage: Int, edit pixel:
       Int(level)
     }
 
-    mixed = plain_mix(stretch.curve, under, over, rounded(255 * coverage, after))
+    mixed = model_mix(stretch.curve, under, over, rounded(255 * coverage, after))
     level = u8(if is_premultiplied { rounded(mixed * after, 255) } else { mixed })
   }
 
@@ -217,7 +217,7 @@ fn to_level(curve: Curve, light: F64) -> Int {
   (255.0 * value).round().to_int() else panic("a level is a number")
 }
 
-pub fn plain_mix(curve: Curve, under: Int, over: Int, coverage: Int) -> Int {
+pub fn model_mix(curve: Curve, under: Int, over: Int, coverage: Int) -> Int {
   total = to_light(curve, under) * F64(255 - coverage) + to_light(curve, over) * F64(coverage)
   to_level(curve, total / 255.0)
 }

@@ -4,7 +4,7 @@ import ../sharptext {
   Alpha, Cell, Color, Curve, Filter, Font, Format, Ink, Mask, Painter, Run, Scale, StripeOrder,
   Target, measure_runs,
 }
-import ./model { Scene, Shape, plain_draw, plain_draw_runs, plain_stops }
+import ./model { Scene, Shape, model_draw, model_draw_runs, model_stops }
 
 fn between(edit rng: Rng, low: Int, high: Int) -> Int { low + rng.below(high - low + 1) }
 
@@ -143,7 +143,7 @@ fn any_padded_scene(seed: u64) -> Scene {
   chars = "      \t\n\u{85}\u{2028}\u{a0}".char_list()
   for _ in 0..rng.below(8) { scene.text.push_char(pick(edit rng, chars)) }
   head = scene.text.first_bytes(rng.below(scene.text.size + 1))
-  width = plain_stops([Scene { ..scene, text: head }])[1]
+  width = model_stops([Scene { ..scene, text: head }])[1]
   scene.cell.indent = 3 * scene.cell.width - width + between(edit rng, -1, 1)
   scene
 }
@@ -158,7 +158,7 @@ fn any_heavily_padded_scene(seed: u64) -> Scene {
 
   // Now and then, it's the whole line that ends within a stripe of the edge.
   if rng.below(4) == 0 {
-    scene.cell.indent = 3 * scene.cell.width - plain_stops([scene])[1] + between(edit rng, -1, 1)
+    scene.cell.indent = 3 * scene.cell.width - model_stops([scene])[1] + between(edit rng, -1, 1)
   }
 
   scene
@@ -286,7 +286,7 @@ fn draw_runs(scenes: [Scene], edit painter: Painter) -> (List<u8>, Int) {
   var pixels = copy scenes[0].pixels
   painter.draw_runs(edit pixels, scenes[0].target, scenes[0].cell, runs)
   measures = measure_runs(runs)
-  expect measures.starts + [measures.width] == plain_stops(scenes)
+  expect measures.starts + [measures.width] == model_stops(scenes)
   (pixels, measures.width)
 }
 
@@ -299,31 +299,31 @@ fn on_paper(scene: Scene, level: u8) -> Scene {
   Scene { ..scene, pixels: List.filled(scene.pixels.size, level) }
 }
 
-test "one painter draws scene after scene as the plain version does" (seeds: [u64; 4]) {
+test "one painter draws scene after scene as the model does" (seeds: [u64; 4]) {
   var painter = Painter.new()
   for seed in seeds {
     scene = any_scene(seed)
-    expect draw(scene, edit painter) == plain_draw(scene)
+    expect draw(scene, edit painter) == model_draw(scene)
   }
 }
 
-test "very long and very tall lines are drawn as the plain version does" (seed: u64) {
+test "very long and very tall lines are drawn as the model does" (seed: u64) {
   set_time_limit(120s)
   var painter = Painter.new()
   for scene in [any_long_scene(seed), any_tall_scene(seed), any_long_scene(seed +% 1)] {
-    expect draw(scene, edit painter) == plain_draw(scene)
+    expect draw(scene, edit painter) == model_draw(scene)
   }
 }
 
-test "tabs and line breaks are drawn as the plain version does" (seeds: [u64; 4]) {
+test "tabs and line breaks are drawn as the model does" (seeds: [u64; 4]) {
   var painter = Painter.new()
   for seed in seeds {
     scene = any_folded_scene(seed)
-    expect draw(scene, edit painter) == plain_draw(scene)
+    expect draw(scene, edit painter) == model_draw(scene)
   }
 }
 
-test "lines that end in spaces near the edge are drawn as the plain version does" (
+test "lines that end in spaces near the edge are drawn as the model does" (
   seeds: [u64; 4],
   count: u8,
 ) {
@@ -332,22 +332,19 @@ test "lines that end in spaces near the edge are drawn as the plain version does
   for seed in seeds {
     scene = any_padded_scene(seed)
     runs = in_any_runs(scene, seed, 1 + count % 6)
-    expect draw(scene, edit painter) == plain_draw(scene)
-    expect draw_runs(runs, edit painter).0 == plain_draw_runs(runs)
+    expect draw(scene, edit painter) == model_draw(scene)
+    expect draw_runs(runs, edit painter).0 == model_draw_runs(runs)
   }
 }
 
-test "lines that have about 4,096 spaces are drawn as the plain version does" (
-  seed: u64,
-  count: u8,
-) {
+test "lines that have about 4,096 spaces are drawn as the model does" (seed: u64, count: u8) {
   set_time_limit(120s)
   var painter = Painter.new()
   scene = any_heavily_padded_scene(seed)
   runs = in_any_runs(scene, seed, 1 + count % 6)
-  expected = plain_draw(scene)
+  expected = model_draw(scene)
   expect draw(scene, edit painter) == expected
-  expect draw_runs(runs, edit painter).0 == plain_draw_runs(runs)
+  expect draw_runs(runs, edit painter).0 == model_draw_runs(runs)
 
   // Those cuts are seldom in sight.
   head = scene.text.first_bytes(count / 8)
@@ -358,18 +355,18 @@ test "lines that have about 4,096 spaces are drawn as the plain version does" (
 test "spaces after a line that crosses several windows don't fade it" (seed: u64, over: Bool) {
   set_time_limit(120s)
   var painter = Painter.new(), scene = any_long_scene(seed)
-  scene.cell.indent = 3 * scene.cell.width - plain_stops([scene])[1] + Int(over)
+  scene.cell.indent = 3 * scene.cell.width - model_stops([scene])[1] + Int(over)
   scene.text += " ".repeat(300)
-  expected = plain_draw(scene)
+  expected = model_draw(scene)
   expect draw(scene, edit painter) == expected and draw_runs([scene], edit painter).0 == expected
 }
 
-test "lines on plain paper are drawn as the plain version does" (seed: u64) {
+test "lines on plain paper are drawn as the model does" (seed: u64) {
   set_time_limit(120s)
   var painter = Painter.new()
   for scene in [any_scene(seed), any_long_scene(seed), any_tall_scene(seed), any_scene(~seed)] {
     papered = on_any_papers(scene, seed)
-    expect draw(papered, edit painter) == plain_draw(papered)
+    expect draw(papered, edit painter) == model_draw(papered)
   }
 }
 
@@ -384,7 +381,7 @@ test "a painter never shows an earlier line in place of one that's nearly the sa
   }
 
   // The second of these finds the tiles that the first made.
-  for _ in 0..2 { expect draw(scene, edit painter) == plain_draw(scene) }
+  for _ in 0..2 { expect draw(scene, edit painter) == model_draw(scene) }
 }
 
 test "a line over a picture is the same after its ink has been given a table" {
@@ -407,7 +404,7 @@ test "a line over a picture is the same after its ink has been given a table" {
     },
   ]
   scene.text = "a".repeat(200)
-  (font, ink, expected) = (font_of(scene), Ink.new(scene.color, scene.curve), plain_draw(scene))
+  (font, ink, expected) = (font_of(scene), Ink.new(scene.color, scene.curve), model_draw(scene))
   expect List.filled_by(expected.size, at => Int(expected[at] != scene.pixels[at])).sum() > 2000
   for _ in 0..70 {
     var pixels = copy scene.pixels
@@ -523,25 +520,25 @@ test "a line that fits doesn't fade, and one that doesn't is gone by its cell's 
   }
 }
 
-test "lines of runs are drawn and measured as the plain version does" (seed: u64, count: u8) {
+test "lines of runs are drawn and measured as the model does" (seed: u64, count: u8) {
   set_time_limit(120s)
   var painter = Painter.new()
   for scene in [any_scene(seed), any_folded_scene(seed), any_tall_scene(seed)] {
     runs =
       in_any_runs(if count < 128 { scene } else { on_any_papers(scene, seed) }, seed, 1 + count % 6)
-    expected = plain_draw_runs(runs)
+    expected = model_draw_runs(runs)
 
     // The second of these finds the tiles that the first made.
     for _ in 0..2 { expect draw_runs(runs, edit painter).0 == expected }
   }
 }
 
-test "runs that cross several windows are drawn as the plain version does" (seed: u64, count: u8) {
+test "runs that cross several windows are drawn as the model does" (seed: u64, count: u8) {
   set_time_limit(120s)
   var painter = Painter.new(), scene = on_any_papers(any_long_scene(seed), seed)
   if count >= 192 { scene.cell.indent = -900 }
   runs = in_any_runs(scene, seed, 2 + count % 12)
-  expect draw_runs(runs, edit painter).0 == plain_draw_runs(runs)
+  expect draw_runs(runs, edit painter).0 == model_draw_runs(runs)
 }
 
 test "a line of one run is the plain line, however it's cut" (seed: u64, cut: u16) {
