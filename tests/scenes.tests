@@ -204,36 +204,61 @@ fn in_any_runs(scene: Scene, seed: u64, count: Int) -> List<Scene> {
   })
 }
 
-const kinds_of_change = 25
+// Each of the things that a picture depends on.
+type Input =
+  | cell_left
+  | cell_top
+  | cell_width
+  | cell_height
+  | baseline
+  | indent
+  | fade
+  | target_width
+  | stripes
+  | alpha
+  | format
+  | text
+  | color
+  | curve
+  | filter
+  | across
+  | down
+  | units
+  | missing_samples
+  | glyph_samples
+  | glyph_char
+  | glyph_advance
+  | glyph_left
+  | glyph_top
+  | glyph_size
 
-// Changes one of the things that a picture depends on.
-fn changed(take scene: Scene, kind: Int) -> Scene {
-  match kind {
-    0 => scene.cell.left -= 1
-    1 => scene.cell.top += 1
-    2 => scene.cell.width += 3
-    3 => scene.cell.height -= 1
-    4 => scene.cell.baseline += 1
-    5 => scene.cell.indent += 1
-    6 => scene.cell.fade /= 2
-    7 => scene.target.width /= 2
-    8 => scene.target.stripes = StripeOrder.all[(Int(scene.target.stripes) + 1) % 3]
-    9 => scene.target.alpha = Alpha.all[(Int(scene.target.alpha) + 1) % 3]
-    10 => scene.target.format = Format.all[1 - Int(scene.target.format)]
-    11 => scene.text = scene.text.replace("a", "z")
-    12 => scene.color.green ^= 128
-    13 => scene.curve = :gamma(3.0)
-    14 => scene.filter = Filter.all[(Int(scene.filter) + 1) % 3]
-    15 => scene.scale.across += 1
-    16 => scene.scale.down += 1
-    17 => scene.scale.units *= 2
-    18 => scene.shapes[0].samples.reverse()
-    19 => scene.shapes[1].samples.reverse()
-    20 => scene.shapes[1].char = 'z'
-    21 => scene.shapes[1].advance += scene.scale.units
-    22 => scene.shapes[1].left += 1
-    23 => scene.shapes[1].top += 1
-    else => {
+fn changed(take scene: Scene, input: Input) -> Scene {
+  match input {
+    :cell_left => scene.cell.left -= 1
+    :cell_top => scene.cell.top += 1
+    :cell_width => scene.cell.width += 3
+    :cell_height => scene.cell.height -= 1
+    :baseline => scene.cell.baseline += 1
+    :indent => scene.cell.indent += 1
+    :fade => scene.cell.fade /= 2
+    :target_width => scene.target.width /= 2
+    :stripes => scene.target.stripes = StripeOrder.all[(Int(scene.target.stripes) + 1) % 3]
+    :alpha => scene.target.alpha = Alpha.all[(Int(scene.target.alpha) + 1) % 3]
+    :format => scene.target.format = Format.all[1 - Int(scene.target.format)]
+    :text => scene.text = scene.text.replace("a", "z")
+    :color => scene.color.green ^= 128
+    :curve => scene.curve = :gamma(3.0)
+    :filter => scene.filter = Filter.all[(Int(scene.filter) + 1) % 3]
+    :across => scene.scale.across += 1
+    :down => scene.scale.down += 1
+    :units => scene.scale.units *= 2
+    :missing_samples => scene.shapes[0].samples.reverse()
+    :glyph_samples => scene.shapes[1].samples.reverse()
+    :glyph_char => scene.shapes[1].char = 'z'
+    :glyph_advance => scene.shapes[1].advance += scene.scale.units
+    :glyph_left => scene.shapes[1].left += 1
+    :glyph_top => scene.shapes[1].top += 1
+    :glyph_size => {
       edit shape = scene.shapes[1]
       (shape.width, shape.height) = (shape.height, shape.width)
     }
@@ -375,8 +400,8 @@ test "a painter never shows an earlier line in place of one that's nearly the sa
   scene = on_any_papers(any_scene(seed), seed)
   var painter = Painter.new()
   var rng = random.new(seed.rotate_left(2))
-  for kind in List.filled_by(8, _ => rng.below(kinds_of_change)) {
-    other = changed(scene, kind)
+  for input in List.filled_by(8, _ => pick(edit rng, Input.all)) {
+    other = changed(scene, input)
     expect draw(other, edit painter) == drawn(other)
   }
 
@@ -580,11 +605,12 @@ test "a painter never shows earlier runs in place of ones that are nearly the sa
   _ = draw_runs(runs, edit painter)
   for _ in 0..4 {
     var other = copy runs, fresh = Painter.new()
-    (at, kind) = (rng.below(3), rng.below(kinds_of_change))
-    if kind == 17 {
-      other = runs.map(run => changed(run, kind))
+    (at, input) = (rng.below(3), pick(edit rng, Input.all))
+    if input is :units {
+      // A line is refused unless all of its fonts have the same units.
+      other = runs.map(run => changed(run, input))
     } else {
-      other[at] = changed(runs[at], kind)
+      other[at] = changed(runs[at], input)
     }
 
     expect draw_runs(other, edit painter) == draw_runs(other, edit fresh)
