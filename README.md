@@ -190,7 +190,7 @@ These are about the code that drawing runs, for every font, text, cell and targe
 ## What's only tested
 Besides the brightness tables, these are only tested: that a painter reuses its lines, ramps and tables, that its ring stays small if no line comes back, that drawing reads no further past the cell's right edge than is said above, that making a run copies no font, that two inks count as the same just when their color and curve are, and which error a refused line of runs gets, with its numbers. The speed is only measured.
 
-The tests also check the proofs' idea of the picture from outside. Random scenes, plain and in runs, and a line in the demo's fonts are compared byte for byte with a slow, plain version in tests/model.tests. test/large.stet draws the widest and tallest masks, a subject of ten million letters, a run of as many, as many tabs and line breaks, as many spaces at a line's end, a million runs and an 8K screen. It also times that subject, that run and words that overflow before those spaces, to see that their hidden parts aren't read. test/padding.stet times padded lines, to see that a million spaces, tabs or line breaks take no longer than 4,096. test/crowded.sh checks the benchmark's checksum.
+The tests also check the proofs' idea of the picture from outside. Random scenes, plain and in runs, and a line in the demo's fonts are compared byte for byte with a slow, plain version in tests/model.tests. test/large.stet draws the widest and tallest masks, a subject of ten million letters, a run of as many, as many tabs and line breaks, as many spaces at a line's end, a million runs and an 8K screen. test/timing.stet times long and padded lines, to see that their hidden parts aren't read, and that a million spaces, tabs or line breaks take no longer than 4,096. test/crowded.sh checks the benchmark's checksum.
 
 test/add.sh adds the package to a new tool, and runs the examples above. slow/release.sh does that with an empty cache, and then proves and releases the tool. It takes about three minutes, so run it by hand after you change a claim or a proof.
 

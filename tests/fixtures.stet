@@ -1,4 +1,4 @@
-// README.md's first example in pieces, for the tests here and the scripts in test/.
+// What the tests here and the scripts in test/ share. Most of it is README.md's first example.
 import sharptext { Cell, Color, Font, Ink, Mask, Painter, Run, Scale, Target }
 
 const solid = List.filled(12 * 20, u8(255))
@@ -40,6 +40,16 @@ pub fn spaced_font(advance: Int = 192) -> Font {
   var font = font_a()
   font.add(' ', empty, advance)
   font
+}
+
+// Every glyph is a solid rectangle that hangs from the baseline, and advances by its width.
+pub fn slabs(width: Int, height: Int, across: Int, down: Int) -> Font {
+  coverage = List.filled(width * height, u8(255))
+  Font.new(
+    Scale { across, down, units: across },
+    Mask { coverage, width, height, left: 0, top: 0 },
+    width,
+  )
 }
 
 pub const black = Ink.new(Color { red: 0, green: 0, blue: 0 })
