@@ -139,7 +139,7 @@ fn main() {
 2. A line of runs is laid out as far as it's in sight, and split into stretches (src/layout.stet). A plain line is one stretch. A line overflows if it has a word past the edge (src/words.stet).
 3. A stretch's pieces are added up and faded, in a small window that moves along it (src/coverage.stet, src/strip.stet).
 4. The tiles of 16 by 4 pixels that have ink are kept (src/tiles.stet, src/cache.stet).
-5. A tile on one color is blended through that color's ramp (src/paper.stet, src/ramp.stet), and any other pixel by pixel (src/blend.stet, src/ink.stet, src/mixes.stet).
+5. A tile on one color is blended through that color's ramp (src/paper.stet, src/ramp.stet), and any other pixel by pixel (src/blend.stet, src/ink.stet, src/mix_tables.stet).
 
 ## What's proved
 These are about the code that drawing runs, for every font, text, cell and target. "Where the proofs stop", below, has the gaps that they share.
@@ -161,7 +161,7 @@ These are about the code that drawing runs, for every font, text, cell and targe
 
 **A line of runs** (src/run_laws.stet)
 - No byte changes outside the cell or the target. Drawing fails just when there are too few pixels or the fonts' units differ, and then changes none. Measuring fails just when the units differ.
-- Each pixel in the cell gets just the inks that it should, whatever its painter drew before. Each letter is its own font's glyph, on the stripe that's nearest to the exact sum of all the advances before it. Each stretch is added up, faded and blended once, in order. src/mixed.stet defines that picture.
+- Each pixel in the cell gets just the inks that it should, whatever its painter drew before. Each letter is its own font's glyph, on the stripe that's nearest to the exact sum of all the advances before it. Each stretch is added up, faded and blended once, in order. src/ideal_runs.stet defines that picture.
 - The width and each start are the exact sum of the advances before them, rounded once.
 - A line of one run is the plain line, and a line of none draws nothing and measures 0.
 - Cutting a run in two, or putting in an empty one that has the same units, changes neither the picture nor the width. Nor does putting a space in place of each tab or line break that its run's font wasn't given.

@@ -8,9 +8,9 @@ import ./src/filter
 import ./src/font as fonts
 import ./src/ink as inks
 import ./src/layout
-import ./src/line { Drawing, Scratch }
+import ./src/line { Drawing, Memory }
 import ./src/mask
-import ./src/mixed { MixedLine }
+import ./src/ideal_runs { RunLine }
 import ./src/pen
 import ./src/run { check_units, collide_with, end_of, measure, share_units }
 import ./src/stretch { Stretch }
@@ -55,13 +55,13 @@ TooFewPixels is Shown {
 }
 
 // Draws lines of text. It remembers the last frame's, so keep one and use it for every line.
-pub type Painter { scratch: Scratch }
+pub type Painter { memory: Memory }
 
 // A painter knows a font by its SHA-256 digest. This says that it has met no other with this one's.
-pub spec fn Painter.tells_apart(self, font: Font) -> Bool { @scratch.tells_apart(font) }
+pub spec fn Painter.tells_apart(self, font: Font) -> Bool { @memory.tells_apart(font) }
 
 // Whether a painter keeps no more than it may after drawing on targets up to this wide.
-pub spec fn Painter.is_bounded(self, width: Int) -> Bool { @scratch.is_bounded(width) }
+pub spec fn Painter.is_bounded(self, width: Int) -> Bool { @memory.is_bounded(width) }
 
 pub fn Painter.new() -> Painter {
   claim never panics
@@ -69,7 +69,7 @@ pub fn Painter.new() -> Painter {
   claim every font: Font { result.tells_apart(font) }
   claim every width: Length { result.is_bounded(width) }
 
-  Painter { scratch: Scratch.new() }
+  Painter { memory: Memory.new() }
 }
 
 // Draws one line of text over the pixels in a cell, and fades it toward any edge that it overflows.
@@ -110,7 +110,7 @@ pub fn Painter.draw(
   claim if fails { pixels == old pixels }
 
   check_size(pixels, target)
-  @scratch.draw(edit pixels, target, cell, Stretch { spans: [fonts.Span { font, text }] }, ink)
+  @memory.draw(edit pixels, target, cell, Stretch { spans: [fonts.Span { font, text }] }, ink)
 }
 
 // Draws runs one after another as one line, which overflows and fades as a whole.
@@ -122,11 +122,11 @@ pub fn Painter.draw_runs(edit self, edit pixels: [u8], target: Target, cell: Cel
     pixels[at] == (old pixels)[at] or is_in_cell(target, cell, at)
   }
 
-  // Each pixel in the cell gets just the inks that src/mixed.stet says, whatever was drawn before.
+  // Each pixel gets just the inks that src/ideal_runs.stet says, whatever was drawn before.
   claim if succeeds and every each in runs {
     (old self).tells_apart(each.font) and not collide_with(runs, each.font)
   } {
-    MixedLine { target, cell, runs }.turns(old pixels, pixels)
+    RunLine { target, cell, runs }.turns(old pixels, pixels)
   }
 
   claim every other: Font {
@@ -142,7 +142,7 @@ pub fn Painter.draw_runs(edit self, edit pixels: [u8], target: Target, cell: Cel
 
   check_size(pixels, target)
   check_units(runs)
-  layout.draw_runs(edit @scratch, edit pixels, target, cell, runs)
+  layout.draw_runs(edit @memory, edit pixels, target, cell, runs)
 }
 
 // Returns the width of a line of runs and where each starts, in stripes from the line's start.

@@ -7,7 +7,7 @@ import ./lanes {
   pixel_bytes, put_bytes, store, are_at, are_bytes, byte_in,
 }
 import ./ink { Ink }
-import ./mixes { Mixer, suits }
+import ./mix_tables { Mixer, suits }
 import ./pixel { blended, channel_of, over, times }
 import ./ramp { Ramp, is_ramp_of, is_ramp_up_to }
 import ./target { Alpha, Byte, Target, color_bytes, run_is_in, same_outside, smoothing_of }

@@ -231,7 +231,7 @@ spec fn lists(bytes: [u8], spans: [Span]) -> Bool {
 
 spec fn is_label_of(label: [u8], span: Span) -> Bool {
   label.size == label_size
-    and label[..32] == span.font.fingerprint[..]
+    and label[..32] == span.font.digest[..]
     and label.load_le64(32) == span.start
     and label.load_le32(40) == span.text.size
 }
@@ -310,7 +310,7 @@ inline fn label_of(span: Span) -> [u8; label_size] {
   claim is_label_of(result, span)
 
   var label = [u8(0); label_size]
-  label[..32].copy_from(span.font.fingerprint)
+  label[..32].copy_from(span.font.digest)
   label.store_le64(32, u64(span.start))
   label.store_le32(40, u32(span.text.size))
   label

@@ -64,9 +64,9 @@ pub proof fn fades_steadily(nearer: Length, farther: Length, length: Length) {
 }
 
 // The part of a fade from the pixel `left` to `right`.
-data Span { fade: Fade, left: Int, right: Int, smoothing: Smoothing }
+data Section { fade: Fade, left: Int, right: Int, smoothing: Smoothing }
 
-spec fn Span.has(self, strengths: [Strength], right: Int) -> Bool {
+spec fn Section.has(self, strengths: [Strength], right: Int) -> Bool {
   strengths.size == @smoothing.columns(right - @left) * band_rows and every at, kept in strengths {
     kept == @fade.strength_at(@left + @smoothing.pixel_of(at / band_rows))
   }
@@ -74,9 +74,9 @@ spec fn Span.has(self, strengths: [Strength], right: Int) -> Bool {
 
 // Every line of a column fades alike, so the last strengths are kept. There's one for each byte,
 // which makes a band one plain vector loop.
-pub type Fader { span: Span? = none, strengths: List<Strength> = [] }
+pub type Fader { section: Section? = none, strengths: List<Strength> = [] }
   // They're never stale, and are at most one window's worth.
-  claim if @span is some(span) { span.has(@strengths, span.right) }
+  claim if @section is some(section) { section.has(@strengths, section.right) }
   claim @strengths.size <= window_columns * band_rows
 
 pub fn Fader.new() -> Fader { Fader {} }
@@ -145,9 +145,9 @@ simd fn Fader.apply(
   left = max(fade.left, window.left)
   right = min(fade.left + fade.length, window.right)
   pixel_bytes = smoothing.pixel_columns * band_rows
-  span = Span { fade, left, right, smoothing }
-  if @span != span {
-    @span = span
+  section = Section { fade, left, right, smoothing }
+  if @section != section {
+    @section = section
     @strengths.clear()
     for x in left..right {
       @strengths.grow_by(pixel_bytes, strength((x - fade.edge).abs(), fade.length))

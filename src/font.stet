@@ -25,8 +25,8 @@ pub type Font {
   // No glyph goes outside these pixels, which are counted from its pen's.
   internal readonly reach: Area,
 
-  // A digest of all that the font was given. Fonts that have the same one draw alike.
-  internal readonly fingerprint: [u8; 32],
+  // The SHA-256 of all that the font was given. Fonts that have the same one draw alike.
+  internal readonly digest: [u8; 32],
 }
   claim @striped.smoothing is :striped and @gray.smoothing is :gray
   claim @striped.glyphs.size == 1 + @ids.count() and @gray.glyphs.size == @striped.glyphs.size
@@ -51,7 +51,7 @@ internal spec fn Font.sheet(self, smoothing: Smoothing) -> Sheet {
 }
 
 pub spec fn Font.collides_with(self, other: Font) -> Bool {
-  @fingerprint == other.fingerprint and self != other
+  @digest == other.digest and self != other
 }
 
 // Whether a character is drawn as these stripes, with either smoothing.
@@ -108,9 +108,9 @@ pub fn Font.new(scale: Scale, missing: Mask, advance: Advance, filter: Filter = 
     }
   }
 
-  // Its fingerprint covers all that it was given.
+  // Its digest covers all that it was given.
   claim if succeeds {
-    result.fingerprint
+    result.digest
       == sha256(glyph_bytes(sha256(settings_bytes(scale, filter)), '\0', missing, advance))
   }
 
@@ -126,7 +126,7 @@ pub fn Font.new(scale: Scale, missing: Mask, advance: Advance, filter: Filter = 
     striped,
     gray,
     reach: Area { left: 0, top: 0, right: 0, bottom: 0 }.union(extent(stripes)),
-    fingerprint: sha256(glyph_bytes(sha256(settings_bytes(scale, filter)), '\0', missing, advance)),
+    digest: sha256(glyph_bytes(sha256(settings_bytes(scale, filter)), '\0', missing, advance)),
   }
 }
 
@@ -166,9 +166,9 @@ pub fn Font.add(edit self, char: Char, mask: Mask, advance: Advance) fails Wrong
     }
   }
 
-  // Its fingerprint covers the new glyph, so a painter doesn't take it for the font that it was.
+  // Its digest covers the new glyph, so a painter doesn't take it for the font that it was.
   claim if succeeds {
-    @fingerprint == sha256(glyph_bytes(old @fingerprint, char, mask, advance))
+    @digest == sha256(glyph_bytes(old @digest, char, mask, advance))
   }
 
   stripes = to_stripes(mask, @scale.across, @scale.down)
@@ -177,7 +177,7 @@ pub fn Font.add(edit self, char: Char, mask: Mask, advance: Advance) fails Wrong
   prepare(edit @gray, id, stripes, @filter, advance)
   @ids.set(char, u32(id))
   @reach = @reach.union(extent(stripes))
-  @fingerprint = sha256(glyph_bytes(@fingerprint, char, mask, advance))
+  @digest = sha256(glyph_bytes(@digest, char, mask, advance))
 }
 
 // Whether the character has been added. One that only stands for the space hasn't.
@@ -261,14 +261,14 @@ fn prepare(edit sheet: Sheet, id: Size, stripes: Stripes, filter: Filter, advanc
   }
 }
 
-// What's hashed to start a fingerprint.
+// What's hashed to start a digest.
 fn settings_bytes(scale: Scale, filter: Filter) -> List<u8> {
   var bytes = List<u8>()
   for number in [scale.across, scale.down, scale.units, Int(filter)] { bytes.put_le32(u32(number)) }
   bytes
 }
 
-// What's hashed to add a glyph to a fingerprint. The first is always the missing glyph.
+// What's hashed to add a glyph to a digest. The first is always the missing glyph.
 fn glyph_bytes(earlier: [u8; 32], char: Char, mask: Mask, advance: Advance) -> List<u8> {
   var bytes = copy earlier[..]
   for number in [Int(char), advance, mask.width, mask.height, mask.left, mask.top] {

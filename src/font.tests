@@ -144,8 +144,8 @@ test "a font's digest changes with each thing that it's given, and with nothing 
   }
 
   for font in fonts {
-    expect fonts.count(other => other.fingerprint == font.fingerprint) == 1
+    expect fonts.count(other => other.digest == font.digest) == 1
   }
 
-  expect font_with([('a', 5)]).fingerprint == font_with([('a', 5)]).fingerprint
+  expect font_with([('a', 5)]).digest == font_with([('a', 5)]).digest
 }

@@ -136,7 +136,7 @@ internal spec fn Ink.mix(self, channel: Int, under: Int, coverage: Int) -> Int {
 }
 
 // Returns what each level of one channel becomes under that much ink.
-pub inline fn mixed(ink: Ink, channel: Channel, under: Lanes, coverage: Lanes) -> Lanes {
+pub inline fn mix_lanes(ink: Ink, channel: Channel, under: Lanes, coverage: Lanes) -> Lanes {
   // No lane depends on another.
   claim if are_bytes(under) and are_bytes(coverage) {
     every k in 0..block_pixels { result[k] == ink.mix(channel, under[k], coverage[k]) }

@@ -2,7 +2,7 @@ import ../tests/model { model_mix }
 
 // Returns what the level `under` becomes, where channel 0 is red, 1 is green and 2 is blue.
 fn mix(ink: Ink, channel: Int, under: u8, coverage: u8) -> u8 {
-  u8(mixed(ink, channel, [u32(under); block_pixels], [u32(coverage); block_pixels])[0])
+  u8(mix_lanes(ink, channel, [u32(under); block_pixels], [u32(coverage); block_pixels])[0])
 }
 
 // Returns that for every coverage.
@@ -10,7 +10,7 @@ fn mixes(ink: Ink, channel: Int, under: Int) -> List<u32> {
   var levels = List<u32>(), coverage = [u32(0); block_pixels]
   for start in 0..256 by block_pixels {
     for k in 0..block_pixels { coverage[k] = u32(start + k) }
-    levels.extend(mixed(ink, channel, [u32(under); block_pixels], coverage))
+    levels.extend(mix_lanes(ink, channel, [u32(under); block_pixels], coverage))
   }
 
   levels

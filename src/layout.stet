@@ -7,8 +7,10 @@ import ./fade { right_fade }
 import ./font { Font, Span, line_is_too_long, pen_at, skip, stripes_are_in_order }
 import ./ideal { faded, ink_before, ink_of, kept_at }
 import ./lanes { alpha_byte, pixel_bytes }
-import ./line { Drawing, Scratch }
-import ./mixed { MixedLine, Site, a_span_has_its_letters, cuts_cleanly, later_letters_fall_short }
+import ./line { Drawing, Memory }
+import ./ideal_runs {
+  RunLine, Site, a_span_has_its_letters, cuts_cleanly, later_letters_fall_short,
+}
 import ./pen { Pen, rounded, rounds_in_order }
 import ./run {
   Run, collide_with, counted_end_of, end_of, ends_are_in_order, have_no_words, last_spaces_of,
@@ -23,37 +25,31 @@ import ./words {
 
 // Whether a painter can tell each of the runs' fonts from those that it has met, and from each
 // other.
-pub spec fn knows(scratch: Scratch, runs: [Run]) -> Bool {
+pub spec fn knows(memory: Memory, runs: [Run]) -> Bool {
   every run in runs {
-    scratch.tells_apart(run.font) and not collide_with(runs, run.font)
+    memory.tells_apart(run.font) and not collide_with(runs, run.font)
   }
 }
 
 // Whether the runs' fonts are the only ones that another could newly be mistaken for.
-pub spec fn adds_only(scratch: Scratch, earlier: Scratch, runs: [Run]) -> Bool {
+pub spec fn adds_only(memory: Memory, earlier: Memory, runs: [Run]) -> Bool {
   every other: Font {
-    if earlier.tells_apart(other) and not collide_with(runs, other) { scratch.tells_apart(other) }
+    if earlier.tells_apart(other) and not collide_with(runs, other) { memory.tells_apart(other) }
   }
 }
 
-pub fn draw_runs(
-  edit scratch: Scratch,
-  edit pixels: [u8],
-  target: Target,
-  cell: Cell,
-  runs: [Run],
-) {
-  spec line = MixedLine { target, cell, runs }
-  spec is_known = knows(old scratch, runs)
+pub fn draw_runs(edit memory: Memory, edit pixels: [u8], target: Target, cell: Cell, runs: [Run]) {
+  spec line = RunLine { target, cell, runs }
+  spec is_known = knows(old memory, runs)
 
   proved require pixels.size >= bytes_needed(target), share_units(runs)
 
   claim never panics except [line_is_too_long]
   claim same_outside(line.visible(), target.stride, old pixels, pixels)
   claim if is_known { line.turns(old pixels, pixels) }
-  claim adds_only(scratch, old scratch, runs)
+  claim adds_only(memory, old memory, runs)
   claim every width in target.width..1 << 31 {
-    if (old scratch).is_bounded(width) { scratch.is_bounded(width) }
+    if (old memory).is_bounded(width) { memory.is_bounded(width) }
   }
 
   visible = extent(cell).intersection(bounds(target))
@@ -67,7 +63,7 @@ pub fn draw_runs(
   var first: Size = 0
   while first < spans.size {
     decreases spans.size - first
-    invariant first <= spans.size and adds_only(scratch, old scratch, runs)
+    invariant first <= spans.size and adds_only(memory, old memory, runs)
 
     // The pixels have the runs before `first`, and no stretch is left half drawn.
     invariant if is_known { is_drawn_to(line, first, spans.size, old pixels, pixels) }
@@ -81,9 +77,9 @@ pub fn draw_runs(
     next = stretch_end(runs[..spans.size], first)
     (stretch, ink) = (Stretch { spans: spans[first..next], overflows }, runs[first].ink)
     prove every font: Font { collide_with(runs, font) or not stretch.collides_with(font) }
-    prove if is_known { scratch.knows(stretch) }
+    prove if is_known { memory.knows(stretch) }
     spec (drawing, before) = (Drawing { target, cell, stretch, ink }, pixels)
-    scratch.draw(edit pixels, target, cell, stretch, ink)
+    memory.draw(edit pixels, target, cell, stretch, ink)
     proof if is_known {
       draws_next_stretch(
         line,

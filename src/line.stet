@@ -16,7 +16,7 @@ import ./font { Font, Span, line_is_too_long }
 import ./glyph { band_rows }
 import ./ink { Ink }
 import ./lanes { block_pixels, pixel_bytes }
-import ./mixes { Mixer, Mixes }
+import ./mix_tables { Mixer, MixTables }
 import ./paper { blend_on_paper }
 import ./ramp { Ramps }
 import ./stretch { Stretch }
@@ -65,31 +65,32 @@ pub spec fn visible_part(target: Target, cell: Cell) -> Area {
   }
 }
 
-pub type Scratch { cache: Cache, ramps: Ramps, mixes: Mixes }
+// All that a painter keeps from one line to the next.
+pub type Memory { cache: Cache, ramps: Ramps, tables: MixTables }
 
-pub spec fn Scratch.tells_apart(self, font: Font) -> Bool { @cache.tells_apart(font) }
+pub spec fn Memory.tells_apart(self, font: Font) -> Bool { @cache.tells_apart(font) }
 
-pub spec fn Scratch.adds_only(self, earlier: Scratch, stretch: Stretch) -> Bool {
+pub spec fn Memory.adds_only(self, earlier: Memory, stretch: Stretch) -> Bool {
   @cache.adds_only(earlier.cache, stretch)
 }
 
 // Whether it can tell each of a stretch's fonts from those that it has met, and from each other.
-pub spec fn Scratch.knows(self, stretch: Stretch) -> Bool {
+pub spec fn Memory.knows(self, stretch: Stretch) -> Bool {
   every span in stretch.spans {
     @tells_apart(span.font) and not stretch.collides_with(span.font)
   }
 }
 
 // The types of the other parts bound those.
-pub spec fn Scratch.is_bounded(self, width: Int) -> Bool { @cache.is_bounded(width) }
+pub spec fn Memory.is_bounded(self, width: Int) -> Bool { @cache.is_bounded(width) }
 
-pub fn Scratch.new() -> Scratch {
+pub fn Memory.new() -> Memory {
   claim result.is_bounded(0) and every font: Font { result.tells_apart(font) }
 
-  Scratch { cache: Cache.new(), ramps: Ramps.new(), mixes: Mixes.new() }
+  Memory { cache: Cache.new(), ramps: Ramps.new(), tables: MixTables.new() }
 }
 
-pub fn Scratch.draw(
+pub fn Memory.draw(
   edit self,
   edit pixels: [u8],
   target: Target,
@@ -151,7 +152,7 @@ pub fn Scratch.draw(
 
     spec before = pixels
     tiles = @cache.tiles(place)
-    blend(edit pixels, target, view, tiles, ink, edit @ramps, edit @mixes)
+    blend(edit pixels, target, view, tiles, ink, edit @ramps, edit @tables)
     proof if is_known {
       draws_next_strip(
         drawing,
@@ -181,7 +182,7 @@ fn blend(
   tiles: Tiles,
   ink: Ink,
   edit ramps: Ramps,
-  edit mixes: Mixes,
+  edit tables: MixTables,
 ) {
   proved require has_room(target, view, pixels.size),
     are_whole(smoothing_of(target), tiles.spots.size)
@@ -228,11 +229,11 @@ fn blend(
 
     // The longer that the paper hasn't been plain, the less often it's tried.
     end = min(at + batch, size)
-    mixes.charge(ink, (end - at) / step)
+    tables.charge(ink, (end - at) / step)
     spec unblended = pixels
     blend_tiles(edit pixels, target, view, tiles.part(at, end), Mixer {
       ink,
-      table: mixes.latest(),
+      table: tables.latest(),
     })
 
     proof paints_part(

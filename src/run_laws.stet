@@ -1,5 +1,5 @@
 // What follows from the claims of Painter.draw_runs and measure_runs, in a reader's terms. If the
-// ideal picture in mixed.stet were wrong, the code could still draw it, but these would fail.
+// ideal picture in ideal_runs.stet were wrong, the code could still draw it, but these would fail.
 part proofs/run_laws
 
 import ./canvas { inked, level_at }
@@ -10,7 +10,7 @@ import ./glyph { Smoothing }
 import ./ideal { adds_one_span, faded, ink_of, kept_at }
 import ./laws { fade_width, spaced, spaces_have_the_same_words }
 import ./line { Drawing }
-import ./mixed { MixedLine, Paint, Site, a_span_has_its_letters, cuts_cleanly, letters }
+import ./ideal_runs { RunLine, Paint, Site, a_span_has_its_letters, cuts_cleanly, letters }
 import ./pen { rounded }
 import ./run {
   Run, counted_end_of, end_of, have_no_words, last_spaces_of, width_of, words_end_of,
@@ -20,7 +20,7 @@ import ./target { Target, is_in, same_outside, smoothing_of }
 import ./words { are_spaces, is_space, last_spaces, words_join, words_width }
 
 // The claims leave no byte open, so any two painters draw the same picture.
-pub proof fn runs_have_one_picture(line: MixedLine, before: [u8], after: [u8], other: [u8]) {
+pub proof fn runs_have_one_picture(line: RunLine, before: [u8], after: [u8], other: [u8]) {
   (visible, stride) = (line.visible(), line.target.stride)
 
   require line.turns(before, after), same_outside(visible, stride, before, after)
@@ -43,7 +43,7 @@ pub proof fn one_run_is_the_plain_line(
   before: [u8],
   after: [u8],
 ) {
-  line = MixedLine { target, cell, runs: [run] }
+  line = RunLine { target, cell, runs: [run] }
   plain = Drawing.plain(target, cell, run.text, run.font, run.ink)
 
   claim end_of([run]) == rounded(run.font.width_of(run.text), run.font.ruler.units)
@@ -61,7 +61,7 @@ pub proof fn one_run_is_the_plain_line(
   }
 }
 
-pub proof fn no_runs_draw_nothing(line: MixedLine, before: [u8], after: [u8]) {
+pub proof fn no_runs_draw_nothing(line: RunLine, before: [u8], after: [u8]) {
   require line.runs.size == 0, line.turns(before, after)
   require same_outside(line.visible(), line.target.stride, before, after)
 
@@ -71,13 +71,13 @@ pub proof fn no_runs_draw_nothing(line: MixedLine, before: [u8], after: [u8]) {
 }
 
 // Whether a line is as wide with other runs, and turns `before` into `after` just the same.
-spec fn is_alike_with(line: MixedLine, runs: [Run], before: [u8], after: [u8]) -> Bool {
+spec fn is_alike_with(line: RunLine, runs: [Run], before: [u8], after: [u8]) -> Bool {
   end_of(runs) == end_of(line.runs)
-    and MixedLine { ..line, runs }.turns(before, after) == line.turns(before, after)
+    and RunLine { ..line, runs }.turns(before, after) == line.turns(before, after)
 }
 
 pub proof fn cutting_a_run_changes_nothing(
-  line: MixedLine,
+  line: RunLine,
   at: Int,
   head: Str,
   tail: Str,
@@ -109,7 +109,7 @@ pub proof fn cutting_a_run_changes_nothing(
 }
 
 pub proof fn an_empty_run_changes_nothing(
-  line: MixedLine,
+  line: RunLine,
   at: Int,
   run: Run,
   before: [u8],
@@ -143,7 +143,7 @@ spec fn are_spaced(runs: [Run], others: [Run]) -> Bool {
 }
 
 pub proof fn tabs_and_breaks_in_runs_are_spaces(
-  line: MixedLine,
+  line: RunLine,
   runs: [Run],
   before: [u8],
   after: [u8],
@@ -164,7 +164,7 @@ pub proof fn tabs_and_breaks_in_runs_are_spaces(
 // the width of the first lot that counts, as measure_runs gives it, or the whole line's if there
 // are more than 4,096 spaces. Cutting a run changes nothing, so this covers any line that has a
 // word.
-pub proof fn runs_overflow_by_their_words(line: MixedLine, last: Int) {
+pub proof fn runs_overflow_by_their_words(line: RunLine, last: Int) {
   (runs, cell) = (line.runs, line.cell)
 
   require 0 <= last < runs.size
@@ -183,7 +183,7 @@ pub proof fn runs_overflow_by_their_words(line: MixedLine, last: Int) {
   words_of_runs_join(runs[..last + 1], runs[last + 1..])
 }
 
-pub proof fn spaces_alone_have_no_width(line: MixedLine) {
+pub proof fn spaces_alone_have_no_width(line: RunLine) {
   require are_only_spaces(line.runs)
 
   width = if char_count(line.runs) > 4096 { end_of(line.runs) } else { 0 }
@@ -203,14 +203,14 @@ spec fn are_only_spaces(runs: [Run]) -> Bool {
 }
 
 // Whether a pixel is near an edge that the whole line overflows.
-spec fn may_fade(line: MixedLine, x: Int) -> Bool {
+spec fn may_fade(line: RunLine, x: Int) -> Bool {
   cell = line.cell
   (cell.indent < 0 and x < cell.left + fade_width(cell))
     or (cell.indent + counted_end_of(line.runs) > 3 * cell.width
       and x >= cell.left + cell.width - fade_width(cell))
 }
 
-spec fn pixel_at(line: MixedLine, pixels: [u8], x: Int, y: Int) -> (Int, Int, Int, Int) {
+spec fn pixel_at(line: RunLine, pixels: [u8], x: Int, y: Int) -> (Int, Int, Int, Int) {
   target = line.target
   (
     level_at(pixels, target, x, y, 0),
@@ -222,7 +222,7 @@ spec fn pixel_at(line: MixedLine, pixels: [u8], x: Int, y: Int) -> (Int, Int, In
 
 // Moving a cell by a pixel moves its whole picture. Moving just its text leaves the fades behind.
 pub proof fn runs_move_by_whole_pixels(
-  line: MixedLine,
+  line: RunLine,
   cell: Cell,
   before: [u8],
   after: [u8],
@@ -231,7 +231,7 @@ pub proof fn runs_move_by_whole_pixels(
   x: Int,
   y: Int,
 ) {
-  moved = MixedLine { ..line, cell }
+  moved = RunLine { ..line, cell }
 
   require cell == Cell { ..line.cell, left: cell.left, indent: cell.indent }
   require 3 * cell.left + cell.indent == 3 * line.cell.left + line.cell.indent + 3
@@ -244,8 +244,8 @@ pub proof fn runs_move_by_whole_pixels(
 }
 
 // Away from the edges that it overflows, a line is just as it would be with no fade.
-pub proof fn only_overflowing_runs_fade(line: MixedLine, before: [u8], x: Int, y: Int, byte: Int) {
-  sharp = MixedLine { ..line, cell: Cell { ..line.cell, fade: 0 } }
+pub proof fn only_overflowing_runs_fade(line: RunLine, before: [u8], x: Int, y: Int, byte: Int) {
+  sharp = RunLine { ..line, cell: Cell { ..line.cell, fade: 0 } }
 
   require not may_fade(line, x)
 
@@ -256,7 +256,7 @@ pub proof fn only_overflowing_runs_fade(line: MixedLine, before: [u8], x: Int, y
 // The pixel is `distance` pixels from an edge that the line overflows. Every stretch is faded there
 // by the same straight ramp, and none leaves any ink at the very edge.
 pub proof fn every_run_fades(
-  line: MixedLine,
+  line: RunLine,
   before: [u8],
   after: [u8],
   x: Int,
@@ -289,7 +289,7 @@ pub proof fn every_run_fades(
 spec fn is_gray(levels: [u8; 3]) -> Bool { levels[0] == levels[1] and levels[1] == levels[2] }
 
 // With gray smoothing, gray inks on a gray pixel leave it gray.
-pub proof fn gray_runs_have_no_fringes(line: MixedLine, before: [u8], after: [u8], x: Int, y: Int) {
+pub proof fn gray_runs_have_no_fringes(line: RunLine, before: [u8], after: [u8], x: Int, y: Int) {
   (was, now) = (pixel_at(line, before, x, y), pixel_at(line, after, x, y))
 
   require line.target.alpha is not :opaque or line.target.stripes is :unknown

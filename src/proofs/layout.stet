@@ -37,7 +37,7 @@ spec fn is_one_stretch(runs: [Run], first: Int, next: Int) -> Bool {
 
 // Whether the first `count` runs have been drawn, and the next of the first `shown`, if there is
 // one, can't add to their last stretch.
-spec fn is_drawn_to(line: MixedLine, count: Int, shown: Int, before: [u8], after: [u8]) -> Bool {
+spec fn is_drawn_to(line: RunLine, count: Int, shown: Int, before: [u8], after: [u8]) -> Bool {
   opaque
 
   0 <= count <= shown <= line.runs.size and every x in line.visible().left..line.visible().right {
@@ -48,7 +48,7 @@ spec fn is_drawn_to(line: MixedLine, count: Int, shown: Int, before: [u8], after
 }
 
 spec fn is_drawn_at(
-  line: MixedLine,
+  line: RunLine,
   count: Int,
   shown: Int,
   before: [u8],
@@ -69,13 +69,13 @@ spec fn is_drawn_at(
       or not (runs[count].text.is_empty() or paint.is_in(runs[count].ink)))
 }
 
-proof fn starts_runs(line: MixedLine, shown: Int, pixels: [u8]) {
+proof fn starts_runs(line: RunLine, shown: Int, pixels: [u8]) {
   require 0 <= shown <= line.runs.size
 
   claim is_drawn_to(line, 0, shown, pixels, pixels)
 }
 
-proof fn skips_empty_run(line: MixedLine, at: Int, shown: Int, before: [u8], after: [u8]) {
+proof fn skips_empty_run(line: RunLine, at: Int, shown: Int, before: [u8], after: [u8]) {
   require 0 <= at < shown <= line.runs.size, line.runs[at].text.is_empty()
   require is_drawn_to(line, at, shown, before, after)
 
@@ -190,7 +190,7 @@ proof fn later_words_count(runs: [Run], count: Int) {
 }
 
 // Whether a layout has all that it takes to draw a line.
-spec fn is_laid_out(line: MixedLine, spans: [Span], overflows: Bool, sight: Int) -> Bool {
+spec fn is_laid_out(line: RunLine, spans: [Span], overflows: Bool, sight: Int) -> Bool {
   spans.size <= line.runs.size
     and is_far_enough(sight, line.runs, line.cell, line.visible().right)
     and (every at, span in spans { is_span_of(span, line.runs, at, sight) })
@@ -198,7 +198,7 @@ spec fn is_laid_out(line: MixedLine, spans: [Span], overflows: Bool, sight: Int)
 }
 
 spec fn is_next_stretch(
-  line: MixedLine,
+  line: RunLine,
   spans: [Span],
   first: Int,
   next: Int,
@@ -216,7 +216,7 @@ spec fn is_next_stretch(
 }
 
 proof fn stretch_has_its_coverage(
-  line: MixedLine,
+  line: RunLine,
   drawing: Drawing,
   overflows: Bool,
   sight: Int,
@@ -244,7 +244,7 @@ proof fn stretch_has_its_coverage(
 }
 
 proof fn draws_next_stretch(
-  line: MixedLine,
+  line: RunLine,
   spans: [Span],
   overflows: Bool,
   sight: Int,
@@ -305,7 +305,7 @@ proof fn later_runs_fall_short(site: Site, runs: [Run], count: Int, end: Int, si
   }
 }
 
-proof fn ends_runs(line: MixedLine, shown: Int, sight: Int, before: [u8], after: [u8]) {
+proof fn ends_runs(line: RunLine, shown: Int, sight: Int, before: [u8], after: [u8]) {
   runs = line.runs
 
   require 0 <= shown <= runs.size, is_drawn_to(line, shown, shown, before, after)

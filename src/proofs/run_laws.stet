@@ -16,7 +16,7 @@ proof fn one_run_is_plain_at(
   y: Int,
   byte: Int,
 ) {
-  line = MixedLine { target, cell, runs: [run] }
+  line = RunLine { target, cell, runs: [run] }
   plain = Drawing.plain(target, cell, run.text, run.font, run.ink)
   site = line.site(before, x, y, byte)
 
@@ -32,14 +32,14 @@ proof fn one_run_is_plain_at(
   prove kept_at(plain.line().column, line.overflows(), x) == site.kept
 }
 
-proof fn sites_decide(line: MixedLine, runs: [Run], before: [u8], after: [u8]) {
+proof fn sites_decide(line: RunLine, runs: [Run], before: [u8], after: [u8]) {
   require end_of(runs) == end_of(line.runs), words_end_of(runs) == words_end_of(line.runs)
   require last_spaces_of(runs) == last_spaces_of(line.runs)
   require every site: Site { identical(site.after(runs), site.after(line.runs)) }
 
   claim is_alike_with(line, runs, before, after)
 
-  other = MixedLine { ..line, runs }
+  other = RunLine { ..line, runs }
   prove every x in line.visible().left..line.visible().right {
     every y in line.visible().top..line.visible().bottom {
       every byte in 0..4 {

@@ -1,7 +1,7 @@
 // Text over a picture has every pixel mixed by itself, which takes half as long with a table of all
 // the answers. That's 256 KB, so an ink only gets one once it has been used enough to pay for it.
 import cpu/simd
-import ./ink { Channel, Ink, InkId, id_is_enough, mixed }
+import ./ink { Channel, Ink, InkId, id_is_enough, mix_lanes }
 import ./lanes { Lanes, are_bytes, block_pixels, byte_in, bytes_of, put_bytes }
 
 const table_size = 256 * 256
@@ -31,7 +31,7 @@ spec fn has_mixes(table: [u32], ink: Ink, end: Int) -> Bool {
 }
 
 // The last account is the one that was used last.
-pub type Mixes { accounts: List<Account> = [] }
+pub type MixTables { accounts: List<Account> = [] }
   // At most 16 tables of 256 KB are kept, and none is ever stale.
   claim @accounts.size <= 16 and every account in @accounts { 4 * account.table.size <= 256 << 10 }
   claim every account in @accounts {
@@ -40,10 +40,10 @@ pub type Mixes { accounts: List<Account> = [] }
     }
   }
 
-pub fn Mixes.new() -> Mixes { Mixes {} }
+pub fn MixTables.new() -> MixTables { MixTables {} }
 
 // Notes that an ink is about to be mixed into this many tiles.
-pub fn Mixes.charge(edit self, ink: Ink, tiles: Size) {
+pub fn MixTables.charge(edit self, ink: Ink, tiles: Size) {
   claim @is_ready_for(ink)
 
   if @accounts.find_last_where(account => account.ink == ink.id) is some(at) {
@@ -59,14 +59,14 @@ pub fn Mixes.charge(edit self, ink: Ink, tiles: Size) {
   if account.tiles >= tiles_to_pay { account.table = table_of(ink) }
 }
 
-pub spec fn Mixes.is_ready_for(self, ink: Ink) -> Bool {
+pub spec fn MixTables.is_ready_for(self, ink: Ink) -> Bool {
   @accounts.last() is some(account) and suits(account.table, ink)
 }
 
 pub spec fn suits(table: [u32], ink: Ink) -> Bool { table.is_empty() or is_table_of(table, ink) }
 
 // Returns the table of the ink that was charged last, which is empty if it has none.
-pub fn Mixes.latest(self) -> [u32] {
+pub fn MixTables.latest(self) -> [u32] {
   if @accounts.is_empty() { [] } else { @accounts[@accounts.size - 1].table }
 }
 
@@ -101,7 +101,7 @@ inline fn entries_from(ink: Ink, under: Int, first: Int) -> Lanes {
       }
     }
 
-    put_bytes(edit lanes, channel, mixed(ink, channel, [u32(under); block_pixels], coverage))
+    put_bytes(edit lanes, channel, mix_lanes(ink, channel, [u32(under); block_pixels], coverage))
   }
 
   lanes
@@ -117,7 +117,7 @@ pub inline fn Mixer.mix(self, channel: Channel, levels: Lanes, coverage: Lanes) 
     every k in 0..block_pixels { result[k] == @ink.mix(channel, levels[k], coverage[k]) }
   }
 
-  if @table.size != table_size { return mixed(@ink, channel, levels, coverage) }
+  if @table.size != table_size { return mix_lanes(@ink, channel, levels, coverage) }
 
   // The lookup has a loop to itself, and a mask that changes nothing, or it isn't one gather.
   var lanes = [u32(0); block_pixels]

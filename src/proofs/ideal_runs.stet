@@ -1,4 +1,4 @@
-part of mixed
+part of ideal_runs
 
 pub proof fn letters_join(
   font: Font,

@@ -1,5 +1,5 @@
 // What a line of runs should look like, with no spans, windows or caches. Only claims use this.
-part proofs/mixed
+part proofs/ideal_runs
 
 import ./area { Area }
 import ./canvas { level_at, stripe_for }
@@ -16,10 +16,10 @@ import ./run { Run, counted_end_of, width_of }
 import ./target { Target, smoothing_of }
 
 // What a call draws. It has nothing of the painter's.
-pub spec data MixedLine { target: Target, cell: Cell, runs: [Run] }
+pub spec data RunLine { target: Target, cell: Cell, runs: [Run] }
 
 // Whether each byte of the cell has had the runs painted on it.
-pub spec fn MixedLine.turns(self, before: [u8], after: [u8]) -> Bool {
+pub spec fn RunLine.turns(self, before: [u8], after: [u8]) -> Bool {
   opaque
 
   every x in @visible().left..@visible().right {
@@ -31,9 +31,9 @@ pub spec fn MixedLine.turns(self, before: [u8], after: [u8]) -> Bool {
   }
 }
 
-pub spec fn MixedLine.visible(self) -> Area { visible_part(@target, @cell) }
+pub spec fn RunLine.visible(self) -> Area { visible_part(@target, @cell) }
 
-pub spec fn MixedLine.overflows(self) -> Bool {
+pub spec fn RunLine.overflows(self) -> Bool {
   @cell.indent + counted_end_of(@runs) > 3 * @cell.width
 }
 
@@ -49,7 +49,7 @@ pub spec data Site {
   kept: Int,
 }
 
-pub spec fn MixedLine.site(self, pixels: [u8], x: Int, y: Int, byte: Int) -> Site {
+pub spec fn RunLine.site(self, pixels: [u8], x: Int, y: Int, byte: Int) -> Site {
   stripe = if smoothing_of(@target) is :gray { 0 } else { stripe_for(@target, byte) }
   Site {
     target: @target,
