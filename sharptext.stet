@@ -13,6 +13,7 @@ import ./src/mask
 import ./src/ideal_runs { RunLine }
 import ./src/pen
 import ./src/run { check_units, collide_with, end_of, measure, share_units }
+import ./src/span { Span, line_is_too_long }
 import ./src/stretch { Stretch }
 import ./src/target as targets
 
@@ -82,7 +83,7 @@ pub fn Painter.draw(
   font: Font,
   ink: Ink,
 ) fails TooFewPixels {
-  claim never panics except [fonts.line_is_too_long]
+  claim never panics except [line_is_too_long]
   claim terminates
 
   // Nothing outside the cell changes, and nor does a row's padding.
@@ -110,13 +111,13 @@ pub fn Painter.draw(
   claim if fails { pixels == old pixels }
 
   check_size(pixels, target)
-  @memory.draw(edit pixels, target, cell, Stretch { spans: [fonts.Span { font, text }] }, ink)
+  @memory.draw(edit pixels, target, cell, Stretch { spans: [Span { font, text }] }, ink)
 }
 
 // Draws runs one after another as one line, which overflows and fades as a whole.
 pub fn Painter.draw_runs(edit self, edit pixels: [u8], target: Target, cell: Cell, runs: [Run])
     fails TooFewPixels | MixedUnits {
-  claim never panics except [fonts.line_is_too_long]
+  claim never panics except [line_is_too_long]
   claim terminates
   claim every at in 0..pixels.size {
     pixels[at] == (old pixels)[at] or is_in_cell(target, cell, at)
@@ -147,7 +148,7 @@ pub fn Painter.draw_runs(edit self, edit pixels: [u8], target: Target, cell: Cel
 
 // Returns the width of a line of runs and where each starts, in stripes from the line's start.
 pub fn measure_runs(runs: [Run]) -> Measures fails MixedUnits {
-  claim never panics except [fonts.line_is_too_long]
+  claim never panics except [line_is_too_long]
   claim terminates
   claim fails == not share_units(runs)
 

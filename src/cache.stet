@@ -4,10 +4,11 @@
 // The shelf is a ring, which overwrites the oldest strips. It starts small, and only grows while
 // strips that were overwritten keep coming back. So it ends up holding about one frame.
 import ./cell { Cell }
-import ./font { Font, Span, line_is_too_long }
+import ./font { Font }
 import ./glyph { Smoothing }
 import ./lanes { Vector, block_bytes }
 import ./patch { Patch }
+import ./span { Span, line_is_too_long }
 import ./stretch { Stretch }
 import ./strip { Strip, Tiler }
 import ./tiles {

@@ -4,16 +4,17 @@
 part proofs/queue, proofs/gather, proofs/window
 
 import cpu/simd512
-import ./font {
-  Cursor, Font, Span, are_before, glyph_at, id_at, moves_by_advance, pen_at, starts_char, stripe_of,
-  stripes_are_in_order, line_is_too_long, to_pen,
-}
+import ./font { Font }
 import ./glyph { Smoothing, band_rows }
 import ./ideal {
   adds_one_glyph, earlier_glyphs_fall_short, ink_before, ink_of, later_glyphs_fall_short,
 }
 import ./pen { split, ticks_per_unit, ticks_round_alike }
 import ./sheet { Glyph, Sheet, most_pieces, not_small }
+import ./span {
+  Cursor, Span, are_before, glyph_at, id_at, line_is_too_long, moves_by_advance, pen_at,
+  starts_char, stripe_of, stripes_are_in_order, to_pen,
+}
 
 pub const window_columns = 1536
 pub const window_bands = 8

@@ -2,11 +2,11 @@
 
 part proofs/ideal
 
-import ./font {
-  Span, are_before, id_at, moves_by_advance, starts_char, stripe_of, stripes_are_in_order,
-}
 import ./cell { Cell }
 import ./glyph { Smoothing }
+import ./span {
+  Span, are_before, id_at, moves_by_advance, starts_char, stripe_of, stripes_are_in_order,
+}
 import ./stretch { Stretch }
 import ./words { counted_end }
 

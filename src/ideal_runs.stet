@@ -4,7 +4,7 @@ part proofs/ideal_runs
 import ./area { Area }
 import ./canvas { level_at, stripe_for }
 import ./cell { Cell }
-import ./font { Font, Span, moves_by_advance, pen_at, reads_one_char }
+import ./font { Font }
 import ./glyph { Smoothing }
 import ./ideal { adds_one_glyph, faded, ink_before, kept_at }
 import ./ink { Ink }
@@ -13,6 +13,7 @@ import ./line { visible_part }
 import ./pen { rounded }
 import ./pixel { blended }
 import ./run { Run, counted_end_of, width_of }
+import ./span { Span, moves_by_advance, pen_at, reads_one_char }
 import ./target { Target, smoothing_of }
 
 // What a call draws. It has nothing of the painter's.

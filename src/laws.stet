@@ -5,14 +5,13 @@ part proofs/laws
 import ./canvas { level_at, stripe_for }
 import ./cell { Cell }
 import ./charmap { space_code }
-import ./font {
-  Font, Span, id_at, moves_by_advance, pen_at, reads_one_char, starts_char, stripe_of,
-}
+import ./font { Font }
 import ./glyph { Smoothing }
 import ./ideal { Line, adds_one_glyph, adds_one_span, faded, ink_before, ink_of, kept_at }
 import ./ink { Ink }
 import ./line { Drawing }
 import ./pen { rounded }
+import ./span { Span, id_at, moves_by_advance, pen_at, reads_one_char, starts_char, stripe_of }
 import ./target { Byte, Target, is_in, same_outside }
 import ./words { are_spaces, last_spaces, words_join, words_width }
 

@@ -4,7 +4,7 @@ part proofs/layout
 import ./canvas { inked, level_at }
 import ./cell { Cell, extent }
 import ./fade { right_fade }
-import ./font { Font, Span, line_is_too_long, pen_at, skip, stripes_are_in_order }
+import ./font { Font }
 import ./ideal { faded, ink_before, ink_of, kept_at }
 import ./lanes { alpha_byte, pixel_bytes }
 import ./line { Drawing, Memory }
@@ -16,6 +16,7 @@ import ./run {
   Run, collide_with, counted_end_of, end_of, ends_are_in_order, have_no_words, last_spaces_of,
   share_units, width_of, words_end_of, words_of_runs_join, words_width_of,
 }
+import ./span { Span, line_is_too_long, pen_at, skip, stripes_are_in_order }
 import ./stretch { Stretch }
 import ./target { Length, Target, bounds, bytes_needed, same_outside, smoothing_of }
 import ./words {

@@ -12,13 +12,14 @@ import ./canvas {
 }
 import ./cell { Cell, extent }
 import ./coverage { home_band, window_bands, window_rows }
-import ./font { Font, Span, line_is_too_long }
+import ./font { Font }
 import ./glyph { band_rows }
 import ./ink { Ink }
 import ./lanes { block_pixels, pixel_bytes }
 import ./mix_tables { Mixer, MixTables }
 import ./paper { blend_on_paper }
 import ./ramp { Ramps }
+import ./span { Span, line_is_too_long }
 import ./stretch { Stretch }
 import ./strip { Strip }
 import ./target { Target, bounds, bytes_needed, same_outside, smoothing_of }

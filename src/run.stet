@@ -1,7 +1,8 @@
 // A line that's made of runs, each with its own font and ink.
-import ./font { Font, Span, line_is_too_long }
+import ./font { Font }
 import ./ink { Ink }
 import ./pen { Pen, UnitsPerPixel, rounded, rounds_in_order }
+import ./span { Span, line_is_too_long }
 import ./words { are_spaces, last_spaces, most_spaces, words_width }
 
 // A run only borrows its parts, so making one copies none of them.

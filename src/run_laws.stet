@@ -5,7 +5,7 @@ part proofs/run_laws
 import ./canvas { inked, level_at }
 import ./cell { Cell }
 import ./charmap { space_code }
-import ./font { Font, width_is_bounded }
+import ./font { Font }
 import ./glyph { Smoothing }
 import ./ideal { adds_one_span, faded, ink_of, kept_at }
 import ./laws { fade_width, spaced, spaces_have_the_same_words }
@@ -16,6 +16,7 @@ import ./run {
   Run, counted_end_of, end_of, have_no_words, last_spaces_of, width_of, words_end_of,
   words_of_runs_join, words_width_of,
 }
+import ./span { width_is_bounded }
 import ./target { Target, is_in, same_outside, smoothing_of }
 import ./words { are_spaces, is_space, last_spaces, words_join, words_width }
 

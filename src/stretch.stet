@@ -1,5 +1,6 @@
 // The part of a line whose coverage is added up, faded and blended together.
-import ./font { Font, Span }
+import ./font { Font }
+import ./span { Span }
 
 // A plain line is a stretch of one span, which `overflows` on the right or not by its own words.
 // Any other stretch is told whether its whole line does.

@@ -9,8 +9,8 @@ import ./coverage {
   Coverage, Position, Window, earlier_spans_fall_short, first_to_reach, window_rows, window_width,
 }
 import ./fade { Fader, right_fade }
-import ./font { line_is_too_long, rewind, skip }
 import ./glyph { Smoothing, band_rows }
+import ./span { line_is_too_long, rewind, skip }
 import ./stretch { Stretch }
 import ./target { Coordinate, Length }
 import ./tiles { Shelf, is_finished, listing_grows, most_vectors }

@@ -3,11 +3,12 @@
 part proofs/words
 
 import ./charmap { space_code }
-import ./font {
-  Cursor, Font, Span, glyph_at, line_is_too_long, moves_by_advance, pen_at, reads_one_char, skip,
+import ./font { Font }
+import ./pen { rounded, rounds_in_order }
+import ./span {
+  Cursor, Span, glyph_at, line_is_too_long, moves_by_advance, pen_at, reads_one_char, skip,
   starts_char, stripe_of, stripes_are_in_order,
 }
-import ./pen { rounded, rounds_in_order }
 
 // If a line ends in more spaces than these, none is left out. So no more than these have to be read
 // to see whether a word follows them.

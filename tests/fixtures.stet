@@ -1,5 +1,5 @@
 // What the tests here and the scripts in test/ share. Most of it is README.md's first example.
-import sharptext { Cell, Color, Font, Ink, Mask, Painter, Run, Scale, Target }
+import sharptext { Advance, Cell, Color, Font, Ink, Mask, Painter, Run, Scale, Target }
 
 const solid = List.filled(12 * 20, u8(255))
 pub const block = Mask { coverage: solid[..12 * 8], width: 12, height: 8, left: 3, top: 8 }
@@ -50,6 +50,15 @@ pub fn slabs(width: Int, height: Int, across: Int, down: Int) -> Font {
     Mask { coverage, width, height, left: 0, top: 0 },
     width,
   )
+}
+
+pub fn dot(left: Int = 0) -> Mask { Mask { coverage: [255], width: 1, height: 1, left, top: 1 } }
+
+// Every glyph is a dot. An advance is in thousandths of a pixel, and the missing glyph's is 5,000.
+pub fn font_with(advances: [(Char, Advance)]) -> Font {
+  var font = Font.new(Scale { across: 3, down: 1, units: 1000 }, dot(), 5000)
+  for (char, advance) in advances { font.add(char, dot(), advance) }
+  font
 }
 
 pub const black = Ink.new(Color { red: 0, green: 0, blue: 0 })

@@ -1,4 +1,4 @@
-part of font
+part of span
 
 // The next character starts right after this one's bytes, and its pen is one advance further on.
 pub proof fn moves_by_advance(span: Span, at: Int) {
