@@ -6,9 +6,10 @@
 import ./cell { Cell }
 import ./font { Font }
 import ./glyph { Smoothing }
+import ./key { is_key_of, key_has_everything, longest_key, write_key }
 import ./lanes { Vector, block_bytes }
 import ./patch { Patch }
-import ./span { Span, line_is_too_long }
+import ./span { line_is_too_long }
 import ./stretch { Stretch }
 import ./strip { Strip, Tiler }
 import ./tiles {
@@ -24,14 +25,6 @@ type Limit = Int where 0 <= it <= most_capacity
 
 // A cache starts afresh before its counts can overflow, which would take decades.
 const most_work = 1 << 59
-
-// Keeping a text means reading all of it, which isn't worth it if it has more bytes than these.
-const longest_text = 4096
-const most_bytes_per_pixel = 16
-
-// A key has a strip's own numbers, and then each span's text and a label for it.
-const head_size = 32
-const label_size = 44
 
 // Where a strip's tiles are on the shelf.
 pub data Place { from: Size, to: Size }
@@ -92,7 +85,7 @@ spec fn key_bytes_after(entries: Map<List<u8>, Entry>, start: Int) -> Int {
 // strip past its end, and keys of 1.2 MB, each of at least 64 bytes.
 pub spec fn Cache.is_bounded(self, width: Int) -> Bool {
   (@shelf.vectors.size - most_vectors(width) - most_room) * block_bytes <= 8 << 20
-    and @key.size <= head_size + label_size + longest_text
+    and @key.size <= longest_key
     and key_bytes(@entries) + @key.size <= 1_200_000
     and every key, _ in @entries { key.size >= 64 }
 }
@@ -196,125 +189,6 @@ pub spec fn Cache.adds_only(self, earlier: Cache, stretch: Stretch) -> Bool {
   every other: Font {
     if earlier.tells_apart(other) and not stretch.collides_with(other) { @tells_apart(other) }
   }
-}
-
-spec fn is_key_of(key: [u8], patch: Patch) -> Bool {
-  opaque
-
-  (line, column) = (patch.line, patch.line.column)
-  numbers = [
-    patch.left,
-    patch.right,
-    patch.top,
-    style_of(line.smoothing, line.stretch),
-    column.left,
-    column.width,
-    column.indent,
-    column.fade,
-  ]
-  key.size >= 64
-    and (every at in 0..8 { i32.wrap(key.load_le32(4 * at)) == numbers[at] })
-    and lists(key[head_size..], line.stretch.spans)
-    and column.top == 0
-    and column.height == 0
-    and column.baseline == 0
-}
-
-// Whether the bytes are just the text and the label of each span.
-spec fn lists(bytes: [u8], spans: [Span]) -> Bool {
-  span = spans.last() else return bytes.size == 0
-  (label, start) = (bytes.size - label_size, bytes.size - label_size - span.text.size)
-  start >= 0
-    and lists(bytes[..start], spans[..spans.size - 1])
-    and bytes[start..label] == span.text.bytes
-    and is_label_of(bytes[label..], span)
-}
-
-spec fn is_label_of(label: [u8], span: Span) -> Bool {
-  label.size == label_size
-    and label[..32] == span.font.digest[..]
-    and label.load_le64(32) == span.start
-    and label.load_le32(40) == span.text.size
-}
-
-proof fn key_has_everything(key: [u8], patch: Patch, other: Patch) {
-  (stretch, others) = (patch.line.stretch, other.line.stretch)
-
-  require is_key_of(key, patch), is_key_of(key, other)
-
-  claim patch.line.smoothing == other.line.smoothing
-  claim if every span in others.spans { not stretch.collides_with(span.font) } { patch == other }
-
-  if every span in others.spans { not stretch.collides_with(span.font) } {
-    lists_just_one(key[head_size..], stretch.spans, others.spans)
-  }
-}
-
-proof fn lists_just_one(bytes: [u8], spans: [Span], others: [Span]) {
-  require lists(bytes, spans), lists(bytes, others)
-  require every span in spans {
-    every other in others { not span.font.collides_with(other.font) }
-  }
-
-  decreases spans.size
-
-  claim spans == others
-
-  if spans.last() is some(span) and others.last() is some(other) {
-    // The last label says where its text starts, so a key can be read back from its end.
-    start = bytes.size - label_size - span.text.size
-    lists_just_one(bytes[..start], spans[..spans.size - 1], others[..others.size - 1])
-  }
-}
-
-// A key has all that a strip's tiles depend on. Returns false if it would be too long to keep.
-fn write_key(edit key: List<u8>, strip: Strip, cell: Cell, stretch: Stretch) -> Bool {
-  claim if result { is_key_of(key, strip.patch(cell, stretch)) }
-  claim key.size <= head_size + label_size + longest_text
-
-  // The range of each of these has no more than 32 bits.
-  numbers = [
-    strip.left,
-    strip.right,
-    strip.top,
-    style_of(strip.smoothing, stretch),
-    cell.left,
-    cell.width,
-    cell.indent,
-    cell.fade,
-  ]
-  var bytes = [u8(0); head_size]
-  for at in 0..numbers.size { bytes.store_le32(4 * at, u32.wrap(numbers[at])) }
-  key.clear()
-  key.extend(bytes)
-
-  most = head_size + min(longest_text, most_bytes_per_pixel * (strip.right - strip.left))
-  for at, span in stretch.spans {
-    // The spans so far can be read back from the key.
-    invariant lists(key[head_size..], stretch.spans[..at])
-
-    if key.size + span.text.size > most { return false }
-    key.extend(span.text)
-    key.extend(label_of(span))
-  }
-
-  true
-}
-
-inline fn style_of(smoothing: Smoothing, stretch: Stretch) -> Int {
-  Int(smoothing) + 2 * Int(stretch.overflows == true) + 4 * Int(stretch.overflows == false)
-}
-
-inline fn label_of(span: Span) -> [u8; label_size] {
-  proved require span.text.size <= longest_text
-
-  claim is_label_of(result, span)
-
-  var label = [u8(0); label_size]
-  label[..32].copy_from(span.font.digest)
-  label.store_le64(32, u64(span.start))
-  label.store_le32(40, u32(span.text.size))
-  label
 }
 
 // The ring is at `end` in this lap.

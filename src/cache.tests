@@ -1,7 +1,9 @@
 import ./coverage { home_band }
 import ./font { Scale }
 import ./glyph { Smoothing }
+import ./key { longest_text }
 import ./mask { Mask }
+import ./span { Span }
 
 const column = Cell { left: 0, top: 0, width: 900, height: 16, baseline: 12 }
 
@@ -105,35 +107,10 @@ test "a cache whose counts are about to overflow starts afresh, with the same ti
   expect cache.entries.size == 1 and cache.work == fresh.work and cache.lap == 0
 }
 
-test "stretches that differ in any one way have different keys" {
-  (font, strip) = (dashes(), Strip { left: 0, right: 900, top: home_band, smoothing: :gray })
-  var other = dashes(), keys = Set<List<u8>>(), key = List<u8>()
-  other.add('a', Mask { coverage: [], width: 0, height: 0, left: 0, top: 0 }, 8)
-  (a, b) = (Span { font, text: "a" }, Span { font, text: "b" })
-  stretches = [
-    Stretch { spans: [a] },
-    Stretch { spans: [a], overflows: false },
-    Stretch { spans: [a], overflows: true },
-    Stretch { spans: [Span { ..a, start: 1 }], overflows: true },
-    Stretch { spans: [Span { ..a, start: 1 << 32 }], overflows: true },
-    Stretch { spans: [a, b], overflows: true },
-    Stretch { spans: [b, a], overflows: true },
-    Stretch { spans: [a, Span { ..b, font: other }], overflows: true },
-    Stretch { spans: [Span { ..a, text: "ab" }, Span { ..b, text: "" }], overflows: true },
-  ]
-
-  for stretch in stretches {
-    expect write_key(edit key, strip, column, stretch)
-    keys.add(key)
-  }
-
-  expect keys.size == stretches.size
-}
-
 test "a stretch of very many spans isn't kept" {
   (font, strip) = (dashes(), Strip { left: 0, right: 900, top: home_band, smoothing: :gray })
   spans = List.filled_by(1000, at => Span { font, text: "-", start: 8 * at })
   var cache = Cache.new()
   _ = cache.find_or_make(strip, column, Stretch { spans, overflows: true })
-  expect cache.entries.is_empty() and cache.key.size <= head_size + label_size + longest_text
+  expect cache.entries.is_empty() and cache.key.size <= longest_key
 }
