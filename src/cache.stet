@@ -23,6 +23,16 @@ const most_capacity = (8 << 20) / block_bytes
 
 type Limit = Int where 0 <= it <= most_capacity
 
+// This many bytes of a key count as a vector of work. That's several times their size, which bounds
+// the entries even if strips are blank.
+const key_bytes_per_vector = 8
+
+// Old entries are swept out this many times in the work that it takes to fill the largest ring.
+const sweeps_per_ring = 8
+
+// A full ring grows if more than one part in so many of its latest work had been done before.
+const work_per_repeat = 8
+
 // A cache starts afresh before its counts can overflow, which would take decades.
 const most_work = 1 << 59
 
@@ -31,6 +41,11 @@ pub data Place { from: Size, to: Size }
 
 // `lap` and `work` are the cache's when the strip was made.
 data Entry { place: Place, lap: Int, work: Int, patch: ProofOnly<Patch> }
+
+// The ring is at `end` in this lap.
+fn Entry.is_intact(self, lap: Int, end: Size) -> Bool {
+  @lap == lap or (@lap < lap and @lap + 1 == lap and @place.from - overrun >= end)
+}
 
 pub type Cache {
   tiler: Tiler,
@@ -62,9 +77,10 @@ pub type Cache {
   // The keys are bounded, since each counts as work, and a sweep drops all but the latest work.
   claim 0 <= @work_at_sweep <= @work and every _, entry in @entries { 0 <= entry.work <= @work }
   claim every start: Int {
-    key_bytes_after(@entries, start) <= 8 * max(@work - start, 0)
+    key_bytes_after(@entries, start) <= key_bytes_per_vector * max(@work - start, 0)
   }
-  claim key_bytes(@entries) <= 8 * (@limit + min(@work - @work_at_sweep, @limit / 8))
+  claim key_bytes(@entries)
+    <= key_bytes_per_vector * (@limit + min(@work - @work_at_sweep, @limit / sweeps_per_ring))
 
   // What's kept is never stale.
   claim every _, entry in @entries {
@@ -108,6 +124,13 @@ pub spec fn Cache.holds(self, place: Place, patch: Patch) -> Bool {
 // Whether no other font that the cache has a line in has this one's SHA-256 digest.
 pub spec fn Cache.tells_apart(self, font: Font) -> Bool {
   every _, entry in @entries { not entry.patch.line.stretch.collides_with(font) }
+}
+
+// Whether the stretch's fonts are the only ones that another could newly be mistaken for.
+pub spec fn Cache.adds_only(self, earlier: Cache, stretch: Stretch) -> Bool {
+  every other: Font {
+    if earlier.tells_apart(other) and not stretch.collides_with(other) { @tells_apart(other) }
+  }
 }
 
 pub fn Cache.new(limit: Limit = most_capacity) -> Cache { Cache { tiler: Tiler.new(), limit } }
@@ -165,7 +188,7 @@ fn Cache.remember(edit self, entry: Entry) {
   proved require is_key_of(@key, entry.patch), @holds(entry.place, entry.patch)
   proved require entry.lap == @lap, entry.place.to == @shelf.end, 0 <= entry.work <= @work
   proved require every start: Int {
-    key_bytes_after(@entries, start) <= 8 * max(entry.work - start, 0)
+    key_bytes_after(@entries, start) <= key_bytes_per_vector * max(entry.work - start, 0)
   }
 
   proved require @work < 2 * most_work
@@ -174,26 +197,13 @@ fn Cache.remember(edit self, entry: Entry) {
   claim @work >= old @work and @repeated_work == old @repeated_work
   claim every key, kept in @entries { kept == entry or (old @entries).get(key) == kept }
 
-  // A key counts for several times its size, which bounds the entries even if strips are blank.
-  @work += @key.size.ceil_div(8)
+  @work += @key.size.ceil_div(key_bytes_per_vector)
   @entries.set(@key, entry)
-  if @work - @work_at_sweep <= @limit / 8 { return }
+  if @work - @work_at_sweep <= @limit / sweeps_per_ring { return }
 
   // Even the largest ring would have overwritten these.
   sweep(edit @entries, @work - @limit)
   @work_at_sweep = @work
-}
-
-// Whether the stretch's fonts are the only ones that another could newly be mistaken for.
-pub spec fn Cache.adds_only(self, earlier: Cache, stretch: Stretch) -> Bool {
-  every other: Font {
-    if earlier.tells_apart(other) and not stretch.collides_with(other) { @tells_apart(other) }
-  }
-}
-
-// The ring is at `end` in this lap.
-fn Entry.is_intact(self, lap: Int, end: Size) -> Bool {
-  @lap == lap or (@lap < lap and @lap + 1 == lap and @place.from - overrun >= end)
 }
 
 fn Cache.make(edit self, strip: Strip, cell: Cell, stretch: Stretch) -> Place {
@@ -243,9 +253,11 @@ fn Cache.review(edit self) {
   // A `proved require` would leave a guard on the lap, which `stet add` reports as unproved.
   require max(@work, @lap) <= most_work
 
-  if @shelf.end < @limit and 8 * @repeated_work > @work - @work_at_review {
-    @capacity = min(@shelf.end + @shelf.end / 16, @limit)
-    @shelf.reserve(@limit + @limit / 8)
+  if @shelf.end < @limit and work_per_repeat * @repeated_work > @work - @work_at_review {
+    // A lap's last strip goes past the ring's end, into the spare room.
+    (growth, spare_room) = (@shelf.end / 16, @limit / 8)
+    @capacity = min(@shelf.end + growth, @limit)
+    @shelf.reserve(@limit + spare_room)
   } else {
     @shelf.rewind()
     @lap += 1
