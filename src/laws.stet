@@ -1,5 +1,7 @@
 // What follows from the claims of Painter.draw, in a reader's terms. If the ideal picture were
 // wrong, the code could still draw it, but these would fail.
+//
+// The terms come first, and every proof after them is a law. Their steps are in proofs/laws.stet.
 part proofs/laws
 
 import ./canvas { level_at, stripe_for }
@@ -14,6 +16,30 @@ import ./pen { rounded }
 import ./span { Span, id_at, moves_by_advance, pen_at, reads_one_char, starts_char, stripe_of }
 import ./target { Byte, Target, is_in, same_outside }
 import ./words { are_spaces, last_spaces, words_join, words_width }
+
+// A fade takes at most half of its cell.
+pub spec fn fade_width(cell: Cell) -> Int { min(cell.fade, cell.width / 2) }
+
+// Whether a pixel is near an edge that the line overflows.
+spec fn may_fade(drawing: Drawing, x: Int) -> Bool {
+  cell = drawing.cell
+  (cell.indent < 0 and x < cell.left + fade_width(cell))
+    or (drawing.line().overflows() and x >= cell.left + cell.width - fade_width(cell))
+}
+
+pub spec fn pixel_at(pixels: [u8], target: Target, x: Int, y: Int) -> (Int, Int, Int, Int) {
+  (
+    level_at(pixels, target, x, y, 0),
+    level_at(pixels, target, x, y, 1),
+    level_at(pixels, target, x, y, 2),
+    level_at(pixels, target, x, y, 3),
+  )
+}
+
+// A text's characters, with a space for each tab or line break that the font wasn't given.
+pub spec fn spaced(font: Font, text: [u8]) -> [Int] {
+  utf8_chars(text).map(code => if font.ids.stands_for_space(code) { space_code } else { code })
+}
 
 // The claims leave no byte open, so any two painters draw the same picture.
 pub proof fn there_is_one_picture(drawing: Drawing, before: [u8], after: [u8], other: [u8]) {
@@ -33,11 +59,9 @@ pub proof fn there_is_one_picture(drawing: Drawing, before: [u8], after: [u8], o
   }
 }
 
-spec fn is_too_long(drawing: Drawing) -> Bool { drawing.line().overflows() }
-
 // A line is some `words` and then only spaces. It's the words' width that counts, as Font.measure
 // gives it, or the whole line's if there are more than 4,096 spaces.
-pub proof fn a_line_overflows_by_its_words(
+pub proof fn words_decide_overflow(
   target: Target,
   cell: Cell,
   text: Str,
@@ -52,31 +76,11 @@ pub proof fn a_line_overflows_by_its_words(
   require every code in spaced(font, spaces) { code == 0x20 }
   require spaced(font, words).last() != 0x20
 
-  claim is_too_long(Drawing.plain(target, cell, text, font, ink))
+  claim Drawing.plain(target, cell, text, font, ink).line().overflows()
     == (cell.indent + rounded(font.width_of(counted), font.ruler.units) > 3 * cell.width)
 
   utf8_chars_join(words, spaces)
   words_join(font, utf8_chars(words), utf8_chars(spaces))
-}
-
-// A fade takes at most half of its cell.
-pub spec fn fade_width(cell: Cell) -> Int { min(cell.fade, cell.width / 2) }
-
-// Whether a pixel is near an edge that the line overflows.
-spec fn may_fade(drawing: Drawing, x: Int) -> Bool {
-  cell = drawing.cell
-  (cell.indent < 0 and x < cell.left + fade_width(cell))
-    or (is_too_long(drawing) and x >= cell.left + cell.width - fade_width(cell))
-}
-
-spec fn pixel_at(drawing: Drawing, pixels: [u8], x: Int, y: Int) -> (Int, Int, Int, Int) {
-  target = drawing.target
-  (
-    level_at(pixels, target, x, y, 0),
-    level_at(pixels, target, x, y, 1),
-    level_at(pixels, target, x, y, 2),
-    level_at(pixels, target, x, y, 3),
-  )
 }
 
 // Moving a cell by a pixel moves its whole picture. Moving just its text leaves the fades behind.
@@ -97,12 +101,12 @@ pub proof fn three_stripes_are_one_pixel(
   require cell.indent == drawing.cell.indent or not (may_fade(drawing, x) or may_fade(moved, x + 1))
   require drawing.turns(before, after), moved.turns(moved_before, moved_after)
   require drawing.visible().has(x, y), moved.visible().has(x + 1, y)
-  require pixel_at(moved, moved_before, x + 1, y) == pixel_at(drawing, before, x, y)
+  require pixel_at(moved_before, moved.target, x + 1, y) == pixel_at(before, drawing.target, x, y)
 
-  claim pixel_at(moved, moved_after, x + 1, y) == pixel_at(drawing, after, x, y)
+  claim pixel_at(moved_after, moved.target, x + 1, y) == pixel_at(after, drawing.target, x, y)
 
-  prove kept_at(moved.line().column, is_too_long(moved), x + 1)
-    == kept_at(drawing.line().column, is_too_long(drawing), x)
+  prove kept_at(moved.line().column, moved.line().overflows(), x + 1)
+    == kept_at(drawing.line().column, drawing.line().overflows(), x)
   prove every byte in 0..4 {
     moved.coverage(x + 1, y, byte) == drawing.coverage(x, y, byte)
   }
@@ -126,13 +130,14 @@ pub proof fn every_overflow_fades(
   (cell, line) = (drawing.cell, drawing.line())
 
   require (cell.indent < 0 and x == cell.left + distance)
-    or (is_too_long(drawing) and x == cell.left + cell.width - 1 - distance)
+    or (drawing.line().overflows() and x == cell.left + cell.width - 1 - distance)
   require 0 <= distance < fade_width(cell)
   require drawing.turns(before, after), drawing.visible().has(x, y)
 
   // None of the fade is solid, and no ink is left at the very edge.
   claim every byte in 0..4 { drawing.coverage(x, y, byte) < 255 }
-  claim distance > 0 or pixel_at(drawing, after, x, y) == pixel_at(drawing, before, x, y)
+  claim distance > 0
+    or pixel_at(after, drawing.target, x, y) == pixel_at(before, drawing.target, x, y)
 
   // It's a straight ramp, to within two levels of coverage.
   claim every stripe in 0..3 {
@@ -147,15 +152,12 @@ pub proof fn every_overflow_fades(
   prove 0 <= kept_at(line.column, line.overflows(), x) < 256
 }
 
-proof fn rounding_is_small(level: Int, distance: Int, width: Int) {
-  require 0 <= level <= 255, 0 <= distance < width
-
-  claim (faded(level, 256 * distance / width) * width - level * distance).abs() < 2 * width
-}
-
 pub proof fn gray_has_no_fringes(drawing: Drawing, before: [u8], after: [u8], x: Int, y: Int) {
-  (was, now, ink) =
-    (pixel_at(drawing, before, x, y), pixel_at(drawing, after, x, y), drawing.ink.id.levels)
+  (was, now, ink) = (
+    pixel_at(before, drawing.target, x, y),
+    pixel_at(after, drawing.target, x, y),
+    drawing.ink.id.levels,
+  )
 
   require drawing.target.alpha is not :opaque or drawing.target.stripes is :unknown
   require drawing.turns(before, after), drawing.visible().has(x, y)
@@ -185,25 +187,6 @@ pub proof fn no_letter_is_dropped(line: Line, span: Span, at: Int, x: Int, strip
   each_span_counts(line.stretch.spans, span, line.smoothing, line.along(x, stripe), y)
 }
 
-proof fn each_span_counts(spans: [Span], span: Span, smoothing: Smoothing, x: Int, y: Int) {
-  require spans.has(span)
-
-  claim ink_before(span, smoothing, span.text.size, x, y) <= ink_of(spans, smoothing, x, y)
-
-  if spans[spans.size - 1] != span {
-    each_span_counts(spans[..spans.size - 1], span, smoothing, x, y)
-  }
-}
-
-proof fn ink_only_grows(span: Span, smoothing: Smoothing, at: Int, end: Int, x: Int, y: Int) {
-  require 0 <= at <= end
-  decreases end
-
-  claim ink_before(span, smoothing, at, x, y) <= ink_before(span, smoothing, end, x, y)
-
-  if at < end { ink_only_grows(span, smoothing, at, end - 1, x, y) }
-}
-
 // A stripe with no coverage keeps its byte, and a solid one takes the ink's.
 pub proof fn ink_is_true_to_its_color(
   drawing: Drawing,
@@ -221,11 +204,6 @@ pub proof fn ink_is_true_to_its_color(
 
   claim drawing.coverage(x, y, byte) != 0 or now == was
   claim drawing.coverage(x, y, byte) != 255 or now == drawing.ink.id.levels[channel]
-}
-
-// A text's characters, with a space for each tab or line break that the font wasn't given.
-pub spec fn spaced(font: Font, text: [u8]) -> [Int] {
-  utf8_chars(text).map(code => if font.ids.stands_for_space(code) { space_code } else { code })
 }
 
 // A line measures and looks just as it would with those spaces, fades and all.

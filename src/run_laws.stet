@@ -1,5 +1,7 @@
 // What follows from the claims of Painter.draw_runs and measure_runs, in a reader's terms. If the
-// ideal picture in ideal_runs.stet were wrong, the code could still draw it, but these would fail.
+// picture in ideal_runs.stet were wrong, the code could still draw it, but these would fail.
+//
+// This is laid out as laws.stet is. A law whose name ends in `_for_runs` has a twin there.
 part proofs/run_laws
 
 import ./canvas { inked, level_at }
@@ -8,7 +10,7 @@ import ./charmap { space_code }
 import ./font { Font }
 import ./glyph { Smoothing }
 import ./ideal { adds_one_span, faded, ink_of, kept_at }
-import ./laws { fade_width, spaced, spaces_have_the_same_words }
+import ./laws { fade_width, pixel_at, spaced, spaces_have_the_same_words }
 import ./line { Drawing }
 import ./ideal_runs { RunLine, Paint, Site, a_span_has_its_letters, cuts_cleanly, letters }
 import ./pen { rounded }
@@ -20,8 +22,41 @@ import ./span { width_is_bounded }
 import ./target { Target, is_in, same_outside, smoothing_of }
 import ./words { are_spaces, is_space, last_spaces, words_join, words_width }
 
+// Whether a line is as wide with other runs, and turns `before` into `after` just the same.
+spec fn is_alike_with(line: RunLine, runs: [Run], before: [u8], after: [u8]) -> Bool {
+  end_of(runs) == end_of(line.runs)
+    and RunLine { ..line, runs }.turns(before, after) == line.turns(before, after)
+}
+
+// Whether the other runs have a space for each tab or line break that its own font wasn't given.
+spec fn are_spaced(runs: [Run], others: [Run]) -> Bool {
+  others.size == runs.size and every at, run in runs {
+    others[at].font == run.font
+      and identical(others[at].ink, run.ink)
+      and utf8_chars(others[at].text) == spaced(run.font, run.text)
+  }
+}
+
+spec fn char_count(runs: [Run]) -> Int { runs.sum(run => utf8_chars(run.text).size) }
+
+spec fn are_only_spaces(runs: [Run]) -> Bool {
+  every run in runs {
+    every code in spaced(run.font, run.text) { code == 0x20 }
+  }
+}
+
+// Whether a pixel is near an edge that the whole line overflows.
+spec fn may_fade(line: RunLine, x: Int) -> Bool {
+  cell = line.cell
+  (cell.indent < 0 and x < cell.left + fade_width(cell))
+    or (cell.indent + counted_end_of(line.runs) > 3 * cell.width
+      and x >= cell.left + cell.width - fade_width(cell))
+}
+
+spec fn is_gray(levels: [u8; 3]) -> Bool { levels[0] == levels[1] and levels[1] == levels[2] }
+
 // The claims leave no byte open, so any two painters draw the same picture.
-pub proof fn runs_have_one_picture(line: RunLine, before: [u8], after: [u8], other: [u8]) {
+pub proof fn there_is_one_picture_for_runs(line: RunLine, before: [u8], after: [u8], other: [u8]) {
   (visible, stride) = (line.visible(), line.target.stride)
 
   require line.turns(before, after), same_outside(visible, stride, before, after)
@@ -68,13 +103,7 @@ pub proof fn no_runs_draw_nothing(line: RunLine, before: [u8], after: [u8]) {
 
   claim after == before and end_of(line.runs) == 0
 
-  runs_have_one_picture(line, before, after, before)
-}
-
-// Whether a line is as wide with other runs, and turns `before` into `after` just the same.
-spec fn is_alike_with(line: RunLine, runs: [Run], before: [u8], after: [u8]) -> Bool {
-  end_of(runs) == end_of(line.runs)
-    and RunLine { ..line, runs }.turns(before, after) == line.turns(before, after)
+  there_is_one_picture_for_runs(line, before, after, before)
 }
 
 pub proof fn cutting_a_run_changes_nothing(
@@ -134,16 +163,7 @@ pub proof fn an_empty_run_changes_nothing(
   sites_decide(line, earlier + [run] + later, before, after)
 }
 
-// Whether the other runs have a space for each tab or line break that its own font wasn't given.
-spec fn are_spaced(runs: [Run], others: [Run]) -> Bool {
-  others.size == runs.size and every at, run in runs {
-    others[at].font == run.font
-      and identical(others[at].ink, run.ink)
-      and utf8_chars(others[at].text) == spaced(run.font, run.text)
-  }
-}
-
-pub proof fn tabs_and_breaks_in_runs_are_spaces(
+pub proof fn tabs_and_breaks_are_spaces_for_runs(
   line: RunLine,
   runs: [Run],
   before: [u8],
@@ -165,7 +185,7 @@ pub proof fn tabs_and_breaks_in_runs_are_spaces(
 // the width of the first lot that counts, as measure_runs gives it, or the whole line's if there
 // are more than 4,096 spaces. Cutting a run changes nothing, so this covers any line that has a
 // word.
-pub proof fn runs_overflow_by_their_words(line: RunLine, last: Int) {
+pub proof fn words_decide_overflow_for_runs(line: RunLine, last: Int) {
   (runs, cell) = (line.runs, line.cell)
 
   require 0 <= last < runs.size
@@ -195,34 +215,8 @@ pub proof fn spaces_alone_have_no_width(line: RunLine) {
   words_of_runs_join([], line.runs)
 }
 
-spec fn char_count(runs: [Run]) -> Int { runs.sum(run => utf8_chars(run.text).size) }
-
-spec fn are_only_spaces(runs: [Run]) -> Bool {
-  every run in runs {
-    every code in spaced(run.font, run.text) { code == 0x20 }
-  }
-}
-
-// Whether a pixel is near an edge that the whole line overflows.
-spec fn may_fade(line: RunLine, x: Int) -> Bool {
-  cell = line.cell
-  (cell.indent < 0 and x < cell.left + fade_width(cell))
-    or (cell.indent + counted_end_of(line.runs) > 3 * cell.width
-      and x >= cell.left + cell.width - fade_width(cell))
-}
-
-spec fn pixel_at(line: RunLine, pixels: [u8], x: Int, y: Int) -> (Int, Int, Int, Int) {
-  target = line.target
-  (
-    level_at(pixels, target, x, y, 0),
-    level_at(pixels, target, x, y, 1),
-    level_at(pixels, target, x, y, 2),
-    level_at(pixels, target, x, y, 3),
-  )
-}
-
 // Moving a cell by a pixel moves its whole picture. Moving just its text leaves the fades behind.
-pub proof fn runs_move_by_whole_pixels(
+pub proof fn three_stripes_are_one_pixel_for_runs(
   line: RunLine,
   cell: Cell,
   before: [u8],
@@ -239,13 +233,13 @@ pub proof fn runs_move_by_whole_pixels(
   require cell.indent == line.cell.indent or not (may_fade(line, x) or may_fade(moved, x + 1))
   require line.turns(before, after), moved.turns(moved_before, moved_after)
   require line.visible().has(x, y), moved.visible().has(x + 1, y)
-  require pixel_at(moved, moved_before, x + 1, y) == pixel_at(line, before, x, y)
+  require pixel_at(moved_before, moved.target, x + 1, y) == pixel_at(before, line.target, x, y)
 
-  claim pixel_at(moved, moved_after, x + 1, y) == pixel_at(line, after, x, y)
+  claim pixel_at(moved_after, moved.target, x + 1, y) == pixel_at(after, line.target, x, y)
 }
 
 // Away from the edges that it overflows, a line is just as it would be with no fade.
-pub proof fn only_overflowing_runs_fade(line: RunLine, before: [u8], x: Int, y: Int, byte: Int) {
+pub proof fn only_overflows_fade_for_runs(line: RunLine, before: [u8], x: Int, y: Int, byte: Int) {
   sharp = RunLine { ..line, cell: Cell { ..line.cell, fade: 0 } }
 
   require not may_fade(line, x)
@@ -256,7 +250,7 @@ pub proof fn only_overflowing_runs_fade(line: RunLine, before: [u8], x: Int, y: 
 
 // The pixel is `distance` pixels from an edge that the line overflows. Every stretch is faded there
 // by the same straight ramp, and none leaves any ink at the very edge.
-pub proof fn every_run_fades(
+pub proof fn every_overflow_fades_for_runs(
   line: RunLine,
   before: [u8],
   after: [u8],
@@ -276,7 +270,7 @@ pub proof fn every_run_fades(
     line.site(before, x, y, byte).kept == 256 * distance / fade_width(cell)
   }
 
-  claim distance > 0 or pixel_at(line, after, x, y) == pixel_at(line, before, x, y)
+  claim distance > 0 or pixel_at(after, line.target, x, y) == pixel_at(before, line.target, x, y)
 
   prove every byte in 0..4 {
     if distance == 0 {
@@ -287,11 +281,15 @@ pub proof fn every_run_fades(
   }
 }
 
-spec fn is_gray(levels: [u8; 3]) -> Bool { levels[0] == levels[1] and levels[1] == levels[2] }
-
 // With gray smoothing, gray inks on a gray pixel leave it gray.
-pub proof fn gray_runs_have_no_fringes(line: RunLine, before: [u8], after: [u8], x: Int, y: Int) {
-  (was, now) = (pixel_at(line, before, x, y), pixel_at(line, after, x, y))
+pub proof fn gray_has_no_fringes_for_runs(
+  line: RunLine,
+  before: [u8],
+  after: [u8],
+  x: Int,
+  y: Int,
+) {
+  (was, now) = (pixel_at(before, line.target, x, y), pixel_at(after, line.target, x, y))
 
   require line.target.alpha is not :opaque or line.target.stripes is :unknown
   require line.turns(before, after), line.visible().has(x, y)

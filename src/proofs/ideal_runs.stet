@@ -81,12 +81,3 @@ pub proof fn a_span_has_its_letters(span: Span, smoothing: Smoothing, at: Int, x
     a_span_has_its_letters(span, smoothing, next, x, y)
   }
 }
-
-pub proof fn paints_next_run(site: Site, runs: [Run], at: Int) {
-  require 0 <= at < runs.size
-
-  claim identical(
-    site.after(runs[..at + 1]),
-    site.painted(site.after(runs[..at]), runs[at], site.ink_of(runs[at], width_of(runs[..at]))),
-  )
-}

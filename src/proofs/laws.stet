@@ -1,4 +1,30 @@
+// Steps in the proofs of the laws.
 part of laws
+
+proof fn rounding_is_small(level: Int, distance: Int, width: Int) {
+  require 0 <= level <= 255, 0 <= distance < width
+
+  claim (faded(level, 256 * distance / width) * width - level * distance).abs() < 2 * width
+}
+
+proof fn each_span_counts(spans: [Span], span: Span, smoothing: Smoothing, x: Int, y: Int) {
+  require spans.has(span)
+
+  claim ink_before(span, smoothing, span.text.size, x, y) <= ink_of(spans, smoothing, x, y)
+
+  if spans[spans.size - 1] != span {
+    each_span_counts(spans[..spans.size - 1], span, smoothing, x, y)
+  }
+}
+
+proof fn ink_only_grows(span: Span, smoothing: Smoothing, at: Int, end: Int, x: Int, y: Int) {
+  require 0 <= at <= end
+  decreases end
+
+  claim ink_before(span, smoothing, at, x, y) <= ink_before(span, smoothing, end, x, y)
+
+  if at < end { ink_only_grows(span, smoothing, at, end - 1, x, y) }
+}
 
 // A tab or a line break may have more bytes than a space, so each text has its own position.
 proof fn rests_agree(

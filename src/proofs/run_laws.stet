@@ -1,3 +1,4 @@
+// Steps in the proofs of the laws for runs.
 part of run_laws
 
 proof fn paints_last_run(site: Site, earlier: [Run], run: Run) {
