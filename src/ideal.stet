@@ -4,11 +4,11 @@ part proofs/ideal
 
 import ./cell { Cell }
 import ./glyph { Smoothing }
+import ./overflow { counted_end }
 import ./span {
   Span, are_before, id_at, moves_by_advance, starts_char, stripe_of, stripes_are_in_order,
 }
 import ./stretch { Stretch }
-import ./words { counted_end }
 
 // All that the coverage of a plain line, or of one stretch of a line, depends on.
 pub spec data Line { stretch: Stretch, smoothing: Smoothing, column: Cell }

@@ -10,9 +10,10 @@ import ./ideal { adds_one_glyph, faded, ink_before, kept_at }
 import ./ink { Ink }
 import ./lanes { alpha_byte, pixel_bytes }
 import ./line { visible_part }
+import ./overflow { counted_end_of }
 import ./pen { rounded }
 import ./pixel { blended }
-import ./run { Run, counted_end_of, width_of }
+import ./run { Run, width_of }
 import ./span { Span, moves_by_advance, pen_at, reads_one_char }
 import ./target { Target, smoothing_of }
 

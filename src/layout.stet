@@ -11,17 +11,15 @@ import ./line { Drawing, Memory }
 import ./ideal_runs {
   RunLine, Site, a_span_has_its_letters, cuts_cleanly, later_letters_fall_short,
 }
+import ./overflow { Tally, are_padding, counted_end_of, last_is_word, most_spaces, overflows_in }
 import ./pen { Pen, rounded, rounds_in_order }
-import ./run {
-  Run, collide_with, counted_end_of, end_of, ends_are_in_order, have_no_words, last_spaces_of,
-  share_units, width_of, words_end_of, words_of_runs_join, words_width_of,
-}
+import ./run { Run, collide_with, end_of, ends_are_in_order, share_units, width_of }
 import ./span { Span, line_is_too_long, pen_at, skip, stripes_are_in_order }
 import ./stretch { Stretch }
 import ./target { Length, Target, bounds, bytes_needed, same_outside, smoothing_of }
 import ./words {
-  Tally, are_spaces, ends_in_word, is_padding, last_spaces, most_spaces, overflows_in, words_end,
-  words_end_inside,
+  are_spaces, have_no_words, last_spaces, last_spaces_of, words_end, words_end_inside, words_end_of,
+  words_of_runs_join, words_width_of,
 }
 
 // Whether a painter can tell each of the runs' fonts from those that it has met, and from each
@@ -173,41 +171,6 @@ fn lay_out(runs: [Run], sight: Int, room: Int) -> Layout {
   }
 
   Layout { spans, overflows }
-}
-
-// Whether some runs are only spaces, and not too many with the `earlier` ones before them.
-fn are_padding(runs: [Run], earlier: Tally) -> Bool {
-  proved require earlier <= most_spaces
-
-  claim never panics
-  claim result == (have_no_words(runs) and earlier + last_spaces_of(runs) <= most_spaces)
-
-  var spaces: Tally = earlier
-  for at, run in runs {
-    invariant have_no_words(runs[..at])
-      and spaces == earlier + last_spaces_of(runs[..at])
-      and spaces <= most_spaces
-
-    proof words_of_runs_join(runs[..at + 1], runs[at + 1..])
-    if not is_padding(run.font, run.text, edit spaces) { return false }
-  }
-
-  true
-}
-
-// Whether a line has a last character, and that isn't a space.
-fn last_is_word(runs: [Run]) -> Bool {
-  claim never panics
-  claim if result { counted_end_of(runs) == end_of(runs) }
-
-  for at, run in reverse runs {
-    invariant words_width_of(runs[..at]) == words_width_of(runs)
-      and width_of(runs[..at]) == width_of(runs)
-
-    if not run.text.is_empty() { return ends_in_word(run.font, run.text) }
-  }
-
-  false
 }
 
 // Returns the first run after `first` that isn't empty and has another ink, or else the end.

@@ -13,14 +13,15 @@ import ./ideal { adds_one_span, faded, ink_of, kept_at }
 import ./laws { fade_width, pixel_at, spaced, spaces_have_the_same_words }
 import ./line { Drawing }
 import ./ideal_runs { RunLine, Paint, Site, a_span_has_its_letters, cuts_cleanly, letters }
+import ./overflow { counted_end_of }
 import ./pen { rounded }
-import ./run {
-  Run, counted_end_of, end_of, have_no_words, last_spaces_of, width_of, words_end_of,
-  words_of_runs_join, words_width_of,
-}
+import ./run { Run, end_of, width_of }
 import ./span { width_is_bounded }
 import ./target { Target, is_in, same_outside, smoothing_of }
-import ./words { are_spaces, is_space, last_spaces, words_join, words_width }
+import ./words {
+  are_spaces, have_no_words, is_space, last_spaces, last_spaces_of, words_end_of, words_join,
+  words_of_runs_join, words_width, words_width_of,
+}
 
 // Whether a line is as wide with other runs, and turns `before` into `after` just the same.
 spec fn is_alike_with(line: RunLine, runs: [Run], before: [u8], after: [u8]) -> Bool {

@@ -3,6 +3,7 @@ part proofs/strip
 
 import ./cell { Cell }
 import ./ideal { Line, faded, kept_at }
+import ./overflow { ends_past }
 import ./patch { Patch, Tile, blanks_need_no_tiles, tiles_join }
 import ./lanes { block_pixels }
 import ./coverage {
@@ -14,7 +15,6 @@ import ./span { line_is_too_long, rewind, skip }
 import ./stretch { Stretch }
 import ./target { Coordinate, Length }
 import ./tiles { Shelf, is_finished, listing_grows, most_vectors }
-import ./words { ends_past }
 
 // A row of windows, across the target's pixels from `left` to `right`. It starts `top` bands below
 // the baseline. A line of small text has only one.

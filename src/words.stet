@@ -1,21 +1,13 @@
-// Finds whether a line overflows. The spaces after its last word are left out, unless there are too
-// many. A word is any characters that aren't spaces.
+// Tells a line's words from its spaces. A word is any characters that aren't spaces.
 part proofs/words
 
 import ./charmap { space_code }
 import ./font { Font }
 import ./pen { rounded, rounds_in_order }
+import ./run { Run, width_of }
 import ./span {
-  Cursor, Span, glyph_at, line_is_too_long, moves_by_advance, pen_at, reads_one_char, skip,
-  starts_char, stripe_of, stripes_are_in_order,
+  Cursor, Span, glyph_at, moves_by_advance, pen_at, reads_one_char, starts_char, stripe_of,
 }
-
-// If a line ends in more spaces than these, none is left out. So no more than these have to be read
-// to see whether a word follows them.
-pub const most_spaces = 4096
-
-// A count that stops once there are too many.
-pub type Tally = Int where 0 <= it <= most_spaces + 1
 
 // A tab or a line break that stands for the space is one too. A character's glyph doesn't matter.
 pub spec fn is_space(font: Font, code: Int) -> Bool {
@@ -55,77 +47,41 @@ pub spec fn last_spaces(font: Font, codes: [Int]) -> Int {
   if is_space(font, last) { last_spaces(font, codes[..codes.size - 1]) + 1 } else { 0 }
 }
 
-// The stripe that decides whether a plain line overflows.
-pub spec fn counted_end(span: Span) -> Int {
-  if last_spaces(span.font, utf8_chars(span.text)) > most_spaces {
-    stripe_of(span, span.text.size)
-  } else {
-    words_end(span)
-  }
+pub spec fn have_no_words(runs: [Run]) -> Bool {
+  every run in runs { are_spaces(run.font, utf8_chars(run.text)) }
 }
 
-// Whether a plain line overflows a room of so many stripes.
-pub fn ends_past(span: Span, from: Cursor, room: Int) -> Bool {
-  proved require from.is_on(span), room < Int.max_value()
+// The exact sum of the advances, without those of the spaces at the line's end.
+pub spec fn words_width_of(runs: [Run]) -> Int {
+  opaque
 
-  claim never panics except [line_is_too_long]
-  claim result == (counted_end(span) > room)
+  claim 0 <= result <= width_of(runs)
 
-  proof words_end_inside(span)
-  (ruler, edge) = (span.font.ruler, skip(span, from, room + 1))
-  var spaces: Tally = 0
-  ruler.nearest_stripe(edge.pen) > room
-    and (ruler.nearest_stripe(span.start) > room or overflows_in(span, edge, room, edit spaces))
+  run = runs.last() else return 0
+  (earlier, codes) = (runs[..runs.size - 1], utf8_chars(run.text))
+  if are_spaces(run.font, codes) { return words_width_of(earlier) }
+  width_of(earlier) + words_width(run.font, codes)
 }
 
-// Whether a span goes past `room` with a word, or with too many spaces. `spaces` counts those at
-// the end of the line so far, and is brought up to the span's end unless it overflows.
-pub fn overflows_in(span: Span, edge: Cursor, room: Int, edit spaces: Tally) -> Bool {
-  spec codes = utf8_chars(span.text)
-  spec is_blank = are_spaces(span.font, codes)
-  spec count = last_spaces(span.font, codes) + if is_blank { old spaces } else { 0 }
-
-  require span.text.is_boundary(edge.at)
-  proved require edge.is_on(span), edge.at == span.text.size or stripe_of(span, edge.at) > room
-
-  claim never panics
-  claim result
-    == ((not is_blank and words_end(span) > room)
-      or (count > most_spaces and stripe_of(span, span.text.size) > room))
-  claim result or spaces == min(count, most_spaces + 1)
-
-  proof words_around(span, edge.at)
-  proof stripes_are_in_order(span, edge.at)
-
-  // What's before the edge has been read already, but there may be any number of spaces after it.
-  (ruler, (back, passed)) = (span.font.ruler, before_spaces(span, edge))
-  if back.at > 0 {
-    if ruler.nearest_stripe(back.pen) > room { return true }
-    spaces = 0
-  }
-
-  spaces = min(spaces + passed, most_spaces + 1)
-  ruler.nearest_stripe(edge.pen) > room
-    and not is_padding(span.font, span.text[edge.at..], edit spaces)
+// The stripe that's nearest to that.
+pub spec fn words_end_of(runs: [Run]) -> Int {
+  if runs.size == 0 { 0 } else { rounded(words_width_of(runs), runs[0].font.ruler.units) }
 }
 
-// Whether a text is only spaces, and not too many with the `spaces` before it. If so, it adds them.
-pub fn is_padding(font: Font, text: Str, edit spaces: Tally) -> Bool {
-  spec count = old spaces + utf8_chars(text).size
+// How many spaces the line ends in, whichever runs they're in.
+pub spec fn last_spaces_of(runs: [Run]) -> Int {
+  opaque
 
-  claim never panics
-  claim result == (are_spaces(font, utf8_chars(text)) and count <= most_spaces)
-  claim if result { spaces == count }
+  claim result >= 0
 
-  // A text that's too long needn't be searched for a word. No character has over four bytes.
-  proof utf8_chars_size(text)
-  if text.size > 4 * most_spaces or ends_in_word(font, text) { return false }
-  spaces = min(spaces + text.char_count(), most_spaces + 1)
-  spaces <= most_spaces and not has_word(font, text)
+  run = runs.last() else return 0
+  (earlier, codes) = (runs[..runs.size - 1], utf8_chars(run.text))
+  last_spaces(run.font, codes)
+    + if are_spaces(run.font, codes) { last_spaces_of(earlier) } else { 0 }
 }
 
 // A text is only read as far as its first word.
-fn has_word(font: Font, text: Str) -> Bool {
+pub fn has_word(font: Font, text: Str) -> Bool {
   claim never panics
   claim result == not are_spaces(font, utf8_chars(text))
 
@@ -161,7 +117,7 @@ pub fn ends_in_word(font: Font, text: Str) -> Bool {
 }
 
 // Moves back over the spaces that are just before a cursor, and counts them.
-fn before_spaces(span: Span, from: Cursor) -> (Cursor, Size) {
+pub fn before_spaces(span: Span, from: Cursor) -> (Cursor, Size) {
   spec codes = utf8_chars(span.text.bytes[..from.at])
 
   proved require from.is_on(span)

@@ -18,6 +18,24 @@ pub proof fn words_join(font: Font, head: [Int], tail: [Int]) {
   if tail.size > 0 { words_join(font, head, tail[..tail.size - 1]) }
 }
 
+// Runs of spaces only count if there's a word after them.
+pub proof fn words_of_runs_join(head: [Run], tail: [Run]) {
+  decreases tail.size
+
+  claim have_no_words(head + tail) == (have_no_words(head) and have_no_words(tail))
+  claim words_width_of(head + tail)
+    == if have_no_words(tail) {
+      words_width_of(head)
+    } else {
+      width_of(head) + words_width_of(tail)
+    }
+
+  claim last_spaces_of(head + tail)
+    == last_spaces_of(tail) + if have_no_words(tail) { last_spaces_of(head) } else { 0 }
+
+  if tail.size > 0 { words_of_runs_join(head, tail[..tail.size - 1]) }
+}
+
 proof fn adds_one_char(text: Str, at: Int) {
   require starts_char(text, at)
 
@@ -53,7 +71,7 @@ pub proof fn words_end_inside(span: Span) {
 }
 
 // The words end past byte `at` if there's one after it, and else where those before it do.
-proof fn words_around(span: Span, at: Int) {
+pub proof fn words_around(span: Span, at: Int) {
   (font, text) = (span.font, span.text)
 
   require text.is_boundary(at)
