@@ -11,16 +11,12 @@ import ./line { Drawing, Memory }
 import ./ideal_runs {
   RunLine, Site, a_span_has_its_letters, cuts_cleanly, later_letters_fall_short,
 }
-import ./overflow { Tally, are_padding, counted_end_of, last_is_word, most_spaces, overflows_in }
-import ./pen { Pen, rounded, rounds_in_order }
-import ./run { Run, collide_with, end_of, ends_are_in_order, share_units, width_of }
-import ./span { Span, line_is_too_long, pen_at, skip, stripes_are_in_order }
+import ./overflow { runs_end_past }
+import ./pen { rounded }
+import ./run { Run, collide_with, end_of, ends_are_in_order, is_in_run, share_units, width_of }
+import ./span { Cursor, Span, line_is_too_long, pen_at, skip, stripes_are_in_order }
 import ./stretch { Stretch }
 import ./target { Length, Target, bounds, bytes_needed, same_outside, smoothing_of }
-import ./words {
-  are_spaces, have_no_words, last_spaces, last_spaces_of, words_end, words_end_inside, words_end_of,
-  words_of_runs_join, words_width_of,
-}
 
 // Whether a painter can tell each of the runs' fonts from those that it has met, and from each
 // other.
@@ -54,9 +50,11 @@ pub fn draw_runs(edit memory: Memory, edit pixels: [u8], target: Target, cell: C
   visible = extent(cell).intersection(bounds(target))
   if visible.is_empty() { return }
 
-  sight = sight_of(runs, cell, visible.right)
-  Layout { spans, overflows } = lay_out(runs, sight, 3 * cell.width - cell.indent)
-  prove is_laid_out(line, spans, overflows, sight)
+  (sight, room) = (sight_of(runs, cell, visible.right), 3 * cell.width - cell.indent)
+  Layout { spans, end } = lay_out(runs, sight)
+  overflows =
+    sight > room and not spans.is_empty() and runs_end_past(runs, spans.size - 1, end, room)
+  prove spans.is_empty() or is_laid_out(line, spans, overflows, sight)
   prove every at, span in spans { span.font == runs[at].font }
   proof starts_runs(line, spans.size, pixels)
   var first: Size = 0
@@ -112,65 +110,36 @@ fn sight_of(runs: [Run], cell: Cell, right: Length) -> Int {
   if right_fade(cell).left < right { max(sight, 3 * cell.width - cell.indent + 1) } else { sight }
 }
 
-// There's a span for each of a line's first runs.
-data Layout { spans: List<Span>, overflows: Bool }
+// There's a span for each of a line's first runs, and `end` is where the last of them stops.
+data Layout { spans: List<Span>, end: Cursor }
 
-// Lays out the characters that are less than `sight` stripes along the line. If that's more than
-// `room`, it also finds whether the line overflows that, and only reads on to look for a word.
-fn lay_out(runs: [Run], sight: Int, room: Int) -> Layout {
+// Lays out the characters that are less than `sight` stripes along the line.
+fn lay_out(runs: [Run], sight: Int) -> Layout {
   proved require share_units(runs)
 
   claim never panics except [line_is_too_long]
   claim result.spans.size <= runs.size
   claim every at, span in result.spans { is_span_of(span, runs, at, sight) }
   claim result.spans.size == runs.size or end_of(runs[..result.spans.size]) >= sight
-  claim sight <= room or result.overflows == (counted_end_of(runs) > room)
+  claim result.spans.is_empty() or stops_at(result.end, runs, result.spans.size - 1, sight)
 
-  // A line that ends in a word overflows by its whole width, so no gap in it has to be read.
-  is_unpadded = last_is_word(runs)
-  var spans = List<Span>(), pen: Pen = 0, end = 0, overflows = room < 0, spaces: Tally = 0
+  var spans = List<Span>(), end = Cursor { at: 0, pen: 0 }, stripe = 0
   for at, run in runs {
-    invariant spans.size == at and end <= end_of(runs[..at])
-    invariant end >= sight or (pen == width_of(runs[..at]) and end == end_of(runs[..at]))
+    invariant spans.size == at and stripe <= end_of(runs[..at])
+    invariant stripe >= sight or (end.pen == width_of(runs[..at]) and stripe == end_of(runs[..at]))
+    invariant at == 0 or stops_at(end, runs, at - 1, sight)
 
-    // It's only ever set rightly, and no word or space of the runs so far has been missed.
-    invariant if overflows {
-      counted_end_of(runs) > room
-    } else {
-      sight <= room
-        or (counted_end_of(runs[..at]) <= room
-          and if is_unpadded {
-            end <= room
-          } else {
-            spaces == min(last_spaces_of(runs[..at]), most_spaces + 1)
-          })
-    }
-
-    if end >= sight { break }
-    span = Span { font: run.font, text: run.text, start: pen }
-    cursor = skip(span, span.beginning(), sight)
-    spans.push(Span { ..span, text: run.text[..cursor.at] })
+    if stripe >= sight { break }
+    span = Span { font: run.font, text: run.text, start: end.pen }
+    end = skip(span, span.beginning(), sight)
+    spans.push(Span { ..span, text: run.text[..end.at] })
     prove is_span_of(spans[at], runs, at, sight)
-    proof stripes_are_in_order(span, cursor.at)
+    proof stripes_are_in_order(span, end.at)
     prove width_of(runs[..at + 1]) == pen_at(span, run.text.size)
-    proof adds_next_words(runs, at, span)
-    proof later_words_count(runs, at + 1)
-    (pen, end) = (cursor.pen, run.font.ruler.nearest_stripe(cursor.pen))
-    if sight > room and not overflows {
-      overflows = if is_unpadded {
-        end > room
-      } else {
-        overflows_in(span, cursor, room, edit spaces)
-      }
-    }
+    stripe = run.font.ruler.nearest_stripe(end.pen)
   }
 
-  proof later_words_count(runs, spans.size)
-  if end >= sight > room and not overflows {
-    overflows = not are_padding(runs[spans.size..], spaces)
-  }
-
-  Layout { spans, overflows }
+  Layout { spans, end }
 }
 
 // Returns the first run after `first` that isn't empty and has another ink, or else the end.

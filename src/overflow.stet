@@ -1,19 +1,19 @@
 // Whether a line overflows its cell on the right. The spaces after its last word are left out,
 // unless there are too many.
+part proofs/overflow
+
 import ./font { Font }
-import ./run { Run, end_of, width_of }
-import ./span { Cursor, Span, line_is_too_long, skip, stripe_of, stripes_are_in_order }
+import ./pen { Pen, rounded, rounds_in_order }
+import ./run { Run, end_of, is_in_run, share_units, width_of }
+import ./span { Cursor, Span, line_is_too_long, skip, stripe_of }
 import ./words {
-  are_spaces, before_spaces, ends_in_word, has_word, have_no_words, last_spaces, last_spaces_of,
-  words_around, words_end, words_end_inside, words_end_of, words_of_runs_join, words_width_of,
+  are_spaces, last_gap, count_padding, ends_in_word, have_no_words, last_spaces, last_spaces_of,
+  words_end, words_end_of, words_join, words_of_runs_join, words_width, words_width_of,
 }
 
 // If a line ends in more spaces than these, none is left out. So no more than these have to be read
 // to see whether a word follows them.
 pub const most_spaces = 4096
-
-// A count that stops once there are too many.
-pub type Tally = Int where 0 <= it <= most_spaces + 1
 
 // The stripe that decides whether a plain line overflows.
 pub spec fn counted_end(span: Span) -> Int {
@@ -29,97 +29,115 @@ pub spec fn counted_end_of(runs: [Run]) -> Int {
   if last_spaces_of(runs) > most_spaces { end_of(runs) } else { words_end_of(runs) }
 }
 
-// Whether a plain line overflows a room of so many stripes.
+// Whether a plain line overflows a room of so many stripes. It has been read as far as `from`.
 pub fn ends_past(span: Span, from: Cursor, room: Int) -> Bool {
   proved require from.is_on(span), room < Int.max_value()
 
   claim never panics except [line_is_too_long]
   claim result == (counted_end(span) > room)
 
-  proof words_end_inside(span)
-  (ruler, edge) = (span.font.ruler, skip(span, from, room + 1))
-  var spaces: Tally = 0
-  ruler.nearest_stripe(edge.pen) > room
-    and (ruler.nearest_stripe(span.start) > room or overflows_in(span, edge, room, edit spaces))
+  cut = Cut.new([], span.font, span.text, skip(span, from, room + 1), [])
+  proof cut_decides_plain_line(cut, span, room)
+  cut.overflows(room)
 }
 
-// Whether a span goes past `room` with a word, or with too many spaces. `spaces` counts those at
-// the end of the line so far, and is brought up to the span's end unless it overflows.
-pub fn overflows_in(span: Span, edge: Cursor, room: Int, edit spaces: Tally) -> Bool {
-  spec codes = utf8_chars(span.text)
-  spec is_blank = are_spaces(span.font, codes)
-  spec count = last_spaces(span.font, codes) + if is_blank { old spaces } else { 0 }
-
-  require span.text.is_boundary(edge.at)
-  proved require edge.is_on(span), edge.at == span.text.size or stripe_of(span, edge.at) > room
+// The same for a line of runs, which has been read as far as `edge` in the run `at`. That has to be
+// past the room, or else at the line's end.
+pub fn runs_end_past(runs: [Run], at: Size, edge: Cursor, room: Int) -> Bool {
+  proved require share_units(runs), at < runs.size, is_in_run(edge, runs, at)
+  proved require rounded(edge.pen, runs[at].font.ruler.units) > room
+    or (at == runs.size - 1 and edge.at == runs[at].text.size)
 
   claim never panics
-  claim result
-    == ((not is_blank and words_end(span) > room)
-      or (count > most_spaces and stripe_of(span, span.text.size) > room))
-  claim result or spaces == min(count, most_spaces + 1)
+  claim result == (counted_end_of(runs) > room)
 
-  proof words_around(span, edge.at)
-  proof stripes_are_in_order(span, edge.at)
-
-  // What's before the edge has been read already, but there may be any number of spaces after it.
-  (ruler, (back, passed)) = (span.font.ruler, before_spaces(span, edge))
-  if back.at > 0 {
-    if ruler.nearest_stripe(back.pen) > room { return true }
-    spaces = 0
-  }
-
-  spaces = min(spaces + passed, most_spaces + 1)
-  ruler.nearest_stripe(edge.pen) > room
-    and not is_padding(span.font, span.text[edge.at..], edit spaces)
+  cut = Cut.new(runs[..at], runs[at].font, runs[at].text, edge, runs[at + 1..])
+  proof cut_decides_runs(cut, runs, at, room)
+  cut.overflows(room)
 }
 
-// Whether a text is only spaces, and not too many with the `spaces` before it. If so, it adds them.
-pub fn is_padding(font: Font, text: Str, edit spaces: Tally) -> Bool {
-  spec count = old spaces + utf8_chars(text).size
+// A line that's cut at the `pen` where reading stopped, between the `head` and the `tail` of one
+// text. A plain line has no runs before or after that.
+data Cut { earlier: [Run], font: read Font, head: Str, pen: Pen, tail: Str, later: [Run] }
 
-  claim never panics
-  claim result == (are_spaces(font, utf8_chars(text)) and count <= most_spaces)
-  claim if result { spaces == count }
+inline fn Cut.new(earlier: [Run], font: Font, text: Str, cursor: Cursor, later: [Run]) -> Cut {
+  proved require text.is_boundary(cursor.at)
 
-  // A text that's too long needn't be searched for a word. No character has over four bytes.
-  proof utf8_chars_size(text)
-  if text.size > 4 * most_spaces or ends_in_word(font, text) { return false }
-  spaces = min(spaces + text.char_count(), most_spaces + 1)
-  spaces <= most_spaces and not has_word(font, text)
+  Cut { earlier, font, head: text[..cursor.at], pen: cursor.pen, tail: text[cursor.at..], later }
 }
 
-// Whether some runs are only spaces, and not too many with the `earlier` ones before them.
-pub fn are_padding(runs: [Run], earlier: Tally) -> Bool {
-  proved require earlier <= most_spaces
+// This decides for every line. It reads outward from the cut, as far as the nearest words.
+fn Cut.overflows(self, room: Int) -> Bool {
+  proved require @start() >= 0
 
   claim never panics
-  claim result == (have_no_words(runs) and earlier + last_spaces_of(runs) <= most_spaces)
+  claim result == @goes_past(room)
 
-  var spaces: Tally = earlier
-  for at, run in runs {
-    invariant have_no_words(runs[..at])
-      and spaces == earlier + last_spaces_of(runs[..at])
-      and spaces <= most_spaces
+  if @font.ruler.nearest_stripe(@pen) <= room { return false }
 
-    proof words_of_runs_join(runs[..at + 1], runs[at + 1..])
-    if not is_padding(run.font, run.text, edit spaces) { return false }
-  }
+  // This only saves reading the gaps on either side.
+  if @hides_last_word() { return true }
 
-  true
+  (end, spaces) = @spaces_before()
+  @font.ruler.nearest_stripe(end) > room
+    or spaces > most_spaces
+    or not @hides_only_spaces(most_spaces - spaces)
 }
 
-// Whether a line has a last character, and that isn't a space.
-pub fn last_is_word(runs: [Run]) -> Bool {
+// Whether the line's last character is after the cut, and isn't a space.
+fn Cut.hides_last_word(self) -> Bool {
   claim never panics
-  claim if result { counted_end_of(runs) == end_of(runs) }
+  claim if result { not @is_blank_after() }
 
-  for at, run in reverse runs {
-    invariant words_width_of(runs[..at]) == words_width_of(runs)
-      and width_of(runs[..at]) == width_of(runs)
-
+  for run in reverse @later {
     if not run.text.is_empty() { return ends_in_word(run.font, run.text) }
   }
 
-  false
+  ends_in_word(@font, @tail)
+}
+
+// Returns where the spaces just before the cut start, and counts them until there are too many.
+fn Cut.spaces_before(self) -> (Pen, Size) {
+  proved require @start() >= 0
+
+  claim never panics
+  claim result.1 <= @count_before()
+  claim result.1 > most_spaces or (result.0 == @words_end() and result.1 == @count_before())
+
+  var gap = last_gap(@font, @head, @pen), spaces = gap.spaces
+  for at, run in reverse @earlier {
+    // What's left of the gap, if it goes on, is at the end of the runs that haven't been read.
+    invariant if gap.follows_word {
+      gap.start == @words_end() and spaces == @count_before()
+    } else {
+      gap.start == @start() + width_of(@earlier[..at])
+        and @words_end() == @start() + words_width_of(@earlier[..at])
+        and @count_before() == spaces + last_spaces_of(@earlier[..at])
+    }
+
+    if gap.follows_word or spaces > most_spaces { break }
+    gap = last_gap(run.font, run.text, gap.start)
+    spaces += gap.spaces
+  }
+
+  (gap.start, spaces)
+}
+
+// Whether all that's after the cut is spaces, and no more than `most` of them.
+fn Cut.hides_only_spaces(self, most: Size) -> Bool {
+  claim never panics
+  claim result == (@is_blank_after() and @count_after() <= most)
+
+  var spaces = count_padding(@font, @tail, most) else return false
+  for at, run in @later {
+    invariant have_no_words(@later[..at])
+      and spaces == utf8_chars(@tail).size + last_spaces_of(@later[..at])
+      and spaces <= most
+
+    proof words_of_runs_join(@later[..at + 1], @later[at + 1..])
+    more = count_padding(run.font, run.text, most - spaces) else return false
+    spaces += more
+  }
+
+  true
 }

@@ -1,4 +1,4 @@
-import ../tests/fixtures { empty, font_with, slabs }
+import ../tests/fixtures { black, empty, font_with, run, slabs }
 
 const line_start = Cursor { at: 0, pen: 0 }
 
@@ -11,7 +11,7 @@ test "a word is found past the edge, however far beyond that the cursor is" (
   for char in [' ', '\u{2029}'] { font.add(char, empty, 1) }
 
   (start, chars) = (Int(indent), "  \t\u{85}\u{2028}aé\u{2029}".char_list())
-  var text = "", end: Int? = none
+  var text = "", end = start
   for at, pick in picks.first_items(12) {
     text.push_char(chars[pick % 8])
     if pick % 8 >= 5 { end = start + at + 1 }
@@ -20,9 +20,7 @@ test "a word is found past the edge, however far beyond that the cursor is" (
   span = Span { font, text, start }
   for edge in start..=start + text.char_count() {
     for room in start - 1..edge {
-      var count: Tally = 0
-      expect overflows_in(span, skip(span, span.beginning(), edge), room, edit count)
-        == (end is some(stripe) and stripe > room)
+      expect ends_past(span, skip(span, span.beginning(), edge), room) == (end > room)
     }
   }
 }
@@ -49,4 +47,24 @@ test "a span's start counts toward its overflow" {
   font = font_with([('i', 1100)])
   span = Span { font, text: "iiii", start: 3300 }
   expect ends_past(span, span.beginning(), 22) and not ends_past(span, span.beginning(), 23)
+}
+
+test "runs overflow as the plain line does, wherever past the edge their reading stopped" (
+  picks: [u8; 4],
+) {
+  (font, choices) = (font_with([('a', 1100), (' ', 900)]), ["", " ", "\t ", "a", "a ", " a"])
+  runs = picks.map(pick => run(choices[pick % 6], font, black))
+  text = runs.map(part => part.text).join("")
+  var pen = 0
+  for at, part in runs {
+    for size in 0..=part.text.size {
+      edge = Cursor { at: size, pen: Span { font, text: part.text[..size], start: pen }.end() }
+      for room in -1..font.ruler.nearest_stripe(edge.pen) {
+        expect runs_end_past(runs, at, edge, room)
+          == ends_past(Span { font, text }, line_start, room)
+      }
+    }
+
+    pen = Span { font, text: part.text, start: pen }.end()
+  }
 }

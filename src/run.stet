@@ -2,7 +2,7 @@
 import ./font { Font }
 import ./ink { Ink }
 import ./pen { Pen, UnitsPerPixel, rounded, rounds_in_order }
-import ./span { Span, line_is_too_long }
+import ./span { Cursor, Span, line_is_too_long }
 
 // A run only borrows its parts, so making one copies none of them.
 pub data Run { text: Str, font: read Font, ink: read Ink }
@@ -29,6 +29,14 @@ pub spec fn width_of(runs: [Run]) -> Int { runs.sum(run => run.font.width_of(run
 // The stripe that's nearest to that.
 pub spec fn end_of(runs: [Run]) -> Int {
   if runs.size == 0 { 0 } else { rounded(width_of(runs), runs[0].font.ruler.units) }
+}
+
+// Whether a cursor is on the run `at`, with the pen that it has in the whole line.
+pub spec fn is_in_run(cursor: Cursor, runs: [Run], at: Int) -> Bool {
+  0 <= at < runs.size
+    and runs[at].text.is_boundary(cursor.at)
+    and cursor.pen
+      == width_of(runs[..at]) + runs[at].font.width_of(runs[at].text.bytes[..cursor.at])
 }
 
 pub proof fn ends_are_in_order(runs: [Run], at: Int, later: Int) {

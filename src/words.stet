@@ -3,11 +3,9 @@ part proofs/words
 
 import ./charmap { space_code }
 import ./font { Font }
-import ./pen { rounded, rounds_in_order }
+import ./pen { Pen, rounded }
 import ./run { Run, width_of }
-import ./span {
-  Cursor, Span, glyph_at, moves_by_advance, pen_at, reads_one_char, starts_char, stripe_of,
-}
+import ./span { Span, reads_one_char, starts_char }
 
 // A tab or a line break that stands for the space is one too. A character's glyph doesn't matter.
 pub spec fn is_space(font: Font, code: Int) -> Bool {
@@ -80,8 +78,23 @@ pub spec fn last_spaces_of(runs: [Run]) -> Int {
     + if are_spaces(run.font, codes) { last_spaces_of(earlier) } else { 0 }
 }
 
+// Returns how many spaces a text has, or none if it has a word or more than `most` of them.
+pub fn count_padding(font: Font, text: Str, most: Size) -> Size? {
+  spec codes = utf8_chars(text)
+
+  claim never panics
+  claim (result is not none) == (are_spaces(font, codes) and codes.size <= most)
+  claim if result is some(spaces) { spaces == codes.size }
+
+  // A text that's too long needn't be searched for a word. No character has over four bytes.
+  proof utf8_chars_size(text)
+  if text.size > 4 * most or ends_in_word(font, text) { return none }
+  count = text.char_count()
+  if count > most or has_word(font, text) { none } else { count }
+}
+
 // A text is only read as far as its first word.
-pub fn has_word(font: Font, text: Str) -> Bool {
+fn has_word(font: Font, text: Str) -> Bool {
   claim never panics
   claim result == not are_spaces(font, utf8_chars(text))
 
@@ -116,37 +129,38 @@ pub fn ends_in_word(font: Font, text: Str) -> Bool {
   false
 }
 
-// Moves back over the spaces that are just before a cursor, and counts them.
-pub fn before_spaces(span: Span, from: Cursor) -> (Cursor, Size) {
-  spec codes = utf8_chars(span.text.bytes[..from.at])
+// The spaces at a text's end, and the pen where they start. They follow a word unless they're all
+// of the text.
+pub data Gap { start: Pen, spaces: Size, follows_word: Bool }
 
-  proved require from.is_on(span)
+// Moves back over those spaces, from the pen at the text's `end`.
+pub fn last_gap(font: Font, text: Str, end: Pen) -> Gap {
+  spec codes = utf8_chars(text)
+  spec origin = end - font.advances(codes)
+
+  proved require end >= font.width_of(text)
 
   claim never panics
-  claim result.0.pen == span.start + words_width(span.font, codes)
-  claim (result.0.at == 0) == are_spaces(span.font, codes)
-  claim result.1 == last_spaces(span.font, codes)
+  claim result.start == origin + words_width(font, codes)
+  claim result.follows_word == not are_spaces(font, codes)
+  claim result.spaces == last_spaces(font, codes) and result.spaces <= text.size
 
-  (font, text) = (span.font, span.text)
-  var cursor = copy from, count: Size = 0
-  for at in reverse 0..from.at {
-    invariant at <= cursor.at and cursor.is_on(span)
-    invariant every inside in at..cursor.at { not starts_char(text, inside) }
-    invariant words_width(font, utf8_chars(text.bytes[..cursor.at])) == words_width(font, codes)
-    invariant are_spaces(font, utf8_chars(text.bytes[..cursor.at])) == are_spaces(font, codes)
-    invariant last_spaces(font, utf8_chars(text.bytes[..cursor.at])) + count
-      == last_spaces(font, codes)
+  var size = text.size, start = end, spaces: Size = 0
+  for at in reverse 0..text.size {
+    invariant at <= size and text.is_boundary(size) and spaces <= text.size - size
+    invariant every inside in at..size { not starts_char(text, inside) }
+    invariant start == origin + font.width_of(text.bytes[..size])
+    invariant is_short_by_spaces(font, utf8_chars(text.bytes[..size]), codes, spaces)
 
     (char, _) = text.bytes.decode_char(at) else continue
     proof adds_one_char(text, at)
-    proof moves_by_advance(span, at)
-    prove cursor.at == at + utf8_width(text[at])
-    prove utf8_chars(text.bytes[..cursor.at]) == utf8_chars(text.bytes[..at]) + [Int(char)]
-    proof words_join(font, utf8_chars(text.bytes[..at]), [Int(char)])
+    prove size == at + utf8_width(text[at])
+    prove utf8_chars(text.bytes[..size]) == utf8_chars(text.bytes[..at]) + [Int(char)]
+    proof adds_one_code(font, utf8_chars(text.bytes[..at]), char)
     if not font.ids.is_space(char) { break }
-    pen = cursor.pen - font.striped.glyphs[glyph_at(font, text, at).0].advance
-    (cursor, count) = (Cursor { at, pen }, count + 1)
+    (size, spaces) = (at, spaces + 1)
+    start -= font.striped.glyphs[font.id_of(char)].advance
   }
 
-  (cursor, count)
+  Gap { start, spaces, follows_word: size > 0 }
 }

@@ -15,6 +15,12 @@ spec fn is_span_of(span: Span, runs: [Run], at: Int, sight: Int) -> Bool {
       or rounded(span.start + run.font.width_of(span.text), run.font.ruler.units) >= sight)
 }
 
+// Whether a cursor is at the end of the run `at`, or in it and at least `sight` stripes along.
+spec fn stops_at(end: Cursor, runs: [Run], at: Int, sight: Int) -> Bool {
+  is_in_run(end, runs, at)
+    and (end.at == runs[at].text.size or rounded(end.pen, runs[at].font.ruler.units) >= sight)
+}
+
 // Whether nothing that's `sight` stripes along the line or more can change the pixels that show.
 spec fn is_far_enough(sight: Int, runs: [Run], cell: Cell, right: Int) -> Bool {
   (every run in runs {
@@ -137,56 +143,6 @@ proof fn stretch_adds_up(
   last = next - 1
   if last > first { stretch_adds_up(site, spans, runs, first, last, sight) }
   span_has_its_ink(site, spans[last], runs, last, sight)
-}
-
-// The span is the whole of the run at `at`, where it belongs.
-proof fn adds_next_words(runs: [Run], at: Int, span: Span) {
-  require share_units(runs), 0 <= at < runs.size
-  require span.font == runs[at].font, span.text == runs[at].text, span.start == width_of(runs[..at])
-
-  claim words_end_of(runs[..at + 1])
-    == if are_spaces(span.font, utf8_chars(span.text)) {
-      words_end_of(runs[..at])
-    } else {
-      words_end(span)
-    }
-
-  claim words_end(span) <= end_of(runs[..at + 1])
-  claim last_spaces_of(runs[..at + 1])
-    == last_spaces(span.font, utf8_chars(span.text))
-      + if are_spaces(span.font, utf8_chars(span.text)) { last_spaces_of(runs[..at]) } else { 0 }
-
-  words_end_inside(span)
-  prove rounded(0, span.font.ruler.units) == 0
-}
-
-// A line's words end past its first `count` runs if a later run has one, and else where theirs do.
-proof fn later_words_count(runs: [Run], count: Int) {
-  require share_units(runs), 0 <= count <= runs.size
-
-  (head, tail) = (runs[..count], runs[count..])
-
-  claim words_end_of(head) <= words_end_of(runs) and end_of(head) <= end_of(runs)
-  claim if have_no_words(tail) {
-    words_end_of(runs) == words_end_of(head)
-  } else {
-    words_end_of(runs) >= end_of(head)
-  }
-
-  // No later run can take a fade away.
-  claim words_end_of(head) <= counted_end_of(head) <= min(end_of(head), counted_end_of(runs))
-  claim last_spaces_of(runs)
-    == last_spaces_of(tail) + if have_no_words(tail) { last_spaces_of(head) } else { 0 }
-
-  if runs.size > 0 {
-    units = runs[0].font.ruler.units
-    words_of_runs_join(head, tail)
-    prove identical(head + tail, runs) and rounded(0, units) == 0
-    ends_are_in_order(runs, count, runs.size)
-    rounds_in_order(words_width_of(head), words_width_of(runs), units)
-    rounds_in_order(words_width_of(head), width_of(head), units)
-    if not have_no_words(tail) { rounds_in_order(width_of(head), words_width_of(runs), units) }
-  }
 }
 
 // Whether a layout has all that it takes to draw a line.

@@ -61,33 +61,22 @@ proof fn passes_padding(font: Font, text: Str, at: Int, end: Int) {
   if at < end { passes_padding(font, text, at + 1, end) }
 }
 
-// A span's words end no sooner than it starts, and no later than it ends.
-pub proof fn words_end_inside(span: Span) {
-  claim stripe_of(span, 0) <= words_end(span) <= stripe_of(span, span.text.size)
-
-  (end, units) = (span.start + words_width(span.font, utf8_chars(span.text)), span.font.ruler.units)
-  rounds_in_order(span.start, end, units)
-  rounds_in_order(end, pen_at(span, span.text.size), units)
+// Whether some characters have the same words as `all`, and so many fewer spaces after them.
+spec fn is_short_by_spaces(font: Font, codes: [Int], all: [Int], spaces: Int) -> Bool {
+  words_width(font, codes) == words_width(font, all)
+    and are_spaces(font, codes) == are_spaces(font, all)
+    and last_spaces(font, codes) + spaces == last_spaces(font, all)
 }
 
-// The words end past byte `at` if there's one after it, and else where those before it do.
-pub proof fn words_around(span: Span, at: Int) {
-  (font, text) = (span.font, span.text)
+proof fn adds_one_code(font: Font, codes: [Int], char: Char) {
+  longer = codes + [Int(char)]
 
-  require text.is_boundary(at)
-
-  (head, tail) = (utf8_chars(text.bytes[..at]), utf8_chars(text.bytes[at..]))
-
-  claim are_spaces(font, utf8_chars(text)) == (are_spaces(font, head) and are_spaces(font, tail))
-  claim if are_spaces(font, tail) {
-    words_end(span) == rounded(span.start + words_width(font, head), font.ruler.units)
+  claim font.advances(longer) == font.advances(codes) + font.advance_of(Int(char))
+  claim if is_space(font, Int(char)) {
+    is_short_by_spaces(font, codes, longer, 1)
+  } else {
+    words_width(font, longer) == font.advances(longer) and last_spaces(font, longer) == 0
   }
 
-  claim words_end(span) >= rounded(span.start + words_width(font, head), font.ruler.units)
-  claim are_spaces(font, tail) or words_end(span) >= stripe_of(span, at)
-  claim not are_spaces(font, tail)
-    or last_spaces(font, utf8_chars(text)) == last_spaces(font, head) + tail.size
-
-  utf8_chars_cut(text, at)
-  words_join(font, head, tail)
+  words_join(font, codes, [Int(char)])
 }
