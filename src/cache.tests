@@ -111,6 +111,6 @@ test "a stretch of very many spans isn't kept" {
   (font, strip) = (dashes(), Strip { left: 0, right: 900, top: home_band, smoothing: :gray })
   spans = List.filled_by(1000, at => Span { font, text: "-", start: 8 * at })
   var cache = Cache.new()
-  _ = cache.find_or_make(strip, column, Stretch { spans, overflows: true })
+  _ = cache.find_or_make(strip, column, Stretch { spans, fit: :overflows })
   expect cache.entries.is_empty() and cache.key.size <= longest_key
 }

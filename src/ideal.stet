@@ -4,7 +4,6 @@ part proofs/ideal
 
 import ./cell { Cell }
 import ./glyph { Smoothing }
-import ./overflow { counted_end }
 import ./span {
   Span, are_before, id_at, moves_by_advance, starts_char, stripe_of, stripes_are_in_order,
 }
@@ -35,9 +34,7 @@ pub spec fn Line.along(self, x: Int, stripe: Int) -> Int {
   3 * (x - @column.left) - @column.indent + if @smoothing is :gray { 0 } else { stripe }
 }
 
-pub spec fn Line.overflows(self) -> Bool {
-  @stretch.overflows else (@column.indent + counted_end(@stretch.spans[0]) > 3 * @column.width)
-}
+pub spec fn Line.overflows(self) -> Bool { @stretch.fit.is_overflow(@stretch.spans[0], @column) }
 
 // How many 256ths of its coverage the pixel `x` keeps.
 pub spec fn kept_at(cell: Cell, overflows: Bool, x: Int) -> Int {

@@ -3,6 +3,7 @@ part proofs/key
 
 import ./cell { Cell }
 import ./glyph { Smoothing }
+import ./overflow { Fit }
 import ./patch { Patch }
 import ./span { Span }
 import ./stretch { Stretch }
@@ -29,7 +30,7 @@ pub fn write_key(edit key: List<u8>, strip: Strip, cell: Cell, stretch: Stretch)
     strip.left,
     strip.right,
     strip.top,
-    style_of(strip.smoothing, stretch),
+    pair_number(strip.smoothing, stretch.fit),
     cell.left,
     cell.width,
     cell.indent,
@@ -53,8 +54,9 @@ pub fn write_key(edit key: List<u8>, strip: Strip, cell: Cell, stretch: Stretch)
   true
 }
 
-inline fn style_of(smoothing: Smoothing, stretch: Stretch) -> Int {
-  Int(smoothing) + 2 * Int(stretch.overflows == true) + 4 * Int(stretch.overflows == false)
+// Gives each pair its own number, so that these two take only one of the head's.
+inline fn pair_number(smoothing: Smoothing, fit: Fit) -> Int {
+  Int(fit) * Smoothing.all.size + Int(smoothing)
 }
 
 inline fn label_of(span: Span) -> [u8; label_size] {
@@ -77,7 +79,7 @@ pub spec fn is_key_of(key: [u8], patch: Patch) -> Bool {
     patch.left,
     patch.right,
     patch.top,
-    style_of(line.smoothing, line.stretch),
+    pair_number(line.smoothing, line.stretch.fit),
     column.left,
     column.width,
     column.indent,

@@ -8,14 +8,14 @@ test "stretches that differ in any one way have different keys" {
   (a, b) = (Span { font, text: "a" }, Span { font, text: "b" })
   stretches = [
     Stretch { spans: [a] },
-    Stretch { spans: [a], overflows: false },
-    Stretch { spans: [a], overflows: true },
-    Stretch { spans: [Span { ..a, start: 1 }], overflows: true },
-    Stretch { spans: [Span { ..a, start: 1 << 32 }], overflows: true },
-    Stretch { spans: [a, b], overflows: true },
-    Stretch { spans: [b, a], overflows: true },
-    Stretch { spans: [a, Span { ..b, font: other }], overflows: true },
-    Stretch { spans: [Span { ..a, text: "ab" }, Span { ..b, text: "" }], overflows: true },
+    Stretch { spans: [a], fit: :fits },
+    Stretch { spans: [a], fit: :overflows },
+    Stretch { spans: [Span { ..a, start: 1 }], fit: :overflows },
+    Stretch { spans: [Span { ..a, start: 1 << 32 }], fit: :overflows },
+    Stretch { spans: [a, b], fit: :overflows },
+    Stretch { spans: [b, a], fit: :overflows },
+    Stretch { spans: [a, Span { ..b, font: other }], fit: :overflows },
+    Stretch { spans: [Span { ..a, text: "ab" }, Span { ..b, text: "" }], fit: :overflows },
   ]
 
   for stretch in stretches {

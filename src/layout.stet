@@ -11,7 +11,7 @@ import ./line { Drawing, Memory }
 import ./ideal_runs {
   RunLine, Site, a_span_has_its_letters, cuts_cleanly, later_letters_fall_short,
 }
-import ./overflow { runs_end_past }
+import ./overflow { Fit, room_in, runs_end_past }
 import ./pen { rounded }
 import ./run { Run, collide_with, end_of, ends_are_in_order, is_in_run, share_units, width_of }
 import ./span { Cursor, Span, line_is_too_long, pen_at, skip, stripes_are_in_order }
@@ -50,10 +50,10 @@ pub fn draw_runs(edit memory: Memory, edit pixels: [u8], target: Target, cell: C
   visible = extent(cell).intersection(bounds(target))
   if visible.is_empty() { return }
 
-  (sight, room) = (sight_of(runs, cell, visible.right), 3 * cell.width - cell.indent)
+  (sight, room) = (sight_of(runs, cell, visible.right), room_in(cell))
   Layout { spans, end } = lay_out(runs, sight)
-  overflows =
-    sight > room and not spans.is_empty() and runs_end_past(runs, spans.size - 1, end, room)
+  may_fade = sight > room and not spans.is_empty()
+  overflows = may_fade and runs_end_past(runs, spans.size - 1, end, room)
   prove spans.is_empty() or is_laid_out(line, spans, overflows, sight)
   prove every at, span in spans { span.font == runs[at].font }
   proof starts_runs(line, spans.size, pixels)
@@ -72,7 +72,8 @@ pub fn draw_runs(edit memory: Memory, edit pixels: [u8], target: Target, cell: C
     }
 
     next = stretch_end(runs[..spans.size], first)
-    (stretch, ink) = (Stretch { spans: spans[first..next], overflows }, runs[first].ink)
+    (stretch, ink) =
+      (Stretch { spans: spans[first..next], fit: Fit.of(overflows) }, runs[first].ink)
     prove every font: Font { collide_with(runs, font) or not stretch.collides_with(font) }
     prove if is_known { memory.knows(stretch) }
     spec (drawing, before) = (Drawing { target, cell, stretch, ink }, pixels)
@@ -107,7 +108,7 @@ fn sight_of(runs: [Run], cell: Cell, right: Length) -> Int {
   sight = 3 * (right - reach - cell.left) - cell.indent
 
   // It only matters whether the line overflows if its fade would show.
-  if right_fade(cell).left < right { max(sight, 3 * cell.width - cell.indent + 1) } else { sight }
+  if right_fade(cell).left < right { max(sight, room_in(cell) + 1) } else { sight }
 }
 
 // There's a span for each of a line's first runs, and `end` is where the last of them stops.

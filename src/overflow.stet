@@ -2,6 +2,7 @@
 // unless there are too many.
 part proofs/overflow
 
+import ./cell { Cell }
 import ./font { Font }
 import ./pen { Pen, rounded, rounds_in_order }
 import ./run { Run, end_of, is_in_run, share_units, width_of }
@@ -29,8 +30,39 @@ pub spec fn counted_end_of(runs: [Run]) -> Int {
   if last_spaces_of(runs) > most_spaces { end_of(runs) } else { words_end_of(runs) }
 }
 
+// A line of runs is walked in every frame, to place its runs, so it's decided then. A plain line
+// starts out `deferred`, for speed. One that's in the cache isn't walked at all, and any other is
+// decided from where the walk for its glyphs stopped, if its fade is in sight.
+pub type Fit = fits | overflows | deferred
+
+// Whether a line overflows its cell, however that's found out. `span` is all of a deferred one.
+pub spec fn Fit.is_overflow(self, span: Span, cell: Cell) -> Bool {
+  match self {
+    :fits => false
+    :overflows => true
+    :deferred => cell.indent + counted_end(span) > 3 * cell.width
+  }
+}
+
+pub inline fn Fit.of(overflows: Bool) -> Fit {
+  if overflows { :overflows } else { :fits }
+}
+
+// Decides for a line that was deferred, and has been read as far as `from`.
+pub inline fn Fit.decided(self, span: Span, from: Cursor, cell: Cell) -> Fit {
+  proved require from.is_on(span)
+
+  claim never panics except [line_is_too_long]
+  claim result == Fit.of(@is_overflow(span, cell))
+
+  if self is :deferred { Fit.of(ends_past(span, from, room_in(cell))) } else { self }
+}
+
+// How many stripes wide a line may be.
+pub inline fn room_in(cell: Cell) -> Int { 3 * cell.width - cell.indent }
+
 // Whether a plain line overflows a room of so many stripes. It has been read as far as `from`.
-pub fn ends_past(span: Span, from: Cursor, room: Int) -> Bool {
+fn ends_past(span: Span, from: Cursor, room: Int) -> Bool {
   proved require from.is_on(span), room < Int.max_value()
 
   claim never panics except [line_is_too_long]

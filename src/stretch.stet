@@ -1,11 +1,11 @@
 // The part of a line whose coverage is added up, faded and blended together.
 import ./font { Font }
+import ./overflow { Fit }
 import ./span { Span }
 
-// A plain line is a stretch of one span, which `overflows` on the right or not by its own words.
-// Any other stretch is told whether its whole line does.
-pub data Stretch { spans: [Span], overflows: Bool? = none }
-  where spans.size == 1 or (spans.size > 1 and overflows is not none)
+// The `fit` is that of the whole line. A plain line is a stretch of one span.
+pub data Stretch { spans: [Span], fit: Fit = :deferred }
+  where spans.size == 1 or (spans.size > 1 and fit is not :deferred)
 
 // Returns the first row below the baseline that any glyph reaches, and the one after the last.
 pub fn Stretch.rows(self) -> (Int, Int) {

@@ -3,7 +3,7 @@ part proofs/strip
 
 import ./cell { Cell }
 import ./ideal { Line, faded, kept_at }
-import ./overflow { ends_past }
+import ./overflow { Fit }
 import ./patch { Patch, Tile, blanks_need_no_tiles, tiles_join }
 import ./lanes { block_pixels }
 import ./coverage {
@@ -41,16 +41,12 @@ pub fn Tiler.add_tiles(edit self, edit shelf: Shelf, strip: Strip, cell: Cell, s
   claim patch.is_made_of(shelf.listed(strip.smoothing, old shelf.end, shelf.end))
 
   (spans, smoothing, origin) = (stretch.spans, strip.smoothing, 3 * cell.left + cell.indent)
-  var first: Size = 0, cursor = spans[0].beginning(), left = strip.left
-
-  // Unless it's given, this is only worked out if the fade on the right is in sight.
-  var overflows = stretch.overflows
-
+  var first: Size = 0, cursor = spans[0].beginning(), left = strip.left, fit = stretch.fit
   loop {
     decreases (spans.size - first, strip.right - left)
     invariant shelf.end - old shelf.end <= most_vectors(left - strip.left)
     invariant Window { left, right: left, top: strip.top, origin }.starts_at(spans, first, cursor)
-    invariant overflows == stretch.overflows or overflows == patch.line.overflows()
+    invariant fit == stretch.fit or fit == Fit.of(patch.line.overflows())
 
     // All the ink that's left of this window is on the shelf, and none is left in the window.
     invariant @coverage.is_blank()
@@ -70,13 +66,12 @@ pub fn Tiler.add_tiles(edit self, edit shelf: Shelf, strip: Strip, cell: Cell, s
     right = min(left + window_width(smoothing), strip.right)
     window = Window { left, right, top: strip.top, origin }
     cursor = @coverage.gather(spans, smoothing, first, cursor, window)
-    if overflows is none and right_fade(cell).touches(window) {
-      overflows = ends_past(span, cursor, 3 * cell.width - cell.indent)
-    }
+    if right_fade(cell).touches(window) { fit = fit.decided(span, cursor, cell) }
+    overflows = fit is :overflows
 
     spec (unfaded, before) = (@coverage, shelf)
-    @fader.fade_edges(edit @coverage, window, smoothing, cell, overflows == true)
-    proof window_is_finished(strip, cell, stretch, window, overflows == true, unfaded, @coverage)
+    @fader.fade_edges(edit @coverage, window, smoothing, cell, overflows)
+    proof window_is_finished(strip, cell, stretch, window, overflows, unfaded, @coverage)
     shelf.take_window(edit @coverage, window, strip.left, smoothing, proof_only(patch))
     proof adds_next_window(patch, window, smoothing, old shelf, before, shelf)
     if right == strip.right { return }

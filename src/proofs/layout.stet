@@ -183,7 +183,7 @@ proof fn stretch_has_its_coverage(
 ) {
   require drawing.target == line.target,
     drawing.cell == line.cell,
-    drawing.stretch.overflows == overflows
+    drawing.stretch.fit == Fit.of(overflows)
   require is_far_enough(sight, line.runs, line.cell, line.visible().right)
   require overflows == line.overflows() or sight <= 3 * line.cell.width - line.cell.indent
   require line.visible().has(x, y), 0 <= byte < pixel_bytes
@@ -213,7 +213,7 @@ proof fn draws_next_stretch(
 ) {
   require is_laid_out(line, spans, overflows, sight),
     is_next_stretch(line, spans, first, next, drawing)
-  require drawing.stretch.overflows == overflows
+  require drawing.stretch.fit == Fit.of(overflows)
   require is_drawn_to(line, first, spans.size, start, before), drawing.turns(before, after)
 
   claim is_drawn_to(line, next, spans.size, start, after)
