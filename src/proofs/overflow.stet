@@ -85,6 +85,5 @@ proof fn sides_add_up(cut: Cut, runs: [Run], at: Int) {
 
   utf8_chars_join(cut.head, cut.tail)
   words_join(cut.font, utf8_chars(cut.head), utf8_chars(cut.tail))
-  prove identical(runs[..at + 1] + runs[at + 1..], runs)
   words_of_runs_join(runs[..at + 1], runs[at + 1..])
 }

@@ -77,6 +77,4 @@ proof fn adds_one_code(font: Font, codes: [Int], char: Char) {
   } else {
     words_width(font, longer) == font.advances(longer) and last_spaces(font, longer) == 0
   }
-
-  words_join(font, codes, [Int(char)])
 }
