@@ -52,6 +52,8 @@ pub fn draw_runs(edit memory: Memory, edit pixels: [u8], target: Target, cell: C
 
   (sight, room) = (sight_of(runs, cell, visible.right), room_in(cell))
   Layout { spans, end } = lay_out(runs, sight)
+
+  // The sight always goes past the room if the fade would show.
   may_fade = sight > room and not spans.is_empty()
   overflows = may_fade and runs_end_past(runs, spans.size - 1, end, room)
   prove spans.is_empty() or is_laid_out(line, spans, overflows, sight)

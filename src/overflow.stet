@@ -8,7 +8,7 @@ import ./pen { Pen, rounded, rounds_in_order }
 import ./run { Run, end_of, is_in_run, share_units, width_of }
 import ./span { Cursor, Span, line_is_too_long, skip, stripe_of }
 import ./words {
-  are_spaces, last_gap, count_padding, ends_in_word, have_no_words, last_spaces, last_spaces_of,
+  are_spaces, count_padding, ends_in_word, have_no_words, last_gap, last_spaces, last_spaces_of,
   words_end, words_end_of, words_join, words_of_runs_join, words_width, words_width_of,
 }
 

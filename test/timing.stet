@@ -133,6 +133,11 @@ fn check_unread_padding(font: Font) {
   for (head, tail) in [(name.repeat(5), ""), (name.repeat(2) + " ".repeat(30), "x")] {
     compare_lists(head + gap + tail, head + letters + tail, font)
   }
+
+  // This word crosses the edge, so nothing but padding is hidden.
+  word = "{twelve}l"
+  (padded, usual) = (time_line([word + gap]), time_line([word + letters]))
+  compare("padding after a word at the edge", padded, usual, factor: 10)
 }
 
 fn compare_lists(line: Str, other: Str, font: Font) {
