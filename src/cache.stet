@@ -1,6 +1,5 @@
 // A list that scrolls draws nearly the same lines in each frame, so their tiles are kept. Tiles
-// don't depend on a line's ink, its paper or how far down it is. key.stet has what they do depend
-// on.
+// don't depend on a line's ink, its paper or how far down it is. They're found by a key (key.stet).
 //
 // The shelf is a ring, which overwrites the oldest strips. It starts small, and only grows while
 // strips that were overwritten keep coming back. So it ends up holding about one frame.
