@@ -86,4 +86,8 @@ pub fn drawn_runs(runs: [Run], cell: Cell = wide, target: Target = screen) -> Li
 }
 
 // Returns a pixel of the screen's row 5, which crosses every letter.
-pub fn pixel(pixels: [u8], x: Int) -> [u8] { pixels[5 * screen.stride + 4 * x..][..4] }
+pub fn pixel(pixels: [u8], x: Int) -> [u8] {
+  require pixels.size == screen.stride * screen.height
+
+  pixels[5 * screen.stride + 4 * x..][..4]
+}
